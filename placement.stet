@@ -1,0 +1,86 @@
+// Decides how a growing row gets its room. This only does arithmetic, and moves nothing.
+//
+//   | previous row | before | the row | own | next row | after_next | ... | last row | tail |
+
+// The free slots around a row. The first row's `before` runs from the start of the workspace. The
+// last row's `own` is the whole tail, and it has no next row.
+pub data Surroundings {
+  size: Size,
+  before: Size,
+  own: Size,
+  next_size: Size,
+  after_next: Size,
+  last_size: Size,
+  tail: Size,
+  free: Size,  // In the whole workspace.
+} where before + own + after_next <= free and tail <= free
+
+pub type Choice =
+  | stay
+  // The row slides toward the start by `down` slots, and the next row toward the end by `up`.
+  | borrow(down: Size, up: Size)
+  // The row moves to the end, and leaves `gap` slots of slack to the row that was last.
+  | to_end(gap: Size)
+  // Every row is packed toward the start, and only this one is left with slack.
+  | compress(slack: Size)
+  | refuse
+
+// Returns the cheapest kind of move that gives the row room for `extra` more entries.
+pub fn choose(around: Surroundings, extra: Size) -> Choice {
+  spec fits_nearby = extra <= around.before + around.own + around.after_next
+  spec fits_at_end = around.size + extra <= around.tail
+
+  claim (result is :stay) == (extra <= around.own)
+  claim (result is :borrow(_, _)) == (extra > around.own and fits_nearby)
+  claim (result is :to_end(_)) == (not fits_nearby and fits_at_end)
+  claim (result is :compress(_)) == (not fits_nearby and not fits_at_end and extra <= around.free)
+  claim (result is :refuse) == (extra > around.free)
+
+  // No choice leaves the row short, or hands out a slot that isn't free.
+  claim match result {
+    :stay | :refuse => true
+    :borrow(down, up) =>
+      down <= around.before and up <= around.after_next and extra <= around.own + down + up
+    :to_end(gap) => gap + around.size + extra <= around.tail
+    :compress(slack) => extra <= slack <= around.free
+  }
+
+  claim never panics
+
+  if extra <= around.own { return :stay }
+  if extra > around.free { return :refuse }
+
+  shortfall = extra - around.own
+  if shortfall <= around.before + around.after_next { return plan_borrowing(around, shortfall) }
+
+  surplus = around.tail - around.size - extra
+  if surplus >= 0 { return :to_end(headroom(around.last_size, surplus)) }
+
+  :compress(extra + headroom(around.size, around.free - extra))
+}
+
+// Slides just one row if that's enough, and the shorter one if either would do.
+fn plan_borrowing(around: Surroundings, shortfall: Size) -> Choice {
+  require shortfall <= around.before + around.after_next
+
+  can_go_down = shortfall <= around.before
+  can_go_up = shortfall <= around.after_next
+  longer = max(around.size, around.next_size)
+
+  if can_go_down and (around.size <= around.next_size or not can_go_up) {
+    :borrow(shortfall + headroom(around.size, around.before - shortfall), 0)
+  } else if can_go_up {
+    :borrow(0, shortfall + headroom(longer, around.after_next - shortfall))
+  } else {
+    rest = shortfall - around.before
+    :borrow(around.before, rest + headroom(longer, around.after_next - rest))
+  }
+}
+
+// Short rows are the ones that grow fastest for their size, so they get at least this much.
+const min_headroom = 4
+
+// The slack to take beyond what's needed now, after copying `size` entries. It's in proportion to
+// that work, so that the copying is paid for by the entries that fit before the next move. It's
+// at most half of the surplus, or two growing neighbors would keep taking it all from each other.
+fn headroom(size: Size, surplus: Size) -> Size { min(size / 2 + min_headroom, surplus / 2) }
