@@ -1,9 +1,108 @@
 // A workspace for the rows of a sparse matrix, which lengthen during elimination.
+//
+// Rows are numbered from 0 in the order that they're added, and keep their numbers wherever they
+// move. Naming a row that was never added, or that's finished, is a caller's bug, and panics.
 
 pub module
 
+part storage
+
+import ./slots { Slots }
 import ./sparse_row
 
 pub type Column = sparse_row.Column
 pub type SparseRow = sparse_row.SparseRow
 pub type InvalidRow = sparse_row.InvalidRow
+
+pub type Workspace {
+  slots: Slots,
+  spans: List<Span> = [],  // By row number.
+  first: Size? = none,     // In storage order, as is `last`.
+  last: Size? = none,
+  pub readonly used: Size = 0,  // The entries that it holds now.
+  pub readonly peak: Size = 0,  // The most that it has held at once.
+  pub readonly stats: Stats = Stats {},
+}
+
+// What it has taken to make room so far.
+pub data Stats {
+  compressions: Int = 0,
+  copied: Int = 0,  // The entries in the rows that were moved, counted once for each move.
+}
+
+// The call was refused, and changed nothing. It would succeed with a capacity of `needed`.
+pub data Full { needed: Int, capacity: Int }
+
+Full is Shown {
+  fn text(self) -> Text { "{@needed} entries don't fit in a workspace of {@capacity}" }
+}
+
+// Where a row is stored. Its slack is the free slots that follow it.
+pub data Place { row: Size, start: Size, size: Size, slack: Size }
+
+// Makes a workspace that can hold `capacity` entries, however they're shared among its rows.
+pub fn Workspace.new(capacity: Size) -> Workspace { Workspace { slots: Slots.new(capacity) } }
+
+pub fn Workspace.capacity(self) -> Size { @slots.columns.size }
+
+// Whether the row has been added, and isn't finished.
+pub fn Workspace.has_row(self, row: Int) -> Bool {
+  0 <= row < @spans.size and not @spans[row].is_finished
+}
+
+// Stores a row after all the others, and returns its number.
+pub fn Workspace.add_row(edit self, entries: SparseRow) -> Size fails Full {
+  size = entries.size()
+  if size > @free() { fail @full(size) }
+
+  row = @spans.size
+  @spans.push(Span { start: @tail_start() })
+  @link_last(row)
+  if size > @slack(row) { @compress(row, size) }
+
+  start = @spans[row].start
+  @slots.columns[start..start + size].copy_from(entries.columns)
+  @slots.values[start..start + size].copy_from(entries.values)
+  @lengthen(row, size)
+  row
+}
+
+// The row's columns, in rising order.
+pub fn Workspace.columns(self, row: Int) -> [Column] {
+  require @has_row(row)
+
+  @slots.columns[@spans[row].start..@spans[row].end()]
+}
+
+// The row's values, in the order of its columns. They can be edited in place.
+pub fn Workspace.values(self, row: Int) -> edit [F64] {
+  require @has_row(row)
+
+  @slots.values[@spans[row].start..@spans[row].end()]
+}
+
+// Takes a row out for good, and returns its entries. Its neighbors can grow into its space.
+pub fn Workspace.finish(edit self, row: Int) -> SparseRow {
+  require @has_row(row)
+
+  entries = SparseRow.new(copy @columns(row), copy @values(row)) catch _ {
+    panic("a stored row is in column order")
+  }
+
+  @unlink(row)
+  @spans[row].is_finished = true
+  @used -= entries.size()
+  entries
+}
+
+// Lists the unfinished rows in storage order.
+pub fn Workspace.layout(self) -> List<Place> {
+  var places = List<Place>(), cursor = @first
+  while cursor is some(row) {
+    span = @spans[row]
+    places.push(Place { row, start: span.start, size: span.size, slack: @slack(row) })
+    cursor = span.next
+  }
+
+  places
+}

@@ -1,0 +1,62 @@
+// Each entry's value is its column, so that an entry that's torn apart by a move shows.
+fn row_of(columns: [Column]) -> SparseRow {
+  SparseRow.new(copy columns, columns.map(column => F64(column)))
+}
+
+fn workspace_of(capacity: Size, rows: [List<Column>]) -> Workspace {
+  var workspace = Workspace.new(capacity)
+  for columns in rows { _ = workspace.add_row(row_of(columns)) }
+  workspace
+}
+
+// Draws each slot as its row's letter, with a for row 0, or as a dot if it's free.
+fn Workspace.picture(self) -> Text {
+  var slots = List.filled(@capacity(), u8('.'))
+  for place in @layout() {
+    slots[place.start..place.start + place.size].fill('a' + u8(place.row))
+  }
+
+  slots.into_text_lossy()
+}
+
+test "rows are numbered and stored in the order that they're added" {
+  var workspace = workspace_of(8, [[1, 4], []])
+  expect workspace.add_row(row_of([0, 2, 9])) == 2
+  expect workspace.picture() == "aaccc..."
+  expect workspace.columns(2) == [0, 2, 9] and workspace.values(2) == [0.0, 2.0, 9.0]
+  expect workspace.columns(1).is_empty()
+  expect workspace.has_row(1) and not workspace.has_row(3) and not workspace.has_row(-1)
+}
+
+test "values can be edited in place" {
+  var workspace = workspace_of(3, [[1], [2, 3]])
+  for edit value in workspace.values(1) { value *= 2.0 }
+  expect workspace.values(0) == [1.0] and workspace.values(1) == [4.0, 6.0]
+}
+
+test "a finished row's space becomes its neighbor's slack" {
+  var workspace = workspace_of(6, [[1], [2, 3, 4], [5, 6]])
+  expect workspace.finish(1) == row_of([2, 3, 4])
+  expect workspace.layout()[0] == Place { row: 0, start: 0, size: 1, slack: 3 }
+  expect not workspace.has_row(1)
+  expect workspace.used == 3 and workspace.peak == 6 and workspace.stats == Stats {}
+}
+
+test "a new row that only fits in the holes compresses the workspace" {
+  var workspace = workspace_of(7, [[1], [2, 3], [4, 5, 6]])
+  _ = workspace.finish(1)
+  _ = workspace.add_row(row_of([7, 8, 9]))
+  expect workspace.picture() == "acccddd"
+  expect workspace.stats == Stats { compressions: 1, copied: 3 }
+  expect workspace.finish(2) == row_of([4, 5, 6])
+}
+
+test "a new row that can't fit is refused without compressing" {
+  var workspace = workspace_of(4, [[1], [2, 3]])
+  _ = workspace.finish(0)
+  before = workspace
+  expect workspace.add_row(row_of([1, 2, 3])) fails Full { needed: 5, capacity: 4 }
+  expect workspace == before
+}
+
+expect "{Full { needed: 5, capacity: 4 }}" == "5 entries don't fit in a workspace of 4"
