@@ -7,6 +7,7 @@ pub module
 
 part storage
 
+import ./placement
 import ./slots { Slots }
 import ./sparse_row
 
@@ -26,6 +27,8 @@ pub type Workspace {
 
 // What it has taken to make room so far.
 pub data Stats {
+  borrows: Int = 0,
+  moves_to_end: Int = 0,
   compressions: Int = 0,
   copied: Int = 0,  // The entries in the rows that were moved, counted once for each move.
 }
@@ -58,12 +61,11 @@ pub fn Workspace.add_row(edit self, entries: SparseRow) -> Size fails Full {
   row = @spans.size
   @spans.push(Span { start: @tail_start() })
   @link_last(row)
-  if size > @slack(row) { @compress(row, size) }
+  @grow(row, size)
 
   start = @spans[row].start
   @slots.columns[start..start + size].copy_from(entries.columns)
   @slots.values[start..start + size].copy_from(entries.values)
-  @lengthen(row, size)
   row
 }
 
@@ -79,6 +81,57 @@ pub fn Workspace.values(self, row: Int) -> edit [F64] {
   require @has_row(row)
 
   @slots.values[@spans[row].start..@spans[row].end()]
+}
+
+pub fn Workspace.get(self, row: Int, column: Column) -> F64? {
+  require @has_row(row)
+
+  at = @position(row, column)
+  if @columns(row).get(at) == column { @values(row)[at] } else { none }
+}
+
+// Overwrites the row's entry in a column, or inserts one. A zero is stored like any other value.
+pub fn Workspace.set(edit self, row: Int, column: Column, value: F64) fails Full {
+  require @has_row(row)
+
+  at = @position(row, column)
+  if @columns(row).get(at) != column {
+    following = @spans[row].size - at
+    @grow(row, 1)
+    slot = @spans[row].start + at
+    @slots.move(slot, slot + 1, following)
+    @slots.columns[slot] = column
+  }
+
+  @values(row)[at] = value
+}
+
+// Removes the row's entry in a column, and returns its value. The gap is closed from the nearer end
+// of the row, so removing the first entry, as elimination does, copies nothing.
+pub fn Workspace.remove(edit self, row: Int, column: Column) -> F64? {
+  require @has_row(row)
+
+  at = @position(row, column)
+  if @columns(row).get(at) != column { return none }
+  value = @values(row)[at]
+
+  edit span = @spans[row]
+  following = span.size - at - 1
+  if at <= following {
+    @slots.move(span.start, span.start + 1, at)
+    span.start += 1
+  } else {
+    @slots.move(span.start + at + 1, span.start + at, following)
+  }
+
+  span.size -= 1
+  @used -= 1
+  value
+}
+
+// Where the column is in the row, or where it would go.
+fn Workspace.position(self, row: Size, column: Column) -> Size {
+  @columns(row).partition_point(stored => stored < column)
 }
 
 // Takes a row out for good, and returns its entries. Its neighbors can grow into its space.

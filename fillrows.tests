@@ -60,3 +60,79 @@ test "a new row that can't fit is refused without compressing" {
 }
 
 expect "{Full { needed: 5, capacity: 4 }}" == "5 entries don't fit in a workspace of 4"
+
+// Builds the workspace that a picture shows. Its letters must start at a and be in order. Each
+// entry's column is the slot that it starts in.
+fn drawn(picture: Str) -> Workspace {
+  var workspace = Workspace.new(picture.size)
+  for slot, letter in picture.bytes {
+    if letter == '.' { continue }
+    row = Int(letter - 'a')
+    if not workspace.has_row(row) {
+      _ = workspace.add_row(SparseRow.empty())
+      workspace.spans[row].start = slot
+    }
+
+    workspace.set(row, Column(slot), F64(slot))
+  }
+
+  workspace
+}
+
+// Gives row b one more entry, checks every row's entries, and draws the result.
+fn after_b_grows(picture: Str) -> (Text, Stats) {
+  original = drawn(picture)
+  var workspace = copy original
+  workspace.set(1, 99, 99.0)
+  for place in original.layout() {
+    var columns = copy original.columns(place.row)
+    if place.row == 1 { columns.push(99) }
+    expect workspace.columns(place.row) == columns
+    expect workspace.values(place.row) == row_of(columns).values
+  }
+
+  (workspace.picture(), workspace.stats)
+}
+
+test "a row uses its own slack first" {
+  expect after_b_grows("a.bb.c.....") == ("a.bbbc.....", Stats {})
+}
+
+test "a row borrows from either neighbor, though there's room at the end" {
+  expect after_b_grows("a.bbcd.....") == ("abbbcd.....", Stats { borrows: 1, copied: 2 })
+  expect after_b_grows("abbc.d.....") == ("abbbcd.....", Stats { borrows: 1, copied: 1 })
+  expect after_b_grows("abbcccc.d...") == ("abbbccccd...", Stats { borrows: 1, copied: 4 })
+}
+
+test "a row with no adjacent slack goes to the end" {
+  expect after_b_grows("abbcd...") == ("a..cdbbb", Stats { moves_to_end: 1, copied: 2 })
+}
+
+test "compression opens the room where the row is, moving other rows up or down" {
+  expect after_b_grows("abbcd..") == ("abbbcd.", Stats { compressions: 1, copied: 2 })
+  expect after_b_grows("abbcd.e.f") == ("abbbcdef.", Stats { compressions: 1, copied: 3 })
+}
+
+test "a full workspace refuses a new entry, but can overwrite one" {
+  var workspace = drawn("abbc")
+  before = workspace
+  expect workspace.set(1, 0, 5.0) fails Full { needed: 5, capacity: 4 }
+  expect workspace == before
+  workspace.set(1, 2, 5.0)
+  expect workspace.values(1) == [1.0, 5.0]
+}
+
+test "entries are kept in column order, whatever order they're set in" {
+  var workspace = workspace_of(4, [[]])
+  for column in [Column(5), 0xffff_ffff, 0, 3] { workspace.set(0, column, F64(column)) }
+  expect workspace.get(0, 3) == 3.0 and workspace.get(0, 4) is none
+  expect workspace.finish(0) == row_of([0, 3, 5, 0xffff_ffff])
+}
+
+test "removing an entry frees a slot at the nearer end of its row" {
+  var workspace = drawn("aaaaaab")
+  expect workspace.remove(0, 1) == 1.0 and workspace.picture() == ".aaaaab"
+  expect workspace.remove(0, 4) == 4.0 and workspace.picture() == ".aaaa.b"
+  expect workspace.remove(0, 4) is none and workspace.used == 5
+  expect workspace.finish(0) == row_of([0, 2, 3, 5])
+}

@@ -32,13 +32,50 @@ fn Workspace.slack(self, row: Size) -> Size {
   limit - span.end()
 }
 
-// Takes `extra` slots of the row's slack into use.
-fn Workspace.lengthen(edit self, row: Size, extra: Size) {
-  require extra <= @slack(row)
+// Adds `extra` slots to the end of a row, for the caller to fill. Any row may move.
+fn Workspace.grow(edit self, row: Size, extra: Size) fails Full {
+  match placement.choose(@surroundings(row), extra) {
+    :stay => {}
+    :borrow(down, up) => @borrow(row, down, up)
+    :to_end(gap) => @move_to_end(row, gap)
+    :compress(slack) => @compress(row, slack)
+    :refuse => fail @full(extra)
+  }
 
   @spans[row].size += extra
   @used += extra
   @peak = max(@peak, @used)
+}
+
+fn Workspace.surroundings(self, row: Size) -> placement.Surroundings {
+  span = @spans[row]
+  last = @last else panic("a workspace that has a row has a last one")
+  placement.Surroundings {
+    size: span.size,
+    before: if span.previous is some(previous) { @slack(previous) } else { span.start },
+    own: @slack(row),
+    next_size: if span.next is some(next) { @spans[next].size } else { 0 },
+    after_next: if span.next is some(next) { @slack(next) } else { 0 },
+    last_size: @spans[last].size,
+    tail: @slack(last),
+    free: @free(),
+  }
+}
+
+fn Workspace.borrow(edit self, row: Size, down: Size, up: Size) {
+  @stats.borrows += 1
+  if down > 0 { @relocate(row, @spans[row].start - down) }
+  if up > 0 {
+    next = @spans[row].next else panic("only a next row can lend the slack that follows it")
+    @relocate(next, @spans[next].start + up)
+  }
+}
+
+fn Workspace.move_to_end(edit self, row: Size, gap: Size) {
+  @stats.moves_to_end += 1
+  @relocate(row, @tail_start() + gap)
+  @unlink(row)
+  @link_last(row)
 }
 
 fn Workspace.link_last(edit self, row: Size) {
@@ -76,11 +113,22 @@ fn Workspace.relocate(edit self, row: Size, start: Size) {
 fn Workspace.compress(edit self, growing: Size, slack: Size) {
   @stats.compressions += 1
 
-  var start = 0, cursor = @first
+  // The rows that follow the opening may have to go up, until the holes between them have absorbed
+  // it. The first pass skips those, and moves the rows that go down.
+  var start = 0, cursor = @first, last_rising = growing, rising_end = 0
   while cursor is some(row) {
-    if start < @spans[row].start { @relocate(row, start) }
-    start += @spans[row].size
+    span = @spans[row]
+    if start < span.start { @relocate(row, start) }
+    if start > span.start { (last_rising, rising_end) = (row, start + span.size) }
+    start += span.size
     if row == growing { start += slack }
-    cursor = @spans[row].next
+    cursor = span.next
+  }
+
+  // They go last one first, so that none lands on a row that has yet to move.
+  while last_rising != growing {
+    rising_end -= @spans[last_rising].size
+    @relocate(last_rising, rising_end)
+    last_rising = @spans[last_rising].previous else panic("the rising rows follow the growing one")
   }
 }
