@@ -7,6 +7,7 @@ pub module
 
 part storage
 
+import ./merge
 import ./placement
 import ./slots { Slots }
 import ./sparse_row
@@ -20,8 +21,9 @@ pub type Workspace {
   spans: List<Span> = [],  // By row number.
   first: Size? = none,     // In storage order, as is `last`.
   last: Size? = none,
-  pub readonly used: Size = 0,  // The entries that it holds now.
-  pub readonly peak: Size = 0,  // The most that it has held at once.
+  fills: List<merge.Fill> = [],  // Scratch space, kept so that an update needn't allocate.
+  pub readonly used: Size = 0,   // The entries that it holds now.
+  pub readonly peak: Size = 0,   // The most that it has held at once.
   pub readonly stats: Stats = Stats {},
 }
 
@@ -104,6 +106,39 @@ pub fn Workspace.set(edit self, row: Int, column: Column, value: F64) fails Full
   }
 
   @values(row)[at] = value
+}
+
+// Adds `factor * added` to the row, which gains an entry for each column that it lacked. An entry
+// that cancels to zero stays.
+pub fn Workspace.add_scaled(edit self, row: Int, factor: F64, added: SparseRow) fails Full {
+  require @has_row(row)
+
+  // A refusal has to come before any value changes. Counting costs a pass, so it's only done when
+  // the workspace is nearly full.
+  if added.size() > @free() {
+    extra = merge.count_fills(@columns(row), added.columns)
+    if extra > @free() { fail @full(extra) }
+  }
+
+  span = @spans[row]
+  merge.update_shared(
+    @slots.columns[span.start..span.end()],
+    edit @slots.values[span.start..span.end()],
+    factor,
+    added,
+    edit @fills,
+  )
+
+  if @fills.is_empty() { return }
+  @grow(row, @fills.size)
+  grown = @spans[row]
+  merge.insert_fills(
+    edit @slots.columns[grown.start..grown.end()],
+    edit @slots.values[grown.start..grown.end()],
+    factor,
+    added,
+    @fills,
+  )
 }
 
 // Removes the row's entry in a column, and returns its value. The gap is closed from the nearer end

@@ -136,3 +136,27 @@ test "removing an entry frees a slot at the nearer end of its row" {
   expect workspace.remove(0, 4) is none and workspace.used == 5
   expect workspace.finish(0) == row_of([0, 2, 3, 5])
 }
+
+test "adding a multiple of a row updates shared columns, and fills in the others" {
+  var workspace = workspace_of(8, [[2, 4, 6, 7]])
+  workspace.add_scaled(0, -1.0, SparseRow.new([1, 4, 5, 7, 9], [1.0, 1.0, 2.0, 7.0, 3.0]))
+  expect workspace.columns(0) == [1, 2, 4, 5, 6, 7, 9]
+  expect workspace.values(0) == [-1.0, 2.0, 3.0, -2.0, 6.0, 0.0, -3.0]
+}
+
+test "the slack of both neighbors is added together" {
+  var workspace = drawn("a.bb.c.d.........")
+  workspace.add_scaled(1, 1.0, row_of([0, 8, 9]))
+  expect workspace.picture() == "abbbbbcd........."
+  expect workspace.stats == Stats { borrows: 1, copied: 3 }
+  expect workspace.finish(1) == row_of([0, 2, 3, 8, 9])
+}
+
+test "an update needs room only for its fill, and changes no value if it's refused" {
+  var workspace = workspace_of(4, [[1, 2, 3]])
+  before = workspace
+  expect workspace.add_scaled(0, 1.0, row_of([0, 1, 2, 4])) fails Full { needed: 5, capacity: 4 }
+  expect workspace == before
+  workspace.add_scaled(0, 1.0, row_of([1, 2, 3, 4]))
+  expect workspace.values(0) == [2.0, 4.0, 6.0, 4.0]
+}
