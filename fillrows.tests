@@ -61,9 +61,22 @@ test "a new row that can't fit is refused without compressing" {
 
 expect "{Full { needed: 5, capacity: 4 }}" == "5 entries don't fit in a workspace of 4"
 
-// Builds the workspace that a picture shows. Its letters must start at a and be in order. Each
-// entry's column is the slot that it starts in.
+// Whether the rows are a, b, c and so on, each in one piece.
+fn is_picture(text: Str) -> Bool {
+  var next_letter = Int('a')
+  for slot, letter in text.bytes {
+    if letter == '.' or text.get(slot - 1) == letter { continue }
+    if letter != next_letter { return false }
+    next_letter += 1
+  }
+
+  true
+}
+
+// Builds the workspace that a picture shows. Each entry's column is the slot that it starts in.
 fn drawn(picture: Str) -> Workspace {
+  require is_picture(picture)
+
   var workspace = Workspace.new(picture.size)
   for slot, letter in picture.bytes {
     if letter == '.' { continue }
@@ -81,6 +94,8 @@ fn drawn(picture: Str) -> Workspace {
 
 // Gives row b one more entry, checks every row's entries, and draws the result.
 fn after_b_grows(picture: Str) -> (Text, Stats) {
+  require is_picture(picture), picture.has('b')
+
   original = drawn(picture)
   var workspace = copy original
   workspace.set(1, 99, 99.0)

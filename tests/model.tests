@@ -1,0 +1,222 @@
+// Runs calls on a workspace and on a plain model, and checks the spec's rules after each one. The
+// moves are judged by where the rows end up, and the workspace's counts are checked against that.
+
+import random
+
+import fillrows { Column, Full, Place, SparseRow, Stats, Workspace }
+
+const column_count = 12
+
+type SmallColumn = Int where 0 <= it < column_count
+
+// A row is given as a bit for each column. The u8 picks one of the unfinished rows.
+type Pattern = Int where 0 <= it < 1 << column_count
+
+type Step =
+  | add_row(Pattern)
+  | set(u8, SmallColumn)
+  | add_scaled(u8, Pattern)
+  | remove(u8, SmallColumn)
+  | finish(u8)
+
+type DenseRow = List<F64?>
+
+type Trial {
+  workspace: Workspace,
+  rows: Map<Int, DenseRow> = Map(),
+  rows_added: Int = 0,
+  peak: Int = 0,
+  refusals: Int = 0,
+  last_value: F64 = 0.0,
+}
+
+// No two entries get the same value, so any that are mixed up show.
+fn Trial.fresh_value(edit self) -> F64 {
+  @last_value += 1.0
+  @last_value
+}
+
+fn Trial.fresh_row(edit self, pattern: Pattern) -> DenseRow {
+  var row = List.filled<F64?>(column_count, none)
+  for column in 0..column_count {
+    if (pattern >> column) % 2 == 1 { row[column] = @fresh_value() }
+  }
+
+  row
+}
+
+fn sparse(row: DenseRow) -> SparseRow {
+  var columns = List<Column>(), values = List<F64>()
+  for column, entry in row {
+    value = entry else continue
+    columns.push(Column(column))
+    values.push(value)
+  }
+
+  SparseRow.new(columns, values) catch _ { panic("the columns were pushed in order") }
+}
+
+fn entry_count(row: DenseRow) -> Int { row.count(entry => entry is not none) }
+
+fn Trial.used(self) -> Int { @rows.values().sum(row => entry_count(row)) }
+
+fn Trial.pick(self, number: u8) -> Int? {
+  if @rows.is_empty() { none } else { @rows.keys()[Int(number) % @rows.size] }
+}
+
+fn Trial.run(edit self, step: Step) {
+  match step {
+    :add_row(pattern) => {
+      row = @rows_added
+      entries = @fresh_row(pattern)
+      @change(row, entries, (edit workspace) => {
+        number = workspace.add_row(sparse(entries))
+        expect number == row
+      })
+
+      if @rows.has(row) { @rows_added += 1 }
+    }
+    :set(number, column) => {
+      row = @pick(number) else return
+      value = @fresh_value()
+      var wanted = copy @rows[row]
+      wanted[column] = value
+      @change(row, wanted, (edit workspace) => workspace.set(row, Column(column), value))
+    }
+    :add_scaled(number, pattern) => {
+      row = @pick(number) else return
+      added = @fresh_row(pattern)
+      var wanted = copy @rows[row]
+      for column, entry in added {
+        if entry is some(value) { wanted[column] = (wanted[column] else 0.0) - 0.3 * value }
+      }
+
+      @change(row, wanted, (edit workspace) => workspace.add_scaled(row, -0.3, sparse(added)))
+    }
+    :remove(number, column) => {
+      row = @pick(number) else return
+      expect @workspace.remove(row, Column(column)) == @rows[row][column]
+      @rows[row][column] = none
+    }
+    :finish(number) => {
+      row = @pick(number) else return
+      expect @workspace.finish(row) == sparse(@rows[row])
+      _ = @rows.swap_remove(row)
+    }
+  }
+
+  @peak = max(@peak, @used())
+  @check_contents()
+}
+
+// Makes a call that should leave `row` as `wanted`, if there's room for that.
+fn Trial.change(edit self, row: Int, wanted: DenseRow, call: fn(edit Workspace) fails Full) {
+  before = @workspace
+  extra = entry_count(wanted) - if @rows.get(row) is some(now) { entry_count(now) } else { 0 }
+  needed = @used() + extra
+  capacity = before.capacity()
+  if needed > capacity {
+    var refusal: Full? = none
+    call(edit @workspace) catch full { refusal = full }
+    expect refusal == Full { needed, capacity }
+    expect @workspace.layout() == before.layout() and @workspace.stats == before.stats
+    @refusals += 1
+    return
+  }
+
+  call(edit @workspace)
+  @rows[row] = wanted
+  check_moves(before, @workspace, row, extra)
+}
+
+fn end_of(places: [Place]) -> Int { places.map(place => place.start + place.size).max() else 0 }
+
+fn check_moves(before: Workspace, after: Workspace, row: Int, extra: Int) {
+  capacity = before.capacity()
+  var was = before.layout()
+  if not before.has_row(row) {
+    was.push(Place { row, start: end_of(was), size: 0, slack: 0 })
+  }
+
+  now = after.layout()
+
+  at = was.find_where(place => place.row == row) else panic("the row was there")
+  size = was[at].size
+  next_start = was.get(at + 1)?.start else capacity
+  nearby =
+    (was.get(at + 2)?.start else capacity) - end_of(was[..at]) - (was.get(at + 1)?.size else 0)
+
+  moved = was.filter(place => not now.any(new => new.row == place.row and new.start == place.start))
+  var order = was.map(place => place.row)
+  var stats = Stats { ..before.stats, copied: before.stats.copied + moved.sum(place => place.size) }
+
+  if was[at].start + size + extra <= next_start {
+    expect moved.is_empty()
+  } else if size + extra <= nearby {
+    expect moved.all(place => place.row == row or place.row == was.get(at + 1)?.row)
+    stats.borrows += 1
+  } else if end_of(was) + size + extra <= capacity {
+    expect moved.all(place => place.row == row)
+    order.remove(at)
+    order.push(row)
+    stats.moves_to_end += 1
+  } else {
+    expect now[0].start == 0
+    expect now[..now.size - 1].all(place => place.row == row or place.slack == 0)
+    stats.compressions += 1
+  }
+
+  expect now.map(place => place.row) == order
+  expect after.stats == stats
+}
+
+fn Trial.check_contents(self) {
+  expect @workspace.used == @used() and @workspace.peak == @peak
+  for row in 0..=@rows_added { expect @workspace.has_row(row) == @rows.has(row) }
+  for row, dense in @rows {
+    entries = sparse(dense)
+    expect @workspace.columns(row) == entries.columns and @workspace.values(row) == entries.values
+    for column, entry in dense { expect @workspace.get(row, Column(column)) == entry }
+  }
+
+  // The rows are linked in the order that they're stored in, and none overlaps the next.
+  places = @workspace.layout()
+  expect places.map(place => Int(place.row)).sorted() == @rows.keys().sorted()
+  for at, place in places {
+    limit = places.get(at + 1)?.start else @workspace.capacity()
+    expect place.start + place.size + place.slack == limit
+  }
+}
+
+type SmallCapacity = Int where 0 <= it <= 48
+
+test "any calls follow the rules" (capacity: SmallCapacity, steps: List<Step>) {
+  var trial = Trial { workspace: Workspace.new(capacity) }
+  for step in steps { trial.run(step) }
+}
+
+fn random_step(edit rng: random.Rng) -> Step {
+  number = u8(rng.below(256))
+  column = rng.below(column_count)
+  pattern = rng.below(1 << column_count) & rng.below(1 << column_count)
+
+  // Rows are added more often than they're finished, so that the workspace fills up.
+  match rng.below(13) {
+    0..=2 => :add_row(pattern)
+    3..=5 => :set(number, column)
+    6..=8 => :add_scaled(number, pattern)
+    9..=10 => :remove(number, column)
+    else => :finish(number)
+  }
+}
+
+// Generated lists are short, and seldom leave a workspace crowded and full of holes.
+test "long runs follow the rules, and reach every way of making room" {
+  var trial = Trial { workspace: Workspace.new(each(25, 50, 80)) }
+  var rng = random.new(each(1, 2, 3))
+  for _ in 0..3000 { trial.run(random_step(edit rng)) }
+
+  stats = trial.workspace.stats
+  expect stats.borrows > 10 and stats.moves_to_end > 10 and stats.compressions > 10
+  expect trial.refusals > 10
+}
