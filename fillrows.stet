@@ -50,6 +50,16 @@ pub fn Workspace.new(capacity: Size) -> Workspace { Workspace { slots: Slots.new
 
 pub fn Workspace.capacity(self) -> Size { @slots.columns.size }
 
+// Raises the capacity, by adding slots at the end. The workspace never does this by itself.
+pub fn Workspace.enlarge(edit self, capacity: Size) {
+  require capacity >= @capacity()
+
+  @slots.columns.reserve_exact(capacity - @slots.columns.size)
+  @slots.values.reserve_exact(capacity - @slots.values.size)
+  @slots.columns.grow_to(capacity, 0)
+  @slots.values.grow_to(capacity, 0.0)
+}
+
 // Whether the row has been added, and isn't finished.
 pub fn Workspace.has_row(self, row: Int) -> Bool {
   0 <= row < @spans.size and not @spans[row].is_finished

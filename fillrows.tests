@@ -175,3 +175,14 @@ test "an update needs room only for its fill, and changes no value if it's refus
   workspace.add_scaled(0, 1.0, row_of([1, 2, 3, 4]))
   expect workspace.values(0) == [2.0, 4.0, 6.0, 4.0]
 }
+
+test "a refused call succeeds once the workspace has the capacity that it asked for" {
+  var workspace = drawn("a.bbc")
+  workspace.add_scaled(0, 1.0, row_of([7, 8, 9])) catch Full(full) {
+    workspace.enlarge(full.needed)
+    expect workspace.picture() == "a.bbc.."
+    workspace.add_scaled(0, 1.0, row_of([7, 8, 9]))
+  }
+
+  expect workspace.picture() == "aaaabbc"
+}

@@ -18,6 +18,7 @@ type Step =
   | add_scaled(u8, Pattern)
   | remove(u8, SmallColumn)
   | finish(u8)
+  | enlarge
 
 type DenseRow = List<F64?>
 
@@ -103,6 +104,7 @@ fn Trial.run(edit self, step: Step) {
       expect @workspace.finish(row) == sparse(@rows[row])
       _ = @rows.swap_remove(row)
     }
+    :enlarge => @workspace.enlarge(@workspace.capacity() + 3)
   }
 
   @peak = max(@peak, @used())
