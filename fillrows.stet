@@ -176,7 +176,7 @@ pub fn Workspace.remove(edit self, row: Int, column: Column) -> F64? {
 
 // Where the column is in the row, or where it would go.
 fn Workspace.position(self, row: Size, column: Column) -> Size {
-  @columns(row).partition_point(stored => stored < column)
+  merge.seek(@columns(row), 0, column)
 }
 
 // Takes a row out for good, and returns its entries. Its neighbors can grow into its space.
