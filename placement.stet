@@ -59,22 +59,28 @@ pub fn choose(around: Surroundings, extra: Size) -> Choice {
   :compress(extra + headroom(around.size, around.free - extra))
 }
 
-// Slides just one row if that's enough, and the shorter one if either would do.
+// Slides just one row if that's enough. If either would do, it's the one that copies less for each
+// slot that's gained. Picking the shorter row instead would let it slide for one slot, again and
+// again, beside a neighbor with plenty to lend.
 fn plan_borrowing(around: Surroundings, shortfall: Size) -> Choice {
   require shortfall <= around.before + around.after_next
 
-  can_go_down = shortfall <= around.before
-  can_go_up = shortfall <= around.after_next
   longer = max(around.size, around.next_size)
+  down = loan(around.before, shortfall, around.size)
+  up = loan(around.after_next, shortfall, longer)
 
-  if can_go_down and (around.size <= around.next_size or not can_go_up) {
-    :borrow(shortfall + headroom(around.size, around.before - shortfall), 0)
-  } else if can_go_up {
-    :borrow(0, shortfall + headroom(longer, around.after_next - shortfall))
+  if down > 0 and i128(around.size) * up <= i128(around.next_size) * down {
+    :borrow(down, 0)
+  } else if up > 0 {
+    :borrow(0, up)
   } else {
-    rest = shortfall - around.before
-    :borrow(around.before, rest + headroom(longer, around.after_next - rest))
+    :borrow(around.before, loan(around.after_next, shortfall - around.before, longer))
   }
+}
+
+// What to take from a lender's slack, or 0 if it can't cover the shortfall.
+fn loan(slack: Size, shortfall: Size, size: Size) -> Size {
+  if shortfall <= slack { shortfall + headroom(size, slack - shortfall) } else { 0 }
 }
 
 // Short rows are the ones that grow fastest for their size, so they get at least this much.

@@ -21,10 +21,11 @@ test "each choice is used up to its last slot before the next is tried" {
   expect choose(around, 31) == :refuse
 }
 
-test "when either neighbor could lend, the shorter row slides" {
+test "when either neighbor could lend, the slide that copies less for each slot is chosen" {
   around = Surroundings { ..hemmed_in, before: 3, after_next: 3, free: 6 }
   expect choose(around, 3) == :borrow(3, 0)
   expect choose(Surroundings { ..around, next_size: 9 }, 3) == :borrow(0, 3)
+  expect choose(Surroundings { ..around, after_next: 50, free: 53 }, 3) == :borrow(0, 17)
 }
 
 test "a lender keeps at least half of its surplus" {

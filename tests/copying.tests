@@ -1,0 +1,68 @@
+// The ways of growing that make a naive allocator copy a whole row for each new entry. Each runs at
+// two sizes, since quadratic copying can hide under a limit at one.
+
+import random
+
+import fillrows { Column, SparseRow, Workspace }
+
+import ../bench/grid { Numbering }
+import ../elimination
+
+fn workspace_of(capacity: Size, row_sizes: [Int]) -> Workspace {
+  var workspace = Workspace.new(capacity)
+  for size in row_sizes {
+    columns = List.filled_by(size, at => Column(at))
+    _ = workspace.add_row(SparseRow.new(columns, List.filled(size, 1.0)))
+  }
+
+  workspace
+}
+
+fn append(edit workspace: Workspace, row: Int) {
+  workspace.set(row, if workspace.columns(row).last() is some(last) { last + 1 } else { 0 }, 1.0)
+}
+
+fn copies_per_entry(workspace: Workspace) -> F64 {
+  F64(workspace.stats.copied) / F64(workspace.peak)
+}
+
+test "rows that grow in turn" {
+  (rows, size) = each((2, 500), (2, 20_000), (3, 20_000), (100, 50), (100, 1000))
+  var workspace = workspace_of(rows * size * 3 / 2, List.filled(rows, 0))
+  for _ in 0..size {
+    for row in 0..rows { append(edit workspace, row) }
+  }
+
+  expect copies_per_entry(workspace) <= 15.0
+}
+
+test "rows that grow at random" {
+  (rows, size) = each((2, 20_000), (1000, 10), (100, 50), (100, 1000))
+  var workspace = workspace_of(rows * size * 3 / 2, List.filled(rows, 0)), rng = random.new(1)
+  for _ in 0..rows * size { append(edit workspace, rng.below(rows)) }
+  expect copies_per_entry(workspace) <= 15.0
+}
+
+test "a short row that grows into a long neighbor" {
+  size = each(500, 20_000)
+  var workspace = workspace_of(3 * size, [1, size])
+  for _ in 0..size { append(edit workspace, 0) }
+  expect copies_per_entry(workspace) <= 2.0
+}
+
+test "a row that loses its first entry for each that it gains, as in a band" {
+  size = each(500, 20_000)
+  var workspace = workspace_of(3 * size, [size, size])
+  for column in 0..size {
+    _ = workspace.remove(0, Column(column))
+    append(edit workspace, 0)
+  }
+
+  expect copies_per_entry(workspace) <= 2.0
+}
+
+test "elimination on a mesh, with the capacity left to it" {
+  matrix = grid.stiffness(each(12, 36), 2, each(Numbering.all))
+  report = elimination.solve(matrix, List.filled(matrix.size, 1.0)).report
+  expect report.stats.copied <= 4 * report.fill
+}
