@@ -22,3 +22,12 @@
 5. Copying stays low: given some spare room, it grows with the entries that I add, and not with
    their square. The one exception is the open question above, where rule 2 forces a slide.
 6. The workspace that elimination reports is enough to run it again, and one slot fewer isn't.
+
+## Other rules
+- A compression keeps the rows' order. It shares up to half of the free space among the rows that
+  have grown since they were added, in proportion to their sizes, and leaves the rest at the end.
+- The free slots at the end count as the last row's slack, and those at the start as slack that's
+  adjacent to the first row.
+- A row that's empty keeps its place among the others until it's finished.
+- Of two pivots of equal magnitude, the one in the earlier row is used. A row whose entry in the
+  pivot's column is a stored zero gets no fill from that step.

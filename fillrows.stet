@@ -74,6 +74,7 @@ pub fn Workspace.add_row(edit self, entries: SparseRow) -> Size fails Full {
   @spans.push(Span { start: @tail_start() })
   @link_last(row)
   @grow(row, size)
+  @spans[row].has_grown = false  // Its first entries are no sign that it'll need more.
 
   start = @spans[row].start
   @slots.columns[start..start + size].copy_from(entries.columns)

@@ -128,6 +128,15 @@ test "compression opens the room where the row is, moving other rows up or down"
   expect after_b_grows("abbcd.e.f") == ("abbbcdef.", Stats { compressions: 1, copied: 3 })
 }
 
+test "compression leaves slack to the rows that have grown, and packs the others" {
+  var workspace = workspace_of(24, [[0, 1, 2, 3, 4, 5, 6, 7], [0], [0, 1, 2, 3], [0], [0, 1, 2, 3]])
+  workspace.add_scaled(4, 1.0, row_of([4, 5, 6, 7]))
+  _ = workspace.finish(0)
+  expect workspace.picture() == "........bccccdeeeeeeee.."
+  workspace.add_scaled(2, 1.0, row_of([4]))
+  expect workspace.picture() == "bccccc.deeeeeeee........"
+}
+
 test "a full workspace refuses a new entry, but can overwrite one" {
   var workspace = drawn("abbc")
   before = workspace

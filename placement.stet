@@ -21,8 +21,9 @@ pub type Choice =
   | borrow(down: Size, up: Size)
   // The row moves to the end, and leaves `gap` slots of slack to the row that was last.
   | to_end(gap: Size)
-  // Every row is packed toward the start, and only this one is left with slack.
-  | compress(slack: Size)
+  // Every row is packed toward the start. Those that have been growing share `spare` slots as
+  // slack.
+  | compress(spare: Size)
   | refuse
 
 // Returns the cheapest kind of move that gives the row room for `extra` more entries.
@@ -42,7 +43,7 @@ pub fn choose(around: Surroundings, extra: Size) -> Choice {
     :borrow(down, up) =>
       down <= around.before and up <= around.after_next and extra <= around.own + down + up
     :to_end(gap) => gap + around.size + extra <= around.tail
-    :compress(slack) => extra <= slack <= around.free
+    :compress(spare) => extra + spare <= around.free
   }
 
   claim never panics
@@ -56,7 +57,8 @@ pub fn choose(around: Surroundings, extra: Size) -> Choice {
   surplus = around.tail - around.size - extra
   if surplus >= 0 { return :to_end(headroom(around.last_size, surplus)) }
 
-  :compress(extra + headroom(around.size, around.free - extra))
+  // The other half goes to the end, for new rows and for those that start growing later.
+  :compress((around.free - extra) / 2)
 }
 
 // Slides just one row if that's enough. If either would do, it's the one that copies less for each
@@ -83,10 +85,26 @@ fn loan(slack: Size, shortfall: Size, size: Size) -> Size {
   if shortfall <= slack { shortfall + headroom(size, slack - shortfall) } else { 0 }
 }
 
+// The slack that a compression leaves to a row, out of `spare` slots for rows that hold `total`
+// entries. If they were left none, each would go to the end for its very next entry, and with
+// little free space that would soon force another compression.
+pub fn share(size: Size, total: Size, spare: Size) -> Size {
+  require size <= total
+
+  // So the shares can't add up to more than `spare`.
+  claim result * total <= spare * size
+
+  if size == 0 { return 0 }
+  min(wanted_slack(size), Size(i128(spare) * size / total))
+}
+
 // Short rows are the ones that grow fastest for their size, so they get at least this much.
 const min_headroom = 4
 
-// The slack to take beyond what's needed now, after copying `size` entries. It's in proportion to
-// that work, so that the copying is paid for by the entries that fit before the next move. It's
-// at most half of the surplus, or two growing neighbors would keep taking it all from each other.
-fn headroom(size: Size, surplus: Size) -> Size { min(size / 2 + min_headroom, surplus / 2) }
+// The slack that's worth having after `size` entries are copied. It's in proportion to that work,
+// so that the copying is paid for by the entries that fit before the next move.
+fn wanted_slack(size: Size) -> Size { size / 2 + min_headroom }
+
+// The slack to take beyond what's needed now. It's at most half of the surplus, or two growing
+// neighbors would keep taking it all from each other.
+fn headroom(size: Size, surplus: Size) -> Size { min(wanted_slack(size), surplus / 2) }

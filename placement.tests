@@ -16,8 +16,8 @@ test "each choice is used up to its last slot before the next is tried" {
   expect choose(around, 6) == :borrow(2, 3)
   expect choose(around, 7) == :to_end(0)
   expect choose(around, 8) == :to_end(0)
-  expect choose(around, 9) == :compress(18)
-  expect choose(around, 30) == :compress(30)
+  expect choose(around, 9) == :compress(10)
+  expect choose(around, 30) == :compress(0)
   expect choose(around, 31) == :refuse
 }
 
@@ -40,4 +40,11 @@ test "sliding a long neighbor buys slack in proportion to its length" {
 
 test "the row that was last keeps some room to grow" {
   expect choose(Surroundings { ..hemmed_in, tail: 500, free: 500 }, 1) == :to_end(19)
+}
+
+test share {
+  10, 100, 50   => 5
+  10, 100, 9    => 0
+  10, 100, 5000 => 9
+  0, 0, 50      => 0
 }

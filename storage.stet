@@ -10,6 +10,7 @@ type Span {
   size: Size = 0,
   previous: Size? = none,
   next: Size? = none,
+  has_grown: Bool = false,
   is_finished: Bool = false,
 }
 
@@ -34,11 +35,13 @@ fn Workspace.slack(self, row: Size) -> Size {
 
 // Adds `extra` slots to the end of a row, for the caller to fill. Any row may move.
 fn Workspace.grow(edit self, row: Size, extra: Size) fails Full {
-  match placement.choose(@surroundings(row), extra) {
+  choice = placement.choose(@surroundings(row), extra)
+  if choice is not :refuse { @spans[row].has_grown = true }
+  match choice {
     :stay => {}
     :borrow(down, up) => @borrow(row, down, up)
     :to_end(gap) => @move_to_end(row, gap)
-    :compress(slack) => @compress(row, slack)
+    :compress(spare) => @compress(row, extra, spare)
     :refuse => fail @full(extra)
   }
 
@@ -107,28 +110,37 @@ fn Workspace.relocate(edit self, row: Size, start: Size) {
   span.start = start
 }
 
-// Packs the rows toward the start, keeping their order, and leaves `slack` slots after `growing`.
-// The room is opened where the row is, since taking it to the end would need space for two copies
-// of it. No row is copied twice.
-fn Workspace.compress(edit self, growing: Size, slack: Size) {
+// Packs the rows toward the start, keeping their order. It leaves `extra` slots after `growing`,
+// and shares `spare` more among the rows that have grown. The room is opened where the row is,
+// since taking it to the end would need space for two copies of it. No row is copied twice.
+fn Workspace.compress(edit self, growing: Size, extra: Size, spare: Size) {
   @stats.compressions += 1
 
-  // The rows that follow the opening may have to go up, until the holes between them have absorbed
-  // it. The first pass skips those, and moves the rows that go down.
-  var start = 0, cursor = @first, last_rising = growing, rising_end = 0
+  var grown_entries = 0, cursor = @first
   while cursor is some(row) {
-    span = @spans[row]
-    if start < span.start { @relocate(row, start) }
-    if start > span.start { (last_rising, rising_end) = (row, start + span.size) }
-    start += span.size
-    if row == growing { start += slack }
-    cursor = span.next
+    if @spans[row].has_grown { grown_entries += @spans[row].size }
+    cursor = @spans[row].next
   }
 
-  // They go last one first, so that none lands on a row that has yet to move.
-  while last_rising != growing {
-    rising_end -= @spans[last_rising].size
-    @relocate(last_rising, rising_end)
-    last_rising = @spans[last_rising].previous else panic("the rising rows follow the growing one")
+  // The rows that go down move first to last, and then those that go up move last to first. That
+  // way none lands on a row that has yet to move.
+  var start = 0
+  cursor = @first
+  while cursor is some(row) {
+    if start < @spans[row].start { @relocate(row, start) }
+    start += @spans[row].packed_size(grown_entries, spare) + if row == growing { extra } else { 0 }
+    cursor = @spans[row].next
   }
+
+  cursor = @last
+  while cursor is some(row) {
+    start -= @spans[row].packed_size(grown_entries, spare) + if row == growing { extra } else { 0 }
+    if start > @spans[row].start { @relocate(row, start) }
+    cursor = @spans[row].previous
+  }
+}
+
+// The slots that a compression gives the row, for its entries and its slack.
+fn Span.packed_size(self, grown_entries: Size, spare: Size) -> Size {
+  @size + if @has_grown { placement.share(@size, grown_entries, spare) } else { 0 }
 }

@@ -28,7 +28,7 @@ fn copies_per_entry(workspace: Workspace) -> F64 {
 
 test "rows that grow in turn" {
   (rows, size) = each((2, 500), (2, 20_000), (3, 20_000), (100, 50), (100, 1000))
-  var workspace = workspace_of(rows * size * 3 / 2, List.filled(rows, 0))
+  var workspace = workspace_of(rows * size * each(110, 150) / 100, List.filled(rows, 0))
   for _ in 0..size {
     for row in 0..rows { append(edit workspace, row) }
   }
@@ -38,8 +38,19 @@ test "rows that grow in turn" {
 
 test "rows that grow at random" {
   (rows, size) = each((2, 20_000), (1000, 10), (100, 50), (100, 1000))
-  var workspace = workspace_of(rows * size * 3 / 2, List.filled(rows, 0)), rng = random.new(1)
+  var workspace = workspace_of(rows * size * each(110, 150) / 100, List.filled(rows, 0))
+  var rng = random.new(1)
   for _ in 0..rows * size { append(edit workspace, rng.below(rows)) }
+  expect copies_per_entry(workspace) <= 15.0
+}
+
+test "rows that are loaded side by side, and then all grow by a tenth" {
+  size = each(100, 1000)
+  var workspace = workspace_of(120 * size, List.filled(100, size))
+  for _ in 0..size / 10 {
+    for row in 0..100 { append(edit workspace, row) }
+  }
+
   expect copies_per_entry(workspace) <= 15.0
 }
 

@@ -25,6 +25,7 @@ type DenseRow = List<F64?>
 type Trial {
   workspace: Workspace,
   rows: Map<Int, DenseRow> = Map(),
+  grown: Set<Int> = Set(),
   rows_added: Int = 0,
   peak: Int = 0,
   refusals: Int = 0,
@@ -127,13 +128,14 @@ fn Trial.change(edit self, row: Int, wanted: DenseRow, call: fn(edit Workspace) 
   }
 
   call(edit @workspace)
+  if extra > 0 and @rows.has(row) { @grown.add(row) }
   @rows[row] = wanted
-  check_moves(before, @workspace, row, extra)
+  check_moves(before, @workspace, row, extra, @grown)
 }
 
 fn end_of(places: [Place]) -> Int { places.map(place => place.start + place.size).max() else 0 }
 
-fn check_moves(before: Workspace, after: Workspace, row: Int, extra: Int) {
+fn check_moves(before: Workspace, after: Workspace, row: Int, extra: Int, grown: Set<Int>) {
   capacity = before.capacity()
   var was = before.layout()
   if not before.has_row(row) {
@@ -164,7 +166,8 @@ fn check_moves(before: Workspace, after: Workspace, row: Int, extra: Int) {
     stats.moves_to_end += 1
   } else {
     expect now[0].start == 0
-    expect now[..now.size - 1].all(place => place.row == row or place.slack == 0)
+    expect now[..now.size - 1].all(place => grown.has(place.row) or place.slack == 0)
+    expect 2 * (capacity - end_of(now)) >= capacity - after.used
     stats.compressions += 1
   }
 
