@@ -11,6 +11,8 @@ pub fn Slots.new(capacity: Size) -> Slots {
 
 // Copies `count` entries to another place, which may overlap where they are.
 pub fn Slots.move(edit self, from: Size, to: Size, count: Size) {
+  require max(from, to) + count <= min(@columns.size, @values.size)
+
   claim @columns[to..to + count] == (old @columns)[from..from + count]
   claim identical(@values[to..to + count], (old @values)[from..from + count])
 
