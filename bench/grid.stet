@@ -47,7 +47,7 @@ fn coupled(side: Size, node: Size) -> List<Int> {
 
 // Lists a rectangle's nodes: first each half, and then the line that separates them.
 // allow(may-not-terminate): each call halves the rectangle's longer side.
-fn dissect(side: Size, left: Int, right: Int, top: Int, bottom: Int) -> List<Int> {
+pub fn dissect(side: Size, left: Int, right: Int, top: Int, bottom: Int) -> List<Int> {
   (width, height) = (right - left, bottom - top)
   if width == 0 or height == 0 { return [] }
   if width >= height {
