@@ -1,0 +1,95 @@
+// The upper triangular factor. It's most of a solution's memory, so the pivot rows of a panel share
+// one description of their columns, and an entry takes just the 8 bytes of its value.
+
+import ./panel { Pivot, Steps, steps_before }
+import ./pivot_rows { Segment }
+import ./runs { Run }
+
+// The pivot rows of one panel.
+type Block {
+  inside: List<Steps>,      // For each row, the panel's columns that it has after its pivot.
+  segments: List<Segment>,  // The columns to the right of the panel.
+  values: List<F64>,        // Each row's pivot and then its other entries, with the last row first.
+}
+
+pub type Triangle {
+  pub readonly entries: Size = 0,
+  blocks: List<Block> = [],
+  right_sides: List<F64> = [],
+  selected: List<Run> = [],
+}
+
+pub fn Triangle.new(size: Size) -> Triangle {
+  var triangle = Triangle {}
+  triangle.right_sides.reserve_exact(size)
+  triangle
+}
+
+// Adds the next panel's rows. `beyond` has a line of `stride` values for each, as `segments` says.
+pub fn Triangle.add(edit self, pivots: [Pivot], segments: [Segment], beyond: [F64], stride: Size) {
+  inside = List.filled_by(pivots.size, step => {
+    pivots[step].present & steps_before(pivots.size) & ~steps_before(step + 1)
+  })
+
+  var values = List<F64>()
+  values.reserve_exact(
+    inside.sum(steps => 1 + steps.count_ones())
+      + segments.sum(segment => Int(segment.count) * segment.steps.count_ones())
+  )
+
+  for step, pivot in reverse pivots {
+    var pending = inside[step] | (Steps(1) << step)
+    while pending != 0 {
+      values.push(pivot.entries[pending.trailing_zeros()])
+      pending &= pending - 1
+    }
+
+    line = beyond.chunk(step, stride)
+    pivot_rows.select(segments, Steps(1) << step, edit @selected)
+    for run in @selected { values.extend(line[run.source..run.source + run.count]) }
+  }
+
+  for pivot in pivots { @right_sides.push(pivot.right_side) }
+  @entries += values.size
+  @blocks.push(Block { inside, segments: copy segments, values })
+}
+
+const negative_zero_bits = u64(1) << 63
+
+// Returns none if an unknown isn't finite, or is a zero whose sign isn't sure. Dense blocks don't
+// keep the sign of an entry that's zero, and that can only show where the right side is -0.
+pub fn Triangle.substitute_back(take self) -> List<F64>? {
+  var unknowns = take @right_sides, selected = List<Run>(), first = unknowns.size
+  for block in reverse @blocks {
+    first -= block.inside.size
+    var at: Size = 0
+    for step, inside in reverse block.inside {
+      (pivot_at, right_side) = (at, unknowns[first + step])
+      at += 1
+
+      var total = right_side, pending = inside
+      while pending != 0 {
+        total -= block.values[at] * unknowns[first + pending.trailing_zeros()]
+        pending &= pending - 1
+        at += 1
+      }
+
+      pivot_rows.select(block.segments, Steps(1) << step, edit selected)
+      for run in selected {
+        known = unknowns[run.column..run.column + run.count]
+        for offset, value in block.values[at..at + known.size] { total -= value * known[offset] }
+        at += run.count
+      }
+
+      unknown = total / block.values[pivot_at]
+      if not unknown.is_finite() { return none }
+      if total == 0.0 and right_side.bits() == negative_zero_bits and at > pivot_at + 1 {
+        return none
+      }
+
+      unknowns[first + step] = unknown
+    }
+  }
+
+  unknowns
+}
