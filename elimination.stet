@@ -5,9 +5,14 @@
 
 pub module
 
-part stepwise
+part blocked, stepwise
 
 import ./fillrows { Column, Full, SparseRow, Stats, Workspace }
+import ./panel { Panel }
+import ./pivot_rows { PivotRows }
+import ./triangle { Triangle }
+import ./updates { Updates }
+import ./usage
 
 pub data Solution { unknowns: List<F64>, report: Report }
 
@@ -50,7 +55,7 @@ pub fn solve(matrix: [SparseRow], right_side: [F64], capacity: Size? = none) -> 
   entries = entry_count(matrix)
   if capacity is some(limit) and limit < entries { fail :workspace_too_small(entries) }
 
-  solve_stepwise(matrix, right_side, capacity)
+  solve_blocked(matrix, right_side, capacity) else solve_stepwise(matrix, right_side, capacity)
 }
 
 fn check_input(matrix: [SparseRow], right_side: [F64]) fails Problem {
@@ -67,3 +72,20 @@ fn entry_count(matrix: [SparseRow]) -> Size { matrix.sum(row => row.size()) }
 
 // A capacity with enough to spare that compressions are rare.
 fn roomy(entries: Size) -> Size { entries + entries / 2 }
+
+fn is_crowded(entries: Size, capacity: Size) -> Bool { entries + entries / 4 > capacity }
+
+// For each column, a linked list of the rows that begin with it.
+type Waiting { first: List<Size?>, next: List<Size?> }
+
+fn Waiting.new(size: Size) -> Waiting {
+  Waiting { first: List.filled<Size?>(size, none), next: List.filled<Size?>(size, none) }
+}
+
+// Has the row wait for its first column. An empty row is never a pivot, so it leaves some column
+// without one, and the matrix is reported as singular there.
+fn Waiting.add(edit self, row: Size, columns: [Column]) {
+  column = columns.first() else return
+  @next[row] = @first[column]
+  @first[column] = row
+}

@@ -1,3 +1,7 @@
+import random
+
+import ./bench/structures
+
 // Leaves out the zeros.
 fn matrix_of(rows: [List<F64>]) -> List<SparseRow> {
   rows.map(row => {
@@ -66,4 +70,118 @@ test "each problem is put in words" {
   expect "{Problem.singular(2)}" == "the matrix is singular: column 2 has no pivot"
   expect "{Problem.overflow}" == "a number grew too large during elimination"
   expect "{Problem.workspace_too_small(9)}" == "the workspace needs room for at least 9 entries"
+}
+
+// All that a caller can learn, apart from how the room was made. It tells -0 from 0.
+type Answer = solved(List<u64>, needed: Size, fill: Size, finished: Size) | refused(Problem)
+
+fn answer_of(solver: fn() -> Solution fails Problem) -> Answer {
+  solution = solver() catch problem { return :refused(problem) }
+  report = solution.report
+  expect report.needed <= report.capacity
+  :solved(solution.unknowns.map(x => x.bits()), report.needed, report.fill, report.finished_entries)
+}
+
+// Compares the two ways of solving, with capacities on both sides of what's needed.
+fn expect_same_as_stepwise(matrix: [SparseRow], right_side: [F64]) {
+  plain = answer_of(() => solve_stepwise(matrix, right_side, none))
+  expect answer_of(() => solve(matrix, right_side)) == plain
+
+  entries = entry_count(matrix)
+  needed = if plain is :solved(_, size, _, _) { size } else { entries + entries / 3 }
+  for capacity in [needed, max(needed - 1, entries), (entries + needed) / 2] {
+    wanted = answer_of(() => solve_stepwise(matrix, right_side, capacity))
+    expect answer_of(() => solve(matrix, right_side, capacity)) == wanted
+  }
+}
+
+// `solve` would hide a fault that made the panels give up, by starting again a step at a time.
+fn expect_panels_solve(matrix: [SparseRow], right_side: [F64]) {
+  plain = answer_of(() => solve_stepwise(matrix, right_side, none))
+  capacity: Size? = if plain is :solved(_, needed, _, _) { needed } else { none }
+  expect answer_of(() => solve_blocked(matrix, right_side, capacity) else panic("gave up")) == plain
+}
+
+test "panels give the stepwise answers for real structures" {
+  equations = match each(0..4) {
+    0 => structures.frame(12, 5)
+    1 => structures.frame(12, 5, meter: 1000.0)
+    2 => structures.frame(0, 40)
+    else => structures.mesh(13)
+  }
+
+  expect_same_as_stepwise(equations.matrix, equations.loads)
+  expect_panels_solve(equations.matrix, equations.loads)
+}
+
+type Shape = scattered | banded | arrow | upper | lower | blocks
+
+fn has_entry(edit rng: random.Rng, shape: Shape, size: Int, row: Int, column: Int) -> Bool {
+  match shape {
+    :scattered => rng.below(size) < 2
+    :banded => -9 <= row - column <= 20 and rng.below(4) == 0
+    :arrow => row % 50 == 45 or column % 60 == 3
+    :upper => column > row and rng.below(8) == 0
+    :lower => column < row and (column % 40 == 0 or rng.below(30) == 0)
+    :blocks => row / 11 == column / 11
+  }
+}
+
+// The rows are shuffled, so the pivots come from all over.
+fn random_system(
+  edit rng: random.Rng,
+  shape: Shape,
+  size: Size,
+  numbers: [F64],
+) -> (List<SparseRow>, List<F64>) {
+  var matrix = List<SparseRow>()
+  for row in 0..size {
+    var columns = List<Column>(), values = List<F64>()
+    for column in 0..size {
+      if column != row and not has_entry(edit rng, shape, size, row, column) { continue }
+      columns.push(Column(column))
+      values.push(
+        if column == row { F64(1 + rng.below(3)) } else { numbers[rng.below(numbers.size)] }
+      )
+    }
+
+    matrix.push(SparseRow.new(columns, values))
+  }
+
+  rng.shuffle(edit matrix)
+  (matrix, List.filled_by(size, _ => numbers[rng.below(numbers.size)]))
+}
+
+// Small whole numbers give ties between pivots, stored zeros and exact cancellation.
+const whole_numbers: List<F64> = [-3.0, -2.0, -1.0, 0.0, 1.0, 2.0, 3.0]
+
+test "panels give the stepwise answers for any shape" (seed: u32, shape: Shape) {
+  var rng = random.new(seed)
+  (matrix, right_side) = random_system(edit rng, shape, rng.below(140), whole_numbers)
+  expect_same_as_stepwise(matrix, right_side)
+  expect_panels_solve(matrix, right_side)
+}
+
+test "so they do with zeros of either sign, underflow and overflow" (seed: u32, shape: Shape) {
+  var rng = random.new(seed)
+  numbers: List<F64> = match rng.below(4) {
+    0 => [0.0, -0.0, 1.0, -1.0]
+    1 => [-0.0, -0.0, -0.0, -0.0, -0.0, 0.0, -1.0]
+    2 => [1e-200, -1e-170, 5e-324, -0.0, 1.0, 1e150]
+    else => [1.7e308, -1.7e308] + whole_numbers.repeat(1 + rng.below(9))
+  }
+
+  (matrix, right_side) = random_system(edit rng, shape, rng.below(80), numbers)
+  expect_same_as_stepwise(matrix, right_side)
+}
+
+test "the sign of a stored zero reaches an unknown whose right side is -0" {
+  // The first step is of no concern to the second row, but a dense block adds 0 to its -0.
+  matrix = [
+    SparseRow.new([0, 2], [-1.0, 1.0]),
+    SparseRow.new([1, 2], [1.0, -0.0]),
+    SparseRow.new([2], [1.0]),
+  ]
+
+  expect_same_as_stepwise(matrix, [1.0, -0.0, 1.0])
 }

@@ -5,10 +5,11 @@
 
 pub module
 
-part storage
+part storage, bulk
 
 import ./merge
 import ./placement
+import ./runs
 import ./slots { Slots }
 import ./sparse_row
 
@@ -188,9 +189,7 @@ pub fn Workspace.finish(edit self, row: Int) -> SparseRow {
     panic("a stored row is in column order")
   }
 
-  @unlink(row)
-  @spans[row].is_finished = true
-  @used -= entries.size()
+  @release(row)
   entries
 }
 

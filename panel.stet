@@ -97,6 +97,18 @@ pub inline fn Panel.factor(self, member: Size, step: Size) -> F64 {
   @tiles[member / lanes].entries[step][member % lanes]
 }
 
+// Counts the entries that the steps have turned into factors.
+pub simd fn Panel.eliminated_entries(self) -> Size {
+  inside = steps_before(@pivots.size)
+  var count = 0
+  for step, pivot in @pivots { count += (pivot.present & steps_before(step)).count_ones() }
+  for tile in @tiles {
+    for present in tile.present { count += (present & inside).count_ones() }
+  }
+
+  count
+}
+
 // A panel with this many members is cheap, however few of them a step concerns.
 const few_members = 64
 

@@ -11,6 +11,8 @@ pub const strip = 2 * lanes
 // Consecutive columns, which the pivot rows of just these steps have.
 pub data Segment { column: Column, count: u32, steps: Steps }
 
+pub fn Segment.end(self) -> Size { Size(@column) + @count }
+
 // Columns that the pivot rows of `given` had from the start, and those of `steps` have in the end.
 pub data Origin { count: Size, given: Steps, steps: Steps }
 
@@ -96,9 +98,7 @@ fn PivotRows.find_segments(edit self, pivots: [Pivot]) {
     count = @edges[number + 1] - edge
     @origins.push(Origin { count, given, steps })
     @width += count
-    if edit @segments.last() is some(last)
-        and last.steps == steps
-        and Int(last.column) + last.count == edge {
+    if edit @segments.last() is some(last) and last.steps == steps and last.end() == edge {
       last.count += u32(count)
     } else {
       @segments.push(Segment { column: Column(edge), count: u32(count), steps })
@@ -178,7 +178,7 @@ pub fn select(segments: [Segment], steps: Steps, edit selected: List<Run>) {
         selected.push(Run { column: segment.column, count: segment.count, source })
       }
 
-      end = Int(segment.column) + segment.count
+      end = segment.end()
     }
 
     source += segment.count

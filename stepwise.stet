@@ -8,8 +8,7 @@ fn solve_stepwise(matrix: [SparseRow], right_side: [F64], capacity: Size?) -> So
     workspace: Workspace.new(capacity else roomy(entry_count(matrix))),
     may_enlarge: capacity is none,
     right_side: copy right_side,
-    first_waiting: List.filled<Size?>(matrix.size, none),
-    next_waiting: List.filled<Size?>(matrix.size, none),
+    waiting: Waiting.new(matrix.size),
   }
 
   system.triangulate(matrix) catch Full(full) { fail :workspace_too_small(full.needed) }
@@ -26,10 +25,7 @@ type System {
   workspace: Workspace,
   may_enlarge: Bool,
   right_side: List<F64>,
-
-  // For each column, a linked list of the rows that begin with it.
-  first_waiting: List<Size?>,
-  next_waiting: List<Size?>,
+  waiting: Waiting,
   finished: List<Finished> = [],
   fill: Size = 0,
 }
@@ -44,23 +40,17 @@ fn System.triangulate(edit self, matrix: [SparseRow]) {
   }
 }
 
-// Has the row wait for its first column. An empty row is never a pivot, so it leaves some column
-// without one, and the matrix is reported as singular there.
-fn System.enqueue(edit self, row: Size) {
-  column = @workspace.columns(row).first() else return
-  @next_waiting[row] = @first_waiting[column]
-  @first_waiting[column] = row
-}
+fn System.enqueue(edit self, row: Size) { @waiting.add(row, @workspace.columns(row)) }
 
 // Removes the column from every row that has it. Doing that before any row fills in means that the
 // workspace that's needed doesn't depend on the order in which rows are updated.
 fn System.take_leads(edit self, column: Size, edit leads: List<Lead>) {
   leads.clear()
-  var cursor = @first_waiting[column]
+  var cursor = @waiting.first[column]
   while cursor is some(row) {
     value = @workspace.remove(row, Column(column)) else panic("a row waits for its first column")
     leads.push(Lead { row, value })
-    cursor = @next_waiting[row]
+    cursor = @waiting.next[row]
   }
 }
 
@@ -93,7 +83,7 @@ fn System.eliminate(edit self, leads: [Lead], pivot: Lead) {
 fn System.update(edit self, row: Size, factor: F64, pivot_row: SparseRow) {
   used = @workspace.used
   most = used + pivot_row.size()
-  if @may_enlarge and most + most / 4 > @workspace.capacity() { @workspace.enlarge(roomy(most)) }
+  if @may_enlarge and is_crowded(most, @workspace.capacity()) { @workspace.enlarge(roomy(most)) }
   @workspace.add_scaled(row, factor, pivot_row)
   @fill += @workspace.used - used
 }

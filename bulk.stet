@@ -1,0 +1,35 @@
+// What elimination needs in order to change many entries of a row at once.
+
+part of fillrows
+
+// Where the row starts and ends in `all_values`.
+internal fn Workspace.extent(self, row: Size) -> (Size, Size) {
+  (@spans[row].start, @spans[row].end())
+}
+
+internal fn Workspace.all_values(self) -> edit [F64] { @slots.values[..] }
+
+internal fn Workspace.remove_first(edit self, row: Size, count: Size) {
+  edit span = @spans[row]
+  span.start += count
+  span.size -= count
+  @used -= count
+}
+
+// Gives the row the columns of the gaps, which add up to `fill`. The caller has to open the same
+// gaps in its values, whose spare slots are left at the end.
+internal fn Workspace.insert_columns(edit self, row: Size, gaps: [runs.Gap], fill: Size)
+    fails Full {
+  @grow(row, fill)
+  span = @spans[row]
+  runs.open_gaps(edit @slots.columns[span.start..span.end()], gaps, fill, (gap, edit slots) => {
+    for at, edit slot in slots { slot = Column(gap.column + at) }
+  })
+}
+
+// Finishes a row without returning its entries.
+internal fn Workspace.release(edit self, row: Size) {
+  @unlink(row)
+  @spans[row].is_finished = true
+  @used -= @spans[row].size
+}
