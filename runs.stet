@@ -15,6 +15,8 @@ pub data Gap { column: Size, count: Size, target: Size }
 // Entries that are side by side both in the buffer and in the row, once it has its fill.
 pub data Overlap { source: Size, target: Size, count: Size }
 
+pub inline fn Overlap.source_end(self) -> Size { @source + @count }
+
 // Counts the consecutive columns from position `from` on, up to `most`.
 pub inline fn length_at(columns: [Column], from: Size, most: Size) -> Size {
   first = Int(columns[from])
@@ -50,7 +52,7 @@ pub fn plan(
     target = at + fill
     if overlaps.size > first_overlap
         and edit overlaps.last() is some(last)
-        and last.source + last.count == run.source
+        and last.source_end() == run.source
         and last.target + last.count == target {
       last.count += run.count
     } else {

@@ -23,7 +23,6 @@ pub type Updates {
   pub readonly fill: Size = 0,
   gaps: List<Gap> = [],
   overlaps: List<Overlap> = [],
-  scratch: List<F64> = [],
 }
 
 pub fn Updates.new() -> Updates { Updates {} }
@@ -74,71 +73,139 @@ pub fn Updates.apply(edit self, edit workspace: Workspace, panel: Panel, pivots:
 
   for edit update in @rows { (update.start, update.end) = workspace.extent(update.row) }
 
-  @scratch.grow_to(lanes * pivots.stride, 0.0)
-  for group in @rows.chunks(lanes) {
-    update_group(edit workspace.all_values(), group, @gaps, @overlaps, panel, pivots, edit @scratch)
+  work = Work { gaps: @gaps, overlaps: @overlaps, panel, pivots }
+  update_rows(edit workspace.all_values(), 0, @rows, work)
+}
+
+// What the updates of all the rows read.
+type Work { gaps: [Gap], overlaps: [Overlap], panel: read Panel, pivots: read PivotRows }
+
+// `values` holds the workspace's slots from `base` on.
+simd fn update_rows(edit values: [F64], base: Size, rows: [Update], work: Work) {
+  for group in rows.chunks(lanes) {
+    for update in group {
+      gaps = work.gaps[update.gaps.0..update.gaps.1]
+      edit row = values[update.start - base..update.end - base]
+      runs.open_gaps(edit row, gaps, update.fill, (_, edit slots) => slots.fill(0.0))
+    }
+
+    update_group(edit values, base, group, work)
   }
 }
 
-// Updates up to `lanes` rows, in a scratch block that has the pivot rows' columns.
-simd fn update_group(
-  edit values: [F64],
-  group: [Update],
-  gaps: [Gap],
-  overlaps: [Overlap],
-  panel: Panel,
-  pivots: PivotRows,
-  edit scratch: [F64],
-) {
-  require group.size <= lanes
+// Where a row has got to, in its overlaps.
+type Cursor { start: Size, next: Size, end: Size }
 
-  stride = pivots.stride
+// Updates up to `lanes` rows, a strip at a time. The last row of a smaller group is also given the
+// spare lanes, which then compute and store the same values as it does.
+inline fn update_group(edit values: [F64], base: Size, group: [Update], work: Work) {
+  require 0 < group.size <= lanes
+
   var factors = [[0.0; lanes]; max_width], applied: Steps = 0
-  for lane, update in group {
-    edit row = values[update.start..update.end]
-    own_gaps = gaps[update.gaps.0..update.gaps.1]
-    runs.open_gaps(edit row, own_gaps, update.fill, (_, edit slots) => slots.fill(0.0))
-    for part in overlaps[update.overlaps.0..update.overlaps.1] {
-      to = lane * stride + part.source
-      scratch[to..to + part.count].copy_from(row[part.target..part.target + part.count])
+  var cursors = [Cursor { start: 0, next: 0, end: 0 }; lanes]
+  for lane in 0..lanes {
+    update = group[min(lane, group.size - 1)]
+    for step in 0..max_width { factors[step][lane] = work.panel.factor(update.member, step) }
+    applied |= update.applied
+    cursors[lane] = Cursor {
+      start: update.start - base,
+      next: update.overlaps.0,
+      end: update.overlaps.1,
+    }
+  }
+
+  // Up to `unbroken`, column `at` of the pivot rows meets `shifts[lane] + at` in each row.
+  var shifts = [0; lanes], unbroken = 0, staged = [0.0; lanes * strip]
+  for number, strip_steps in work.pivots.strip_steps {
+    (at, steps) = (number * strip, strip_steps & applied)
+    if steps == 0 { continue }
+    if at + strip > unbroken {
+      unbroken = advance(edit cursors, edit shifts, work.overlaps, at)
     }
 
-    for step in 0..max_width { factors[step][lane] = panel.factor(update.member, step) }
-    applied |= update.applied
+    if at + strip <= unbroken {
+      add_products(edit values, lane => shifts[lane] + at, factors, steps, work.pivots, at)
+      continue
+    }
+
+    // Some row has other columns among these, or lacks some, so the strip is updated in a copy.
+    each_piece(cursors, work.overlaps, at, (slot, place, count) => {
+      staged[place..place + count].copy_from(values[slot..slot + count])
+    })
+
+    add_products(edit staged, lane => lane * strip, factors, steps, work.pivots, at)
+    each_piece(cursors, work.overlaps, at, (slot, place, count) => {
+      values[slot..slot + count].copy_from(staged[place..place + count])
+    })
+  }
+}
+
+// Passes the overlaps that end by `at`, and returns how far from there all the rows are unbroken.
+inline fn advance(
+  edit cursors: [Cursor; lanes],
+  edit shifts: [Int; lanes],
+  overlaps: [Overlap],
+  at: Size,
+) -> Int {
+  var unbroken = Int.max_value()
+  for lane, edit cursor in cursors {
+    while cursor.next < cursor.end and overlaps[cursor.next].source_end() <= at { cursor.next += 1 }
+    if cursor.next < cursor.end and overlaps[cursor.next].source <= at {
+      overlap = overlaps[cursor.next]
+      shifts[lane] = cursor.start + overlap.target - overlap.source
+      unbroken = min(unbroken, overlap.source_end())
+    } else {
+      unbroken = at
+    }
   }
 
-  for number, steps in pivots.strip_steps {
-    if steps & applied == 0 { continue }
-    add_products(edit scratch, pivots.values, stride, number * strip, factors, steps & applied)
-  }
+  unbroken
+}
 
-  for lane, update in group {
-    edit row = values[update.start..update.end]
-    for part in overlaps[update.overlaps.0..update.overlaps.1] {
-      from = lane * stride + part.source
-      row[part.target..part.target + part.count].copy_from(scratch[from..from + part.count])
+// Visits the rows' entries in the strip that begins at `at`. It passes the slot of each piece, its
+// place in a block with a strip for each lane, and its size.
+inline fn each_piece(
+  cursors: [Cursor; lanes],
+  overlaps: [Overlap],
+  at: Size,
+  visit: fn(Int, Int, Int),
+) {
+  for lane, cursor in cursors {
+    for overlap in overlaps[cursor.next..cursor.end] {
+      if overlap.source >= at + strip { break }
+      (from, to) = (max(overlap.source, at), min(overlap.source_end(), at + strip))
+      visit(
+        cursor.start + overlap.target + from - overlap.source,
+        lane * strip + from - at,
+        to - from,
+      )
     }
   }
 }
 
-// Adds the steps' pivot rows to one strip of the scratch block, which stays in registers meanwhile.
-// A fused multiply-add would round differently from elimination a column at a time.
+// Adds the steps' pivot rows to one strip of each row, which stays in registers meanwhile. A fused
+// multiply-add would round differently from elimination a column at a time.
 inline fn add_products(
-  edit scratch: [F64],
-  pivot_values: [F64],
-  stride: Size,
-  offset: Size,
+  edit values: [F64],
+  place_of: fn(Size) -> Int,
   factors: [Lanes; max_width],
   steps: Steps,
+  pivots: PivotRows,
+  at: Size,
 ) {
   var sums = [[[0.0; lanes]; 2]; lanes]
-  for row in 0..lanes { sums[row] = load<2>(scratch, row * stride + offset) }
+  for row in 0..lanes {
+    sums[row] = load<2>(values, place_of(row))
+    values.prefetch(place_of(row) + 2 * strip)
+    values.prefetch(place_of(row) + 2 * strip + lanes)
+  }
 
+  (lines, stride) = (pivots.values[at..], pivots.stride)
   var pending = steps
   while pending != 0 {
     step = pending.trailing_zeros()
     pending &= pending - 1
-    added = load<2>(pivot_values, step * stride + offset)
+    added = load<2>(lines, step * stride)
     for row in 0..lanes {
       factor = factors[step][row]
       for vector in 0..2 {
@@ -147,5 +214,5 @@ inline fn add_products(
     }
   }
 
-  for row in 0..lanes { store(edit scratch, row * stride + offset, sums[row]) }
+  for row in 0..lanes { store(edit values, place_of(row), sums[row]) }
 }
