@@ -8,7 +8,7 @@ fn solve_blocked(matrix: [SparseRow], right_side: [F64], capacity: Size?) -> Sol
     fails Problem {
   entries = entry_count(matrix)
   var system = Blocked {
-    workspace: Workspace.new(capacity else roomy(entries)),
+    workspace: Workspace.of_rows(matrix, capacity else roomy(entries)),
     may_enlarge: capacity is none,
     right_side: copy right_side,
     waiting: Waiting.new(matrix.size),
@@ -46,7 +46,7 @@ type Blocked {
 
 // Returns false if a number overflowed.
 fn Blocked.triangulate(edit self, matrix: [SparseRow]) -> Bool {
-  for entries in matrix { @waiting.add(@workspace.add_row(entries), entries.columns) }
+  for row, entries in matrix { @waiting.add(row, entries.columns) }
 
   var first = 0
   while first < matrix.size {

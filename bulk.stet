@@ -2,6 +2,25 @@
 
 part of fillrows
 
+// Makes a workspace with these rows, and stores them last to first. Elimination mostly takes them
+// in order, so those that it hasn't reached stay packed at the start, and no compression moves
+// them.
+internal fn Workspace.of_rows(rows: [SparseRow], capacity: Size) -> Workspace {
+  var workspace = Workspace.new(capacity)
+  workspace.spans = List.filled(rows.size, Span { start: 0 })
+  for row, entries in reverse rows {
+    (start, end) = (workspace.used, workspace.used + entries.size())
+    workspace.slots.columns[start..end].copy_from(entries.columns)
+    workspace.slots.values[start..end].copy_from(entries.values)
+    workspace.spans[row] = Span { start, size: entries.size() }
+    workspace.link_last(row)
+    workspace.used = end
+  }
+
+  workspace.peak = workspace.used
+  workspace
+}
+
 // Where the row starts and ends in `all_values`.
 internal fn Workspace.extent(self, row: Size) -> (Size, Size) {
   (@spans[row].start, @spans[row].end())
@@ -30,6 +49,7 @@ internal fn Workspace.insert_columns(edit self, row: Size, gaps: [runs.Gap], fil
 // Finishes a row without returning its entries.
 internal fn Workspace.release(edit self, row: Size) {
   @unlink(row)
+  @set_grown(row, false)
   @spans[row].is_finished = true
   @used -= @spans[row].size
 }

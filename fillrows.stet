@@ -22,6 +22,7 @@ pub type Workspace {
   spans: List<Span> = [],  // By row number.
   first: Size? = none,     // In storage order, as is `last`.
   last: Size? = none,
+  grown_rows: Size = 0,          // The unfinished rows whose `has_grown` is set.
   fills: List<merge.Fill> = [],  // Scratch space, kept so that an update needn't allocate.
   pub readonly used: Size = 0,   // The entries that it holds now.
   pub readonly peak: Size = 0,   // The most that it has held at once.
@@ -75,7 +76,7 @@ pub fn Workspace.add_row(edit self, entries: SparseRow) -> Size fails Full {
   @spans.push(Span { start: @tail_start() })
   @link_last(row)
   @grow(row, size)
-  @spans[row].has_grown = false  // Its first entries are no sign that it'll need more.
+  @set_grown(row, false)  // Its first entries are no sign that it'll need more.
 
   start = @spans[row].start
   @slots.columns[start..start + size].copy_from(entries.columns)

@@ -195,3 +195,13 @@ test "a refused call succeeds once the workspace has the capacity that it asked 
 
   expect workspace.picture() == "aaaabbc"
 }
+
+test "rows that are loaded together lie last to first, and stay put until they grow" {
+  var workspace = Workspace.of_rows([row_of([1]), row_of([2, 3]), row_of([4]), row_of([5, 6])], 7)
+  expect workspace.picture() == "ddcbba." and workspace.used == 6
+  expect workspace.columns(1) == [2, 3] and workspace.values(3) == [5.0, 6.0]
+  _ = workspace.finish(1)
+  _ = workspace.add_row(row_of([7, 8, 9]))
+  expect workspace.picture() == "ddcaeee"
+  expect workspace.stats == Stats { compressions: 1, copied: 1 }
+}

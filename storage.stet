@@ -36,7 +36,7 @@ fn Workspace.slack(self, row: Size) -> Size {
 // Adds `extra` slots to the end of a row, for the caller to fill. Any row may move.
 fn Workspace.grow(edit self, row: Size, extra: Size) fails Full {
   choice = placement.choose(@surroundings(row), extra)
-  if choice is not :refuse { @spans[row].has_grown = true }
+  if choice is not :refuse { @set_grown(row, true) }
   match choice {
     :stay => {}
     :borrow(down, up) => @borrow(row, down, up)
@@ -48,6 +48,10 @@ fn Workspace.grow(edit self, row: Size, extra: Size) fails Full {
   @spans[row].size += extra
   @used += extra
   @peak = max(@peak, @used)
+}
+
+fn Workspace.set_grown(edit self, row: Size, has_grown: Bool) {
+  @grown_rows += Int(has_grown) - Int(replace(edit @spans[row].has_grown, has_grown))
 }
 
 fn Workspace.surroundings(self, row: Size) -> placement.Surroundings {
@@ -116,26 +120,38 @@ fn Workspace.relocate(edit self, row: Size, start: Size) {
 fn Workspace.compress(edit self, growing: Size, extra: Size, spare: Size) {
   @stats.compressions += 1
 
-  var grown_entries = 0, cursor = @first
-  while cursor is some(row) {
-    if @spans[row].has_grown { grown_entries += @spans[row].size }
-    cursor = @spans[row].next
+  // Rows that lie packed at the start and get no slack stay where they are. So going back from the
+  // end, the search can stop once the entries that it hasn't seen leave no room for a hole.
+  var grown_entries = 0, unseen = @used, grown_unseen = @grown_rows, first = growing, cursor = @last
+  while cursor is some(row) and (grown_unseen > 0 or @spans[row].end() > unseen) {
+    span = @spans[row]
+    if span.has_grown {
+      (grown_entries, grown_unseen) = (grown_entries + span.size, grown_unseen - 1)
+    }
+
+    unseen -= span.size
+    (first, cursor) = (row, span.previous)
   }
 
   // The rows that go down move first to last, and then those that go up move last to first. That
   // way none lands on a row that has yet to move.
-  var start = 0
-  cursor = @first
+  var start = unseen, going_up = 0
+  cursor = first
   while cursor is some(row) {
     if start < @spans[row].start { @relocate(row, start) }
+    if start > @spans[row].start { going_up += 1 }
     start += @spans[row].packed_size(grown_entries, spare) + if row == growing { extra } else { 0 }
     cursor = @spans[row].next
   }
 
   cursor = @last
-  while cursor is some(row) {
+  while going_up > 0 and cursor is some(row) {
     start -= @spans[row].packed_size(grown_entries, spare) + if row == growing { extra } else { 0 }
-    if start > @spans[row].start { @relocate(row, start) }
+    if start > @spans[row].start {
+      @relocate(row, start)
+      going_up -= 1
+    }
+
     cursor = @spans[row].previous
   }
 }
