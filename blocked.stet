@@ -65,11 +65,7 @@ fn Blocked.factor_panel(edit self, first: Size, limit: Size) -> panel.Outcome {
   @panel.restart(first)
   for column in first..limit {
     members = @panel.members.size
-    var cursor = @waiting.first[column]
-    while cursor is some(row) {
-      @panel.add(row, @workspace.columns(row), @workspace.values(row), @right_side[row])
-      cursor = @waiting.next[row]
-    }
+    @add_members(column)
 
     outcome = @panel.step()
     if outcome is not :eliminated {
@@ -79,6 +75,20 @@ fn Blocked.factor_panel(edit self, first: Size, limit: Size) -> panel.Outcome {
   }
 
   :eliminated
+}
+
+// Adds the rows that begin with the column. Each is fetched from memory a few turns ahead.
+fn Blocked.add_members(edit self, column: Size) {
+  var cursor = @waiting.first[column], ahead = cursor, lead = 0
+  while cursor is some(row) {
+    while lead < 6 and ahead is some(later) {
+      @workspace.prefetch_first(later, panel.max_width)
+      (ahead, lead) = (@waiting.next[later], lead + 1)
+    }
+
+    @panel.add(row, @workspace.columns(row), @workspace.values(row), @right_side[row])
+    (cursor, lead) = (@waiting.next[row], lead - 1)
+  }
 }
 
 fn Blocked.apply_panel(edit self) fails Full {

@@ -28,6 +28,20 @@ internal fn Workspace.extent(self, row: Size) -> (Size, Size) {
 
 internal fn Workspace.all_values(self) -> edit [F64] { @slots.values[..] }
 
+// Fetches the columns at both ends of a row, and the slots that it would grow into.
+internal inline fn Workspace.prefetch_ends(self, row: Size) {
+  span = @spans[row]
+  for line in 0..2 { @slots.columns.prefetch(span.start + 16 * line) }
+  for line in -1..3 { @slots.columns.prefetch(span.end() + 16 * line) }
+}
+
+// Fetches a row's first `count` entries.
+internal inline fn Workspace.prefetch_first(self, row: Size, count: Size) {
+  start = @spans[row].start
+  for at in 0..count + 1 by 16 { @slots.columns.prefetch(start + at) }
+  for at in 0..count + 1 by 8 { @slots.values.prefetch(start + at) }
+}
+
 internal fn Workspace.remove_first(edit self, row: Size, count: Size) {
   edit span = @spans[row]
   span.start += count
@@ -37,12 +51,16 @@ internal fn Workspace.remove_first(edit self, row: Size, count: Size) {
 
 // Gives the row the columns of the gaps, which add up to `fill`. The caller has to open the same
 // gaps in its values, whose spare slots are left at the end.
-internal fn Workspace.insert_columns(edit self, row: Size, gaps: [runs.Gap], fill: Size)
+internal simd fn Workspace.insert_columns(edit self, row: Size, gaps: [runs.Gap], fill: Size)
     fails Full {
   @grow(row, fill)
   span = @spans[row]
   runs.open_gaps(edit @slots.columns[span.start..span.end()], gaps, fill, (gap, edit slots) => {
-    for at, edit slot in slots { slot = Column(gap.column + at) }
+    var column = Column(gap.column)
+    for edit slot in slots {
+      slot = column
+      column = column +% 1
+    }
   })
 }
 

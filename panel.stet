@@ -93,8 +93,17 @@ pub fn Panel.right_side(self, member: Size) -> F64 {
   @tiles[member / lanes].right_sides[member % lanes]
 }
 
-pub inline fn Panel.factor(self, member: Size, step: Size) -> F64 {
-  @tiles[member / lanes].entries[step][member % lanes]
+// For each step, the factors of these members.
+pub inline fn Panel.factors(self, members: [Size; lanes]) -> [Lanes; max_width] {
+  var factors = [[0.0; lanes]; max_width]
+  tiles = @tiles[..]
+  for step in 0..@pivots.size {
+    for lane in 0..lanes {
+      factors[step][lane] = tiles[members[lane] / lanes].entries[step][members[lane] % lanes]
+    }
+  }
+
+  factors
 }
 
 // Counts the entries that the steps have turned into factors.

@@ -29,7 +29,7 @@ test "a whole panel has the textbook's pivots, factors and right sides" (seed: u
   }
 
   for row in left {
-    expect List.filled_by(max_width, step => panel.factor(row, step)) == rows[row][..max_width]
+    expect panel.factors([row; lanes]).map(factors => factors[0]) == rows[row][..max_width]
     expect panel.right_side(row) == rows[row][max_width]
   }
 }

@@ -3,7 +3,6 @@
 // Rows that have filled in are a few long runs. Columns rise strictly, so a run's two ends show
 // that a row has all of it, and nothing between them has to be read.
 
-import ./merge
 import ./sparse_row { Column }
 
 // Consecutive columns of an update, whose values begin at `source` in a dense buffer.
@@ -17,29 +16,59 @@ pub data Overlap { source: Size, target: Size, count: Size }
 
 pub inline fn Overlap.source_end(self) -> Size { @source + @count }
 
+// Searches end by testing this many columns at once, which takes no branch.
+const window = 16
+
+// Returns the first position in `from..to` that passes the test, or `to`. Those that pass have to
+// come after those that don't. Most answers are near one end or the other.
+inline fn first_passing(
+  columns: [Column],
+  from: Size,
+  to: Size,
+  passes: fn(Column, u32) -> Bool,
+) -> Size {
+  if columns.size < window {
+    var at = from
+    while at < to and not passes(columns[at], u32.wrap(at)) { at += 1 }
+    return at
+  }
+
+  var low = from, high = to, probe = from + window - 1
+  while high - low > window {
+    is_first = low == from
+    if passes(columns[probe], u32.wrap(probe)) { high = probe } else { low = probe + 1 }
+    probe = if is_first and low > from { high - window - 1 } else { (low + high) >> 1 }
+  }
+
+  start = min(low, columns.size - window)
+  tested = columns[start..start + window]
+  var passing: u32 = 0
+  for lane in 0..window {
+    passing |= if passes(tested[lane], u32.wrap(start) +% u32(lane)) { u32(1) << lane } else { 0 }
+  }
+
+  min(low + (passing >> (low - start)).trailing_zeros(), high)
+}
+
 // Counts the consecutive columns from position `from` on, up to `most`.
 pub inline fn length_at(columns: [Column], from: Size, most: Size) -> Size {
-  first = Int(columns[from])
-  limit = min(most, columns.size - from)
-  if Int(columns[from + limit - 1]) == first + limit - 1 { return limit }
+  end = min(from + most, columns.size)
+  skipped = columns[from] - u32(from)
+  if columns[end - 1] - u32(end - 1) == skipped { return end - from }
+  first_passing(columns, from, end, (column, at) => column -% at > skipped) - from
+}
 
-  // The run includes the offset `inside`, and ends by `outside`. Most that get here are short.
-  var inside = 0, outside = 1
-  while Int(columns[from + outside]) == first + outside {
-    inside = outside
-    outside = min(2 * outside, limit - 1)
-  }
+// Returns the first position from `from` on whose column isn't below `wanted`.
+inline fn seek(columns: [Column], from: Size, wanted: Column) -> Size {
+  if from == columns.size or columns[from] >= wanted { return from }
 
-  while outside - inside > 1 {
-    middle = (inside + outside) / 2
-    if Int(columns[from + middle]) == first + middle { inside = middle } else { outside = middle }
-  }
-
-  outside
+  // Columns rise by at least one, so it can't be further off than the columns are apart.
+  to = min(from + (wanted - columns[from]), columns.size)
+  first_passing(columns, from, to, (column, _) => column >= wanted)
 }
 
 // Lists what an update with these rising runs does to a row, and returns the size of its fill.
-pub fn plan(
+pub inline fn plan(
   columns: [Column],
   runs: [Run],
   edit gaps: List<Gap>,
@@ -48,7 +77,7 @@ pub fn plan(
   first_overlap = overlaps.size
   var at: Size = 0, fill: Size = 0
   for run in runs {
-    at = merge.seek(columns, at, Column(run.column))
+    at = seek(columns, at, Column(run.column))
     target = at + fill
     if overlaps.size > first_overlap
         and edit overlaps.last() is some(last)

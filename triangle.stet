@@ -77,7 +77,11 @@ pub fn Triangle.substitute_back(take self) -> List<F64>? {
       pivot_rows.select(block.segments, Steps(1) << step, edit selected)
       for run in selected {
         known = unknowns[run.column..run.column + run.count]
-        for offset, value in block.values[at..at + known.size] { total -= value * known[offset] }
+        for offset, value in block.values[at..at + known.size] {
+          block.values.prefetch(at + offset + 256)
+          total -= value * known[offset]
+        }
+
         at += run.count
       }
 

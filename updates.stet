@@ -30,7 +30,7 @@ pub fn Updates.new() -> Updates { Updates {} }
 pub fn Updates.gaps_of(self, update: Update) -> [Gap] { @gaps[update.gaps.0..update.gaps.1] }
 
 // Works out each row's fill, and changes nothing. The rows have already lost the panel's columns.
-pub fn Updates.plan(edit self, workspace: Workspace, panel: Panel, pivots: PivotRows) {
+pub simd fn Updates.plan(edit self, workspace: Workspace, panel: Panel, pivots: PivotRows) {
   @rows.clear()
   @gaps.clear()
   @overlaps.clear()
@@ -42,15 +42,27 @@ pub fn Updates.plan(edit self, workspace: Workspace, panel: Panel, pivots: Pivot
 
   var selected = List<Run>(), selected_for: Steps = 0
   for number, member in panel.members {
+    if panel.members.get(number + 4) is some(later) { workspace.prefetch_ends(later.row) }
     applied = panel.applied(number)
     if member.is_pivot or applied == 0 { continue }
 
+    // The unknowns of one node have the same columns, and so the same plan.
     steps = if applied & complete != 0 { complete } else { applied }
+    columns = workspace.columns(member.row)
+    if steps == selected_for
+        and columns.size <= longest_compared
+        and @rows.last() is some(last)
+        and workspace.columns(last.row) == columns {
+      @fill += last.fill
+      @rows.push(Update { ..last, member: number, row: member.row, applied })
+      continue
+    }
+
     if steps != selected_for { pivot_rows.select(pivots.segments, steps, edit selected) }
     selected_for = steps
 
     (first_gap, first_overlap) = (@gaps.size, @overlaps.size)
-    fill = runs.plan(workspace.columns(member.row), selected, edit @gaps, edit @overlaps)
+    fill = runs.plan(columns, selected, edit @gaps, edit @overlaps)
     @fill += fill
     @rows.push(Update {
       member: number,
@@ -62,6 +74,9 @@ pub fn Updates.plan(edit self, workspace: Workspace, panel: Panel, pivots: Pivot
     })
   }
 }
+
+// It's quicker to plan for a longer row than to compare it with another.
+const longest_compared = 200
 
 pub fn Updates.apply(edit self, edit workspace: Workspace, panel: Panel, pivots: PivotRows)
     fails Full {
@@ -101,11 +116,11 @@ type Cursor { start: Size, next: Size, end: Size }
 inline fn update_group(edit values: [F64], base: Size, group: [Update], work: Work) {
   require 0 < group.size <= lanes
 
-  var factors = [[0.0; lanes]; max_width], applied: Steps = 0
+  var members = [Size(0); lanes], applied: Steps = 0
   var cursors = [Cursor { start: 0, next: 0, end: 0 }; lanes]
   for lane in 0..lanes {
     update = group[min(lane, group.size - 1)]
-    for step in 0..max_width { factors[step][lane] = work.panel.factor(update.member, step) }
+    members[lane] = update.member
     applied |= update.applied
     cursors[lane] = Cursor {
       start: update.start - base,
@@ -113,6 +128,8 @@ inline fn update_group(edit values: [F64], base: Size, group: [Update], work: Wo
       end: update.overlaps.1,
     }
   }
+
+  factors = work.panel.factors(members)
 
   // Up to `unbroken`, column `at` of the pivot rows meets `shifts[lane] + at` in each row.
   var shifts = [0; lanes], unbroken = 0, staged = [0.0; lanes * strip]
@@ -129,13 +146,13 @@ inline fn update_group(edit values: [F64], base: Size, group: [Update], work: Wo
     }
 
     // Some row has other columns among these, or lacks some, so the strip is updated in a copy.
-    each_piece(cursors, work.overlaps, at, (slot, place, count) => {
-      staged[place..place + count].copy_from(values[slot..slot + count])
+    each_piece(cursors, work.overlaps, at, (lane, slot, from, to) => {
+      copy_part(edit staged, lane * strip, values, slot, from, to)
     })
 
     add_products(edit staged, lane => lane * strip, factors, steps, work.pivots, at)
-    each_piece(cursors, work.overlaps, at, (slot, place, count) => {
-      values[slot..slot + count].copy_from(staged[place..place + count])
+    each_piece(cursors, work.overlaps, at, (lane, slot, from, to) => {
+      copy_part(edit values, slot, staged, lane * strip, from, to)
     })
   }
 }
@@ -162,25 +179,49 @@ inline fn advance(
   unbroken
 }
 
-// Visits the rows' entries in the strip that begins at `at`. It passes the slot of each piece, its
-// place in a block with a strip for each lane, and its size.
+// Visits the pieces that the rows have of the strip that begins at `at`. It passes a piece's lane,
+// the slot at which the whole strip would begin, and the part of the strip that the piece is.
 inline fn each_piece(
   cursors: [Cursor; lanes],
   overlaps: [Overlap],
   at: Size,
-  visit: fn(Int, Int, Int),
+  visit: fn(Size, Int, Size, Size),
 ) {
   for lane, cursor in cursors {
     for overlap in overlaps[cursor.next..cursor.end] {
       if overlap.source >= at + strip { break }
-      (from, to) = (max(overlap.source, at), min(overlap.source_end(), at + strip))
-      visit(
-        cursor.start + overlap.target + from - overlap.source,
-        lane * strip + from - at,
-        to - from,
-      )
+      slot = cursor.start + overlap.target - overlap.source + at
+      visit(lane, slot, max(overlap.source - at, 0), min(overlap.source_end() - at, strip))
     }
   }
+}
+
+// Copies the items `from..to` of one strip to another. Blending whole strips takes no branch on
+// the size, but a strip can overhang the end of its slice.
+inline fn copy_part(
+  edit target: [F64],
+  target_at: Int,
+  source: [F64],
+  source_at: Int,
+  from: Size,
+  to: Size,
+) {
+  if not (0 <= target_at <= target.size - strip and 0 <= source_at <= source.size - strip) {
+    target[target_at + from..target_at + to].copy_from(source[source_at + from..source_at + to])
+    return
+  }
+
+  var blended = load<2>(target, target_at)
+  copied = load<2>(source, source_at)
+  for vector in 0..2 {
+    for lane in 0..lanes {
+      item = vector * lanes + lane
+      is_copied = (from <= item) & (item < to)
+      blended[vector][lane] = if is_copied { copied[vector][lane] } else { blended[vector][lane] }
+    }
+  }
+
+  store(edit target, target_at, blended)
 }
 
 // Adds the steps' pivot rows to one strip of each row, which stays in registers meanwhile. A fused
