@@ -7,6 +7,8 @@ pub module
 
 part blocked, stepwise
 
+import parallel
+
 import ./fillrows { Column, Full, SparseRow, Stats, Workspace }
 import ./panel { Panel }
 import ./pivot_rows { PivotRows }

@@ -162,6 +162,16 @@ test "panels give the stepwise answers for any shape" (seed: u32, shape: Shape) 
   expect_panels_solve(matrix, right_side)
 }
 
+// Only a panel with over a hundred rows and columns is divided among the cores.
+test "so they do where the rows are updated in parallel" {
+  set_time_limit(120s)
+  var rng = random.new(each(1, 2))
+  (matrix, right_side) = random_system(edit rng, each(Shape.arrow, :lower), 260, whole_numbers)
+  expect_panels_solve(matrix, right_side)
+  wide = structures.frame(45, 3, meter: 1000.0)
+  expect_panels_solve(wide.matrix, wide.loads)
+}
+
 test "so they do with zeros of either sign, underflow and overflow" (seed: u32, shape: Shape) {
   var rng = random.new(seed)
   numbers: List<F64> = match rng.below(4) {

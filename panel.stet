@@ -106,11 +106,10 @@ pub inline fn Panel.factors(self, members: [Size; lanes]) -> [Lanes; max_width] 
   factors
 }
 
-// Counts the entries that the steps have turned into factors.
-pub simd fn Panel.eliminated_entries(self) -> Size {
+// Counts the entries in the eliminated columns, including the fill.
+pub simd fn Panel.entry_count(self) -> Size {
   inside = steps_before(@pivots.size)
-  var count = 0
-  for step, pivot in @pivots { count += (pivot.present & steps_before(step)).count_ones() }
+  var count = @pivots.sum(pivot => (pivot.present & inside).count_ones())
   for tile in @tiles {
     for present in tile.present { count += (present & inside).count_ones() }
   }

@@ -13,6 +13,10 @@ pub data Segment { column: Column, count: u32, steps: Steps }
 
 pub fn Segment.end(self) -> Size { Size(@column) + @count }
 
+pub fn entry_count(segments: [Segment]) -> Size {
+  segments.sum(segment => Int(segment.count) * segment.steps.count_ones())
+}
+
 // Columns that the pivot rows of `given` had from the start, and those of `steps` have in the end.
 pub data Origin { count: Size, given: Steps, steps: Steps }
 
@@ -24,7 +28,6 @@ pub type PivotRows {
   pub readonly origins: List<Origin> = [],
   pub readonly width: Size = 0,
   pub readonly stride: Size = 0,
-  pub readonly values: List<F64> = [],
   pub readonly strip_steps: List<Steps> = [],  // For each strip, the steps with an entry in it.
   pieces: List<Piece> = [],
   edges: List<Size> = [],  // The columns at which a piece begins or ends.
@@ -54,15 +57,15 @@ pub fn PivotRows.add(edit self, step: Size, columns: [Column], from: Size) {
   }
 }
 
-// Builds the block from the rows that were added, and gives each the updates of earlier steps.
-pub fn PivotRows.build(edit self, pivots: [Pivot], stored: [F64]) {
+// Lays out the block for the rows that were added, and copies their values to its lines.
+pub fn PivotRows.gather(edit self, pivots: [Pivot], stored: [F64], edit lines: List<F64>) {
   @find_segments(pivots)
   @stride = @width.round_up(2 * strip)
-  @values.clear()
-  @values.grow_by(pivots.size * @stride, 0.0)
+  lines.clear()
+  lines.grow_by(pivots.size * @stride, 0.0)
   for piece in @pieces {
     to = piece.step * @stride + Size(@marks[piece.column])
-    @values[to..to + piece.count].copy_from(stored[piece.from..piece.from + piece.count])
+    lines[to..to + piece.count].copy_from(stored[piece.from..piece.from + piece.count])
   }
 
   for edge in @edges { @marks[edge] = 0 }
@@ -77,8 +80,6 @@ pub fn PivotRows.build(edit self, pivots: [Pivot], stored: [F64]) {
     for number in source / strip..end.ceil_div(strip) { @strip_steps[number] |= segment.steps }
     source = end
   }
-
-  apply_earlier_steps(edit @values, @stride, @strip_steps, pivots)
 }
 
 fn PivotRows.find_segments(edit self, pivots: [Pivot]) {
@@ -119,13 +120,10 @@ simd fn reach_of(pivots: [Pivot]) -> [Steps; max_width] {
   reach
 }
 
-// It takes two strips at a time, since fewer sums would each have to wait for their last addition.
-simd fn apply_earlier_steps(
-  edit values: [F64],
-  stride: Size,
-  strip_steps: [Steps],
-  pivots: [Pivot],
-) {
+// Brings each line up to date. It takes two strips at a time, since fewer sums would each have to
+// wait for their last addition.
+pub simd fn PivotRows.apply_earlier_steps(self, edit values: [F64], pivots: [Pivot]) {
+  (stride, strip_steps) = (@stride, @strip_steps[..])
   for pair in 0..strip_steps.size / 2 {
     offset = pair * 2 * strip
     in_strips = strip_steps[2 * pair] | strip_steps[2 * pair + 1]

@@ -4,6 +4,7 @@ const column_count = 90
 
 test "each pivot row gets the entries of the earlier ones that were applied to it" (seed: u32) {
   var rng = random.new(seed), block = PivotRows.new(column_count), selected = List<Run>()
+  var lines = List<F64>()
   percent = each(2, 30, 97)
 
   // The block is used twice, as it is by one panel after another.
@@ -30,13 +31,14 @@ test "each pivot row gets the entries of the earlier ones that were applied to i
       wanted.push(row)
     }
 
-    block.build(pivots, stored)
+    block.gather(pivots, stored, edit lines)
+    block.apply_earlier_steps(edit lines, pivots)
     for step, row in wanted {
       select(block.segments, Steps(1) << step, edit selected)
       var found = Map<Int, F64>()
       for run in selected {
         for at in 0..run.count {
-          found[run.column + at] = block.values[step * block.stride + run.source + at]
+          found[run.column + at] = lines[step * block.stride + run.source + at]
         }
       }
 

@@ -33,8 +33,7 @@ pub fn Triangle.add(edit self, pivots: [Pivot], segments: [Segment], beyond: [F6
 
   var values = List<F64>()
   values.reserve_exact(
-    inside.sum(steps => 1 + steps.count_ones())
-      + segments.sum(segment => Int(segment.count) * segment.steps.count_ones())
+    inside.sum(steps => 1 + steps.count_ones()) + pivot_rows.entry_count(segments)
   )
 
   for step, pivot in reverse pivots {

@@ -1,6 +1,8 @@
 // Adds a panel's pivot rows to the other rows that it concerns, where they lie in the workspace.
 // A row grows once, by the fill of all the steps, and each of its entries is read and written once.
 
+import parallel
+
 import ./fillrows { Full, Workspace }
 import ./panel { Lanes, Panel, Steps, lanes, max_width }
 import ./pivot_rows { PivotRows, load, store, strip }
@@ -20,6 +22,7 @@ pub data Update {
 
 pub type Updates {
   pub readonly rows: List<Update> = [],
+  pub readonly unchanged: List<Size> = [],  // The other members that aren't pivots.
   pub readonly fill: Size = 0,
   gaps: List<Gap> = [],
   overlaps: List<Overlap> = [],
@@ -32,6 +35,7 @@ pub fn Updates.gaps_of(self, update: Update) -> [Gap] { @gaps[update.gaps.0..upd
 // Works out each row's fill, and changes nothing. The rows have already lost the panel's columns.
 pub simd fn Updates.plan(edit self, workspace: Workspace, panel: Panel, pivots: PivotRows) {
   @rows.clear()
+  @unchanged.clear()
   @gaps.clear()
   @overlaps.clear()
   @fill = 0
@@ -43,13 +47,20 @@ pub simd fn Updates.plan(edit self, workspace: Workspace, panel: Panel, pivots: 
   var selected = List<Run>(), selected_for: Steps = 0
   for number, member in panel.members {
     if panel.members.get(number + 4) is some(later) { workspace.prefetch_ends(later.row) }
+    if member.is_pivot { continue }
+
     applied = panel.applied(number)
-    if member.is_pivot or applied == 0 { continue }
+    steps = if applied & complete != 0 { complete } else { applied }
+    is_same_selection = steps == replace(edit selected_for, steps)
+    if not is_same_selection { pivot_rows.select(pivots.segments, steps, edit selected) }
+    if selected.is_empty() {
+      @unchanged.push(number)
+      continue
+    }
 
     // The unknowns of one node have the same columns, and so the same plan.
-    steps = if applied & complete != 0 { complete } else { applied }
     columns = workspace.columns(member.row)
-    if steps == selected_for
+    if is_same_selection
         and columns.size <= longest_compared
         and @rows.last() is some(last)
         and workspace.columns(last.row) == columns {
@@ -57,9 +68,6 @@ pub simd fn Updates.plan(edit self, workspace: Workspace, panel: Panel, pivots: 
       @rows.push(Update { ..last, member: number, row: member.row, applied })
       continue
     }
-
-    if steps != selected_for { pivot_rows.select(pivots.segments, steps, edit selected) }
-    selected_for = steps
 
     (first_gap, first_overlap) = (@gaps.size, @overlaps.size)
     fill = runs.plan(columns, selected, edit @gaps, edit @overlaps)
@@ -78,8 +86,8 @@ pub simd fn Updates.plan(edit self, workspace: Workspace, panel: Panel, pivots: 
 // It's quicker to plan for a longer row than to compare it with another.
 const longest_compared = 200
 
-pub fn Updates.apply(edit self, edit workspace: Workspace, panel: Panel, pivots: PivotRows)
-    fails Full {
+// Gives each row the room and the columns for its fill. Its values are left for `apply`.
+pub fn Updates.grow_rows(edit self, edit workspace: Workspace) fails Full {
   for update in @rows {
     if update.fill > 0 {
       workspace.insert_columns(update.row, @gaps_of(update), update.fill)
@@ -87,13 +95,37 @@ pub fn Updates.apply(edit self, edit workspace: Workspace, panel: Panel, pivots:
   }
 
   for edit update in @rows { (update.start, update.end) = workspace.extent(update.row) }
+}
 
-  work = Work { gaps: @gaps, overlaps: @overlaps, panel, pivots }
-  update_rows(edit workspace.all_values(), 0, @rows, work)
+// Whether the panel has enough multiplications that other cores could be of use.
+pub fn is_large(panel: Panel, pivots: PivotRows) -> Bool {
+  (panel.members.size - panel.width()) * pivots.width * panel.width() >= 400_000
+}
+
+pub fn Updates.apply(edit self, edit values: [F64], panel: Panel, pivots: PivotRows, lines: [F64]) {
+  work = Work { gaps: @gaps, overlaps: @overlaps, panel, pivots, lines }
+  if not is_large(panel, pivots) or @rows.is_empty() {
+    update_rows(edit values, 0, @rows, work)
+    return
+  }
+
+  // In storage order, each group of rows has a stretch of the workspace to itself.
+  @rows.sort_by_int(update => update.start)
+  var bounds = List.filled_by(@rows.size.ceil_div(lanes), group => Int(@rows[group * lanes].start))
+  bounds.push(@rows[@rows.size - 1].end)
+  parallel.parts(edit values, bounds, (group, edit stretch) => {
+    update_rows(edit stretch, bounds[group], @rows.chunk_up_to(group, lanes), work)
+  })
 }
 
 // What the updates of all the rows read.
-type Work { gaps: [Gap], overlaps: [Overlap], panel: read Panel, pivots: read PivotRows }
+type Work {
+  gaps: [Gap],
+  overlaps: [Overlap],
+  panel: read Panel,
+  pivots: read PivotRows,
+  lines: [F64],
+}
 
 // `values` holds the workspace's slots from `base` on.
 simd fn update_rows(edit values: [F64], base: Size, rows: [Update], work: Work) {
@@ -141,7 +173,14 @@ inline fn update_group(edit values: [F64], base: Size, group: [Update], work: Wo
     }
 
     if at + strip <= unbroken {
-      add_products(edit values, lane => shifts[lane] + at, factors, steps, work.pivots, at)
+      add_products(
+        edit values,
+        lane => shifts[lane] + at,
+        factors,
+        steps,
+        work.lines[at..],
+        work.pivots.stride,
+      )
       continue
     }
 
@@ -150,7 +189,14 @@ inline fn update_group(edit values: [F64], base: Size, group: [Update], work: Wo
       copy_part(edit staged, lane * strip, values, slot, from, to)
     })
 
-    add_products(edit staged, lane => lane * strip, factors, steps, work.pivots, at)
+    add_products(
+      edit staged,
+      lane => lane * strip,
+      factors,
+      steps,
+      work.lines[at..],
+      work.pivots.stride,
+    )
     each_piece(cursors, work.overlaps, at, (lane, slot, from, to) => {
       copy_part(edit values, slot, staged, lane * strip, from, to)
     })
@@ -231,8 +277,8 @@ inline fn add_products(
   place_of: fn(Size) -> Int,
   factors: [Lanes; max_width],
   steps: Steps,
-  pivots: PivotRows,
-  at: Size,
+  lines: [F64],
+  stride: Size,
 ) {
   var sums = [[[0.0; lanes]; 2]; lanes]
   for row in 0..lanes {
@@ -241,12 +287,13 @@ inline fn add_products(
     values.prefetch(place_of(row) + 2 * strip + lanes)
   }
 
-  (lines, stride) = (pivots.values[at..], pivots.stride)
   var pending = steps
   while pending != 0 {
     step = pending.trailing_zeros()
     pending &= pending - 1
     added = load<2>(lines, step * stride)
+    lines.prefetch(step * stride + strip + lanes - 1)
+    lines.prefetch(step * stride + 2 * strip - 1)
     for row in 0..lanes {
       factor = factors[step][row]
       for vector in 0..2 {
