@@ -5,16 +5,23 @@ import ./panel { Pivot, Steps, steps_before }
 import ./pivot_rows { Segment }
 import ./runs { Run }
 
-// The pivot rows of one panel.
+// The pivot rows of one panel. Its values are each row's pivot and then its other entries, with the
+// last row first.
 type Block {
   inside: List<Steps>,      // For each row, the panel's columns that it has after its pivot.
   segments: List<Segment>,  // The columns to the right of the panel.
-  values: List<F64>,        // Each row's pivot and then its other entries, with the last row first.
+  page: Size,
+  start: Size,
 }
+
+// A list of this many values gets huge pages, and goes back to the system as soon as it's freed.
+const largest_page = 1 << 20
 
 pub type Triangle {
   pub readonly entries: Size = 0,
   blocks: List<Block> = [],
+  pages: List<List<F64>> = [],
+  page_room: Size = 0,  // What's left of the last page.
   right_sides: List<F64> = [],
   selected: List<Run> = [],
 }
@@ -31,11 +38,16 @@ pub fn Triangle.add(edit self, pivots: [Pivot], segments: [Segment], beyond: [F6
     pivots[step].present & steps_before(pivots.size) & ~steps_before(step + 1)
   })
 
-  var values = List<F64>()
-  values.reserve_exact(
-    inside.sum(steps => 1 + steps.count_ones()) + pivot_rows.entry_count(segments)
-  )
+  count = inside.sum(steps => 1 + steps.count_ones()) + pivot_rows.entry_count(segments)
+  if count > @page_room {
+    @page_room = max(count, min(@entries, largest_page))
+    @pages.push([])
+    @pages[@pages.size - 1].reserve_exact(@page_room)
+  }
 
+  page = @pages.size - 1
+  edit values = @pages[page]
+  start = values.size
   for step, pivot in reverse pivots {
     var pending = inside[step] | (Steps(1) << step)
     while pending != 0 {
@@ -49,8 +61,9 @@ pub fn Triangle.add(edit self, pivots: [Pivot], segments: [Segment], beyond: [F6
   }
 
   for pivot in pivots { @right_sides.push(pivot.right_side) }
-  @entries += values.size
-  @blocks.push(Block { inside, segments: copy segments, values })
+  @entries += count
+  @page_room -= count
+  @blocks.push(Block { inside, segments: copy segments, page, start })
 }
 
 const negative_zero_bits = u64(1) << 63
@@ -61,6 +74,7 @@ pub fn Triangle.substitute_back(take self) -> List<F64>? {
   var unknowns = take @right_sides, selected = List<Run>(), first = unknowns.size
   for block in reverse @blocks {
     first -= block.inside.size
+    values = @pages[block.page][block.start..]
     var at: Size = 0
     for step, inside in reverse block.inside {
       (pivot_at, right_side) = (at, unknowns[first + step])
@@ -68,7 +82,7 @@ pub fn Triangle.substitute_back(take self) -> List<F64>? {
 
       var total = right_side, pending = inside
       while pending != 0 {
-        total -= block.values[at] * unknowns[first + pending.trailing_zeros()]
+        total -= values[at] * unknowns[first + pending.trailing_zeros()]
         pending &= pending - 1
         at += 1
       }
@@ -76,15 +90,15 @@ pub fn Triangle.substitute_back(take self) -> List<F64>? {
       pivot_rows.select(block.segments, Steps(1) << step, edit selected)
       for run in selected {
         known = unknowns[run.column..run.column + run.count]
-        for offset, value in block.values[at..at + known.size] {
-          block.values.prefetch(at + offset + 256)
+        for offset, value in values[at..at + known.size] {
+          values.prefetch(at + offset + 256)
           total -= value * known[offset]
         }
 
         at += run.count
       }
 
-      unknown = total / block.values[pivot_at]
+      unknown = total / values[pivot_at]
       if not unknown.is_finite() { return none }
       if total == 0.0 and right_side.bits() == negative_zero_bits and at > pivot_at + 1 {
         return none
