@@ -2,14 +2,18 @@
 //
 // Unknowns are eliminated in the order of their columns. So the rows that have an entry in the next
 // column are those that begin with it, and no index of the columns is needed.
+//
+// It takes a panel of columns at a time where the rows have filled in (blocked.stet), and a single
+// column where they're short or scattered (single.stet). The answers are the same either way.
 
 pub module
 
-part blocked, stepwise
+part blocked, single
 
 import parallel
 
 import ./fillrows { Column, Full, SparseRow, Stats, Workspace }
+import ./costs
 import ./panel { Panel }
 import ./pivot_rows { PivotRows }
 import ./triangle { Triangle }
@@ -57,7 +61,8 @@ pub fn solve(matrix: [SparseRow], right_side: [F64], capacity: Size? = none) -> 
   entries = entry_count(matrix)
   if capacity is some(limit) and limit < entries { fail :workspace_too_small(entries) }
 
-  solve_blocked(matrix, right_side, capacity) else solve_stepwise(matrix, right_side, capacity)
+  if solve_at(:quickest, matrix, right_side, capacity) is some(solution) { return solution }
+  solve_at(:single_columns, matrix, right_side, capacity) else panic("only panels leave a doubt")
 }
 
 fn check_input(matrix: [SparseRow], right_side: [F64]) fails Problem {
@@ -75,7 +80,97 @@ fn entry_count(matrix: [SparseRow]) -> Size { matrix.sum(row => row.size()) }
 // A capacity with enough to spare that compressions are rare.
 fn roomy(entries: Size) -> Size { entries + entries / 2 }
 
-fn is_crowded(entries: Size, capacity: Size) -> Bool { entries + entries / 4 > capacity }
+// Tests ask for `panels`, so that small systems reach them.
+type Pace = quickest | single_columns | panels
+
+// Returns none if it used a panel, and only single columns can say just what the outcome is. That's
+// when it runs out of room, when a number overflows, and for one kind of zero (see triangle.stet).
+fn solve_at(pace: Pace, matrix: [SparseRow], right_side: [F64], capacity: Size?) -> Solution?
+    fails Problem {
+  var system = System {
+    room: Room {
+      workspace: Workspace.of_rows(matrix, capacity else roomy(entry_count(matrix))),
+      may_enlarge: capacity is none,
+    },
+    right_side: copy right_side,
+    waiting: Waiting.new(matrix.size),
+    triangle: Triangle.new(matrix.size),
+  }
+
+  for row, entries in matrix { system.waiting.add(row, entries.columns) }
+  system.triangulate(pace) catch failure {
+    problem: Problem = match failure {
+      Full(full) => :workspace_too_small(full.needed)
+      Problem(other) => other
+    }
+
+    if system.has_used_panels and problem is not :singular(_) { return none }
+    fail problem
+  }
+
+  report = system.report()
+  unknowns = (take system.triangle).substitute_back() else {
+    if system.has_used_panels { return none }
+    fail :overflow
+  }
+
+  Solution { unknowns, report }
+}
+
+type System {
+  room: Room,
+  right_side: List<F64>,
+  waiting: Waiting,
+  triangle: Triangle,
+  has_used_panels: Bool = false,
+
+  // These describe the latest column or panel, and are kept so that the next needn't allocate.
+  leads: List<Lead> = [],
+  panel: Panel = Panel.new(),
+  pivot_rows: PivotRows = PivotRows.new(),
+  lines: List<F64> = [],  // The values of `pivot_rows`.
+  updates: Updates = Updates.new(),
+}
+
+// The workspace, and the account of what it has had to hold.
+type Room {
+  workspace: Workspace,
+  may_enlarge: Bool,
+  fill: Size = 0,
+  peak_in_panels: Size = 0,  // The workspace doesn't see the steps within a panel.
+}
+
+fn Room.needed(self) -> Size { max(@workspace.peak, @peak_in_panels) }
+
+fn Room.enlarge_for(edit self, entries: Size) {
+  if @may_enlarge and entries + entries / 4 > @workspace.capacity() {
+    @workspace.enlarge(roomy(entries))
+  }
+}
+
+fn System.triangulate(edit self, pace: Pace) {
+  var column = 0, account = costs.Account.new()
+  while column < @right_side.size {
+    if pace is :panels or (pace is :quickest and account.favors_panels()) {
+      column += @eliminate_panel(column)
+      account.note_panel(@panel, @pivot_rows, @updates)
+    } else {
+      pivot_size = @eliminate_column(column)
+      account.note_column(@leads.size, pivot_size)
+      column += 1
+    }
+  }
+}
+
+fn System.report(self) -> Report {
+  Report {
+    needed: @room.needed(),
+    capacity: @room.workspace.capacity(),
+    fill: @room.fill,
+    finished_entries: @triangle.entries,
+    stats: @room.workspace.stats,
+  }
+}
 
 // For each column, a linked list of the rows that begin with it.
 type Waiting { first: List<Size?>, next: List<Size?> }

@@ -1,6 +1,7 @@
 import random
 
 import ./bench/structures
+import ./stepwise { solve_stepwise }
 
 // Leaves out the zeros.
 fn matrix_of(rows: [List<F64>]) -> List<SparseRow> {
@@ -82,16 +83,24 @@ fn answer_of(solver: fn() -> Solution fails Problem) -> Answer {
   :solved(solution.unknowns.map(x => x.bits()), report.needed, report.fill, report.finished_entries)
 }
 
-// Compares the two ways of solving, with capacities on both sides of what's needed.
+// Like `solve`, but it uses panels even where they don't pay.
+fn solve_by_panels(matrix: [SparseRow], right_side: [F64], capacity: Size?) -> Solution
+    fails Problem {
+  solve_at(:panels, matrix, right_side, capacity) else solve_stepwise(matrix, right_side, capacity)
+}
+
+// Compares the ways of solving, with capacities on both sides of what's needed.
 fn expect_same_as_stepwise(matrix: [SparseRow], right_side: [F64]) {
   plain = answer_of(() => solve_stepwise(matrix, right_side, none))
   expect answer_of(() => solve(matrix, right_side)) == plain
+  expect answer_of(() => solve_by_panels(matrix, right_side, none)) == plain
 
   entries = entry_count(matrix)
   needed = if plain is :solved(_, size, _, _) { size } else { entries + entries / 3 }
   for capacity in [needed, max(needed - 1, entries), (entries + needed) / 2] {
     wanted = answer_of(() => solve_stepwise(matrix, right_side, capacity))
     expect answer_of(() => solve(matrix, right_side, capacity)) == wanted
+    expect answer_of(() => solve_by_panels(matrix, right_side, capacity)) == wanted
   }
 }
 
@@ -99,7 +108,8 @@ fn expect_same_as_stepwise(matrix: [SparseRow], right_side: [F64]) {
 fn expect_panels_solve(matrix: [SparseRow], right_side: [F64]) {
   plain = answer_of(() => solve_stepwise(matrix, right_side, none))
   capacity: Size? = if plain is :solved(_, needed, _, _) { needed } else { none }
-  expect answer_of(() => solve_blocked(matrix, right_side, capacity) else panic("gave up")) == plain
+  expect answer_of(() => solve_at(:panels, matrix, right_side, capacity) else panic("gave up"))
+    == plain
 }
 
 test "panels give the stepwise answers for real structures" {

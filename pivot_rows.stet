@@ -34,15 +34,15 @@ pub type PivotRows {
 
   // For each edge, the steps whose pieces begin or end there, and later its place in the block.
   // Other columns have 0.
-  marks: List<u64>,
+  marks: List<u64> = [],
 }
 
-pub fn PivotRows.new(column_count: Size) -> PivotRows {
-  PivotRows { marks: List.filled(column_count + 1, u64(0)) }
-}
+pub fn PivotRows.new() -> PivotRows { PivotRows {} }
 
 // Notes the columns of a step's pivot row, and where its values will be found.
 pub fn PivotRows.add(edit self, step: Size, columns: [Column], from: Size) {
+  if columns.last() is some(last) { @marks.grow_to(Size(last) + 2, 0) }
+
   var at: Size = 0
   while at < columns.size {
     count = runs.length_at(columns, at, columns.size)

@@ -3,7 +3,7 @@ import random
 const column_count = 90
 
 test "each pivot row gets the entries of the earlier ones that were applied to it" (seed: u32) {
-  var rng = random.new(seed), block = PivotRows.new(column_count), selected = List<Run>()
+  var rng = random.new(seed), block = PivotRows.new(), selected = List<Run>()
   var lines = List<F64>()
   percent = each(2, 30, 97)
 

@@ -4,6 +4,9 @@
 import ./panel { Pivot, Steps, steps_before }
 import ./pivot_rows { Segment }
 import ./runs { Run }
+import ./sparse_row { SparseRow }
+
+type Part = row(pivot: F64, rest: SparseRow) | panel(Block)
 
 // The pivot rows of one panel. Its values are each row's pivot and then its other entries, with the
 // last row first.
@@ -19,7 +22,7 @@ const largest_page = 1 << 20
 
 pub type Triangle {
   pub readonly entries: Size = 0,
-  blocks: List<Block> = [],
+  parts: List<Part> = [],
   pages: List<List<F64>> = [],
   page_room: Size = 0,  // What's left of the last page.
   right_sides: List<F64> = [],
@@ -32,8 +35,21 @@ pub fn Triangle.new(size: Size) -> Triangle {
   triangle
 }
 
+// Adds the equation `pivot * unknown + rest * unknowns = right_side`.
+pub fn Triangle.add_row(edit self, pivot: F64, take rest: SparseRow, right_side: F64) {
+  @entries += 1 + rest.size()
+  @right_sides.push(right_side)
+  @parts.push(:row(pivot, rest))
+}
+
 // Adds the next panel's rows. `beyond` has a line of `stride` values for each, as `segments` says.
-pub fn Triangle.add(edit self, pivots: [Pivot], segments: [Segment], beyond: [F64], stride: Size) {
+pub fn Triangle.add_panel(
+  edit self,
+  pivots: [Pivot],
+  segments: [Segment],
+  beyond: [F64],
+  stride: Size,
+) {
   inside = List.filled_by(pivots.size, step => {
     pivots[step].present & steps_before(pivots.size) & ~steps_before(step + 1)
   })
@@ -63,50 +79,76 @@ pub fn Triangle.add(edit self, pivots: [Pivot], segments: [Segment], beyond: [F6
   for pivot in pivots { @right_sides.push(pivot.right_side) }
   @entries += count
   @page_room -= count
-  @blocks.push(Block { inside, segments: copy segments, page, start })
+  @parts.push(:panel(Block { inside, segments: copy segments, page, start }))
 }
 
-const negative_zero_bits = u64(1) << 63
-
-// Returns none if an unknown isn't finite, or is a zero whose sign isn't sure. Dense blocks don't
-// keep the sign of an entry that's zero, and that can only show where the right side is -0.
+// Returns none if an unknown isn't finite, or is a zero whose sign isn't sure. Panels don't keep
+// the sign of an entry that's zero, and that can only show where the right side is -0.
 pub fn Triangle.substitute_back(take self) -> List<F64>? {
+  has_panels = not @pages.is_empty()
   var unknowns = take @right_sides, selected = List<Run>(), first = unknowns.size
-  for block in reverse @blocks {
-    first -= block.inside.size
-    values = @pages[block.page][block.start..]
-    var at: Size = 0
-    for step, inside in reverse block.inside {
-      (pivot_at, right_side) = (at, unknowns[first + step])
-      at += 1
-
-      var total = right_side, pending = inside
-      while pending != 0 {
-        total -= values[at] * unknowns[first + pending.trailing_zeros()]
-        pending &= pending - 1
-        at += 1
+  for part in reverse @parts {
+    match part {
+      :row(pivot, rest) => {
+        first -= 1
+        var total = unknowns[first]
+        for at, column in rest.columns { total -= rest.values[at] * unknowns[column] }
+        unknowns[first] = try divided(total, pivot, unknowns[first], has_panels and rest.size() > 0)
       }
-
-      pivot_rows.select(block.segments, Steps(1) << step, edit selected)
-      for run in selected {
-        known = unknowns[run.column..run.column + run.count]
-        for offset, value in values[at..at + known.size] {
-          values.prefetch(at + offset + 256)
-          total -= value * known[offset]
+      :panel(block) => {
+        first -= block.inside.size
+        if not block.substitute(@pages[block.page], edit unknowns, first, edit selected) {
+          return none
         }
-
-        at += run.count
       }
-
-      unknown = total / values[pivot_at]
-      if not unknown.is_finite() { return none }
-      if total == 0.0 and right_side.bits() == negative_zero_bits and at > pivot_at + 1 {
-        return none
-      }
-
-      unknowns[first + step] = unknown
     }
   }
 
   unknowns
+}
+
+// Replaces the right sides of the block's rows, which begin at `first`, with their unknowns.
+fn Block.substitute(
+  self,
+  page: [F64],
+  edit unknowns: [F64],
+  first: Size,
+  edit selected: List<Run>,
+) -> Bool {
+  var at = @start
+  for step, inside in reverse @inside {
+    (pivot_at, right_side) = (at, unknowns[first + step])
+    at += 1
+
+    var total = right_side, pending = inside
+    while pending != 0 {
+      total -= page[at] * unknowns[first + pending.trailing_zeros()]
+      pending &= pending - 1
+      at += 1
+    }
+
+    pivot_rows.select(@segments, Steps(1) << step, edit selected)
+    for run in selected {
+      known = unknowns[run.column..run.column + run.count]
+      for offset, value in page[at..at + known.size] {
+        page.prefetch(at + offset + 256)
+        total -= value * known[offset]
+      }
+
+      at += run.count
+    }
+
+    unknown = divided(total, page[pivot_at], right_side, at > pivot_at + 1) else return false
+    unknowns[first + step] = unknown
+  }
+
+  true
+}
+
+const negative_zero_bits = u64(1) << 63
+
+inline fn divided(total: F64, pivot: F64, right_side: F64, has_unsure_zeros: Bool) -> F64? {
+  if total == 0.0 and right_side.bits() == negative_zero_bits and has_unsure_zeros { return none }
+  unknown = total / pivot
+  if unknown.is_finite() { unknown } else { none }
 }

@@ -14,7 +14,7 @@ fn pivot_of(present: Steps, given: [F64], right_side: F64) -> Pivot {
 //   . . . 2
 fn solved(right_side: [F64; 4]) -> List<F64>? {
   var triangle = Triangle.new(4)
-  triangle.add(
+  triangle.add_panel(
     [
       pivot_of(0b1011, [2.0, 1.0, 9.0, 9.0], right_side[0]),
       pivot_of(0b11, [9.0, 4.0], right_side[1]),
@@ -24,8 +24,8 @@ fn solved(right_side: [F64; 4]) -> List<F64>? {
     3,
   )
 
-  last = [pivot_of(0b01, [1.0, 9.0], right_side[2]), pivot_of(0b10, [9.0, 2.0], right_side[3])]
-  triangle.add(last, [], [], 0)
+  triangle.add_panel([pivot_of(0b01, [1.0, 9.0], right_side[2])], [], [], 0)
+  triangle.add_row(2.0, SparseRow.empty(), right_side[3])
   expect triangle.entries == 7
   triangle.substitute_back()
 }

@@ -30,6 +30,8 @@ pub type Updates {
 
 pub fn Updates.new() -> Updates { Updates {} }
 
+pub inline fn Update.piece_count(self) -> Size { @gaps.1 - @gaps.0 + @overlaps.1 - @overlaps.0 }
+
 pub fn Updates.gaps_of(self, update: Update) -> [Gap] { @gaps[update.gaps.0..update.gaps.1] }
 
 // Works out each row's fill, and changes nothing. The rows have already lost the panel's columns.

@@ -1,19 +1,28 @@
-// Elimination at its plainest, a column and a row at a time. This defines what `solve` returns.
+// Elimination at its plainest, a column and a row at a time, as it was before it was tuned. This
+// defines what `solve` returns for valid input, and shares none of its code but the workspace.
 
-part of elimination
+import ./elimination { Problem, Report, Solution }
+import ./fillrows { Column, Full, SparseRow, Workspace }
 
-fn solve_stepwise(matrix: [SparseRow], right_side: [F64], capacity: Size?) -> Solution
+pub fn solve_stepwise(matrix: [SparseRow], right_side: [F64], capacity: Size?) -> Solution
     fails Problem {
+  entries = matrix.sum(row => row.size())
+  if capacity is some(limit) and limit < entries { fail :workspace_too_small(entries) }
+
   var system = System {
-    workspace: Workspace.new(capacity else roomy(entry_count(matrix))),
+    workspace: Workspace.new(capacity else roomy(entries)),
     may_enlarge: capacity is none,
     right_side: copy right_side,
-    waiting: Waiting.new(matrix.size),
+    first_waiting: List.filled<Size?>(matrix.size, none),
+    next_waiting: List.filled<Size?>(matrix.size, none),
   }
 
   system.triangulate(matrix) catch Full(full) { fail :workspace_too_small(full.needed) }
   Solution { unknowns: substitute_back(system.finished), report: system.report() }
 }
+
+// A capacity with enough to spare that compressions are rare.
+fn roomy(entries: Size) -> Size { entries + entries / 2 }
 
 // A row's entry in the column that's being eliminated.
 type Lead { row: Size, value: F64 }
@@ -25,7 +34,10 @@ type System {
   workspace: Workspace,
   may_enlarge: Bool,
   right_side: List<F64>,
-  waiting: Waiting,
+
+  // For each column, a linked list of the rows that begin with it.
+  first_waiting: List<Size?>,
+  next_waiting: List<Size?>,
   finished: List<Finished> = [],
   fill: Size = 0,
 }
@@ -40,17 +52,23 @@ fn System.triangulate(edit self, matrix: [SparseRow]) {
   }
 }
 
-fn System.enqueue(edit self, row: Size) { @waiting.add(row, @workspace.columns(row)) }
+// Has the row wait for its first column. An empty row is never a pivot, so it leaves some column
+// without one, and the matrix is reported as singular there.
+fn System.enqueue(edit self, row: Size) {
+  column = @workspace.columns(row).first() else return
+  @next_waiting[row] = @first_waiting[column]
+  @first_waiting[column] = row
+}
 
 // Removes the column from every row that has it. Doing that before any row fills in means that the
 // workspace that's needed doesn't depend on the order in which rows are updated.
 fn System.take_leads(edit self, column: Size, edit leads: List<Lead>) {
   leads.clear()
-  var cursor = @waiting.first[column]
+  var cursor = @first_waiting[column]
   while cursor is some(row) {
     value = @workspace.remove(row, Column(column)) else panic("a row waits for its first column")
     leads.push(Lead { row, value })
-    cursor = @waiting.next[row]
+    cursor = @next_waiting[row]
   }
 }
 
@@ -83,7 +101,7 @@ fn System.eliminate(edit self, leads: [Lead], pivot: Lead) {
 fn System.update(edit self, row: Size, factor: F64, pivot_row: SparseRow) {
   used = @workspace.used
   most = used + pivot_row.size()
-  if @may_enlarge and is_crowded(most, @workspace.capacity()) { @workspace.enlarge(roomy(most)) }
+  if @may_enlarge and most + most / 4 > @workspace.capacity() { @workspace.enlarge(roomy(most)) }
   @workspace.add_scaled(row, factor, pivot_row)
   @fill += @workspace.used - used
 }

@@ -1,0 +1,57 @@
+// Eliminates a single column, updating a row at a time.
+
+part of elimination
+
+// A row's entry in the column that's being eliminated.
+type Lead { row: Size, value: F64 }
+
+// Returns the number of entries that the pivot row has after the pivot.
+fn System.eliminate_column(edit self, column: Size) -> Size {
+  @take_leads(column)
+  pivot = choose_pivot(@leads, column)
+
+  // The pivot row leaves first, so that the others can fill in to its space.
+  rest = @room.workspace.finish(pivot.row)
+  right_side = @right_side[pivot.row]
+  for lead in @leads {
+    if lead.row == pivot.row { continue }
+    if lead.value != 0.0 {
+      factor = -lead.value / pivot.value
+      @room.update(lead.row, factor, rest)
+      @right_side[lead.row] += factor * right_side
+    }
+
+    @waiting.add(lead.row, @room.workspace.columns(lead.row))
+  }
+
+  size = rest.size()
+  @triangle.add_row(pivot.value, rest, right_side)
+  size
+}
+
+// Removes the column from every row that has it. Doing that before any row fills in means that the
+// workspace that's needed doesn't depend on the order in which rows are updated.
+fn System.take_leads(edit self, column: Size) {
+  @leads.clear()
+  var cursor = @waiting.first[column]
+  while cursor is some(row) {
+    @leads.push(Lead { row, value: @room.workspace.values(row)[0] })
+    @room.workspace.remove_first(row, 1)
+    cursor = @waiting.next[row]
+  }
+}
+
+// The entry of the largest magnitude, and of those the one in the earliest row.
+fn choose_pivot(leads: [Lead], column: Size) -> Lead fails Problem {
+  if not leads.all(lead => lead.value.is_finite()) { fail :overflow }
+  pivot = leads.max_by(lead => (lead.value.abs(), -lead.row)) else fail :singular(column)
+  if pivot.value == 0.0 { fail :singular(column) }
+  pivot
+}
+
+fn Room.update(edit self, row: Size, factor: F64, pivot_row: SparseRow) fails Full {
+  used = @workspace.used
+  @enlarge_for(used + pivot_row.size())
+  @workspace.add_scaled(row, factor, pivot_row)
+  @fill += @workspace.used - used
+}
