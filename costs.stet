@@ -43,7 +43,8 @@ fn together(panel: Panel, pivots: PivotRows, updates: Updates) -> F64 {
   (steps, rows) = (F64(panel.width()), F64(updates.rows.size))
   250.0 * steps
     + 100.0 * (rows + F64(pivots.origins.size))
-    + 60.0 * F64(updates.rows.sum(update => update.piece_count()))
+    + 60.0 * F64(updates.pieces)
+    + 12.0 * F64(updates.runs_planned)
     + 2.0 * F64(pivots.segments.size) * (rows + 2.0 * steps)
     + rows * F64(pivots.width) * steps / 20.0
 }

@@ -24,13 +24,13 @@ pub type Updates {
   pub readonly rows: List<Update> = [],
   pub readonly unchanged: List<Size> = [],  // The other members that aren't pivots.
   pub readonly fill: Size = 0,
+  pub readonly pieces: Size = 0,  // The gaps and overlaps of all the rows.
+  pub readonly runs_planned: Size = 0,
   gaps: List<Gap> = [],
   overlaps: List<Overlap> = [],
 }
 
 pub fn Updates.new() -> Updates { Updates {} }
-
-pub inline fn Update.piece_count(self) -> Size { @gaps.1 - @gaps.0 + @overlaps.1 - @overlaps.0 }
 
 pub fn Updates.gaps_of(self, update: Update) -> [Gap] { @gaps[update.gaps.0..update.gaps.1] }
 
@@ -40,7 +40,7 @@ pub simd fn Updates.plan(edit self, workspace: Workspace, panel: Panel, pivots: 
   @unchanged.clear()
   @gaps.clear()
   @overlaps.clear()
-  @fill = 0
+  (@fill, @pieces, @runs_planned) = (0, 0, 0)
 
   // Most rows have taken a step whose pivot row has every column, so they all share one selection.
   var complete = Steps.max_value()
@@ -66,15 +66,14 @@ pub simd fn Updates.plan(edit self, workspace: Workspace, panel: Panel, pivots: 
         and columns.size <= longest_compared
         and @rows.last() is some(last)
         and workspace.columns(last.row) == columns {
-      @fill += last.fill
-      @rows.push(Update { ..last, member: number, row: member.row, applied })
+      @add(Update { ..last, member: number, row: member.row, applied })
       continue
     }
 
     (first_gap, first_overlap) = (@gaps.size, @overlaps.size)
     fill = runs.plan(columns, selected, edit @gaps, edit @overlaps)
-    @fill += fill
-    @rows.push(Update {
+    @runs_planned += selected.size
+    @add(Update {
       member: number,
       row: member.row,
       applied,
@@ -83,6 +82,12 @@ pub simd fn Updates.plan(edit self, workspace: Workspace, panel: Panel, pivots: 
       overlaps: (first_overlap, @overlaps.size),
     })
   }
+}
+
+inline fn Updates.add(edit self, update: Update) {
+  @fill += update.fill
+  @pieces += update.gaps.1 - update.gaps.0 + update.overlaps.1 - update.overlaps.0
+  @rows.push(update)
 }
 
 // It's quicker to plan for a longer row than to compare it with another.
