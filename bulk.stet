@@ -56,11 +56,7 @@ internal simd fn Workspace.insert_columns(edit self, row: Size, gaps: [runs.Gap]
   @grow(row, fill)
   span = @spans[row]
   runs.open_gaps(edit @slots.columns[span.start..span.end()], gaps, fill, (gap, edit slots) => {
-    var column = Column(gap.column)
-    for edit slot in slots {
-      slot = column
-      column = column +% 1
-    }
+    runs.count_from(gap.column, edit slots)
   })
 }
 

@@ -144,14 +144,17 @@ pub simd fn Panel.step(edit self) -> Outcome {
 inline fn count_present(tiles: [Tile], step: Size) -> Int {
   require step < max_width
 
-  var counts = [Steps(0); lanes]
+  var count = 0
   for tile in tiles {
+    var found: u32 = 0
     for lane in 0..lanes {
-      counts[lane] = counts[lane] +% ((tile.present[lane] >> step) & 1)
+      found |= if tile.present[lane] & (Steps(1) << step) != 0 { u32(1) << lane } else { 0 }
     }
+
+    count += found.count_ones()
   }
 
-  Int(counts.sum())
+  count
 }
 
 // Columns are brought up to date in two stages, so that a tile's factors are read once for a whole

@@ -25,18 +25,18 @@ inline fn first_passing(
   columns: [Column],
   from: Size,
   to: Size,
-  passes: fn(Column, u32) -> Bool,
+  passes: fn(Column, Int) -> Bool,
 ) -> Size {
   if columns.size < window {
     var at = from
-    while at < to and not passes(columns[at], u32.wrap(at)) { at += 1 }
+    while at < to and not passes(columns[at], at) { at += 1 }
     return at
   }
 
   var low = from, high = to, probe = from + window - 1
   while high - low > window {
     is_first = low == from
-    if passes(columns[probe], u32.wrap(probe)) { high = probe } else { low = probe + 1 }
+    if passes(columns[probe], probe) { high = probe } else { low = probe + 1 }
     probe = if is_first and low > from { high - window - 1 } else { (low + high) >> 1 }
   }
 
@@ -44,7 +44,7 @@ inline fn first_passing(
   tested = columns[start..start + window]
   var passing: u32 = 0
   for lane in 0..window {
-    passing |= if passes(tested[lane], u32.wrap(start) +% u32(lane)) { u32(1) << lane } else { 0 }
+    passing |= if passes(tested[lane], start + lane) { u32(1) << lane } else { 0 }
   }
 
   min(low + (passing >> (low - start)).trailing_zeros(), high)
@@ -53,9 +53,9 @@ inline fn first_passing(
 // Counts the consecutive columns from position `from` on, up to `most`.
 pub inline fn length_at(columns: [Column], from: Size, most: Size) -> Size {
   end = min(from + most, columns.size)
-  skipped = columns[from] - u32(from)
-  if columns[end - 1] - u32(end - 1) == skipped { return end - from }
-  first_passing(columns, from, end, (column, at) => column -% at > skipped) - from
+  skipped = Int(columns[from]) - from
+  if Int(columns[end - 1]) - (end - 1) == skipped { return end - from }
+  first_passing(columns, from, end, (column, at) => Int(column) - at > skipped) - from
 }
 
 // Returns the first position from `from` on whose column isn't below `wanted`.
@@ -123,4 +123,10 @@ pub inline fn open_gaps<T: Plain>(
     shift -= gap.count
     end = gap.target
   }
+}
+
+pub inline fn count_from(first: Size, edit columns: [Column]) {
+  require first + columns.size <= 1 << 32
+
+  for at in 0..columns.size { columns[at] = Column(first + at) }
 }
