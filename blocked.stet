@@ -43,6 +43,8 @@ fn System.add_members(edit self, column: Size) {
 fn System.apply_panel(edit self) fails Full {
   used = @room.workspace.used
   @take_pivot_rows()
+
+  // Making room needs only the pivot rows' columns, so another core can work on their values.
   if updates.is_large(@panel, @pivot_rows) {
     _ = parallel.both_complete(
       () => @room.make(edit @updates, @panel, @pivot_rows, used),

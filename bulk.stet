@@ -2,9 +2,9 @@
 
 part of fillrows
 
-// Makes a workspace with these rows, and stores them last to first. Elimination mostly takes them
-// in order, so those that it hasn't reached stay packed at the start, and no compression moves
-// them.
+// Makes a workspace with these rows, which have to fit, and stores them last to first. Elimination
+// mostly takes them in order, so those that it hasn't reached stay packed at the start, where no
+// compression moves them.
 internal fn Workspace.of_rows(rows: [SparseRow], capacity: Size) -> Workspace {
   var workspace = Workspace.new(capacity)
   workspace.spans = List.filled(rows.size, Span { start: 0 })
