@@ -11,6 +11,11 @@
   The columns and the values are two arrays with the same slot numbers, and aren't interleaved.
 - **What is the workspace that elimination "actually needed"?** It's the smallest capacity with
   which the same call succeeds. Finished rows have left the workspace, so they're counted apart.
+  It's counted after each column, even where several columns are eliminated together.
+- **Are a report's `stats` and `capacity` part of the answer?** They're taken to measure the run, so
+  they changed when elimination was tuned: rows now move less, and a capacity that's left to the
+  package may be enlarged at other moments. The unknowns, the rest of the report and each failure
+  are what they were.
 
 ## Rules that must always hold
 1. Every row keeps its exact entries, in column order, however it or any other row is moved.
@@ -22,6 +27,8 @@
 5. Copying stays low: given some spare room, it grows with the entries that I add, and not with
    their square. The one exception is the open question above, where rule 2 forces a slide.
 6. The workspace that elimination reports is enough to run it again, and one slot fewer isn't.
+7. The unknowns are those of plain elimination, a column at a time, to the last bit. They don't
+   depend on the capacity, the processor or the number of cores.
 
 ## Other rules
 - A compression keeps the rows' order. It shares up to half of the free space among the rows that

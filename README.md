@@ -60,19 +60,41 @@ meaningless displacements.
 
 demo/main.stet draws the workspace as its rows grow. Build it with `stet build demo/main.stet -o tmp/demo`.
 
+## How fast it is
+
+Where rows have filled in, `solve` takes a panel of up to 32 columns at a time. Each row then grows
+once and is updated once for the whole panel, where it lies in the workspace, and a large panel's
+rows are shared among the cores. Where rows are short or scattered, it takes single columns. Every
+entry gets the same sums in the same order either way, so the unknowns are the same to the last bit,
+on any number of cores.
+
+bench/load.stet assembles two structures, and solves each twice. That takes about 3 s and 260 MB on
+four shared cores with AVX-512, and 3.7 s on one. These times vary by a fifth from run to run.
+
+| Structure | Unknowns | To assemble | To solve | To solve by single columns |
+|-|-:|-:|-:|-:|
+| A plane frame, numbered by storeys | 60,600 | 0.04 s | 0.55 s | 3.3 s |
+| A mesh, numbered by nested dissection | 180,000 | 0.17 s | 0.8 s | 3.8 s |
+
+Most of the memory is the triangular factor, at about 8 bytes an entry. A mesh of a million unknowns,
+numbered by nested dissection, took 4 s and 0.9 GB.
+
+If a call runs out of room or overflows after it has used a panel, it starts again by single columns
+to find just where. So those failures can take longer than a success. It also does so if a right side
+of -0.0 leaves an unknown at zero, to get that zero's sign.
+
 ## How much room to give it
 
 A quarter more than is needed keeps the copying low. These are from bench/main.stet, with the
-arguments `300 1`: a mesh of 90,000 unknowns, on one core. Copies are the entries in rows that moved.
+arguments `300 1`: a mesh of 90,000 unknowns. Copies are the entries in rows that moved. At any of
+these capacities, the band takes about 0.75 s and the dissected mesh 0.2 s.
 
-| Capacity, against `needed` | Banded: time | Copies per fill entry | Nested dissection: time | Copies per fill entry |
-|-|-:|-:|-:|-:|
-| 200% | 3.5 s | 0.4 | 0.5 s | 1.5 |
-| 125% | 3.7 s | 1.0 | 0.6 s | 2.1 |
-| 105% | 3.9 s | 2.9 | 0.5 s | 4.2 |
-| 100% | 4.5 s | 9.3 | 0.6 s | 8.9 |
-
-A mesh of a million unknowns, numbered by nested dissection, took 14 s and 1.2 GB.
+| Capacity, against `needed` | Banded: copies per fill entry | Nested dissection: copies per fill entry |
+|-|-:|-:|
+| 200% | 0.07 | 0.9 |
+| 125% | 0.15 | 1.3 |
+| 105% | 0.3 | 2.5 |
+| 100% | 0.7 | 4.2 |
 
 ## What's proved, and what's only tested
 
@@ -80,11 +102,13 @@ Proved:
 - Given the free space around a row, the choice follows the list above exactly. A row with enough
   adjacent slack is never sent to the end, and compression is chosen only when the cheaper choices
   fail and it would make room. The choice asks for enough slots, and no more than are free.
-- Copying a run of entries leaves them exact, and changes no slot outside its destination.
+- The copy that moves a row leaves its entries exact, and changes no slot outside its destination.
 - A `SparseRow` has one value for each column, and its columns rise. Any such lists are accepted.
 
 Measuring the free space and carrying out the choice are only tested, and so is the rule that every
 row keeps its exact entries. Those tests compare the workspace with a plain model after each call.
-Also only tested are the limits on copying, and elimination and its report, against a dense version.
+Also only tested are the limits on copying, and elimination and its report. Those are compared with
+a dense version, and bit for bit with a plain sparse one (stepwise.tests), including each failure.
+test/load.sh checks the answers for the two large structures, on real threads.
 
-Indexes are checked at run time, and so is the order of a row's columns when it's finished.
+Indexes are checked at run time, and so is the order of a row's columns when `finish` returns it.
