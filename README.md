@@ -71,17 +71,17 @@ on any number of cores.
 bench/load.stet assembles two structures, and solves each twice. That takes about 3 s and 260 MB on
 four shared cores with AVX-512, and 3.7 s on one. These times vary by a fifth from run to run.
 
-| Structure | Unknowns | To assemble | To solve | To solve by single columns |
+| Structure | Unknowns | To assemble | To solve | To solve, before there were panels |
 |-|-:|-:|-:|-:|
 | A plane frame, numbered by storeys | 60,600 | 0.04 s | 0.55 s | 3.3 s |
 | A mesh, numbered by nested dissection | 180,000 | 0.17 s | 0.8 s | 3.8 s |
 
-Most of the memory is the triangular factor, at about 8 bytes an entry. A mesh of a million unknowns,
-numbered by nested dissection, took 4 s and 0.9 GB.
+Most of the memory is the triangular factor, at about 8 bytes an entry. A mesh of a million
+unknowns, numbered by nested dissection, took 4 s and 0.9 GB.
 
 If a call runs out of room or overflows after it has used a panel, it starts again by single columns
-to find just where. So those failures can take longer than a success. It also does so if a right side
-of -0.0 leaves an unknown at zero, to get that zero's sign.
+to find just where. So those failures can take longer than a success. It also does so if a right
+side of -0.0 leaves an unknown at zero, to get that zero's sign.
 
 ## How much room to give it
 
