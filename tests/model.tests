@@ -5,24 +5,49 @@ import random
 
 import fillrows { Column, Full, Place, SparseRow, Stats, Workspace }
 
-const column_count = 12
+const stretch_count = 12
 
-type SmallColumn = Int where 0 <= it < column_count
+// A row is given as a bit for each stretch of columns.
+type Pattern = Int where 0 <= it < 1 << stretch_count
 
-// A row is given as a bit for each column. The u8 picks one of the unfinished rows.
-type Pattern = Int where 0 <= it < 1 << column_count
+// The columns that a trial uses, in rising order, and the stretch that each is in.
+type Palette = List<(Column, Size)>
 
+const narrow: Palette = List.filled_by(stretch_count, at => (Column(at), Size(at)))
+
+// Its stretches end on both sides of the blocks and windows that searches and updates use. Its
+// columns are consecutive, at the bottom, across the sign bit, and up to the very largest.
+const wide: Palette = wide_palette()
+
+fn wide_palette() -> Palette {
+  var palette: Palette = []
+  for stretch, length in [1, 8, 17, 34, 7, 16, 2, 35, 9, 33, 15, 3] {
+    for _ in 0..length {
+      at = palette.size
+      first = [0, (1 << 31) - 90, (1 << 32) - 180][at / 60]
+      palette.push((Column(first + at), stretch))
+    }
+  }
+
+  palette
+}
+
+expect wide.last()?.0 == Column.max_value()
+
+// The first u8 picks one of the unfinished rows, and a second picks a column.
 type Step =
   | add_row(Pattern)
-  | set(u8, SmallColumn)
+  | set(u8, u8)
   | add_scaled(u8, Pattern)
-  | remove(u8, SmallColumn)
+  | remove(u8, u8)
   | finish(u8)
   | enlarge
 
+// It has an item for each column of the palette.
 type DenseRow = List<F64?>
 
 type Trial {
+  palette: Palette,
   workspace: Workspace,
   rows: Map<Int, DenseRow> = Map(),
   grown: Set<Int> = Set(),
@@ -39,19 +64,21 @@ fn Trial.fresh_value(edit self) -> F64 {
 }
 
 fn Trial.fresh_row(edit self, pattern: Pattern) -> DenseRow {
-  var row = List.filled<F64?>(column_count, none)
-  for column in 0..column_count {
-    if (pattern >> column) % 2 == 1 { row[column] = @fresh_value() }
+  var row = List.filled<F64?>(@palette.size, none)
+  for at in 0..row.size {
+    if (pattern >> @palette[at].1) % 2 == 1 { row[at] = @fresh_value() }
   }
 
   row
 }
 
-fn sparse(row: DenseRow) -> SparseRow {
+fn Trial.column(self, at: Size) -> Column { @palette[at].0 }
+
+fn Trial.sparse(self, row: DenseRow) -> SparseRow {
   var columns = List<Column>(), values = List<F64>()
-  for column, entry in row {
+  for at, entry in row {
     value = entry else continue
-    columns.push(Column(column))
+    columns.push(@column(at))
     values.push(value)
   }
 
@@ -70,39 +97,43 @@ fn Trial.run(edit self, step: Step) {
   match step {
     :add_row(pattern) => {
       row = @rows_added
-      entries = @fresh_row(pattern)
-      @change(row, entries, (edit workspace) => {
-        number = workspace.add_row(sparse(entries))
+      wanted = @fresh_row(pattern)
+      entries = @sparse(wanted)
+      @change(row, wanted, (edit workspace) => {
+        number = workspace.add_row(entries)
         expect number == row
       })
 
       if @rows.has(row) { @rows_added += 1 }
     }
-    :set(number, column) => {
+    :set(number, choice) => {
       row = @pick(number) else return
-      value = @fresh_value()
+      at = Int(choice) % @palette.size
+      (column, value) = (@column(at), @fresh_value())
       var wanted = copy @rows[row]
-      wanted[column] = value
-      @change(row, wanted, (edit workspace) => workspace.set(row, Column(column), value))
+      wanted[at] = value
+      @change(row, wanted, (edit workspace) => workspace.set(row, column, value))
     }
     :add_scaled(number, pattern) => {
       row = @pick(number) else return
       added = @fresh_row(pattern)
       var wanted = copy @rows[row]
-      for column, entry in added {
-        if entry is some(value) { wanted[column] = (wanted[column] else 0.0) - 0.3 * value }
+      for at, entry in added {
+        if entry is some(value) { wanted[at] = (wanted[at] else 0.0) - 0.3 * value }
       }
 
-      @change(row, wanted, (edit workspace) => workspace.add_scaled(row, -0.3, sparse(added)))
+      entries = @sparse(added)
+      @change(row, wanted, (edit workspace) => workspace.add_scaled(row, -0.3, entries))
     }
-    :remove(number, column) => {
+    :remove(number, choice) => {
       row = @pick(number) else return
-      expect @workspace.remove(row, Column(column)) == @rows[row][column]
-      @rows[row][column] = none
+      at = Int(choice) % @palette.size
+      expect @workspace.remove(row, @column(at)) == @rows[row][at]
+      @rows[row][at] = none
     }
     :finish(number) => {
       row = @pick(number) else return
-      expect @workspace.finish(row) == sparse(@rows[row])
+      expect @workspace.finish(row) == @sparse(@rows[row])
       _ = @rows.swap_remove(row)
     }
     :enlarge => @workspace.enlarge(@workspace.capacity() + 3)
@@ -179,9 +210,9 @@ fn Trial.check_contents(self) {
   expect @workspace.used == @used() and @workspace.peak == @peak
   for row in 0..=@rows_added { expect @workspace.has_row(row) == @rows.has(row) }
   for row, dense in @rows {
-    entries = sparse(dense)
+    entries = @sparse(dense)
     expect @workspace.columns(row) == entries.columns and @workspace.values(row) == entries.values
-    for column, entry in dense { expect @workspace.get(row, Column(column)) == entry }
+    for at, entry in dense { expect @workspace.get(row, @column(at)) == entry }
   }
 
   // The rows are linked in the order that they're stored in, and none overlaps the next.
@@ -196,14 +227,24 @@ fn Trial.check_contents(self) {
 type SmallCapacity = Int where 0 <= it <= 48
 
 test "any calls follow the rules" (capacity: SmallCapacity, steps: List<Step>) {
-  var trial = Trial { workspace: Workspace.new(capacity) }
+  var trial = Trial { palette: narrow, workspace: Workspace.new(capacity) }
+  for step in steps { trial.run(step) }
+}
+
+type LargeCapacity = Int where 0 <= it <= 720
+
+test "so they do with long rows and the largest columns" (
+  capacity: LargeCapacity,
+  steps: List<Step>,
+) {
+  var trial = Trial { palette: wide, workspace: Workspace.new(capacity) }
   for step in steps { trial.run(step) }
 }
 
 fn random_step(edit rng: random.Rng) -> Step {
   number = u8(rng.below(256))
-  column = rng.below(column_count)
-  pattern = rng.below(1 << column_count) & rng.below(1 << column_count)
+  column = u8(rng.below(wide.size))
+  pattern = rng.below(1 << stretch_count) & rng.below(1 << stretch_count)
 
   // Rows are added more often than they're finished, so that the workspace fills up.
   match rng.below(13) {
@@ -217,7 +258,8 @@ fn random_step(edit rng: random.Rng) -> Step {
 
 // Generated lists are short, and seldom leave a workspace crowded and full of holes.
 test "long runs follow the rules, and reach every way of making room" {
-  var trial = Trial { workspace: Workspace.new(each(25, 50, 80)) }
+  (palette, capacity) = each((narrow, 25), (narrow, 50), (narrow, 80), (wide, 700), (wide, 1200))
+  var trial = Trial { palette, workspace: Workspace.new(capacity) }
   var rng = random.new(each(1, 2, 3))
   for _ in 0..3000 { trial.run(random_step(edit rng)) }
 
