@@ -3,7 +3,8 @@
 
 import random
 
-import fillrows { Column, Full, Place, SparseRow, Stats, Workspace }
+import ./fillrows { Column, Full, Place, SparseRow, Stats, Workspace }
+import ./runs { Gap, Overlap, Run }
 
 const stretch_count = 12
 
@@ -34,7 +35,7 @@ fn wide_palette() -> Palette {
 
 expect wide.last()?.0 == Column.max_value()
 
-// The first u8 picks one of the unfinished rows, and a second picks a column.
+// The first u8 picks one of the unfinished rows, and a second picks a column or a count.
 type Step =
   | add_row(Pattern)
   | set(u8, u8)
@@ -42,6 +43,10 @@ type Step =
   | remove(u8, u8)
   | finish(u8)
   | enlarge
+  // These are the calls that only elimination makes.
+  | remove_first(u8, u8)
+  | fill_in(u8, Pattern)
+  | release(u8)
 
 // It has an item for each column of the palette.
 type DenseRow = List<F64?>
@@ -55,6 +60,24 @@ type Trial {
   peak: Int = 0,
   refusals: Int = 0,
   last_value: F64 = 0.0,
+}
+
+// Starts with as many of these rows as fit, loaded together as elimination loads them.
+fn Trial.new(palette: Palette, capacity: Size, patterns: [Pattern]) -> Trial {
+  var trial = Trial { palette, workspace: Workspace.new(capacity) }
+  if patterns.is_empty() { return trial }
+
+  for pattern in patterns {
+    row = trial.fresh_row(pattern)
+    if trial.used() + entry_count(row) > capacity { continue }
+    trial.rows[trial.rows_added] = row
+    trial.rows_added += 1
+  }
+
+  trial.workspace = Workspace.of_rows(trial.rows.values().map(row => trial.sparse(row)), capacity)
+  trial.peak = trial.used()
+  trial.check_contents()
+  trial
 }
 
 // No two entries get the same value, so any that are mixed up show.
@@ -137,10 +160,56 @@ fn Trial.run(edit self, step: Step) {
       _ = @rows.swap_remove(row)
     }
     :enlarge => @workspace.enlarge(@workspace.capacity() + 3)
+    :remove_first(number, choice) => {
+      row = @pick(number) else return
+      count = Int(choice) % (entry_count(@rows[row]) + 1)
+      @workspace.remove_first(row, count)
+      for _ in 0..count {
+        first = @rows[row].find_where(entry => entry is not none) else panic("it has that many")
+        @rows[row][first] = none
+      }
+    }
+    :fill_in(number, pattern) => {
+      row = @pick(number) else return
+      added = @fresh_row(pattern)
+      var wanted = copy @rows[row]
+      for at, entry in added {
+        if entry is not none { wanted[at] = entry }
+      }
+
+      entries = @sparse(added)
+      @change(row, wanted, (edit workspace) => fill_in(edit workspace, row, entries))
+    }
+    :release(number) => {
+      row = @pick(number) else return
+      @workspace.release(row)
+      _ = @rows.swap_remove(row)
+    }
   }
 
   @peak = max(@peak, @used())
   @check_contents()
+}
+
+// Sets these entries of the row, by the calls with which a panel updates one.
+fn fill_in(edit workspace: Workspace, row: Size, entries: SparseRow) fails Full {
+  var added = List<Run>(), gaps = List<Gap>(), overlaps = List<Overlap>(), source = 0
+  while source < entries.size() {
+    count = runs.length_at(entries.columns, source, entries.size())
+    added.push(Run { column: entries.columns[source], count, source })
+    source += count
+  }
+
+  fill = runs.plan(workspace.columns(row), added, edit gaps, edit overlaps)
+  if fill > 0 { workspace.insert_columns(row, gaps, fill) }
+
+  (start, end) = workspace.extent(row)
+  edit values = workspace.all_values()[start..end]
+  runs.open_gaps(edit values, gaps, fill, (_, edit slots) => slots.fill(0.0))
+  for overlap in overlaps {
+    given = entries.values[overlap.source..overlap.source_end()]
+    values[overlap.target..overlap.target + overlap.count].copy_from(given)
+  }
 }
 
 // Makes a call that should leave `row` as `wanted`, if there's room for that.
@@ -197,13 +266,24 @@ fn check_moves(before: Workspace, after: Workspace, row: Int, extra: Int, grown:
     stats.moves_to_end += 1
   } else {
     expect now[0].start == 0
-    expect now[..now.size - 1].all(place => grown.has(place.row) or place.slack == 0)
+    check_shares(was, now, grown, (capacity - after.used) / 2)
     expect 2 * (capacity - end_of(now)) >= capacity - after.used
     stats.compressions += 1
   }
 
   expect now.map(place => place.row) == order
   expect after.stats == stats
+}
+
+// A compression shares the spare slots among all the rows that have grown, wherever they lie, and
+// gives none to the others. The workspace finds those rows by keeping a count of them.
+fn check_shares(was: [Place], now: [Place], grown: Set<Int>, spare: Int) {
+  total = was.sum(place => if grown.has(place.row) { place.size } else { 0 })
+  for at, place in was[..was.size - 1] {
+    has_share = grown.has(place.row) and place.size > 0
+    share = if has_share { min(spare * place.size / total, place.size / 2 + 4) } else { 0 }
+    expect now[at].slack == share
+  }
 }
 
 fn Trial.check_contents(self) {
@@ -226,8 +306,12 @@ fn Trial.check_contents(self) {
 
 type SmallCapacity = Int where 0 <= it <= 48
 
-test "any calls follow the rules" (capacity: SmallCapacity, steps: List<Step>) {
-  var trial = Trial { palette: narrow, workspace: Workspace.new(capacity) }
+test "any calls follow the rules" (
+  capacity: SmallCapacity,
+  loaded: List<Pattern>,
+  steps: List<Step>,
+) {
+  var trial = Trial.new(narrow, capacity, if each(false, true) { loaded } else { [] })
   for step in steps { trial.run(step) }
 }
 
@@ -235,32 +319,40 @@ type LargeCapacity = Int where 0 <= it <= 720
 
 test "so they do with long rows and the largest columns" (
   capacity: LargeCapacity,
+  loaded: List<Pattern>,
   steps: List<Step>,
 ) {
-  var trial = Trial { palette: wide, workspace: Workspace.new(capacity) }
+  var trial = Trial.new(wide, capacity, if each(false, true) { loaded } else { [] })
   for step in steps { trial.run(step) }
+}
+
+fn random_pattern(edit rng: random.Rng) -> Pattern {
+  rng.below(1 << stretch_count) & rng.below(1 << stretch_count)
 }
 
 fn random_step(edit rng: random.Rng) -> Step {
   number = u8(rng.below(256))
   column = u8(rng.below(wide.size))
-  pattern = rng.below(1 << stretch_count) & rng.below(1 << stretch_count)
+  pattern = random_pattern(edit rng)
 
   // Rows are added more often than they're finished, so that the workspace fills up.
-  match rng.below(13) {
-    0..=2 => :add_row(pattern)
-    3..=5 => :set(number, column)
-    6..=8 => :add_scaled(number, pattern)
-    9..=10 => :remove(number, column)
-    else => :finish(number)
+  match rng.below(21) {
+    0..=4 => :add_row(pattern)
+    5..=7 => :set(number, column)
+    8..=10 => :add_scaled(number, pattern)
+    11..=13 => :fill_in(number, pattern)
+    14..=15 => :remove(number, column)
+    16..=17 => :remove_first(number, column)
+    18..=19 => :finish(number)
+    else => :release(number)
   }
 }
 
 // Generated lists are short, and seldom leave a workspace crowded and full of holes.
 test "long runs follow the rules, and reach every way of making room" {
   (palette, capacity) = each((narrow, 25), (narrow, 50), (narrow, 80), (wide, 700), (wide, 1200))
-  var trial = Trial { palette, workspace: Workspace.new(capacity) }
   var rng = random.new(each(1, 2, 3))
+  var trial = Trial.new(palette, capacity, List.filled_by(8, _ => random_pattern(edit rng)))
   for _ in 0..3000 { trial.run(random_step(edit rng)) }
 
   stats = trial.workspace.stats
