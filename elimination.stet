@@ -87,17 +87,7 @@ type Pace = quickest | single_columns | panels
 // when it runs out of room, when a number overflows, and for one kind of zero (see triangle.stet).
 fn solve_at(pace: Pace, matrix: [SparseRow], right_side: [F64], capacity: Size?) -> Solution?
     fails Problem {
-  var system = System {
-    room: Room {
-      workspace: Workspace.of_rows(matrix, capacity else roomy(entry_count(matrix))),
-      may_enlarge: capacity is none,
-    },
-    right_side: copy right_side,
-    waiting: Waiting.new(matrix.size),
-    triangle: Triangle.new(matrix.size),
-  }
-
-  for row, entries in matrix { system.waiting.add(row, entries.columns) }
+  var system = System.new(matrix, right_side, capacity)
   system.triangulate(pace) catch failure {
     problem: Problem = match failure {
       Full(full) => :workspace_too_small(full.needed)
@@ -130,6 +120,21 @@ type System {
   pivot_rows: PivotRows = PivotRows.new(),
   lines: List<F64> = [],  // The values of `pivot_rows`.
   updates: Updates = Updates.new(),
+}
+
+fn System.new(matrix: [SparseRow], right_side: [F64], capacity: Size?) -> System {
+  var system = System {
+    room: Room {
+      workspace: Workspace.of_rows(matrix, capacity else roomy(entry_count(matrix))),
+      may_enlarge: capacity is none,
+    },
+    right_side: copy right_side,
+    waiting: Waiting.new(matrix.size),
+    triangle: Triangle.new(matrix.size),
+  }
+
+  for row, entries in matrix { system.waiting.add(row, entries.columns) }
+  system
 }
 
 // The workspace, and the account of what it has had to hold.

@@ -2,6 +2,7 @@ import random
 
 import ./bench/structures
 import ./stepwise { solve_stepwise }
+import ./test/hub { Trouble }
 
 // Leaves out the zeros.
 fn matrix_of(rows: [List<F64>]) -> List<SparseRow> {
@@ -204,4 +205,70 @@ test "the sign of a stored zero reaches an unknown whose right side is -0" {
   ]
 
   expect_same_as_stepwise(matrix, [1.0, -0.0, 1.0])
+}
+
+// Whether the panel that begins at this column gets as far as sharing its work among the cores.
+fn is_shared(matrix: [SparseRow], right_side: [F64], first: Size, capacity: Size?) -> Bool {
+  var system = System.new(matrix, right_side, capacity)
+  for column in 0..first { _ = system.eliminate_column(column) }
+  _ = system.eliminate_panel(first) catch _ { 0 }
+  updates.is_large(system.panel, system.pivot_rows)
+}
+
+// Every row is in the first panel, and fills in there. The odd numbers are to the right of it and
+// in the right side, so that it's the shared work that meets them.
+fn crowded_system(edit rng: random.Rng, odd: [F64], percent: Int) -> (List<SparseRow>, List<F64>) {
+  size = 160
+  var matrix = List<SparseRow>(), right_side = List<F64>()
+  for row in 0..size {
+    var columns = List<Column>(), values = List<F64>()
+    for column in 0..size {
+      if column != 0 and column != row and rng.below(2) > 0 { continue }
+      columns.push(Column(column))
+      values.push(
+        if column == row {
+          F64(1 + rng.below(3))
+        } else if column < panel.max_width {
+          whole_numbers[rng.below(whole_numbers.size)]
+        } else {
+          odd_or_whole(edit rng, odd, percent)
+        }
+      )
+    }
+
+    matrix.push(SparseRow.new(columns, values))
+    right_side.push(odd_or_whole(edit rng, odd, percent))
+  }
+
+  (matrix, right_side)
+}
+
+fn odd_or_whole(edit rng: random.Rng, odd: [F64], percent: Int) -> F64 {
+  numbers = if rng.below(100) < percent { odd } else { whole_numbers[..] }
+  numbers[rng.below(numbers.size)]
+}
+
+test "rows that are updated in parallel can overflow, hold -0 or run out of room" {
+  set_time_limit(120s)
+  var rng = random.new(each(1, 2))
+  (matrix, right_side) = match each(0..5) {
+    0 => crowded_system(edit rng, [-0.0], 100)
+    1 => crowded_system(edit rng, [0.0, -0.0], 70)
+    2 => crowded_system(edit rng, [1e-200, -1e-170, 5e-324, -0.0], 90)
+    3 => crowded_system(edit rng, [1.7e308, -1.7e308], 1)
+    else => crowded_system(edit rng, [1.7e308, -1.7e308], 30)
+  }
+
+  expect is_shared(matrix, right_side, 0, none)
+  expect is_shared(matrix, right_side, 0, entry_count(matrix))
+  expect_same_as_stepwise(matrix, right_side)
+}
+
+test "the outcomes that test/threads.stet wants are the stepwise ones" {
+  set_time_limit(120s)
+  trouble = each(Trouble.all)
+  (matrix, right_side, capacity) = hub.system(trouble)
+  expect is_shared(matrix, right_side, 1, capacity)
+  expect hub.outcome_of(() => solve_stepwise(matrix, right_side, capacity)) == trouble.outcome
+  expect hub.outcome_of(() => solve(matrix, right_side, capacity)) == trouble.outcome
 }

@@ -1,0 +1,19 @@
+// Has the built program overflow, meet -0 and run out of room while real threads share a panel.
+
+import ../elimination { solve }
+import ./hub { Trouble }
+
+fn main() -> u8 {
+  for trouble in Trouble.all {
+    (matrix, right_side, capacity) = hub.system(trouble)
+    for _ in 0..10 {
+      outcome = hub.outcome_of(() => solve(matrix, right_side, capacity))
+      if outcome != trouble.outcome {
+        Log.line("{trouble.name} gave: {outcome}")
+        return 1
+      }
+    }
+  }
+
+  0
+}
