@@ -3,7 +3,9 @@
 ## Open questions about the spec
 - **What is "adjacent slack"?** It's taken in its widest sense: the row's own slack and that of both
   of its neighbors in storage, added together. So a short row slides a long neighbor along even
-  when going to the end would copy less.
+  when going to the end would copy less. An empty row doesn't count as a neighbor.
+- **Does an empty row have adjacent slack?** Only while it has a place. It can lose that to a row
+  that grows (see the last list), and its next entries then go at the end, as a new row's do.
 - **Which wins, low copying or never going to the end?** The second, since the spec states it as an
   absolute. A hemmed-in row that keeps being handed one free slot, as when it loses its first entry
   for each that it gains, slides once for each new entry, however much room there is at the end.
@@ -35,6 +37,8 @@
   have grown since they were added, in proportion to their sizes, and leaves the rest at the end.
 - The free slots at the end count as the last row's slack, and those at the start as slack that's
   adjacent to the first row.
-- A row that's empty keeps its place among the others until it's finished.
+- A row that's empty keeps its place among the others until a growing row needs more than the slots
+  up to the next row. The empty rows beside that row, after its next neighbor and at the end then
+  give up their places, which copies nothing and isn't counted as a move. `layout()` lists them last.
 - Of two pivots of equal magnitude, the one in the earlier row is used. A row whose entry in the
   pivot's column is a stored zero gets no fill from that step.

@@ -62,8 +62,7 @@ internal simd fn Workspace.insert_columns(edit self, row: Size, gaps: [runs.Gap]
 
 // Finishes a row without returning its entries.
 internal fn Workspace.release(edit self, row: Size) {
-  @unlink(row)
-  @set_grown(row, false)
-  @spans[row].is_finished = true
   @used -= @spans[row].size
+  @vacate(row)
+  @spans[row].is_finished = true
 }

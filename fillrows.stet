@@ -44,7 +44,7 @@ Full is Shown {
   fn text(self) -> Text { "{@needed} entries don't fit in a workspace of {@capacity}" }
 }
 
-// Where a row is stored. Its slack is the free slots that follow it.
+// Where a row is stored. Its slack is the free slots between it and the next row.
 pub data Place { row: Size, start: Size, size: Size, slack: Size }
 
 // Makes a workspace that can hold `capacity` entries, however they're shared among its rows.
@@ -73,8 +73,7 @@ pub fn Workspace.add_row(edit self, entries: SparseRow) -> Size fails Full {
   if size > @free() { fail @full(size) }
 
   row = @spans.size
-  @spans.push(Span { start: @tail_start() })
-  @link_last(row)
+  @spans.push(Span { start: 0 })
   @grow(row, size)
   @set_grown(row, false)  // Its first entries are no sign that it'll need more.
 
@@ -194,13 +193,20 @@ pub fn Workspace.finish(edit self, row: Int) -> SparseRow {
   entries
 }
 
-// Lists the unfinished rows in storage order.
+// Lists the unfinished rows in storage order. Empty rows that have given up their places come last.
 pub fn Workspace.layout(self) -> List<Place> {
   var places = List<Place>(), cursor = @first
   while cursor is some(row) {
     span = @spans[row]
     places.push(Place { row, start: span.start, size: span.size, slack: @slack(row) })
     cursor = span.next
+  }
+
+  start = @tail_start()
+  for row, span in @spans {
+    if span.is_linked or span.is_finished { continue }
+    if edit places.last() is some(last) { last.slack = 0 }
+    places.push(Place { row, start, size: 0, slack: @capacity() - start })
   }
 
   places

@@ -205,3 +205,69 @@ test "rows that are loaded together lie last to first, and stay put until they g
   expect workspace.picture() == "ddcaeee"
   expect workspace.stats == Stats { compressions: 1, copied: 1 }
 }
+
+test "empty rows hide no slack" {
+  capacity = each(11, 20, 30)
+  var workspace = workspace_of(capacity, [List.filled_by(10, at => Column(at)), [], []])
+  workspace.set(0, 10, 10.0)
+  expect workspace.picture() == "a".repeat(11) + ".".repeat(capacity - 11)
+  expect workspace.stats == Stats {}
+}
+
+// Builds a picture's workspace, and then takes every entry out of the rows with these letters.
+fn emptied(picture: Str, letters: Str) -> Workspace {
+  require is_picture(picture)
+
+  var workspace = drawn(picture)
+  for place in workspace.layout() {
+    if letters.has('a' + u8(place.row)) { workspace.remove_first(place.row, place.size) }
+  }
+
+  workspace
+}
+
+test "nor do they hide a neighbor's slack, or the room at the end" {
+  (picture, empty_rows, row, wanted, stats) = each(
+    ("abcddef....", "bc", 3, "a.dddef....", Stats { borrows: 1, copied: 2 }),
+    ("aabcdef....", "cd", 0, "aaab.ef....", Stats { borrows: 1, copied: 1 }),
+    ("aabcdef", "def", 0, "..bcaaa", Stats { moves_to_end: 1, copied: 2 }),
+  )
+
+  var workspace = emptied(picture, empty_rows)
+  workspace.set(row, 99, 99.0)
+  expect workspace.picture() == wanted and workspace.stats == stats
+}
+
+test "an empty row keeps its place until it's in the way, and then starts again at the end" {
+  var workspace = emptied("a.bcd..", "b")
+  workspace.set(0, 7, 7.0)
+  workspace.set(0, 8, 8.0)
+  expect workspace.layout().map(place => place.row) == [0, 1, 2, 3]
+
+  _ = workspace.finish(2)
+  workspace.set(0, 9, 9.0)
+  expect workspace.layout().map(place => place.row) == [0, 3, 1]
+  workspace.set(1, 9, 9.0)
+  expect workspace.picture() == "aaaadb." and workspace.stats == Stats {}
+}
+
+test "a refused call leaves the empty rows where they are" {
+  var workspace = emptied("abc", "b")
+  before = workspace
+  expect workspace.add_scaled(0, 1.0, row_of([7, 8])) fails Full { needed: 4, capacity: 3 }
+  expect workspace == before
+
+  // Now b has no place.
+  workspace.set(0, 7, 7.0)
+  full = workspace
+  expect workspace.set(1, 7, 7.0) fails Full { needed: 4, capacity: 3 }
+  expect workspace == full
+}
+
+// If each had to pass over all the others, this would take minutes.
+test "a great many empty rows can each be given entries" {
+  count = 200_000
+  var workspace = workspace_of(count, List.filled<List<Column>>(count, []))
+  for row in 0..count { workspace.set(row, 0, 1.0) }
+  expect workspace.used == count and workspace.stats == Stats {}
+}

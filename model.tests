@@ -237,12 +237,14 @@ fn end_of(places: [Place]) -> Int { places.map(place => place.start + place.size
 
 fn check_moves(before: Workspace, after: Workspace, row: Int, extra: Int, grown: Set<Int>) {
   capacity = before.capacity()
-  var was = before.layout()
+  var all = before.layout()
   if not before.has_row(row) {
-    was.push(Place { row, start: end_of(was), size: 0, slack: 0 })
+    all.push(Place { row, start: end_of(all), size: 0, slack: 0 })
   }
 
-  now = after.layout()
+  // The other rows count only if they have entries, since an empty one takes up no slot.
+  was = all.filter(place => place.size > 0 or place.row == row)
+  now = after.layout().filter(place => place.size > 0 or place.row == row)
 
   at = was.find_where(place => place.row == row) else panic("the row was there")
   size = was[at].size
@@ -282,7 +284,7 @@ fn check_shares(was: [Place], now: [Place], grown: Set<Int>, spare: Int) {
   for at, place in was[..was.size - 1] {
     has_share = grown.has(place.row) and place.size > 0
     share = if has_share { min(spare * place.size / total, place.size / 2 + 4) } else { 0 }
-    expect now[at].slack == share
+    expect now[at + 1].start == now[at].start + now[at].size + share
   }
 }
 

@@ -2,6 +2,9 @@
 //
 // Slack isn't recorded anywhere. It's whatever lies between one row's end and the next one's start,
 // so a row that leaves gives its space to its neighbors just by being unlinked.
+//
+// An empty row is unlinked once it's in a growing row's way, and is linked last when it grows
+// itself. Leaving it linked and looking past it would cost a walk over the same rows each time.
 
 part of fillrows
 
@@ -10,6 +13,7 @@ type Span {
   size: Size = 0,
   previous: Size? = none,
   next: Size? = none,
+  is_linked: Bool = false,
   has_grown: Bool = false,
   is_finished: Bool = false,
 }
@@ -35,19 +39,47 @@ fn Workspace.slack(self, row: Size) -> Size {
 
 // Adds `extra` slots to the end of a row, for the caller to fill. Any row may move.
 fn Workspace.grow(edit self, row: Size, extra: Size) fails Full {
-  choice = placement.choose(@surroundings(row), extra)
-  if choice is not :refuse { @set_grown(row, true) }
-  match choice {
+  if extra > @free() { fail @full(extra) }
+
+  @uncover_slack(row, extra)
+  @set_grown(row, true)
+  match placement.choose(@surroundings(row), extra) {
     :stay => {}
     :borrow(down, up) => @borrow(row, down, up)
     :to_end(gap) => @move_to_end(row, gap)
     :compress(spare) => @compress(row, extra, spare)
-    :refuse => fail @full(extra)
+    :refuse => panic("the entries were found to fit")
   }
 
   @spans[row].size += extra
   @used += extra
   @peak = max(@peak, @used)
+}
+
+// Sees that the row is linked. If it needs more than its slack, this also unlinks the empty rows
+// that would hide some of the free slots that it could have.
+fn Workspace.uncover_slack(edit self, row: Size, extra: Size) {
+  if not @spans[row].is_linked {
+    @spans[row].start = @tail_start()
+    @link_last(row)
+  }
+
+  if extra <= @slack(row) { return }
+  while @spans[row].previous is some(previous) and @spans[previous].size == 0 { @vacate(previous) }
+  @vacate_empty_after(row)
+  if @spans[row].next is some(next) { @vacate_empty_after(next) }
+  while @last is some(last) and last != row and @spans[last].size == 0 { @vacate(last) }
+}
+
+fn Workspace.vacate_empty_after(edit self, row: Size) {
+  while @spans[row].next is some(next) and @spans[next].size == 0 { @vacate(next) }
+}
+
+// Leaves the row with no entries and no place.
+fn Workspace.vacate(edit self, row: Size) {
+  if @spans[row].is_linked { @unlink(row) }
+  @set_grown(row, false)
+  @spans[row] = Span { start: 0 }
 }
 
 fn Workspace.set_grown(edit self, row: Size, has_grown: Bool) {
@@ -86,6 +118,7 @@ fn Workspace.move_to_end(edit self, row: Size, gap: Size) {
 }
 
 fn Workspace.link_last(edit self, row: Size) {
+  @spans[row].is_linked = true
   @spans[row].previous = @last
   @spans[row].next = none
   if @last is some(last) { @spans[last].next = row } else { @first = row }
