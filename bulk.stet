@@ -7,13 +7,12 @@ part of fillrows
 // compression moves them.
 internal fn Workspace.of_rows(rows: [SparseRow], capacity: Size) -> Workspace {
   var workspace = Workspace.new(capacity)
-  workspace.spans = List.filled(rows.size, Span { start: 0 })
+  workspace.chain = Chain.new(rows.size)
   for row, entries in reverse rows {
     (start, end) = (workspace.used, workspace.used + entries.size())
     workspace.slots.columns[start..end].copy_from(entries.columns)
     workspace.slots.values[start..end].copy_from(entries.values)
-    workspace.spans[row] = Span { start, size: entries.size() }
-    workspace.link_last(row)
+    workspace.chain.link_last(row, start, entries.size())
     workspace.used = end
   }
 
@@ -23,29 +22,29 @@ internal fn Workspace.of_rows(rows: [SparseRow], capacity: Size) -> Workspace {
 
 // Where the row starts and ends in `all_values`.
 internal fn Workspace.extent(self, row: Size) -> (Size, Size) {
-  (@spans[row].start, @spans[row].end())
+  (@chain.spans[row].start, @chain.spans[row].end())
 }
 
 internal fn Workspace.all_values(self) -> edit [F64] { @slots.values[..] }
 
 // Fetches the columns at both ends of a row, and the slots that it would grow into.
 internal inline fn Workspace.prefetch_ends(self, row: Size) {
-  span = @spans[row]
+  span = @chain.spans[row]
   for line in 0..2 { @slots.columns.prefetch(span.start + 16 * line) }
   for line in -1..3 { @slots.columns.prefetch(span.end() + 16 * line) }
 }
 
 // Fetches a row's first `count` entries.
 internal inline fn Workspace.prefetch_first(self, row: Size, count: Size) {
-  start = @spans[row].start
+  start = @chain.spans[row].start
   for at in 0..count + 1 by 16 { @slots.columns.prefetch(start + at) }
   for at in 0..count + 1 by 8 { @slots.values.prefetch(start + at) }
 }
 
 internal fn Workspace.remove_first(edit self, row: Size, count: Size) {
-  edit span = @spans[row]
-  span.start += count
-  span.size -= count
+  if count == 0 { return }  // An empty row may have no place.
+  span = @chain.spans[row]
+  @chain.place(row, span.start + count, span.size - count)
   @used -= count
 }
 
@@ -54,7 +53,7 @@ internal fn Workspace.remove_first(edit self, row: Size, count: Size) {
 internal simd fn Workspace.insert_columns(edit self, row: Size, gaps: [runs.Gap], fill: Size)
     fails Full {
   @grow(row, fill)
-  span = @spans[row]
+  span = @chain.spans[row]
   runs.open_gaps(edit @slots.columns[span.start..span.end()], gaps, fill, (gap, edit slots) => {
     runs.count_from(gap.column, edit slots)
   })
@@ -62,7 +61,6 @@ internal simd fn Workspace.insert_columns(edit self, row: Size, gaps: [runs.Gap]
 
 // Finishes a row without returning its entries.
 internal fn Workspace.release(edit self, row: Size) {
-  @used -= @spans[row].size
-  @vacate(row)
-  @spans[row].is_finished = true
+  @used -= @chain.spans[row].size
+  @chain.finish(row)
 }

@@ -7,6 +7,7 @@ pub module
 
 part storage, bulk
 
+import ./chain { Chain, Span }
 import ./merge
 import ./placement
 import ./runs
@@ -19,10 +20,7 @@ pub type InvalidRow = sparse_row.InvalidRow
 
 pub type Workspace {
   slots: Slots,
-  spans: List<Span> = [],  // By row number.
-  first: Size? = none,     // In storage order, as is `last`.
-  last: Size? = none,
-  grown_rows: Size = 0,          // The unfinished rows whose `has_grown` is set.
+  chain: Chain = Chain.new(0),
   fills: List<merge.Fill> = [],  // Scratch space, kept so that an update needn't allocate.
   pub readonly used: Size = 0,   // The entries that it holds now.
   pub readonly peak: Size = 0,   // The most that it has held at once.
@@ -64,7 +62,7 @@ pub fn Workspace.enlarge(edit self, capacity: Size) {
 
 // Whether the row has been added, and isn't finished.
 pub fn Workspace.has_row(self, row: Int) -> Bool {
-  0 <= row < @spans.size and not @spans[row].is_finished
+  0 <= row < @chain.spans.size and not @chain.spans[row].is_finished
 }
 
 // Stores a row after all the others, and returns its number.
@@ -72,12 +70,11 @@ pub fn Workspace.add_row(edit self, entries: SparseRow) -> Size fails Full {
   size = entries.size()
   if size > @free() { fail @full(size) }
 
-  row = @spans.size
-  @spans.push(Span { start: 0 })
+  row = @chain.add()
   @grow(row, size)
-  @set_grown(row, false)  // Its first entries are no sign that it'll need more.
+  @chain.set_grown(row, false)  // Its first entries are no sign that it'll need more.
 
-  start = @spans[row].start
+  start = @chain.spans[row].start
   @slots.columns[start..start + size].copy_from(entries.columns)
   @slots.values[start..start + size].copy_from(entries.values)
   row
@@ -87,14 +84,14 @@ pub fn Workspace.add_row(edit self, entries: SparseRow) -> Size fails Full {
 pub fn Workspace.columns(self, row: Int) -> [Column] {
   require @has_row(row)
 
-  @slots.columns[@spans[row].start..@spans[row].end()]
+  @slots.columns[@chain.spans[row].start..@chain.spans[row].end()]
 }
 
 // The row's values, in the order of its columns. They can be edited in place.
 pub fn Workspace.values(self, row: Int) -> edit [F64] {
   require @has_row(row)
 
-  @slots.values[@spans[row].start..@spans[row].end()]
+  @slots.values[@chain.spans[row].start..@chain.spans[row].end()]
 }
 
 pub fn Workspace.get(self, row: Int, column: Column) -> F64? {
@@ -110,9 +107,9 @@ pub fn Workspace.set(edit self, row: Int, column: Column, value: F64) fails Full
 
   at = @position(row, column)
   if @columns(row).get(at) != column {
-    following = @spans[row].size - at
+    following = @chain.spans[row].size - at
     @grow(row, 1)
-    slot = @spans[row].start + at
+    slot = @chain.spans[row].start + at
     @slots.move(slot, slot + 1, following)
     @slots.columns[slot] = column
   }
@@ -132,7 +129,7 @@ pub fn Workspace.add_scaled(edit self, row: Int, factor: F64, added: SparseRow) 
     if extra > @free() { fail @full(extra) }
   }
 
-  span = @spans[row]
+  span = @chain.spans[row]
   merge.update_shared(
     @slots.columns[span.start..span.end()],
     edit @slots.values[span.start..span.end()],
@@ -143,7 +140,7 @@ pub fn Workspace.add_scaled(edit self, row: Int, factor: F64, added: SparseRow) 
 
   if @fills.is_empty() { return }
   @grow(row, @fills.size)
-  grown = @spans[row]
+  grown = @chain.spans[row]
   merge.insert_fills(
     edit @slots.columns[grown.start..grown.end()],
     edit @slots.values[grown.start..grown.end()],
@@ -162,16 +159,16 @@ pub fn Workspace.remove(edit self, row: Int, column: Column) -> F64? {
   if @columns(row).get(at) != column { return none }
   value = @values(row)[at]
 
-  edit span = @spans[row]
+  span = @chain.spans[row]
   following = span.size - at - 1
   if at <= following {
     @slots.move(span.start, span.start + 1, at)
-    span.start += 1
+    @chain.place(row, span.start + 1, span.size - 1)
   } else {
     @slots.move(span.start + at + 1, span.start + at, following)
+    @chain.place(row, span.start, span.size - 1)
   }
 
-  span.size -= 1
   @used -= 1
   value
 }
@@ -195,15 +192,15 @@ pub fn Workspace.finish(edit self, row: Int) -> SparseRow {
 
 // Lists the unfinished rows in storage order. Empty rows that have given up their places come last.
 pub fn Workspace.layout(self) -> List<Place> {
-  var places = List<Place>(), cursor = @first
+  var places = List<Place>(), cursor = @chain.first
   while cursor is some(row) {
-    span = @spans[row]
+    span = @chain.spans[row]
     places.push(Place { row, start: span.start, size: span.size, slack: @slack(row) })
     cursor = span.next
   }
 
-  start = @tail_start()
-  for row, span in @spans {
+  start = @chain.tail_start()
+  for row, span in @chain.spans {
     if span.is_linked or span.is_finished { continue }
     if edit places.last() is some(last) { last.slack = 0 }
     places.push(Place { row, start, size: 0, slack: @capacity() - start })

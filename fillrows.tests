@@ -19,6 +19,17 @@ fn Workspace.picture(self) -> Text {
   slots.into_text_lossy()
 }
 
+// All that a refused call has to leave alone. `==` can't compare the ranks that only proofs have.
+fn Workspace.state(self) -> Text {
+  spans = @chain.spans.map(span => {
+    links = (span.previous else -1, span.next else -1, span.is_linked)
+    (span.start, span.size, links, span.has_grown, span.is_finished)
+  })
+
+  ends = (@chain.first else -1, @chain.last else -1)
+  "{@slots} {spans} {ends} {@chain.grown_rows} {@fills} {@used} {@peak} {@stats}"
+}
+
 test "rows are numbered and stored in the order that they're added" {
   var workspace = workspace_of(8, [[1, 4], []])
   expect workspace.add_row(row_of([0, 2, 9])) == 2
@@ -54,9 +65,9 @@ test "a new row that only fits in the holes compresses the workspace" {
 test "a new row that can't fit is refused without compressing" {
   var workspace = workspace_of(4, [[1], [2, 3]])
   _ = workspace.finish(0)
-  before = workspace
+  before = workspace.state()
   expect workspace.add_row(row_of([1, 2, 3])) fails Full { needed: 5, capacity: 4 }
-  expect workspace == before
+  expect workspace.state() == before
 }
 
 expect "{Full { needed: 5, capacity: 4 }}" == "5 entries don't fit in a workspace of 4"
@@ -83,7 +94,7 @@ fn drawn(picture: Str) -> Workspace {
     row = Int(letter - 'a')
     if not workspace.has_row(row) {
       _ = workspace.add_row(SparseRow.empty())
-      workspace.spans[row].start = slot
+      workspace.chain.place(row, slot, 0)
     }
 
     workspace.set(row, Column(slot), F64(slot))
@@ -139,9 +150,9 @@ test "compression leaves slack to the rows that have grown, and packs the others
 
 test "a full workspace refuses a new entry, but can overwrite one" {
   var workspace = drawn("abbc")
-  before = workspace
+  before = workspace.state()
   expect workspace.set(1, 0, 5.0) fails Full { needed: 5, capacity: 4 }
-  expect workspace == before
+  expect workspace.state() == before
   workspace.set(1, 2, 5.0)
   expect workspace.values(1) == [1.0, 5.0]
 }
@@ -178,9 +189,9 @@ test "the slack of both neighbors is added together" {
 
 test "an update needs room only for its fill, and changes no value if it's refused" {
   var workspace = workspace_of(4, [[1, 2, 3]])
-  before = workspace
+  before = workspace.state()
   expect workspace.add_scaled(0, 1.0, row_of([0, 1, 2, 4])) fails Full { needed: 5, capacity: 4 }
-  expect workspace == before
+  expect workspace.state() == before
   workspace.add_scaled(0, 1.0, row_of([1, 2, 3, 4]))
   expect workspace.values(0) == [2.0, 4.0, 6.0, 4.0]
 }
@@ -253,15 +264,15 @@ test "an empty row keeps its place until it's in the way, and then starts again 
 
 test "a refused call leaves the empty rows where they are" {
   var workspace = emptied("abc", "b")
-  before = workspace
+  before = workspace.state()
   expect workspace.add_scaled(0, 1.0, row_of([7, 8])) fails Full { needed: 4, capacity: 3 }
-  expect workspace == before
+  expect workspace.state() == before
 
   // Now b has no place.
   workspace.set(0, 7, 7.0)
-  full = workspace
+  full = workspace.state()
   expect workspace.set(1, 7, 7.0) fails Full { needed: 4, capacity: 3 }
-  expect workspace == full
+  expect workspace.state() == full
 }
 
 // If each had to pass over all the others, this would take minutes.
