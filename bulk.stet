@@ -13,10 +13,9 @@ internal fn Workspace.of_rows(rows: [SparseRow], capacity: Size) -> Workspace {
     workspace.slots.columns[start..end].copy_from(entries.columns)
     workspace.slots.values[start..end].copy_from(entries.values)
     workspace.chain.link_last(row, start, entries.size())
-    workspace.used = end
+    (workspace.used, workspace.peak) = (end, end)
   }
 
-  workspace.peak = workspace.used
   workspace
 }
 
@@ -52,11 +51,13 @@ internal fn Workspace.remove_first(edit self, row: Size, count: Size) {
 // gaps in its values, whose spare slots are left at the end.
 internal simd fn Workspace.insert_columns(edit self, row: Size, gaps: [runs.Gap], fill: Size)
     fails Full {
-  @grow(row, fill)
-  span = @chain.spans[row]
-  runs.open_gaps(edit @slots.columns[span.start..span.end()], gaps, fill, (gap, edit slots) => {
+  start = @make_room(row, fill)
+  end = @chain.spans[row].end() + fill
+  runs.open_gaps(edit @slots.columns[start..end], gaps, fill, (gap, edit slots) => {
     runs.count_from(gap.column, edit slots)
   })
+
+  @lengthen(row, fill)
 }
 
 // Finishes a row without returning its entries.

@@ -76,6 +76,18 @@ spec fn are_neighbors(spans: [Span], left: Size?, right: Size?) -> Bool {
     }
 }
 
+// Whether the only change from `was` is that some empty rows have been unlinked.
+pub spec fn Chain.has_same_slots(self, was: Chain) -> Bool {
+  @spans.size == was.spans.size
+    and every row in 0..@spans.size { @spans[row].is_as(was.spans[row]) }
+}
+
+spec fn Span.is_as(self, was: Span) -> Bool {
+  @size == was.size
+    and @is_finished == was.is_finished
+    and (not @is_linked or (was.is_linked and @start == was.start))
+}
+
 // Makes a chain with this many rows, none of which is linked.
 pub fn Chain.new(rows: Size) -> Chain { Chain { spans: List.filled(rows, Span {}) } }
 
@@ -156,12 +168,29 @@ pub fn Chain.finish(edit self, row: Size) {
 // Unlinks the empty rows that would hide free slots from this one: those on both sides of it, those
 // after its next neighbor, and those at the end.
 pub fn Chain.unlink_empty_around(edit self, row: Size) {
-  while @spans[row].previous is some(previous) and @spans[previous].size == 0 { @unlink(previous) }
+  claim @has_same_slots(old self)
+
+  while @spans[row].previous is some(previous) and @spans[previous].size == 0 {
+    invariant @has_same_slots(old self)
+
+    @unlink(previous)
+  }
+
   @unlink_empty_after(row)
   if @spans[row].next is some(next) { @unlink_empty_after(next) }
-  while @last is some(last) and last != row and @spans[last].size == 0 { @unlink(last) }
+  while @last is some(last) and last != row and @spans[last].size == 0 {
+    invariant @has_same_slots(old self)
+
+    @unlink(last)
+  }
 }
 
 fn Chain.unlink_empty_after(edit self, row: Size) {
-  while @spans[row].next is some(next) and @spans[next].size == 0 { @unlink(next) }
+  claim @has_same_slots(old self)
+
+  while @spans[row].next is some(next) and @spans[next].size == 0 {
+    invariant @has_same_slots(old self)
+
+    @unlink(next)
+  }
 }

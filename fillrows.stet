@@ -26,6 +26,27 @@ pub type Workspace {
   pub readonly peak: Size = 0,   // The most that it has held at once.
   pub readonly stats: Stats = Stats {},
 }
+  claim @slots.columns.size == @slots.values.size
+  claim every span in @chain.spans { span.start + span.size <= @slots.columns.size }
+  claim @used == @chain.spans.sum(span => span.size)
+  claim @used <= @peak
+
+// Whether the row has exactly the entries that it had in `was`, or else is in neither workspace.
+pub spec fn Workspace.keeps_row(self, was: Workspace, row: Int) -> Bool {
+  if was.has_row(row) {
+    @has_row(row) and @columns(row) == was.columns(row) and identical(@values(row), was.values(row))
+  } else {
+    not @has_row(row)
+  }
+}
+
+spec fn Workspace.keeps_rows(self, was: Workspace) -> Bool {
+  @capacity() == was.capacity()
+    and @used == was.used
+    and @peak == was.peak
+    and @chain.spans.size == was.chain.spans.size
+    and every row in 0..@chain.spans.size { @keeps_row(was, row) }
+}
 
 // What it has taken to make room so far.
 pub data Stats {
@@ -71,12 +92,11 @@ pub fn Workspace.add_row(edit self, entries: SparseRow) -> Size fails Full {
   if size > @free() { fail @full(size) }
 
   row = @chain.add()
-  @grow(row, size)
-  @chain.set_grown(row, false)  // Its first entries are no sign that it'll need more.
-
-  start = @chain.spans[row].start
+  start = @make_room(row, size)
   @slots.columns[start..start + size].copy_from(entries.columns)
   @slots.values[start..start + size].copy_from(entries.values)
+  @lengthen(row, size)
+  @chain.set_grown(row, false)  // Its first entries are no sign that it'll need more.
   row
 }
 
@@ -108,10 +128,10 @@ pub fn Workspace.set(edit self, row: Int, column: Column, value: F64) fails Full
   at = @position(row, column)
   if @columns(row).get(at) != column {
     following = @chain.spans[row].size - at
-    @grow(row, 1)
-    slot = @chain.spans[row].start + at
+    slot = @make_room(row, 1) + at
     @slots.move(slot, slot + 1, following)
     @slots.columns[slot] = column
+    @lengthen(row, 1)
   }
 
   @values(row)[at] = value
@@ -139,15 +159,17 @@ pub fn Workspace.add_scaled(edit self, row: Int, factor: F64, added: SparseRow) 
   )
 
   if @fills.is_empty() { return }
-  @grow(row, @fills.size)
-  grown = @chain.spans[row]
+  start = @make_room(row, @fills.size)
+  end = start + span.size + @fills.size
   merge.insert_fills(
-    edit @slots.columns[grown.start..grown.end()],
-    edit @slots.values[grown.start..grown.end()],
+    edit @slots.columns[start..end],
+    edit @slots.values[start..end],
     factor,
     added,
     @fills,
   )
+
+  @lengthen(row, @fills.size)
 }
 
 // Removes the row's entry in a column, and returns its value. The gap is closed from the nearer end

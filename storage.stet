@@ -17,8 +17,12 @@ fn Workspace.slack(self, row: Size) -> Size {
   limit - span.end()
 }
 
-// Adds `extra` slots to the end of a row, for the caller to fill. Any row may move.
-fn Workspace.grow(edit self, row: Size, extra: Size) fails Full {
+// Leaves `extra` free slots after a row, and returns where the row then starts. Any row may move.
+fn Workspace.make_room(edit self, row: Size, extra: Size) -> Size fails Full {
+  claim fails == (extra > (old self).free())
+  claim if fails { identical(self, old self) }
+  claim @keeps_rows(old self)
+
   if extra > @free() { fail @full(extra) }
 
   @uncover_slack(row, extra)
@@ -31,6 +35,13 @@ fn Workspace.grow(edit self, row: Size, extra: Size) fails Full {
     :refuse => panic("the entries were found to fit")
   }
 
+  @chain.spans[row].start
+}
+
+// Adds the `extra` slots after a row to it, once the caller has filled them.
+fn Workspace.lengthen(edit self, row: Size, extra: Size) {
+  require @chain.spans[row].end() + extra <= @capacity()
+
   @chain.place(row, @chain.spans[row].start, @chain.spans[row].size + extra)
   @used += extra
   @peak = max(@peak, @used)
@@ -39,6 +50,8 @@ fn Workspace.grow(edit self, row: Size, extra: Size) fails Full {
 // Sees that the row is linked. If it needs more than its slack, this also unlinks the empty rows
 // that would hide some of the free slots that it could have.
 fn Workspace.uncover_slack(edit self, row: Size, extra: Size) {
+  claim @keeps_rows(old self)
+
   if not @chain.spans[row].is_linked { @chain.link_last(row, @chain.tail_start(), 0) }
   if extra > @slack(row) { @chain.unlink_empty_around(row) }
 }
@@ -59,6 +72,8 @@ fn Workspace.surroundings(self, row: Size) -> placement.Surroundings {
 }
 
 fn Workspace.borrow(edit self, row: Size, down: Size, up: Size) {
+  claim @keeps_rows(old self)
+
   @stats.borrows += 1
   if down > 0 { @relocate(row, @chain.spans[row].start - down) }
   if up > 0 {
@@ -68,6 +83,8 @@ fn Workspace.borrow(edit self, row: Size, down: Size, up: Size) {
 }
 
 fn Workspace.move_to_end(edit self, row: Size, gap: Size) {
+  claim @keeps_rows(old self)
+
   @stats.moves_to_end += 1
   (span, start) = (@chain.spans[row], @chain.tail_start() + gap)
   @slots.move(span.start, start, span.size)
@@ -78,6 +95,8 @@ fn Workspace.move_to_end(edit self, row: Size, gap: Size) {
 }
 
 fn Workspace.relocate(edit self, row: Size, start: Size) {
+  claim @keeps_rows(old self)
+
   span = @chain.spans[row]
   @slots.move(span.start, start, span.size)
   @stats.copied += span.size
@@ -88,6 +107,8 @@ fn Workspace.relocate(edit self, row: Size, start: Size) {
 // and shares `spare` more among the rows that have grown. The room is opened where the row is,
 // since taking it to the end would need space for two copies of it. No row is copied twice.
 fn Workspace.compress(edit self, growing: Size, extra: Size, spare: Size) {
+  claim @keeps_rows(old self)
+
   @stats.compressions += 1
 
   // Rows that lie packed at the start and get no slack stay where they are. So going back from the
@@ -112,6 +133,8 @@ fn Workspace.compress(edit self, growing: Size, extra: Size, spare: Size) {
   var start = unseen, going_up = 0
   cursor = first
   while cursor is some(row) {
+    invariant @keeps_rows(old self)
+
     if start < @chain.spans[row].start { @relocate(row, start) }
     if start > @chain.spans[row].start { going_up += 1 }
     start += packed_size(@chain.spans[row], grown_entries, spare)
@@ -121,6 +144,8 @@ fn Workspace.compress(edit self, growing: Size, extra: Size, spare: Size) {
 
   cursor = @chain.last
   while going_up > 0 and cursor is some(row) {
+    invariant @keeps_rows(old self)
+
     start -= packed_size(@chain.spans[row], grown_entries, spare)
       + if row == growing { extra } else { 0 }
     if start > @chain.spans[row].start {
