@@ -6,9 +6,20 @@ part of fillrows
 // mostly takes them in order, so those that it hasn't reached stay packed at the start, where no
 // compression moves them.
 internal fn Workspace.of_rows(rows: [SparseRow], capacity: Size) -> Workspace {
+  claim result.capacity() == capacity
+  claim every row: Int { result.has_row(row) == (0 <= row < rows.size) }
+  claim every row in 0..rows.size { result.holds(row, rows[row]) }
+
   var workspace = Workspace.new(capacity)
   workspace.chain = Chain.new(rows.size)
   for row, entries in reverse rows {
+    invariant workspace.capacity() == capacity and workspace.chain.spans.size == rows.size
+    invariant every span in workspace.chain.spans {
+      not span.is_finished and span.end() <= workspace.used
+    }
+
+    invariant every loaded in row..rows.size { workspace.holds(loaded, rows[loaded]) }
+
     (start, end) = (workspace.used, workspace.used + entries.size())
     workspace.slots.columns[start..end].copy_from(entries.columns)
     workspace.slots.values[start..end].copy_from(entries.values)
@@ -41,6 +52,12 @@ internal inline fn Workspace.prefetch_first(self, row: Size, count: Size) {
 }
 
 internal fn Workspace.remove_first(edit self, row: Size, count: Size) {
+  require @has_row(row), count <= @columns(row).size
+
+  claim @has_row(row) and @keeps_others(old self, row)
+  claim @columns(row) == (old self).columns(row)[count..]
+  claim identical(@values(row), (old self).values(row)[count..])
+
   if count == 0 { return }  // An empty row may have no place.
   span = @chain.spans[row]
   @chain.place(row, span.start + count, span.size - count)
@@ -51,17 +68,30 @@ internal fn Workspace.remove_first(edit self, row: Size, count: Size) {
 // gaps in its values, whose spare slots are left at the end.
 internal simd fn Workspace.insert_columns(edit self, row: Size, gaps: [runs.Gap], fill: Size)
     fails Full {
+  require @has_row(row)
+
+  claim fails == (old @used + fill > (old self).capacity())
+  claim if fails { identical(self, old self) }
+  claim @has_row(row) and @keeps_others(old self, row)
+  claim identical(@values(row)[..(old self).values(row).size], (old self).values(row))
+
   start = @make_room(row, fill)
+  spec roomy = self
   end = @chain.spans[row].end() + fill
   runs.open_gaps(edit @slots.columns[start..end], gaps, fill, (gap, edit slots) => {
     runs.count_from(gap.column, edit slots)
   })
 
   @lengthen(row, fill)
+  proof spares_others(self, roomy, row)
 }
 
 // Finishes a row without returning its entries.
 internal fn Workspace.release(edit self, row: Size) {
+  require @has_row(row)
+
+  claim not @has_row(row) and @keeps_others(old self, row)
+
   @used -= @chain.spans[row].size
   @chain.finish(row)
 }

@@ -31,6 +31,11 @@ pub type Workspace {
   claim @used == @chain.spans.sum(span => span.size)
   claim @used <= @peak
 
+// Whether the row has exactly these entries, down to each bit of their values.
+pub spec fn Workspace.holds(self, row: Int, entries: SparseRow) -> Bool {
+  @has_row(row) and @columns(row) == entries.columns and identical(@values(row), entries.values)
+}
+
 // Whether the row has exactly the entries that it had in `was`, or else is in neither workspace.
 pub spec fn Workspace.keeps_row(self, was: Workspace, row: Int) -> Bool {
   if was.has_row(row) {
@@ -38,6 +43,11 @@ pub spec fn Workspace.keeps_row(self, was: Workspace, row: Int) -> Bool {
   } else {
     not @has_row(row)
   }
+}
+
+// Whether that's so of every row but this one.
+pub spec fn Workspace.keeps_others(self, was: Workspace, row: Int) -> Bool {
+  every other: Int { other == row or @keeps_row(was, other) }
 }
 
 spec fn Workspace.keeps_rows(self, was: Workspace) -> Bool {
@@ -67,13 +77,20 @@ Full is Shown {
 pub data Place { row: Size, start: Size, size: Size, slack: Size }
 
 // Makes a workspace that can hold `capacity` entries, however they're shared among its rows.
-pub fn Workspace.new(capacity: Size) -> Workspace { Workspace { slots: Slots.new(capacity) } }
+pub fn Workspace.new(capacity: Size) -> Workspace {
+  claim result.capacity() == capacity and every row: Int { not result.has_row(row) }
+
+  Workspace { slots: Slots.new(capacity) }
+}
 
 pub fn Workspace.capacity(self) -> Size { @slots.columns.size }
 
 // Raises the capacity, by adding slots at the end. The workspace never does this by itself.
 pub fn Workspace.enlarge(edit self, capacity: Size) {
   require capacity >= @capacity()
+
+  claim @capacity() == capacity
+  claim every row: Int { @keeps_row(old self, row) }
 
   @slots.columns.reserve_exact(capacity - @slots.columns.size)
   @slots.values.reserve_exact(capacity - @slots.values.size)
@@ -88,6 +105,14 @@ pub fn Workspace.has_row(self, row: Int) -> Bool {
 
 // Stores a row after all the others, and returns its number.
 pub fn Workspace.add_row(edit self, entries: SparseRow) -> Size fails Full {
+  claim fails == (old @used + entries.size() > (old self).capacity())
+  claim if fails { identical(self, old self) }
+  claim if succeeds {
+    not (old self).has_row(result) and @keeps_others(old self, result)
+  }
+
+  claim if succeeds { @holds(result, entries) }
+
   size = entries.size()
   if size > @free() { fail @full(size) }
 
@@ -125,22 +150,41 @@ pub fn Workspace.get(self, row: Int, column: Column) -> F64? {
 pub fn Workspace.set(edit self, row: Int, column: Column, value: F64) fails Full {
   require @has_row(row)
 
+  spec columns = (old self).columns(row)
+  spec values = (old self).values(row)
+  spec from = (old self).position(row, column)
+  spec to = if columns.get(from) == column { from + 1 } else { from }
+
+  claim fails == (to == from and old @used == (old self).capacity())
+  claim if fails { identical(self, old self) }
+  claim @has_row(row) and @keeps_others(old self, row)
+  claim if succeeds { @columns(row) == columns[..from] + [column] + columns[to..] }
+  claim if succeeds {
+    identical(@values(row), values[..from] + [value] + values[to..])
+  }
+
   at = @position(row, column)
   if @columns(row).get(at) != column {
     following = @chain.spans[row].size - at
     slot = @make_room(row, 1) + at
+    spec roomy = self
     @slots.move(slot, slot + 1, following)
     @slots.columns[slot] = column
     @lengthen(row, 1)
+    proof spares_others(self, roomy, row)
   }
 
+  spec unset = self
   @values(row)[at] = value
+  proof spares_others(self, unset, row)
 }
 
 // Adds `factor * added` to the row, which gains an entry for each column that it lacked. An entry
 // that cancels to zero stays.
 pub fn Workspace.add_scaled(edit self, row: Int, factor: F64, added: SparseRow) fails Full {
   require @has_row(row)
+
+  claim @has_row(row) and @keeps_others(old self, row)
 
   // A refusal has to come before any value changes. Counting costs a pass, so it's only done when
   // the workspace is nearly full.
@@ -158,8 +202,11 @@ pub fn Workspace.add_scaled(edit self, row: Int, factor: F64, added: SparseRow) 
     edit @fills,
   )
 
+  proof spares_others(self, old self, row)
   if @fills.is_empty() { return }
+
   start = @make_room(row, @fills.size)
+  spec roomy = self
   end = start + span.size + @fills.size
   merge.insert_fills(
     edit @slots.columns[start..end],
@@ -170,12 +217,23 @@ pub fn Workspace.add_scaled(edit self, row: Int, factor: F64, added: SparseRow) 
   )
 
   @lengthen(row, @fills.size)
+  proof spares_others(self, roomy, row)
 }
 
 // Removes the row's entry in a column, and returns its value. The gap is closed from the nearer end
 // of the row, so removing the first entry, as elimination does, copies nothing.
 pub fn Workspace.remove(edit self, row: Int, column: Column) -> F64? {
   require @has_row(row)
+
+  spec columns = (old self).columns(row)
+  spec values = (old self).values(row)
+  spec from = (old self).position(row, column)
+  spec to = if columns.get(from) == column { from + 1 } else { from }
+
+  claim identical(result, (old self).get(row, column))
+  claim @has_row(row) and @keeps_others(old self, row)
+  claim @columns(row) == columns[..from] + columns[to..]
+  claim identical(@values(row), values[..from] + values[to..])
 
   at = @position(row, column)
   if @columns(row).get(at) != column { return none }
@@ -203,6 +261,9 @@ fn Workspace.position(self, row: Size, column: Column) -> Size {
 // Takes a row out for good, and returns its entries. Its neighbors can grow into its space.
 pub fn Workspace.finish(edit self, row: Int) -> SparseRow {
   require @has_row(row)
+
+  claim (old self).holds(row, result)
+  claim not @has_row(row) and @keeps_others(old self, row)
 
   entries = SparseRow.new(copy @columns(row), copy @values(row)) catch _ {
     panic("a stored row is in column order")

@@ -24,3 +24,15 @@ pub fn Slots.move(edit self, from: Size, to: Size, count: Size) {
   @columns.copy_items(from, to, count)
   @values.copy_items(from, to, count)
 }
+
+// Whether the slots before `from`, and those from `to` on, hold what they did in `was`.
+pub spec fn Slots.is_same_outside(self, was: Slots, from: Int, to: Int) -> Bool {
+  @columns.size == was.columns.size
+    and @values.size == was.values.size
+    and (every slot in 0..@columns.size {
+      from <= slot < to or @columns[slot] == was.columns[slot]
+    })
+    and every slot in 0..@values.size {
+      from <= slot < to or identical(@values[slot], was.values[slot])
+    }
+}

@@ -47,6 +47,21 @@ fn Workspace.lengthen(edit self, row: Size, extra: Size) {
   @peak = max(@peak, @used)
 }
 
+// Since rows don't overlap, a change that stays within one row's slots leaves the others alone.
+proof fn spares_others(now: Workspace, was: Workspace, row: Size) {
+  require now.has_row(row), now.chain.spans.size == was.chain.spans.size
+  require every other in 0..now.chain.spans.size {
+    other == row or identical(now.chain.spans[other], was.chain.spans[other])
+  }
+
+  require now.slots.is_same_outside(
+    was.slots,
+    now.chain.spans[row].start,
+    now.chain.spans[row].end(),
+  )
+  claim now.keeps_others(was, row)
+}
+
 // Sees that the row is linked. If it needs more than its slack, this also unlinks the empty rows
 // that would hide some of the free slots that it could have.
 fn Workspace.uncover_slack(edit self, row: Size, extra: Size) {
