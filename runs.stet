@@ -3,7 +3,7 @@
 // Rows that have filled in are a few long runs. Columns rise strictly, so a run's two ends show
 // that a row has all of it, and nothing between them has to be read.
 
-import ./sparse_row { Column }
+import ./sparse_row { Column, is_rising }
 
 // Consecutive columns of an update, whose values begin at `source` in a dense buffer.
 pub data Run { column: Size, count: Size, source: Size }
@@ -16,6 +16,54 @@ pub data Overlap { source: Size, target: Size, count: Size }
 
 pub inline fn Overlap.source_end(self) -> Size { @source + @count }
 
+// The columns in these gaps.
+pub spec fn total(gaps: [Gap]) -> Int { gaps.sum(gap => gap.count) }
+
+// The position that a gap has among the row's own entries, before any is opened.
+pub spec fn position(gaps: [Gap], number: Int) -> Int {
+  require 0 <= number < gaps.size
+
+  gaps[number].target - total(gaps[..number])
+}
+
+// Whether the gaps are in order, and each lies strictly between the row's columns on its two sides.
+pub spec fn fit(gaps: [Gap], columns: [Column]) -> Bool {
+  every number in 0..gaps.size {
+    (gap, at) = (gaps[number], position(gaps, number))
+    0 <= at <= columns.size
+      and gap.count > 0
+      and gap.column + gap.count <= 1 << 32
+      and (at == 0 or columns[at - 1] < gap.column)
+      and (at == columns.size or gap.column + gap.count <= columns[at])
+      and (number == 0
+        or (gaps[number - 1].column + gaps[number - 1].count <= gap.column
+          and gaps[number - 1].target + gaps[number - 1].count <= gap.target))
+  }
+}
+
+pub spec fn are_in_order(runs: [Run]) -> Bool {
+  (every run in runs { run.count > 0 and run.column + run.count <= 1 << 32 })
+    and every j in 0..runs.size {
+      every i in 0..j { runs[i].column + runs[i].count <= runs[j].column }
+    }
+}
+
+pub spec fn is_in_runs(column: Int, runs: [Run]) -> Bool {
+  any run in runs { run.column <= column < run.column + run.count }
+}
+
+pub spec fn is_in_gaps(column: Int, gaps: [Gap]) -> Bool {
+  any gap in gaps { gap.column <= column < gap.column + gap.count }
+}
+
+// Columns rise by at least one for each position.
+proof fn rise_steadily(columns: [Column]) {
+  require is_rising(columns)
+  claim every j in 0..columns.size {
+    every i in 0..j { columns[j] - columns[i] >= j - i }
+  }
+}
+
 // Searches end by testing this many columns at once, which takes no branch.
 const window = 16
 
@@ -27,6 +75,14 @@ inline fn first_passing(
   to: Size,
   passes: fn(Column, Int) -> Bool,
 ) -> Size {
+  spec is_split = from <= to <= columns.size and every j in from..to {
+    every i in from..j { not passes(columns[i], i) or passes(columns[j], j) }
+  }
+
+  claim if is_split {
+    from <= result <= to and every at in from..to { passes(columns[at], at) == (at >= result) }
+  }
+
   if columns.size < window {
     var at = from
     while at < to and not passes(columns[at], at) { at += 1 }
@@ -35,6 +91,16 @@ inline fn first_passing(
 
   var low = from, high = to, probe = from + window - 1
   while high - low > window {
+    invariant if is_split {
+      from <= low <= high <= to and (high - low <= window or low <= probe < high)
+    }
+
+    invariant if is_split {
+      every at in from..low { not passes(columns[at], at) }
+    }
+
+    invariant if is_split { high == to or passes(columns[high], high) }
+
     is_first = low == from
     if passes(columns[probe], probe) { high = probe } else { low = probe + 1 }
     probe = if is_first and low > from { high - window - 1 } else { (low + high) >> 1 }
@@ -44,14 +110,37 @@ inline fn first_passing(
   tested = columns[start..start + window]
   var passing: u32 = 0
   for lane in 0..window {
+    invariant passing >> lane == 0
+    invariant every done in 0..lane { has_bit(passing, done) == passes(tested[done], start + done) }
+
     passing |= if passes(tested[lane], start + lane) { u32(1) << lane } else { 0 }
   }
 
-  min(low + (passing >> (low - start)).trailing_zeros(), high)
+  min(low + zeros_from(passing, low - start), high)
+}
+
+spec fn has_bit(mask: u32, bit: Int) -> Bool { 0 <= bit < 32 and (mask >> bit) & 1 == 1 }
+
+// Counts the clear bits from this one on, up to the first that's set.
+inline fn zeros_from(mask: u32, from: Size) -> Size {
+  claim every bit in 0..32 { not (from <= bit < from + result and has_bit(mask, bit)) }
+  claim result == 32 or has_bit(mask, from + result)
+
+  (mask >> from).trailing_zeros()
 }
 
 // Counts the consecutive columns from position `from` on, up to `most`.
 pub inline fn length_at(columns: [Column], from: Size, most: Size) -> Size {
+  claim if is_rising(columns) and most > 0 {
+    0 < result <= most
+      and from + result <= columns.size
+      and (every at in from..from + result { columns[at] == columns[from] + (at - from) })
+      and (result == most
+        or from + result == columns.size
+        or columns[from + result] > columns[from] + result)
+  }
+
+  proof if is_rising(columns) { rise_steadily(columns) }
   end = min(from + most, columns.size)
   skipped = Int(columns[from]) - from
   if Int(columns[end - 1]) - (end - 1) == skipped { return end - from }
@@ -60,11 +149,55 @@ pub inline fn length_at(columns: [Column], from: Size, most: Size) -> Size {
 
 // Returns the first position from `from` on whose column isn't below `wanted`.
 inline fn seek(columns: [Column], from: Size, wanted: Column) -> Size {
+  claim if is_rising(columns) {
+    from <= result <= columns.size
+      and every at in from..columns.size { (at < result) == (columns[at] < wanted) }
+  }
+
+  proof if is_rising(columns) { rise_steadily(columns) }
   if from == columns.size or columns[from] >= wanted { return from }
 
   // Columns rise by at least one, so it can't be further off than the columns are apart.
   to = min(from + (wanted - columns[from]), columns.size)
   first_passing(columns, from, to, (column, _) => column >= wanted)
+}
+
+// Whether the gaps hold just those columns below `limit` that the runs have and the row lacks.
+pub spec fn are_lacked(gaps: [Gap], columns: [Column], runs: [Run], limit: Int) -> Bool {
+  every column: Column {
+    is_in_gaps(column, gaps)
+      == (column < limit and is_in_runs(column, runs) and not columns.has(column))
+  }
+}
+
+// Whether the gaps fit, and end by this column, which the row's entries before `at` are below.
+spec fn fit_before(gaps: [Gap], columns: [Column], column: Int, at: Int) -> Bool {
+  0 <= at <= columns.size
+    and (at == 0 or columns[at - 1] < column)
+    and fit(gaps, columns)
+    and (gaps.last() is not some(last)
+      or (last.column + last.count <= column and last.target + last.count <= at + total(gaps)))
+}
+
+proof fn one_more_fits(gaps: [Gap], gap: Gap, columns: [Column], at: Int) {
+  require fit_before(gaps, columns, gap.column, at), gap.target == at + total(gaps)
+  require gap.count > 0, gap.column + gap.count <= 1 << 32
+  require at == columns.size or gap.column + gap.count <= columns[at]
+  claim fit_before(gaps + [gap], columns, gap.column + gap.count, at)
+  claim total(gaps + [gap]) == total(gaps) + gap.count
+
+  prove every number in 0..=gaps.size { (gaps + [gap])[..number] == gaps[..number] }
+  prove every number in 0..gaps.size { position(gaps + [gap], number) == position(gaps, number) }
+}
+
+proof fn one_more_is_lacked(gaps: [Gap], gap: Gap, columns: [Column], runs: [Run]) {
+  require are_lacked(gaps, columns, runs, gap.column)
+  require any run in runs {
+    run.column <= gap.column and gap.column + gap.count <= run.column + run.count
+  }
+
+  require every column in columns { column < gap.column or column >= gap.column + gap.count }
+  claim are_lacked(gaps + [gap], columns, runs, gap.column + gap.count)
 }
 
 // Lists what an update with these rising runs does to a row, and returns the size of its fill.
@@ -74,9 +207,23 @@ pub inline fn plan(
   edit gaps: List<Gap>,
   edit overlaps: List<Overlap>,
 ) -> Size {
+  spec earlier = old gaps
+  spec are_sorted = is_rising(columns) and are_in_order(runs)
+
+  claim earlier.is_prefix_of(gaps) and result == total(gaps[earlier.size..])
+  claim if are_sorted { fit(gaps[earlier.size..], columns) }
+  claim if are_sorted { are_lacked(gaps[earlier.size..], columns, runs, 1 << 32) }
+
+  spec var planned: List<Gap> = []
   first_overlap = overlaps.size
   var at: Size = 0, fill: Size = 0
-  for run in runs {
+  for number, run in runs {
+    spec done = if number == 0 { 0 } else { runs[number - 1].column + runs[number - 1].count }
+
+    invariant gaps == earlier + planned and fill == total(planned)
+    invariant if are_sorted { fit_before(planned, columns, done, at) }
+    invariant if are_sorted { are_lacked(planned, columns, runs, done) }
+
     at = seek(columns, at, Column(run.column))
     target = at + fill
     if overlaps.size > first_overlap
@@ -91,13 +238,34 @@ pub inline fn plan(
     end = run.column + run.count
     var column = run.column
     while column < end {
+      invariant gaps == earlier + planned and fill == total(planned)
+      invariant if are_sorted {
+        run.column <= column <= end and fit_before(planned, columns, column, at)
+      }
+
+      invariant if are_sorted { at == columns.size or columns[at] >= column }
+      invariant if are_sorted { are_lacked(planned, columns, runs, column) }
+
       next = if at < columns.size { min(Int(columns[at]), end) } else { end }
       if next == column {
         count = length_at(columns, at, end - column)
+        prove if are_sorted {
+          every own in column..column + count {
+            columns[at + (own - column)] == own and columns.has(Column(own))
+          }
+        }
+
         at += count
         column += count
       } else {
-        gaps.push(Gap { column, count: next - column, target: at + fill })
+        gap = Gap { column, count: next - column, target: at + fill }
+        proof if are_sorted {
+          one_more_fits(planned, gap, columns, at)
+          one_more_is_lacked(planned, gap, columns, runs)
+        }
+
+        gaps.push(gap)
+        spec planned += [gap]
         fill += next - column
         column = next
       }

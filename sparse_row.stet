@@ -2,11 +2,18 @@
 
 pub type Column = u32
 
+pub spec fn is_rising(columns: [Column]) -> Bool {
+  every j in 0..columns.size {
+    every i in 0..j { columns[i] < columns[j] }
+  }
+}
+
 // The order of the columns is checked once, when the row is made, so that a pivot row can be added
 // to thousands of others without being checked again.
 pub type SparseRow { pub readonly columns: List<Column>, pub readonly values: List<F64> }
   claim @columns.size == @values.size
   claim every i in 1..@columns.size { @columns[i - 1] < @columns[i] }
+  claim is_rising(@columns)
 
 SparseRow is Equal
 
@@ -26,9 +33,9 @@ InvalidRow is Shown {
 pub fn SparseRow.new(take columns: List<Column>, take values: List<F64>) -> SparseRow
     fails InvalidRow {
   spec given = old columns
-  spec is_rising = every i in 1..given.size { given[i - 1] < given[i] }
+  spec is_in_order = every i in 1..given.size { given[i - 1] < given[i] }
 
-  claim succeeds == (given.size == old values.size and is_rising)
+  claim succeeds == (given.size == old values.size and is_in_order)
   claim if succeeds {
     result.columns == given and identical(result.values, old values)
   }
