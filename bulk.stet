@@ -78,10 +78,7 @@ internal simd fn Workspace.insert_columns(edit self, row: Size, gaps: [runs.Gap]
   start = @make_room(row, fill)
   spec roomy = self
   end = @chain.spans[row].end() + fill
-  runs.open_gaps(edit @slots.columns[start..end], gaps, fill, (gap, edit slots) => {
-    runs.count_from(gap.column, edit slots)
-  })
-
+  runs.open_gaps(edit @slots.columns[start..end], gaps, fill, column => column)
   @lengthen(row, fill)
   proof spares_others(self, roomy, row)
 }

@@ -275,26 +275,130 @@ pub inline fn plan(
   fill
 }
 
-// Opens the gaps in a row that ends with `fill` spare slots, and has `write` fill each. It works
-// from the end, so an entry is shifted once at most, and those before the first gap aren't touched.
+// The items with each gap put in at its position, and filled with the items for its columns.
+pub spec fn opened<T: Exact>(items: [T], gaps: [Gap], item_for: fn(Column) -> T) -> [T] {
+  claim result.size == items.size + total(gaps)
+
+  last = gaps.last() else return items
+  at = max(0, min(position(gaps, gaps.size - 1), items.size))
+  filling = range_list(0, last.count).map(offset => item_for(Column.wrap(last.column + offset)))
+  opened(items[..at], gaps[..gaps.size - 1], item_for) + filling + items[at..]
+}
+
+// Opens the gaps in a row that ends with `fill` spare slots, and fills them. It works from the end,
+// so an entry is shifted once at most, and those before the first gap aren't touched.
 pub inline fn open_gaps<T: Plain>(
   edit items: [T],
   gaps: [Gap],
   fill: Size,
-  write: fn(Gap, edit [T]),
+  item_for: fn(Column) -> T,
 ) {
+  spec was = old items
+
+  claim if fill == total(gaps) and fill <= was.size {
+    identical(items, opened(was[..was.size - fill], gaps, item_for))
+  }
+
   var end = items.size, shift = fill
-  for gap in reverse gaps {
+  for number, gap in reverse gaps {
+    invariant if fill == total(gaps) and fill <= was.size {
+      shift == total(gaps[..number])
+        and shift <= end <= items.size
+        and identical(items[..end], was[..end])
+    }
+
+    invariant if fill == total(gaps) and fill <= was.size {
+      identical(
+        opened(was[..was.size - fill], gaps, item_for),
+        opened(was[..end - shift], gaps[..number], item_for) + items[end..],
+      )
+    }
+
     after = gap.target + gap.count
-    if after < end { items.copy_items(after - shift, after, end - after) }
-    write(gap, edit items[gap.target..after])
+    if after != end { items.copy_items(after - shift, after, end - after) }
+    fill_gap(edit items[gap.target..after], gap.column, item_for)
     shift -= gap.count
     end = gap.target
   }
 }
 
-pub inline fn count_from(first: Size, edit columns: [Column]) {
-  require first + columns.size <= 1 << 32
+inline fn fill_gap<T: Plain>(edit slots: [T], first: Size, item_for: fn(Column) -> T) {
+  require first + slots.size <= 1 << 32
+  claim identical(
+    slots,
+    range_list(0, slots.size).map(offset => item_for(Column.wrap(first + offset))),
+  )
 
-  for at in 0..columns.size { columns[at] = Column(first + at) }
+  for at in 0..slots.size { slots[at] = item_for(Column(first + at)) }
+}
+
+pub spec fn opened_columns(columns: [Column], gaps: [Gap]) -> [Column] {
+  opened(columns, gaps, column => column)
+}
+
+// Opening gaps that fit leaves a row in column order, with its own columns and theirs.
+pub proof fn opening_keeps_order(columns: [Column], gaps: [Gap]) {
+  require is_rising(columns), fit(gaps, columns)
+
+  spec grown = opened_columns(columns, gaps)
+
+  claim is_rising(grown)
+  claim every column: Column {
+    grown.has(column) == (columns.has(column) or is_in_gaps(column, gaps))
+  }
+
+  if gaps.last() is some(last) {
+    (others, at) = (gaps[..gaps.size - 1], position(gaps, gaps.size - 1))
+    earlier_gaps_fit(gaps, columns)
+    opening_keeps_order(columns[..at], others)
+    before = opened_columns(columns[..at], others)
+    filling = range_list(0, last.count).map(offset => Column.wrap(last.column + offset))
+    prove grown == before + filling + columns[at..]
+    prove every column in before { column < last.column }
+    prove every offset in 0..last.count { filling[offset] == last.column + offset }
+    prove every column: Column {
+      if last.column <= column < last.column + last.count {
+        filling[column - last.column] == column
+      }
+    }
+  }
+}
+
+// Each value stays with its column when the same gaps are opened in both, and the new ones are 0.
+pub proof fn opening_keeps_values(columns: [Column], values: [F64], gaps: [Gap]) {
+  require is_rising(columns), fit(gaps, columns), values.size == columns.size
+
+  spec new_columns = opened_columns(columns, gaps)
+  spec new_values = opened(values, gaps, _ => 0.0)
+
+  claim every at in 0..new_columns.size {
+    (any was in 0..columns.size {
+      new_columns[at] == columns[was] and identical(new_values[at], values[was])
+    }) or (is_in_gaps(new_columns[at], gaps) and identical(new_values[at], 0.0))
+  }
+
+  if gaps.last() is some(last) {
+    (others, at) = (gaps[..gaps.size - 1], position(gaps, gaps.size - 1))
+    earlier_gaps_fit(gaps, columns)
+    opening_keeps_values(columns[..at], values[..at], others)
+  }
+}
+
+// The gaps before the last one fit in the part of the row that's before it.
+proof fn earlier_gaps_fit(gaps: [Gap], columns: [Column]) {
+  require gaps.size > 0, fit(gaps, columns)
+
+  spec last = gaps.size - 1
+
+  claim fit(gaps[..last], columns[..position(gaps, last)])
+  claim every gap in gaps[..last] { gap.column + gap.count <= gaps[last].column }
+
+  prove every number in 0..last { position(gaps[..last], number) == position(gaps, number) }
+  prove every number in 0..last { position(gaps, number) <= position(gaps, number + 1) }
+  prove every number in 0..=last {
+    every earlier in 0..number {
+      position(gaps, earlier) <= position(gaps, number)
+        and gaps[earlier].column + gaps[earlier].count <= gaps[number].column
+    }
+  }
 }

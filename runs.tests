@@ -46,7 +46,7 @@ test "a plan leaves a row with the columns of both, and puts each source in its 
   var gaps = List<Gap>(), overlaps = List<Overlap>(), columns = copy row
   fill = plan(row, runs, edit gaps, edit overlaps)
   columns.grow_by(fill, 0)
-  open_gaps(edit columns, gaps, fill, (gap, edit slots) => { count_from(gap.column, edit slots) })
+  open_gaps(edit columns, gaps, fill, column => column)
 
   expect columns == Set.of(row + added).keys().sorted()
   expect overlaps.flat_map(part => copy columns[part.target..part.target + part.count]) == added
