@@ -3,6 +3,8 @@
 // Slack isn't recorded anywhere. It's whatever lies between one row's end and the next one's start,
 // so a row that leaves gives its space to its neighbors just by being unlinked.
 
+part totals
+
 pub data Span {
   start: Size = 0,
   size: Size = 0,
@@ -65,7 +67,7 @@ spec fn are_ranked(spans: [Span]) -> Bool {
 }
 
 // Whether no linked row lies between these two. None stands for that end of the chain.
-spec fn are_neighbors(spans: [Span], left: Size?, right: Size?) -> Bool {
+pub spec fn are_neighbors(spans: [Span], left: Size?, right: Size?) -> Bool {
   (left is not some(a) or (a < spans.size and spans[a].is_linked))
     and (right is not some(b) or (b < spans.size and spans[b].is_linked))
     and (left is not some(a) or right is not some(b) or spans[a].precedes(spans[b]))
@@ -193,4 +195,24 @@ fn Chain.unlink_empty_after(edit self, row: Size) {
 
     @unlink(next)
   }
+}
+
+// Whether the only change from `was` is that some rows have slid along.
+pub spec fn Chain.has_same_links(self, was: Chain) -> Bool {
+  @spans.size == was.spans.size
+    and @first == was.first
+    and @last == was.last
+    and every row in 0..@spans.size {
+      identical(@spans[row], Span { ..was.spans[row], start: @spans[row].start })
+    }
+}
+
+// Whether the span is linked somewhere before that row. None stands for the end of the chain.
+pub spec fn Chain.is_before(self, span: Span, row: Size?) -> Bool {
+  span.is_linked and (row is not some(at) or (at < @spans.size and span.precedes(@spans[at])))
+}
+
+// Whether every row that's before this one ends by that slot.
+pub spec fn Chain.ends_by(self, row: Size?, slot: Int) -> Bool {
+  every span in @spans { not @is_before(span, row) or span.start + span.size <= slot }
 }

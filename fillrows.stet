@@ -5,7 +5,7 @@
 
 pub module
 
-part storage, bulk
+part storage, compression, bulk
 
 import ./chain { Chain, Span }
 import ./merge

@@ -21,6 +21,10 @@ fn Workspace.slack(self, row: Size) -> Size {
 fn Workspace.make_room(edit self, row: Size, extra: Size) -> Size fails Full {
   claim fails == (extra > (old self).free())
   claim if fails { identical(self, old self) }
+  claim if succeeds {
+    @chain.spans[row].is_linked and result == @chain.spans[row].start and @slack(row) >= extra
+  }
+
   claim @keeps_rows(old self)
 
   if extra > @free() { fail @full(extra) }
@@ -87,7 +91,8 @@ fn Workspace.surroundings(self, row: Size) -> placement.Surroundings {
 }
 
 fn Workspace.borrow(edit self, row: Size, down: Size, up: Size) {
-  claim @keeps_rows(old self)
+  claim @keeps_rows(old self) and @chain.has_same_links(old @chain)
+  claim @slack(row) == (old self).slack(row) + down + up
 
   @stats.borrows += 1
   if down > 0 { @relocate(row, @chain.spans[row].start - down) }
@@ -99,6 +104,7 @@ fn Workspace.borrow(edit self, row: Size, down: Size, up: Size) {
 
 fn Workspace.move_to_end(edit self, row: Size, gap: Size) {
   claim @keeps_rows(old self)
+  claim @chain.last == row and @chain.spans[row].start == (old @chain).tail_start() + gap
 
   @stats.moves_to_end += 1
   (span, start) = (@chain.spans[row], @chain.tail_start() + gap)
@@ -110,69 +116,13 @@ fn Workspace.move_to_end(edit self, row: Size, gap: Size) {
 }
 
 fn Workspace.relocate(edit self, row: Size, start: Size) {
-  claim @keeps_rows(old self)
+  claim @keeps_rows(old self) and @chain.has_same_links(old @chain)
+  claim every other, span in @chain.spans {
+    span.start == if other == row { start } else { (old @chain).spans[other].start }
+  }
 
   span = @chain.spans[row]
   @slots.move(span.start, start, span.size)
   @stats.copied += span.size
   @chain.place(row, start, span.size)
-}
-
-// Packs the rows toward the start, keeping their order. It leaves `extra` slots after `growing`,
-// and shares `spare` more among the rows that have grown. The room is opened where the row is,
-// since taking it to the end would need space for two copies of it. No row is copied twice.
-fn Workspace.compress(edit self, growing: Size, extra: Size, spare: Size) {
-  claim @keeps_rows(old self)
-
-  @stats.compressions += 1
-
-  // Rows that lie packed at the start and get no slack stay where they are. So going back from the
-  // end, the search can stop once the entries that it hasn't seen leave no room for a hole.
-  var grown_entries = 0
-  var unseen = @used
-  var grown_unseen = @chain.grown_rows
-  var first = growing
-  var cursor = @chain.last
-  while cursor is some(row) and (grown_unseen > 0 or @chain.spans[row].end() > unseen) {
-    span = @chain.spans[row]
-    if span.has_grown {
-      (grown_entries, grown_unseen) = (grown_entries + span.size, grown_unseen - 1)
-    }
-
-    unseen -= span.size
-    (first, cursor) = (row, span.previous)
-  }
-
-  // The rows that go down move first to last, and then those that go up move last to first. That
-  // way none lands on a row that has yet to move.
-  var start = unseen, going_up = 0
-  cursor = first
-  while cursor is some(row) {
-    invariant @keeps_rows(old self)
-
-    if start < @chain.spans[row].start { @relocate(row, start) }
-    if start > @chain.spans[row].start { going_up += 1 }
-    start += packed_size(@chain.spans[row], grown_entries, spare)
-      + if row == growing { extra } else { 0 }
-    cursor = @chain.spans[row].next
-  }
-
-  cursor = @chain.last
-  while going_up > 0 and cursor is some(row) {
-    invariant @keeps_rows(old self)
-
-    start -= packed_size(@chain.spans[row], grown_entries, spare)
-      + if row == growing { extra } else { 0 }
-    if start > @chain.spans[row].start {
-      @relocate(row, start)
-      going_up -= 1
-    }
-
-    cursor = @chain.spans[row].previous
-  }
-}
-
-// The slots that a compression gives the row, for its entries and its slack.
-fn packed_size(span: Span, grown_entries: Size, spare: Size) -> Size {
-  span.size + if span.has_grown { placement.share(span.size, grown_entries, spare) } else { 0 }
 }
