@@ -110,7 +110,8 @@ pub fn Chain.floor(self, row: Size) -> Size {
 }
 
 pub fn Chain.link_last(edit self, row: Size, start: Size, size: Size) {
-  require not @spans[row].is_linked, not @spans[row].is_finished, start >= @tail_start()
+  proved require row < @spans.size and not @spans[row].is_linked and not @spans[row].is_finished
+  proved require @ends_by(none, start)
 
   @spans[row] = Span {
     start,
@@ -128,15 +129,14 @@ pub fn Chain.link_last(edit self, row: Size, start: Size, size: Size) {
 
 // Gives a linked row other slots between the same neighbors.
 pub fn Chain.place(edit self, row: Size, start: Size, size: Size) {
-  require @spans[row].is_linked, start >= @floor(row)
-  require @spans[row].next is not some(next) or start + size <= @spans[next].start
+  proved require @has_space(row, start, size)
 
   @spans[row].start = start
   @spans[row].size = size
 }
 
 pub fn Chain.set_grown(edit self, row: Size, has_grown: Bool) {
-  require @spans[row].is_linked
+  proved require @links(row)
 
   @grown_rows += Int(has_grown) - Int(replace(edit @spans[row].has_grown, has_grown))
 }
@@ -170,30 +170,34 @@ pub fn Chain.finish(edit self, row: Size) {
 // Unlinks the empty rows that would hide free slots from this one: those on both sides of it, those
 // after its next neighbor, and those at the end.
 pub fn Chain.unlink_empty_around(edit self, row: Size) {
-  claim @has_same_slots(old self)
+  proved require @links(row)
+
+  claim @has_same_slots(old self) and @links(row)
 
   while @spans[row].previous is some(previous) and @spans[previous].size == 0 {
-    invariant @has_same_slots(old self)
+    invariant @has_same_slots(old self) and @links(row)
 
     @unlink(previous)
   }
 
-  @unlink_empty_after(row)
-  if @spans[row].next is some(next) { @unlink_empty_after(next) }
-  while @last is some(last) and last != row and @spans[last].size == 0 {
-    invariant @has_same_slots(old self)
-
-    @unlink(last)
-  }
-}
-
-fn Chain.unlink_empty_after(edit self, row: Size) {
-  claim @has_same_slots(old self)
-
   while @spans[row].next is some(next) and @spans[next].size == 0 {
-    invariant @has_same_slots(old self)
+    invariant @has_same_slots(old self) and @links(row)
 
     @unlink(next)
+  }
+
+  while @spans[row].next is some(next)
+      and @spans[next].next is some(after)
+      and @spans[after].size == 0 {
+    invariant @has_same_slots(old self) and @links(row)
+
+    @unlink(after)
+  }
+
+  while @last is some(last) and last != row and @spans[last].size == 0 {
+    invariant @has_same_slots(old self) and @links(row)
+
+    @unlink(last)
   }
 }
 
@@ -215,4 +219,13 @@ pub spec fn Chain.is_before(self, span: Span, row: Size?) -> Bool {
 // Whether every row that's before this one ends by that slot.
 pub spec fn Chain.ends_by(self, row: Size?, slot: Int) -> Bool {
   every span in @spans { not @is_before(span, row) or span.start + span.size <= slot }
+}
+
+pub spec fn Chain.links(self, row: Int) -> Bool { 0 <= row < @spans.size and @spans[row].is_linked }
+
+// Whether a linked row could have these slots, and still be clear of its neighbors.
+pub spec fn Chain.has_space(self, row: Size, start: Int, size: Int) -> Bool {
+  @links(row)
+    and @ends_by(row, start)
+    and (@spans[row].next is not some(next) or start + size <= @spans[next].start)
 }

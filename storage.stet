@@ -19,10 +19,12 @@ fn Workspace.slack(self, row: Size) -> Size {
 
 // Leaves `extra` free slots after a row, and returns where the row then starts. Any row may move.
 fn Workspace.make_room(edit self, row: Size, extra: Size) -> Size fails Full {
+  proved require @has_row(row)
+
   claim fails == (extra > (old self).free())
   claim if fails { identical(self, old self) }
   claim if succeeds {
-    @chain.spans[row].is_linked and result == @chain.spans[row].start and @slack(row) >= extra
+    @chain.links(row) and result == @chain.spans[row].start and @slack(row) >= extra
   }
 
   claim @keeps_rows(old self)
@@ -44,7 +46,7 @@ fn Workspace.make_room(edit self, row: Size, extra: Size) -> Size fails Full {
 
 // Adds the `extra` slots after a row to it, once the caller has filled them.
 fn Workspace.lengthen(edit self, row: Size, extra: Size) {
-  require @chain.spans[row].end() + extra <= @capacity()
+  proved require @chain.links(row) and extra <= @slack(row)
 
   @chain.place(row, @chain.spans[row].start, @chain.spans[row].size + extra)
   @used += extra
@@ -69,7 +71,9 @@ proof fn spares_others(now: Workspace, was: Workspace, row: Size) {
 // Sees that the row is linked. If it needs more than its slack, this also unlinks the empty rows
 // that would hide some of the free slots that it could have.
 fn Workspace.uncover_slack(edit self, row: Size, extra: Size) {
-  claim @keeps_rows(old self)
+  proved require @has_row(row)
+
+  claim @keeps_rows(old self) and @chain.links(row)
 
   if not @chain.spans[row].is_linked { @chain.link_last(row, @chain.tail_start(), 0) }
   if extra > @slack(row) { @chain.unlink_empty_around(row) }
@@ -91,6 +95,9 @@ fn Workspace.surroundings(self, row: Size) -> placement.Surroundings {
 }
 
 fn Workspace.borrow(edit self, row: Size, down: Size, up: Size) {
+  proved require @chain.links(row) and down <= @chain.spans[row].start - @chain.floor(row)
+  proved require up <= if @chain.spans[row].next is some(next) { @slack(next) } else { 0 }
+
   claim @keeps_rows(old self) and @chain.has_same_links(old @chain)
   claim @slack(row) == (old self).slack(row) + down + up
 
@@ -103,6 +110,8 @@ fn Workspace.borrow(edit self, row: Size, down: Size, up: Size) {
 }
 
 fn Workspace.move_to_end(edit self, row: Size, gap: Size) {
+  proved require @chain.links(row)
+
   claim @keeps_rows(old self)
   claim @chain.last == row and @chain.spans[row].start == (old @chain).tail_start() + gap
 
@@ -116,6 +125,8 @@ fn Workspace.move_to_end(edit self, row: Size, gap: Size) {
 }
 
 fn Workspace.relocate(edit self, row: Size, start: Size) {
+  proved require @chain.links(row) and @chain.has_space(row, start, @chain.spans[row].size)
+
   claim @keeps_rows(old self) and @chain.has_same_links(old @chain)
   claim every other, span in @chain.spans {
     span.start == if other == row { start } else { (old @chain).spans[other].start }
