@@ -74,6 +74,7 @@ internal simd fn Workspace.insert_columns(edit self, row: Size, gaps: [runs.Gap]
   claim if fails { identical(self, old self) }
   claim @has_row(row) and @keeps_others(old self, row)
   claim identical(@values(row)[..(old self).values(row).size], (old self).values(row))
+  claim if succeeds { @grew_by_the_rules(old self, row, fill) }
 
   start = @make_room(row, fill)
   spec roomy = self

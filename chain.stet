@@ -172,7 +172,7 @@ pub fn Chain.finish(edit self, row: Size) {
 pub fn Chain.unlink_empty_around(edit self, row: Size) {
   proved require @links(row)
 
-  claim @has_same_slots(old self) and @links(row)
+  claim @has_same_slots(old self) and @links(row) and @hides_nothing(row)
 
   while @spans[row].previous is some(previous) and @spans[previous].size == 0 {
     invariant @has_same_slots(old self) and @links(row)
@@ -181,7 +181,7 @@ pub fn Chain.unlink_empty_around(edit self, row: Size) {
   }
 
   while @spans[row].next is some(next) and @spans[next].size == 0 {
-    invariant @has_same_slots(old self) and @links(row)
+    invariant @has_same_slots(old self) and @links(row) and not @is_empty(@spans[row].previous)
 
     @unlink(next)
   }
@@ -190,12 +190,13 @@ pub fn Chain.unlink_empty_around(edit self, row: Size) {
       and @spans[next].next is some(after)
       and @spans[after].size == 0 {
     invariant @has_same_slots(old self) and @links(row)
+    invariant not @is_empty(@spans[row].previous) and not @is_empty(@spans[row].next)
 
     @unlink(after)
   }
 
   while @last is some(last) and last != row and @spans[last].size == 0 {
-    invariant @has_same_slots(old self) and @links(row)
+    invariant @has_same_slots(old self) and @links(row) and @has_solid_neighbors(row)
 
     @unlink(last)
   }
@@ -228,4 +229,21 @@ pub spec fn Chain.has_space(self, row: Size, start: Int, size: Int) -> Bool {
   @links(row)
     and @ends_by(row, start)
     and (@spans[row].next is not some(next) or start + size <= @spans[next].start)
+}
+
+spec fn Chain.is_empty(self, row: Size?) -> Bool {
+  row is some(at) and at < @spans.size and @spans[at].size == 0
+}
+
+spec fn Chain.has_solid_neighbors(self, row: Size) -> Bool {
+  row < @spans.size
+    and not @is_empty(@spans[row].previous)
+    and not @is_empty(@spans[row].next)
+    and (@spans[row].next is not some(next)
+      or (next < @spans.size and not @is_empty(@spans[next].next)))
+}
+
+// Whether each run of free slots that the row could use ends at an entry, and not at an empty row.
+pub spec fn Chain.hides_nothing(self, row: Size) -> Bool {
+  @has_solid_neighbors(row) and (@last == row or not @is_empty(@last))
 }

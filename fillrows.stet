@@ -5,7 +5,7 @@
 
 pub module
 
-part storage, compression, bulk
+part storage, compression, bulk, rules
 
 import ./chain { Chain, Span }
 import ./merge
@@ -112,6 +112,7 @@ pub fn Workspace.add_row(edit self, entries: SparseRow) -> Size fails Full {
   }
 
   claim if succeeds { @holds(result, entries) }
+  claim if succeeds { @grew_by_the_rules(old self, result, entries.size()) }
 
   size = entries.size()
   if size > @free() { fail @full(size) }
@@ -158,6 +159,7 @@ pub fn Workspace.set(edit self, row: Int, column: Column, value: F64) fails Full
   claim fails == (to == from and old @used == (old self).capacity())
   claim if fails { identical(self, old self) }
   claim @has_row(row) and @keeps_others(old self, row)
+  claim if succeeds { @grew_by_the_rules(old self, row, @used - old @used) }
   claim if succeeds { @columns(row) == columns[..from] + [column] + columns[to..] }
   claim if succeeds {
     identical(@values(row), values[..from] + [value] + values[to..])
@@ -185,6 +187,7 @@ pub fn Workspace.add_scaled(edit self, row: Int, factor: F64, added: SparseRow) 
   require @has_row(row)
 
   claim @has_row(row) and @keeps_others(old self, row)
+  claim if succeeds { @grew_by_the_rules(old self, row, @used - old @used) }
 
   // A refusal has to come before any value changes. Counting costs a pass, so it's only done when
   // the workspace is nearly full.

@@ -23,6 +23,7 @@ fn Workspace.make_room(edit self, row: Size, extra: Size) -> Size fails Full {
 
   claim fails == (extra > (old self).free())
   claim if fails { identical(self, old self) }
+  claim if succeeds { @grew_by_the_rules(old self, row, extra) }
   claim if succeeds {
     @chain.links(row) and result == @chain.spans[row].start and @slack(row) >= extra
   }
@@ -33,7 +34,10 @@ fn Workspace.make_room(edit self, row: Size, extra: Size) -> Size fails Full {
 
   @uncover_slack(row, extra)
   @chain.set_grown(row, true)
-  match placement.choose(@surroundings(row), extra) {
+  spec ready = self
+  around = @surroundings(row)
+  proof measures_all(self, old self, row, extra, around)
+  match placement.choose(around, extra) {
     :stay => {}
     :borrow(down, up) => @borrow(row, down, up)
     :to_end(gap) => @move_to_end(row, gap)
@@ -41,6 +45,8 @@ fn Workspace.make_room(edit self, row: Size, extra: Size) -> Size fails Full {
     :refuse => panic("the entries were found to fit")
   }
 
+  prove if @moved_locally(ready, row) { @moved_locally(old self, row) }
+  prove if (old @chain).links(row) and @kept_order(ready, row) { @kept_order(old self, row) }
   @chain.spans[row].start
 }
 
@@ -73,7 +79,13 @@ proof fn spares_others(now: Workspace, was: Workspace, row: Size) {
 fn Workspace.uncover_slack(edit self, row: Size, extra: Size) {
   proved require @has_row(row)
 
-  claim @keeps_rows(old self) and @chain.links(row)
+  claim @keeps_rows(old self) and @moved_nothing(old self) and @chain.links(row)
+  claim extra <= @slack(row) or @chain.hides_nothing(row)
+  claim if (old @chain).links(row) {
+    @span(row).start == (old self).span(row).start
+  } else {
+    @chain.ends_by(none, @span(row).start)
+  }
 
   if not @chain.spans[row].is_linked { @chain.link_last(row, @chain.tail_start(), 0) }
   if extra > @slack(row) { @chain.unlink_empty_around(row) }
@@ -94,12 +106,36 @@ fn Workspace.surroundings(self, row: Size) -> placement.Surroundings {
   }
 }
 
+// Whatever room the rules find in `was` is among what's measured, once the slack is uncovered.
+proof fn measures_all(
+  now: Workspace,
+  was: Workspace,
+  row: Size,
+  extra: Size,
+  around: placement.Surroundings,
+) {
+  require now.chain.links(row), now.capacity() == was.capacity(), now.moved_nothing(was)
+  require now.chain.spans.size == was.chain.spans.size,
+    every other, span in was.chain.spans { now.chain.spans[other].size == span.size }
+  require not was.chain.links(row) or now.span(row).start == was.span(row).start
+  require around == now.surroundings(row), extra <= around.own or now.chain.hides_nothing(row)
+
+  spec nearby = around.before + around.own + around.after_next
+
+  claim if was.fits_in_place(row, extra) { extra <= around.own }
+  claim if was.fits_nearby(row, extra) { extra <= nearby }
+  claim if was.fits_at_end(around.size + extra) {
+    extra <= nearby or around.size + extra <= around.tail
+  }
+}
+
 fn Workspace.borrow(edit self, row: Size, down: Size, up: Size) {
   proved require @chain.links(row) and down <= @chain.spans[row].start - @chain.floor(row)
   proved require up <= if @chain.spans[row].next is some(next) { @slack(next) } else { 0 }
 
   claim @keeps_rows(old self) and @chain.has_same_links(old @chain)
   claim @slack(row) == (old self).slack(row) + down + up
+  claim @moved_locally(old self, row) and @kept_order(old self, row)
 
   @stats.borrows += 1
   if down > 0 { @relocate(row, @chain.spans[row].start - down) }
@@ -114,6 +150,7 @@ fn Workspace.move_to_end(edit self, row: Size, gap: Size) {
 
   claim @keeps_rows(old self)
   claim @chain.last == row and @chain.spans[row].start == (old @chain).tail_start() + gap
+  claim @moved_locally(old self, row)
 
   @stats.moves_to_end += 1
   (span, start) = (@chain.spans[row], @chain.tail_start() + gap)

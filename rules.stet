@@ -1,0 +1,72 @@
+// The spec's rules on how a row may get its room, for claims to use. They go by which slots hold
+// entries, and not by the links or by anything that the workspace measures.
+
+part of fillrows
+
+// Whether `row` got room for `extra` more entries in a way that the spec allows.
+pub spec fn Workspace.grew_by_the_rules(self, was: Workspace, row: Int, extra: Int) -> Bool {
+  (not was.fits_in_place(row, extra) or @moved_nothing(was))
+    and (not was.fits_nearby(row, extra) or (@moved_locally(was, row) and @kept_order(was, row)))
+    and (not was.fits_at_end(was.span(row).size + extra) or @moved_locally(was, row))
+}
+
+spec fn Workspace.span(self, row: Int) -> Span { @chain.spans.get(row) else Span {} }
+
+spec fn is_clear_of(span: Span, from: Int, to: Int) -> Bool {
+  span.size == 0 or span.start + span.size <= from or span.start >= to
+}
+
+spec fn Workspace.is_free(self, from: Int, to: Int) -> Bool {
+  0 <= from and to <= @capacity() and every span in @chain.spans { is_clear_of(span, from, to) }
+}
+
+spec fn Workspace.fits_in_place(self, row: Int, extra: Int) -> Bool {
+  end = @span(row).start + @span(row).size
+  @span(row).is_linked and @is_free(end, end + extra)
+}
+
+// Whether some stretch of slots has `extra` free ones, and holds just the row and perhaps one more
+// after it. Then the row's own slack and its neighbors' add up to enough.
+spec fn Workspace.fits_nearby(self, row: Int, extra: Int) -> Bool {
+  any from in 0..=@capacity() {
+    any to in 0..=@capacity() {
+      any next in 0..@chain.spans.size { @is_stretch(from, to, row, next, extra) }
+    }
+  }
+}
+
+// `next` is `row` itself if the stretch holds no other.
+spec fn Workspace.is_stretch(self, from: Int, to: Int, row: Int, next: Int, extra: Int) -> Bool {
+  (span, other) = (@span(row), @span(next))
+  span.is_linked
+    and from <= span.start
+    and other.start + other.size <= to
+    and (next == row or span.start + span.size <= other.start)
+    and to - from >= span.size + extra + (if next == row { 0 } else { other.size })
+    and every number, rest in @chain.spans {
+      number == row or number == next or is_clear_of(rest, from, to)
+    }
+}
+
+spec fn Workspace.fits_at_end(self, size: Int) -> Bool { @is_free(@capacity() - size, @capacity()) }
+
+spec fn Workspace.moved_nothing(self, was: Workspace) -> Bool {
+  @stats == was.stats
+    and every row, span in was.chain.spans { span.size == 0 or @span(row).start == span.start }
+}
+
+// Whether there was no compression: no entries moved but the row's and its next neighbor's.
+spec fn Workspace.moved_locally(self, was: Workspace, row: Int) -> Bool {
+  end = was.span(row).start + was.span(row).size
+  @stats.compressions == was.stats.compressions and every other, span in was.chain.spans {
+    is_next = was.span(row).is_linked and end <= span.start and was.is_free(end, span.start)
+    span.size == 0 or other == row or is_next or @span(other).start == span.start
+  }
+}
+
+// Whether the row didn't go to the end: it has the same entries before it as it had.
+spec fn Workspace.kept_order(self, was: Workspace, row: Int) -> Bool {
+  @stats.moves_to_end == was.stats.moves_to_end and every other, span in was.chain.spans {
+    span.size == 0 or (@span(other).start < @span(row).start) == (span.start < was.span(row).start)
+  }
+}
