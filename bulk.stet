@@ -68,18 +68,24 @@ internal fn Workspace.remove_first(edit self, row: Size, count: Size) {
 // gaps in its values, whose spare slots are left at the end.
 internal simd fn Workspace.insert_columns(edit self, row: Size, gaps: [runs.Gap], fill: Size)
     fails Full {
-  require @has_row(row)
+  require @has_row(row), runs.check_fit(gaps, @columns(row), fill)
 
   claim fails == (old @used + fill > (old self).capacity())
   claim if fails { identical(self, old self) }
   claim @has_row(row) and @keeps_others(old self, row)
+  claim if succeeds {
+    @columns(row) == runs.opened_columns((old self).columns(row), gaps)
+  }
+
   claim identical(@values(row)[..(old self).values(row).size], (old self).values(row))
   claim if succeeds { @grew_by_the_rules(old self, row, fill) }
 
+  proof runs.opening_keeps_order(@columns(row), gaps)
   start = @make_room(row, fill)
   spec roomy = self
   end = @chain.spans[row].end() + fill
-  runs.open_gaps(edit @slots.columns[start..end], gaps, fill, column => column)
+  runs.open_gaps(edit @slots.columns[start..end], gaps, fill, runs.own_column)
+  proof keeps_column_order(@slots, roomy, row, fill)
   @lengthen(row, fill)
   proof spares_others(self, roomy, row)
 }

@@ -12,7 +12,7 @@ import ./merge
 import ./placement
 import ./runs
 import ./slots { Slots }
-import ./sparse_row
+import ./sparse_row { is_rising }
 
 pub type Column = sparse_row.Column
 pub type SparseRow = sparse_row.SparseRow
@@ -28,6 +28,10 @@ pub type Workspace {
 }
   claim @slots.columns.size == @slots.values.size
   claim every span in @chain.spans { span.start + span.size <= @slots.columns.size }
+  // Every row is in column order, whichever calls have changed it.
+  claim every span in @chain.spans {
+    is_rising(@slots.columns[span.start..span.start + span.size])
+  }
   claim @used == @chain.spans.sum(span => span.size)
   claim @used <= @peak
 
@@ -119,8 +123,10 @@ pub fn Workspace.add_row(edit self, entries: SparseRow) -> Size fails Full {
 
   row = @chain.add()
   start = @make_room(row, size)
+  spec roomy = self
   @slots.columns[start..start + size].copy_from(entries.columns)
   @slots.values[start..start + size].copy_from(entries.values)
+  proof keeps_column_order(@slots, roomy, row, size)
   @lengthen(row, size)
   @chain.set_grown(row, false)  // Its first entries are no sign that it'll need more.
   row
@@ -172,6 +178,7 @@ pub fn Workspace.set(edit self, row: Int, column: Column, value: F64) fails Full
     spec roomy = self
     @slots.move(slot, slot + 1, following)
     @slots.columns[slot] = column
+    proof keeps_column_order(@slots, roomy, row, 1)
     @lengthen(row, 1)
     proof spares_others(self, roomy, row)
   }
@@ -208,6 +215,7 @@ pub fn Workspace.add_scaled(edit self, row: Int, factor: F64, added: SparseRow) 
   proof spares_others(self, old self, row)
   if @fills.is_empty() { return }
 
+  proof merge.fills_keep_order(@columns(row), @fills, added.columns)
   start = @make_room(row, @fills.size)
   spec roomy = self
   end = start + span.size + @fills.size
@@ -219,6 +227,7 @@ pub fn Workspace.add_scaled(edit self, row: Int, factor: F64, added: SparseRow) 
     @fills,
   )
 
+  proof keeps_column_order(@slots, roomy, row, @fills.size)
   @lengthen(row, @fills.size)
   proof spares_others(self, roomy, row)
 }

@@ -3,7 +3,7 @@
 // Most updates in an elimination add few entries or none. So one pass updates the columns that the
 // rows share, and lists the others. Only if there are any does a second pass open gaps for them.
 
-import ./sparse_row { Column, SparseRow }
+import ./sparse_row { Column, SparseRow, is_rising }
 
 // This many columns fill a 32-byte vector.
 const block = 8
@@ -12,9 +12,37 @@ const block = 8
 // front of the entry that's now at `target`.
 pub data Fill { source: Size, target: Size }
 
+// Whether each fill is for an entry of `added`, in order, and belongs where it says in `columns`.
+pub spec fn are_in_place(fills: [Fill], columns: [Column], added: [Column]) -> Bool {
+  (every fill in fills {
+    fill.source < added.size
+      and is_place_of(added[fill.source], columns, fill.target)
+      and columns.get(fill.target) != added[fill.source]
+  })
+    and every j in 0..fills.size {
+      every i in 0..j { fills[i].source < fills[j].source }
+    }
+}
+
+// Whether the column is at this position, or would go there.
+pub spec fn is_place_of(column: Column, columns: [Column], at: Int) -> Bool {
+  0 <= at <= columns.size and every i in 0..columns.size { (i < at) == (columns[i] < column) }
+}
+
+// The number of columns that a row would gain.
+pub spec fn fill_count(columns: [Column], added: [Column]) -> Int {
+  added.count(column => not columns.has(column))
+}
+
 // Returns the first position from `from` on whose column isn't below `column`. It's usually close,
 // so the search starts there and doubles its stride. A short update needn't scan a long row.
 pub inline fn seek(columns: [Column], from: Size, column: Column) -> Size {
+  claim if is_rising(columns)
+      and from <= columns.size
+      and (from == 0 or columns[from - 1] < column) {
+    is_place_of(column, columns, result)
+  }
+
   if from == columns.size or columns[from] >= column { return from }
 
   var below = from, stride = 1
@@ -29,13 +57,64 @@ pub inline fn seek(columns: [Column], from: Size, column: Column) -> Size {
 
 // Counts the columns of `added` that aren't in `columns`.
 pub fn count_fills(columns: [Column], added: [Column]) -> Size {
+  claim if is_rising(columns) and is_rising(added) { result == fill_count(columns, added) }
+
   var target = 0, count = 0
-  for column in added {
+  for at, column in added {
+    invariant if is_rising(columns) and is_rising(added) {
+      count == fill_count(columns, added[..at])
+        and (if at == 0 { target == 0 } else { is_place_of(added[at - 1], columns, target) })
+    }
+
     target = seek(columns, target, column)
     if columns.get(target) != column { count += 1 }
   }
 
   count
+}
+
+// Whether the first `count` entries of `added` have been added to the values that `was` has in the
+// same columns, and no other value has changed.
+pub spec fn is_updated(
+  values: [F64],
+  was: [F64],
+  columns: [Column],
+  factor: F64,
+  added: SparseRow,
+  count: Int,
+) -> Bool {
+  values.size == columns.size
+    and was.size == columns.size
+    and 0 <= count <= added.columns.size
+    and (every at in 0..columns.size {
+      every source in 0..count {
+        if columns[at] == added.columns[source] {
+          identical(values[at], was[at] + factor * added.values[source])
+        }
+      }
+    })
+    and every at in 0..columns.size {
+      added.columns[..count].has(columns[at]) or identical(values[at], was[at])
+    }
+}
+
+// Whether the fills are the first `count` entries of `added` whose columns the row lacks.
+pub spec fn are_fills(fills: [Fill], columns: [Column], added: [Column], count: Int) -> Bool {
+  0 <= count <= added.size
+    and are_in_place(fills, columns, added)
+    and fills.size == fill_count(columns, added[..count])
+    and (every fill in fills { fill.source < count })
+    and every source in 0..count {
+      columns.has(added[source]) or any fill in fills { fill.source == source }
+    }
+}
+
+// Whether a merge can go on from these positions, with all that's before `target` behind it.
+spec fn is_behind(columns: [Column], target: Int, added: [Column], source: Int) -> Bool {
+  0 <= target <= columns.size
+    and 0 <= source <= added.size
+    and (source == added.size or target == 0 or columns[target - 1] < added[source])
+    and (source == 0 or target == columns.size or added[source - 1] < columns[target])
 }
 
 // Adds `factor * added` in the columns that the target already has, and lists the rest in `fills`.
@@ -47,12 +126,20 @@ pub simd fn update_shared(
   edit fills: List<Fill>,
 ) {
   require columns.size == values.size
+  proved require is_rising(columns)
+
+  claim is_updated(values, old values, columns, factor, added, added.columns.size)
+  claim are_fills(fills, columns, added.columns, added.columns.size)
 
   added_columns = added.columns[..]
   added_values = added.values[..added_columns.size]
   fills.clear()
   var source: Size = 0, target: Size = 0
   while source < added_columns.size {
+    invariant is_behind(columns, target, added.columns, source)
+    invariant is_updated(values, old values, columns, factor, added, source)
+    invariant are_fills(fills, columns, added.columns, source)
+
     column = added_columns[source]
     target = seek(columns, target, column)
     if target == columns.size or columns[target] != column {
@@ -65,6 +152,10 @@ pub simd fn update_shared(
     while source + block <= added_columns.size
         and target + block <= columns.size
         and is_same_block(columns[target..target + block], added_columns[source..source + block]) {
+      invariant is_behind(columns, target, added.columns, source)
+      invariant is_updated(values, old values, columns, factor, added, source)
+      invariant are_fills(fills, columns, added.columns, source)
+
       add_block(edit values[target..target + block], factor, added_values[source..source + block])
       source += block
       target += block
@@ -73,6 +164,10 @@ pub simd fn update_shared(
     while source < added_columns.size
         and target < columns.size
         and columns[target] == added_columns[source] {
+      invariant is_behind(columns, target, added.columns, source)
+      invariant is_updated(values, old values, columns, factor, added, source)
+      invariant are_fills(fills, columns, added.columns, source)
+
       values[target] += factor * added_values[source]
       source += 1
       target += 1
@@ -82,6 +177,7 @@ pub simd fn update_shared(
 
 inline fn is_same_block(a: [Column], b: [Column]) -> Bool {
   require a.size == block, b.size == block
+  claim result == (a == b)
 
   var differing: u32 = 0
   for lane in 0..block {
@@ -94,11 +190,26 @@ inline fn is_same_block(a: [Column], b: [Column]) -> Bool {
 // A fused multiply-add would round differently from the entries that are updated singly.
 inline fn add_block(edit values: [F64], factor: F64, added: [F64]) {
   require values.size == block, added.size == block
+  claim every lane in 0..block {
+    identical(values[lane], (old values)[lane] + factor * added[lane])
+  }
 
   var sums = [0.0; block]
   for lane in 0..block { sums[lane] = values[lane] + factor * added[lane] }
   for lane in 0..block { values[lane] = sums[lane] }
 }
+
+// The items with each fill put in at its position. `added` has the item for each source.
+pub spec fn with_fills<T: Exact>(items: [T], fills: [Fill], added: [T]) -> [T] {
+  require every fill in fills { fill.source < added.size }
+  claim result.size == items.size + fills.size
+
+  last = fills.last() else return items
+  at = min(last.target, items.size)
+  with_fills(items[..at], fills[..fills.size - 1], added) + [added[last.source]] + items[at..]
+}
+
+pub spec fn scaled(values: [F64], factor: F64) -> [F64] { values.map(value => factor * value) }
 
 // Inserts the fills into a target that ends with a spare slot for each. It works from the end, so
 // an entry is shifted once at most, and those before the first fill aren't touched.
@@ -111,8 +222,30 @@ pub fn insert_fills(
 ) {
   require columns.size == values.size, fills.size <= columns.size
 
+  spec own_columns = (old columns)[..(old columns).size - fills.size]
+  spec own_values = (old values)[..(old values).size - fills.size]
+  spec products = scaled(added.values, factor)
+
+  proved require are_in_place(fills, own_columns, added.columns)
+
+  claim columns == with_fills(own_columns, fills, added.columns)
+  claim identical(values, with_fills(own_values, fills, products))
+
   var unshifted = columns.size - fills.size
   for earlier, fill in reverse fills {
+    invariant 0 <= unshifted <= own_columns.size
+      and every other in fills[..earlier] { other.target <= unshifted }
+    invariant columns[..unshifted] == own_columns[..unshifted]
+      and identical(values[..unshifted], own_values[..unshifted])
+    invariant with_fills(own_columns, fills, added.columns)
+      == with_fills(own_columns[..unshifted], fills[..earlier], added.columns)
+        + columns[unshifted + earlier..]
+    invariant identical(
+      with_fills(own_values, fills, products),
+      with_fills(own_values[..unshifted], fills[..earlier], products)
+        + values[unshifted + earlier..],
+    )
+
     slot = fill.target + earlier
     if fill.target < unshifted {
       columns.copy_items(fill.target, slot + 1, unshifted - fill.target)
@@ -122,5 +255,29 @@ pub fn insert_fills(
 
     columns[slot] = added.columns[fill.source]
     values[slot] = factor * added.values[fill.source]
+  }
+}
+
+// Putting the fills in leaves a row in column order, with its own columns and theirs.
+pub proof fn fills_keep_order(columns: [Column], fills: [Fill], added: [Column]) {
+  require is_rising(columns), is_rising(added), are_in_place(fills, columns, added)
+
+  spec grown = with_fills(columns, fills, added)
+
+  claim is_rising(grown)
+  claim every column: Column {
+    grown.has(column) == (columns.has(column) or any fill in fills { added[fill.source] == column })
+  }
+
+  if fills.last() is some(last) {
+    others = fills[..fills.size - 1]
+    prove every fill in others {
+      added[fill.source] < added[last.source] and fill.target <= last.target
+    }
+
+    fills_keep_order(columns[..last.target], others, added)
+    before = with_fills(columns[..last.target], others, added)
+    prove grown == before + [added[last.source]] + columns[last.target..]
+    prove every column in before { column < added[last.source] }
   }
 }

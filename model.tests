@@ -205,7 +205,7 @@ fn fill_in(edit workspace: Workspace, row: Size, entries: SparseRow) fails Full 
 
   (start, end) = workspace.extent(row)
   edit values = workspace.all_values()[start..end]
-  runs.open_gaps(edit values, gaps, fill, _ => 0.0)
+  runs.open_gaps(edit values, gaps, fill, runs.zero)
   for overlap in overlaps {
     given = entries.values[overlap.source..overlap.source_end()]
     values[overlap.target..overlap.target + overlap.count].copy_from(given)

@@ -3,7 +3,7 @@
 
 import ./panel { Pivot, Steps, lanes, max_width }
 import ./runs { Run }
-import ./sparse_row { Column }
+import ./sparse_row { Column, is_rising }
 
 // Updates take this many of the block's columns at a time.
 pub const strip = 2 * lanes
@@ -41,6 +41,8 @@ pub fn PivotRows.new() -> PivotRows { PivotRows {} }
 
 // Notes the columns of a step's pivot row, and where its values will be found.
 pub fn PivotRows.add(edit self, step: Size, columns: [Column], from: Size) {
+  proved require is_rising(columns)
+
   if columns.last() is some(last) { @marks.grow_to(Size(last) + 2, 0) }
 
   var at: Size = 0

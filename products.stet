@@ -31,7 +31,7 @@ pub simd fn update_rows(edit values: [F64], base: Size, rows: [Update], work: Wo
     for update in group {
       gaps = work.gaps[update.gaps.0..update.gaps.1]
       edit row = values[update.start - base..update.end - base]
-      runs.open_gaps(edit row, gaps, update.fill, _ => 0.0)
+      runs.open_gaps(edit row, gaps, update.fill, runs.zero)
     }
 
     update_group(edit values, base, group, work)

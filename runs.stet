@@ -28,17 +28,57 @@ pub spec fn position(gaps: [Gap], number: Int) -> Int {
 
 // Whether the gaps are in order, and each lies strictly between the row's columns on its two sides.
 pub spec fn fit(gaps: [Gap], columns: [Column]) -> Bool {
-  every number in 0..gaps.size {
-    (gap, at) = (gaps[number], position(gaps, number))
-    0 <= at <= columns.size
-      and gap.count > 0
-      and gap.column + gap.count <= 1 << 32
-      and (at == 0 or columns[at - 1] < gap.column)
-      and (at == columns.size or gap.column + gap.count <= columns[at])
-      and (number == 0
-        or (gaps[number - 1].column + gaps[number - 1].count <= gap.column
-          and gaps[number - 1].target + gaps[number - 1].count <= gap.target))
+  every number in 0..gaps.size { fits(gaps, number, columns) }
+}
+
+spec fn fits(gaps: [Gap], number: Int, columns: [Column]) -> Bool {
+  require 0 <= number < gaps.size
+
+  (gap, at) = (gaps[number], position(gaps, number))
+  0 <= at <= columns.size
+    and gap.count > 0
+    and gap.column + gap.count <= 1 << 32
+    and (at == 0 or columns[at - 1] < gap.column)
+    and (at == columns.size or gap.column + gap.count <= columns[at])
+    and (number == 0
+      or (gaps[number - 1].column + gaps[number - 1].count <= gap.column
+        and gaps[number - 1].target + gaps[number - 1].count <= gap.target))
+}
+
+// Tests that, and that they add up to `fill`. It reads just the two columns beside each gap.
+pub inline fn check_fit(gaps: [Gap], columns: [Column], fill: Size) -> Bool {
+  claim result == (fit(gaps, columns) and fill == total(gaps))
+
+  var shift = 0, column_end = 0, target_end = 0
+  for number, gap in gaps {
+    invariant shift == total(gaps[..number])
+      and every earlier in 0..number { fits(gaps, earlier, columns) }
+    invariant if number == 0 {
+      column_end == 0 and target_end == 0
+    } else {
+      column_end == gaps[number - 1].column + gaps[number - 1].count
+        and target_end == gaps[number - 1].target + gaps[number - 1].count
+    }
+
+    at = gap.target - shift
+    if gap.column < column_end or gap.target < target_end or not gap.fits_at(columns, at) {
+      return false
+    }
+
+    (shift, column_end, target_end) =
+      (shift + gap.count, gap.column + gap.count, gap.target + gap.count)
   }
+
+  shift == fill
+}
+
+inline fn Gap.fits_at(self, columns: [Column], at: Int) -> Bool {
+  end = @column + @count
+  0 <= at <= columns.size
+    and @count > 0
+    and end <= 1 << 32
+    and (at == 0 or columns[at - 1] < @column)
+    and (at == columns.size or end <= columns[at])
 }
 
 pub spec fn are_in_order(runs: [Run]) -> Bool {
@@ -322,6 +362,10 @@ pub inline fn open_gaps<T: Plain>(
   }
 }
 
+// What a gap is filled with, in a row's columns and in its values.
+pub inline fn own_column(column: Column) -> Column { column }
+pub inline fn zero(_column: Column) -> F64 { 0.0 }
+
 inline fn fill_gap<T: Plain>(edit slots: [T], first: Size, item_for: fn(Column) -> T) {
   require first + slots.size <= 1 << 32
   claim identical(
@@ -333,7 +377,7 @@ inline fn fill_gap<T: Plain>(edit slots: [T], first: Size, item_for: fn(Column) 
 }
 
 pub spec fn opened_columns(columns: [Column], gaps: [Gap]) -> [Column] {
-  opened(columns, gaps, column => column)
+  opened(columns, gaps, own_column)
 }
 
 // Opening gaps that fit leaves a row in column order, with its own columns and theirs.
@@ -369,7 +413,7 @@ pub proof fn opening_keeps_values(columns: [Column], values: [F64], gaps: [Gap])
   require is_rising(columns), fit(gaps, columns), values.size == columns.size
 
   spec new_columns = opened_columns(columns, gaps)
-  spec new_values = opened(values, gaps, _ => 0.0)
+  spec new_values = opened(values, gaps, zero)
 
   claim every at in 0..new_columns.size {
     (any was in 0..columns.size {

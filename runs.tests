@@ -45,10 +45,22 @@ test "a plan leaves a row with the columns of both, and puts each source in its 
 
   var gaps = List<Gap>(), overlaps = List<Overlap>(), columns = copy row
   fill = plan(row, runs, edit gaps, edit overlaps)
+  expect check_fit(gaps, row, fill)
   columns.grow_by(fill, 0)
-  open_gaps(edit columns, gaps, fill, column => column)
+  open_gaps(edit columns, gaps, fill, own_column)
 
   expect columns == Set.of(row + added).keys().sorted()
   expect overlaps.flat_map(part => copy columns[part.target..part.target + part.count]) == added
   expect overlaps.flat_map(part => copy buffer[part.source..part.source + part.count]) == added
+}
+
+test "gaps that would put a row out of order don't pass the check" {
+  good = Gap { column: 3, count: 2, target: 1 }
+  expect check_fit([good], [2, 5, 9], 2)
+
+  expect not check_fit([good], [2, 5, 9], 3)
+  expect not check_fit([Gap { ..good, column: each(2, 4) }], [2, 5, 9], 2)
+  expect not check_fit([Gap { ..good, target: each(0, 2, 4) }], [2, 5, 9], 2)
+  expect not check_fit([good, Gap { column: 4, count: 1, target: 3 }], [2, 5, 9], 3)
+  expect not check_fit([Gap { column: 0xffff_ffff, count: 2, target: 3 }], [2, 5, 9], 2)
 }

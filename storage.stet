@@ -53,10 +53,31 @@ fn Workspace.make_room(edit self, row: Size, extra: Size) -> Size fails Full {
 // Adds the `extra` slots after a row to it, once the caller has filled them.
 fn Workspace.lengthen(edit self, row: Size, extra: Size) {
   proved require @chain.links(row) and extra <= @slack(row)
+  proved require is_rising(@slots.columns[@span(row).start..@span(row).end() + extra])
 
   @chain.place(row, @chain.spans[row].start, @chain.spans[row].size + extra)
   @used += extra
   @peak = max(@peak, @used)
+}
+
+// Filling a row's slots and its slack with rising columns leaves every row in column order.
+proof fn keeps_column_order(slots: Slots, was: Workspace, row: Size, extra: Size) {
+  spec start = was.span(row).start
+  spec end = start + was.span(row).size + extra
+
+  require was.chain.links(row), extra <= was.slack(row), end <= slots.columns.size
+  require slots.is_same_outside(was.slots, start, end), is_rising(slots.columns[start..end])
+
+  claim every span in was.chain.spans {
+    is_rising(slots.columns[span.start..span.start + span.size])
+  }
+
+  prove every other, span in was.chain.spans { other == row or is_clear_of(span, start, end) }
+  prove every other, span in was.chain.spans {
+    other == row
+      or slots.columns[span.start..span.start + span.size]
+        == was.slots.columns[span.start..span.start + span.size]
+  }
 }
 
 // Since rows don't overlap, a change that stays within one row's slots leaves the others alone.

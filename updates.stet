@@ -86,6 +86,7 @@ inline fn Updates.add(edit self, update: Update) {
 pub fn Updates.grow_rows(edit self, edit workspace: Workspace) fails Full {
   for update in @rows {
     if update.fill > 0 {
+      // allow(slow-guard): it reads two columns for each gap, and keeps a bad plan out of the row.
       workspace.insert_columns(update.row, @gaps_of(update), update.fill)
     }
   }
