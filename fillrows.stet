@@ -12,7 +12,7 @@ import ./merge
 import ./placement
 import ./runs
 import ./slots { Slots }
-import ./sparse_row { is_rising }
+import ./sparse_row { is_rising, value_of }
 
 pub type Column = sparse_row.Column
 pub type SparseRow = sparse_row.SparseRow
@@ -34,6 +34,11 @@ pub type Workspace {
   }
   claim @used == @chain.spans.sum(span => span.size)
   claim @used <= @peak
+
+// The value that the row has in this column, if any.
+pub spec fn Workspace.entry(self, row: Int, column: Column) -> F64? {
+  if @has_row(row) { value_of(@columns(row), @values(row), column) } else { none }
+}
 
 // Whether the row has exactly these entries, down to each bit of their values.
 pub spec fn Workspace.holds(self, row: Int, entries: SparseRow) -> Bool {
@@ -149,6 +154,8 @@ pub fn Workspace.values(self, row: Int) -> edit [F64] {
 pub fn Workspace.get(self, row: Int, column: Column) -> F64? {
   require @has_row(row)
 
+  claim identical(result, @entry(row, column))
+
   at = @position(row, column)
   if @columns(row).get(at) == column { @values(row)[at] } else { none }
 }
@@ -193,8 +200,18 @@ pub fn Workspace.set(edit self, row: Int, column: Column, value: F64) fails Full
 pub fn Workspace.add_scaled(edit self, row: Int, factor: F64, added: SparseRow) fails Full {
   require @has_row(row)
 
+  spec fill = merge.fill_count((old self).columns(row), added.columns)
+
+  claim fails == (old @used + fill > (old self).capacity())
+  claim if fails { identical(self, old self) }
   claim @has_row(row) and @keeps_others(old self, row)
-  claim if succeeds { @grew_by_the_rules(old self, row, @used - old @used) }
+  claim if succeeds { @grew_by_the_rules(old self, row, fill) }
+  claim if succeeds {
+    every column: Column {
+      term = value_of(added.columns, added.values, column)
+      identical(@entry(row, column), merge.summed((old self).entry(row, column), factor, term))
+    }
+  }
 
   // A refusal has to come before any value changes. Counting costs a pass, so it's only done when
   // the workspace is nearly full.
@@ -213,6 +230,14 @@ pub fn Workspace.add_scaled(edit self, row: Int, factor: F64, added: SparseRow) 
   )
 
   proof spares_others(self, old self, row)
+  proof merge.passes_add_up(
+    @columns(row),
+    (old self).values(row),
+    @values(row),
+    @fills,
+    factor,
+    added,
+  )
   if @fills.is_empty() { return }
 
   proof merge.fills_keep_order(@columns(row), @fills, added.columns)
@@ -242,7 +267,7 @@ pub fn Workspace.remove(edit self, row: Int, column: Column) -> F64? {
   spec from = (old self).position(row, column)
   spec to = if columns.get(from) == column { from + 1 } else { from }
 
-  claim identical(result, (old self).get(row, column))
+  claim identical(result, (old self).entry(row, column))
   claim @has_row(row) and @keeps_others(old self, row)
   claim @columns(row) == columns[..from] + columns[to..]
   claim identical(@values(row), values[..from] + values[to..])
@@ -267,6 +292,8 @@ pub fn Workspace.remove(edit self, row: Int, column: Column) -> F64? {
 
 // Where the column is in the row, or where it would go.
 fn Workspace.position(self, row: Size, column: Column) -> Size {
+  claim merge.is_place_of(column, @columns(row), result)
+
   merge.seek(@columns(row), 0, column)
 }
 

@@ -3,7 +3,7 @@
 // Most updates in an elimination add few entries or none. So one pass updates the columns that the
 // rows share, and lists the others. Only if there are any does a second pass open gaps for them.
 
-import ./sparse_row { Column, SparseRow, is_rising }
+import ./sparse_row { Column, SparseRow, is_rising, value_of }
 
 // This many columns fill a 32-byte vector.
 const block = 8
@@ -279,5 +279,66 @@ pub proof fn fills_keep_order(columns: [Column], fills: [Fill], added: [Column])
     before = with_fills(columns[..last.target], others, added)
     prove grown == before + [added[last.source]] + columns[last.target..]
     prove every column in before { column < added[last.source] }
+  }
+}
+
+// What a row has in a column, once `factor * added` has been added to what it had there.
+pub spec fn summed(own: F64?, factor: F64, added: F64?) -> F64? {
+  value = added else return own
+  if own is some(start) { start + factor * value } else { factor * value }
+}
+
+// Updating the shared columns and then inserting the fills gives the right sum in every column.
+pub proof fn passes_add_up(
+  columns: [Column],
+  was: [F64],
+  updated: [F64],
+  fills: [Fill],
+  factor: F64,
+  added: SparseRow,
+) {
+  require is_rising(columns), are_fills(fills, columns, added.columns, added.columns.size)
+  require is_updated(updated, was, columns, factor, added, added.columns.size)
+
+  spec products = scaled(added.values, factor)
+  spec new_columns = with_fills(columns, fills, added.columns)
+  spec new_values = with_fills(updated, fills, products)
+
+  claim every column: Column {
+    wanted =
+      summed(value_of(columns, was, column), factor, value_of(added.columns, added.values, column))
+    identical(value_of(new_columns, new_values, column), wanted)
+  }
+
+  fills_keep_order(columns, fills, added.columns)
+  fills_keep_values(columns, updated, fills, added.columns, products)
+}
+
+// Each value stays with its column when the same fills are put in both.
+proof fn fills_keep_values(
+  columns: [Column],
+  values: [F64],
+  fills: [Fill],
+  added: [Column],
+  products: [F64],
+) {
+  require values.size == columns.size, products.size == added.size
+  require every fill in fills { fill.source < added.size }
+
+  spec new_columns = with_fills(columns, fills, added)
+  spec new_values = with_fills(values, fills, products)
+
+  claim every at in 0..new_columns.size {
+    (any was in 0..columns.size {
+      new_columns[at] == columns[was] and identical(new_values[at], values[was])
+    })
+      or any fill in fills {
+        new_columns[at] == added[fill.source] and identical(new_values[at], products[fill.source])
+      }
+  }
+
+  if fills.last() is some(last) {
+    at = min(last.target, columns.size)
+    fills_keep_values(columns[..at], values[..at], fills[..fills.size - 1], added, products)
   }
 }

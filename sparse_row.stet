@@ -8,6 +8,11 @@ pub spec fn is_rising(columns: [Column]) -> Bool {
   }
 }
 
+// The value that a row has in this column, if any.
+pub spec fn value_of(columns: [Column], values: [F64], column: Column) -> F64? {
+  values.get(try columns.find(column))
+}
+
 // The order of the columns is checked once, when the row is made, so that a pivot row can be added
 // to thousands of others without being checked again.
 pub type SparseRow { pub readonly columns: List<Column>, pub readonly values: List<F64> }
