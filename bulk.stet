@@ -13,7 +13,6 @@ internal fn Workspace.of_rows(rows: [SparseRow], capacity: Size) -> Workspace {
   var workspace = Workspace.new(capacity)
   workspace.chain = Chain.new(rows.size)
   for row, entries in reverse rows {
-    invariant workspace.capacity() == capacity and workspace.chain.spans.size == rows.size
     invariant every span in workspace.chain.spans {
       not span.is_finished and span.end() <= workspace.used
     }

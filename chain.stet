@@ -3,7 +3,7 @@
 // Slack isn't recorded anywhere. It's whatever lies between one row's end and the next one's start,
 // so a row that leaves gives its space to its neighbors just by being unlinked.
 
-part totals
+part proofs/chain
 
 pub data Span {
   start: Size = 0,
@@ -76,18 +76,6 @@ pub spec fn are_neighbors(spans: [Span], left: Size?, right: Size?) -> Bool {
         or (left is some(a) and not spans[a].precedes(span))
         or (right is some(b) and not span.precedes(spans[b]))
     }
-}
-
-// Whether the only change from `was` is that some empty rows have been unlinked.
-pub spec fn Chain.has_same_slots(self, was: Chain) -> Bool {
-  @spans.size == was.spans.size
-    and every row in 0..@spans.size { @spans[row].is_as(was.spans[row]) }
-}
-
-spec fn Span.is_as(self, was: Span) -> Bool {
-  @size == was.size
-    and @is_finished == was.is_finished
-    and (not @is_linked or (was.is_linked and @start == was.start))
 }
 
 // Makes a chain with this many rows, none of which is linked.
@@ -246,4 +234,16 @@ spec fn Chain.has_solid_neighbors(self, row: Size) -> Bool {
 // Whether each run of free slots that the row could use ends at an entry, and not at an empty row.
 pub spec fn Chain.hides_nothing(self, row: Size) -> Bool {
   @has_solid_neighbors(row) and (@last == row or not @is_empty(@last))
+}
+
+// Whether the only change from `was` is that some empty rows have been unlinked.
+pub spec fn Chain.has_same_slots(self, was: Chain) -> Bool {
+  @spans.size == was.spans.size
+    and every row in 0..@spans.size { @spans[row].is_as(was.spans[row]) }
+}
+
+spec fn Span.is_as(self, was: Span) -> Bool {
+  @size == was.size
+    and @is_finished == was.is_finished
+    and (not @is_linked or (was.is_linked and @start == was.start))
 }

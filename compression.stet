@@ -81,7 +81,6 @@ fn Workspace.compress(edit self, growing: Size, extra: Size, spare: Size) {
   var start = packing.start, cursor: Size? = packing.first, first_up: Size? = none
   spec was = @chain
   spec var targets = List.filled(was.spans.size, 0), slack = 0
-  proof was.totals_cover(cursor)
   while cursor is some(row) {
     invariant @keeps_rows(old self) and @chain.has_same_links(was)
     invariant packing.covers(was, cursor) and packing.covers(was, first_up)
@@ -99,13 +98,14 @@ fn Workspace.compress(edit self, growing: Size, extra: Size, spare: Size) {
     if start > span.start and first_up is none { first_up = row }
     room = packing.room(row, span.size, span.has_grown)
     proof was.totals_step(row)
-    spec slack += room - span.size - if row == growing { extra } else { 0 }
+    spec share = room - span.size - if row == growing { extra } else { 0 }
+    proof packing.spares_one_more(was, row, slack, share)
+    spec slack += share
     spec targets = targets.with_item_at(row, start)
     start += room
     cursor = span.next
   }
 
-  proof was.totals_at_the_end()
   prove slack <= spare
   prove start <= @capacity()
   spec end = start
@@ -126,64 +126,4 @@ fn Workspace.compress(edit self, growing: Size, extra: Size, spare: Size) {
     spec settled = row
     cursor = span.previous
   }
-}
-
-// Whether every row that has grown is among those to be packed, and the others are out of the way.
-spec fn Packing.suits(self, rows: Chain) -> Bool {
-  @first < rows.spans.size
-    and rows.spans[@first].is_linked
-    and @start == rows.total_before(@first, :entries)
-    and @grown_entries == rows.total_before(none, :grown_entries)
-    and (every span in rows.spans { not span.has_grown or span.size <= @grown_entries })
-    and (every span in rows.spans { not (span.has_grown and rows.is_before(span, @first)) })
-    and rows.ends_by(@first, @start)
-}
-
-// Whether it's one of the rows to be packed, or the end of the chain.
-spec fn Packing.covers(self, rows: Chain, row: Size?) -> Bool {
-  row is not some(at)
-    or (at < rows.spans.size
-      and rows.spans[at].is_linked
-      and not rows.is_before(rows.spans[at], @first))
-}
-
-// Whether `slack` is within the part of `spare` that the rows before `cursor` have a right to.
-spec fn Packing.can_spare(self, rows: Chain, cursor: Size?, slack: Int) -> Bool {
-  slack * @grown_entries <= @spare * rows.total_before(cursor, :grown_entries)
-    and (@grown_entries > 0 or slack == 0)
-}
-
-// Whether the targets of the rows before `cursor` give each its room, and end at `end`.
-spec fn Packing.has_targets(self, rows: Chain, targets: [Int], cursor: Size?, end: Int) -> Bool {
-  targets.size == rows.spans.size and every row in 0..targets.size {
-    span = rows.spans[row]
-    if @covers(rows, row) and rows.is_before(span, cursor) {
-      limit = if span.next is some(next) and span.next != cursor { targets[next] } else { end }
-      (not span.has_grown or span.size <= @grown_entries)
-        and targets[row] + @room(row, span.size, span.has_grown) == limit
-        and limit <= end
-    }
-  }
-}
-
-// Whether the rows before `cursor` are at their targets. Those from `first_up` until `settled` may
-// still have to go up to them.
-spec fn Packing.has_moved(
-  self,
-  was: Chain,
-  now: Chain,
-  targets: [Int],
-  cursor: Size?,
-  first_up: Size?,
-  settled: Size?,
-) -> Bool {
-  now.spans.size == was.spans.size
-    and targets.size == was.spans.size
-    and every row in 0..targets.size {
-      (span, start) = (was.spans[row], now.spans[row].start)
-      if @covers(was, row) and was.is_before(span, cursor) {
-        may_wait = was.is_before(span, settled) and not was.is_before(span, first_up)
-        start == targets[row] or (may_wait and start < targets[row])
-      }
-    }
 }

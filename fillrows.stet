@@ -5,7 +5,7 @@
 
 pub module
 
-part storage, compression, bulk, rules
+part storage, compression, bulk, rules, proofs/storage
 
 import ./chain { Chain, Span }
 import ./merge
@@ -190,9 +190,7 @@ pub fn Workspace.set(edit self, row: Int, column: Column, value: F64) fails Full
     proof spares_others(self, roomy, row)
   }
 
-  spec unset = self
   @values(row)[at] = value
-  proof spares_others(self, unset, row)
 }
 
 // Adds `factor * added` to the row, which gains an entry for each column that it lacked. An entry

@@ -3,6 +3,8 @@
 // Most updates in an elimination add few entries or none. So one pass updates the columns that the
 // rows share, and lists the others. Only if there are any does a second pass open gaps for them.
 
+part proofs/merge
+
 import ./sparse_row { Column, SparseRow, is_rising, value_of }
 
 // This many columns fill a 32-byte vector.
@@ -11,28 +13,6 @@ const block = 8
 // An entry that the target lacks. It's at `source` in the row that's being added, and belongs in
 // front of the entry that's now at `target`.
 pub data Fill { source: Size, target: Size }
-
-// Whether each fill is for an entry of `added`, in order, and belongs where it says in `columns`.
-pub spec fn are_in_place(fills: [Fill], columns: [Column], added: [Column]) -> Bool {
-  (every fill in fills {
-    fill.source < added.size
-      and is_place_of(added[fill.source], columns, fill.target)
-      and columns.get(fill.target) != added[fill.source]
-  })
-    and every j in 0..fills.size {
-      every i in 0..j { fills[i].source < fills[j].source }
-    }
-}
-
-// Whether the column is at this position, or would go there.
-pub spec fn is_place_of(column: Column, columns: [Column], at: Int) -> Bool {
-  0 <= at <= columns.size and every i in 0..columns.size { (i < at) == (columns[i] < column) }
-}
-
-// The number of columns that a row would gain.
-pub spec fn fill_count(columns: [Column], added: [Column]) -> Int {
-  added.count(column => not columns.has(column))
-}
 
 // Returns the first position from `from` on whose column isn't below `column`. It's usually close,
 // so the search starts there and doubles its stride. A short update needn't scan a long row.
@@ -71,50 +51,6 @@ pub fn count_fills(columns: [Column], added: [Column]) -> Size {
   }
 
   count
-}
-
-// Whether the first `count` entries of `added` have been added to the values that `was` has in the
-// same columns, and no other value has changed.
-pub spec fn is_updated(
-  values: [F64],
-  was: [F64],
-  columns: [Column],
-  factor: F64,
-  added: SparseRow,
-  count: Int,
-) -> Bool {
-  values.size == columns.size
-    and was.size == columns.size
-    and 0 <= count <= added.columns.size
-    and (every at in 0..columns.size {
-      every source in 0..count {
-        if columns[at] == added.columns[source] {
-          identical(values[at], was[at] + factor * added.values[source])
-        }
-      }
-    })
-    and every at in 0..columns.size {
-      added.columns[..count].has(columns[at]) or identical(values[at], was[at])
-    }
-}
-
-// Whether the fills are the first `count` entries of `added` whose columns the row lacks.
-pub spec fn are_fills(fills: [Fill], columns: [Column], added: [Column], count: Int) -> Bool {
-  0 <= count <= added.size
-    and are_in_place(fills, columns, added)
-    and fills.size == fill_count(columns, added[..count])
-    and (every fill in fills { fill.source < count })
-    and every source in 0..count {
-      columns.has(added[source]) or any fill in fills { fill.source == source }
-    }
-}
-
-// Whether a merge can go on from these positions, with all that's before `target` behind it.
-spec fn is_behind(columns: [Column], target: Int, added: [Column], source: Int) -> Bool {
-  0 <= target <= columns.size
-    and 0 <= source <= added.size
-    and (source == added.size or target == 0 or columns[target - 1] < added[source])
-    and (source == 0 or target == columns.size or added[source - 1] < columns[target])
 }
 
 // Adds `factor * added` in the columns that the target already has, and lists the rest in `fills`.
@@ -199,18 +135,6 @@ inline fn add_block(edit values: [F64], factor: F64, added: [F64]) {
   for lane in 0..block { values[lane] = sums[lane] }
 }
 
-// The items with each fill put in at its position. `added` has the item for each source.
-pub spec fn with_fills<T: Exact>(items: [T], fills: [Fill], added: [T]) -> [T] {
-  require every fill in fills { fill.source < added.size }
-  claim result.size == items.size + fills.size
-
-  last = fills.last() else return items
-  at = min(last.target, items.size)
-  with_fills(items[..at], fills[..fills.size - 1], added) + [added[last.source]] + items[at..]
-}
-
-pub spec fn scaled(values: [F64], factor: F64) -> [F64] { values.map(value => factor * value) }
-
 // Inserts the fills into a target that ends with a spare slot for each. It works from the end, so
 // an entry is shifted once at most, and those before the first fill aren't touched.
 pub fn insert_fills(
@@ -258,87 +182,78 @@ pub fn insert_fills(
   }
 }
 
-// Putting the fills in leaves a row in column order, with its own columns and theirs.
-pub proof fn fills_keep_order(columns: [Column], fills: [Fill], added: [Column]) {
-  require is_rising(columns), is_rising(added), are_in_place(fills, columns, added)
-
-  spec grown = with_fills(columns, fills, added)
-
-  claim is_rising(grown)
-  claim every column: Column {
-    grown.has(column) == (columns.has(column) or any fill in fills { added[fill.source] == column })
-  }
-
-  if fills.last() is some(last) {
-    others = fills[..fills.size - 1]
-    prove every fill in others {
-      added[fill.source] < added[last.source] and fill.target <= last.target
-    }
-
-    fills_keep_order(columns[..last.target], others, added)
-    before = with_fills(columns[..last.target], others, added)
-    prove grown == before + [added[last.source]] + columns[last.target..]
-    prove every column in before { column < added[last.source] }
-  }
+// Whether the column is at this position, or would go there.
+pub spec fn is_place_of(column: Column, columns: [Column], at: Int) -> Bool {
+  0 <= at <= columns.size and every i in 0..columns.size { (i < at) == (columns[i] < column) }
 }
+
+// The number of columns that a row would gain.
+pub spec fn fill_count(columns: [Column], added: [Column]) -> Int {
+  added.count(column => not columns.has(column))
+}
+
+// Whether each fill is for an entry of `added`, in order, and belongs where it says in `columns`.
+pub spec fn are_in_place(fills: [Fill], columns: [Column], added: [Column]) -> Bool {
+  (every fill in fills {
+    fill.source < added.size
+      and is_place_of(added[fill.source], columns, fill.target)
+      and columns.get(fill.target) != added[fill.source]
+  })
+    and every j in 0..fills.size {
+      every i in 0..j { fills[i].source < fills[j].source }
+    }
+}
+
+// Whether the fills are the first `count` entries of `added` whose columns the row lacks.
+pub spec fn are_fills(fills: [Fill], columns: [Column], added: [Column], count: Int) -> Bool {
+  0 <= count <= added.size
+    and are_in_place(fills, columns, added)
+    and fills.size == fill_count(columns, added[..count])
+    and (every fill in fills { fill.source < count })
+    and every source in 0..count {
+      columns.has(added[source]) or any fill in fills { fill.source == source }
+    }
+}
+
+// Whether the first `count` entries of `added` have been added to the values that `was` has in the
+// same columns, and no other value has changed.
+pub spec fn is_updated(
+  values: [F64],
+  was: [F64],
+  columns: [Column],
+  factor: F64,
+  added: SparseRow,
+  count: Int,
+) -> Bool {
+  values.size == columns.size
+    and was.size == columns.size
+    and 0 <= count <= added.columns.size
+    and (every at in 0..columns.size {
+      every source in 0..count {
+        if columns[at] == added.columns[source] {
+          identical(values[at], was[at] + factor * added.values[source])
+        }
+      }
+    })
+    and every at in 0..columns.size {
+      added.columns[..count].has(columns[at]) or identical(values[at], was[at])
+    }
+}
+
+// The items with each fill put in at its position. `added` has the item for each source.
+pub spec fn with_fills<T: Exact>(items: [T], fills: [Fill], added: [T]) -> [T] {
+  require every fill in fills { fill.source < added.size }
+  claim result.size == items.size + fills.size
+
+  last = fills.last() else return items
+  at = min(last.target, items.size)
+  with_fills(items[..at], fills[..fills.size - 1], added) + [added[last.source]] + items[at..]
+}
+
+pub spec fn scaled(values: [F64], factor: F64) -> [F64] { values.map(value => factor * value) }
 
 // What a row has in a column, once `factor * added` has been added to what it had there.
 pub spec fn summed(own: F64?, factor: F64, added: F64?) -> F64? {
   value = added else return own
   if own is some(start) { start + factor * value } else { factor * value }
-}
-
-// Updating the shared columns and then inserting the fills gives the right sum in every column.
-pub proof fn passes_add_up(
-  columns: [Column],
-  was: [F64],
-  updated: [F64],
-  fills: [Fill],
-  factor: F64,
-  added: SparseRow,
-) {
-  require is_rising(columns), are_fills(fills, columns, added.columns, added.columns.size)
-  require is_updated(updated, was, columns, factor, added, added.columns.size)
-
-  spec products = scaled(added.values, factor)
-  spec new_columns = with_fills(columns, fills, added.columns)
-  spec new_values = with_fills(updated, fills, products)
-
-  claim every column: Column {
-    wanted =
-      summed(value_of(columns, was, column), factor, value_of(added.columns, added.values, column))
-    identical(value_of(new_columns, new_values, column), wanted)
-  }
-
-  fills_keep_order(columns, fills, added.columns)
-  fills_keep_values(columns, updated, fills, added.columns, products)
-}
-
-// Each value stays with its column when the same fills are put in both.
-proof fn fills_keep_values(
-  columns: [Column],
-  values: [F64],
-  fills: [Fill],
-  added: [Column],
-  products: [F64],
-) {
-  require values.size == columns.size, products.size == added.size
-  require every fill in fills { fill.source < added.size }
-
-  spec new_columns = with_fills(columns, fills, added)
-  spec new_values = with_fills(values, fills, products)
-
-  claim every at in 0..new_columns.size {
-    (any was in 0..columns.size {
-      new_columns[at] == columns[was] and identical(new_values[at], values[was])
-    })
-      or any fill in fills {
-        new_columns[at] == added[fill.source] and identical(new_values[at], products[fill.source])
-      }
-  }
-
-  if fills.last() is some(last) {
-    at = min(last.target, columns.size)
-    fills_keep_values(columns[..at], values[..at], fills[..fills.size - 1], added, products)
-  }
 }

@@ -3,6 +3,8 @@
 // Rows that have filled in are a few long runs. Columns rise strictly, so a run's two ends show
 // that a row has all of it, and nothing between them has to be read.
 
+part proofs/runs
+
 import ./sparse_row { Column, is_rising }
 
 // Consecutive columns of an update, whose values begin at `source` in a dense buffer.
@@ -15,94 +17,6 @@ pub data Gap { column: Size, count: Size, target: Size }
 pub data Overlap { source: Size, target: Size, count: Size }
 
 pub inline fn Overlap.source_end(self) -> Size { @source + @count }
-
-// The columns in these gaps.
-pub spec fn total(gaps: [Gap]) -> Int { gaps.sum(gap => gap.count) }
-
-// The position that a gap has among the row's own entries, before any is opened.
-pub spec fn position(gaps: [Gap], number: Int) -> Int {
-  require 0 <= number < gaps.size
-
-  gaps[number].target - total(gaps[..number])
-}
-
-// Whether the gaps are in order, and each lies strictly between the row's columns on its two sides.
-pub spec fn fit(gaps: [Gap], columns: [Column]) -> Bool {
-  every number in 0..gaps.size { fits(gaps, number, columns) }
-}
-
-spec fn fits(gaps: [Gap], number: Int, columns: [Column]) -> Bool {
-  require 0 <= number < gaps.size
-
-  (gap, at) = (gaps[number], position(gaps, number))
-  0 <= at <= columns.size
-    and gap.count > 0
-    and gap.column + gap.count <= 1 << 32
-    and (at == 0 or columns[at - 1] < gap.column)
-    and (at == columns.size or gap.column + gap.count <= columns[at])
-    and (number == 0
-      or (gaps[number - 1].column + gaps[number - 1].count <= gap.column
-        and gaps[number - 1].target + gaps[number - 1].count <= gap.target))
-}
-
-// Tests that, and that they add up to `fill`. It reads just the two columns beside each gap.
-pub inline fn check_fit(gaps: [Gap], columns: [Column], fill: Size) -> Bool {
-  claim result == (fit(gaps, columns) and fill == total(gaps))
-
-  var shift = 0, column_end = 0, target_end = 0
-  for number, gap in gaps {
-    invariant shift == total(gaps[..number])
-      and every earlier in 0..number { fits(gaps, earlier, columns) }
-    invariant if number == 0 {
-      column_end == 0 and target_end == 0
-    } else {
-      column_end == gaps[number - 1].column + gaps[number - 1].count
-        and target_end == gaps[number - 1].target + gaps[number - 1].count
-    }
-
-    at = gap.target - shift
-    if gap.column < column_end or gap.target < target_end or not gap.fits_at(columns, at) {
-      return false
-    }
-
-    (shift, column_end, target_end) =
-      (shift + gap.count, gap.column + gap.count, gap.target + gap.count)
-  }
-
-  shift == fill
-}
-
-inline fn Gap.fits_at(self, columns: [Column], at: Int) -> Bool {
-  end = @column + @count
-  0 <= at <= columns.size
-    and @count > 0
-    and end <= 1 << 32
-    and (at == 0 or columns[at - 1] < @column)
-    and (at == columns.size or end <= columns[at])
-}
-
-pub spec fn are_in_order(runs: [Run]) -> Bool {
-  (every run in runs { run.count > 0 and run.column + run.count <= 1 << 32 })
-    and every j in 0..runs.size {
-      every i in 0..j { runs[i].column + runs[i].count <= runs[j].column }
-    }
-}
-
-pub spec fn is_in_runs(column: Int, runs: [Run]) -> Bool {
-  any run in runs { run.column <= column < run.column + run.count }
-}
-
-pub spec fn is_in_gaps(column: Int, gaps: [Gap]) -> Bool {
-  any gap in gaps { gap.column <= column < gap.column + gap.count }
-}
-
-// Columns rise by at least one for each position.
-proof fn rise_steadily(columns: [Column]) {
-  require is_rising(columns)
-  claim every j in 0..columns.size {
-    every i in 0..j { columns[j] - columns[i] >= j - i }
-  }
-}
 
 // Searches end by testing this many columns at once, which takes no branch.
 const window = 16
@@ -159,8 +73,6 @@ inline fn first_passing(
   min(low + zeros_from(passing, low - start), high)
 }
 
-spec fn has_bit(mask: u32, bit: Int) -> Bool { 0 <= bit < 32 and (mask >> bit) & 1 == 1 }
-
 // Counts the clear bits from this one on, up to the first that's set.
 inline fn zeros_from(mask: u32, from: Size) -> Size {
   claim every bit in 0..32 { not (from <= bit < from + result and has_bit(mask, bit)) }
@@ -200,44 +112,6 @@ inline fn seek(columns: [Column], from: Size, wanted: Column) -> Size {
   // Columns rise by at least one, so it can't be further off than the columns are apart.
   to = min(from + (wanted - columns[from]), columns.size)
   first_passing(columns, from, to, (column, _) => column >= wanted)
-}
-
-// Whether the gaps hold just those columns below `limit` that the runs have and the row lacks.
-pub spec fn are_lacked(gaps: [Gap], columns: [Column], runs: [Run], limit: Int) -> Bool {
-  every column: Column {
-    is_in_gaps(column, gaps)
-      == (column < limit and is_in_runs(column, runs) and not columns.has(column))
-  }
-}
-
-// Whether the gaps fit, and end by this column, which the row's entries before `at` are below.
-spec fn fit_before(gaps: [Gap], columns: [Column], column: Int, at: Int) -> Bool {
-  0 <= at <= columns.size
-    and (at == 0 or columns[at - 1] < column)
-    and fit(gaps, columns)
-    and (gaps.last() is not some(last)
-      or (last.column + last.count <= column and last.target + last.count <= at + total(gaps)))
-}
-
-proof fn one_more_fits(gaps: [Gap], gap: Gap, columns: [Column], at: Int) {
-  require fit_before(gaps, columns, gap.column, at), gap.target == at + total(gaps)
-  require gap.count > 0, gap.column + gap.count <= 1 << 32
-  require at == columns.size or gap.column + gap.count <= columns[at]
-  claim fit_before(gaps + [gap], columns, gap.column + gap.count, at)
-  claim total(gaps + [gap]) == total(gaps) + gap.count
-
-  prove every number in 0..=gaps.size { (gaps + [gap])[..number] == gaps[..number] }
-  prove every number in 0..gaps.size { position(gaps + [gap], number) == position(gaps, number) }
-}
-
-proof fn one_more_is_lacked(gaps: [Gap], gap: Gap, columns: [Column], runs: [Run]) {
-  require are_lacked(gaps, columns, runs, gap.column)
-  require any run in runs {
-    run.column <= gap.column and gap.column + gap.count <= run.column + run.count
-  }
-
-  require every column in columns { column < gap.column or column >= gap.column + gap.count }
-  claim are_lacked(gaps + [gap], columns, runs, gap.column + gap.count)
 }
 
 // Lists what an update with these rising runs does to a row, and returns the size of its fill.
@@ -283,7 +157,6 @@ pub inline fn plan(
         run.column <= column <= end and fit_before(planned, columns, column, at)
       }
 
-      invariant if are_sorted { at == columns.size or columns[at] >= column }
       invariant if are_sorted { are_lacked(planned, columns, runs, column) }
 
       next = if at < columns.size { min(Int(columns[at]), end) } else { end }
@@ -299,11 +172,6 @@ pub inline fn plan(
         column += count
       } else {
         gap = Gap { column, count: next - column, target: at + fill }
-        proof if are_sorted {
-          one_more_fits(planned, gap, columns, at)
-          one_more_is_lacked(planned, gap, columns, runs)
-        }
-
         gaps.push(gap)
         spec planned += [gap]
         fill += next - column
@@ -313,16 +181,6 @@ pub inline fn plan(
   }
 
   fill
-}
-
-// The items with each gap put in at its position, and filled with the items for its columns.
-pub spec fn opened<T: Exact>(items: [T], gaps: [Gap], item_for: fn(Column) -> T) -> [T] {
-  claim result.size == items.size + total(gaps)
-
-  last = gaps.last() else return items
-  at = max(0, min(position(gaps, gaps.size - 1), items.size))
-  filling = range_list(0, last.count).map(offset => item_for(Column.wrap(last.column + offset)))
-  opened(items[..at], gaps[..gaps.size - 1], item_for) + filling + items[at..]
 }
 
 // Opens the gaps in a row that ends with `fill` spare slots, and fills them. It works from the end,
@@ -376,73 +234,105 @@ inline fn fill_gap<T: Plain>(edit slots: [T], first: Size, item_for: fn(Column) 
   for at in 0..slots.size { slots[at] = item_for(Column(first + at)) }
 }
 
+// Whether the gaps would keep the row in column order, and add up to `fill`. It reads just the two
+// columns beside each gap.
+pub inline fn check_fit(gaps: [Gap], columns: [Column], fill: Size) -> Bool {
+  claim result == (fit(gaps, columns) and fill == total(gaps))
+
+  var shift = 0, column_end = 0, target_end = 0
+  for number, gap in gaps {
+    invariant shift == total(gaps[..number])
+      and every earlier in 0..number { fits(gaps, earlier, columns) }
+    invariant if number == 0 {
+      column_end == 0 and target_end == 0
+    } else {
+      column_end == gaps[number - 1].column + gaps[number - 1].count
+        and target_end == gaps[number - 1].target + gaps[number - 1].count
+    }
+
+    at = gap.target - shift
+    if gap.column < column_end or gap.target < target_end or not gap.fits_at(columns, at) {
+      return false
+    }
+
+    (shift, column_end, target_end) =
+      (shift + gap.count, gap.column + gap.count, gap.target + gap.count)
+  }
+
+  shift == fill
+}
+
+inline fn Gap.fits_at(self, columns: [Column], at: Int) -> Bool {
+  end = @column + @count
+  0 <= at <= columns.size
+    and @count > 0
+    and end <= 1 << 32
+    and (at == 0 or columns[at - 1] < @column)
+    and (at == columns.size or end <= columns[at])
+}
+
+pub spec fn are_in_order(runs: [Run]) -> Bool {
+  (every run in runs { run.count > 0 and run.column + run.count <= 1 << 32 })
+    and every j in 0..runs.size {
+      every i in 0..j { runs[i].column + runs[i].count <= runs[j].column }
+    }
+}
+
+pub spec fn is_in_runs(column: Int, runs: [Run]) -> Bool {
+  any run in runs { run.column <= column < run.column + run.count }
+}
+
+pub spec fn is_in_gaps(column: Int, gaps: [Gap]) -> Bool {
+  any gap in gaps { gap.column <= column < gap.column + gap.count }
+}
+
+// Whether the gaps hold just those columns below `limit` that the runs have and the row lacks.
+pub spec fn are_lacked(gaps: [Gap], columns: [Column], runs: [Run], limit: Int) -> Bool {
+  every column: Column {
+    is_in_gaps(column, gaps)
+      == (column < limit and is_in_runs(column, runs) and not columns.has(column))
+  }
+}
+
+// The number of columns in these gaps.
+pub spec fn total(gaps: [Gap]) -> Int { gaps.sum(gap => gap.count) }
+
+// The position that a gap has among the row's own entries, before any is opened.
+pub spec fn position(gaps: [Gap], number: Int) -> Int {
+  require 0 <= number < gaps.size
+
+  gaps[number].target - total(gaps[..number])
+}
+
+// Whether the gaps are in order, and each lies strictly between the row's columns on its two sides.
+pub spec fn fit(gaps: [Gap], columns: [Column]) -> Bool {
+  every number in 0..gaps.size { fits(gaps, number, columns) }
+}
+
+spec fn fits(gaps: [Gap], number: Int, columns: [Column]) -> Bool {
+  require 0 <= number < gaps.size
+
+  (gap, at) = (gaps[number], position(gaps, number))
+  0 <= at <= columns.size
+    and gap.count > 0
+    and gap.column + gap.count <= 1 << 32
+    and (at == 0 or columns[at - 1] < gap.column)
+    and (at == columns.size or gap.column + gap.count <= columns[at])
+    and (number == 0
+      or (gaps[number - 1].column + gaps[number - 1].count <= gap.column
+        and gaps[number - 1].target + gaps[number - 1].count <= gap.target))
+}
+
+// The items with each gap put in at its position, and filled with the items for its columns.
+pub spec fn opened<T: Exact>(items: [T], gaps: [Gap], item_for: fn(Column) -> T) -> [T] {
+  claim result.size == items.size + total(gaps)
+
+  last = gaps.last() else return items
+  at = max(0, min(position(gaps, gaps.size - 1), items.size))
+  filling = range_list(0, last.count).map(offset => item_for(Column.wrap(last.column + offset)))
+  opened(items[..at], gaps[..gaps.size - 1], item_for) + filling + items[at..]
+}
+
 pub spec fn opened_columns(columns: [Column], gaps: [Gap]) -> [Column] {
   opened(columns, gaps, own_column)
-}
-
-// Opening gaps that fit leaves a row in column order, with its own columns and theirs.
-pub proof fn opening_keeps_order(columns: [Column], gaps: [Gap]) {
-  require is_rising(columns), fit(gaps, columns)
-
-  spec grown = opened_columns(columns, gaps)
-
-  claim is_rising(grown)
-  claim every column: Column {
-    grown.has(column) == (columns.has(column) or is_in_gaps(column, gaps))
-  }
-
-  if gaps.last() is some(last) {
-    (others, at) = (gaps[..gaps.size - 1], position(gaps, gaps.size - 1))
-    earlier_gaps_fit(gaps, columns)
-    opening_keeps_order(columns[..at], others)
-    before = opened_columns(columns[..at], others)
-    filling = range_list(0, last.count).map(offset => Column.wrap(last.column + offset))
-    prove grown == before + filling + columns[at..]
-    prove every column in before { column < last.column }
-    prove every offset in 0..last.count { filling[offset] == last.column + offset }
-    prove every column: Column {
-      if last.column <= column < last.column + last.count {
-        filling[column - last.column] == column
-      }
-    }
-  }
-}
-
-// Each value stays with its column when the same gaps are opened in both, and the new ones are 0.
-pub proof fn opening_keeps_values(columns: [Column], values: [F64], gaps: [Gap]) {
-  require is_rising(columns), fit(gaps, columns), values.size == columns.size
-
-  spec new_columns = opened_columns(columns, gaps)
-  spec new_values = opened(values, gaps, zero)
-
-  claim every at in 0..new_columns.size {
-    (any was in 0..columns.size {
-      new_columns[at] == columns[was] and identical(new_values[at], values[was])
-    }) or (is_in_gaps(new_columns[at], gaps) and identical(new_values[at], 0.0))
-  }
-
-  if gaps.last() is some(last) {
-    (others, at) = (gaps[..gaps.size - 1], position(gaps, gaps.size - 1))
-    earlier_gaps_fit(gaps, columns)
-    opening_keeps_values(columns[..at], values[..at], others)
-  }
-}
-
-// The gaps before the last one fit in the part of the row that's before it.
-proof fn earlier_gaps_fit(gaps: [Gap], columns: [Column]) {
-  require gaps.size > 0, fit(gaps, columns)
-
-  spec last = gaps.size - 1
-
-  claim fit(gaps[..last], columns[..position(gaps, last)])
-  claim every gap in gaps[..last] { gap.column + gap.count <= gaps[last].column }
-
-  prove every number in 0..last { position(gaps[..last], number) == position(gaps, number) }
-  prove every number in 0..last { position(gaps, number) <= position(gaps, number + 1) }
-  prove every number in 0..=last {
-    every earlier in 0..number {
-      position(gaps, earlier) <= position(gaps, number)
-        and gaps[earlier].column + gaps[earlier].count <= gaps[number].column
-    }
-  }
 }

@@ -46,7 +46,6 @@ fn Workspace.make_room(edit self, row: Size, extra: Size) -> Size fails Full {
   }
 
   prove if @moved_locally(ready, row) { @moved_locally(old self, row) }
-  prove if (old @chain).links(row) and @kept_order(ready, row) { @kept_order(old self, row) }
   @chain.spans[row].start
 }
 
@@ -58,41 +57,6 @@ fn Workspace.lengthen(edit self, row: Size, extra: Size) {
   @chain.place(row, @chain.spans[row].start, @chain.spans[row].size + extra)
   @used += extra
   @peak = max(@peak, @used)
-}
-
-// Filling a row's slots and its slack with rising columns leaves every row in column order.
-proof fn keeps_column_order(slots: Slots, was: Workspace, row: Size, extra: Size) {
-  spec start = was.span(row).start
-  spec end = start + was.span(row).size + extra
-
-  require was.chain.links(row), extra <= was.slack(row), end <= slots.columns.size
-  require slots.is_same_outside(was.slots, start, end), is_rising(slots.columns[start..end])
-
-  claim every span in was.chain.spans {
-    is_rising(slots.columns[span.start..span.start + span.size])
-  }
-
-  prove every other, span in was.chain.spans { other == row or is_clear_of(span, start, end) }
-  prove every other, span in was.chain.spans {
-    other == row
-      or slots.columns[span.start..span.start + span.size]
-        == was.slots.columns[span.start..span.start + span.size]
-  }
-}
-
-// Since rows don't overlap, a change that stays within one row's slots leaves the others alone.
-proof fn spares_others(now: Workspace, was: Workspace, row: Size) {
-  require now.has_row(row), now.chain.spans.size == was.chain.spans.size
-  require every other in 0..now.chain.spans.size {
-    other == row or identical(now.chain.spans[other], was.chain.spans[other])
-  }
-
-  require now.slots.is_same_outside(
-    was.slots,
-    now.chain.spans[row].start,
-    now.chain.spans[row].end(),
-  )
-  claim now.keeps_others(was, row)
 }
 
 // Sees that the row is linked. If it needs more than its slack, this also unlinks the empty rows
@@ -124,29 +88,6 @@ fn Workspace.surroundings(self, row: Size) -> placement.Surroundings {
     last_size: @chain.spans[last].size,
     tail: @slack(last),
     free: @free(),
-  }
-}
-
-// Whatever room the rules find in `was` is among what's measured, once the slack is uncovered.
-proof fn measures_all(
-  now: Workspace,
-  was: Workspace,
-  row: Size,
-  extra: Size,
-  around: placement.Surroundings,
-) {
-  require now.chain.links(row), now.capacity() == was.capacity(), now.moved_nothing(was)
-  require now.chain.spans.size == was.chain.spans.size,
-    every other, span in was.chain.spans { now.chain.spans[other].size == span.size }
-  require not was.chain.links(row) or now.span(row).start == was.span(row).start
-  require around == now.surroundings(row), extra <= around.own or now.chain.hides_nothing(row)
-
-  spec nearby = around.before + around.own + around.after_next
-
-  claim if was.fits_in_place(row, extra) { extra <= around.own }
-  claim if was.fits_nearby(row, extra) { extra <= nearby }
-  claim if was.fits_at_end(around.size + extra) {
-    extra <= nearby or around.size + extra <= around.tail
   }
 }
 

@@ -16,20 +16,15 @@ pub spec fn Chain.total_before(self, row: Size?, total: Total) -> Int {
   @spans.sum(span => if @is_before(span, row) { span.part_in(total) } else { 0 })
 }
 
+// Passing a row adds its part to each total.
 pub proof fn Chain.totals_step(self, row: Size) {
-  require row < @spans.size and @spans[row].is_linked
+  require @links(row)
 
-  spec next = @spans[row].next
-
-  claim @total_before(next, :entries) == @total_before(row, :entries) + @spans[row].size
-  claim @total_before(next, :grown_rows)
-    == @total_before(row, :grown_rows) + @spans[row].part_in(:grown_rows)
-  claim @total_before(next, :grown_entries)
-    == @total_before(row, :grown_entries) + @spans[row].part_in(:grown_entries)
-
-  @total_step(row, :entries)
-  @total_step(row, :grown_rows)
-  @total_step(row, :grown_entries)
+  claim every total: Total {
+    @total_before(@spans[row].next, total) == @total_before(row, total) + @spans[row].part_in(total)
+  } by {
+    @total_step(row, total)
+  }
 }
 
 proof fn Chain.total_step(self, row: Size, total: Total) {
