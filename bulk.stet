@@ -53,7 +53,7 @@ internal inline fn Workspace.prefetch_first(self, row: Size, count: Size) {
 internal fn Workspace.remove_first(edit self, row: Size, count: Size) {
   require @has_row(row), count <= @columns(row).size
 
-  claim @has_row(row) and @keeps_others(old self, row)
+  claim @has_row(row) and @keeps_others(old self, row) and @moved_no_other(old self, row)
   claim @columns(row) == (old self).columns(row)[count..]
   claim identical(@values(row), (old self).values(row)[count..])
 
@@ -93,7 +93,7 @@ internal simd fn Workspace.insert_columns(edit self, row: Size, gaps: [runs.Gap]
 internal fn Workspace.release(edit self, row: Size) {
   require @has_row(row)
 
-  claim not @has_row(row) and @keeps_others(old self, row)
+  claim not @has_row(row) and @keeps_others(old self, row) and @moved_no_other(old self, row)
 
   @used -= @chain.spans[row].size
   @chain.finish(row)

@@ -98,7 +98,7 @@ pub fn Workspace.capacity(self) -> Size { @slots.columns.size }
 pub fn Workspace.enlarge(edit self, capacity: Size) {
   require capacity >= @capacity()
 
-  claim @capacity() == capacity
+  claim @capacity() == capacity and @moved_nothing(old self)
   claim every row: Int { @keeps_row(old self, row) }
 
   @slots.columns.reserve_exact(capacity - @slots.columns.size)
@@ -266,7 +266,7 @@ pub fn Workspace.remove(edit self, row: Int, column: Column) -> F64? {
   spec to = if columns.get(from) == column { from + 1 } else { from }
 
   claim identical(result, (old self).entry(row, column))
-  claim @has_row(row) and @keeps_others(old self, row)
+  claim @has_row(row) and @keeps_others(old self, row) and @moved_no_other(old self, row)
   claim @columns(row) == columns[..from] + columns[to..]
   claim identical(@values(row), values[..from] + values[to..])
 
@@ -300,7 +300,7 @@ pub fn Workspace.finish(edit self, row: Int) -> SparseRow {
   require @has_row(row)
 
   claim (old self).holds(row, result)
-  claim not @has_row(row) and @keeps_others(old self, row)
+  claim not @has_row(row) and @keeps_others(old self, row) and @moved_no_other(old self, row)
 
   entries = SparseRow.new(copy @columns(row), copy @values(row)) catch _ {
     panic("a stored row is in column order")

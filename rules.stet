@@ -50,9 +50,15 @@ spec fn Workspace.is_stretch(self, from: Int, to: Int, row: Int, next: Int, extr
 
 spec fn Workspace.fits_at_end(self, size: Int) -> Bool { @is_free(@capacity() - size, @capacity()) }
 
-spec fn Workspace.moved_nothing(self, was: Workspace) -> Bool {
+pub spec fn Workspace.moved_nothing(self, was: Workspace) -> Bool {
   @stats == was.stats
     and every row, span in was.chain.spans { span.size == 0 or @span(row).start == span.start }
+}
+
+// For calls that need no room, and so have no reason to move anything.
+pub spec fn Workspace.moved_no_other(self, was: Workspace, row: Int) -> Bool {
+  @stats == was.stats
+    and every other, span in was.chain.spans { other == row or @span(other).start == span.start }
 }
 
 // Whether there was no compression: no entries moved but the row's and its next neighbor's.
