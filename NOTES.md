@@ -5,7 +5,7 @@
   of its neighbors in storage, added together. So a short row slides a long neighbor along even
   when going to the end would copy less. An empty row doesn't count as a neighbor.
 - **Does an empty row have adjacent slack?** Only while it has a place. It can lose that to a row
-  that grows (see the last list), and its next entries then go at the end, as a new row's do.
+  that grows (see "Other rules"), and its next entries then go at the end, as a new row's do.
 - **Which wins, low copying or never going to the end?** The second, since the spec states it as an
   absolute. A hemmed-in row that keeps being handed one free slot, as when it loses its first entry
   for each that it gains, slides once for each new entry, however much room there is at the end.
@@ -21,7 +21,7 @@
 
 ## Rules that must always hold
 1. Every row keeps its exact entries, in column order, however it or any other row is moved.
-2. A row with enough adjacent slack never goes to the end.
+2. A row with enough adjacent slack never goes to the end, whatever empty rows lie beside it.
 3. The whole workspace is compressed only when the cheaper choices fail and compression would make
    room.
 4. I'm told that the workspace is full only when my entries really don't fit, counting the space

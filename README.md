@@ -9,8 +9,8 @@ the first of these that gives it room:
 3. A move to the end.
 4. A compression of the whole workspace.
 
-A finished row's space goes to its neighbors. A call is refused only if the entries would outnumber
-the slots, and then it changes nothing.
+A finished row's space goes to its neighbors, and an empty row gives up its place if it's in the
+way. A call is refused only if the entries would outnumber the slots, and then it changes nothing.
 
 ## Using it
 
@@ -98,17 +98,40 @@ these capacities, the band takes about 0.75 s and the dissected mesh 0.2 s.
 
 ## What's proved, and what's only tested
 
-Proved:
-- Given the free space around a row, the choice follows the list above exactly. A row with enough
-  adjacent slack is never sent to the end, and compression is chosen only when the cheaper choices
-  fail and it would make room. The choice asks for enough slots, and no more than are free.
-- The copy that moves a row leaves its entries exact, and changes no slot outside its destination.
+The proofs are about calls that return. That a valid call ends, and doesn't panic, is only tested.
+
+Proved of every workspace, and of elimination's own calls on one too:
+- Rows never overlap, and each is always in column order. That includes a panel's pivot rows as
+  they leave. The links, `used` and the count of rows that have grown all agree with the rows.
+- A borrow, a move to the end and a compression keep every row's entries to the last bit, and leave
+  the growing row the room that it needs.
+- `add_row`, `set`, `add_scaled`, `remove` and `finish` do just what they say to their own row, and
+  change no entry of another. `get` returns what's stored, and `enlarge` changes no entry.
+- If a row has enough free slots right after it, nothing moves. If it has enough with those of its
+  neighbors, it doesn't go to the end. In either case, or if it would fit at the end, there's no
+  compression, and no entries move but its own and its next neighbor's. Removing or finishing moves
+  no other row. rules.stet says this by which slots hold entries, so empty rows can't hide any. An
+  empty row that has given up its place is treated as a new one (see NOTES.md).
+- A call is refused exactly when the entries would outnumber the slots, and then nothing changes.
+
+Also proved:
+- Given the free space around a row, the choice follows the list at the top exactly.
+- Given rising runs of columns to add to a row, the gaps that are planned hold just the columns that
+  it lacks. Opening them keeps the row in order, and each value with its column. Picking the runs
+  for a panel's rows, and handing each row its own plan, are only tested.
 - A `SparseRow` has one value for each column, and its columns rise. Any such lists are accepted.
 
-Measuring the free space and carrying out the choice are only tested, and so is the rule that every
-row keeps its exact entries. Those tests compare the workspace with a plain model after each call.
-Also only tested are the limits on copying, and elimination and its report. Those are compared with
-a dense version, and bit for bit with a plain sparse one (stepwise.tests), including each failure.
-test/load.sh checks the answers for the two large structures, on real threads.
+Checked at run time, with a panic:
+- That a plan's gaps fit between the row's columns, each time that a panel grows a row. The proof
+  of column order rests on this, and not on the plan being right.
+- Indexes, overflow, and the order of a row's columns when `finish` returns it.
 
-Indexes are checked at run time, and so is the order of a row's columns when `finish` returns it.
+Only tested:
+- The limits on copying (tests/copying.tests).
+- The counts in `stats`, `peak`, `layout()`, the numbers in a `Full`, and how a compression shares
+  out slack. model.tests compares these, and the rules above, with a plain model after each call. It
+  makes elimination's calls too, with long rows and the largest columns.
+- Elimination and its report, including the values that a panel writes into rows where they lie.
+  They're compared with a dense version, and bit for bit with a plain sparse one (stepwise.tests),
+  including each failure. On real threads, test/load.sh checks the two large structures, and
+  test/threads.stet checks overflow, -0 and too little room.
