@@ -72,6 +72,17 @@ test "a row that loses its first entry for each that it gains, as in a band" {
   expect copies_per_entry(workspace) <= 2.0
 }
 
+test "a hub that gains an entry for every two rows that are added after it" {
+  size = each(500, 5000)
+  var workspace = workspace_of(3 * size * each(2, 100), [0])
+  for _ in 0..size {
+    append(edit workspace, 0)
+    for _ in 0..2 { _ = workspace.add_row(SparseRow.new([0], [1.0])) }
+  }
+
+  expect copies_per_entry(workspace) <= 15.0
+}
+
 test "elimination on a mesh, with the capacity left to it" {
   matrix = grid.stiffness(each(12, 36), 2, each(Numbering.all))
   report = elimination.solve(matrix, List.filled(matrix.size, 1.0)).report
