@@ -1,4 +1,4 @@
-// The ways of growing that make a naive allocator copy a whole row for each new entry. Each runs at
+// The ways of growing that make a naive allocator copy a whole row for each new entry. Most run at
 // two sizes, since quadratic copying can hide under a limit at one.
 
 import random
@@ -81,6 +81,41 @@ test "a hub that gains an entry for every two rows that are added after it" {
   }
 
   expect copies_per_entry(workspace) <= 15.0
+}
+
+type Count = Int where 1 <= it <= 4
+
+// Three rows last for the whole test, and the first number of `lasting` picks one of them.
+type Growth = lasting(u8, Count) | new_row(Count) | empty_row(Count) | newest_row(Count)
+
+fn Growth.entries(self) -> Count {
+  match self {
+    :lasting(_, count) | :new_row(count) | :empty_row(count) | :newest_row(count) => count
+  }
+}
+
+// No entry is removed here, so no row is handed the stray slots that force a slide (see NOTES.md).
+// A lender gives up half of its slack at a time, which is where the logarithm comes from.
+test "rows that grow and arrive in any pattern, with any room to spare" (
+  pattern: [Growth; 5],
+  start_long: [Bool; 3],
+) {
+  rounds = 2000
+  sizes = start_long.map(is_long => if is_long { rounds } else { 0 })
+  empty_rows = rounds * pattern.count(growth => growth is :empty_row(_))
+  entries = sizes.sum() + rounds * pattern.sum(growth => growth.entries())
+  var workspace = workspace_of(entries * each(125, 5000) / 100, sizes + List.filled(empty_rows, 0))
+  var next_empty = sizes.size, newest = 0
+  for _ in 0..rounds {
+    for growth in pattern {
+      if growth is :new_row(_) { newest = workspace.add_row(SparseRow.empty()) }
+      if growth is :empty_row(_) { (newest, next_empty) = (next_empty, next_empty + 1) }
+      row = if growth is :lasting(number, _) { Int(number) % sizes.size } else { newest }
+      for _ in 0..growth.entries() { append(edit workspace, row) }
+    }
+  }
+
+  expect copies_per_entry(workspace) <= 3.0 * F64(entries).log2()
 }
 
 test "elimination on a mesh, with the capacity left to it" {
