@@ -54,8 +54,12 @@ pub fn choose(around: Surroundings, extra: Size) -> Choice {
   shortfall = extra - around.own
   if shortfall <= around.before + around.after_next { return plan_borrowing(around, shortfall) }
 
+  // New rows may take the slots right after a row at the end. So the gap is for the row that moves
+  // too, and has to be worth its copying.
   surplus = around.tail - around.size - extra
-  if surplus >= 0 { return :to_end(headroom(around.last_size, surplus)) }
+  if surplus >= 0 {
+    return :to_end(headroom(max(around.size, around.last_size), surplus))
+  }
 
   // The other half goes to the end, for new rows and for those that start growing later.
   :compress((around.free - extra) / 2)

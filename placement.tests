@@ -42,6 +42,11 @@ test "the row that was last keeps some room to grow" {
   expect choose(Surroundings { ..hemmed_in, tail: 500, free: 500 }, 1) == :to_end(19)
 }
 
+test "a long row that goes to the end has slack to borrow, in proportion to its own length" {
+  around = Surroundings { ..hemmed_in, size: 1000, tail: 9000, free: 9000 }
+  expect choose(around, 1) == :to_end(504)
+}
+
 test share {
   10, 100, 50   => 5
   10, 100, 9    => 0
