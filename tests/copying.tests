@@ -123,3 +123,21 @@ test "elimination on a mesh, with the capacity left to it" {
   report = elimination.solve(matrix, List.filled(matrix.size, 1.0)).report
   expect report.stats.copied <= 4 * report.fill
 }
+
+// The hub is numbered last, as it should be. Each column then takes its first entry and gives it
+// the next, until the far half is reached.
+test "elimination on a chain of springs, with a hub that's tied to its start and its far half" {
+  size = each(500, 4000)
+  tied = List.filled_by(size + 1, at => Column(at)).filter(at => at == 0 or at > size / 2)
+  var matrix = List<SparseRow>()
+  for row in 0..size {
+    var columns = List<Column>()
+    for column in max(row - 1, 0)..min(row + 2, size) { columns.push(Column(column)) }
+    if tied.has(Column(row)) { columns.push(Column(size)) }
+    matrix.push(SparseRow.new(columns, columns.map(at => if at == row { 2.0 } else { -0.9 })))
+  }
+
+  matrix.push(SparseRow.new(tied, tied.map(at => if at == size { 1.0 } else { -0.001 })))
+  report = elimination.solve(matrix, List.filled(matrix.size, 1.0)).report
+  expect report.stats.copied <= 4 * report.fill
+}
