@@ -272,3 +272,49 @@ test "the outcomes that test/threads.stet wants are the stepwise ones" {
   expect hub.outcome_of(() => solve_stepwise(matrix, right_side, capacity)) == trouble.outcome
   expect hub.outcome_of(() => solve(matrix, right_side, capacity)) == trouble.outcome
 }
+
+type Few = Int where 1 <= it <= 4
+
+// A band, and then a hub for each spacing, which is tied to the unknowns that are that far apart.
+fn band_with_hubs(size: Size, band: Few, spacings: [Int]) -> List<SparseRow> {
+  var rows = List.filled(size + spacings.size, List<Column>())
+  for row in 0..size {
+    for column in max(row - band, 0)..min(row + band + 1, size) { rows[row].push(Column(column)) }
+  }
+
+  for number, spacing in spacings {
+    for row in 0..size by spacing {
+      rows[row].push(Column(size + number))
+      rows[size + number].push(Column(row))
+    }
+
+    rows[size + number].push(Column(size + number))
+  }
+
+  List.filled_by(rows.size, row => {
+    SparseRow.new(rows[row], rows[row].map(column => if column == row { 10.0 } else { -0.01 }))
+  })
+}
+
+// `stats.copied` leaves out the entries that shift within a row, so this watches where rows end.
+test "the far end of a hub's row seldom moves" (band: Few, extra_spacings: [Few; 2]) {
+  size = 4000
+  matrix = band_with_hubs(size, band, extra_spacings.map(extra => 1 + extra))
+  var system = System.new(matrix, List.filled(matrix.size, 1.0), none)
+  by_panels = each(false, true)
+  var column = 0, ends = [0, 0], shifts = 0
+  while column < size / 2 {
+    if by_panels {
+      column += system.eliminate_panel(column)
+    } else {
+      _ = system.eliminate_column(column)
+      column += 1
+    }
+
+    for hub, edit end in ends {
+      if replace(edit end, system.room.workspace.extent(size + hub).1) != end { shifts += 1 }
+    }
+  }
+
+  expect shifts <= 30
+}

@@ -118,6 +118,40 @@ test "rows that grow and arrive in any pattern, with any room to spare" (
   expect copies_per_entry(workspace) <= 3.0 * F64(entries).log2()
 }
 
+// Each holds how far past the front the new columns are.
+type FrontFill = set(Count) | add_scaled(Count, Count) | nothing
+
+// `stats.copied` leaves out the entries that shift within a row, so this watches the row's end.
+test "a long row that fills in just ahead of the entries that it loses" (pattern: [FrontFill; 3]) {
+  size = 2000
+  far = List.filled_by(size, at => Column(2 * size + at))
+  var workspace = workspace_of(size * each(125, 1000) / 100, [5])
+  row = workspace.add_row(SparseRow.new(far, List.filled(size, 1.0)))
+  for _ in 0..each(0, 2) { _ = workspace.add_row(SparseRow.new([0], [1.0])) }
+
+  var end = end_of(workspace, row), shifts = 0
+  for front in 0..size {
+    _ = workspace.remove(row, Column(front))
+    match pattern[front % pattern.size] {
+      :set(ahead) => workspace.set(row, Column(front + ahead), 1.0)
+      :add_scaled(ahead, more) => {
+        columns = [Column(front + ahead), Column(front + ahead + more)]
+        workspace.add_scaled(row, 1.0, SparseRow.new(copy columns[..], [1.0, 1.0]))
+      }
+      :nothing => {}
+    }
+
+    if replace(edit end, end_of(workspace, row)) != end { shifts += 1 }
+  }
+
+  expect shifts <= 15
+}
+
+fn end_of(workspace: Workspace, row: Int) -> Int {
+  place = workspace.layout().first_where(place => place.row == row) else panic("it's unfinished")
+  place.start + place.size
+}
+
 test "elimination on a mesh, with the capacity left to it" {
   matrix = grid.stiffness(each(12, 36), 2, each(Numbering.all))
   report = elimination.solve(matrix, List.filled(matrix.size, 1.0)).report
