@@ -4,7 +4,8 @@ A workspace for the rows of a sparse matrix, which lengthen during elimination. 
 and values lie in one run of slots, and the rows are linked in storage order. A growing row takes
 the first of these that gives it room:
 
-1. Its own slack, which copies nothing.
+1. Its own slack, which moves no other row. If the new entries are all in its first third, it
+   prefers free slots just before it, so that the rest of the row needn't shift.
 2. The slack of one neighbor or both, which slides it or the next row along.
 3. A move to the end.
 4. A compression of the whole workspace.
@@ -107,15 +108,17 @@ Proved of every workspace, and of elimination's own calls on one too:
   the growing row the room that it needs.
 - `add_row`, `set`, `add_scaled`, `remove` and `finish` do just what they say to their own row, and
   change no entry of another. `get` returns what's stored, and `enlarge` changes no entry.
-- If a row has enough free slots right after it, nothing moves. If it has enough with those of its
-  neighbors, it doesn't go to the end. In either case, or if it would fit at the end, there's no
-  compression, and no entries move but its own and its next neighbor's. Removing or finishing moves
-  no other row. rules.stet says this by which slots hold entries, so empty rows can't hide any. An
-  empty row that has given up its place is treated as a new one (see NOTES.md).
+- If a row has enough free slots right after it, it grows where it lies, at one end or the other,
+  and no other row moves. If it has enough with those of its neighbors, it doesn't go to the end. In
+  either case, or if it would fit at the end, there's no compression, and no entries move but its
+  own and its next neighbor's. Removing or finishing moves no other row. rules.stet says this by
+  which slots hold entries, so empty rows can't hide any. An empty row that has given up its place
+  is treated as a new one (see NOTES.md).
 - A call is refused exactly when the entries would outnumber the slots, and then nothing changes.
 
 Also proved:
-- Given the free space around a row, the choice follows the list at the top exactly.
+- Given the free space around a row, the choice among the four moves follows the list at the top
+  exactly. When a row grows at its front instead is only tested.
 - Given rising runs of columns to add to a row, the gaps that are planned hold just the columns that
   it lacks. Opening them keeps the row in order, and each value with its column. Picking the runs
   for a panel's rows, and handing each row its own plan, are only tested.

@@ -64,9 +64,14 @@ internal fn Workspace.remove_first(edit self, row: Size, count: Size) {
 }
 
 // Gives the row the columns of the gaps, which add up to `fill`. The caller has to open the same
-// gaps in its values, whose spare slots are left at the end.
-internal simd fn Workspace.insert_columns(edit self, row: Size, gaps: [runs.Gap], fill: Size)
-    fails Full {
+// gaps in its values, which get `fill` spare slots somewhere after the place of the last gap. This
+// returns where those begin.
+internal simd fn Workspace.insert_columns(
+  edit self,
+  row: Size,
+  gaps: [runs.Gap],
+  fill: Size,
+) -> Size fails Full {
   require @has_row(row), runs.check_fit(gaps, @columns(row), fill)
 
   claim fails == (old @used + fill > (old self).capacity())
@@ -76,17 +81,22 @@ internal simd fn Workspace.insert_columns(edit self, row: Size, gaps: [runs.Gap]
     @columns(row) == runs.opened_columns((old self).columns(row), gaps)
   }
 
-  claim identical(@values(row)[..(old self).values(row).size], (old self).values(row))
+  claim if succeeds {
+    identical(@values(row)[..result] + @values(row)[result + fill..], (old self).values(row))
+  }
+
+  claim if succeeds { runs.end_of(gaps) <= result + fill }
   claim if succeeds { @grew_by_the_rules(old self, row, fill) }
 
   proof runs.opening_keeps_order(@columns(row), gaps)
-  start = @make_room(row, fill)
+  (start, head) = @find_room(row, fill, runs.end_of(gaps) - fill)
   spec roomy = self
-  end = @chain.spans[row].end() + fill
-  runs.open_gaps(edit @slots.columns[start..end], gaps, fill, runs.own_column)
-  proof keeps_column_order(@slots, roomy, row, fill)
-  @lengthen(row, fill)
+  @slots.move(@chain.spans[row].start, start, head)
+  runs.open_gaps(edit @slots.columns[start..start + head + fill], gaps, fill, runs.own_column)
+  proof keeps_column_order(@slots, roomy, row, start, fill)
+  @lengthen(row, start, fill)
   proof spares_others(self, roomy, row)
+  head
 }
 
 // Finishes a row without returning its entries.

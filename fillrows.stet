@@ -131,8 +131,8 @@ pub fn Workspace.add_row(edit self, entries: SparseRow) -> Size fails Full {
   spec roomy = self
   @slots.columns[start..start + size].copy_from(entries.columns)
   @slots.values[start..start + size].copy_from(entries.values)
-  proof keeps_column_order(@slots, roomy, row, size)
-  @lengthen(row, size)
+  proof keeps_column_order(@slots, roomy, row, start, size)
+  @lengthen(row, start, size)
   @chain.set_grown(row, false)  // Its first entries are no sign that it'll need more.
   row
 }
@@ -180,13 +180,13 @@ pub fn Workspace.set(edit self, row: Int, column: Column, value: F64) fails Full
 
   at = @position(row, column)
   if @columns(row).get(at) != column {
-    following = @chain.spans[row].size - at
-    slot = @make_room(row, 1) + at
+    (start, head) = @find_room(row, 1, at)
     spec roomy = self
-    @slots.move(slot, slot + 1, following)
-    @slots.columns[slot] = column
-    proof keeps_column_order(@slots, roomy, row, 1)
-    @lengthen(row, 1)
+    @slots.move(@chain.spans[row].start, start, head)
+    @slots.move(start + at, start + at + 1, head - at)
+    @slots.columns[start + at] = column
+    proof keeps_column_order(@slots, roomy, row, start, 1)
+    @lengthen(row, start, 1)
     proof spares_others(self, roomy, row)
   }
 
@@ -236,12 +236,13 @@ pub fn Workspace.add_scaled(edit self, row: Int, factor: F64, added: SparseRow) 
     factor,
     added,
   )
-  if @fills.is_empty() { return }
+  last = @fills.last() else return
 
   proof merge.fills_keep_order(@columns(row), @fills, added.columns)
-  start = @make_room(row, @fills.size)
+  (start, head) = @find_room(row, @fills.size, last.target)
   spec roomy = self
-  end = start + span.size + @fills.size
+  @slots.move(@chain.spans[row].start, start, head)
+  end = start + head + @fills.size
   merge.insert_fills(
     edit @slots.columns[start..end],
     edit @slots.values[start..end],
@@ -250,8 +251,14 @@ pub fn Workspace.add_scaled(edit self, row: Int, factor: F64, added: SparseRow) 
     @fills,
   )
 
-  proof keeps_column_order(@slots, roomy, row, @fills.size)
-  @lengthen(row, @fills.size)
+  proof keeps_column_order(@slots, roomy, row, start, @fills.size)
+  @lengthen(row, start, @fills.size)
+  prove @columns(row) == merge.with_fills(roomy.columns(row), @fills, added.columns)
+  prove identical(
+    @values(row),
+    merge.with_fills(roomy.values(row), @fills, merge.scaled(added.values, factor)),
+  )
+
   proof spares_others(self, roomy, row)
 }
 

@@ -172,6 +172,19 @@ test "removing an entry frees a slot at the nearer end of its row" {
   expect workspace.finish(0) == row_of([0, 2, 3, 5])
 }
 
+test "an entry in the first third of a row takes a free slot just before it, if there's one" {
+  (picture, column, wanted) = each(
+    ("a.bbbbbb.", 0, "abbbbbbb."),
+    ("a.bbbbbb.", 9, "a.bbbbbbb"),
+    (".abbbbbb.", 0, ".abbbbbbb"),
+  )
+
+  var workspace = drawn(picture)
+  workspace.set(1, Column(column), F64(column))
+  expect workspace.picture() == wanted and workspace.stats == Stats {}
+  expect workspace.finish(1) == row_of([Column(column), 2, 3, 4, 5, 6, 7].sorted())
+}
+
 test "adding a multiple of a row updates shared columns, and fills in the others" {
   var workspace = workspace_of(8, [[2, 4, 6, 7]])
   workspace.add_scaled(0, -1.0, SparseRow.new([1, 4, 5, 7, 9], [1.0, 1.0, 2.0, 7.0, 3.0]))

@@ -201,11 +201,11 @@ fn fill_in(edit workspace: Workspace, row: Size, entries: SparseRow) fails Full 
   }
 
   fill = runs.plan(workspace.columns(row), added, edit gaps, edit overlaps)
-  if fill > 0 { workspace.insert_columns(row, gaps, fill) }
+  head = if fill > 0 { workspace.insert_columns(row, gaps, fill) } else { 0 }
 
   (start, end) = workspace.extent(row)
   edit values = workspace.all_values()[start..end]
-  runs.open_gaps(edit values, gaps, fill, runs.zero)
+  runs.open_gaps(edit values[..head + fill], gaps, fill, runs.zero)
   for overlap in overlaps {
     given = entries.values[overlap.source..overlap.source_end()]
     values[overlap.target..overlap.target + overlap.count].copy_from(given)
@@ -235,6 +235,14 @@ fn Trial.change(edit self, row: Int, wanted: DenseRow, call: fn(edit Workspace) 
 
 fn end_of(places: [Place]) -> Int { places.map(place => place.start + place.size).max() else 0 }
 
+// Counts the row's old entries that come before the last of its new ones.
+fn head_of(before: Workspace, after: Workspace, row: Int) -> Int {
+  if not before.has_row(row) { return 0 }
+  own = before.columns(row)
+  last = after.columns(row).last_where(column => not own.has(column)) else panic("the row grew")
+  own.count(column => column < last)
+}
+
 fn check_moves(before: Workspace, after: Workspace, row: Int, extra: Int, grown: Set<Int>) {
   capacity = before.capacity()
   var all = before.layout()
@@ -247,6 +255,7 @@ fn check_moves(before: Workspace, after: Workspace, row: Int, extra: Int, grown:
   now = after.layout().filter(place => place.size > 0 or place.row == row)
 
   at = was.find_where(place => place.row == row) else panic("the row was there")
+  slots_before = was[at].start - end_of(all[..all.find(was[at]) else panic("it's one of them")])
   size = was[at].size
   next_start = was.get(at + 1)?.start else capacity
   nearby =
@@ -256,7 +265,10 @@ fn check_moves(before: Workspace, after: Workspace, row: Int, extra: Int, grown:
   var order = was.map(place => place.row)
   var stats = Stats { ..before.stats, copied: before.stats.copied + moved.sum(place => place.size) }
 
-  if was[at].start + size + extra <= next_start {
+  if extra > 0 and extra <= slots_before and 3 * head_of(before, after, row) < size {
+    expect moved == [was[at]] and now[at].start == was[at].start - extra
+    stats = before.stats
+  } else if was[at].start + size + extra <= next_start {
     expect moved.is_empty()
   } else if size + extra <= nearby {
     expect moved.all(place => place.row == row or place.row == was.get(at + 1)?.row)

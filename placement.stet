@@ -65,6 +65,10 @@ pub fn choose(around: Surroundings, extra: Size) -> Choice {
   :compress((around.free - extra) / 2)
 }
 
+// Whether new entries that are among a row's first `head` shift fewer of its entries if the row
+// grows at its front. Those may shift twice, down to make the room and up again to open the gaps.
+pub fn is_near_front(head: Size, size: Size) -> Bool { 2 * head < size - head }
+
 // Slides just one row if that's enough. If either would do, it's the one that copies less for each
 // slot that's gained. Picking the shorter row instead would let it slide for one slot, again and
 // again, beside a neighbor with plenty to lend.

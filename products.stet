@@ -12,6 +12,7 @@ pub data Update {
   fill: Size,
   gaps: (Size, Size),
   overlaps: (Size, Size),
+  head: Size = 0,   // How many of its values come before the spare slots, once it has grown.
   start: Size = 0,  // Where the row is, once all of them have grown.
   end: Size = 0,
 }
@@ -30,8 +31,9 @@ pub simd fn update_rows(edit values: [F64], base: Size, rows: [Update], work: Wo
   for group in rows.chunks(lanes) {
     for update in group {
       gaps = work.gaps[update.gaps.0..update.gaps.1]
-      edit row = values[update.start - base..update.end - base]
-      runs.open_gaps(edit row, gaps, update.fill, runs.zero)
+      start = update.start - base
+      edit opened = values[start..start + update.head + update.fill]
+      runs.open_gaps(edit opened, gaps, update.fill, runs.zero)
     }
 
     update_group(edit values, base, group, work)

@@ -5,7 +5,7 @@ part of fillrows
 
 // Whether `row` got room for `extra` more entries in a way that the spec allows.
 pub spec fn Workspace.grew_by_the_rules(self, was: Workspace, row: Int, extra: Int) -> Bool {
-  (not was.fits_in_place(row, extra) or @moved_nothing(was))
+  (not was.fits_in_place(row, extra) or @grew_in_place(was, row, extra))
     and (not was.fits_nearby(row, extra) or (@moved_locally(was, row) and @kept_order(was, row)))
     and (not was.fits_at_end(was.span(row).size + extra) or @moved_locally(was, row))
 }
@@ -53,6 +53,16 @@ spec fn Workspace.fits_at_end(self, size: Int) -> Bool { @is_free(@capacity() - 
 pub spec fn Workspace.moved_nothing(self, was: Workspace) -> Bool {
   @stats == was.stats
     and every row, span in was.chain.spans { span.size == 0 or @span(row).start == span.start }
+}
+
+// Whether no other row moved, and this one either kept its start or took the slots just before it.
+spec fn Workspace.grew_in_place(self, was: Workspace, row: Int, extra: Int) -> Bool {
+  (span, start) = (was.span(row), @span(row).start)
+  @stats == was.stats
+    and (span.size == 0 or start == span.start or start == span.start - extra)
+    and every other, rest in was.chain.spans {
+      other == row or rest.size == 0 or @span(other).start == rest.start
+    }
 }
 
 // For calls that need no room, and so have no reason to move anything.

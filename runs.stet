@@ -220,6 +220,11 @@ pub inline fn open_gaps<T: Plain>(
   }
 }
 
+// The position after the last gap, once they're all open.
+pub inline fn end_of(gaps: [Gap]) -> Size {
+  if gaps.last() is some(last) { last.target + last.count } else { 0 }
+}
+
 // What a gap is filled with, in a row's columns and in its values.
 pub inline fn own_column(column: Column) -> Column { column }
 pub inline fn zero(_column: Column) -> F64 { 0.0 }

@@ -21,6 +21,7 @@ pub fn Slots.move(edit self, from: Size, to: Size, count: Size) {
   claim identical(@values[..to], (old @values)[..to])
   claim identical(@values[to + count..], (old @values)[to + count..])
 
+  if from == to { return }
   @columns.copy_items(from, to, count)
   @values.copy_items(from, to, count)
 }

@@ -17,20 +17,47 @@ fn Workspace.slack(self, row: Size) -> Size {
   limit - span.end()
 }
 
-// Leaves `extra` free slots after a row, and returns where the row then starts. Any row may move.
-fn Workspace.make_room(edit self, row: Size, extra: Size) -> Size fails Full {
-  proved require @has_row(row)
+// Finds room for `extra` new entries, none of which goes after more than `head` of the row's own.
+// It returns where the row is to start, and how many of its entries are to come before the spare
+// slots. The caller moves that many to the new start.
+//
+// Elimination frees slots at a row's front, and often fills in near there. Using those slots leaves
+// the rest of a long row where it is.
+fn Workspace.find_room(edit self, row: Size, extra: Size, head: Size) -> (Size, Size) fails Full {
+  proved require @has_row(row) and head <= @span(row).size
 
   claim fails == (extra > (old self).free())
   claim if fails { identical(self, old self) }
-  claim if succeeds { @grew_by_the_rules(old self, row, extra) }
+  claim @keeps_rows(old self)
   claim if succeeds {
-    @chain.links(row) and result == @chain.spans[row].start and @slack(row) >= extra
+    @has_room(row, result.0, extra) and head <= result.1 <= @span(row).size
   }
 
-  claim @keeps_rows(old self)
+  claim if succeeds {
+    if result.0 == @span(row).start {
+      result.1 == @span(row).size and @grew_by_the_rules(old self, row, extra)
+    } else {
+      result.0 + extra == @span(row).start and @span(row).size > 0 and @moved_nothing(old self)
+    }
+  }
 
   if extra > @free() { fail @full(extra) }
+
+  span = @chain.spans[row]
+  if placement.is_near_front(head, span.size) and 0 < extra <= span.start - @chain.floor(row) {
+    @chain.set_grown(row, true)
+    return (span.start - extra, head)
+  }
+
+  (@make_room(row, extra), span.size)
+}
+
+// Leaves `extra` free slots after a row, and returns where the row then starts. Any row may move.
+fn Workspace.make_room(edit self, row: Size, extra: Size) -> Size {
+  proved require @has_row(row) and extra <= @free()
+
+  claim @grew_by_the_rules(old self, row, extra) and @keeps_rows(old self)
+  claim @chain.links(row) and result == @chain.spans[row].start and @slack(row) >= extra
 
   @uncover_slack(row, extra)
   @chain.set_grown(row, true)
@@ -49,12 +76,12 @@ fn Workspace.make_room(edit self, row: Size, extra: Size) -> Size fails Full {
   @chain.spans[row].start
 }
 
-// Adds the `extra` slots after a row to it, once the caller has filled them.
-fn Workspace.lengthen(edit self, row: Size, extra: Size) {
-  proved require @chain.links(row) and extra <= @slack(row)
-  proved require is_rising(@slots.columns[@span(row).start..@span(row).end() + extra])
+// Gives a row `extra` more slots and this start, once the caller has filled them.
+fn Workspace.lengthen(edit self, row: Size, start: Size, extra: Size) {
+  proved require @has_room(row, start, extra)
+  proved require is_rising(@slots.columns[start..start + @span(row).size + extra])
 
-  @chain.place(row, @chain.spans[row].start, @chain.spans[row].size + extra)
+  @chain.place(row, start, @chain.spans[row].size + extra)
   @used += extra
   @peak = max(@peak, @used)
 }

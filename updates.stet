@@ -84,10 +84,12 @@ inline fn Updates.add(edit self, update: Update) {
 
 // Gives each row the room and the columns for its fill. Its values are left for `apply`.
 pub fn Updates.grow_rows(edit self, edit workspace: Workspace) fails Full {
-  for update in @rows {
+  for edit update in @rows {
     if update.fill > 0 {
+      gaps = @gaps[update.gaps.0..update.gaps.1]
+
       // allow(slow-guard): it reads two columns for each gap, and keeps a bad plan out of the row.
-      workspace.insert_columns(update.row, @gaps_of(update), update.fill)
+      update.head = workspace.insert_columns(update.row, gaps, update.fill)
     }
   }
 

@@ -2,12 +2,19 @@
 
 part of fillrows
 
-// Filling a row's slots and its slack with rising columns leaves every row in column order.
-proof fn keeps_column_order(slots: Slots, was: Workspace, row: Size, extra: Size) {
-  spec start = was.span(row).start
+// Whether the row could have `extra` more slots from this start on, and keep all those that it has.
+spec fn Workspace.has_room(self, row: Size, start: Int, extra: Int) -> Bool {
+  span = @span(row)
+  @chain.has_space(row, start, span.size + extra)
+    and start <= span.start <= start + extra
+    and start + span.size + extra <= @capacity()
+}
+
+// Filling a row's slots and its room with rising columns leaves every row in column order.
+proof fn keeps_column_order(slots: Slots, was: Workspace, row: Size, start: Size, extra: Size) {
   spec end = start + was.span(row).size + extra
 
-  require was.chain.links(row), extra <= was.slack(row), end <= slots.columns.size
+  require was.has_room(row, start, extra), end <= slots.columns.size
   require slots.is_same_outside(was.slots, start, end), is_rising(slots.columns[start..end])
 
   claim every span in was.chain.spans {
