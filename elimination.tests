@@ -318,3 +318,43 @@ test "the far end of a hub's row seldom moves" (band: Few, extra_spacings: [Few;
 
   expect shifts <= 30
 }
+
+// What one of the first unknowns is like. The counts say how far apart its entries are.
+type Role = lone | long_row(Few) | long_column(Few) | long_row_over_zeros(Few)
+
+// None of these fills in much, since a long row is never added to another.
+fn lopsided_system(size: Size, roles: [Role]) -> List<SparseRow> {
+  var workspace = Workspace.new(2 * size * (roles.size + 1))
+  for row in 0..size { _ = workspace.add_row(SparseRow.new([Column(row)], [4.0])) }
+  for first, role in roles {
+    for later in roles.size..size {
+      (row_entry, column_entry): (F64?, F64?) = match role {
+        :long_row(apart) if later % apart == 0 => (0.001, none)
+        :long_column(apart) if later % apart == 0 => (none, 0.001)
+        :long_row_over_zeros(apart) if later % apart == 0 => (0.001, 0.0)
+        else => (none, none)
+      }
+
+      if row_entry is some(value) { workspace.set(first, Column(later), value) }
+      if column_entry is some(value) { workspace.set(later, Column(first), value) }
+    }
+
+    workspace.set(first, Column(size - 1), 0.001)
+  }
+
+  List.filled_by(size, row => workspace.finish(row))
+}
+
+// Each row that a panel updates looks through the whole width of its pivot rows.
+test "panels do work in proportion to a system's entries" (roles: [Role; 5]) {
+  matrix = lopsided_system(5000, roles)
+  right_side = List.filled(matrix.size, 1.0)
+  var system = System.new(matrix, right_side, none), column = 0, work = 0
+  while column < roles.size {
+    column += system.eliminate_panel(column)
+    work += system.updates.rows.size * system.pivot_rows.width
+  }
+
+  expect work <= 100 * entry_count(matrix)
+  expect_panels_solve(matrix, right_side)
+}
