@@ -5,8 +5,19 @@ part of elimination
 // Takes as many columns as it can from `first` on, and returns how many that was.
 fn System.eliminate_panel(edit self, first: Size) -> Size {
   @has_used_panels = true
+  @take_steps(first, panel.max_width)
+  while @panel.width() > 1 and costs.is_lopsided(@panel, @room.workspace) {
+    @take_steps(first, @panel.width() / 2)
+  }
+
+  @apply_panel()
+  @panel.width()
+}
+
+// Starts the panel again, and takes up to `most` steps. That changes nothing outside the panel.
+fn System.take_steps(edit self, first: Size, most: Size) {
   @panel.restart(first)
-  for column in first..min(first + panel.max_width, @right_side.size) {
+  for column in first..min(first + most, @right_side.size) {
     members = @panel.members.size
     @add_members(column)
     match @panel.step() {
@@ -21,9 +32,6 @@ fn System.eliminate_panel(edit self, first: Size) -> Size {
       }
     }
   }
-
-  @apply_panel()
-  @panel.width()
 }
 
 // Adds the rows that begin with the column. Each is fetched from memory a few turns ahead.

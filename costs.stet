@@ -4,7 +4,8 @@
 // their entries are scattered. That's only known once it's done. So after one that didn't pay,
 // columns are taken singly for so long that trying another is cheap by comparison.
 
-import ./panel { Panel }
+import ./fillrows { Workspace }
+import ./panel { Panel, Pivot }
 import ./pivot_rows { PivotRows }
 import ./updates { Updates }
 
@@ -16,6 +17,9 @@ const setup = 3000.0
 
 // Panels that paid can make up for a few that don't, but not for a long stretch of them.
 const most_credit = 500_000.0
+
+// A panel's members may look through this many entries for each that single columns would add.
+const most_waste = 2.0 * F64(panel.max_width)
 
 // The estimates are floats so that no size of input can overflow them.
 pub type Account { credit: F64 }
@@ -33,6 +37,24 @@ pub fn Account.note_panel(edit self, panel: Panel, pivots: PivotRows, updates: U
   saved = singly(panel.width(), panel.entry_count(), mean_size) - together(panel, pivots, updates)
   @credit = min(@credit + saved, most_credit)
   if @credit < 0.0 { @credit *= patience }
+}
+
+// Whether the panel has long pivot rows that are added to few of its many members. Each member
+// looks through them all, so even one such panel could take longer than all the rest of the
+// solution.
+pub fn is_lopsided(panel: Panel, workspace: Workspace) -> Bool {
+  entries = panel.pivots.sum(pivot => row_size(workspace, panel, pivot))
+  var wasted = F64(panel.members.size) * entries
+  for step, pivot in reverse panel.pivots {
+    wasted -= most_waste * F64(1 + panel.count_applied(step)) * row_size(workspace, panel, pivot)
+    if wasted <= 0.0 { return false }
+  }
+
+  true
+}
+
+fn row_size(workspace: Workspace, panel: Panel, pivot: Pivot) -> F64 {
+  F64(workspace.columns(panel.members[pivot.member].row).size)
 }
 
 fn singly(columns: Size, leads: Size, pivot_size: F64) -> F64 {

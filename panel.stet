@@ -117,6 +117,18 @@ pub simd fn Panel.entry_count(self) -> Size {
   count
 }
 
+// Counts the members that the step's pivot row is added to.
+pub simd fn Panel.count_applied(self, step: Size) -> Size {
+  require step < max_width
+
+  var count = 0
+  for tile in @tiles {
+    for applied in tile.applied { count += Int((applied >> step) & 1) }
+  }
+
+  count
+}
+
 // A panel with this many members is cheap, however few of them a step concerns.
 const few_members = 64
 
