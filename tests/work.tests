@@ -1,7 +1,7 @@
 // Large inputs whose work should be in proportion to their size. If it grew with their square, they
-// would run into the limit that stet sets on a test's steps.
+// would run into the limits that stet sets on a test's steps and time.
 
-import fillrows { Column, SparseRow }
+import fillrows { Column, SparseRow, Workspace }
 
 import ../elimination { solve }
 
@@ -26,4 +26,20 @@ test "a long row that's added to no other, just before two columns that most row
     0..100 => []
     else => if row % 2 == 0 { [41, 42] } else { [41] }
   }))
+}
+
+test "rows that pass through a small workspace, which has a great many empty ones" {
+  count = 200_000
+  var workspace = Workspace.new(40)
+  workspace.set(workspace.add_row(SparseRow.empty()), 0, 1.0)
+  for _ in 0..count { _ = workspace.add_row(SparseRow.empty()) }
+
+  passing = SparseRow.new([0, 1, 2, 3], [1.0, 2.0, 3.0, 4.0])
+  var previous = workspace.add_row(passing)
+  for _ in 0..count {
+    next = workspace.add_row(passing)
+    expect workspace.finish(replace(edit previous, next)) == passing
+  }
+
+  expect workspace.stats.compressions > count / 10
 }
