@@ -282,6 +282,10 @@ fn check_moves(before: Workspace, after: Workspace, row: Int, extra: Int, grown:
     expect now[0].start == 0
     check_shares(was, now, grown, (capacity - after.used) / 2)
     expect 2 * (capacity - end_of(now)) >= capacity - after.used
+    check_empty_rows(
+      after.layout(),
+      place => grown.has(place.row) or moved.any(other => other.row == place.row),
+    )
     stats.compressions += 1
   }
 
@@ -298,6 +302,14 @@ fn check_shares(was: [Place], now: [Place], grown: Set<Int>, spare: Int) {
     share = if has_share { min(spare * place.size / total, place.size / 2 + 4) } else { 0 }
     expect now[at + 1].start == now[at].start + now[at].size + share
   }
+}
+
+// A compression's work is paid for by slots, and empty rows have none. So it leaves none of them
+// among the rows that it packed, for the next one to pass over again.
+fn check_empty_rows(places: [Place], was_packed: fn(Place) -> Bool) {
+  first = places.find_where(was_packed) else return
+  last = places.find_last_where(place => place.size > 0) else panic("the growing row has entries")
+  for at in first..last { expect places[at].size > 0 }
 }
 
 fn Trial.check_contents(self) {
