@@ -41,7 +41,7 @@
   copying. It doesn't look past an empty row for those slots.
 - A row that's empty keeps its place among the others until a growing row needs more than the slots
   up to the next row. The empty rows beside that row, after its next neighbor and at the end then
-  give up their places, which copies nothing and isn't counted as a move. `layout()` lists them
-  last.
+  give up their places, which copies nothing and isn't counted as a move. So do those among the rows
+  that a compression packs. `layout()` lists them last.
 - Of two pivots of equal magnitude, the one in the earlier row is used. A row whose entry in the
   pivot's column is a stored zero gets no fill from that step.

@@ -190,6 +190,28 @@ pub fn Chain.unlink_empty_around(edit self, row: Size) {
   }
 }
 
+// Unlinks the empty rows from `first` on, apart from `kept`.
+pub fn Chain.unlink_empty_from(edit self, first: Size, kept: Size) {
+  proved require @links(kept)
+
+  claim @has_same_slots(old self) and @links(kept) and @has_same_ranks(old self)
+
+  var cursor: Size? = first
+  while cursor is some(row) {
+    invariant @has_same_slots(old self) and @links(kept) and @has_same_ranks(old self)
+
+    cursor = @spans[row].next
+    if row != kept and @spans[row].size == 0 { @unlink(row) }
+  }
+}
+
+// Whether the rows that are still linked are in the order that they had in `was`.
+pub spec fn Chain.has_same_ranks(self, was: Chain) -> Bool {
+  @spans.size == was.spans.size and every row, span in @spans {
+    not span.is_linked or span.rank.value == was.spans[row].rank.value
+  }
+}
+
 // Whether the only change from `was` is that some rows have slid along.
 pub spec fn Chain.has_same_links(self, was: Chain) -> Bool {
   @spans.size == was.spans.size

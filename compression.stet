@@ -65,8 +65,8 @@ fn Workspace.plan_packing(self, growing: Size, extra: Size, spare: Size) -> Pack
 
 // Leaves `extra` slots after `growing`, and shares `spare` more among the rows that have grown.
 // The room is opened where the row is, since taking it to the end would need space for two copies
-// of it. No row is copied twice.
-fn Workspace.compress(edit self, growing: Size, extra: Size, spare: Size) {
+// of it. No row is copied twice. Returns the first of the rows that it packed.
+fn Workspace.compress(edit self, growing: Size, extra: Size, spare: Size) -> Size {
   proved require growing < @chain.spans.size and @chain.spans[growing].has_grown
   proved require @used + extra + spare <= @capacity()
 
@@ -126,4 +126,6 @@ fn Workspace.compress(edit self, growing: Size, extra: Size, spare: Size) {
     spec settled = row
     cursor = span.previous
   }
+
+  packing.first
 }

@@ -1,7 +1,7 @@
 // Makes room for a row to grow, and moves rows to get it.
 //
-// An empty row is unlinked once it's in a growing row's way, and is linked last when it grows
-// itself. Leaving it linked and looking past it would cost a walk over the same rows each time.
+// An empty row is unlinked once it's in the way of a growing row or a compression, and is linked
+// last when it grows itself. Leaving it linked would cost a walk over the same rows each time.
 
 part of fillrows
 
@@ -68,7 +68,10 @@ fn Workspace.make_room(edit self, row: Size, extra: Size) -> Size {
     :stay => {}
     :borrow(down, up) => @borrow(row, down, up)
     :to_end(gap) => @move_to_end(row, gap)
-    :compress(spare) => @compress(row, extra, spare)
+    :compress(spare) => {
+      first = @compress(row, extra, spare)
+      @chain.unlink_empty_from(first, row)  // Or each compression would pass over them again.
+    }
     :refuse => panic("the entries were found to fit")
   }
 
