@@ -108,6 +108,8 @@ Proved of every workspace, and of elimination's own calls on one too:
   the growing row the room that it needs.
 - `add_row`, `set`, `add_scaled`, `remove` and `finish` do just what they say to their own row, and
   change no entry of another. `get` returns what's stored, and `enlarge` changes no entry.
+- Rows are numbered from 0, and no number is skipped or used twice. Only `enlarge` changes the
+  capacity.
 - If a row has enough free slots right after it, it grows where it lies, at one end or the other,
   and no other row moves. If it has enough with those of its neighbors, it doesn't go to the end. In
   either case, or if it would fit at the end, there's no compression, and no entries move but its

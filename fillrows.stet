@@ -34,6 +34,14 @@ pub type Workspace {
   }
   claim @used == @chain.spans.sum(span => span.size)
   claim @used <= @peak
+  // It never takes more memory for slots than it was given, and no number is skipped or reused.
+  claim every method except [enlarge, values, all_values] { @capacity() == (old self).capacity() }
+  claim every method except [add_row, values, all_values] {
+    @rows_added() == (old self).rows_added()
+  }
+
+// This counts the finished rows too.
+pub spec fn Workspace.rows_added(self) -> Int { @chain.spans.size }
 
 // The value that the row has in this column, if any.
 pub spec fn Workspace.entry(self, row: Int, column: Column) -> F64? {
@@ -87,7 +95,8 @@ pub data Place { row: Size, start: Size, size: Size, slack: Size }
 
 // Makes a workspace that can hold `capacity` entries, however they're shared among its rows.
 pub fn Workspace.new(capacity: Size) -> Workspace {
-  claim result.capacity() == capacity and every row: Int { not result.has_row(row) }
+  claim result.capacity() == capacity and result.rows_added() == 0
+  claim every row: Int { not result.has_row(row) }
 
   Workspace { slots: Slots.new(capacity) }
 }
@@ -118,6 +127,10 @@ pub fn Workspace.add_row(edit self, entries: SparseRow) -> Size fails Full {
   claim if fails { identical(self, old self) }
   claim if succeeds {
     not (old self).has_row(result) and @keeps_others(old self, result)
+  }
+
+  claim if succeeds {
+    result == (old self).rows_added() and @rows_added() == result + 1
   }
 
   claim if succeeds { @holds(result, entries) }
