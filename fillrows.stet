@@ -264,13 +264,17 @@ pub fn Workspace.add_scaled(edit self, row: Int, factor: F64, added: SparseRow) 
     @fills,
   )
 
+  spec grown = @slots.columns[start..start + span.size + @fills.size]
+  prove grown == merge.with_fills(roomy.columns(row), @fills, added.columns) by {
+    merge.fills_leave_the_rest(roomy.columns(row), @fills, added.columns, head)
+  }
+
   proof keeps_column_order(@slots, roomy, row, start, @fills.size)
   @lengthen(row, start, @fills.size)
-  prove @columns(row) == merge.with_fills(roomy.columns(row), @fills, added.columns)
-  prove identical(
-    @values(row),
-    merge.with_fills(roomy.values(row), @fills, merge.scaled(added.values, factor)),
-  )
+  spec products = merge.scaled(added.values, factor)
+  prove identical(@values(row), merge.with_fills(roomy.values(row), @fills, products)) by {
+    merge.fills_leave_the_rest(roomy.values(row), @fills, products, head)
+  }
 
   proof spares_others(self, roomy, row)
 }

@@ -28,6 +28,17 @@ pub proof fn fills_keep_order(columns: [Column], fills: [Fill], added: [Column])
   }
 }
 
+// The items after the last fill needn't take part.
+pub proof fn fills_leave_the_rest<T: Exact>(items: [T], fills: [Fill], added: [T], head: Int) {
+  require 0 <= head <= items.size, every fill in fills { fill.source < added.size }
+  require fills.last() is not some(last) or last.target <= head
+
+  claim identical(
+    with_fills(items, fills, added),
+    with_fills(items[..head], fills, added) + items[head..],
+  )
+}
+
 // Updating the shared columns and then inserting the fills gives the right sum in every column.
 pub proof fn passes_add_up(
   columns: [Column],

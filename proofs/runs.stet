@@ -78,6 +78,8 @@ proof fn earlier_gaps_fit(gaps: [Gap], columns: [Column]) {
   claim fit(gaps[..last], columns[..position(gaps, last)])
   claim every gap in gaps[..last] { gap.column + gap.count <= gaps[last].column }
 
+  // Each gap is only said to follow the one before it, so first extend that to all the earlier
+  // ones.
   prove every number in 0..=last {
     every earlier in 0..number {
       position(gaps, earlier) <= position(gaps, number)
