@@ -5,10 +5,22 @@
   of its neighbors in storage, added together. So a short row slides a long neighbor along even
   when going to the end would copy less. An empty row doesn't count as a neighbor.
 - **Does an empty row have adjacent slack?** Only while it has a place. It can lose that to a row
-  that grows (see "Other rules"), and its next entries then go at the end, as a new row's do.
+  that grows or to a compression (see "Other rules"), and its next entries then go at the end, as a
+  new row's do. With no room there, that compresses the workspace, even if the slots that the row
+  emptied are still free. Keeping every place would cost a walk over the empty rows for each move.
 - **Which wins, low copying or never going to the end?** The second, since the spec states it as an
   absolute. A hemmed-in row that keeps being handed one free slot, as when it loses its first entry
-  for each that it gains, slides once for each new entry, however much room there is at the end.
+  for each that it gains at its end, or when short rows beside it keep being finished, slides once
+  for each new entry, however much room there is at the end. A row of 80,000 entries takes 2 s to
+  gain as many that way. The alternative is to let a row go to the end when its adjacent slack is
+  tiny for its size.
+- **Does "copying" include shifting entries within a row?** A row is contiguous and in order, so a
+  new entry shifts those after it, or those before it if the row grows at its front. That isn't
+  counted in `stats`, and setting 80,000 entries in falling order takes 1 s. Keeping slack at a
+  row's front would cure that case, but not entries in the middle.
+- **Should a nearly singular matrix be refused?** Only a pivot of exactly zero is. Two springs of
+  stiffness 0.1 and 0.3 with no support get displacements of 1.8e16, and no failure. The alternative
+  is a tolerance, which would also refuse some sound matrices that are badly scaled.
 - **What is "one region"?** It's one run of numbered slots, and a slot holds a column and a value.
   The columns and the values are two arrays with the same slot numbers, and aren't interleaved.
 - **What is the workspace that elimination "actually needed"?** It's the smallest capacity with
@@ -27,7 +39,9 @@
 4. I'm told that the workspace is full only when my entries really don't fit, counting the space
    that finished rows gave back, and then nothing has changed.
 5. Copying stays low: given some spare room, it grows with the entries that I add, and not with
-   their square. The one exception is the open question above, where rule 2 forces a slide.
+   their square. The exceptions are in the open questions above: where rule 2 forces a slide, and
+   the shifting within a row. Fill near the front of a long row, just ahead of the entries that it
+   has lost, doesn't shift the rest.
 6. The workspace that elimination reports is enough to run it again, and one slot fewer isn't.
 7. The unknowns are those of plain elimination, a column at a time, to the last bit. They don't
    depend on the capacity, the processor or the number of cores.

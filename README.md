@@ -92,10 +92,13 @@ these capacities, the band takes about 0.75 s and the dissected mesh 0.2 s.
 
 | Capacity, against `needed` | Banded: copies per fill entry | Nested dissection: copies per fill entry |
 |-|-:|-:|
-| 200% | 0.07 | 0.9 |
-| 125% | 0.15 | 1.3 |
+| 200% | 0.07 | 0.8 |
+| 125% | 0.15 | 1.2 |
 | 105% | 0.3 | 2.5 |
-| 100% | 0.7 | 4.2 |
+| 100% | 0.7 | 4.8 |
+
+A new entry also shifts entries within its own row, which `stats.copied` leaves out. So build a long
+row in rising order of columns, or in one call. NOTES.md has the ways of growing that stay slow.
 
 ## What's proved, and what's only tested
 
@@ -132,7 +135,9 @@ Checked at run time, with a panic:
 - Indexes, overflow, and the order of a row's columns when `finish` returns it.
 
 Only tested:
-- The limits on copying (tests/copying.tests).
+- The limits on copying (tests/copying.tests), and on the time for long rows and for many empty ones
+  (tests/work.tests and elimination.tests).
+- When an empty row gives up its place. The claims put no limit on that.
 - The counts in `stats`, `peak`, `layout()`, the numbers in a `Full`, and how a compression shares
   out slack. model.tests compares these, and the rules above, with a plain model after each call. It
   makes elimination's calls too, with long rows and the largest columns.
