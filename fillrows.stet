@@ -192,18 +192,20 @@ pub fn Workspace.set(edit self, row: Int, column: Column, value: F64) fails Full
   }
 
   at = @position(row, column)
-  if @columns(row).get(at) != column {
-    (start, head) = @find_room(row, 1, at)
-    spec roomy = self
-    @slots.move(@chain.spans[row].start, start, head)
-    @slots.move(start + at, start + at + 1, head - at)
-    @slots.columns[start + at] = column
-    proof keeps_column_order(@slots, roomy, row, start, 1)
-    @lengthen(row, start, 1)
-    proof spares_others(self, roomy, row)
+  if @columns(row).get(at) == column {
+    @values(row)[at] = value
+    return
   }
 
-  @values(row)[at] = value
+  (start, head) = @find_room(row, 1, at)
+  spec roomy = self
+  @slots.move(@chain.spans[row].start, start, head)
+  @slots.move(start + at, start + at + 1, head - at)
+  @slots.columns[start + at] = column
+  @slots.values[start + at] = value
+  proof keeps_column_order(@slots, roomy, row, start, 1)
+  @lengthen(row, start, 1)
+  proof spares_others(self, roomy, row)
 }
 
 // Adds `factor * added` to the row, which gains an entry for each column that it lacked. An entry
@@ -264,18 +266,18 @@ pub fn Workspace.add_scaled(edit self, row: Int, factor: F64, added: SparseRow) 
     @fills,
   )
 
-  spec grown = @slots.columns[start..start + span.size + @fills.size]
-  prove grown == merge.with_fills(roomy.columns(row), @fills, added.columns) by {
-    merge.fills_leave_the_rest(roomy.columns(row), @fills, added.columns, head)
-  }
-
+  spec stop = start + span.size + @fills.size
+  spec products = merge.scaled(added.values, factor)
+  proof merge.head_suffices(
+    @slots.columns[start..stop],
+    roomy.columns(row),
+    head,
+    @fills,
+    added.columns,
+  )
+  proof merge.head_suffices(@slots.values[start..stop], roomy.values(row), head, @fills, products)
   proof keeps_column_order(@slots, roomy, row, start, @fills.size)
   @lengthen(row, start, @fills.size)
-  spec products = merge.scaled(added.values, factor)
-  prove identical(@values(row), merge.with_fills(roomy.values(row), @fills, products)) by {
-    merge.fills_leave_the_rest(roomy.values(row), @fills, products, head)
-  }
-
   proof spares_others(self, roomy, row)
 }
 

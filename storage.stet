@@ -84,6 +84,14 @@ fn Workspace.lengthen(edit self, row: Size, start: Size, extra: Size) {
   proved require @has_room(row, start, extra)
   proved require is_rising(@slots.columns[start..start + @span(row).size + extra])
 
+  claim identical(@slots, old @slots) and @chain.spans.size == (old @chain).spans.size
+  claim @has_row(row) and @chain.spans[row].start == start
+  claim @used == old @used + extra and @used == @chain.spans.sum(span => span.size)
+  claim @chain.spans[row].size == (old @chain).spans[row].size + extra
+  claim every other, span in @chain.spans {
+    other == row or identical(span, (old @chain).spans[other])
+  }
+
   @chain.place(row, start, @chain.spans[row].size + extra)
   @used += extra
   @peak = max(@peak, @used)

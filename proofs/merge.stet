@@ -28,15 +28,15 @@ pub proof fn fills_keep_order(columns: [Column], fills: [Fill], added: [Column])
   }
 }
 
-// The items after the last fill needn't take part.
-pub proof fn fills_leave_the_rest<T: Exact>(items: [T], fills: [Fill], added: [T], head: Int) {
-  require 0 <= head <= items.size, every fill in fills { fill.source < added.size }
+// If every fill is among the first `head` items, then only those have to take part.
+pub proof fn head_suffices<T: Exact>(now: [T], was: [T], head: Int, fills: [Fill], added: [T]) {
+  require 0 <= head <= was.size, now.size == was.size + fills.size
+  require every fill in fills { fill.source < added.size }
   require fills.last() is not some(last) or last.target <= head
+  require identical(now[..head + fills.size], with_fills(was[..head], fills, added))
+  require identical(now[head + fills.size..], was[head..])
 
-  claim identical(
-    with_fills(items, fills, added),
-    with_fills(items[..head], fills, added) + items[head..],
-  )
+  claim identical(now, with_fills(was, fills, added))
 }
 
 // Updating the shared columns and then inserting the fills gives the right sum in every column.
