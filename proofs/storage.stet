@@ -95,8 +95,9 @@ proof fn Packing.spares_one_more(self, rows: Chain, row: Size, slack: Int, share
 
   claim @can_spare(rows, rows.spans[row].next, slack + share)
 
-  // The total grows by the row's part, so the two products add up.
   rows.totals_step(row)
+
+  // The total grows by the row's part, so the two products add up.
   prove rows.total_before(rows.spans[row].next, :grown_entries)
     == rows.total_before(row, :grown_entries) + part
 }
