@@ -13,13 +13,40 @@ const steel_modulus = 200e9  // In pascals.
 // directions and turn, and the joints are numbered storey by storey. `meter` is a meter in the unit
 // of length. In meters the pivots are on the diagonal, and in millimeters many aren't.
 pub fn frame(bays: Size, storeys: Size, meter: F64 = 1.0) -> Equations {
+  assemble_frame(bays, storeys, meter, 0)
+}
+
+// The same frame with no supports. Its feet are joints too, and come first.
+pub fn free_frame(bays: Size, storeys: Size) -> Equations {
+  assemble_frame(bays, storeys, 1.0, bays + 1)
+}
+
+// Holds these unknowns at zero, by stored zeros over their rows and columns and 1 on their
+// diagonal.
+pub fn Equations.hold(edit self, is_held: fn(Int) -> Bool) {
+  for row, edit entries in @matrix {
+    var values = copy entries.values
+    for at, column in entries.columns {
+      if is_held(row) or is_held(column) {
+        values[at] = if column == row { 1.0 } else { 0.0 }
+      }
+    }
+
+    entries = SparseRow.new(entries.columns, values)
+    if is_held(row) { @loads[row] = 0.0 }
+  }
+}
+
+// `feet` is the number of joints that come before the first storey's.
+fn assemble_frame(bays: Size, storeys: Size, meter: F64, feet: Size) -> Equations {
   modulus = steel_modulus / meter.powi(2)
   beam = member(modulus, 0.008 * meter.powi(2), 3e-4 * meter.powi(4), 6.0 * meter)
   post = upright(member(modulus, 0.02 * meter.powi(2), 6e-4 * meter.powi(4), 3.5 * meter))
 
   width = bays + 1
-  var workspace = empty_rows(3 * width * storeys, 12), loads = List.filled(3 * width * storeys, 0.0)
-  for joint in 0..width * storeys {
+  joints = feet + width * storeys
+  var workspace = empty_rows(3 * joints, 12), loads = List.filled(3 * joints, 0.0)
+  for joint in feet..joints {
     add_element(edit workspace, post, [joint - width, joint], 3)
     if joint % width > 0 { add_element(edit workspace, beam, [joint - 1, joint], 3) }
     if joint % width == 0 { loads[3 * joint] = 10e3 }
