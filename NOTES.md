@@ -17,6 +17,9 @@ None.
 6. The workspace that elimination reports is enough to run it again, and one slot fewer isn't.
 7. The unknowns are those of plain elimination, a column at a time, to the last bit. They don't
    depend on the capacity, the processor or the number of cores.
+8. I never get unknowns that rest on a pivot that's at most the tolerance times its scale (see
+   README.md). Given enough room, whether and where a matrix is refused doesn't depend on the
+   capacity, the processor or the number of cores.
 
 ## Other rules
 - Adjacent slack is the row's own and that of both of its neighbors in storage, added together. So a
@@ -47,3 +50,8 @@ None.
 - A report's `stats` and `capacity` measure the run, and aren't part of the answer.
 - Of two pivots of equal magnitude, the one in the earlier row is used. A row whose entry in the
   pivot's column is a stored zero gets no fill from that step.
+- A refused pivot is the same failure as a zero one, and no other pivot is tried. Running out of room
+  at an earlier column is reported instead, and so is an entry that has overflowed in that column
+  or an earlier one.
+- The tolerance times the scale is rounded to an F64, like any product, before it's compared.
+- An invalid tolerance is reported ahead of any other problem, even for an empty system.

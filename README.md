@@ -52,14 +52,28 @@ fn main() {
 Columns are u32s and values are F64s, so a slot takes 12 bytes. Naming a row that's finished or was
 never added panics, and `has_row(row)` tests for that.
 
-`elimination.solve(matrix, right_side, capacity)` uses partial pivoting, and takes the unknowns in
-the order that they're numbered. Leave out the capacity, and it enlarges the workspace as it goes.
-`report.needed` is the smallest capacity that works, and `report.finished_entries` is the size of the
-triangular factor, which is kept outside the workspace. A matrix is called singular only when a pivot
-is exactly zero. Rounding can hide that in a structure that lacks a support, which then gets
-meaningless displacements.
+`elimination.solve(matrix, right_side, capacity, tolerance)` uses partial pivoting, and takes the
+unknowns in the order that they're numbered. Leave out the capacity, and it enlarges the workspace as
+it goes. `report.needed` is the smallest capacity that works, and `report.finished_entries` is the
+size of the triangular factor, which is kept outside the workspace.
 
 demo/main.stet draws the workspace as its rows grow. Build it with `stet build demo/main.stet -o tmp/demo`.
+
+## When a matrix is refused
+
+A structure that lacks a support has a singular matrix, but rounding seldom leaves it a pivot of
+exactly zero. So `solve` fails with `:singular(column)` if a pivot's magnitude is at most the
+tolerance times its scale. The scale is the smaller of two numbers from the matrix as you gave it:
+the largest magnitude in the pivot's column, and the largest in its row. The right side plays no part.
+
+The tolerance is 1e-10 unless you give another, as in `solve(matrix, right_side, tolerance: 1e-8)`.
+It may be from 0 up to, but not including, 1, and anything else fails with `:invalid_tolerance`. With
+0, only a zero pivot is refused.
+
+No rule can always tell, and this one can err either way:
+- A very large structure that's free to turn can still get through, with meaningless displacements.
+  A frame of 100 bays and 200 storeys on one pin had a pivot of 1.3e-9 of its scale.
+- A sound structure whose stiffnesses differ by some ten orders of magnitude can be refused.
 
 ## How fast it is
 
@@ -144,4 +158,6 @@ Only tested:
 - Elimination and its report, including the values that a panel writes into rows where they lie.
   They're compared with a dense version, and bit for bit with a plain sparse one (stepwise.tests),
   including each failure. On real threads, test/load.sh checks the two large structures, and
-  test/threads.stet checks overflow, -0 and too little room.
+  test/threads.stet checks overflow, -0, a refused pivot and too little room.
+- Which pivots are refused. Both plain versions have the rule, and tests/supports.tests checks that
+  frames and generated networks of springs are refused just when they lack a support.

@@ -20,7 +20,7 @@ fn System.take_steps(edit self, first: Size, most: Size) {
   for column in first..min(first + most, @right_side.size) {
     members = @panel.members.size
     @add_members(column)
-    match @panel.step() {
+    match @panel.step(edit @rule) {
       :eliminated => {}
       :not_finite => fail Problem.overflow
 

@@ -16,6 +16,7 @@ import ./fillrows { Column, Full, SparseRow, Stats, Workspace }
 import ./costs
 import ./panel { Panel }
 import ./pivot_rows { PivotRows }
+import ./pivot_rule { PivotRule, Tolerance }
 import ./triangle { Triangle }
 import ./updates { Updates }
 import ./usage
@@ -31,10 +32,11 @@ pub data Report {
 }
 
 pub type Problem =
+  | invalid_tolerance      // It has to be at least 0, and less than 1.
   | right_side_size        // It needs one number for each row.
   | not_square(row: Int)   // This row has a column that's past the last unknown.
   | not_finite(row: Int)   // This row, or its right side, has an infinity or a NaN.
-  | singular(column: Int)  // No remaining row has anything but zero in this column.
+  | singular(column: Int)  // This column has no pivot that's above the tolerance.
   | overflow
   // It stopped when it first ran out, so the whole solution may need more than `at_least`.
   | workspace_too_small(at_least: Int)
@@ -42,6 +44,7 @@ pub type Problem =
 Problem is Shown {
   fn text(self) -> Text {
     match self {
+      :invalid_tolerance => "the tolerance has to be at least 0, and less than 1"
       :right_side_size => "the right side needs one number for each row"
       :not_square(row) => "row {row} has a column that's past the last unknown"
       :not_finite(row) => "equation {row} has a number that isn't finite"
@@ -52,17 +55,28 @@ Problem is Shown {
   }
 }
 
+pub const usual_tolerance = 1e-10
+
 // Solves `matrix * unknowns = right_side`, with partial pivoting. Given a capacity, it uses a
 // workspace of just that size. Otherwise it enlarges the workspace as the rows fill in. The
 // capacity has no effect on the unknowns.
-pub fn solve(matrix: [SparseRow], right_side: [F64], capacity: Size? = none) -> Solution
-    fails Problem {
+//
+// The matrix is singular where a pivot's magnitude is at most `tolerance` times its scale. That's
+// the largest magnitude that `matrix` has in the pivot's row, or in its column if that's smaller.
+pub fn solve(
+  matrix: [SparseRow],
+  right_side: [F64],
+  capacity: Size? = none,
+  tolerance: F64 = usual_tolerance,
+) -> Solution fails Problem {
+  valid_tolerance = Tolerance.of(tolerance) else fail :invalid_tolerance
   check_input(matrix, right_side)
   entries = entry_count(matrix)
   if capacity is some(limit) and limit < entries { fail :workspace_too_small(entries) }
 
-  if solve_at(:quickest, matrix, right_side, capacity) is some(solution) { return solution }
-  solve_at(:single_columns, matrix, right_side, capacity) else panic("only panels leave a doubt")
+  solve_at(:quickest, matrix, right_side, capacity, valid_tolerance)
+    else solve_at(:single_columns, matrix, right_side, capacity, valid_tolerance)
+    else panic("only panels leave a doubt")
 }
 
 fn check_input(matrix: [SparseRow], right_side: [F64]) fails Problem {
@@ -85,9 +99,14 @@ type Pace = quickest | single_columns | panels
 
 // Returns none if it used a panel, and only single columns can say just what the outcome is. That's
 // when it runs out of room, when a number overflows, and for one kind of zero (see triangle.stet).
-fn solve_at(pace: Pace, matrix: [SparseRow], right_side: [F64], capacity: Size?) -> Solution?
-    fails Problem {
-  var system = System.new(matrix, right_side, capacity)
+fn solve_at(
+  pace: Pace,
+  matrix: [SparseRow],
+  right_side: [F64],
+  capacity: Size?,
+  tolerance: Tolerance,
+) -> Solution? fails Problem {
+  var system = System.new(matrix, right_side, capacity, tolerance)
   system.triangulate(pace) catch failure {
     problem: Problem = match failure {
       Full(full) => :workspace_too_small(full.needed)
@@ -110,6 +129,7 @@ fn solve_at(pace: Pace, matrix: [SparseRow], right_side: [F64], capacity: Size?)
 type System {
   room: Room,
   right_side: List<F64>,
+  rule: PivotRule,
   waiting: Waiting,
   triangle: Triangle,
   has_used_panels: Bool = false,
@@ -122,13 +142,19 @@ type System {
   updates: Updates = Updates.new(),
 }
 
-fn System.new(matrix: [SparseRow], right_side: [F64], capacity: Size?) -> System {
+fn System.new(
+  matrix: [SparseRow],
+  right_side: [F64],
+  capacity: Size?,
+  tolerance: Tolerance,
+) -> System {
   var system = System {
     room: Room {
       workspace: Workspace.of_rows(matrix, capacity else roomy(entry_count(matrix))),
       may_enlarge: capacity is none,
     },
     right_side: copy right_side,
+    rule: PivotRule.new(matrix, tolerance),
     waiting: Waiting.new(matrix.size),
     triangle: Triangle.new(matrix.size),
   }

@@ -53,6 +53,38 @@ test "a singular matrix is refused" {
   expect solve(matrix_of([[1.0, 2.0], [0.0, 0.0]]), [1.0, 0.0]) fails :singular(1)
 }
 
+test "a pivot has to be above the usual tolerance" {
+  (above, below) = (2.0.powi(-33), 2.0.powi(-34))
+  expect solve(matrix_of([[1.0, 1.0], [1.0, 1.0 + above]]), [2.0, 2.0 + above]).unknowns
+    == [1.0, 1.0]
+  expect solve(matrix_of([[1.0, 1.0], [1.0, 1.0 + below]]), [2.0, 2.0 + below]) fails :singular(1)
+}
+
+test "a pivot that's just at the caller's tolerance is refused" {
+  matrix = matrix_of([[1.0, 0.75], [1.0, 1.0]])
+  expect solve(matrix, [1.75, 2.0], tolerance: 0.2).unknowns == [1.0, 1.0]
+  expect solve(matrix, [1.75, 2.0], tolerance: 0.25) fails :singular(1)
+}
+
+test "a tolerance is from 0 up to, but not including, 1" {
+  matrix = matrix_of([[1.0, 0.75], [1.0, 1.0]])
+  for tolerance in [-0.1, -5e-324, 1.0, F64.nan(), F64.infinity()] {
+    expect solve(matrix, [1.75, 2.0], none, tolerance) fails :invalid_tolerance
+    expect solve([], [1.0], none, tolerance) fails :invalid_tolerance
+  }
+
+  for tolerance in [0.0, -0.0, 1.0.nextafter(0.0)] {
+    expect solve(matrix_of([[3.0]]), [6.0], none, tolerance).unknowns == [2.0]
+    expect solve([SparseRow.new([0], [0.0])], [6.0], none, tolerance) fails :singular(0)
+  }
+}
+
+test "a column or a row of small numbers is no reason to refuse" {
+  t = 2.0.powi(-70)
+  expect solve(matrix_of([[1.0, t], [1.0, 2.0 * t]]), [2.0, 3.0]).unknowns == [1.0, 2.0.powi(70)]
+  expect solve(matrix_of([[1.0, 1.0], [t, 2.0 * t]]), [2.0, 3.0 * t]).unknowns == [1.0, 1.0]
+}
+
 test "malformed input is refused" {
   expect solve(matrix_of([[1.0]]), []) fails :right_side_size
   expect solve(matrix_of([[1.0, 1.0]]), [1.0]) fails :not_square(0)
@@ -66,6 +98,7 @@ test "overflow is reported, in the elimination or in the answer" {
 }
 
 test "each problem is put in words" {
+  expect "{Problem.invalid_tolerance}" == "the tolerance has to be at least 0, and less than 1"
   expect "{Problem.right_side_size}" == "the right side needs one number for each row"
   expect "{Problem.not_square(2)}" == "row 2 has a column that's past the last unknown"
   expect "{Problem.not_finite(2)}" == "equation 2 has a number that isn't finite"
@@ -85,32 +118,46 @@ fn answer_of(solver: fn() -> Solution fails Problem) -> Answer {
 }
 
 // Like `solve`, but it uses panels even where they don't pay.
-fn solve_by_panels(matrix: [SparseRow], right_side: [F64], capacity: Size?) -> Solution
-    fails Problem {
-  solve_at(:panels, matrix, right_side, capacity) else solve_stepwise(matrix, right_side, capacity)
+fn solve_by_panels(
+  matrix: [SparseRow],
+  right_side: [F64],
+  capacity: Size?,
+  tolerance: Tolerance,
+) -> Solution fails Problem {
+  solve_at(:panels, matrix, right_side, capacity, tolerance)
+    else solve_stepwise(matrix, right_side, capacity, tolerance)
 }
 
 // Compares the ways of solving, with capacities on both sides of what's needed.
-fn expect_same_as_stepwise(matrix: [SparseRow], right_side: [F64]) {
-  plain = answer_of(() => solve_stepwise(matrix, right_side, none))
-  expect answer_of(() => solve(matrix, right_side)) == plain
-  expect answer_of(() => solve_by_panels(matrix, right_side, none)) == plain
+fn expect_same_as_stepwise(
+  matrix: [SparseRow],
+  right_side: [F64],
+  tolerance: Tolerance = usual_tolerance,
+) {
+  plain = answer_of(() => solve_stepwise(matrix, right_side, none, tolerance))
+  expect answer_of(() => solve(matrix, right_side, none, tolerance)) == plain
+  expect answer_of(() => solve_by_panels(matrix, right_side, none, tolerance)) == plain
 
   entries = entry_count(matrix)
   needed = if plain is :solved(_, size, _, _) { size } else { entries + entries / 3 }
   for capacity in [needed, max(needed - 1, entries), (entries + needed) / 2] {
-    wanted = answer_of(() => solve_stepwise(matrix, right_side, capacity))
-    expect answer_of(() => solve(matrix, right_side, capacity)) == wanted
-    expect answer_of(() => solve_by_panels(matrix, right_side, capacity)) == wanted
+    wanted = answer_of(() => solve_stepwise(matrix, right_side, capacity, tolerance))
+    expect answer_of(() => solve(matrix, right_side, capacity, tolerance)) == wanted
+    expect answer_of(() => solve_by_panels(matrix, right_side, capacity, tolerance)) == wanted
   }
 }
 
 // `solve` would hide a fault that made the panels give up, by starting again a step at a time.
-fn expect_panels_solve(matrix: [SparseRow], right_side: [F64]) {
-  plain = answer_of(() => solve_stepwise(matrix, right_side, none))
+fn expect_panels_solve(
+  matrix: [SparseRow],
+  right_side: [F64],
+  tolerance: Tolerance = usual_tolerance,
+) {
+  plain = answer_of(() => solve_stepwise(matrix, right_side, none, tolerance))
   capacity: Size? = if plain is :solved(_, needed, _, _) { needed } else { none }
-  expect answer_of(() => solve_at(:panels, matrix, right_side, capacity) else panic("gave up"))
-    == plain
+  expect answer_of(
+    () => solve_at(:panels, matrix, right_side, capacity, tolerance) else panic("gave up")
+  ) == plain
 }
 
 test "panels give the stepwise answers for real structures" {
@@ -169,8 +216,51 @@ const whole_numbers: List<F64> = [-3.0, -2.0, -1.0, 0.0, 1.0, 2.0, 3.0]
 test "panels give the stepwise answers for any shape" (seed: u32, shape: Shape) {
   var rng = random.new(seed)
   (matrix, right_side) = random_system(edit rng, shape, rng.below(140), whole_numbers)
-  expect_same_as_stepwise(matrix, right_side)
-  expect_panels_solve(matrix, right_side)
+  tolerance = each(0.0, usual_tolerance)
+  expect_same_as_stepwise(matrix, right_side, tolerance)
+  expect_panels_solve(matrix, right_side, tolerance)
+}
+
+// Powers of two round nothing, so some pivots are exactly at the tolerance.
+test "so they do with a wide tolerance, and rows and columns of unlike sizes" (
+  seed: u32,
+  shape: Shape,
+) {
+  var rng = random.new(seed)
+  (plain, right_side) = random_system(edit rng, shape, rng.below(100), whole_numbers)
+  column_units = List.filled_by(plain.size, _ => 0.5.powi(rng.below(3)))
+  matrix = plain.map(row => {
+    unit = 0.5.powi(rng.below(3))
+    values = List.filled_by(row.size(), at => unit * row.values[at] * column_units[row.columns[at]])
+    SparseRow.new(row.columns, values)
+  })
+
+  tolerance = 0.5.powi(1 + rng.below(8))
+  expect_same_as_stepwise(matrix, right_side, tolerance)
+  expect_panels_solve(matrix, right_side, tolerance)
+}
+
+test "a refused pivot comes after an overflow or a lack of room before it, and ahead of any later" {
+  // Column 0 fills the other rows in, and column 1 then has just a pivot of 2^-40.
+  near = 1.0 + 2.0.powi(-40)
+  var rows: List<List<F64>> = [
+    [8.0, 8.0, 1.0, 1.0, 1.0, 1.0],
+    [1.0, near, 0.0, 0.0, 0.0, 0.0],
+    [1.0, 1.0, 8.0, 0.0, 0.0, 0.0],
+    [1.0, 1.0, 0.0, 8.0, 0.0, 0.0],
+    [1.0, 1.0, 0.0, 0.0, 8.0, 0.0],
+    [1.0, 1.0, 0.0, 0.0, 0.0, 8.0],
+  ]
+
+  right_side = List.filled(6, 1e308)
+  expect solve(matrix_of(rows), right_side, 24) fails :workspace_too_small(25)
+  expect solve(matrix_of(rows), right_side, 25) fails :singular(1)
+  expect solve(matrix_of(rows), right_side, 25, 0.0) fails :overflow
+  expect_same_as_stepwise(matrix_of(rows), right_side)
+
+  (rows[0][1], rows[5][1]) = (-1.7e308, 1.7e308)
+  expect solve(matrix_of(rows), right_side) fails :overflow
+  expect_same_as_stepwise(matrix_of(rows), right_side)
 }
 
 // Only a panel with over a hundred rows and columns is divided among the cores.
@@ -178,7 +268,7 @@ test "so they do where the rows are updated in parallel" {
   set_time_limit(120s)
   var rng = random.new(each(1, 2))
   (matrix, right_side) = random_system(edit rng, each(Shape.arrow, :lower), 260, whole_numbers)
-  expect_panels_solve(matrix, right_side)
+  for tolerance in [0.0, usual_tolerance] { expect_panels_solve(matrix, right_side, tolerance) }
   wide = structures.frame(45, 3, meter: 1000.0)
   expect_panels_solve(wide.matrix, wide.loads)
 }
@@ -193,7 +283,7 @@ test "so they do with zeros of either sign, underflow and overflow" (seed: u32, 
   }
 
   (matrix, right_side) = random_system(edit rng, shape, rng.below(80), numbers)
-  expect_same_as_stepwise(matrix, right_side)
+  expect_same_as_stepwise(matrix, right_side, each(0.0, usual_tolerance))
 }
 
 test "the sign of a stored zero reaches an unknown whose right side is -0" {
@@ -209,7 +299,7 @@ test "the sign of a stored zero reaches an unknown whose right side is -0" {
 
 // Whether the panel that begins at this column gets as far as sharing its work among the cores.
 fn is_shared(matrix: [SparseRow], right_side: [F64], first: Size, capacity: Size?) -> Bool {
-  var system = System.new(matrix, right_side, capacity)
+  var system = System.new(matrix, right_side, capacity, usual_tolerance)
   for column in 0..first { _ = system.eliminate_column(column) }
   _ = system.eliminate_panel(first) catch _ { 0 }
   updates.is_large(system.panel, system.pivot_rows)
@@ -261,7 +351,7 @@ test "rows that are updated in parallel can overflow, hold -0 or run out of room
 
   expect is_shared(matrix, right_side, 0, none)
   expect is_shared(matrix, right_side, 0, entry_count(matrix))
-  expect_same_as_stepwise(matrix, right_side)
+  expect_same_as_stepwise(matrix, right_side, each(0.0, usual_tolerance))
 }
 
 test "the outcomes that test/threads.stet wants are the stepwise ones" {
@@ -271,6 +361,7 @@ test "the outcomes that test/threads.stet wants are the stepwise ones" {
   expect is_shared(matrix, right_side, 1, capacity)
   expect hub.outcome_of(() => solve_stepwise(matrix, right_side, capacity)) == trouble.outcome
   expect hub.outcome_of(() => solve(matrix, right_side, capacity)) == trouble.outcome
+  if trouble is :small_pivot { expect solve(matrix, right_side, capacity, 0.0) succeeds }
 }
 
 type Few = Int where 1 <= it <= 4
@@ -300,7 +391,7 @@ fn band_with_hubs(size: Size, band: Few, spacings: [Int]) -> List<SparseRow> {
 test "the far end of a hub's row seldom moves" (band: Few, extra_spacings: [Few; 2]) {
   size = 4000
   matrix = band_with_hubs(size, band, extra_spacings.map(extra => 1 + extra))
-  var system = System.new(matrix, List.filled(matrix.size, 1.0), none)
+  var system = System.new(matrix, List.filled(matrix.size, 1.0), none, usual_tolerance)
   by_panels = each(false, true)
   var column = 0, ends = [0, 0], shifts = 0
   while column < size / 2 {
@@ -349,7 +440,7 @@ fn lopsided_system(size: Size, roles: [Role]) -> List<SparseRow> {
 test "panels do work in proportion to a system's entries" (roles: [Role; 5]) {
   matrix = lopsided_system(5000, roles)
   right_side = List.filled(matrix.size, 1.0)
-  var system = System.new(matrix, right_side, none), column = 0, work = 0
+  var system = System.new(matrix, right_side, none, usual_tolerance), column = 0, work = 0
   while column < roles.size {
     column += system.eliminate_panel(column)
     work += system.updates.rows.size * system.pivot_rows.width

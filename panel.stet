@@ -4,6 +4,7 @@
 // Each entry gets the same sums, in the same order, as it would a column at a time. An absent entry
 // is a zero here, and masks with a bit for each step say which entries really exist.
 
+import ./pivot_rule { PivotRule }
 import ./sparse_row { Column }
 
 pub const max_width = 32
@@ -133,7 +134,7 @@ pub simd fn Panel.count_applied(self, step: Size) -> Size {
 const few_members = 64
 
 // Takes the next step. If it can't, the steps so far still stand, but the panel has to end.
-pub simd fn Panel.step(edit self) -> Outcome {
+pub simd fn Panel.step(edit self, edit rule: PivotRule) -> Outcome {
   require @pivots.size < max_width
 
   step = @pivots.size
@@ -147,6 +148,8 @@ pub simd fn Panel.step(edit self) -> Outcome {
   if largest == 0.0 { return :no_pivot }
 
   member = earliest_with(@tiles, @members, step, largest)
+  if rule.refuses(@members[member].row, @first + step, largest) { return :no_pivot }
+
   @members[member].is_pivot = true
   @pivots.push(take_pivot(edit @tiles[member / lanes], member, @pivots))
   divide(edit @tiles, step, @pivots[step])

@@ -8,7 +8,7 @@ type Lead { row: Size, value: F64 }
 // Returns the number of entries that the pivot row has after the pivot.
 fn System.eliminate_column(edit self, column: Size) -> Size {
   @take_leads(column)
-  pivot = choose_pivot(@leads, column)
+  pivot = choose_pivot(@leads, column, edit @rule)
 
   // The pivot row leaves first, so that the others can fill in to its space.
   rest = @room.workspace.finish(pivot.row)
@@ -42,10 +42,10 @@ fn System.take_leads(edit self, column: Size) {
 }
 
 // The entry of the largest magnitude, and of those the one in the earliest row.
-fn choose_pivot(leads: [Lead], column: Size) -> Lead fails Problem {
+fn choose_pivot(leads: [Lead], column: Size, edit rule: PivotRule) -> Lead fails Problem {
   if not leads.all(lead => lead.value.is_finite()) { fail :overflow }
   pivot = leads.max_by(lead => (lead.value.abs(), -lead.row)) else fail :singular(column)
-  if pivot.value == 0.0 { fail :singular(column) }
+  if rule.refuses(pivot.row, column, pivot.value) { fail :singular(column) }
   pivot
 }
 

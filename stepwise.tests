@@ -4,8 +4,12 @@
 import ./elimination { Problem, Report, Solution }
 import ./fillrows { Column, Full, SparseRow, Workspace }
 
-pub fn solve_stepwise(matrix: [SparseRow], right_side: [F64], capacity: Size?) -> Solution
-    fails Problem {
+pub fn solve_stepwise(
+  matrix: [SparseRow],
+  right_side: [F64],
+  capacity: Size?,
+  tolerance: F64 = 1e-10,
+) -> Solution fails Problem {
   entries = matrix.sum(row => row.size())
   if capacity is some(limit) and limit < entries { fail :workspace_too_small(entries) }
 
@@ -17,7 +21,7 @@ pub fn solve_stepwise(matrix: [SparseRow], right_side: [F64], capacity: Size?) -
     next_waiting: List.filled<Size?>(matrix.size, none),
   }
 
-  system.triangulate(matrix) catch Full(full) { fail :workspace_too_small(full.needed) }
+  system.triangulate(matrix, tolerance) catch Full(full) { fail :workspace_too_small(full.needed) }
   Solution { unknowns: substitute_back(system.finished), report: system.report() }
 }
 
@@ -42,13 +46,23 @@ type System {
   fill: Size = 0,
 }
 
-fn System.triangulate(edit self, matrix: [SparseRow]) {
-  for entries in matrix { @enqueue(@workspace.add_row(entries)) }
+fn System.triangulate(edit self, matrix: [SparseRow], tolerance: F64) {
+  var in_row = List.filled(matrix.size, 0.0), in_column = List.filled(matrix.size, 0.0)
+  for row, entries in matrix {
+    @enqueue(@workspace.add_row(entries))
+    for at, column in entries.columns {
+      in_row[row] = max(in_row[row], entries.values[at].abs())
+      in_column[column] = max(in_column[column], entries.values[at].abs())
+    }
+  }
 
   var leads = List<Lead>()
   for column in 0..matrix.size {
     @take_leads(column, edit leads)
-    @eliminate(leads, choose_pivot(leads, column))
+    pivot = choose_pivot(leads, column)
+    scale = min(in_column[column], in_row[pivot.row])
+    if pivot.value.abs() <= tolerance * scale { fail Problem.singular(column) }
+    @eliminate(leads, pivot)
   }
 }
 
@@ -75,9 +89,7 @@ fn System.take_leads(edit self, column: Size, edit leads: List<Lead>) {
 // The entry of the largest magnitude, and of those the one in the earliest row.
 fn choose_pivot(leads: [Lead], column: Size) -> Lead fails Problem {
   if not leads.all(lead => lead.value.is_finite()) { fail :overflow }
-  pivot = leads.max_by(lead => (lead.value.abs(), -lead.row)) else fail :singular(column)
-  if pivot.value == 0.0 { fail :singular(column) }
-  pivot
+  leads.max_by(lead => (lead.value.abs(), -lead.row)) else fail :singular(column)
 }
 
 fn System.eliminate(edit self, leads: [Lead], pivot: Lead) {

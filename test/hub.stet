@@ -10,6 +10,7 @@ pub table Trouble       | outcome: Str {
   one_slot_short        | "the workspace needs room for at least 39204 entries"
   overflow_in_pivot_row | "a number grew too large during elimination"
   overflow_in_other_row | "a number grew too large during elimination"
+  small_pivot           | "the matrix is singular: column 199 has no pivot"
   negative_zeros        | "unknowns 18013203390980589234, needed 38814"
 }
 
@@ -25,6 +26,12 @@ pub fn system(trouble: Trouble) -> (List<SparseRow>, List<F64>, Size?) {
 
     SparseRow.new(columns, columns.map(column => entry(trouble, row, column)))
   })
+
+  // Row 150 is a tenth of row 120, so only rounding is left of it for the last pivot.
+  if trouble is :small_pivot {
+    matrix[120] = SparseRow.new([0, 1, 120, 150, size - 1], [1.0, 1.0, 7.0, 3.0, 1.0])
+    matrix[150] = SparseRow.new(matrix[120].columns, matrix[120].values.map(value => value / 10.0))
+  }
 
   // Row 150 keeps its -0 unless a step that misses it adds 0, and that decides an unknown's sign.
   var right_side = List.filled(size, 1.0)

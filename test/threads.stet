@@ -1,4 +1,5 @@
-// Has the built program overflow, meet -0 and run out of room while real threads share a panel.
+// Has the built program overflow, meet -0, refuse a pivot and run out of room while real threads
+// share a panel.
 
 import ../elimination { solve }
 import ./hub { Trouble }

@@ -11,9 +11,13 @@ data Plain { unknowns: List<F64>, needed: Int, fill: Int, finished_entries: Int 
 
 fn entry_count(row: [F64?]) -> Int { row.count(entry => entry is not none) }
 
-// Returns none if the matrix is singular.
-fn solve_plainly(take rows: Dense, take right_side: List<F64>) -> Plain? {
-  size = rows.size
+fn largest(entries: [F64?]) -> F64 { entries.map(entry => (entry else 0.0).abs()).max() else 0.0 }
+
+type Singular { column: Int }
+
+fn solve_plainly(given: Dense, take right_side: List<F64>, tolerance: F64) -> Plain {
+  size = given.size
+  var rows = copy given
   var unfinished = List.filled_by(size, row => row), pivots = List<Int>()
   var needed = rows.sum(row => entry_count(row)), fill = 0
   for column in 0..size {
@@ -23,7 +27,8 @@ fn solve_plainly(take rows: Dense, take right_side: List<F64>) -> Plain? {
     }
 
     pivot_value = rows[pivot][column] else 0.0
-    if pivot_value == 0.0 { return none }
+    scale = min(largest(given.map(row => row[column])), largest(given[pivot]))
+    if pivot_value.abs() <= tolerance * scale { fail Singular { column } }
     unfinished.retain(row => row != pivot)
     pivots.push(pivot)
 
@@ -46,7 +51,7 @@ fn solve_plainly(take rows: Dense, take right_side: List<F64>) -> Plain? {
   for column, row in reverse pivots {
     var total = right_side[row]
     for later in column + 1..size { total -= (rows[row][later] else 0.0) * unknowns[later] }
-    unknowns[column] = total / (try rows[row][column])
+    unknowns[column] = total / (rows[row][column] else panic("it was the pivot"))
   }
 
   Plain { unknowns, needed, fill, finished_entries: rows.sum(row => entry_count(row)) }
@@ -77,13 +82,15 @@ test "the answer and the report are the textbook's" (seed: u32, size: Order, per
   dense = random_matrix(edit rng, size, per_row)
   right_side = List.filled_by(size, _ => rng.float())
   matrix = dense.map(row => sparse(row))
-  plain = solve_plainly(dense, right_side) else {
-    expect solve(matrix, right_side) fails :singular(_)
+  tolerance = each(0.0, 1e-10, 0.25)
+  plain = solve_plainly(dense, right_side, tolerance) catch singular {
+    expect solve(matrix, right_side, none, tolerance) fails :singular(column)
+      and column == singular.column
     return
   }
 
   for capacity in [none, some(plain.needed), some(plain.needed + size)] {
-    solution = solve(matrix, right_side, capacity)
+    solution = solve(matrix, right_side, capacity, tolerance)
     report = solution.report
     expect solution.unknowns == plain.unknowns
     expect report.needed == plain.needed and report.fill == plain.fill
@@ -92,7 +99,7 @@ test "the answer and the report are the textbook's" (seed: u32, size: Order, per
   }
 
   if plain.needed > 0 {
-    expect solve(matrix, right_side, plain.needed - 1) fails :workspace_too_small(asked)
+    expect solve(matrix, right_side, plain.needed - 1, tolerance) fails :workspace_too_small(asked)
       and asked == plain.needed
   }
 }
@@ -102,7 +109,8 @@ test "the unknowns satisfy the equations, to within rounding" (seed: u32, size: 
   var rng = random.new(seed)
   dense = random_matrix(edit rng, size, 4)
   right_side = List.filled_by(size, _ => rng.float())
-  solution = solve(dense.map(row => sparse(row)), right_side) catch :singular(_) { return }
+  matrix = dense.map(row => sparse(row))
+  solution = solve(matrix, right_side, tolerance: each(0.0, 1e-10)) catch :singular(_) { return }
   scale = 1.0 + solution.unknowns.sum(unknown => unknown.abs())
   for number, row in dense {
     var residual = right_side[number]

@@ -18,7 +18,13 @@ test "two springs with no support are refused, loaded or not" {
   expect solve(free, [0.0, 0.0, each(1.0, 0.0)]) fails :singular(2)
 }
 
-test "they're solved if a very stiff spring holds them, or an equation of its own" {
+test "with no tolerance, rounding hides that they're free" {
+  free = two_springs(SparseRow.new([0, 1], [0.1, -0.1]))
+  expect solve(free, [0.0, 0.0, 1.0], tolerance: 0.0).unknowns
+    == [18014398509481980.0, 18014398509481980.0, 18014398509481984.0]
+}
+
+test "the two springs are solved if a very stiff one holds them, or an equation of its own" {
   (support, first) =
     each((SparseRow.new([0, 1], [1e20, -0.1]), 1e-20), (SparseRow.new([0], [1.0]), 0.0))
   unknowns = solve(two_springs(support), [0.0, 0.0, 1.0]).unknowns
