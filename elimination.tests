@@ -297,6 +297,23 @@ test "the sign of a stored zero reaches an unknown whose right side is -0" {
   expect_same_as_stepwise(matrix, [1.0, -0.0, 1.0])
 }
 
+test "-0 in the right side counts as 0" {
+  unknowns = solve(matrix_of([[2.0, 1.0], [0.0, 4.0]]), [-0.0, -0.0]).unknowns
+  expect unknowns.map(unknown => unknown.bits()) == [0, 0]
+}
+
+test "a held frame is solved in one pass, whichever way it's loaded" {
+  var frame = structures.free_frame(12, 5)
+  frame.hold(unknown => unknown < 3 * 13)
+  right_side = match each(0..3) {
+    0 => frame.loads
+    1 => frame.loads.map(load => -load)
+    else => frame.loads.map(_ => -0.0)
+  }
+
+  expect solve_at(:quickest, frame.matrix, right_side, none, usual_tolerance) is not none
+}
+
 // Whether the panel that begins at this column gets as far as sharing its work among the cores.
 fn is_shared(matrix: [SparseRow], right_side: [F64], first: Size, capacity: Size?) -> Bool {
   var system = System.new(matrix, right_side, capacity, usual_tolerance)
