@@ -117,15 +117,20 @@ fn answer_of(solver: fn() -> Solution fails Problem) -> Answer {
   :solved(solution.unknowns.map(x => x.bits()), report.needed, report.fill, report.finished_entries)
 }
 
-// Like `solve`, but it uses panels even where they don't pay.
+// Like `solve`, but it uses panels even where they don't pay. Starting again takes many times as
+// long, so they may only give up on a call that fails anyway.
 fn solve_by_panels(
   matrix: [SparseRow],
   right_side: [F64],
   capacity: Size?,
   tolerance: Tolerance,
 ) -> Solution fails Problem {
-  solve_at(:panels, matrix, right_side, capacity, tolerance)
-    else solve_stepwise(matrix, right_side, capacity, tolerance)
+  if solve_at(:panels, matrix, right_side, capacity, tolerance) is some(solution) {
+    return solution
+  }
+
+  _ = solve_stepwise(matrix, right_side, capacity, tolerance)
+  panic("panels gave up on a system that can be solved")
 }
 
 // Compares the ways of solving, with capacities on both sides of what's needed.
