@@ -16,7 +16,7 @@ None.
    of the entries that it has lost, doesn't shift the rest.
 6. The workspace that elimination reports is enough to run it again, and one slot fewer isn't.
 7. The unknowns are those of plain elimination, a column at a time, to the last bit. They don't
-   depend on the capacity, the processor or the number of cores.
+   depend on the capacity, the processor or the number of cores. -0 in the right side counts as 0.
 8. I never get unknowns that rest on a pivot that's at most the tolerance times its scale (see
    README.md). Given enough room, whether and where a matrix is refused doesn't depend on the
    capacity, the processor or the number of cores.
@@ -54,4 +54,5 @@ None.
   at an earlier column is reported instead, and so is an entry that has overflowed in that column
   or an earlier one.
 - The tolerance times the scale is rounded to an F64, like any product, before it's compared.
+- An unknown can still be -0, as when a total of 0 is divided by a negative pivot.
 - An invalid tolerance is reported ahead of any other problem, even for an empty system.

@@ -94,9 +94,9 @@ four shared cores with AVX-512, and 3.7 s on one. These times vary by a fifth fr
 Most of the memory is the triangular factor, at about 8 bytes an entry. A mesh of a million
 unknowns, numbered by nested dissection, took 4 s and 0.9 GB.
 
-If a call runs out of room or overflows after it has used a panel, it starts again by single columns
-to find just where. So those failures can take longer than a success. It also does so if a right
-side of -0.0 leaves an unknown at zero, to get that zero's sign.
+If a call runs out of room or overflows after it has used a panel, it may start again by single columns
+to find just where. So those failures can take longer than a success. A call that succeeds never
+starts again, and a reversed load takes the same time, since -0 in the right side counts as 0.
 
 ## How much room to give it
 
@@ -158,6 +158,7 @@ Only tested:
 - Elimination and its report, including the values that a panel writes into rows where they lie.
   They're compared with a dense version, and bit for bit with a plain sparse one (stepwise.tests),
   including each failure. On real threads, test/load.sh checks the two large structures, and
-  test/threads.stet checks overflow, -0, a refused pivot and too little room.
+  test/threads.stet checks overflow, -0, a refused pivot and too little room. test/reversal.stet
+  times a large frame under a load and its reverse.
 - Which pivots are refused. Both plain versions have the rule, and tests/supports.tests checks that
   frames and generated networks of springs are refused just when they lack a support.

@@ -97,8 +97,8 @@ fn roomy(entries: Size) -> Size { entries + entries / 2 }
 // Tests ask for `panels`, so that small systems reach them.
 type Pace = quickest | single_columns | panels
 
-// Returns none if it used a panel, and only single columns can say just what the outcome is. That's
-// when it runs out of room, when a number overflows, and for one kind of zero (see triangle.stet).
+// Returns none if it used a panel, and only single columns can say just how the call fails. That's
+// when it runs out of room, or meets a number that has overflowed as it looks for a pivot.
 fn solve_at(
   pace: Pace,
   matrix: [SparseRow],
@@ -118,11 +118,7 @@ fn solve_at(
   }
 
   report = system.report()
-  unknowns = (take system.triangle).substitute_back() else {
-    if system.has_used_panels { return none }
-    fail :overflow
-  }
-
+  unknowns = (take system.triangle).substitute_back() else fail :overflow
   Solution { unknowns, report }
 }
 
@@ -153,7 +149,10 @@ fn System.new(
       workspace: Workspace.of_rows(matrix, capacity else roomy(entry_count(matrix))),
       may_enlarge: capacity is none,
     },
-    right_side: copy right_side,
+
+    // Panels don't keep the sign of an entry that's zero. That could only show where a right side
+    // is -0, and a sum is only -0 if it starts that way.
+    right_side: right_side.map(value => if value == 0.0 { 0.0 } else { value }),
     rule: PivotRule.new(matrix, tolerance),
     waiting: Waiting.new(matrix.size),
     triangle: Triangle.new(matrix.size),

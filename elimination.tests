@@ -291,7 +291,7 @@ test "so they do with zeros of either sign, underflow and overflow" (seed: u32, 
   expect_same_as_stepwise(matrix, right_side, each(0.0, usual_tolerance))
 }
 
-test "the sign of a stored zero reaches an unknown whose right side is -0" {
+test "the sign of a stored zero doesn't reach an unknown whose right side is -0" {
   // The first step is of no concern to the second row, but a dense block adds 0 to its -0.
   matrix = [
     SparseRow.new([0, 2], [-1.0, 1.0]),
@@ -299,6 +299,7 @@ test "the sign of a stored zero reaches an unknown whose right side is -0" {
     SparseRow.new([2], [1.0]),
   ]
 
+  expect solve(matrix, [1.0, -0.0, 1.0]).unknowns[1].bits() == 0
   expect_same_as_stepwise(matrix, [1.0, -0.0, 1.0])
 }
 

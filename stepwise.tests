@@ -16,7 +16,7 @@ pub fn solve_stepwise(
   var system = System {
     workspace: Workspace.new(capacity else roomy(entries)),
     may_enlarge: capacity is none,
-    right_side: copy right_side,
+    right_side: right_side.map(value => value + 0.0),  // This turns -0 into 0.
     first_waiting: List.filled<Size?>(matrix.size, none),
     next_waiting: List.filled<Size?>(matrix.size, none),
   }

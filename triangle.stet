@@ -82,10 +82,8 @@ pub fn Triangle.add_panel(
   @parts.push(:panel(Block { inside, segments: copy segments, page, start }))
 }
 
-// Returns none if an unknown isn't finite, or is a zero whose sign isn't sure. Panels don't keep
-// the sign of an entry that's zero, and that can only show where the right side is -0.
+// Returns none if an unknown isn't finite.
 pub fn Triangle.substitute_back(take self) -> List<F64>? {
-  has_panels = not @pages.is_empty()
   var unknowns = take @right_sides, selected = List<Run>(), first = unknowns.size
   for part in reverse @parts {
     match part {
@@ -93,7 +91,7 @@ pub fn Triangle.substitute_back(take self) -> List<F64>? {
         first -= 1
         var total = unknowns[first]
         for at, column in rest.columns { total -= rest.values[at] * unknowns[column] }
-        unknowns[first] = try divided(total, pivot, unknowns[first], has_panels and rest.size() > 0)
+        unknowns[first] = try divided(total, pivot)
       }
       :panel(block) => {
         first -= block.inside.size
@@ -117,10 +115,10 @@ fn Block.substitute(
 ) -> Bool {
   var at = @start
   for step, inside in reverse @inside {
-    (pivot_at, right_side) = (at, unknowns[first + step])
+    pivot = page[at]
     at += 1
 
-    var total = right_side, pending = inside
+    var total = unknowns[first + step], pending = inside
     while pending != 0 {
       total -= page[at] * unknowns[first + pending.trailing_zeros()]
       pending &= pending - 1
@@ -138,17 +136,14 @@ fn Block.substitute(
       at += run.count
     }
 
-    unknown = divided(total, page[pivot_at], right_side, at > pivot_at + 1) else return false
+    unknown = divided(total, pivot) else return false
     unknowns[first + step] = unknown
   }
 
   true
 }
 
-const negative_zero_bits = u64(1) << 63
-
-inline fn divided(total: F64, pivot: F64, right_side: F64, has_unsure_zeros: Bool) -> F64? {
-  if total == 0.0 and right_side.bits() == negative_zero_bits and has_unsure_zeros { return none }
+inline fn divided(total: F64, pivot: F64) -> F64? {
   unknown = total / pivot
   if unknown.is_finite() { unknown } else { none }
 }

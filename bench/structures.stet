@@ -32,7 +32,7 @@ pub fn Equations.hold(edit self, is_held: fn(Int) -> Bool) {
       }
     }
 
-    entries = SparseRow.new(entries.columns, values)
+    entries = SparseRow.new(copy entries.columns, values)
     if is_held(row) { @loads[row] = 0.0 }
   }
 }

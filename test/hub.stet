@@ -11,7 +11,7 @@ pub table Trouble       | outcome: Str {
   overflow_in_pivot_row | "a number grew too large during elimination"
   overflow_in_other_row | "a number grew too large during elimination"
   small_pivot           | "the matrix is singular: column 199 has no pivot"
-  negative_zeros        | "unknowns 18013203390980589234, needed 38814"
+  negative_zeros        | "unknowns 17099730229583876596, needed 38814"
 }
 
 const size = 200
@@ -33,7 +33,8 @@ pub fn system(trouble: Trouble) -> (List<SparseRow>, List<F64>, Size?) {
     matrix[150] = SparseRow.new(matrix[120].columns, matrix[120].values.map(value => value / 10.0))
   }
 
-  // Row 150 keeps its -0 unless a step that misses it adds 0, and that decides an unknown's sign.
+  // Row 150 keeps its -0 unless a step that misses it adds 0, which mustn't decide an unknown's
+  // sign.
   var right_side = List.filled(size, 1.0)
   if trouble is :negative_zeros {
     matrix[20] = SparseRow.new([20, 150, size - 1], [100.0, 1.0, -0.0])
