@@ -37,6 +37,8 @@ None.
   have grown since they were added, in proportion to their sizes, and leaves the rest at the end.
 - The free slots at the end count as the last row's slack, and those at the start as slack that's
   adjacent to the first row.
+- A new entry is in a row's first third if fewer than a third of the entries that the row had before
+  the call come before it.
 - A row that grows into the free slots just before it isn't counted in `stats`, as a borrow or as
   copying. It doesn't look past an empty row for those slots.
 - A row that's empty keeps its place among the others until a growing row needs more than the slots

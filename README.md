@@ -127,17 +127,18 @@ Proved of every workspace, and of elimination's own calls on one too:
   change no entry of another. `get` returns what's stored, and `enlarge` changes no entry.
 - Rows are numbered from 0, and no number is skipped or used twice. Only `enlarge` changes the
   capacity.
-- If a row has enough free slots right after it, it grows where it lies, at one end or the other,
-  and no other row moves. If it has enough with those of its neighbors, it doesn't go to the end. In
-  either case, or if it would fit at the end, there's no compression, and no entries move but its
-  own and its next neighbor's. Removing or finishing moves no other row. rules.stet says this by
-  which slots hold entries, so empty rows can't hide any. An empty row that has given up its place
-  is treated as a new one (see NOTES.md).
+- If a row has enough free slots right after it, it grows where it lies, and no other row moves. It
+  keeps its start, unless all of its new entries are in its first third, when it may keep its end.
+- If it has enough with those of its neighbors, it doesn't go to the end. In either case, or if it
+  would fit at the end, there's no compression, and no entries move but its own and its next
+  neighbor's. Removing or finishing moves no other row. rules.stet says all this by which slots hold
+  entries, so empty rows can't hide any. An empty row that has given up its place is treated as a
+  new one (see NOTES.md).
 - A call is refused exactly when the entries would outnumber the slots, and then nothing changes.
 
 Also proved:
 - Given the free space around a row, the choice among the four moves follows the list at the top
-  exactly. When a row grows at its front instead is only tested.
+  exactly. That a row does grow at its front when it may is only tested.
 - Given rising runs of columns to add to a row, the gaps that are planned hold just the columns that
   it lacks. Opening them keeps the row in order, and each value with its column. Picking the runs
   for a panel's rows, and handing each row its own plan, are only tested.

@@ -87,6 +87,7 @@ internal simd fn Workspace.insert_columns(
 
   claim if succeeds { runs.end_of(gaps) <= result + fill }
   claim if succeeds { @grew_by_the_rules(old self, row, fill) }
+  claim if succeeds { @kept_start_by_the_rules(old self, row, fill) }
 
   proof runs.opening_keeps_order(@columns(row), gaps)
   (start, head) = @find_room(row, fill, runs.end_of(gaps) - fill)

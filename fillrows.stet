@@ -186,6 +186,7 @@ pub fn Workspace.set(edit self, row: Int, column: Column, value: F64) fails Full
   claim if fails { identical(self, old self) }
   claim @has_row(row) and @keeps_others(old self, row)
   claim if succeeds { @grew_by_the_rules(old self, row, @used - old @used) }
+  claim if succeeds { @kept_start_by_the_rules(old self, row, @used - old @used) }
   claim if succeeds { @columns(row) == columns[..from] + [column] + columns[to..] }
   claim if succeeds {
     identical(@values(row), values[..from] + [value] + values[to..])
@@ -219,6 +220,7 @@ pub fn Workspace.add_scaled(edit self, row: Int, factor: F64, added: SparseRow) 
   claim if fails { identical(self, old self) }
   claim @has_row(row) and @keeps_others(old self, row)
   claim if succeeds { @grew_by_the_rules(old self, row, fill) }
+  claim if succeeds { @kept_start_by_the_rules(old self, row, fill) }
   claim if succeeds {
     every column: Column {
       term = value_of(added.columns, added.values, column)

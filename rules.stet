@@ -10,6 +10,21 @@ pub spec fn Workspace.grew_by_the_rules(self, was: Workspace, row: Int, extra: I
     and (not was.fits_at_end(was.span(row).size + extra) or @moved_locally(was, row))
 }
 
+// Whether a row that had enough free slots right after it has kept its start, or else has gained
+// entries only in its first third.
+pub spec fn Workspace.kept_start_by_the_rules(self, was: Workspace, row: Int, extra: Int) -> Bool {
+  not was.fits_in_place(row, extra)
+    or @span(row).start == was.span(row).start
+    or (@has_row(row)
+      and was.has_row(row)
+      and gains_only_in_first_third(was.columns(row), @columns(row)))
+}
+
+// Whether each column that's new comes after fewer than a third of the row's own.
+spec fn gains_only_in_first_third(own: [Column], grown: [Column]) -> Bool {
+  own.size > 0 and every column in grown { own.has(column) or column < own[(own.size - 1) / 3] }
+}
+
 spec fn Workspace.span(self, row: Int) -> Span { @chain.spans.get(row) else Span {} }
 
 spec fn is_clear_of(span: Span, from: Int, to: Int) -> Bool {

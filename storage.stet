@@ -41,6 +41,10 @@ fn Workspace.find_room(edit self, row: Size, extra: Size, head: Size) -> (Size, 
     }
   }
 
+  claim if succeeds and (old self).fits_in_place(row, extra) {
+    result.0 == (old self).span(row).start or 3 * head < @span(row).size
+  }
+
   if extra > @free() { fail @full(extra) }
 
   span = @chain.spans[row]
@@ -58,6 +62,7 @@ fn Workspace.make_room(edit self, row: Size, extra: Size) -> Size {
 
   claim @grew_by_the_rules(old self, row, extra) and @keeps_rows(old self)
   claim @chain.links(row) and result == @chain.spans[row].start and @slack(row) >= extra
+  claim if (old self).fits_in_place(row, extra) { result == (old self).span(row).start }
 
   @uncover_slack(row, extra)
   @chain.set_grown(row, true)
