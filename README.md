@@ -159,7 +159,7 @@ Only tested:
 - Elimination and its report, including the values that a panel writes into rows where they lie.
   They're compared with a dense version, and bit for bit with a plain sparse one (stepwise.tests),
   including each failure. On real threads, test/load.sh checks the two large structures, and
-  test/threads.stet checks overflow, -0, a refused pivot and too little room. test/reversal.stet
+  test/threads.stet checks overflow, -0, a refused pivot and too little room. test/reversal.sh
   times a large frame under a load and its reverse.
 - Which pivots are refused. Both plain versions have the rule, and tests/supports.tests checks that
   frames and generated networks of springs are refused just when they lack a support.

@@ -1,8 +1,8 @@
 // Solves a large frame, whose base is held by stored zeros, under a side load, that load reversed
 // and a right side that's all -0. They should take about the same time.
 
-import ../bench/structures
 import ../elimination { solve }
+import ./structures
 
 // Other scripts run at the same time, so this goes by the best of a few rounds. Starting again by
 // single columns would take some seven times as long.
