@@ -69,24 +69,29 @@ pub fn solve(
   capacity: Size? = none,
   tolerance: F64 = usual_tolerance,
 ) -> Solution fails Problem {
-  valid_tolerance = Tolerance.of(tolerance) else fail :invalid_tolerance
-  check_input(matrix, right_side)
+  rule = check_input(matrix, right_side, tolerance)
   entries = entry_count(matrix)
   if capacity is some(limit) and limit < entries { fail :workspace_too_small(entries) }
 
-  solve_at(:quickest, matrix, right_side, capacity, valid_tolerance)
-    else solve_at(:single_columns, matrix, right_side, capacity, valid_tolerance)
+  solve_at(:quickest, matrix, right_side, capacity, rule)
+    else solve_at(:single_columns, matrix, right_side, capacity, rule)
     else panic("only panels leave a doubt")
 }
 
-fn check_input(matrix: [SparseRow], right_side: [F64]) fails Problem {
+// Returns the rule for pivots, since the pass that checks the entries also finds the largest.
+fn check_input(matrix: [SparseRow], right_side: [F64], tolerance: F64) -> PivotRule fails Problem {
+  valid_tolerance = Tolerance.of(tolerance) else fail :invalid_tolerance
   if right_side.size != matrix.size { fail :right_side_size }
+
+  var largest = 0.0
   for number, row in matrix {
     if row.columns.last() is some(column) and column >= matrix.size { fail :not_square(number) }
-    if not right_side[number].is_finite() or not row.values.all(value => value.is_finite()) {
-      fail :not_finite(number)
-    }
+    in_row = pivot_rule.largest_magnitude(row.values)
+    if not right_side[number].is_finite() or not in_row.is_finite() { fail :not_finite(number) }
+    if in_row > largest { largest = in_row }
   }
+
+  PivotRule.new(matrix, valid_tolerance, largest)
 }
 
 fn entry_count(matrix: [SparseRow]) -> Size { matrix.sum(row => row.size()) }
@@ -104,9 +109,9 @@ fn solve_at(
   matrix: [SparseRow],
   right_side: [F64],
   capacity: Size?,
-  tolerance: Tolerance,
+  rule: PivotRule,
 ) -> Solution? fails Problem {
-  var system = System.new(matrix, right_side, capacity, tolerance)
+  var system = System.new(matrix, right_side, capacity, rule)
   system.triangulate(pace) catch failure {
     problem: Problem = match failure {
       Full(full) => :workspace_too_small(full.needed)
@@ -142,7 +147,7 @@ fn System.new(
   matrix: [SparseRow],
   right_side: [F64],
   capacity: Size?,
-  tolerance: Tolerance,
+  take rule: PivotRule,
 ) -> System {
   var system = System {
     room: Room {
@@ -153,7 +158,7 @@ fn System.new(
     // Panels don't keep the sign of an entry that's zero. That could only show where a right side
     // is -0, and a sum is only -0 if it starts that way.
     right_side: right_side.map(value => if value == 0.0 { 0.0 } else { value }),
-    rule: PivotRule.new(matrix, tolerance),
+    rule,
     waiting: Waiting.new(matrix.size),
     triangle: Triangle.new(matrix.size),
   }

@@ -90,6 +90,9 @@ test "malformed input is refused" {
   expect solve(matrix_of([[1.0, 1.0]]), [1.0]) fails :not_square(0)
   expect solve(matrix_of([[1.0], [0.0, 0.0 / 0.0]]), [1.0, 1.0]) fails :not_finite(1)
   expect solve(matrix_of([[1.0]]), [F64.infinity()]) fails :not_finite(0)
+  for odd in [F64.nan(), -F64.nan(), F64.infinity(), -F64.infinity()] {
+    expect solve(matrix_of([[odd, -1.7e308], [1.0]]), [1.0, 1.0]) fails :not_finite(0)
+  }
 }
 
 test "overflow is reported, in the elimination or in the answer" {
@@ -125,9 +128,8 @@ fn solve_by_panels(
   capacity: Size?,
   tolerance: Tolerance,
 ) -> Solution fails Problem {
-  if solve_at(:panels, matrix, right_side, capacity, tolerance) is some(solution) {
-    return solution
-  }
+  rule = check_input(matrix, right_side, tolerance)
+  if solve_at(:panels, matrix, right_side, capacity, rule) is some(solution) { return solution }
 
   _ = solve_stepwise(matrix, right_side, capacity, tolerance)
   panic("panels gave up on a system that can be solved")
@@ -160,8 +162,9 @@ fn expect_panels_solve(
 ) {
   plain = answer_of(() => solve_stepwise(matrix, right_side, none, tolerance))
   capacity: Size? = if plain is :solved(_, needed, _, _) { needed } else { none }
+  rule = check_input(matrix, right_side, tolerance)
   expect answer_of(
-    () => solve_at(:panels, matrix, right_side, capacity, tolerance) else panic("gave up")
+    () => solve_at(:panels, matrix, right_side, capacity, rule) else panic("gave up")
   ) == plain
 }
 
@@ -317,12 +320,17 @@ test "a held frame is solved in one pass, whichever way it's loaded" {
     else => frame.loads.map(_ => -0.0)
   }
 
-  expect solve_at(:quickest, frame.matrix, right_side, none, usual_tolerance) is not none
+  rule = check_input(frame.matrix, right_side, usual_tolerance)
+  expect solve_at(:quickest, frame.matrix, right_side, none, rule) is not none
+}
+
+fn system_of(matrix: [SparseRow], right_side: [F64], capacity: Size?) -> System {
+  System.new(matrix, right_side, capacity, check_input(matrix, right_side, usual_tolerance))
 }
 
 // Whether the panel that begins at this column gets as far as sharing its work among the cores.
 fn is_shared(matrix: [SparseRow], right_side: [F64], first: Size, capacity: Size?) -> Bool {
-  var system = System.new(matrix, right_side, capacity, usual_tolerance)
+  var system = system_of(matrix, right_side, capacity)
   for column in 0..first { _ = system.eliminate_column(column) }
   _ = system.eliminate_panel(first) catch _ { 0 }
   updates.is_large(system.panel, system.pivot_rows)
@@ -414,7 +422,7 @@ fn band_with_hubs(size: Size, band: Few, spacings: [Int]) -> List<SparseRow> {
 test "the far end of a hub's row seldom moves" (band: Few, extra_spacings: [Few; 2]) {
   size = 4000
   matrix = band_with_hubs(size, band, extra_spacings.map(extra => 1 + extra))
-  var system = System.new(matrix, List.filled(matrix.size, 1.0), none, usual_tolerance)
+  var system = system_of(matrix, List.filled(matrix.size, 1.0), none)
   by_panels = each(false, true)
   var column = 0, ends = [0, 0], shifts = 0
   while column < size / 2 {
@@ -463,7 +471,7 @@ fn lopsided_system(size: Size, roles: [Role]) -> List<SparseRow> {
 test "panels do work in proportion to a system's entries" (roles: [Role; 5]) {
   matrix = lopsided_system(5000, roles)
   right_side = List.filled(matrix.size, 1.0)
-  var system = System.new(matrix, right_side, none, usual_tolerance), column = 0, work = 0
+  var system = system_of(matrix, right_side, none), column = 0, work = 0
   while column < roles.size {
     column += system.eliminate_panel(column)
     work += system.updates.rows.size * system.pivot_rows.width

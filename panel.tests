@@ -5,7 +5,7 @@ import ./sparse_row { SparseRow }
 // Takes a step with no tolerance, so that the matrix as it was given doesn't matter.
 fn Panel.step_exactly(edit self) -> Outcome {
   matrix = List.filled_by(@first + 101, row => SparseRow.new([Column(row)], [1.0]))
-  var rule = PivotRule.new(matrix, 0.0)
+  var rule = PivotRule.new(matrix, 0.0, 1.0)
   @step(edit rule)
 }
 

@@ -8,24 +8,34 @@ pub type Tolerance = F64 where 0.0 <= it < 1.0
 pub type PivotRule {
   matrix: [SparseRow],
   tolerance: Tolerance,
+  largest: F64,  // The largest magnitude in the whole matrix, which settles most pivots at once.
 
   // The largest magnitude in each column. Finding them would add a third to the time of a system
   // that has little fill, so this is empty until a pivot is small for its row.
   in_columns: List<F64> = [],
 }
 
-// The matrix has to be square, with finite entries.
-pub fn PivotRule.new(matrix: [SparseRow], tolerance: Tolerance) -> PivotRule {
-  PivotRule { matrix, tolerance }
+// The matrix has to be square, with finite entries whose magnitudes are at most `largest`.
+pub fn PivotRule.new(matrix: [SparseRow], tolerance: Tolerance, largest: F64) -> PivotRule {
+  PivotRule { matrix, tolerance, largest }
 }
 
 // A pivot has to be small for both its row and its column, since either may be small as a whole.
 // A zero is always refused.
 pub fn PivotRule.refuses(edit self, row: Size, column: Size, pivot: F64) -> Bool {
-  if @matrix[row].values.all(value => pivot.abs() > @tolerance * value.abs()) { return false }
+  if pivot.abs() > @tolerance * @largest { return false }
+  if pivot.abs() > @tolerance * largest_magnitude(@matrix[row].values) { return false }
 
   if @in_columns.is_empty() { @in_columns = largest_in_columns(@matrix) }
   pivot.abs() <= @tolerance * @in_columns[column]
+}
+
+// The result isn't finite if any value isn't. Magnitudes are in the same order as their bits, with
+// NaN above them all, and comparing bits is quicker.
+pub inline fn largest_magnitude(values: [F64]) -> F64 {
+  var largest: u64 = 0
+  for value in values { largest = max(largest, value.abs().bits()) }
+  F64.from_bits(largest)
 }
 
 fn largest_in_columns(matrix: [SparseRow]) -> List<F64> {
