@@ -94,9 +94,9 @@ four shared cores with AVX-512, and 3.7 s on one. These times vary by a fifth fr
 Most of the memory is the triangular factor, at about 8 bytes an entry. A mesh of a million
 unknowns, numbered by nested dissection, took 4 s and 0.9 GB.
 
-If a call runs out of room or overflows after it has used a panel, it may start again by single columns
-to find just where. So those failures can take longer than a success. A call that succeeds never
-starts again, and a reversed load takes the same time, since -0 in the right side counts as 0.
+If a call runs out of room or overflows after it has used a panel, it may start again by single
+columns to find just where. So those failures can take longer than a success. A call that succeeds
+never starts again, and a reversed load takes the same time, since -0 in the right side counts as 0.
 
 ## How much room to give it
 
@@ -129,8 +129,8 @@ Proved of every workspace, and of elimination's own calls on one too:
   capacity.
 - If a row has enough free slots right after it, it grows where it lies, and no other row moves. It
   keeps its start, unless all of its new entries are in its first third, when it may keep its end.
-- If it has enough with those of its neighbors, it doesn't go to the end. In either case, or if it
-  would fit at the end, there's no compression, and no entries move but its own and its next
+- If a row has enough free slots with those of its neighbors, it doesn't go to the end. Then, or if
+  it would fit at the end, there's no compression, and no entries move but its own and its next
   neighbor's. Removing or finishing moves no other row. rules.stet says all this by which slots hold
   entries, so empty rows can't hide any. An empty row that has given up its place is treated as a
   new one (see NOTES.md).
