@@ -1,7 +1,9 @@
 # Notes
 
 ## Open questions about the spec
-None.
+- In a planned solve, "a missing diagonal entry is a zero pivot". Is that so even if an earlier column
+  fills the entry in? For now it isn't: the entry starts as 0, just as a stored zero does. So the rows
+  (1, 1) and (1, missing) are unstable at unknown 1, and not singular there. Either way it's refused.
 
 ## Rules that must always hold
 1. Every row keeps its exact entries, in column order, however it or any other row is moved.
@@ -20,6 +22,14 @@ None.
 8. I never get unknowns that rest on a pivot that's at most the tolerance times its scale (see
    README.md). Given enough room, whether and where a matrix is refused doesn't depend on the
    capacity, the processor or the number of cores.
+9. A solve by a plan never needs more room than the plan said, and never leaves a larger factor.
+10. A plan's order names each unknown exactly once, and each answer comes back under my own number.
+11. Given enough room, a planned solve's unknowns, or its failure, don't depend on the capacity, the
+    processor or the number of cores. They're those of plain elimination of the renumbered system,
+    with every pivot on the diagonal, to the last bit.
+12. A plan depends only on where entries are stored. Unless I give the order, its factor is never
+    larger than with my own numbering, and on a tie my numbering is kept.
+13. Planning stays quick on huge sparse systems, even where a few unknowns are tied to all the others.
 
 ## Other rules
 - Adjacent slack is the row's own and that of both of its neighbors in storage, added together. So a
@@ -50,11 +60,19 @@ None.
 - `needed` is the exact minimum: the smallest capacity with which the same call succeeds. It leaves
   out finished rows, and is counted after each column, even where several are eliminated together.
 - A report's `stats` and `capacity` measure the run, and aren't part of the answer.
-- Of two pivots of equal magnitude, the one in the earlier row is used. A row whose entry in the
-  pivot's column is a stored zero gets no fill from that step.
+- Without a plan, of two pivots of equal magnitude, the one in the earlier row is used. With or without
+  one, a row whose entry in the pivot's column is a stored zero gets no fill from that step.
 - A refused pivot is the same failure as a zero one, and no other pivot is tried. Running out of room
   at an earlier column is reported instead, and so is an entry that has overflowed in that column
   or an earlier one.
 - The tolerance times the scale is rounded to an F64, like any product, before it's compared.
 - An unknown can still be -0, as when a total of 0 is divided by a negative pivot.
 - An invalid tolerance is reported ahead of any other problem, even for an empty system.
+- An unstable unknown ranks as a refused pivot does, and "earlier" then goes by the plan's order. A
+  negative pivot that's within the tolerance is singular.
+- Planning refuses a matrix that isn't square ahead of a bad order. It accepts values that aren't
+  finite, since it never reads them.
+- A planned solve that's given no capacity enlarges its workspace as it goes, like any other. So it
+  may end with more slots than the plan's capacity, though it doesn't need them.
+- The limit on the difference between (i, j) and (j, i), where i < j, is rounded as it's multiplied:
+  1e-10 by the root for i, and that by the root for j. The tolerance for pivots has no effect on it.
