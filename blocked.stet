@@ -24,9 +24,10 @@ fn System.take_steps(edit self, first: Size, most: Size) {
       :eliminated => {}
       :not_finite => fail Problem.overflow
 
-      // The steps before a singular column come first, since they may run out of room.
+      // The steps before a refused column come first, since they may run out of room.
       :no_pivot if column == first => fail Problem.singular(column)
-      :no_pivot | :too_sparse => {
+      :unstable if column == first => fail Problem.unstable(column)
+      :no_pivot | :unstable | :too_sparse => {
         @panel.keep_members(members)
         break
       }

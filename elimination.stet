@@ -40,6 +40,8 @@ pub type Problem =
   | overflow
   // It stopped when it first ran out, so the whole solution may need more than `at_least`.
   | workspace_too_small(at_least: Int)
+  // The rest only come from making a plan, or solving by one.
+  | unstable(unknown: Int)  // Its pivot is negative, so the matrix isn't positive definite.
 
 Problem is Shown {
   fn text(self) -> Text {
@@ -51,6 +53,7 @@ Problem is Shown {
       :singular(column) => "the matrix is singular: column {column} has no pivot"
       :overflow => "a number grew too large during elimination"
       :workspace_too_small(at_least) => "the workspace needs room for at least {at_least} entries"
+      :unstable(unknown) => "the structure is unstable at unknown {unknown}"
     }
   }
 }
@@ -69,7 +72,16 @@ pub fn solve(
   capacity: Size? = none,
   tolerance: F64 = usual_tolerance,
 ) -> Solution fails Problem {
-  rule = check_input(matrix, right_side, tolerance)
+  solve_by_rule(matrix, right_side, capacity, check_input(matrix, right_side, tolerance))
+}
+
+// Solves a system that has passed `check_input`.
+fn solve_by_rule(
+  matrix: [SparseRow],
+  right_side: [F64],
+  capacity: Size?,
+  rule: PivotRule,
+) -> Solution fails Problem {
   entries = entry_count(matrix)
   if capacity is some(limit) and limit < entries { fail :workspace_too_small(entries) }
 
@@ -118,7 +130,7 @@ fn solve_at(
       Problem(other) => other
     }
 
-    if system.has_used_panels and problem is not :singular(_) { return none }
+    if system.has_used_panels and problem is not (:singular(_) | :unstable(_)) { return none }
     fail problem
   }
 

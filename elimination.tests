@@ -108,6 +108,7 @@ test "each problem is put in words" {
   expect "{Problem.singular(2)}" == "the matrix is singular: column 2 has no pivot"
   expect "{Problem.overflow}" == "a number grew too large during elimination"
   expect "{Problem.workspace_too_small(9)}" == "the workspace needs room for at least 9 entries"
+  expect "{Problem.unstable(2)}" == "the structure is unstable at unknown 2"
 }
 
 // All that a caller can learn, apart from how the room was made. It tells -0 from 0.
@@ -479,4 +480,94 @@ test "panels do work in proportion to a system's entries" (roles: [Role; 5]) {
 
   expect work <= 100 * entry_count(matrix)
   expect_panels_solve(matrix, right_side)
+}
+
+// Compares the ways of solving with pivots on the diagonal, as `expect_same_as_stepwise` does. It
+// returns their answer.
+fn answer_on_diagonal(matrix: [SparseRow], right_side: [F64], tolerance: Tolerance) -> Answer {
+  rule = check_input(matrix, right_side, tolerance).on_diagonal_of(matrix)
+  plain = answer_of(() => solve_stepwise(matrix, right_side, none, tolerance, :diagonal))
+  entries = entry_count(matrix)
+  needed = if plain is :solved(_, size, _, _) { size } else { entries + entries / 3 }
+  capacities: List<Size?> = [none, needed, max(needed - 1, entries), (entries + needed) / 2]
+  for capacity in capacities {
+    wanted = answer_of(() => solve_stepwise(matrix, right_side, capacity, tolerance, :diagonal))
+    expect answer_of(() => solve_by_rule(matrix, right_side, capacity, rule)) == wanted
+
+    // Panels may only give up on a call that fails anyway.
+    by_panels = answer_of(() => {
+      solve_at(:panels, matrix, right_side, capacity, rule)
+        else if wanted is :refused(problem) { fail problem } else { panic("panels gave up") }
+    })
+
+    expect by_panels == wanted
+  }
+
+  plain
+}
+
+// Each diagonal entry outweighs the rest of its row, but for about one in `odds`.
+fn heavy_on_diagonal(
+  edit rng: random.Rng,
+  shape: Shape,
+  size: Size,
+  numbers: [F64],
+  odds: Size,
+) -> List<SparseRow> {
+  List.filled_by(size, row => {
+    is_heavy = rng.below(odds) > 0
+    var columns = List<Column>(), values = List<F64>()
+    for column in 0..size {
+      if column == row and is_heavy {
+        columns.push(Column(column))
+        values.push(4.0 * F64(size))
+      } else if has_entry(edit rng, shape, size, row, column) {
+        columns.push(Column(column))
+        values.push(numbers[rng.below(numbers.size)])
+      }
+    }
+
+    SparseRow.new(columns, values)
+  })
+}
+
+test "pivots on the diagonal give the stepwise answers for any shape" (seed: u32, shape: Shape) {
+  var rng = random.new(seed)
+  matrix = heavy_on_diagonal(edit rng, shape, rng.below(120), whole_numbers, 100)
+  right_side = matrix.map(_ => odd_or_whole(edit rng, [-0.0], 10))
+  _ = answer_on_diagonal(matrix, right_side, [0.0, usual_tolerance, 0.5][rng.below(3)])
+}
+
+// A pivot needn't be the largest in its column, so here even a factor can overflow.
+test "so they do where factors and entries overflow" (seed: u32, shape: Shape) {
+  var rng = random.new(seed)
+  numbers = [1e-300, 5e-324, -0.0, 1e150, -1.7e308] + whole_numbers.repeat(1 + rng.below(40))
+  matrix = heavy_on_diagonal(edit rng, shape, rng.below(80), numbers, 20)
+  _ = answer_on_diagonal(matrix, matrix.map(_ => 1.0), 0.0)
+}
+
+test "a factor that overflows doesn't hide a later pivot that's refused" {
+  // A panel multiplies the infinite factor by the zeros that stand for row 0's absent entries.
+  (last, problem) = each((-1.0, Problem.unstable(1)), (0.0, :singular(1)), (1.0, :overflow))
+  matrix = matrix_of([[1e-300, 0.0], [1e300, last]])
+  expect answer_on_diagonal(matrix, [1.0, 1.0], 0.0) == :refused(problem)
+}
+
+test "a negative pivot on the diagonal is unstable, unless it's too small to tell" {
+  (pivot, problem) =
+    each((2.0.powi(-33), Problem.unstable(1)), (2.0.powi(-34), Problem.singular(1)))
+  matrix = matrix_of([[1.0, 1.0], [1.0, 1.0 - pivot]])
+  expect answer_on_diagonal(matrix, [1.0, 1.0], usual_tolerance) == :refused(problem)
+}
+
+test "an unstable unknown is found without starting again" {
+  matrix = matrix_of([[1.0, 2.0], [2.0, 1.0]])
+  rule = check_input(matrix, [1.0, 1.0], usual_tolerance).on_diagonal_of(matrix)
+  expect solve_at(:panels, matrix, [1.0, 1.0], none, rule) fails :unstable(1)
+}
+
+test "a frame in millimeters is solved on its diagonal, by panels that the cores share" {
+  set_time_limit(120s)
+  wide = structures.frame(45, 3, meter: 1000.0)
+  expect answer_on_diagonal(wide.matrix, wide.loads, usual_tolerance) is :solved(_, _, _, _)
 }

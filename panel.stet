@@ -45,7 +45,7 @@ pub type Panel {
   tiles: List<Tile> = [],
 }
 
-pub type Outcome = eliminated | too_sparse | no_pivot | not_finite
+pub type Outcome = eliminated | too_sparse | no_pivot | unstable | not_finite
 
 pub fn Panel.new() -> Panel { Panel {} }
 
@@ -147,8 +147,15 @@ pub simd fn Panel.step(edit self, edit rule: PivotRule) -> Outcome {
   if not largest.is_finite() { return :not_finite }
   if largest == 0.0 { return :no_pivot }
 
-  member = earliest_with(@tiles, @members, step, largest)
-  if rule.refuses(@members[member].row, @first + step, largest) { return :no_pivot }
+  column = @first + step
+  member = match rule.pivoting {
+    :largest => earliest_with(@tiles, @members, step, largest)
+    :diagonal => @members.find_where(each => each.row == column) else return :no_pivot
+  }
+
+  value = @tiles[member / lanes].entries[step][member % lanes]
+  if rule.refuses(@members[member].row, column, value) { return :no_pivot }
+  if rule.is_unstable(value) { return :unstable }
 
   @members[member].is_pivot = true
   @pivots.push(take_pivot(edit @tiles[member / lanes], member, @pivots))

@@ -1,11 +1,15 @@
 // Says when a pivot is too small to be told from zero. Rounding seldom leaves an exact zero where a
 // structure lacks a support, so a pivot is compared with the entries that the matrix was given.
+// It also says where in its column a pivot is taken.
 
 import ./sparse_row { SparseRow }
 
 pub type Tolerance = F64 where 0.0 <= it < 1.0
 
+pub type Pivoting = largest | diagonal
+
 pub type PivotRule {
+  pub readonly pivoting: Pivoting = :largest,
   matrix: [SparseRow],
   tolerance: Tolerance,
   largest: F64,  // The largest magnitude in the whole matrix, which settles most pivots at once.
@@ -19,6 +23,15 @@ pub type PivotRule {
 pub fn PivotRule.new(matrix: [SparseRow], tolerance: Tolerance, largest: F64) -> PivotRule {
   PivotRule { matrix, tolerance, largest }
 }
+
+// The rule for pivots on the diagonal of the same matrix, once its unknowns have been renumbered.
+pub fn PivotRule.on_diagonal_of(self, renumbered: [SparseRow]) -> PivotRule {
+  PivotRule { pivoting: :diagonal, matrix: renumbered, tolerance: @tolerance, largest: @largest }
+}
+
+// A positive definite matrix has only positive pivots on its diagonal. Ask this of a pivot that
+// hasn't been refused, since rounding can give a tiny one either sign.
+pub fn PivotRule.is_unstable(self, pivot: F64) -> Bool { @pivoting is :diagonal and pivot < 0.0 }
 
 // A pivot has to be small for both its row and its column, since either may be small as a whole.
 // A zero is always refused.

@@ -41,11 +41,16 @@ fn System.take_leads(edit self, column: Size) {
   }
 }
 
-// The entry of the largest magnitude, and of those the one in the earliest row.
+// The entry on the diagonal, or else that of the largest magnitude and then the earliest row.
 fn choose_pivot(leads: [Lead], column: Size, edit rule: PivotRule) -> Lead fails Problem {
   if not leads.all(lead => lead.value.is_finite()) { fail :overflow }
-  pivot = leads.max_by(lead => (lead.value.abs(), -lead.row)) else fail :singular(column)
+  pivot = match rule.pivoting {
+    :largest => leads.max_by(lead => (lead.value.abs(), -lead.row)) else fail :singular(column)
+    :diagonal => leads.first_where(lead => lead.row == column) else fail :singular(column)
+  }
+
   if rule.refuses(pivot.row, column, pivot.value) { fail :singular(column) }
+  if rule.is_unstable(pivot.value) { fail :unstable(column) }
   pivot
 }
 

@@ -3,12 +3,14 @@
 
 import ./elimination { Problem, Report, Solution }
 import ./fillrows { Column, Full, SparseRow, Workspace }
+import ./pivot_rule { Pivoting }
 
 pub fn solve_stepwise(
   matrix: [SparseRow],
   right_side: [F64],
   capacity: Size?,
   tolerance: F64 = 1e-10,
+  pivoting: Pivoting = :largest,
 ) -> Solution fails Problem {
   entries = matrix.sum(row => row.size())
   if capacity is some(limit) and limit < entries { fail :workspace_too_small(entries) }
@@ -21,7 +23,10 @@ pub fn solve_stepwise(
     next_waiting: List.filled<Size?>(matrix.size, none),
   }
 
-  system.triangulate(matrix, tolerance) catch Full(full) { fail :workspace_too_small(full.needed) }
+  system.triangulate(matrix, tolerance, pivoting) catch Full(full) {
+    fail :workspace_too_small(full.needed)
+  }
+
   Solution { unknowns: substitute_back(system.finished), report: system.report() }
 }
 
@@ -46,7 +51,7 @@ type System {
   fill: Size = 0,
 }
 
-fn System.triangulate(edit self, matrix: [SparseRow], tolerance: F64) {
+fn System.triangulate(edit self, matrix: [SparseRow], tolerance: F64, pivoting: Pivoting) {
   var in_row = List.filled(matrix.size, 0.0), in_column = List.filled(matrix.size, 0.0)
   for row, entries in matrix {
     @enqueue(@workspace.add_row(entries))
@@ -59,9 +64,10 @@ fn System.triangulate(edit self, matrix: [SparseRow], tolerance: F64) {
   var leads = List<Lead>()
   for column in 0..matrix.size {
     @take_leads(column, edit leads)
-    pivot = choose_pivot(leads, column)
+    pivot = choose_pivot(leads, column, pivoting)
     scale = min(in_column[column], in_row[pivot.row])
     if pivot.value.abs() <= tolerance * scale { fail Problem.singular(column) }
+    if pivoting is :diagonal and pivot.value < 0.0 { fail Problem.unstable(column) }
     @eliminate(leads, pivot)
   }
 }
@@ -86,9 +92,17 @@ fn System.take_leads(edit self, column: Size, edit leads: List<Lead>) {
   }
 }
 
-// The entry of the largest magnitude, and of those the one in the earliest row.
-fn choose_pivot(leads: [Lead], column: Size) -> Lead fails Problem {
+// The entry of the largest magnitude, and of those the one in the earliest row. With a plan it's
+// the one on the diagonal, which is a zero if it's missing.
+fn choose_pivot(leads: [Lead], column: Size, pivoting: Pivoting) -> Lead fails Problem {
   if not leads.all(lead => lead.value.is_finite()) { fail :overflow }
+  if pivoting is :diagonal {
+    return Lead {
+      row: column,
+      value: leads.sum(lead => if lead.row == column { lead.value } else { 0.0 }),
+    }
+  }
+
   leads.max_by(lead => (lead.value.abs(), -lead.row)) else fail :singular(column)
 }
 
