@@ -41,6 +41,7 @@ pub type Problem =
   // It stopped when it first ran out, so the whole solution may need more than `at_least`.
   | workspace_too_small(at_least: Int)
   // The rest only come from making a plan, or solving by one.
+  | invalid_order           // It has to name each unknown exactly once.
   | unstable(unknown: Int)  // Its pivot is negative, so the matrix isn't positive definite.
 
 Problem is Shown {
@@ -53,6 +54,7 @@ Problem is Shown {
       :singular(column) => "the matrix is singular: column {column} has no pivot"
       :overflow => "a number grew too large during elimination"
       :workspace_too_small(at_least) => "the workspace needs room for at least {at_least} entries"
+      :invalid_order => "the order has to name each unknown exactly once"
       :unstable(unknown) => "the structure is unstable at unknown {unknown}"
     }
   }

@@ -108,6 +108,7 @@ test "each problem is put in words" {
   expect "{Problem.singular(2)}" == "the matrix is singular: column 2 has no pivot"
   expect "{Problem.overflow}" == "a number grew too large during elimination"
   expect "{Problem.workspace_too_small(9)}" == "the workspace needs room for at least 9 entries"
+  expect "{Problem.invalid_order}" == "the order has to name each unknown exactly once"
   expect "{Problem.unstable(2)}" == "the structure is unstable at unknown 2"
 }
 

@@ -1,0 +1,123 @@
+// What a plan says of a matrix, against a plain elimination of its pattern.
+
+import random
+
+import fillrows { Column, SparseRow }
+
+import ../planning { Plan }
+
+// Leaves out the zeros.
+pub fn matrix_of(rows: [List<F64>]) -> List<SparseRow> {
+  rows.map(row => {
+    columns = List.filled_by(row.size, column => Column(column)).filter(at => row[at] != 0.0)
+    SparseRow.new(columns, row.filter(value => value != 0.0))
+  })
+}
+
+// Unknown 0 is tied to all the others.
+pub fn hub(size: Size) -> List<SparseRow> {
+  List.filled_by(size, row => {
+    if row > 0 { return SparseRow.new([0, Column(row)], [-1.0, 2.0]) }
+    columns = List.filled_by(size, column => Column(column))
+    SparseRow.new(columns, columns.map(column => if column == 0 { F64(size) } else { -1.0 }))
+  })
+}
+
+pub fn as_numbered(size: Size) -> List<Int> { List.filled_by(size, unknown => unknown) }
+
+pub fn shuffled(edit rng: random.Rng, size: Size) -> List<Int> {
+  var order = as_numbered(size)
+  rng.shuffle(edit order)
+  order
+}
+
+pub type Shape = sparse | crowded | banded | hubs | blocks | mesh
+
+// The places needn't be symmetric, or include the diagonal.
+pub fn random_places(edit rng: random.Rng, shape: Shape, size: Size) -> List<SparseRow> {
+  List.filled_by(size, row => {
+    var columns = List<Column>()
+    for column in 0..size {
+      is_stored = match shape {
+        :sparse => rng.below(size) < 1
+        :crowded => rng.below(6) == 0
+        :banded => (row - column).abs() <= 3 and rng.below(3) > 0
+        :hubs => column % 16 == 2 or rng.below(3 * size) < 1
+        :blocks => row / 5 == column / 5 or row / 5 == column / 5 + 3
+        :mesh => column == row + 7 or (column == row + 1 and column % 7 > 0)
+      }
+
+      if is_stored { columns.push(Column(column)) }
+    }
+
+    SparseRow.new(columns, columns.map(_ => 1.0))
+  })
+}
+
+// Returns the size of the factor, and the most entries that the unfinished rows have at once.
+fn eliminate_pattern(matrix: [SparseRow], order: [Int]) -> (Int, Int) {
+  var rows = List.filled_by(matrix.size, row => Set.of([row]))
+  for row, entries in matrix {
+    for column in entries.columns {
+      rows[row].add(column)
+      rows[column].add(row)
+    }
+  }
+
+  var factor_size = 0, most = 0
+  for unknown in order {
+    most = max(most, rows.sum(row => row.size))
+    finished = replace(edit rows[unknown], Set())
+    factor_size += finished.size
+    for other in finished {
+      if other == unknown { continue }
+      rows[other].add_all(finished)
+      rows[other].retain(column => column != unknown)
+    }
+  }
+
+  (factor_size, most)
+}
+
+test "an order is used as it's given" {
+  plan = Plan.with_order(hub(5), [0, 1, 2, 3, 4])
+  expect plan.order() == [0, 1, 2, 3, 4] and plan.factor_size() == 15 and plan.capacity() == 16
+  expect Plan.with_order(hub(5), [1, 2, 3, 4, 0]).factor_size() == 9
+}
+
+test "an order has to name each unknown exactly once" {
+  orders: List<List<Int>> = [
+    [0, 1, 2, 3],
+    [0, 1, 2, 3, 3],
+    [1, 2, 3, 4, 5],
+    [-1, 1, 2, 3, 4],
+    [0, 1, 2, 3, 4, 0],
+    [],
+  ]
+  for order in orders { expect Plan.with_order(hub(5), order) fails :invalid_order }
+}
+
+test "a plan needs a square matrix, whatever the order" {
+  expect Plan.with_order(matrix_of([[1.0], [0.0, 1.0, 1.0]]), [each(0, 1), 1]) fails :not_square(1)
+}
+
+test "in any order, the factor's size is exact and the capacity is enough" (
+  seed: u32,
+  shape: Shape,
+) {
+  var rng = random.new(seed)
+  matrix = random_places(edit rng, shape, rng.below(50))
+  for order in [as_numbered(matrix.size), shuffled(edit rng, matrix.size)] {
+    plan = Plan.with_order(matrix, order)
+    (factor_size, most) = eliminate_pattern(matrix, order)
+    expect plan.order() == order and plan.factor_size() == factor_size
+    expect most <= plan.capacity() <= 2 * factor_size - matrix.size
+  }
+}
+
+test "a factor that's far too large to make is still counted" {
+  size = 200_000
+  plan = Plan.with_order(hub(size), as_numbered(size))
+  expect plan.factor_size() == size * (size + 1) / 2
+  expect plan.capacity() == (size - 1) * (size - 1)
+}
