@@ -41,7 +41,10 @@ pub type Problem =
   // It stopped when it first ran out, so the whole solution may need more than `at_least`.
   | workspace_too_small(at_least: Int)
   // The rest only come from making a plan, or solving by one.
-  | invalid_order           // It has to name each unknown exactly once.
+  | invalid_order              // It has to name each unknown exactly once.
+  | other_size                 // The matrix isn't of the plan's size.
+  | outside_pattern(row: Int)  // This row has a stored entry that the plan has no place for.
+  | not_symmetric(row: Int, column: Int)
   | unstable(unknown: Int)  // Its pivot is negative, so the matrix isn't positive definite.
 
 Problem is Shown {
@@ -55,6 +58,9 @@ Problem is Shown {
       :overflow => "a number grew too large during elimination"
       :workspace_too_small(at_least) => "the workspace needs room for at least {at_least} entries"
       :invalid_order => "the order has to name each unknown exactly once"
+      :other_size => "the matrix isn't of the plan's size"
+      :outside_pattern(row) => "row {row} has an entry outside the plan's pattern"
+      :not_symmetric(row, column) => "the matrix isn't symmetric at ({row}, {column})"
       :unstable(unknown) => "the structure is unstable at unknown {unknown}"
     }
   }
@@ -78,7 +84,7 @@ pub fn solve(
 }
 
 // Solves a system that has passed `check_input`.
-fn solve_by_rule(
+internal fn solve_by_rule(
   matrix: [SparseRow],
   right_side: [F64],
   capacity: Size?,
@@ -93,7 +99,8 @@ fn solve_by_rule(
 }
 
 // Returns the rule for pivots, since the pass that checks the entries also finds the largest.
-fn check_input(matrix: [SparseRow], right_side: [F64], tolerance: F64) -> PivotRule fails Problem {
+internal fn check_input(matrix: [SparseRow], right_side: [F64], tolerance: F64) -> PivotRule
+    fails Problem {
   valid_tolerance = Tolerance.of(tolerance) else fail :invalid_tolerance
   if right_side.size != matrix.size { fail :right_side_size }
 

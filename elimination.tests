@@ -109,6 +109,9 @@ test "each problem is put in words" {
   expect "{Problem.overflow}" == "a number grew too large during elimination"
   expect "{Problem.workspace_too_small(9)}" == "the workspace needs room for at least 9 entries"
   expect "{Problem.invalid_order}" == "the order has to name each unknown exactly once"
+  expect "{Problem.other_size}" == "the matrix isn't of the plan's size"
+  expect "{Problem.outside_pattern(2)}" == "row 2 has an entry outside the plan's pattern"
+  expect "{Problem.not_symmetric(2, 3)}" == "the matrix isn't symmetric at (2, 3)"
   expect "{Problem.unstable(2)}" == "the structure is unstable at unknown 2"
 }
 

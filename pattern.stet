@@ -1,6 +1,6 @@
 // The places where a square matrix has stored entries, with their mirror images and the diagonal.
 
-import ./sparse_row { Column, SparseRow }
+import ./sparse_row { Column, SparseRow, position_of }
 
 // Each row's columns rise.
 pub type Pattern { pub readonly rows: List<List<Column>> }
@@ -25,7 +25,13 @@ pub fn Pattern.of(matrix: [SparseRow]) -> Pattern {
 
 pub fn Pattern.size(self) -> Size { @rows.size }
 
-fn holds(columns: [Column], column: Size) -> Bool {
-  at = columns.partition_point(each => each < column)
-  at < columns.size and columns[at] == column
+// The lowest row that has an entry outside the pattern. The matrix has to be of the pattern's size.
+pub fn Pattern.first_row_outside(self, matrix: [SparseRow]) -> Size? {
+  for row, entries in matrix {
+    if not entries.columns.all(column => holds(@rows[row], column)) { return row }
+  }
+
+  none
 }
+
+fn holds(columns: [Column], column: Size) -> Bool { position_of(columns, column) is not none }

@@ -4,11 +4,12 @@
 
 pub module
 
-import ./elimination { Problem }
+import ./elimination { Problem, Solution, usual_tolerance }
 import ./fillrows { SparseRow }
 import ./forecast { Forecast }
 import ./numbering { Numbering }
 import ./pattern { Pattern }
+import ./symmetry
 
 pub type Plan { pattern: Pattern, numbering: Numbering, forecast: Forecast }
 
@@ -36,3 +37,45 @@ pub fn Plan.factor_size(self) -> Size { @forecast.factor_size }
 
 // A capacity that's enough for any matrix that the plan fits. It may not be the smallest.
 pub fn Plan.capacity(self) -> Size { @forecast.capacity }
+
+// Solves `matrix * unknowns = right_side`, with every pivot on the diagonal and in the plan's
+// order. The matrix has to be symmetric, with all of its stored entries in the plan's pattern. The
+// capacity and the tolerance are as in `elimination.solve`. The unknowns, and any failure, go by
+// the matrix's own numbering.
+pub fn Plan.solve(
+  self,
+  matrix: [SparseRow],
+  right_side: [F64],
+  capacity: Size? = none,
+  tolerance: F64 = usual_tolerance,
+) -> Solution fails Problem {
+  rule = elimination.check_input(matrix, right_side, tolerance)
+  @check_fit(matrix)
+
+  renumbered = @numbering.renumber(matrix)
+  solution = elimination.solve_by_rule(
+    renumbered,
+    @numbering.by_place(right_side),
+    capacity,
+    rule.on_diagonal_of(renumbered),
+  ) catch problem {
+    fail @in_own_numbering(problem)
+  }
+
+  Solution { unknowns: @numbering.by_unknown(solution.unknowns), report: solution.report }
+}
+
+fn Plan.check_fit(self, matrix: [SparseRow]) fails Problem {
+  if matrix.size != @pattern.size() { fail :other_size }
+  if @pattern.first_row_outside(matrix) is some(row) { fail :outside_pattern(row) }
+  if symmetry.first_unequal_pair(matrix, @pattern) is some((i, j)) { fail :not_symmetric(i, j) }
+}
+
+// Of the problems that elimination meets, only these name a row or a column.
+fn Plan.in_own_numbering(self, problem: Problem) -> Problem {
+  match problem {
+    :singular(place) => :singular(@numbering.order[place])
+    :unstable(place) => :unstable(@numbering.order[place])
+    else => problem
+  }
+}

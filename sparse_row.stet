@@ -13,6 +13,12 @@ pub spec fn value_of(columns: [Column], values: [F64], column: Column) -> F64? {
   values.get(try columns.find(column))
 }
 
+// Where the column is among these, which have to rise.
+pub fn position_of(columns: [Column], column: Size) -> Size? {
+  at = columns.partition_point(stored => stored < column)
+  if at < columns.size and columns[at] == column { at } else { none }
+}
+
 // The order of the columns is checked once, when the row is made, so that a pivot row can be added
 // to thousands of others without being checked again.
 pub type SparseRow { pub readonly columns: List<Column>, pub readonly values: List<F64> }
