@@ -13,6 +13,12 @@ pub fn Forecast.of(pattern: Pattern, numbering: Numbering) -> Forecast {
   Forecast { factor_size: sizes.sum(), capacity: enough_room(pattern, numbering, parents, sizes) }
 }
 
+// An order with the same factor, in which each part of the structure is finished before the next is
+// begun. Rows with the same columns then come together, as panels need, and few wait half done.
+pub fn grouped(pattern: Pattern, numbering: Numbering) -> List<Int> {
+  postorder(parents_of(pattern, numbering)).map(row => numbering.order[row])
+}
+
 // Visits the row's columns, in no useful order.
 inline fn each_column(pattern: Pattern, numbering: Numbering, row: Size, visit: fn(Size)) {
   for unknown in pattern.rows[numbering.order[row]] { visit(numbering.places[unknown]) }

@@ -7,11 +7,30 @@ pub module
 import ./elimination { Problem, Solution, usual_tolerance }
 import ./fillrows { SparseRow }
 import ./forecast { Forecast }
+import ./minimum_degree
 import ./numbering { Numbering }
 import ./pattern { Pattern }
 import ./symmetry
 
 pub type Plan { pattern: Pattern, numbering: Numbering, forecast: Forecast }
+
+// Makes a plan whose order keeps the fill small. It keeps the matrix's own numbering unless it
+// finds one with a smaller factor.
+pub fn Plan.new(matrix: [SparseRow]) -> Plan fails Problem {
+  pattern = pattern_of(matrix)
+  own = numbering_of(List.filled_by(matrix.size, unknown => unknown))
+  proposed = numbering_of(forecast.grouped(pattern, numbering_of(minimum_degree.order(pattern))))
+  (with_own, with_proposed) = (Forecast.of(pattern, own), Forecast.of(pattern, proposed))
+  if with_proposed.factor_size < with_own.factor_size {
+    Plan { pattern, numbering: proposed, forecast: with_proposed }
+  } else {
+    Plan { pattern, numbering: own, forecast: with_own }
+  }
+}
+
+fn numbering_of(order: [Int]) -> Numbering {
+  Numbering.of(order, order.size) else panic("an order of ours names each unknown once")
+}
 
 // Makes a plan that eliminates the unknowns in just this order, which has to name each of them
 // once.

@@ -22,6 +22,49 @@ fn solve_in_order(rows: [List<F64>], order: [Int]) -> Solution {
   Plan.with_order(matrix, order).solve(matrix, List.filled(rows.size, 1.0))
 }
 
+test "a hub's plan leaves it for the end" {
+  plan = Plan.new(hub(5))
+  solution = plan.solve(hub(5), hub_loads)
+  expect plan.factor_size() == 9 and solution.report.needed == 13
+  expect is_about(solution.unknowns, [1.0, 2.0, 3.0, 4.0, 5.0])
+}
+
+test "a plan serves once a member is removed, but not once one is added" {
+  plan = Plan.new(hub(5))
+  var matrix = hub(5)
+  matrix[0] = SparseRow.new([0, 1, 2, 3], [5.0, -1.0, -1.0, -1.0])
+  matrix[4] = SparseRow.new([4], [2.0])
+  loads = [-4.0, 3.0, 5.0, 7.0, 10.0]
+  expect is_about(plan.solve(matrix, loads).unknowns, [1.0, 2.0, 3.0, 4.0, 5.0])
+
+  matrix[2] = SparseRow.new([0, 1, 2], [-1.0, 0.0, 2.0])
+  expect plan.solve(matrix, loads) fails :outside_pattern(2)
+  matrix[1] = SparseRow.new([0, 1, 2], [-1.0, 2.0, 0.0])
+  expect plan.solve(matrix, loads) fails :outside_pattern(1)
+  expect plan.solve(hub(4), loads[..4]) fails :other_size
+}
+
+test "a chain keeps its numbering, and the unknowns that it has without a plan" {
+  size = 1000
+  chain = List.filled_by(size, row => {
+    columns = [row - 1, row, row + 1].filter(at => 0 <= at < size).map(at => Column(at))
+    SparseRow.new(columns, columns.map(column => if column == row { 2.0 } else { -1.0 }))
+  })
+
+  plan = Plan.new(chain)
+  expect plan.order() == as_numbered(size) and plan.factor_size() == 1999
+  loads = List.filled_by(size, at => F64(at).sin())
+  expect plan.solve(chain, loads).unknowns.map(x => x.bits())
+    == elimination.solve(chain, loads).unknowns.map(x => x.bits())
+}
+
+test "an empty matrix has an empty plan, and no unknowns" {
+  for plan in [Plan.new([]), Plan.with_order([], [])] {
+    expect plan.order().is_empty() and plan.factor_size() == 0 and plan.capacity() == 0
+    expect plan.solve([], [], 0).unknowns.is_empty()
+  }
+}
+
 test "a hub is solved in the order that's given" {
   first = Plan.with_order(hub(5), [0, 1, 2, 3, 4]).solve(hub(5), hub_loads)
   expect is_about(first.unknowns, [1.0, 2.0, 3.0, 4.0, 5.0])
@@ -141,6 +184,11 @@ fn in_order(rows: [Map<Int, F64>], order: [Int]) -> List<SparseRow> {
   })
 }
 
+fn any_plan(edit rng: random.Rng, places: [SparseRow]) -> Plan {
+  if rng.below(2) == 0 { return Plan.new(places) }
+  Plan.with_order(places, shuffled(edit rng, places.size))
+}
+
 // This knows nothing of how the unknowns are renumbered, or how the room is counted.
 test "each answer comes back under its own number, in the room that the plan said" (
   seed: u32,
@@ -148,7 +196,7 @@ test "each answer comes back under its own number, in the room that the plan sai
 ) {
   var rng = random.new(seed)
   places = random_places(edit rng, shape, rng.below(70))
-  plan = Plan.with_order(places, shuffled(edit rng, places.size))
+  plan = any_plan(edit rng, places)
   wanted = List.filled_by(places.size, unknown => F64(unknown))
   for percent in [0, 30] {
     rows = stiffness_at(edit rng, places, percent)
@@ -177,7 +225,7 @@ test "it's the stepwise elimination of the renumbered system, at any capacity" (
     else => {}
   }
 
-  plan = Plan.with_order(places, shuffled(edit rng, places.size))
+  plan = any_plan(edit rng, places)
   (order, matrix) = (plan.order(), in_order(rows, as_numbered(rows.size)))
   (loads, renumbered) = (rows.map(_ => rng.float()), in_order(rows, order))
   capacities: List<Size?> = [none, plan.capacity(), rng.below(plan.capacity())]

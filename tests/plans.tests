@@ -4,6 +4,7 @@ import random
 
 import fillrows { Column, SparseRow }
 
+import ../bench/grid
 import ../planning { Plan }
 
 // Leaves out the zeros.
@@ -98,7 +99,9 @@ test "an order has to name each unknown exactly once" {
 }
 
 test "a plan needs a square matrix, whatever the order" {
-  expect Plan.with_order(matrix_of([[1.0], [0.0, 1.0, 1.0]]), [each(0, 1), 1]) fails :not_square(1)
+  wide = matrix_of([[1.0], [0.0, 1.0, 1.0]])
+  expect Plan.with_order(wide, [each(0, 1), 1]) fails :not_square(1)
+  expect Plan.new(wide) fails :not_square(1)
 }
 
 test "in any order, the factor's size is exact and the capacity is enough" (
@@ -120,4 +123,66 @@ test "a factor that's far too large to make is still counted" {
   plan = Plan.with_order(hub(size), as_numbered(size))
   expect plan.factor_size() == size * (size + 1) / 2
   expect plan.capacity() == (size - 1) * (size - 1)
+}
+
+// The same places under other numbers, with one value in all of them.
+fn renumbered(matrix: [SparseRow], numbers: [Int], value: F64 = 1.0) -> List<SparseRow> {
+  var rows = List.filled(matrix.size, SparseRow.empty())
+  for row, entries in matrix {
+    columns = entries.columns.map(column => Column(numbers[column])).sorted()
+    rows[numbers[row]] = SparseRow.new(columns, columns.map(_ => value))
+  }
+
+  rows
+}
+
+test "a chosen order is better than the caller's numbering, or else is that numbering" (
+  seed: u32,
+  shape: Shape,
+) {
+  var rng = random.new(seed)
+  tidy = random_places(edit rng, shape, rng.below(60))
+  own = as_numbered(tidy.size)
+  for matrix in [tidy, renumbered(tidy, shuffled(edit rng, tidy.size))] {
+    plan = Plan.new(matrix)
+    expect plan.order().sorted() == own
+    (factor_size, most) = eliminate_pattern(matrix, plan.order())
+    expect plan.factor_size() == factor_size and plan.capacity() >= most
+    expect factor_size < eliminate_pattern(matrix, own).0 or plan.order() == own
+
+    // A second plan can't do worse than the first, whose order is now the numbering.
+    places = plan.order().sorted_indexes((a, b) => a < b)
+    expect Plan.new(renumbered(matrix, places)).factor_size() <= factor_size
+  }
+}
+
+test "a plan never reads a value" (seed: u32, shape: Shape) {
+  var rng = random.new(seed)
+  matrix = random_places(edit rng, shape, rng.below(60))
+  plan = Plan.new(matrix)
+  for value in [0.0, F64.nan()] {
+    other = Plan.new(renumbered(matrix, as_numbered(matrix.size), value))
+    expect other.order() == plan.order() and other.factor_size() == plan.factor_size()
+    expect other.capacity() == plan.capacity()
+  }
+}
+
+test "a tree gets no fill, however it's numbered" (seed: u32) {
+  var rng = random.new(seed)
+  size = 1 + rng.below(400)
+  tree = List.filled_by(size, row => SparseRow.new([Column(rng.below(max(row, 1)))], [1.0]))
+  expect Plan.new(renumbered(tree, shuffled(edit rng, size))).factor_size() == 2 * size - 1
+}
+
+test "a shuffled mesh gets a factor near that of nested dissection, and little spare room" {
+  var rng = random.new(each(1, 2))
+  dissected = grid.stiffness(30, 2, :dissected)
+  best = Plan.with_order(dissected, as_numbered(dissected.size)).factor_size()
+  expect Plan.new(dissected).factor_size() <= best
+
+  matrix = renumbered(dissected, shuffled(edit rng, dissected.size))
+  plan = Plan.new(matrix)
+  expect plan.factor_size() <= best + best / 5
+  most = eliminate_pattern(matrix, plan.order()).1
+  expect plan.capacity() <= most + most / 4
 }
