@@ -10,14 +10,20 @@ import ./pattern { Pattern }
 
 type Node = u32
 
+// A survey may read this many items, and `patience` more for each unknown in the clique and for
+// each survey that was skipped.
+const short_lists = 100
+const patience = 8
+
 type Graph {
   // For each node.
-  weights: List<u32>,      // This is 0 once it has been eliminated or merged.
-  ties: List<List<Node>>,  // Its neighbors in the pattern, less those that share a clique with it.
-  cliques_of: List<List<Node>>,
-  merged: List<List<Node>>,  // The other unknowns that it stands for.
-  latest: List<Node?>,       // The latest clique that it joined.
-  degrees: Degrees,          // An upper limit on the weight of its neighbors.
+  weights: List<u32>,            // This is 0 once it has been eliminated or merged.
+  ties: List<List<Node>>,        // Its neighbors in the pattern that no clique is known to cover.
+  cliques_of: List<List<Node>>,  // Some of these may have been absorbed since its last survey.
+  merged: List<List<Node>>,      // The other unknowns that it stands for.
+  latest: List<Node?>,           // The latest clique that it joined.
+  degrees: Degrees,              // An upper limit on the weight of its neighbors.
+  skipped: List<u32>,            // The cliques that it has joined since its last survey.
 
   // For each pivot.
   members: List<List<Node>>,
@@ -54,6 +60,7 @@ fn Graph.of(pattern: Pattern) -> Graph {
     merged: List.filled(size, List<Node>()),
     latest: List.filled<Node?>(size, none),
     degrees: Degrees.new(size),
+    skipped: List.filled(size, u32(0)),
     members: List.filled(size, List<Node>()),
     cliques: List.filled(size, Clique {}),
   }
@@ -69,12 +76,21 @@ fn Graph.eliminate(edit self, pivot: Node, remaining: Size, edit surveys: List<S
   weight = members.sum(node => Int(@weights[node]))
   for node in members {
     @degrees.remove(node)
-    @measure_cliques_of(node, pivot)
+    @skipped[node] = if @is_due(node, weight) { 0 } else { @skipped[node] + 1 }
+    if @skipped[node] == 0 { @measure_cliques_of(node, pivot) }
   }
 
   surveys.clear()
-  for node in members { surveys.push(@survey(node, pivot)) }
+  for node in members {
+    if @skipped[node] == 0 { surveys.push(@survey(node, pivot)) }
+  }
+
   @merge_twins(edit surveys)
+
+  // A node that was skipped is taken to have had none of the clique's members as neighbors.
+  for node in members {
+    if @skipped[node] > 0 { surveys.push(Survey { node, outside: remaining, digest: 0 }) }
+  }
 
   for survey in surveys {
     own = @weights[survey.node]
@@ -86,6 +102,13 @@ fn Graph.eliminate(edit self, pivot: Node, remaining: Size, edit surveys: List<S
 
   @cliques[pivot].weight = u32(weight)
   @members[pivot] = members
+}
+
+// A hub joins a clique for each of its many neighbors, so surveying it each time would take the
+// square of their number. Lists that are long, even for a clique of this weight, wait until enough
+// skipped surveys have paid for one.
+fn Graph.is_due(self, node: Node, weight: Size) -> Bool {
+  @ties[node].size + @cliques_of[node].size <= short_lists + patience * (weight + @skipped[node])
 }
 
 // Returns the pivot's neighbors, whose clique absorbs all those that the pivot was in.

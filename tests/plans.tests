@@ -186,3 +186,47 @@ test "a shuffled mesh gets a factor near that of nested dissection, and little s
   most = eliminate_pattern(matrix, plan.order()).1
   expect plan.capacity() <= most + most / 4
 }
+
+// A chain, and then hubs. Link `at` of the chain is tied to the hubs that `hubs_of` gives.
+fn chain_with_hubs(links: Size, hubs: Size, hubs_of: fn(Int) -> List<Int>) -> List<SparseRow> {
+  List.filled_by(links + hubs, row => {
+    if row >= links { return SparseRow.empty() }
+    columns = [Column(max(row - 1, 0))] + hubs_of(row).map(number => Column(links + number))
+    SparseRow.new(columns, columns.map(_ => 1.0))
+  })
+}
+
+// Reading a hub's lists for each of its neighbors would take minutes.
+test "planning is quick with hubs, whether each is tied to all or to a stretch" {
+  var rng = random.new(1)
+  links = 200_000
+  (hubs, each_link) = each((3, 3), (20, 1))
+  tidy = chain_with_hubs(links, hubs, at => {
+    List.filled_by(each_link, number => at * (hubs / each_link) / links + number)
+  })
+
+  plan = Plan.new(renumbered(tidy, shuffled(edit rng, tidy.size)))
+  expect plan.factor_size() <= (2 + each_link) * links + 3 * hubs
+}
+
+test "hubs of any size leave the factor exact, and the capacity enough" (seed: u32) {
+  var rng = random.new(seed)
+  percents = List.filled_by(1 + rng.below(6), _ => [5, 50, 95, 100][rng.below(4)])
+  tidy = chain_with_hubs(150 + rng.below(300), percents.size, _ => {
+    as_numbered(percents.size).filter(number => rng.below(100) < percents[number])
+  })
+
+  matrix = renumbered(tidy, shuffled(edit rng, tidy.size))
+  plan = Plan.new(matrix)
+  (factor_size, most) = eliminate_pattern(matrix, plan.order())
+  expect plan.factor_size() == factor_size <= (3 + percents.size) * matrix.size
+  expect most <= plan.capacity() <= most + most / 2
+}
+
+test "long rows aren't taken for hubs where every row is long" {
+  var rng = random.new(1)
+  dissected = grid.stiffness(12, 30, :dissected)
+  best = Plan.with_order(dissected, as_numbered(dissected.size)).factor_size()
+  plan = Plan.new(renumbered(dissected, shuffled(edit rng, dissected.size)))
+  expect plan.factor_size() <= best + best / 10
+}
