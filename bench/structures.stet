@@ -1,6 +1,8 @@
 // The stiffness equations of two structures, assembled as a caller would: a member or an element at
 // a time, into rows of a workspace that begin empty.
 
+import random
+
 import fillrows { Column, SparseRow, Workspace }
 
 import ./grid
@@ -9,16 +11,52 @@ pub data Equations { matrix: List<SparseRow>, loads: List<F64> }
 
 const steel_modulus = 200e9  // In pascals.
 
+// These are in newtons and meters.
+type Section { area: F64, inertia: F64 }
+type Design { modulus: F64, beam: Section, post: Section, floor_load: F64 }
+
+const office = Design {
+  modulus: steel_modulus,
+  beam: Section { area: 0.008, inertia: 3e-4 },
+  post: Section { area: 0.02, inertia: 6e-4 },
+  floor_load: -120e3,
+}
+
+const light_section = Section { area: 8.4e-3, inertia: 2.3e-4 }
+const light = Design { modulus: 210e9, beam: light_section, post: light_section, floor_load: 0.0 }
+
 // A steel plane frame with fixed feet, under wind and floor loads. Each joint can move in two
 // directions and turn, and the joints are numbered storey by storey. `meter` is a meter in the unit
 // of length. In meters the pivots are on the diagonal, and in millimeters many aren't.
 pub fn frame(bays: Size, storeys: Size, meter: F64 = 1.0) -> Equations {
-  assemble_frame(bays, storeys, meter, 0)
+  assemble_frame(bays, storeys, meter, 0, office)
 }
 
 // The same frame with no supports. Its feet are joints too, and come first.
 pub fn free_frame(bays: Size, storeys: Size) -> Equations {
-  assemble_frame(bays, storeys, 1.0, bays + 1)
+  assemble_frame(bays, storeys, 1.0, bays + 1, office)
+}
+
+// A frame whose members are all alike, under wind alone. Without supports, its feet are joints too.
+pub fn light_frame(bays: Size, storeys: Size, meter: F64, has_supports: Bool) -> Equations {
+  assemble_frame(bays, storeys, meter, if has_supports { 0 } else { bays + 1 }, light)
+}
+
+// Deals out the nodes' numbers at random, as a mesher might. A node's unknowns stay together.
+pub fn Equations.shuffled(self, per_node: Size, seed: u32) -> Equations {
+  var rng = random.new(seed), nodes = List.filled_by(@loads.size / per_node, node => node)
+  rng.shuffle(edit nodes)
+  was = List.filled_by(@loads.size, at => nodes[at / per_node] * per_node + at % per_node)
+  var now = List.filled(was.size, Column(0))
+  for number, unknown in was { now[unknown] = Column(number) }
+
+  matrix = was.map(unknown => {
+    row = @matrix[unknown]
+    rising = row.columns.sorted_indexes((a, b) => now[a] < now[b])
+    SparseRow.new(rising.map(at => now[row.columns[at]]), rising.map(at => row.values[at]))
+  })
+
+  Equations { matrix, loads: was.map(unknown => @loads[unknown]) }
 }
 
 // Holds these unknowns at zero, by stored zeros over their rows and columns and 1 on their
@@ -38,10 +76,11 @@ pub fn Equations.hold(edit self, is_held: fn(Int) -> Bool) {
 }
 
 // `feet` is the number of joints that come before the first storey's.
-fn assemble_frame(bays: Size, storeys: Size, meter: F64, feet: Size) -> Equations {
-  modulus = steel_modulus / meter.powi(2)
-  beam = member(modulus, 0.008 * meter.powi(2), 3e-4 * meter.powi(4), 6.0 * meter)
-  post = upright(member(modulus, 0.02 * meter.powi(2), 6e-4 * meter.powi(4), 3.5 * meter))
+fn assemble_frame(bays: Size, storeys: Size, meter: F64, feet: Size, design: Design) -> Equations {
+  (modulus, area, inertia) = (design.modulus / meter.powi(2), meter.powi(2), meter.powi(4))
+  beam = member(modulus, design.beam.area * area, design.beam.inertia * inertia, 6.0 * meter)
+  post =
+    upright(member(modulus, design.post.area * area, design.post.inertia * inertia, 3.5 * meter))
 
   width = bays + 1
   joints = feet + width * storeys
@@ -50,7 +89,7 @@ fn assemble_frame(bays: Size, storeys: Size, meter: F64, feet: Size) -> Equation
     add_element(edit workspace, post, [joint - width, joint], 3)
     if joint % width > 0 { add_element(edit workspace, beam, [joint - 1, joint], 3) }
     if joint % width == 0 { loads[3 * joint] = 10e3 }
-    loads[3 * joint + 1] = -120e3
+    loads[3 * joint + 1] = design.floor_load
   }
 
   Equations { matrix: finish_rows(edit workspace, loads.size), loads }

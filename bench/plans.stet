@@ -1,0 +1,118 @@
+// Plans and solves a large hub, frame and mesh, and panics if an answer, a size or a time is wrong.
+// The answers go to standard output, so that two runs can be compared, and the times go to the log.
+
+import fillrows { Column, SparseRow }
+
+import ../elimination { Solution }
+import ../planning { Plan }
+import ../test/hub
+import ./structures { Equations }
+
+fn check(is_so: Bool, what: Str) {
+  if not is_so { panic("this should be so: {what}") }
+}
+
+// Other scripts run at the same time, so a time that's over its limit gets a few more tries.
+const tries = 5
+
+fn within<E>(limit: Duration, work: fn() -> Solution fails E) -> Solution fails E {
+  for _ in 0..tries {
+    started = Clock.monotonic()
+    solution = work()
+    elapsed = Clock.monotonic() - started
+    Log.line("  took {elapsed.ms()} ms")
+    if elapsed < limit { return solution }
+  }
+
+  panic("it should take under {limit}")
+}
+
+// Times the planning and the solving together. Then it tries the plan's capacity, just what's
+// needed and a slot fewer.
+fn plan_and_solve(name: Str, equations: Equations, limit: Duration) -> (Plan, Solution) {
+  (matrix, loads) = (equations.matrix[..], equations.loads[..])
+  Log.line("{name}")
+  solution = within(limit, () => Plan.new(matrix).solve(matrix, loads))
+  plan = Plan.new(matrix)
+  outcome = hub.outcome_of(() => solution)
+  Console.print("{name}: factor {plan.factor_size()}, capacity {plan.capacity()}, {outcome}")
+
+  needed = solution.report.needed
+  check(solution.report.finished_entries <= plan.factor_size(), "the factor is within the plan's")
+  check(needed <= plan.capacity() <= needed + needed / 2, "the capacity is at most half over")
+  for capacity in [plan.capacity(), needed] {
+    check(hub.outcome_of(() => plan.solve(matrix, loads, capacity)) == outcome, "it's enough")
+  }
+
+  refusal = hub.outcome_of(() => plan.solve(matrix, loads, needed - 1))
+  check(refusal == "the workspace needs room for at least {needed} entries", "a slot fewer isn't")
+  check(is_balanced(equations, solution.unknowns), "the unknowns solve the equations")
+  (plan, solution)
+}
+
+fn is_balanced(equations: Equations, unknowns: [F64]) -> Bool {
+  for number, row in equations.matrix {
+    var unbalanced = equations.loads[number], scale = 0.0
+    for at, column in row.columns {
+      unbalanced -= row.values[at] * unknowns[column]
+      scale += (row.values[at] * unknowns[column]).abs()
+    }
+
+    if unbalanced.abs() > 1e-10 * scale { return false }
+  }
+
+  true
+}
+
+fn run_hub() {
+  size = 200_000
+  matrix = List.filled_by(size, row => {
+    if row > 0 { return SparseRow.new([0, Column(row)], [-1.0, 2.0]) }
+    columns = List.filled_by(size, column => Column(column))
+    SparseRow.new(columns, columns.map(column => if column == 0 { F64(size) } else { -1.0 }))
+  })
+
+  (plan, _) = plan_and_solve("hub", Equations { matrix, loads: List.filled(size, 1.0) }, 2s)
+  check(plan.factor_size() == 399_999, "the hub gets no fill")
+}
+
+fn frame(meter: F64, has_supports: Bool) -> Equations {
+  structures.light_frame(100, 200, meter, has_supports).shuffled(3, 1)
+}
+
+fn largest(solution: Solution) -> F64 {
+  solution.unknowns.map(unknown => unknown.abs()).max() else panic("it has unknowns")
+}
+
+fn run_frame() {
+  (plan, in_meters) = plan_and_solve("frame", frame(1.0, true), 2s)
+  check(plan.factor_size() < 8_000_000, "the frame's factor is under 8 million")
+  check(largest(in_meters).to_fixed(4) == "0.4464", "it sways by 0.4464 m")
+
+  small = frame(1000.0, true)
+  in_millimeters = within(2s, () => plan.solve(small.matrix, small.loads))
+  check(largest(in_millimeters).to_fixed(1) == "446.4", "it sways by 446.4 mm")
+
+  for meter in [1.0, 1000.0] {
+    free = frame(meter, false)
+    outcome = hub.outcome_of(() => Plan.new(free.matrix).solve(free.matrix, free.loads))
+    Console.print("free frame: {outcome}")
+    check(outcome.contains("singular") or outcome.contains("unstable"), "a free frame is refused")
+  }
+}
+
+fn run_mesh() {
+  dissected = structures.mesh(300)
+  (of_shuffled, _) = plan_and_solve("shuffled mesh", dissected.shuffled(1, 1), 5s)
+  check(of_shuffled.factor_size() < 28_000_000, "the mesh's factor is under 28 million")
+
+  // This is the factor that test/load.sh has for that numbering.
+  (of_dissected, _) = plan_and_solve("dissected mesh", dissected, 5s)
+  check(of_dissected.factor_size() <= 14_778_180, "nested dissection isn't made worse")
+}
+
+fn main() {
+  run_hub()
+  run_frame()
+  run_mesh()
+}
