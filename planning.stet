@@ -8,15 +8,25 @@ import ./elimination { Problem, Solution, usual_tolerance }
 import ./fillrows { SparseRow }
 import ./forecast { Forecast }
 import ./minimum_degree
-import ./numbering { Numbering }
+import ./numbering { Numbering, is_renumbered, names_each_once }
 import ./pattern { Pattern }
 import ./symmetry
 
 pub type Plan { pattern: Pattern, numbering: Numbering, forecast: Forecast }
+  claim @numbering.order.size == @pattern.size()
 
 // Makes a plan whose order keeps the fill small. It keeps the matrix's own numbering unless it
 // finds one with a smaller factor.
 pub fn Plan.new(matrix: [SparseRow]) -> Plan fails Problem {
+  claim succeeds == is_square(matrix)
+  claim if succeeds { names_each_once(result.order(), matrix.size) }
+  claim if succeeds {
+    own = List.filled_by(matrix.size, unknown => unknown)
+    as_numbered = Plan.with_order(matrix, own).factor_size()
+    result.factor_size() < as_numbered
+      or (result.factor_size() == as_numbered and result.order() == own)
+  }
+
   pattern = pattern_of(matrix)
   own = numbering_of(List.filled_by(matrix.size, unknown => unknown))
   proposed = numbering_of(forecast.grouped(pattern, numbering_of(minimum_degree.order(pattern))))
@@ -35,9 +45,18 @@ fn numbering_of(order: [Int]) -> Numbering {
 // Makes a plan that eliminates the unknowns in just this order, which has to name each of them
 // once.
 pub fn Plan.with_order(matrix: [SparseRow], order: [Int]) -> Plan fails Problem {
+  claim succeeds == (is_square(matrix) and names_each_once(order, matrix.size))
+  claim if succeeds { result.order() == order }
+
   pattern = pattern_of(matrix)
   numbering = Numbering.of(order, matrix.size) else fail :invalid_order
   Plan { forecast: Forecast.of(pattern, numbering), pattern, numbering }
+}
+
+pub spec fn is_square(matrix: [SparseRow]) -> Bool {
+  every row in matrix {
+    every column in row.columns { column < matrix.size }
+  }
 }
 
 fn pattern_of(matrix: [SparseRow]) -> Pattern fails Problem {
@@ -68,6 +87,26 @@ pub fn Plan.solve(
   capacity: Size? = none,
   tolerance: F64 = usual_tolerance,
 ) -> Solution fails Problem {
+  // Elimination is given the system in the plan's order, and each answer goes back to its own
+  // number.
+  claim before elimination.solve_by_rule(rows, loads, room, _) {
+    room == capacity
+      and rows.size == matrix.size
+      and loads.size == matrix.size
+      and every place, unknown in @order() {
+        is_renumbered(rows[place], matrix[unknown], @numbering.places)
+          and identical(loads[place], right_side[unknown])
+      }
+  }
+
+  claim if succeeds {
+    last elimination.solve_by_rule returned solved
+      and result.unknowns.size == matrix.size
+      and every place, unknown in @order() {
+        identical(result.unknowns[unknown], solved.unknowns[place])
+      }
+  }
+
   rule = elimination.check_input(matrix, right_side, tolerance)
   @check_fit(matrix)
 
