@@ -9,7 +9,7 @@ import ./fillrows { SparseRow }
 import ./forecast { Forecast }
 import ./minimum_degree
 import ./numbering { Numbering, is_renumbered, names_each_once }
-import ./pattern { Pattern }
+import ./pattern { Pattern, is_square }
 import ./symmetry
 
 pub type Plan { pattern: Pattern, numbering: Numbering, forecast: Forecast }
@@ -19,6 +19,7 @@ pub type Plan { pattern: Pattern, numbering: Numbering, forecast: Forecast }
 // finds one with a smaller factor.
 pub fn Plan.new(matrix: [SparseRow]) -> Plan fails Problem {
   claim succeeds == is_square(matrix)
+  claim if succeeds { result.pattern.is_of(matrix) }
   claim if succeeds { names_each_once(result.order(), matrix.size) }
   claim if succeeds {
     own = List.filled_by(matrix.size, unknown => unknown)
@@ -46,17 +47,11 @@ fn numbering_of(order: [Int]) -> Numbering {
 // once.
 pub fn Plan.with_order(matrix: [SparseRow], order: [Int]) -> Plan fails Problem {
   claim succeeds == (is_square(matrix) and names_each_once(order, matrix.size))
-  claim if succeeds { result.order() == order }
+  claim if succeeds { result.pattern.is_of(matrix) and result.order() == order }
 
   pattern = pattern_of(matrix)
   numbering = Numbering.of(order, matrix.size) else fail :invalid_order
   Plan { forecast: Forecast.of(pattern, numbering), pattern, numbering }
-}
-
-pub spec fn is_square(matrix: [SparseRow]) -> Bool {
-  every row in matrix {
-    every column in row.columns { column < matrix.size }
-  }
 }
 
 fn pattern_of(matrix: [SparseRow]) -> Pattern fails Problem {
@@ -87,6 +82,11 @@ pub fn Plan.solve(
   capacity: Size? = none,
   tolerance: F64 = usual_tolerance,
 ) -> Solution fails Problem {
+  claim if succeeds {
+    matrix.size == @pattern.size()
+      and every row, entries in matrix { @pattern.covers(row, entries) }
+  }
+
   // Elimination is given the system in the plan's order, and each answer goes back to its own
   // number.
   claim before elimination.solve_by_rule(rows, loads, room, _) {

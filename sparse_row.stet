@@ -15,6 +15,8 @@ pub spec fn value_of(columns: [Column], values: [F64], column: Column) -> F64? {
 
 // Where the column is among these, which have to rise.
 pub fn position_of(columns: [Column], column: Size) -> Size? {
+  claim if is_rising(columns) { result == columns.find_where(stored => stored == column) }
+
   at = columns.partition_point(stored => stored < column)
   if at < columns.size and columns[at] == column { at } else { none }
 }
