@@ -26,8 +26,7 @@ pub fn Numbering.of(order: [Int], size: Size) -> Numbering? {
 
   var places = List.filled(size, -1)
   for place, unknown in order {
-    invariant places.size == size
-    invariant every at in 0..place { 0 <= order[at] < size and places[order[at]] == at }
+    // An unknown has a place just if it has been named already.
     invariant every named, at in places { at == -1 or (0 <= at < place and order[at] == named) }
 
     if not 0 <= unknown < size or places[unknown] >= 0 { return none }

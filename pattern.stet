@@ -44,7 +44,6 @@ pub fn Pattern.of(matrix: [SparseRow]) -> Pattern {
 
     if not holds(entries.columns, row) { rows[row].push(Column(row)) }
     for at, column in entries.columns {
-      invariant rows.size == matrix.size
       invariant every i, columns in rows {
         is_done = i == row or has_column(entries.columns[..at], i)
         is_up_to(columns, matrix, i, if is_done { row + 1 } else { row })
@@ -55,7 +54,6 @@ pub fn Pattern.of(matrix: [SparseRow]) -> Pattern {
   }
 
   for row, edit columns in rows {
-    invariant rows.size == matrix.size
     invariant every i, each in rows { is_up_to(each, matrix, i, matrix.size) }
     invariant every i in 0..row { is_rising(rows[i]) }
 
