@@ -93,6 +93,18 @@ fn run_frame() {
   in_millimeters = within(2s, () => plan.solve(small.matrix, small.loads))
   check(largest(in_millimeters).to_fixed(1) == "446.4", "it sways by 446.4 mm")
 
+  // This unknown is met among the largest panels, which the cores share.
+  weak = plan.order()[small.loads.size - 300]
+  var matrix = copy small.matrix
+  matrix[weak] = SparseRow.new(matrix[weak].columns, List.filled_by(matrix[weak].size(), at => {
+    if matrix[weak].columns[at] == weak { 0.0 } else { matrix[weak].values[at] }
+  }))
+
+  for capacity in [plan.capacity(), in_millimeters.report.needed] {
+    outcome = hub.outcome_of(() => plan.solve(matrix, small.loads, capacity))
+    check(outcome == "the structure is unstable at unknown {weak}", "a weak unknown is named")
+  }
+
   for meter in [1.0, 1000.0] {
     free = frame(meter, false)
     outcome = hub.outcome_of(() => Plan.new(free.matrix).solve(free.matrix, free.loads))
