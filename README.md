@@ -59,6 +59,74 @@ size of the triangular factor, which is kept outside the workspace.
 
 demo/main.stet draws the workspace as its rows grow. Build it with `stet build demo/main.stet -o tmp/demo`.
 
+## Planning a solve
+
+A plan is for stiffness matrices, which are symmetric and positive definite. It chooses an order for
+the unknowns that keeps the fill small, and says beforehand what room they'll take. Solving by it
+takes every pivot on the diagonal, so it takes the same time in any units. For any other matrix, use
+`elimination.solve`.
+
+```stet
+import you/fillrows { SparseRow }
+import you/fillrows/planning { Plan }
+
+// Springs tie unknown 0 to each of the others, and each of those to the ground.
+fn springs(stiffness: F64) -> List<SparseRow> {
+  [
+    SparseRow.new([0, 1, 2], [3.0 * stiffness, -stiffness, -stiffness]),
+    SparseRow.new([0, 1], [-stiffness, 2.0 * stiffness]),
+    SparseRow.new([0, 2], [-stiffness, 2.0 * stiffness]),
+  ]
+}
+
+fn main() {
+  plan = Plan.new(springs(1.0))
+  Console.print("{plan.order()} {plan.factor_size()} {plan.capacity()}")  // [2, 0, 1] 5 7
+
+  // One plan serves as the members are resized. The unknowns come back in your numbering.
+  for stiffness in [1.0, 2.0] {
+    solution = plan.solve(springs(stiffness), [-2.0, 3.0, 5.0], plan.capacity())
+    Console.print("{solution.unknowns}")  // [1, 2, 3], and then [0.5, 1, 1.5]
+  }
+}
+```
+
+| Call | What it does |
+|-|-|
+| `Plan.new(matrix)` | Chooses the order, by approximate minimum degree. It keeps your numbering unless that would give a larger factor. |
+| `Plan.with_order(matrix, order)` | Uses your order. It fails with `:invalid_order` unless that names each unknown exactly once. |
+| `plan.order()` | The unknowns, with the first to be eliminated first. |
+| `plan.factor_size()` | The exact size of the triangular factor, for the whole pattern with no zeros. |
+| `plan.capacity()` | A capacity that's enough. For the frame and the mesh below, it's within a fifth of `needed`. |
+| `plan.solve(matrix, right_side, capacity, tolerance)` | Solves by the plan. The last two arguments and the report are as in `elimination.solve`. |
+
+A plan goes only by where entries are stored. Its pattern is those places, their mirror images and
+the whole diagonal, and it fits any matrix of its size that stores nothing outside them. So members
+can be resized or removed, but a new one may need a new plan.
+
+`plan.solve` makes the checks that `elimination.solve` does. Then it refuses these, in this order and
+ahead of any lack of room. Every failure names rows and columns in your numbering.
+1. `:other_size`: the matrix isn't of the plan's size.
+2. `:outside_pattern(row)`: this is the lowest row with an entry outside the pattern, even a zero.
+3. `:not_symmetric(i, j)`: this is the lowest pair whose entries differ by more than
+   `1e-10 * sqrt(|a(i, i)|) * sqrt(|a(j, j)|)`. A missing entry counts as 0.
+
+As it eliminates, a small or missing pivot fails with `:singular(unknown)`, by the rule below. A
+negative pivot that passes that rule fails with `:unstable(unknown)`.
+
+These are from bench/plans.stet, on four cores:
+
+| Structure | Unknowns | Factor | The plan's capacity | `needed` | To plan and solve |
+|-|-:|-:|-:|-:|-:|
+| A hub that's tied to all the others | 200,000 | 399,999 | 599,998 | 599,998 | 0.1 s |
+| A plane frame, with its joints shuffled | 60,600 | 4,262,421 | 1,258,238 | 1,085,178 | 0.3 s |
+| A mesh, with its unknowns shuffled | 180,000 | 22,298,912 | 5,658,235 | 5,277,177 | 2 s |
+| That mesh, numbered by nested dissection | 180,000 | 14,778,180 | 3,429,503 | 3,333,313 | 0.9 s |
+
+A planned solve also holds a renumbered copy of the matrix, outside the workspace. A shuffled mesh of
+two million unknowns took 15 s to plan and 30 s to solve, in 6 GB. Nested dissection gives a regular
+mesh a smaller factor than minimum degree does, so keep that numbering if you have it.
+
 ## When a matrix is refused
 
 A structure that lacks a support has a singular matrix, but rounding seldom leaves it a pivot of
@@ -144,7 +212,20 @@ Also proved:
   for a panel's rows, and handing each row its own plan, are only tested.
 - A `SparseRow` has one value for each column, and its columns rise. Any such lists are accepted.
 
+Proved of plans:
+- A plan's order names each unknown exactly once. A given order is accepted just if it does so and
+  the matrix is square, and is then used as it is.
+- `Plan.new` accepts just the square matrices. The factor's size that it gives is smaller than the one
+  that `Plan.with_order` gives for your numbering, or else your numbering is kept. That those sizes
+  are right is only tested.
+- The pattern is just the stored places, their mirror images and the diagonal. A matrix is only
+  solved if it's of the plan's size and within that pattern.
+- Elimination is given your capacity, and your matrix and right side in the plan's order, to the last
+  bit. Each of its unknowns comes back under your own number.
+
 Checked at run time, with a panic:
+- That the order which `Plan.new` finds names each unknown exactly once. The proof rests on this
+  check, and not on the search being right.
 - That a plan's gaps fit between the row's columns, each time that a panel grows a row. The proof
   of column order rests on this, and not on the plan being right.
 - Indexes, overflow, and the order of a row's columns when `finish` returns it.
@@ -163,3 +244,9 @@ Only tested:
   times a large frame under a load and its reverse.
 - Which pivots are refused. Both plain versions have the rule, and tests/supports.tests checks that
   frames and generated networks of springs are refused just when they lack a support.
+- That a plan's factor is exact and its capacity is enough. tests/plans.tests compares them with a
+  plain elimination of the pattern, and tests/planned_solves.tests solves in just that capacity.
+- That the chosen order has little fill, ignores the values and is quick to find, even with hubs.
+- A planned solve's elimination, the test for symmetry, the order of its refusals and the numbers in
+  them. It's compared bit for bit with stepwise.tests, at several capacities. test/plans.sh checks
+  the large structures' answers, failures, sizes and times, on all the cores and on one.
