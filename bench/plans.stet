@@ -95,11 +95,11 @@ fn run_frame() {
 
   // This unknown is met among the largest panels, which the cores share.
   weak = plan.order()[small.loads.size - 300]
+  row = small.matrix[weak]
+  values =
+    List.filled_by(row.size(), at => if row.columns[at] == weak { 0.0 } else { row.values[at] })
   var matrix = copy small.matrix
-  matrix[weak] = SparseRow.new(matrix[weak].columns, List.filled_by(matrix[weak].size(), at => {
-    if matrix[weak].columns[at] == weak { 0.0 } else { matrix[weak].values[at] }
-  }))
-
+  matrix[weak] = SparseRow.new(row.columns, values)
   for capacity in [plan.capacity(), in_millimeters.report.needed] {
     outcome = hub.outcome_of(() => plan.solve(matrix, small.loads, capacity))
     check(outcome == "the structure is unstable at unknown {weak}", "a weak unknown is named")
