@@ -1,9 +1,7 @@
 # Notes
 
 ## Open questions about the spec
-- In a planned solve, "a missing diagonal entry is a zero pivot". Is that so even if an earlier column
-  fills the entry in? For now it isn't: the entry starts as 0, just as a stored zero does. So the rows
-  (1, 1) and (1, missing) are unstable at unknown 1, and not singular there. Either way it's refused.
+None.
 
 ## Rules that must always hold
 1. Every row keeps its exact entries, in column order, however it or any other row is moved.
@@ -30,6 +28,9 @@
 12. A plan depends only on where entries are stored. Unless I give the order, its factor is never
     larger than with my own numbering, and on a tie my numbering is kept.
 13. Planning stays quick on huge sparse systems, even where a few unknowns are tied to all the others.
+14. In a new workspace with slots for every row's expected length, adding the rows and filling each up
+    to that length moves no row and copies nothing, in whatever order the entries come.
+15. An expected length never changes a row's entries or its number.
 
 ## Other rules
 - Adjacent slack is the row's own and that of both of its neighbors in storage, added together. So a
@@ -57,6 +58,15 @@
   that a compression packs. `layout()` lists them last.
 - An empty row that has lost its place is treated as a new one, so its next entries go at the end.
   With no room there, that compresses the workspace, even if the slots that it emptied are free.
+- The room for an expected length is slack like any other, as far as rules 2 to 4 go. A row that has
+  run out of its own may take it, and what's taken isn't given back.
+- A new row gets as much of its room as there is at the end. Nothing is moved, compressed or refused
+  to find the rest, and enlarging the workspace later doesn't add to it.
+- A new row, or one that goes to the end, begins beyond the last row's room. If its entries don't fit
+  there, it takes just the slots that it lacks from the end of that room.
+- A row grows at its front into another's room only if its own slack is too small.
+- Room stays in the same slots when its row loses entries or slides along. A row that goes to the end
+  or gives up its place loses its room, and a compression takes back every row's.
 - `needed` is the exact minimum: the smallest capacity with which the same call succeeds. It leaves
   out finished rows, and is counted after each column, even where several are eliminated together.
 - A report's `stats` and `capacity` measure the run, and aren't part of the answer.
@@ -68,6 +78,8 @@
 - The tolerance times the scale is rounded to an F64, like any product, before it's compared.
 - An unknown can still be -0, as when a total of 0 is divided by a negative pivot.
 - An invalid tolerance is reported ahead of any other problem, even for an empty system.
+- In a planned solve, a missing diagonal entry starts as 0, and an earlier column may fill it in. So
+  the rows (1, 1) and (1, missing) are unstable at unknown 1. The owner has settled this.
 - An unstable unknown ranks as a refused pivot does, and "earlier" then goes by the plan's order. A
   negative pivot that's within the tolerance is singular.
 - Planning refuses a matrix that isn't square ahead of a bad order. It accepts values that aren't
