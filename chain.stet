@@ -1,9 +1,13 @@
 // Says where each row is, and links the rows in storage order. This moves no entries.
 //
 // Slack isn't recorded anywhere. It's whatever lies between one row's end and the next one's start,
-// so a row that leaves gives its space to its neighbors just by being unlinked.
+// so a row that leaves gives its space to its neighbors just by being unlinked. A row's room is the
+// part of its slack that other rows keep out of while they can. One that does begin there cuts it
+// short.
 
 part proofs/chain
+
+import ./rooms { Rooms }
 
 pub data Span {
   start: Size = 0,
@@ -30,6 +34,7 @@ pub type Chain {
   pub readonly first: Size? = none,
   pub readonly last: Size? = none,
   pub readonly grown_rows: Size = 0,
+  pub rooms: Rooms = Rooms.new(),
 }
   // No two rows overlap.
   claim every a in 0..@spans.size {
@@ -97,6 +102,11 @@ pub fn Chain.floor(self, row: Size) -> Size {
   if @spans[row].previous is some(previous) { @spans[previous].end() } else { 0 }
 }
 
+// Where the slots after a linked row's entries and its room begin. None is the start of the chain.
+pub fn Chain.beyond_room(self, row: Size?) -> Size {
+  if row is some(at) { max(@spans[at].end(), @rooms.end(at)) } else { 0 }
+}
+
 pub fn Chain.link_last(edit self, row: Size, start: Size, size: Size) {
   proved require row < @spans.size and not @spans[row].is_linked and not @spans[row].is_finished
   proved require @ends_by(none, start)
@@ -111,7 +121,13 @@ pub fn Chain.link_last(edit self, row: Size, start: Size, size: Size) {
     ),
   }
 
-  if @last is some(last) { @spans[last].next = row } else { @first = row }
+  if @last is some(last) {
+    @spans[last].next = row
+    @rooms.cut(last, start)
+  } else {
+    @first = row
+  }
+
   @last = row
 }
 
@@ -121,6 +137,7 @@ pub fn Chain.place(edit self, row: Size, start: Size, size: Size) {
 
   @spans[row].start = start
   @spans[row].size = size
+  if @spans[row].previous is some(previous) { @rooms.cut(previous, start) }
 }
 
 pub fn Chain.set_grown(edit self, row: Size, has_grown: Bool) {
@@ -129,7 +146,7 @@ pub fn Chain.set_grown(edit self, row: Size, has_grown: Bool) {
   @grown_rows += Int(has_grown) - Int(replace(edit @spans[row].has_grown, has_grown))
 }
 
-// Leaves the row with no entries and no place.
+// Leaves the row with no entries, no place and no room.
 pub fn Chain.unlink(edit self, row: Size) {
   span = @spans[row]
   if not span.is_linked { return }
@@ -148,6 +165,7 @@ pub fn Chain.unlink(edit self, row: Size) {
 
   @grown_rows -= Int(span.has_grown)
   @spans[row] = Span {}
+  @rooms.cut(row, 0)
 }
 
 pub fn Chain.finish(edit self, row: Size) {

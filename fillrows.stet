@@ -122,7 +122,11 @@ pub fn Workspace.has_row(self, row: Int) -> Bool {
 }
 
 // Stores a row after all the others, and returns its number.
-pub fn Workspace.add_row(edit self, entries: SparseRow) -> Size fails Full {
+//
+// `expected_length` is an estimate of how many entries it will have in all. That much room is set
+// aside for it, or as much as there is at the end. Other rows take it only if they run short.
+pub fn Workspace.add_row(edit self, entries: SparseRow, expected_length: Int = 0) -> Size
+    fails Full {
   claim fails == (old @used + entries.size() > (old self).capacity())
   claim if fails { identical(self, old self) }
   claim if succeeds {
@@ -147,6 +151,10 @@ pub fn Workspace.add_row(edit self, entries: SparseRow) -> Size fails Full {
   proof keeps_column_order(@slots, roomy, row, start, size)
   @lengthen(row, start, size)
   @chain.set_grown(row, false)  // Its first entries are no sign that it'll need more.
+  if expected_length > size {
+    @chain.rooms.set_aside(row, start + min(expected_length, @capacity() - start))
+  }
+
   row
 }
 
@@ -347,10 +355,10 @@ pub fn Workspace.layout(self) -> List<Place> {
     cursor = span.next
   }
 
-  start = @chain.tail_start()
+  start = @start_at_end(0)
   for row, span in @chain.spans {
     if span.is_linked or span.is_finished { continue }
-    if edit places.last() is some(last) { last.slack = 0 }
+    if edit places.last() is some(last) { last.slack = start - last.start - last.size }
     places.push(Place { row, start, size: 0, slack: @capacity() - start })
   }
 

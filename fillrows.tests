@@ -27,7 +27,8 @@ fn Workspace.state(self) -> Text {
   })
 
   ends = (@chain.first else -1, @chain.last else -1)
-  "{@slots} {spans} {ends} {@chain.grown_rows} {@fills} {@used} {@peak} {@stats}"
+  rooms = List.filled_by(spans.size, row => @chain.rooms.end(row))
+  "{@slots} {spans} {ends} {rooms} {@chain.grown_rows} {@fills} {@used} {@peak} {@stats}"
 }
 
 test "rows are numbered and stored in the order that they're added" {

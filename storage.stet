@@ -22,7 +22,8 @@ fn Workspace.slack(self, row: Size) -> Size {
 // slots. The caller moves that many to the new start.
 //
 // Elimination frees slots at a row's front, and often fills in near there. Using those slots leaves
-// the rest of a long row where it is.
+// the rest of a long row where it is. But while it has slack of its own, it leaves the previous
+// row's room alone.
 fn Workspace.find_room(edit self, row: Size, extra: Size, head: Size) -> (Size, Size) fails Full {
   proved require @has_row(row) and head <= @span(row).size
 
@@ -48,7 +49,9 @@ fn Workspace.find_room(edit self, row: Size, extra: Size, head: Size) -> (Size, 
   if extra > @free() { fail @full(extra) }
 
   span = @chain.spans[row]
-  if placement.is_near_front(head, span.size) and 0 < extra <= span.start - @chain.floor(row) {
+  if placement.is_near_front(head, span.size)
+      and 0 < extra <= span.start - @chain.floor(row)
+      and (extra <= span.start - @chain.beyond_room(span.previous) or extra > @slack(row)) {
     @chain.set_grown(row, true)
     return (span.start - extra, head)
   }
@@ -76,6 +79,7 @@ fn Workspace.make_room(edit self, row: Size, extra: Size) -> Size {
     :compress(spare) => {
       first = @compress(row, extra, spare)
       @chain.unlink_empty_from(first, row)  // Or each compression would pass over them again.
+      @chain.rooms.clear()
     }
     :refuse => panic("the entries were found to fit")
   }
@@ -115,8 +119,14 @@ fn Workspace.uncover_slack(edit self, row: Size, extra: Size) {
     @chain.ends_by(none, @span(row).start)
   }
 
-  if not @chain.spans[row].is_linked { @chain.link_last(row, @chain.tail_start(), 0) }
+  if not @chain.spans[row].is_linked { @chain.link_last(row, @start_at_end(extra), 0) }
   if extra > @slack(row) { @chain.unlink_empty_around(row) }
+}
+
+// Where a row of this size begins if it's put last. That's beyond the last row's room, or as far
+// into that room as its entries have to be.
+fn Workspace.start_at_end(self, size: Size) -> Size {
+  max(@chain.tail_start(), min(@chain.beyond_room(@chain.last), @capacity() - size))
 }
 
 fn Workspace.surroundings(self, row: Size) -> placement.Surroundings {

@@ -1,0 +1,158 @@
+// Rows that are added with an expected length, and the room that's set aside for them.
+
+import random
+
+import fillrows { Column, Full, SparseRow, Stats, Workspace }
+
+fn ones(columns: [Column]) -> SparseRow { SparseRow.new(copy columns, columns.map(_ => 1.0)) }
+
+fn starts(workspace: Workspace) -> List<Int> { workspace.layout().map(place => Int(place.start)) }
+
+fn slacks(workspace: Workspace) -> List<Int> { workspace.layout().map(place => Int(place.slack)) }
+
+// Sets each of these columns to its own number.
+fn set_columns(edit workspace: Workspace, row: Int, columns: [Column]) {
+  for column in columns { workspace.set(row, column, F64(column)) }
+}
+
+// Each row has an entry in column 0.
+fn expecting(capacity: Size, lengths: [Int]) -> Workspace {
+  var workspace = Workspace.new(capacity)
+  for length in lengths { _ = workspace.add_row(ones([0]), length) }
+  workspace
+}
+
+test "later rows begin beyond a row's room, and it fills where it lies" {
+  var workspace = Workspace.new(20)
+  expect workspace.add_row(ones([0, 1]), 5) == 0
+  expect workspace.add_row(SparseRow.empty(), expected_length: 4) == 1
+  expect workspace.add_row(ones([0, 1, 2])) == 2
+  expect starts(workspace) == [0, 5, 9] and slacks(workspace) == [3, 4, 8]
+  expect workspace.used == 5 and workspace.peak == 5
+
+  set_columns(edit workspace, 1, [7, 2, 9, 0])
+  workspace.add_scaled(0, 2.0, ones([1, 2, 3, 4]))
+  expect workspace.columns(0) == [0, 1, 2, 3, 4]
+  expect workspace.values(0) == [1.0, 3.0, 2.0, 2.0, 2.0]
+  expect workspace.columns(1) == [0, 2, 7, 9] and workspace.values(1) == [0.0, 2.0, 7.0, 9.0]
+  expect starts(workspace) == [0, 5, 9] and slacks(workspace) == [0, 0, 8]
+  expect workspace.used == 12 and workspace.stats == Stats {}
+}
+
+test "a length that's no more than the row starts with sets nothing aside" {
+  var workspace = Workspace.new(10)
+  _ = workspace.add_row(ones([0, 1, 2]), each(0, 2, 3, -1, Int.min_value()))
+  _ = workspace.add_row(ones([0]))
+  expect starts(workspace) == [0, 3]
+}
+
+test "a row may grow longer than expected" {
+  var workspace = Workspace.new(20)
+  _ = workspace.add_row(SparseRow.empty(), 2)
+  set_columns(edit workspace, 0, [0, 1, 2, 3, 4, 5])
+  expect workspace.columns(0).size == 6 and starts(workspace) == [0]
+  expect workspace.stats == Stats {}
+}
+
+test "a finished row gives back its room" {
+  var workspace = expecting(12, [4, 4, 4])
+  expect starts(workspace) == [0, 4, 8]
+  _ = workspace.finish(1)
+  expect slacks(workspace)[0] == 7
+  set_columns(edit workspace, 0, [1, 2, 3, 4, 5, 6, 7])
+  expect starts(workspace) == [0, 8] and workspace.stats == Stats {}
+}
+
+test "once the last row is finished, a new one begins beyond the room of the row before" {
+  var workspace = expecting(20, [4, 9])
+  _ = workspace.finish(1)
+  _ = workspace.add_row(ones([0]))
+  expect starts(workspace) == [0, 4]
+}
+
+test "an estimate that doesn't fit gets the room that there is, and refuses no entry" {
+  var workspace = expecting(10, [3, each(7, 8, Int.max_value())])
+  expect starts(workspace) == [0, 3] and slacks(workspace) == [2, 6]
+
+  _ = workspace.add_row(ones([0, 1]), 5)
+  expect starts(workspace) == [0, 3, 8] and workspace.stats == Stats {}
+
+  expect workspace.add_row(ones([0, 1, 2, 3, 4, 5, 6]), 9) fails Full { needed: 11, capacity: 10 }
+  expect workspace.add_row(ones([0, 1, 2, 3, 4, 5]), 9) == 3
+}
+
+test "the workspace isn't compressed for the sake of an estimate" {
+  var workspace = expecting(10, [5, 1, 1])
+  _ = workspace.finish(0)
+  _ = workspace.add_row(ones([0]), 8)
+  expect starts(workspace) == [5, 6, 7] and workspace.stats == Stats {}
+}
+
+test "a compression takes back the room, and later rows get theirs" {
+  var workspace = expecting(12, [11, 1, 3])
+  expect starts(workspace) == [0, 1, 2] and workspace.stats == Stats { compressions: 1, copied: 1 }
+  _ = workspace.add_row(ones([0]))
+  expect starts(workspace) == [0, 1, 2, 5]
+
+  for row in 1..4 { _ = workspace.finish(row) }
+  _ = workspace.add_row(ones([0]))
+  expect starts(workspace) == [0, 1]
+}
+
+test "a row grows at its front into another's room only once its own slack is used up" {
+  var workspace = expecting(12, [4])
+  _ = workspace.add_row(ones([7, 8, 9]), 4)
+  _ = workspace.add_row(ones([0]))
+  set_columns(edit workspace, 1, [6])
+  expect starts(workspace) == [0, 4, 8]
+  set_columns(edit workspace, 1, [5])
+  expect starts(workspace) == [0, 3, 8] and workspace.stats == Stats {}
+}
+
+test "a row still grows at its front into the slots that it has lost" {
+  var workspace = expecting(20, [5])
+  _ = workspace.add_row(ones([0, 7, 8, 9]), 10)
+  for row in 0..2 { _ = workspace.remove(row, 0) }
+  expect starts(workspace) == [1, 6]
+  set_columns(edit workspace, 1, [1])
+  expect starts(workspace) == [1, 5]
+}
+
+type Length = Int where 0 <= it <= 12
+type Spare = Int where 0 <= it <= 3
+
+// Rows are added between the fills, and some start with entries. A second workspace is given no
+// expected lengths.
+test "with slots for every expected length, no row moves, in whatever order the entries come" (
+  lengths: List<Length>,
+  spare: Spare,
+  seed: u32,
+) {
+  var rng = random.new(seed), waiting = List<List<Column>>(), wanted = List<Int>()
+  var workspace = Workspace.new(lengths.sum() + spare), plain = Workspace.new(lengths.sum())
+  while waiting.size < lengths.size or waiting.any(columns => not columns.is_empty()) {
+    row = rng.below(min(waiting.size + 1, lengths.size))
+    is_new = row == waiting.size
+    if is_new {
+      waiting.push(List.filled_by(lengths[row], at => Column(at)))
+      rng.shuffle(edit waiting[row])
+      wanted.push(lengths[..row].sum())
+    }
+
+    entries = ones(waiting[row].split_off(max(0, waiting[row].size - rng.below(4))).sorted())
+    if is_new {
+      expect workspace.add_row(entries, lengths[row]) == row and plain.add_row(entries) == row
+    } else if entries.size() == 1 {
+      set_columns(edit workspace, row, entries.columns)
+      set_columns(edit plain, row, entries.columns)
+    } else {
+      workspace.add_scaled(row, 0.3, entries)
+      plain.add_scaled(row, 0.3, entries)
+    }
+
+    expect starts(workspace) == wanted and workspace.stats == Stats {}
+    expect workspace.used == plain.used and workspace.peak == plain.peak
+  }
+
+  for row in 0..lengths.size { expect workspace.finish(row) == plain.finish(row) }
+}
