@@ -31,6 +31,11 @@ fn Workspace.state(self) -> Text {
   "{@slots} {spans} {ends} {rooms} {@chain.grown_rows} {@fills} {@used} {@peak} {@stats}"
 }
 
+// Lists the rows that have places. `layout()` doesn't tell them from the empty rows that have none.
+pub fn placed_rows(workspace: Workspace) -> List<Place> {
+  workspace.layout().filter(place => workspace.chain.spans[place.row].is_linked)
+}
+
 test "rows are numbered and stored in the order that they're added" {
   var workspace = workspace_of(8, [[1, 4], []])
   expect workspace.add_row(row_of([0, 2, 9])) == 2

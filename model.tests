@@ -3,7 +3,7 @@
 
 import random
 
-import ./fillrows { Column, Full, Place, SparseRow, Stats, Workspace }
+import ./fillrows { Column, Full, Place, SparseRow, Stats, Workspace, placed_rows }
 import ./runs { Gap, Overlap, Run }
 
 const stretch_count = 12
@@ -38,6 +38,7 @@ expect wide.last()?.0 == Column.max_value()
 // The first u8 picks one of the unfinished rows, and a second picks a column or a count.
 type Step =
   | add_row(Pattern)
+  | add_expecting(Pattern, u8)
   | set(u8, u8)
   | add_scaled(u8, Pattern)
   | remove(u8, u8)
@@ -56,6 +57,7 @@ type Trial {
   workspace: Workspace,
   rows: Map<Int, DenseRow> = Map(),
   grown: Set<Int> = Set(),
+  room_ends: Map<Int, Int> = Map(),
   rows_added: Int = 0,
   peak: Int = 0,
   refusals: Int = 0,
@@ -118,17 +120,8 @@ fn Trial.pick(self, number: u8) -> Int? {
 
 fn Trial.run(edit self, step: Step) {
   match step {
-    :add_row(pattern) => {
-      row = @rows_added
-      wanted = @fresh_row(pattern)
-      entries = @sparse(wanted)
-      @change(row, wanted, (edit workspace) => {
-        number = workspace.add_row(entries)
-        expect number == row
-      })
-
-      if @rows.has(row) { @rows_added += 1 }
-    }
+    :add_row(pattern) => @add_row(pattern, 0)
+    :add_expecting(pattern, choice) => @add_row(pattern, Int(choice) % (@palette.size + 1))
     :set(number, choice) => {
       row = @pick(number) else return
       at = Int(choice) % @palette.size
@@ -191,6 +184,22 @@ fn Trial.run(edit self, step: Step) {
   @check_contents()
 }
 
+fn Trial.add_row(edit self, pattern: Pattern, expected_length: Int) {
+  row = @rows_added
+  wanted = @fresh_row(pattern)
+  entries = @sparse(wanted)
+  @change(row, wanted, (edit workspace) => {
+    number = workspace.add_row(entries, expected_length)
+    expect number == row
+  })
+
+  place = @workspace.layout().first_where(place => place.row == row) else return
+  @rows_added += 1
+  if expected_length > entries.size() {
+    @room_ends[row] = min(place.start + expected_length, @workspace.capacity())
+  }
+}
+
 // Sets these entries of the row, by the calls with which a panel updates one.
 fn fill_in(edit workspace: Workspace, row: Size, entries: SparseRow) fails Full {
   var added = List<Run>(), gaps = List<Gap>(), overlaps = List<Overlap>(), source = 0
@@ -230,10 +239,26 @@ fn Trial.change(edit self, row: Int, wanted: DenseRow, call: fn(edit Workspace) 
   call(edit @workspace)
   if extra > 0 and @rows.has(row) { @grown.add(row) }
   @rows[row] = wanted
-  check_moves(before, @workspace, row, extra, @grown)
+  check_moves(before, @workspace, row, extra, @grown, @room_ends)
+  @take_back_rooms(before.stats, row)
+}
+
+fn Trial.take_back_rooms(edit self, was: Stats, row: Int) {
+  if @workspace.stats.compressions > was.compressions { @room_ends.clear() }
+  if @workspace.stats.moves_to_end > was.moves_to_end { _ = @room_ends.swap_remove(row) }
+  places = placed_rows(@workspace)
+  @room_ends.retain((number, _) => places.any(place => place.row == number))
+  for at in 1..places.size {
+    if edit @room_ends.get(places[at - 1].row) is some(end) { end = min(end, places[at].start) }
+  }
 }
 
 fn end_of(places: [Place]) -> Int { places.map(place => place.start + place.size).max() else 0 }
+
+// Where the entries and the room of these rows end.
+fn end_with_rooms(places: [Place], room_ends: Map<Int, Int>) -> Int {
+  max(end_of(places), places.filter_map(place => room_ends.get(place.row)).max() else 0)
+}
 
 // Counts the row's old entries that come before the last of its new ones.
 fn head_of(before: Workspace, after: Workspace, row: Int) -> Int {
@@ -243,11 +268,19 @@ fn head_of(before: Workspace, after: Workspace, row: Int) -> Int {
   own.count(column => column < last)
 }
 
-fn check_moves(before: Workspace, after: Workspace, row: Int, extra: Int, grown: Set<Int>) {
+fn check_moves(
+  before: Workspace,
+  after: Workspace,
+  row: Int,
+  extra: Int,
+  grown: Set<Int>,
+  room_ends: Map<Int, Int>,
+) {
   capacity = before.capacity()
-  var all = before.layout()
-  if not before.has_row(row) {
-    all.push(Place { row, start: end_of(all), size: 0, slack: 0 })
+  var all = placed_rows(before)
+  if not all.any(place => place.row == row) {
+    start = max(end_of(all), min(end_with_rooms(all, room_ends), capacity - extra))
+    all.push(Place { row, start, size: 0, slack: 0 })
   }
 
   // The other rows count only if they have entries, since an empty one takes up no slot.
@@ -255,7 +288,10 @@ fn check_moves(before: Workspace, after: Workspace, row: Int, extra: Int, grown:
   now = after.layout().filter(place => place.size > 0 or place.row == row)
 
   at = was.find_where(place => place.row == row) else panic("the row was there")
-  slots_before = was[at].start - end_of(all[..all.find(was[at]) else panic("it's one of them")])
+  earlier = all[..all.find(was[at]) else panic("it's one of them")]
+  slack = (all.get(earlier.size + 1)?.start else capacity) - was[at].start - was[at].size
+  floor = if extra <= slack { end_with_rooms(earlier, room_ends) } else { end_of(earlier) }
+  slots_before = was[at].start - floor
   size = was[at].size
   next_start = was.get(at + 1)?.start else capacity
   nearby =
@@ -275,6 +311,9 @@ fn check_moves(before: Workspace, after: Workspace, row: Int, extra: Int, grown:
     stats.borrows += 1
   } else if end_of(was) + size + extra <= capacity {
     expect moved.all(place => place.row == row)
+    others = placed_rows(after).filter(place => place.row != row)
+    expect now[now.size - 1].start
+      >= min(end_with_rooms(others, room_ends), capacity - size - extra)
     order.remove(at)
     order.push(row)
     stats.moves_to_end += 1
@@ -356,13 +395,15 @@ fn random_pattern(edit rng: random.Rng) -> Pattern {
   rng.below(1 << stretch_count) & rng.below(1 << stretch_count)
 }
 
-fn random_step(edit rng: random.Rng) -> Step {
+fn random_step(edit rng: random.Rng, expects_lengths: Bool) -> Step {
   number = u8(rng.below(256))
   column = u8(rng.below(wide.size))
   pattern = random_pattern(edit rng)
 
   // Rows are added more often than they're finished, so that the workspace fills up.
   match rng.below(21) {
+    0 if expects_lengths => :add_expecting(0, column)
+    1..=2 if expects_lengths => :add_expecting(pattern, column)
     0..=4 => :add_row(pattern)
     5..=7 => :set(number, column)
     8..=10 => :add_scaled(number, pattern)
@@ -379,7 +420,8 @@ test "long runs follow the rules, and reach every way of making room" {
   (palette, capacity) = each((narrow, 25), (narrow, 50), (narrow, 80), (wide, 700), (wide, 1200))
   var rng = random.new(each(1, 2, 3))
   var trial = Trial.new(palette, capacity, List.filled_by(8, _ => random_pattern(edit rng)))
-  for _ in 0..3000 { trial.run(random_step(edit rng)) }
+  expects_lengths = each(false, true)
+  for _ in 0..3000 { trial.run(random_step(edit rng, expects_lengths)) }
 
   stats = trial.workspace.stats
   expect stats.borrows > 10 and stats.moves_to_end > 10 and stats.compressions > 10

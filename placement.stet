@@ -11,6 +11,7 @@ pub data Surroundings {
   next_size: Size,
   after_next: Size,
   last_size: Size,
+  last_room: Size = 0,  // The part of the tail that's set aside for the last row.
   tail: Size,
   free: Size,  // In the whole workspace.
 } where before + own + after_next <= free and tail <= free
@@ -58,7 +59,8 @@ pub fn choose(around: Surroundings, extra: Size) -> Choice {
   // too, and has to be worth its copying.
   surplus = around.tail - around.size - extra
   if surplus >= 0 {
-    return :to_end(headroom(max(around.size, around.last_size), surplus))
+    gap = headroom(max(around.size, around.last_size), surplus)
+    return :to_end(max(gap, min(around.last_room, surplus)))
   }
 
   // The other half goes to the end, for new rows and for those that start growing later.

@@ -47,6 +47,12 @@ test "a long row that goes to the end has slack to borrow, in proportion to its 
   expect choose(around, 1) == :to_end(504)
 }
 
+test "a row that goes to the end leaves the last row as much of its room as it can" {
+  around = Surroundings { ..hemmed_in, last_room: 100, tail: 500, free: 500 }
+  expect choose(around, 1) == :to_end(100)
+  expect choose(Surroundings { ..around, tail: 100 }, 1) == :to_end(89)
+}
+
 test share {
   10, 100, 50   => 5
   10, 100, 9    => 0

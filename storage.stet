@@ -139,6 +139,7 @@ fn Workspace.surroundings(self, row: Size) -> placement.Surroundings {
     next_size: if span.next is some(next) { @chain.spans[next].size } else { 0 },
     after_next: if span.next is some(next) { @slack(next) } else { 0 },
     last_size: @chain.spans[last].size,
+    last_room: @chain.beyond_room(last) - @chain.tail_start(),
     tail: @slack(last),
     free: @free(),
   }

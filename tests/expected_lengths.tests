@@ -99,6 +99,13 @@ test "a compression takes back the room, and later rows get theirs" {
   expect starts(workspace) == [0, 1]
 }
 
+test "a row that goes to the end begins beyond the last row's room" {
+  var workspace = expecting(40, [1, 1, 1, 20])
+  set_columns(edit workspace, 0, [1])
+  expect starts(workspace) == [1, 2, 3, 23]
+  expect workspace.stats == Stats { moves_to_end: 1, copied: 1 }
+}
+
 test "a row grows at its front into another's room only once its own slack is used up" {
   var workspace = expecting(12, [4])
   _ = workspace.add_row(ones([7, 8, 9]), 4)
