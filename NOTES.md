@@ -56,6 +56,9 @@ None.
   up to the next row. The empty rows beside that row, after its next neighbor and at the end then
   give up their places, which copies nothing and isn't counted as a move. So do those among the rows
   that a compression packs. `layout()` lists them last.
+- An empty row that has room gives up its place only if its slots are needed, for the growing row's
+  new entries or for a slide to gain half of that row's size besides. If just some of its slots are
+  needed by the row before it, it begins later instead, which isn't counted as a move.
 - An empty row that has lost its place is treated as a new one, so its next entries go at the end.
   With no room there, that compresses the workspace, even if the slots that it emptied are free.
 - The room for an expected length is slack like any other, as far as rules 2 to 4 go. A row that has

@@ -102,6 +102,11 @@ pub fn Chain.floor(self, row: Size) -> Size {
   if @spans[row].previous is some(previous) { @spans[previous].end() } else { 0 }
 }
 
+// Where the free slots after a linked row end.
+pub fn Chain.ceiling(self, row: Size, capacity: Size) -> Size {
+  if @spans[row].next is some(next) { @spans[next].start } else { capacity }
+}
+
 // Where the slots after a linked row's entries and its room begin. None is the start of the chain.
 pub fn Chain.beyond_room(self, row: Size?) -> Size {
   if row is some(at) { max(@spans[at].end(), @rooms.end(at)) } else { 0 }
@@ -173,39 +178,61 @@ pub fn Chain.finish(edit self, row: Size) {
   @spans[row].is_finished = true
 }
 
-// Unlinks the empty rows that would hide free slots from this one: those on both sides of it, those
-// after its next neighbor, and those at the end.
-pub fn Chain.unlink_empty_around(edit self, row: Size) {
+// Unlinks the empty rows that would hide free slots from one that needs `extra` more: those on both
+// sides of it, those after its next neighbor, and those at the end. One that has room stays unless
+// its slots are needed, or a single low estimate would cost every row that's still empty its room.
+pub fn Chain.unlink_empty_around(edit self, row: Size, extra: Size, capacity: Size) {
   proved require @links(row)
 
-  claim @has_same_slots(old self) and @links(row) and @hides_nothing(row)
+  claim @has_same_slots(old self) and @links(row) and @hides_nothing(row, extra, capacity)
 
-  while @spans[row].previous is some(previous) and @spans[previous].size == 0 {
+  (size, end) = (@spans[row].size, @spans[row].end() + extra)
+  while @spans[row].next is some(next) and @gives_way(next, @ceiling(next, capacity) <= end) {
+    invariant @has_same_slots(old self) and @links(row)
+
+    @unlink(next)
+  }
+
+  // An empty row that's still next just begins later, with less room.
+  if @spans[row].next is some(next) and @spans[next].size == 0 and @spans[next].start < end {
+    @place(next, end, 0)
+  }
+
+  // A slide copies the row, so it should gain slots in proportion to that.
+  wanted = if end <= @ceiling(row, capacity) { 0 } else { extra + size / 2 }
+  while @spans[row].previous is some(previous)
+      and @gives_way(previous, @nearby(row, capacity) < wanted) {
     invariant @has_same_slots(old self) and @links(row)
 
     @unlink(previous)
   }
 
-  while @spans[row].next is some(next) and @spans[next].size == 0 {
-    invariant @has_same_slots(old self) and @links(row) and not @is_empty(@spans[row].previous)
-
-    @unlink(next)
-  }
-
   while @spans[row].next is some(next)
       and @spans[next].next is some(after)
-      and @spans[after].size == 0 {
+      and @gives_way(after, @nearby(row, capacity) < wanted) {
     invariant @has_same_slots(old self) and @links(row)
-    invariant not @is_empty(@spans[row].previous) and not @is_empty(@spans[row].next)
 
     @unlink(after)
   }
 
-  while @last is some(last) and last != row and @spans[last].size == 0 {
-    invariant @has_same_slots(old self) and @links(row) and @has_solid_neighbors(row)
+  needed = if extra <= @nearby(row, capacity) { 0 } else { size + extra }
+  while @last is some(last)
+      and last != row
+      and @gives_way(last, capacity - @tail_start() < needed) {
+    invariant @has_same_slots(old self) and @links(row)
 
     @unlink(last)
   }
+}
+
+fn Chain.gives_way(self, row: Size, is_needed: Bool) -> Bool {
+  @spans[row].size == 0 and (is_needed or @rooms.end(row) <= @spans[row].start)
+}
+
+// A linked row's slack, and that of both of its neighbors.
+fn Chain.nearby(self, row: Size, capacity: Size) -> Int {
+  next = @spans[row].next else return capacity - @floor(row) - @spans[row].size
+  @ceiling(next, capacity) - @floor(row) - @spans[row].size - @spans[next].size
 }
 
 // Unlinks the empty rows from `first` on, apart from `kept`.
@@ -271,9 +298,15 @@ spec fn Chain.has_solid_neighbors(self, row: Size) -> Bool {
       or (next < @spans.size and not @is_empty(@spans[next].next)))
 }
 
-// Whether each run of free slots that the row could use ends at an entry, and not at an empty row.
-pub spec fn Chain.hides_nothing(self, row: Size) -> Bool {
-  @has_solid_neighbors(row) and (@last == row or not @is_empty(@last))
+// Whether each run of free slots that the row could use ends at an entry, and not at an empty row,
+// until a way is reached that has room for `extra` more entries.
+pub spec fn Chain.hides_nothing(self, row: Size, extra: Size, capacity: Size) -> Bool {
+  @spans[row].end() + extra <= @ceiling(row, capacity)
+    or (not @is_empty(@spans[row].next) and extra <= @nearby(row, capacity))
+    or (@has_solid_neighbors(row)
+      and (@last == row
+        or not @is_empty(@last)
+        or @tail_start() + @spans[row].size + extra <= capacity))
 }
 
 // Whether the only change from `was` is that some empty rows have been unlinked.

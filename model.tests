@@ -306,6 +306,9 @@ fn check_moves(
     stats = before.stats
   } else if was[at].start + size + extra <= next_start {
     expect moved.is_empty()
+    end = was[at].start + size + extra
+    check_rooms_kept(earlier, 0, after, room_ends)
+    check_rooms_kept(all[earlier.size + 1..], end, after, room_ends)
   } else if size + extra <= nearby {
     expect moved.all(place => place.row == row or place.row == was.get(at + 1)?.row)
     stats.borrows += 1
@@ -330,6 +333,18 @@ fn check_moves(
 
   expect now.map(place => place.row) == order
   expect after.stats == stats
+}
+
+// Those of these rows that have room beyond `taken` keep their places, and begin there at the
+// soonest.
+fn check_rooms_kept(was: [Place], taken: Int, after: Workspace, room_ends: Map<Int, Int>) {
+  now = placed_rows(after)
+  for place in was {
+    start = max(place.start, taken)
+    if room_ends.get(place.row) is some(end) and end > start {
+      expect now.any(new => new.row == place.row and new.start == start)
+    }
+  }
 }
 
 // A compression shares the spare slots among all the rows that have grown, wherever they lie, and

@@ -12,9 +12,7 @@ fn Workspace.full(self, extra: Size) -> Full {
 }
 
 fn Workspace.slack(self, row: Size) -> Size {
-  span = @chain.spans[row]
-  limit = if span.next is some(next) { @chain.spans[next].start } else { @capacity() }
-  limit - span.end()
+  @chain.ceiling(row, @capacity()) - @chain.spans[row].end()
 }
 
 // Finds room for `extra` new entries, none of which goes after more than `head` of the row's own.
@@ -112,7 +110,7 @@ fn Workspace.uncover_slack(edit self, row: Size, extra: Size) {
   proved require @has_row(row)
 
   claim @keeps_rows(old self) and @moved_nothing(old self) and @chain.links(row)
-  claim extra <= @slack(row) or @chain.hides_nothing(row)
+  claim @chain.hides_nothing(row, extra, @capacity())
   claim if (old @chain).links(row) {
     @span(row).start == (old self).span(row).start
   } else {
@@ -120,7 +118,7 @@ fn Workspace.uncover_slack(edit self, row: Size, extra: Size) {
   }
 
   if not @chain.spans[row].is_linked { @chain.link_last(row, @start_at_end(extra), 0) }
-  if extra > @slack(row) { @chain.unlink_empty_around(row) }
+  if extra > @slack(row) { @chain.unlink_empty_around(row, extra, @capacity()) }
 }
 
 // Where a row of this size begins if it's put last. That's beyond the last row's room, or as far

@@ -49,7 +49,7 @@ proof fn measures_all(
   require now.chain.spans.size == was.chain.spans.size,
     every other, span in was.chain.spans { now.chain.spans[other].size == span.size }
   require not was.chain.links(row) or now.span(row).start == was.span(row).start
-  require around == now.surroundings(row), extra <= around.own or now.chain.hides_nothing(row)
+  require around == now.surroundings(row), now.chain.hides_nothing(row, extra, now.capacity())
 
   spec nearby = around.before + around.own + around.after_next
 

@@ -83,6 +83,18 @@ test "a hub that gains an entry for every two rows that are added after it" {
   expect copies_per_entry(workspace) <= 15.0
 }
 
+test "a long row that grows through the small rooms of many empty rows" {
+  size = each(500, 20_000)
+  (before, after) = each((size, 0), (0, size), (size, size))
+  var workspace = Workspace.new(5 * size)
+  for _ in 0..before { _ = workspace.add_row(SparseRow.empty(), 1) }
+  long = SparseRow.new(List.filled_by(size, at => Column(at)), List.filled(size, 1.0))
+  for _ in 0..2 { _ = workspace.add_row(long) }
+  for _ in 0..after { _ = workspace.add_row(SparseRow.empty(), 1) }
+  for _ in 0..size { append(edit workspace, before) }
+  expect copies_per_entry(workspace) <= 4.0
+}
+
 type Count = Int where 1 <= it <= 4
 
 // Three rows last for the whole test, and the first number of `lasting` picks one of them.

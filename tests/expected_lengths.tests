@@ -125,6 +125,40 @@ test "a row still grows at its front into the slots that it has lost" {
   expect starts(workspace) == [1, 5]
 }
 
+fn empty_rows(capacity: Size, lengths: [Int]) -> Workspace {
+  var workspace = Workspace.new(capacity)
+  for length in lengths { _ = workspace.add_row(SparseRow.empty(), length) }
+  workspace
+}
+
+test "a row that outgrows its room takes just what it needs of the empty rows after it" {
+  var workspace = empty_rows(16, [4, 4, 4, 4])
+  set_columns(edit workspace, 0, [0, 1, 2, 3, 4])
+  expect starts(workspace) == [0, 5, 8, 12]
+
+  workspace.add_scaled(0, 1.0, ones([5, 6, 7, 8, 9]))
+  expect workspace.layout().map(place => place.row) == [0, 2, 3, 1]
+  expect starts(workspace) == [0, 10, 12, 16] and slacks(workspace) == [0, 2, 4, 0]
+  expect workspace.stats == Stats {}
+}
+
+test "a row borrows from an empty row's room, and the other empty rows keep theirs" {
+  var workspace = empty_rows(30, [4, 4, 4, 4, 4, 4])
+  for row in [3, 2] { set_columns(edit workspace, row, [0, 1, 2, 3]) }
+  set_columns(edit workspace, 2, [4])
+  expect starts(workspace) == [0, 4, 6, 12, 16, 20]
+  expect workspace.stats == Stats { borrows: 1, copied: 4 }
+}
+
+test "a row goes to the end in the room of empty rows, sooner than compress" {
+  var workspace = expecting(9, [1, 1, 1])
+  for _ in 0..3 { _ = workspace.add_row(SparseRow.empty(), 2) }
+  workspace.add_scaled(0, 1.0, ones([1, 2]))
+  expect workspace.layout().map(place => place.row) == [1, 2, 3, 4, 0, 5]
+  expect starts(workspace) == [1, 2, 3, 5, 6, 9]
+  expect workspace.stats == Stats { moves_to_end: 1, copied: 1 }
+}
+
 type Length = Int where 0 <= it <= 12
 type Spare = Int where 0 <= it <= 3
 
