@@ -70,6 +70,9 @@ None.
 - A row grows at its front into another's room only if its own slack is too small.
 - Room stays in the same slots when its row loses entries or slides along. A row that goes to the end
   or gives up its place loses its room, and a compression takes back every row's.
+- Estimates that are far too high could have the workspace compressed every few rows, against rule 5.
+  A compression counts as paid for once I've added entries for a quarter of the slots that were free.
+  If I'm given room and the next one comes before that, new rows get no room until that one is paid for.
 - `needed` is the exact minimum: the smallest capacity with which the same call succeeds. It leaves
   out finished rows, and is counted after each column, even where several are eliminated together.
 - A report's `stats` and `capacity` measure the run, and aren't part of the answer.

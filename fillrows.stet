@@ -151,7 +151,7 @@ pub fn Workspace.add_row(edit self, entries: SparseRow, expected_length: Int = 0
   proof keeps_column_order(@slots, roomy, row, start, size)
   @lengthen(row, start, size)
   @chain.set_grown(row, false)  // Its first entries are no sign that it'll need more.
-  if expected_length > size {
+  if expected_length > size and not @chain.rooms.is_paused() {
     @chain.rooms.set_aside(row, start + min(expected_length, @capacity() - start))
   }
 

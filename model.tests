@@ -58,6 +58,10 @@ type Trial {
   rows: Map<Int, DenseRow> = Map(),
   grown: Set<Int> = Set(),
   room_ends: Map<Int, Int> = Map(),
+  // These are about the time since the last compression.
+  has_given_room: Bool = false,
+  entries_due: Int = 0,
+  is_paused: Bool = false,
   rows_added: Int = 0,
   peak: Int = 0,
   refusals: Int = 0,
@@ -195,7 +199,8 @@ fn Trial.add_row(edit self, pattern: Pattern, expected_length: Int) {
 
   place = @workspace.layout().first_where(place => place.row == row) else return
   @rows_added += 1
-  if expected_length > entries.size() {
+  if expected_length > entries.size() and not @is_paused {
+    @has_given_room = true
     @room_ends[row] = min(place.start + expected_length, @workspace.capacity())
   }
 }
@@ -240,12 +245,19 @@ fn Trial.change(edit self, row: Int, wanted: DenseRow, call: fn(edit Workspace) 
   if extra > 0 and @rows.has(row) { @grown.add(row) }
   @rows[row] = wanted
   check_moves(before, @workspace, row, extra, @grown, @room_ends)
-  @take_back_rooms(before.stats, row)
+  @take_back_rooms(before, row)
+  @entries_due -= extra
+  if @entries_due <= 0 { @is_paused = false }
 }
 
-fn Trial.take_back_rooms(edit self, was: Stats, row: Int) {
-  if @workspace.stats.compressions > was.compressions { @room_ends.clear() }
-  if @workspace.stats.moves_to_end > was.moves_to_end { _ = @room_ends.swap_remove(row) }
+fn Trial.take_back_rooms(edit self, before: Workspace, row: Int) {
+  if @workspace.stats.compressions > before.stats.compressions {
+    @room_ends.clear()
+    @is_paused = replace(edit @has_given_room, false) and @entries_due > 0
+    @entries_due = (before.capacity() - before.used) / 4
+  }
+
+  if @workspace.stats.moves_to_end > before.stats.moves_to_end { _ = @room_ends.swap_remove(row) }
   places = placed_rows(@workspace)
   @room_ends.retain((number, _) => places.any(place => place.row == number))
   for at in 1..places.size {

@@ -3,8 +3,12 @@
 // It's kept apart from the spans, so that it costs other rows no memory and can all be taken back
 // at once.
 
-// Holds the slot where each row's room ends, for the rows from `first_row` on.
-pub type Rooms { first_row: Size = 0, ends: List<Size> = [] }
+pub type Rooms {
+  first_row: Size = 0,
+  ends: List<Size> = [],  // The slot where each row's room ends, from `first_row` on.
+  owed: Size = 0,  // The entries still to be gained before the last compression is paid for.
+  was_early: Bool = false,  // Whether that one took back room before the one before was paid for.
+}
 
 pub fn Rooms.new() -> Rooms { Rooms {} }
 
@@ -23,4 +27,16 @@ pub fn Rooms.cut(edit self, row: Size, slot: Size) {
   if slot < @end(row) { @ends[row - @first_row] = slot }
 }
 
-pub fn Rooms.clear(edit self) { @ends.clear() }
+// Takes back all the room, for a compression of a workspace that has this many free slots.
+pub fn Rooms.take_back(edit self, free: Size) {
+  @was_early = @owed > 0 and not @ends.is_empty()
+  @owed = free / 4
+  @ends.clear()
+}
+
+pub fn Rooms.note_gain(edit self, entries: Size) { @owed = max(0, @owed - entries) }
+
+// Estimates that are far too high would use up the end every few rows, and each time the whole
+// workspace would be compressed. So after a compression that comes early, they're ignored for a
+// while.
+pub fn Rooms.is_paused(self) -> Bool { @was_early and @owed > 0 }

@@ -77,7 +77,7 @@ fn Workspace.make_room(edit self, row: Size, extra: Size) -> Size {
     :compress(spare) => {
       first = @compress(row, extra, spare)
       @chain.unlink_empty_from(first, row)  // Or each compression would pass over them again.
-      @chain.rooms.clear()
+      @chain.rooms.take_back(@free())
     }
     :refuse => panic("the entries were found to fit")
   }
@@ -100,6 +100,7 @@ fn Workspace.lengthen(edit self, row: Size, start: Size, extra: Size) {
   }
 
   @chain.place(row, start, @chain.spans[row].size + extra)
+  @chain.rooms.note_gain(extra)
   @used += extra
   @peak = max(@peak, @used)
 }

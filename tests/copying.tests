@@ -8,11 +8,11 @@ import fillrows { Column, SparseRow, Workspace }
 import ../bench/grid { Numbering }
 import ../elimination
 
-fn workspace_of(capacity: Size, row_sizes: [Int]) -> Workspace {
+fn workspace_of(capacity: Size, row_sizes: [Int], expected_length: Int = 0) -> Workspace {
   var workspace = Workspace.new(capacity)
   for size in row_sizes {
     columns = List.filled_by(size, at => Column(at))
-    _ = workspace.add_row(SparseRow.new(columns, List.filled(size, 1.0)))
+    _ = workspace.add_row(SparseRow.new(columns, List.filled(size, 1.0)), expected_length)
   }
 
   workspace
@@ -95,6 +95,32 @@ test "a long row that grows through the small rooms of many empty rows" {
   expect copies_per_entry(workspace) <= 4.0
 }
 
+test "rows whose expected lengths are far too high" {
+  rows = each(500, 10_000)
+  expected_length = each(30, 100, rows, Int.max_value())
+  var workspace = Workspace.new(rows * 13), rng = random.new(1)
+  for _ in 0..rows {
+    row = workspace.add_row(SparseRow.empty(), expected_length)
+    for _ in 0..=rng.below(19) { append(edit workspace, row) }
+  }
+
+  expect copies_per_entry(workspace) <= 15.0 and workspace.stats.compressions <= 20
+}
+
+test "such rows that pass through, beside rows that have grown" {
+  rows = each(500, 10_000)
+  var workspace = workspace_of(rows * 5, List.filled(rows, 0))
+  for row in 0..4 * rows { append(edit workspace, row / 4) }
+
+  passing = SparseRow.new([0], [1.0])
+  var previous = workspace.add_row(passing)
+  for _ in 0..rows {
+    _ = workspace.finish(replace(edit previous, workspace.add_row(passing, rows / 3)))
+  }
+
+  expect workspace.stats.compressions <= 20
+}
+
 type Count = Int where 1 <= it <= 4
 
 // Three rows last for the whole test, and the first number of `lasting` picks one of them.
@@ -116,11 +142,16 @@ test "rows that grow and arrive in any pattern, with any room to spare" (
   sizes = start_long.map(is_long => if is_long { rounds } else { 0 })
   empty_rows = rounds * pattern.count(growth => growth is :empty_row(_))
   entries = sizes.sum() + rounds * pattern.sum(growth => growth.entries())
-  var workspace = workspace_of(entries * each(125, 5000) / 100, sizes + List.filled(empty_rows, 0))
+  (percent, expected_length) = (each(125, 5000), each(0, 2, 3 * rounds))
+  row_sizes = sizes + List.filled(empty_rows, 0)
+  var workspace = workspace_of(entries * percent / 100, row_sizes, expected_length)
   var next_empty = sizes.size, newest = 0
   for _ in 0..rounds {
     for growth in pattern {
-      if growth is :new_row(_) { newest = workspace.add_row(SparseRow.empty()) }
+      if growth is :new_row(_) {
+        newest = workspace.add_row(SparseRow.empty(), expected_length)
+      }
+
       if growth is :empty_row(_) { (newest, next_empty) = (next_empty, next_empty + 1) }
       row = if growth is :lasting(number, _) { Int(number) % sizes.size } else { newest }
       for _ in 0..growth.entries() { append(edit workspace, row) }

@@ -99,6 +99,16 @@ test "a compression takes back the room, and later rows get theirs" {
   expect starts(workspace) == [0, 1]
 }
 
+test "after two compressions in quick succession, no room is given until the second is paid for" {
+  var workspace = expecting(45, [99, 1, 99, 1, 99, 99])
+  expect starts(workspace) == [0, 1, 2, 3, 4, 5] and workspace.stats.compressions == 2
+
+  // It had 41 free slots, and so has to gain ten entries.
+  _ = workspace.add_row(ones([0, 1, 2, 3, 4, 5, 6]), 9)
+  for _ in 0..2 { _ = workspace.add_row(ones([0]), 9) }
+  expect starts(workspace)[6..] == [6, 13, 22]
+}
+
 test "a row that goes to the end begins beyond the last row's room" {
   var workspace = expecting(40, [1, 1, 1, 20])
   set_columns(edit workspace, 0, [1])
