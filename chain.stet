@@ -140,9 +140,12 @@ pub fn Chain.link_last(edit self, row: Size, start: Size, size: Size) {
 pub fn Chain.place(edit self, row: Size, start: Size, size: Size) {
   proved require @has_space(row, start, size)
 
+  if start < @spans[row].start and @spans[row].previous is some(previous) {
+    @rooms.cut(previous, start)
+  }
+
   @spans[row].start = start
   @spans[row].size = size
-  if @spans[row].previous is some(previous) { @rooms.cut(previous, start) }
 }
 
 pub fn Chain.set_grown(edit self, row: Size, has_grown: Bool) {

@@ -54,6 +54,12 @@ fn Workspace.find_room(edit self, row: Size, extra: Size, head: Size) -> (Size, 
     return (span.start - extra, head)
   }
 
+  // Most calls end here, and so needn't measure the row's surroundings.
+  if span.is_linked and extra <= @slack(row) {
+    @chain.set_grown(row, true)
+    return (span.start, span.size)
+  }
+
   (@make_room(row, extra), span.size)
 }
 
