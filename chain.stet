@@ -185,27 +185,66 @@ pub fn Chain.finish(edit self, row: Size) {
 // sides of it, those after its next neighbor, and those at the end. One that has room stays unless
 // its slots are needed, or a single low estimate would cost every row that's still empty its room.
 pub fn Chain.unlink_empty_around(edit self, row: Size, extra: Size, capacity: Size) {
-  proved require @links(row)
+  proved require @links(row) and @ends_by(none, capacity)
 
-  claim @has_same_slots(old self) and @links(row) and @hides_nothing(row, extra, capacity)
+  claim @has_same_slots(old self, row) and @ends_by(none, capacity)
+  claim @hides_nothing(row, extra, capacity)
 
   (size, end) = (@spans[row].size, @spans[row].end() + extra)
+  @clear_path(row, end, capacity)
+
+  // A slide copies the row, so it should gain slots in proportion to that.
+  @unlink_empty_beside(
+    row,
+    if end <= @ceiling(row, capacity) { 0 } else { extra + size / 2 },
+    capacity,
+  )
+
+  needed = if extra <= @nearby(row, capacity) { 0 } else { size + extra }
+  spec was = self
+  while @last is some(last)
+      and last != row
+      and @gives_way(last, capacity - @tail_start() < needed) {
+    invariant @has_same_slots(old self, row) and @ends_by(none, capacity)
+    invariant @has_no_less_than(was, row, capacity)
+    invariant not was.has_solid_neighbors(row) or @has_solid_neighbors(row)
+
+    @unlink(last)
+  }
+}
+
+// Gets the empty rows that follow this one out of its way, as far as `end`.
+fn Chain.clear_path(edit self, row: Size, end: Size, capacity: Size) {
+  proved require @links(row) and @ends_by(none, capacity)
+
+  claim @has_same_slots(old self, row) and @ends_by(none, capacity)
+  claim end <= @ceiling(row, capacity) or not @is_empty(@spans[row].next)
+
   while @spans[row].next is some(next) and @gives_way(next, @ceiling(next, capacity) <= end) {
-    invariant @has_same_slots(old self) and @links(row)
+    invariant @has_same_slots(old self, row) and @ends_by(none, capacity)
 
     @unlink(next)
   }
 
-  // An empty row that's still next just begins later, with less room.
+  // One that's still there just begins later, with less room.
   if @spans[row].next is some(next) and @spans[next].size == 0 and @spans[next].start < end {
     @place(next, end, 0)
   }
+}
 
-  // A slide copies the row, so it should gain slots in proportion to that.
-  wanted = if end <= @ceiling(row, capacity) { 0 } else { extra + size / 2 }
+// Unlinks the empty rows before this one and after its next neighbor, to have `wanted` slots
+// nearby.
+fn Chain.unlink_empty_beside(edit self, row: Size, wanted: Size, capacity: Size) {
+  proved require @links(row) and @ends_by(none, capacity)
+
+  claim @has_same_slots(old self, row) and @ends_by(none, capacity)
+  claim @has_no_less_than(old self, row, capacity)
+  claim @nearby(row, capacity) >= wanted or @is_empty(@spans[row].next) or @has_solid_neighbors(row)
+
   while @spans[row].previous is some(previous)
       and @gives_way(previous, @nearby(row, capacity) < wanted) {
-    invariant @has_same_slots(old self) and @links(row)
+    invariant @has_same_slots(old self, row) and @ends_by(none, capacity)
+    invariant @has_no_less_than(old self, row, capacity)
 
     @unlink(previous)
   }
@@ -213,18 +252,11 @@ pub fn Chain.unlink_empty_around(edit self, row: Size, extra: Size, capacity: Si
   while @spans[row].next is some(next)
       and @spans[next].next is some(after)
       and @gives_way(after, @nearby(row, capacity) < wanted) {
-    invariant @has_same_slots(old self) and @links(row)
+    invariant @has_same_slots(old self, row) and @ends_by(none, capacity)
+    invariant @has_no_less_than(old self, row, capacity)
+    invariant @nearby(row, capacity) >= wanted or not @is_empty(@spans[row].previous)
 
     @unlink(after)
-  }
-
-  needed = if extra <= @nearby(row, capacity) { 0 } else { size + extra }
-  while @last is some(last)
-      and last != row
-      and @gives_way(last, capacity - @tail_start() < needed) {
-    invariant @has_same_slots(old self) and @links(row)
-
-    @unlink(last)
   }
 }
 
@@ -242,11 +274,17 @@ fn Chain.nearby(self, row: Size, capacity: Size) -> Int {
 pub fn Chain.unlink_empty_from(edit self, first: Size, kept: Size) {
   proved require @links(kept)
 
-  claim @has_same_slots(old self) and @links(kept) and @has_same_ranks(old self)
+  claim @has_same_slots(old self, kept) and @has_same_ranks(old self)
+  claim every row, span in @spans {
+    not span.is_linked or span.start == (old self).spans[row].start
+  }
 
   var cursor: Size? = first
   while cursor is some(row) {
-    invariant @has_same_slots(old self) and @links(kept) and @has_same_ranks(old self)
+    invariant @has_same_slots(old self, kept) and @has_same_ranks(old self)
+    invariant every other, span in @spans {
+      not span.is_linked or span.start == (old self).spans[other].start
+    }
 
     cursor = @spans[row].next
     if row != kept and @spans[row].size == 0 { @unlink(row) }
@@ -293,6 +331,13 @@ spec fn Chain.is_empty(self, row: Size?) -> Bool {
   row is some(at) and at < @spans.size and @spans[at].size == 0
 }
 
+// Whether the row has no less slack near it than in `was`, and any next row with entries still.
+spec fn Chain.has_no_less_than(self, was: Chain, row: Size, capacity: Size) -> Bool {
+  @ceiling(row, capacity) >= was.ceiling(row, capacity)
+    and @nearby(row, capacity) >= was.nearby(row, capacity)
+    and (was.is_empty(was.spans[row].next) or not @is_empty(@spans[row].next))
+}
+
 spec fn Chain.has_solid_neighbors(self, row: Size) -> Bool {
   row < @spans.size
     and not @is_empty(@spans[row].previous)
@@ -312,14 +357,17 @@ pub spec fn Chain.hides_nothing(self, row: Size, extra: Size, capacity: Size) ->
         or @tail_start() + @spans[row].size + extra <= capacity))
 }
 
-// Whether the only change from `was` is that some empty rows have been unlinked.
-pub spec fn Chain.has_same_slots(self, was: Chain) -> Bool {
+// Whether the only change from `was` is that some empty rows, other than `kept`, have been unlinked
+// or begin later.
+pub spec fn Chain.has_same_slots(self, was: Chain, kept: Size) -> Bool {
   @spans.size == was.spans.size
+    and @links(kept)
+    and @spans[kept].start == was.spans[kept].start
     and every row in 0..@spans.size { @spans[row].is_as(was.spans[row]) }
 }
 
 spec fn Span.is_as(self, was: Span) -> Bool {
   @size == was.size
     and @is_finished == was.is_finished
-    and (not @is_linked or (was.is_linked and @start == was.start))
+    and (not @is_linked or (was.is_linked and (@size == 0 or @start == was.start)))
 }

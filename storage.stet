@@ -79,10 +79,15 @@ fn Workspace.make_room(edit self, row: Size, extra: Size) -> Size {
   match placement.choose(around, extra) {
     :stay => {}
     :borrow(down, up) => @borrow(row, down, up)
-    :to_end(gap) => @move_to_end(row, gap)
+    :to_end(gap) => {
+      @move_to_end(row, gap)
+      prove @chain.spans[row].next is none
+    }
     :compress(spare) => {
       first = @compress(row, extra, spare)
+      spec packed = @chain
       @chain.unlink_empty_from(first, row)  // Or each compression would pass over them again.
+      prove @chain.ceiling(row, @capacity()) >= packed.ceiling(row, @capacity())
       @chain.rooms.take_back(@free())
     }
     :refuse => panic("the entries were found to fit")
