@@ -97,6 +97,7 @@ pub data Place { row: Size, start: Size, size: Size, slack: Size }
 pub fn Workspace.new(capacity: Size) -> Workspace {
   claim result.capacity() == capacity and result.rows_added() == 0
   claim every row: Int { not result.has_row(row) }
+  claim result.is_undisturbed() and result.total_allotted() == 0
 
   Workspace { slots: Slots.new(capacity) }
 }
@@ -139,6 +140,9 @@ pub fn Workspace.add_row(edit self, entries: SparseRow, expected_length: Int = 0
 
   claim if succeeds { @holds(result, entries) }
   claim if succeeds { @grew_by_the_rules(old self, result, entries.size()) }
+  claim if succeeds {
+    @added_by_the_rules(old self, result, max(entries.size(), expected_length))
+  }
 
   size = entries.size()
   if size > @free() { fail @full(size) }
@@ -151,6 +155,8 @@ pub fn Workspace.add_row(edit self, entries: SparseRow, expected_length: Int = 0
   proof keeps_column_order(@slots, roomy, row, start, size)
   @lengthen(row, start, size)
   @chain.set_grown(row, false)  // Its first entries are no sign that it'll need more.
+  prove if (old self).can_append(row, size) { @appended(old self, row) }
+  prove @added_by_the_rules(old self, row, size)
   if expected_length > size and not @chain.rooms.is_paused() {
     @chain.rooms.set_aside(row, start + min(expected_length, @capacity() - start))
   }
@@ -195,6 +201,7 @@ pub fn Workspace.set(edit self, row: Int, column: Column, value: F64) fails Full
   claim @has_row(row) and @keeps_others(old self, row)
   claim if succeeds { @grew_by_the_rules(old self, row, @used - old @used) }
   claim if succeeds { @kept_start_by_the_rules(old self, row, @used - old @used) }
+  claim if succeeds { @filled_by_the_rules(old self, row) }
   claim if succeeds { @columns(row) == columns[..from] + [column] + columns[to..] }
   claim if succeeds {
     identical(@values(row), values[..from] + [value] + values[to..])
@@ -229,6 +236,7 @@ pub fn Workspace.add_scaled(edit self, row: Int, factor: F64, added: SparseRow) 
   claim @has_row(row) and @keeps_others(old self, row)
   claim if succeeds { @grew_by_the_rules(old self, row, fill) }
   claim if succeeds { @kept_start_by_the_rules(old self, row, fill) }
+  claim if succeeds { @filled_by_the_rules(old self, row) }
   claim if succeeds {
     every column: Column {
       term = value_of(added.columns, added.values, column)

@@ -17,6 +17,10 @@ pub fn Rooms.end(self, row: Size) -> Size { @ends.get(row - @first_row) else 0 }
 
 // Rows have to be given their room in the order of their numbers.
 pub fn Rooms.set_aside(edit self, row: Size, end: Size) {
+  claim every other: Size {
+    @end(other) == if other == row { end } else { (old self).end(other) }
+  }
+
   if @ends.is_empty() { @first_row = row }
   @ends.grow_to(row - @first_row + 1, 0)
   @ends[row - @first_row] = end

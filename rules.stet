@@ -101,3 +101,47 @@ spec fn Workspace.kept_order(self, was: Workspace, row: Int) -> Bool {
     span.size == 0 or (@span(other).start < @span(row).start) == (span.start < was.span(row).start)
   }
 }
+
+// The slots that the row has to itself, for its entries and its room.
+pub spec fn Workspace.allotted(self, row: Size) -> Int {
+  @chain.beyond_room(row) - @span(row).start
+}
+
+// The slots up to the end of the last row's room.
+pub spec fn Workspace.total_allotted(self) -> Int { @chain.beyond_room(@chain.last) }
+
+// Whether it's like a new workspace whose rows have all had their room, and kept within it. Each
+// then begins just where the room of the one before it ends.
+pub spec fn Workspace.is_undisturbed(self) -> Bool {
+  not @chain.rooms.is_paused()
+    and (every row: Size { row < @rows_added() or @chain.rooms.end(row) == 0 })
+    and every row, span in @chain.spans {
+      span.is_linked
+        and span.start == @chain.beyond_room(span.previous)
+        and @chain.beyond_room(row) <= @capacity()
+    }
+}
+
+// Whether nothing was copied, and each row of `was`, even an empty one, has the slots that it had.
+pub spec fn Workspace.keeps_allotments(self, was: Workspace) -> Bool {
+  @stats == was.stats and @is_undisturbed() and every row, span in was.chain.spans {
+    @span(row).start == span.start and @allotted(row) == was.allotted(row)
+  }
+}
+
+// Whether a row that has stayed within its room, in an undisturbed workspace, has filled in place.
+pub spec fn Workspace.filled_by_the_rules(self, was: Workspace, row: Size) -> Bool {
+  if was.is_undisturbed() and @span(row).size <= was.allotted(row) {
+    @keeps_allotments(was) and @total_allotted() == was.total_allotted()
+  }
+}
+
+// Whether a row that fits at the end of an undisturbed workspace was given `length` slots there.
+pub spec fn Workspace.added_by_the_rules(self, was: Workspace, row: Size, length: Int) -> Bool {
+  if was.is_undisturbed() and was.total_allotted() + length <= was.capacity() {
+    @keeps_allotments(was)
+      and @span(row).start == was.total_allotted()
+      and @allotted(row) == length
+      and @total_allotted() == was.total_allotted() + length
+  }
+}

@@ -44,6 +44,14 @@ fn Workspace.find_room(edit self, row: Size, extra: Size, head: Size) -> (Size, 
     result.0 == (old self).span(row).start or 3 * head < @span(row).size
   }
 
+  claim if succeeds
+      and (old self).is_undisturbed()
+      and @span(row).size + extra <= (old self).allotted(row) {
+    result.0 == (old self).span(row).start
+      and @keeps_places(old self)
+      and @chain.last == (old @chain).last
+  }
+
   if extra > @free() { fail @full(extra) }
 
   span = @chain.spans[row]
@@ -70,6 +78,7 @@ fn Workspace.make_room(edit self, row: Size, extra: Size) -> Size {
   claim @grew_by_the_rules(old self, row, extra) and @keeps_rows(old self)
   claim @chain.links(row) and result == @chain.spans[row].start and @slack(row) >= extra
   claim if (old self).fits_in_place(row, extra) { result == (old self).span(row).start }
+  claim if (old self).can_append(row, extra) { @appended(old self, row) }
 
   @uncover_slack(row, extra)
   @chain.set_grown(row, true)
@@ -110,6 +119,10 @@ fn Workspace.lengthen(edit self, row: Size, start: Size, extra: Size) {
     other == row or identical(span, (old @chain).spans[other])
   }
 
+  claim if start == (old self).span(row).start {
+    @keeps_places(old self) and @chain.last == (old @chain).last
+  }
+
   @chain.place(row, start, @chain.spans[row].size + extra)
   @chain.rooms.note_gain(extra)
   @used += extra
@@ -123,6 +136,7 @@ fn Workspace.uncover_slack(edit self, row: Size, extra: Size) {
 
   claim @keeps_rows(old self) and @moved_nothing(old self) and @chain.links(row)
   claim @chain.hides_nothing(row, extra, @capacity())
+  claim if (old self).can_append(row, extra) { @appended(old self, row) and extra <= @slack(row) }
   claim if (old @chain).links(row) {
     @span(row).start == (old self).span(row).start
   } else {

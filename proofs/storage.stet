@@ -136,3 +136,28 @@ spec fn Packing.has_moved(
       }
     }
 }
+
+// Whether the rows that were linked in `was` begin where they did, after the same rows, and every
+// row's room ends where it did.
+spec fn Workspace.keeps_places(self, was: Workspace) -> Bool {
+  @stats == was.stats
+    and (was.chain.rooms.is_paused() or not @chain.rooms.is_paused())
+    and (every row: Size { @chain.rooms.end(row) == was.chain.rooms.end(row) })
+    and every row, span in was.chain.spans {
+      now = @span(row)
+      not span.is_linked
+        or (now.is_linked and now.start == span.start and now.previous == span.previous)
+    }
+}
+
+// Whether the row had no place, and is now last, just beyond the room of the row that was.
+spec fn Workspace.appended(self, was: Workspace, row: Size) -> Bool {
+  @keeps_places(was)
+    and @chain.last == row
+    and @span(row).previous == was.chain.last
+    and @span(row).start == was.total_allotted()
+}
+
+spec fn Workspace.can_append(self, row: Size, size: Int) -> Bool {
+  not @chain.links(row) and @total_allotted() + size <= @capacity()
+}
