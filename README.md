@@ -41,7 +41,7 @@ fn main() {
 
 | Call on a `Workspace` | What it does |
 |-|-|
-| `add_row(entries)` | Stores a row and returns its number, counting from 0. |
+| `add_row(entries, expected_length)` | Stores a row and returns its number, counting from 0. The expected length is optional (see below). |
 | `columns(row)`, `values(row)`, `get(row, column)` | Read a row where it lies. Its values can be edited there. |
 | `set(row, column, value)`, `remove(row, column)` | Change one entry. |
 | `add_scaled(row, factor, entries)` | Adds a multiple of another row, with its fill. |
@@ -58,6 +58,39 @@ it goes. `report.needed` is the smallest capacity that works, and `report.finish
 size of the triangular factor, which is kept outside the workspace.
 
 demo/main.stet draws the workspace as its rows grow. Build it with `stet build demo/main.stet -o tmp/demo`.
+
+## Assembling a matrix
+
+If you know how long a row will get, say so as you add it. That much room is set aside, counting the
+entries that it starts with. Later rows begin beyond that room, and the row fills where it lies.
+
+```stet
+import you/fillrows { Column, SparseRow, Workspace }
+
+fn main() {
+  // Two springs join three unknowns. A row has an entry for its own, and one for each spring there.
+  lengths = [2, 3, 2]
+  var workspace = Workspace.new(lengths.sum())
+  for length in lengths { _ = workspace.add_row(SparseRow.empty(), expected_length: length) }
+
+  for left in [Column(1), 0] {
+    workspace.add_scaled(left, 5.0, SparseRow.new([left, left + 1], [1.0, -1.0]))
+    workspace.add_scaled(left + 1, 5.0, SparseRow.new([left, left + 1], [-1.0, 1.0]))
+  }
+
+  Console.print("{workspace.values(1)} copied {workspace.stats.copied}")  // [-5, 10, -5] copied 0
+}
+```
+
+In a new workspace with slots for every row's length, nothing is moved, in whatever order the entries
+come. bench/assembly.stet adds the shuffled members of a frame of 60,600 unknowns to just enough
+slots. That takes 0.1 s with the lengths. Without them it takes 0.8 s, and copies 45 million entries.
+
+The length is only an estimate, and a row may stay shorter or grow longer. Its room shows as slack in
+`layout()`, isn't counted in `used` or `peak`, and never gets a call refused. A row gets as much as
+there is at the end, a neighbor that runs short may borrow it, and a compression takes it all back.
+If estimates that are far too high keep forcing compressions, they're ignored for a while (see
+NOTES.md).
 
 ## Planning a solve
 
@@ -203,6 +236,12 @@ Proved of every workspace, and of elimination's own calls on one too:
   entries, so empty rows can't hide any. An empty row that has given up its place is treated as a
   new one (see NOTES.md).
 - A call is refused exactly when the entries would outnumber the slots, and then nothing changes.
+- All of that holds whatever the expected lengths are, so they change no row's entries or number.
+
+Proved of a new workspace, so long as the expected lengths fit in it and it's only changed by
+`add_row`, and by `set` and `add_scaled` within those lengths:
+- Each row begins just where the room of the one before it ends. None of those calls changes any
+  row's start or copies anything, in whatever order they're made.
 
 Also proved:
 - Given the free space around a row, the choice among the four moves follows the list at the top
@@ -233,7 +272,10 @@ Checked at run time, with a panic:
 Only tested:
 - The limits on copying (tests/copying.tests), and on the time for long rows and for many empty ones
   (tests/work.tests and elimination.tests).
-- When an empty row gives up its place. The claims put no limit on that.
+- When an empty row gives up its place, outside such a new workspace. The claims put no limit on that.
+- What becomes of the room for an expected length in any other workspace, as when a row outgrows its
+  own or the lengths don't fit (tests/expected_lengths.tests and model.tests). test/assembly.sh checks
+  the large frame's moves, entries and time.
 - The counts in `stats`, `peak`, `layout()`, the numbers in a `Full`, and how a compression shares
   out slack. model.tests compares these, and the rules above, with a plain model after each call. It
   makes elimination's calls too, with long rows and the largest columns.
