@@ -281,7 +281,6 @@ pub fn Chain.unlink_empty_from(edit self, first: Size, kept: Size) {
 
   var cursor: Size? = first
   while cursor is some(row) {
-    invariant @has_same_slots(old self, kept) and @has_same_ranks(old self)
     invariant every other, span in @spans {
       not span.is_linked or span.start == (old self).spans[other].start
     }

@@ -149,10 +149,8 @@ pub fn Workspace.add_row(edit self, entries: SparseRow, expected_length: Int = 0
 
   row = @chain.add()
   start = @make_room(row, size)
-  spec roomy = self
   @slots.columns[start..start + size].copy_from(entries.columns)
   @slots.values[start..start + size].copy_from(entries.values)
-  proof keeps_column_order(@slots, roomy, row, start, size)
   @lengthen(row, start, size)
   @chain.set_grown(row, false)  // Its first entries are no sign that it'll need more.
   prove if (old self).can_append(row, size) { @appended(old self, row) }
