@@ -172,8 +172,9 @@ It may be from 0 up to, but not including, 1, and anything else fails with `:inv
 0, only a zero pivot is refused.
 
 No rule can always tell, and this one can err either way:
-- A very large structure that's free to turn can still get through, with meaningless displacements.
-  A frame of 100 bays and 200 storeys on one pin had a pivot of 1.3e-9 of its scale.
+- A structure that's free to turn can still get through, with meaningless displacements. A frame of
+  100 bays and 200 storeys on one pin had a pivot of 1.3e-9 of its scale. Some small ones get through
+  too, such as 16 bays and 15 storeys in millimeters, or 1 bay and 31 storeys by a plan.
 - A sound structure whose stiffnesses differ by some ten orders of magnitude can be refused.
 
 ## How fast it is
@@ -217,65 +218,70 @@ row in rising order of columns, or in one call. NOTES.md has the ways of growing
 
 ## What's proved, and what's only tested
 
-The proofs are about calls that return. That a valid call ends, and doesn't panic, is only tested.
+What's proved is how rows are stored, and how a plan numbers the unknowns. That a solve's answers
+are right is only tested, and so is every limit on time or copying. The proofs are about calls that
+return: that a valid call ends, and doesn't panic, is only tested too.
 
-Proved of every workspace, and of elimination's own calls on one too:
-- Rows never overlap, and each is always in column order. That includes a panel's pivot rows as
-  they leave. The links, `used` and the count of rows that have grown all agree with the rows.
+Proved of every workspace, including the one that a solve uses:
+- Rows never overlap, each is always in column order, and `used` is the number of their entries.
 - A borrow, a move to the end and a compression keep every row's entries to the last bit, and leave
-  the growing row the room that it needs.
+  the growing row the slots that it needs.
 - `add_row`, `set`, `add_scaled`, `remove` and `finish` do just what they say to their own row, and
   change no entry of another. `get` returns what's stored, and `enlarge` changes no entry.
+- A call is refused exactly when the entries would outnumber the slots, and then nothing changes.
 - Rows are numbered from 0, and no number is skipped or used twice. Only `enlarge` changes the
   capacity.
-- If a row has enough free slots right after it, it grows where it lies, and no other row moves. It
-  keeps its start, unless all of its new entries are in its first third, when it may keep its end.
-- If a row has enough free slots with those of its neighbors, it doesn't go to the end. Then, or if
-  it would fit at the end, there's no compression, and no entries move but its own and its next
-  neighbor's. Removing or finishing moves no other row. rules.stet says all this by which slots hold
-  entries, so empty rows can't hide any. An empty row that has given up its place is treated as a
-  new one (see NOTES.md).
-- A call is refused exactly when the entries would outnumber the slots, and then nothing changes.
+- If a row has enough free slots right after it, no other row moves. It keeps its start too, unless
+  all of its new entries are in its first third, when it may grow at its front instead.
+- If a row has enough free slots with those of its neighbors, it doesn't go to the end.
+- If it has those, or would fit at the end, there's no compression, and no entries move but its own
+  and its next neighbor's.
+- Removing an entry or finishing a row moves no other row.
 - All of that holds whatever the expected lengths are, so they change no row's entries or number.
 
-Proved of a new workspace, so long as the expected lengths fit in it and it's only changed by
-`add_row`, and by `set` and `add_scaled` within those lengths:
-- Each row begins just where the room of the one before it ends. None of those calls changes any
-  row's start or copies anything, in whatever order they're made.
+In those rules, a slot is free if it holds no entry, and an empty row doesn't count as a neighbor. An
+empty row may also lose its place, and then its next entries go at the end, like a new row's. When
+that happens is only tested (see NOTES.md).
 
-Also proved:
-- Given the free space around a row, the choice among the four moves follows the list at the top
-  exactly. That a row does grow at its front when it may is only tested.
-- Given rising runs of columns to add to a row, the gaps that are planned hold just the columns that
-  it lacks. Opening them keeps the row in order, and each value with its column. Picking the runs
-  for a panel's rows, and handing each row its own plan, are only tested.
-- A `SparseRow` has one value for each column, and its columns rise. Any such lists are accepted.
+Proved of an assembly, where a new workspace has slots for every row's expected length, and you only
+add rows and fill them up to those lengths, by `set` and `add_scaled`:
+- Each row begins just where the room of the one before it ends.
+- No row moves or loses its place, and `stats` stays at 0, in whatever order the entries come. A new
+  entry still shifts the later ones in its own row.
 
 Proved of plans:
-- A plan's order names each unknown exactly once. A given order is accepted just if it does so and
-  the matrix is square, and is then used as it is.
-- `Plan.new` accepts just the square matrices. The factor's size that it gives is smaller than the one
-  that `Plan.with_order` gives for your numbering, or else your numbering is kept. That those sizes
-  are right is only tested.
-- The pattern is just the stored places, their mirror images and the diagonal. A matrix is only
-  solved if it's of the plan's size and within that pattern.
-- Elimination is given your capacity, and your matrix and right side in the plan's order, to the last
-  bit. Each of its unknowns comes back under your own number.
+- A plan's order names each unknown exactly once. Your own order is accepted exactly when it does so
+  and the matrix is square, and is then used as it is.
+- `Plan.new` accepts every square matrix, and no other. It keeps your numbering unless its own order
+  has a smaller `factor_size()`. That those sizes are right is only tested.
+- The pattern is just the stored places, their mirror images and the diagonal. A matrix of another
+  size, or with an entry outside the pattern, is never solved. That one which fits is accepted is
+  only tested.
+- A planned solve uses your capacity, and puts your matrix and right side in the plan's order without
+  changing a bit. Each unknown comes back under your own number. That it uses your tolerance, and
+  takes its pivots on the diagonal, is only tested.
+
+Also proved:
+- A `SparseRow` has one value for each column, and its columns rise. Any such lists are accepted.
+- Given the free slots around a row, the choice among the four moves follows the list at the top
+  exactly. That a row does grow at its front when it may is only tested.
+- When a panel adds columns to a row, it finds just those that the row lacks, and opening gaps for
+  them keeps each value with its column. That the panel gives these two steps the right columns and
+  the right row is only tested.
 
 Checked at run time, with a panic:
 - That the order which `Plan.new` finds names each unknown exactly once. The proof rests on this
   check, and not on the search being right.
-- That a plan's gaps fit between the row's columns, each time that a panel grows a row. The proof
-  of column order rests on this, and not on the plan being right.
+- That the columns which a panel adds to a row fit between the row's own. The proof of column order
+  rests on this check.
 - Indexes, overflow, and the order of a row's columns when `finish` returns it.
 
 Only tested:
 - The limits on copying (tests/copying.tests), and on the time for long rows and for many empty ones
   (tests/work.tests and elimination.tests).
-- When an empty row gives up its place, outside such a new workspace. The claims put no limit on that.
-- What becomes of the room for an expected length in any other workspace, as when a row outgrows its
-  own or the lengths don't fit (tests/expected_lengths.tests and model.tests). test/assembly.sh checks
-  the large frame's moves, entries and time.
+- What becomes of a row's room outside such an assembly, as when a row outgrows its own or the
+  lengths don't fit (tests/expected_lengths.tests and model.tests). test/assembly.sh checks the large
+  frame's moves, entries and time.
 - The counts in `stats`, `peak`, `layout()`, the numbers in a `Full`, and how a compression shares
   out slack. model.tests compares these, and the rules above, with a plain model after each call. It
   makes elimination's calls too, with long rows and the largest columns.
