@@ -219,8 +219,8 @@ row in rising order of columns, or in one call. NOTES.md has the ways of growing
 ## What's proved, and what's only tested
 
 What's proved is how rows are stored, and how a plan numbers the unknowns. That a solve's answers
-are right is only tested, and so is every limit on time or copying. The proofs are about calls that
-return: that a valid call ends, and doesn't panic, is only tested too.
+are right is only tested, and so are its speed and how much it copies. The proofs are about calls
+that return: that a valid call ends, and doesn't panic, is only tested too.
 
 Proved of every workspace, including the one that a solve uses:
 - Rows never overlap, each is always in column order, and `used` is the number of their entries.
