@@ -65,3 +65,97 @@ These follow the rules as they're written, but could hurt a user. The worst is f
    rows of one entry, each expecting 1,000, and finish them all. Then add 100 empty rows expecting 10,
    and fill them in turn. They get no room, and 25,372 entries are copied. Had the first six expected 5,
    none would be.
+
+## 2027-01-07, of fc66789, looking where the first review didn't
+
+Three bugs: one wrong answer, and two of speed. I saw no lost entry or panic. Times are from
+`stet build`, on four shared cores, and vary by up to half.
+
+### What I tried
+- Beams and frames with known answers, whose supports or imposed movements are a large number on the
+  diagonal. See bug 1.
+- 10,000 repeating patterns of adding, growing, shortening, emptying and finishing rows, with and
+  without expected lengths, each at two sizes and two capacities. None was refused. See bug 2.
+- Strips, tubes, rings, towers, solids, trees and thousands of random repeating strips, solved by a
+  plan with no capacity, with `plan.capacity()` and, for the named shapes, with `needed`. See bug 3.
+- Sixteen solves at once, half of them sharing a plan, with `STET_CORES` at 1, 2, 3, 4 and 7. The same
+  two systems under Valgrind, which has no AVX-512. Every bit agreed.
+- README.md's three examples, from another project that added the package. They print what it says.
+
+### Bug 1: `elimination.solve` gets a sound structure badly wrong if a movement is imposed on it
+**Input.** Take `light_frame(1, 2, 1000.0, true)` from bench/structures.stet: 1 bay and 2 storeys, in
+millimeters, with 12 unknowns. Push its roof 10 mm sideways in the textbook way, by making the entry at
+(9, 9) 1e20 and the load at 9 1e21. The smallest case is the rows (1, -3) and (-3, 1e20), with the right
+side (0, 1e20).
+
+**The right answer** has the first floor sway by 4.352 mm (unknown 0), by exact fractions. The small
+case's is (3, 1), as its first row shows. Both matrices are symmetric and positive definite, and a
+planned solve gets both right. The owner holds a support by 1e20 too, in tests/supports.tests.
+
+**What it did.** The floor sways by **-0.584 mm**, the wrong way, and the small case gives **(0, 1)**.
+Neither call fails. Of the 100 frames up to 10 by 10, pushed at the roof's last joint, 12 were off by
+over 1% of the largest movement. With 1e30, and that joint turned by 0.001 instead, all 100 were: the
+smallest moves 183 m in place of 0.4 mm.
+
+These are the unknowns of plain partial pivoting, so they keep rule 7, and a right answer or a refusal
+would need that rule or the rule for pivots to change. I count it as a bug because the answer is
+plausible and wrong, and README.md warns of nothing like it.
+
+### Bug 2: a long row is copied whole for each new entry while short rows come and go after it
+**Input.** In a workspace of 10n, add one empty row. Then, for each i below n: add two rows of one
+entry, set column i of the first row, and finish the two. At most n + 2 entries are ever held.
+
+**The right answer** copies a few times n entries, by rule 5 and the spec's "Copying must stay low".
+Nine tenths of the workspace is always free. With one short row at a time in place of two, n = 500,000
+takes 0.1 s and copies 500,000.
+
+**What it did.** The entries are right, but every `set` copied the whole row.
+
+| n | Time | `stats.copied` | Of that, in moves to the end |
+|-:|-:|-:|-:|
+| 100,000 | 2 s | 4,999,950,000 | 271,835,593 |
+| 200,000 | 13 s | 19,999,900,000 | 1,031,276,927 |
+| 500,000 | 103 s | 124,999,750,000 | 6,065,538,684 |
+
+This isn't the slide for "one free slot" that NOTES.md allows. The row keeps gaining thousands of
+slots, and the moves to the end, which rule 2 doesn't force, are nearly quadratic by themselves. With a
+quarter to spare, n = 100,000 copies 2 billion entries and compresses 37,488 times.
+
+### Bug 3: a solve in `plan.capacity()`, as README.md shows it, can take quadratic time
+**Input.** A strip has n bays of five unknowns, and bay k begins at 5k. Counting from there, its ties
+are 0-1, 0-2, 0-4, 2-3 and 2-4, and, unless it's the last, 0-9, 1-8, 3-7 and 4-6. A tie is -1 in both
+places, a diagonal entry is its row's number of entries, and the right side is the rows' sums. Call
+`plan.solve(matrix, right_side, plan.capacity())` with `Plan.new(matrix)`. There's no hub, and no long row.
+
+**The right answer** takes under a second, as it does with no capacity or with 1% more. The library
+chose both the order and the capacity. Rule 5 asks for some spare room, but README.md's example passes
+just this number, and nothing tells the caller that it leaves none here.
+
+**What it did.** The unknowns are right. Such strips are rare: I found six among some tens of thousands.
+
+| Unknowns | With `plan.capacity()` | Its compressions | Its `stats.copied` | With 1% more | With none given |
+|-:|-:|-:|-:|-:|-:|
+| 50,000 | 19 s | 19,738 | 3,844,033,319 | 0.1 s | 0.03 s |
+| 100,000 | 102 s | 39,485 | 15,383,974,412 | 0.4 s | 0.15 s |
+| 200,000 | stopped at 5 minutes | | | 0.7 s | 0.3 s |
+
+### For the owner to decide
+These follow the rules as they're written, but could hurt a user. The worst is first.
+
+1. **A structure with no support at all gets an answer if one spring is a few million times another.**
+   The rows (1e6, -1e6, 0), (-1e6, 1000000.3, -0.3) and (0, -0.3, 0.3), with the right side (0, 0, 1),
+   move by 2e10, with or without a plan. README.md gives only one that's free to turn as getting through.
+2. **A sound beam of equal elements is refused by a plan.** A cantilever 10,000 mm long, with an EI of
+   4.83e13, is solved in 1,400 elements and singular in 1,500. `elimination.solve`, or a tolerance of 0,
+   gets its tip to within 0.01% in 2,000. README.md blames only stiffnesses that differ widely.
+3. **Being told that there's too little room can take ten times as long as the solve.** A solid of 20
+   by 20 by 20 nodes, with three unknowns at each, is solved by a plan in 6 s. One slot short, it took
+   57 s to fail. README.md says only "longer".
+4. **Running again in just `needed` can be over ten times slower.** A tower of 3 by 3 by 8,000 joints,
+   with three unknowns at each, takes 0.6 s by a plan, and 14 s in `needed`. README.md's table shows
+   no cost in time.
+5. **Leaving out zeros can slow a solve without a plan.** Take a banded mesh of 300 by 300, with two
+   unknowns at a node that don't affect each other. It takes 6 s with the zeros stored, and 18 s
+   without them, though the factor is half the size. Either half alone takes 1 s.
+6. **A finished row keeps about 40 bytes for good.** Passing 20 million rows, one at a time, through a
+   workspace of 100 slots took 766 MB, and `layout()` then took 0.2 s to list nothing.
