@@ -75,6 +75,16 @@ pub fn Equations.hold(edit self, is_held: fn(Int) -> Bool) {
   }
 }
 
+// Imposes a movement in the textbook way: a huge number on the unknown's diagonal, and that number
+// times the movement as its load.
+pub fn Equations.impose(edit self, unknown: Size, movement: F64, huge: F64) {
+  edit entries = @matrix[unknown]
+  var values = copy entries.values
+  values[entries.columns.find(Column(unknown)) else panic("its diagonal is stored")] = huge
+  entries = SparseRow.new(copy entries.columns, values)
+  @loads[unknown] = huge * movement
+}
+
 // `feet` is the number of joints that come before the first storey's.
 fn assemble_frame(bays: Size, storeys: Size, meter: F64, feet: Size, design: Design) -> Equations {
   (modulus, area, inertia) = (design.modulus / meter.powi(2), meter.powi(2), meter.powi(4))

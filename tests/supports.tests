@@ -44,6 +44,11 @@ test "a frame that has no supports, or can slide sideways, is refused at its las
     and frame.loads.size - 3 <= column < frame.loads.size
 }
 
+test "a light frame with no supports is refused, in meters and in millimeters" {
+  frame = structures.light_frame(3, 5, each(1.0, 1000.0), false)
+  expect solve(frame.matrix, frame.loads) fails :singular(_)
+}
+
 // The digest covers every bit of the unknowns.
 test "with its base fixed, the frame is solved" {
   var frame = structures.free_frame(30, 40)
