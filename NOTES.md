@@ -15,8 +15,9 @@ None.
    their square, except where rule 2 forces a slide. Fill near the front of a long row, just ahead
    of the entries that it has lost, doesn't shift the rest.
 6. The workspace that elimination reports is enough to run it again, and one slot fewer isn't.
-7. The unknowns are those of plain elimination, a column at a time, to the last bit. They don't
-   depend on the capacity, the processor or the number of cores. -0 in the right side counts as 0.
+7. The unknowns are those of plain elimination, a column at a time, with README.md's rule for pivots,
+   to the last bit. They don't depend on the capacity, the processor or the number of cores. -0 in
+   the right side counts as 0.
 8. I never get unknowns that rest on a pivot that's at most the tolerance times its scale (see
    README.md). Given enough room, whether and where a matrix is refused doesn't depend on the
    capacity, the processor or the number of cores.
@@ -31,6 +32,7 @@ None.
 14. In a new workspace with slots for every row's expected length, adding the rows and filling each up
     to that length moves no row and copies nothing, in whatever order the entries come.
 15. An expected length never changes a row's entries or its number.
+16. Imposing a movement by a huge number on the diagonal doesn't spoil the other unknowns.
 
 ## Other rules
 - Adjacent slack is the row's own and that of both of its neighbors in storage, added together. So a
@@ -76,8 +78,7 @@ None.
 - `needed` is the exact minimum: the smallest capacity with which the same call succeeds. It leaves
   out finished rows, and is counted after each column, even where several are eliminated together.
 - A report's `stats` and `capacity` measure the run, and aren't part of the answer.
-- Without a plan, of two pivots of equal magnitude, the one in the earlier row is used. With or without
-  one, a row whose entry in the pivot's column is a stored zero gets no fill from that step.
+- A row whose entry in the pivot's column is a stored zero gets no fill from that step.
 - A refused pivot is the same failure as a zero one, and no other pivot is tried. Running out of room
   at an earlier column is reported instead, and so is an entry that has overflowed in that column
   or an earlier one.

@@ -52,10 +52,10 @@ fn main() {
 Columns are u32s and values are F64s, so a slot takes 12 bytes. Naming a row that's finished or was
 never added panics, and `has_row(row)` tests for that.
 
-`elimination.solve(matrix, right_side, capacity, tolerance)` uses partial pivoting, and takes the
-unknowns in the order that they're numbered. Leave out the capacity, and it enlarges the workspace as
-it goes. `report.needed` is the smallest capacity that works, and `report.finished_entries` is the
-size of the triangular factor, which is kept outside the workspace.
+`elimination.solve(matrix, right_side, capacity, tolerance)` takes the unknowns in the order that
+they're numbered, and chooses a pivot for each (see below). Leave out the capacity, and it enlarges
+the workspace as it goes. `report.needed` is the smallest capacity that works, and
+`report.finished_entries` is the size of the triangular factor, which is kept outside the workspace.
 
 demo/main.stet draws the workspace as its rows grow. Build it with `stet build demo/main.stet -o tmp/demo`.
 
@@ -160,6 +160,21 @@ A planned solve also holds a renumbered copy of the matrix, outside the workspac
 two million unknowns took 15 s to plan and 30 s to solve, in 6 GB. Nested dissection gives a regular
 mesh a smaller factor than minimum degree does, so keep that numbering if you have it.
 
+## How a pivot is chosen
+
+Without a plan, a column's pivot is the entry with the highest score among the unfinished rows. The
+score is `|entry| / sqrt(largest)`, where the entry is as elimination has left it, and `largest` is the
+largest magnitude in its row of the matrix as you gave it. The root and the quotient are each rounded
+to an F64, and a zero scores 0. A tie goes to the larger magnitude, and then to the earlier row.
+
+So you can impose a movement by a huge number on its unknown's diagonal, with that number times the
+movement as its load. That row scores low until its own column comes, and spoils no other unknown.
+
+The rule's limit is that it still depends on units. The huge number has to be so large that its row's
+other entries score below the proper pivots, as 1e20 is for a steel frame in meters or millimeters.
+If it isn't, digits are lost with no warning: the rows (1, -1e17) and (-1e17, 1e50), with the right
+side (0, 1e50), give 2.1e17 for 1e17.
+
 ## When a matrix is refused
 
 A structure that lacks a support has a singular matrix, but rounding seldom leaves it a pivot of
@@ -173,8 +188,8 @@ It may be from 0 up to, but not including, 1, and anything else fails with `:inv
 
 No rule can always tell, and this one can err either way:
 - A structure that's free to turn can still get through, with meaningless displacements. A frame of
-  100 bays and 200 storeys on one pin had a pivot of 1.3e-9 of its scale. Some small ones get through
-  too, such as 16 bays and 15 storeys in millimeters, or 1 bay and 31 storeys by a plan.
+  100 bays and 200 storeys on one pin does. So do some smaller ones, such as 18 bays and 31 storeys
+  in millimeters, or 1 bay and 31 storeys by a plan.
 - A sound structure whose stiffnesses differ by some ten orders of magnitude can be refused.
 
 ## How fast it is

@@ -44,7 +44,8 @@ fn System.add_members(edit self, column: Size) {
       (ahead, lead) = (@waiting.next[later], lead + 1)
     }
 
-    @panel.add(row, @room.workspace.columns(row), @room.workspace.values(row), @right_side[row])
+    (columns, values) = (@room.workspace.columns(row), @room.workspace.values(row))
+    @panel.add(row, columns, values, @right_side[row], @rule.divisor(row))
     (cursor, lead) = (@waiting.next[row], lead - 1)
   }
 }

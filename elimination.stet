@@ -68,9 +68,12 @@ Problem is Shown {
 
 pub const usual_tolerance = 1e-10
 
-// Solves `matrix * unknowns = right_side`, with partial pivoting. Given a capacity, it uses a
-// workspace of just that size. Otherwise it enlarges the workspace as the rows fill in. The
-// capacity has no effect on the unknowns.
+// Solves `matrix * unknowns = right_side`. Given a capacity, it uses a workspace of just that size.
+// Otherwise it enlarges the workspace as the rows fill in. The capacity has no effect on the
+// unknowns.
+//
+// A column's pivot is the entry whose magnitude is largest once it's divided by the square root of
+// the largest that `matrix` has in its row. A tie goes to the larger entry, then the earlier row.
 //
 // The matrix is singular where a pivot's magnitude is at most `tolerance` times its scale. That's
 // the largest magnitude that `matrix` has in the pivot's row, or in its column if that's smaller.
@@ -104,15 +107,15 @@ internal fn check_input(matrix: [SparseRow], right_side: [F64], tolerance: F64) 
   valid_tolerance = Tolerance.of(tolerance) else fail :invalid_tolerance
   if right_side.size != matrix.size { fail :right_side_size }
 
-  var largest = 0.0
+  var in_rows = List.filled(matrix.size, 0.0)
   for number, row in matrix {
     if row.columns.last() is some(column) and column >= matrix.size { fail :not_square(number) }
     in_row = pivot_rule.largest_magnitude(row.values)
     if not right_side[number].is_finite() or not in_row.is_finite() { fail :not_finite(number) }
-    if in_row > largest { largest = in_row }
+    in_rows[number] = in_row
   }
 
-  PivotRule.new(matrix, valid_tolerance, largest)
+  PivotRule.new(matrix, valid_tolerance, in_rows)
 }
 
 fn entry_count(matrix: [SparseRow]) -> Size { matrix.sum(row => row.size()) }

@@ -23,6 +23,7 @@ type Tile {
   // Once a column is eliminated, its entries are replaced by the factors of that step.
   entries: [Lanes; max_width] = [[0.0; lanes]; max_width],
   right_sides: Lanes = [0.0; lanes],
+  divisors: Lanes = [1.0; lanes],        // An entry's score as a pivot is its magnitude over this.
   present: [Steps; lanes] = [0; lanes],  // The entries that exist, including the fill.
   applied: [Steps; lanes] = [0; lanes],  // The steps whose pivot rows have been added.
 }
@@ -59,7 +60,14 @@ pub fn Panel.restart(edit self, first: Size) {
 pub fn Panel.width(self) -> Size { @pivots.size }
 
 // Adds a row that begins with the column that's to be eliminated next.
-pub simd fn Panel.add(edit self, row: Size, columns: [Column], values: [F64], right_side: F64) {
+pub simd fn Panel.add(
+  edit self,
+  row: Size,
+  columns: [Column],
+  values: [F64],
+  right_side: F64,
+  divisor: F64,
+) {
   require columns.size == values.size
 
   lane = @members.size % lanes
@@ -79,6 +87,7 @@ pub simd fn Panel.add(edit self, row: Size, columns: [Column], values: [F64], ri
   }
 
   tile.right_sides[lane] = right_side
+  tile.divisors[lane] = divisor
   tile.present[lane] = given
   @members.push(Member { row, given })
 }
@@ -143,13 +152,12 @@ pub simd fn Panel.step(edit self, edit rule: PivotRule) -> Outcome {
   }
 
   if step > 0 and step % lanes == 0 { update_block(edit @tiles, @pivots) }
-  largest = update_column(edit @tiles, @pivots)
-  if not largest.is_finite() { return :not_finite }
-  if largest == 0.0 { return :no_pivot }
+  highest = update_column(edit @tiles, @pivots)
+  if highest.is_nan() { return :not_finite }
 
   column = @first + step
   member = match rule.pivoting {
-    :largest => earliest_with(@tiles, @members, step, largest)
+    :largest => best_with(@tiles, @members, step, highest) else return :no_pivot
     :diagonal => @members.find_where(each => each.row == column) else return :no_pivot
   }
 
@@ -200,13 +208,13 @@ inline fn update_block(edit tiles: [Tile], pivots: [Pivot]) {
   }
 }
 
-// Applies its own block's steps to the next column, and returns the largest magnitude there. That
-// isn't finite if any entry isn't.
+// Applies its own block's steps to the next column, and returns the highest score there. That's NaN
+// if any entry isn't finite.
 inline fn update_column(edit tiles: [Tile], pivots: [Pivot]) -> F64 {
   require pivots.size < max_width
 
   column = pivots.size
-  var largest = [0.0; lanes], zero_if_finite = [0.0; lanes]
+  var highest = [0.0; lanes], zero_if_finite = [0.0; lanes]
   for edit tile in tiles {
     var leads = tile.entries[column]
     for step in column - column % lanes..column {
@@ -217,38 +225,47 @@ inline fn update_column(edit tiles: [Tile], pivots: [Pivot]) -> F64 {
     tile.entries[column] = leads
     for lane in 0..lanes {
       magnitude = leads[lane].abs()
-      largest[lane] = if magnitude > largest[lane] { magnitude } else { largest[lane] }
+      score = magnitude / tile.divisors[lane]
+      highest[lane] = if score > highest[lane] { score } else { highest[lane] }
       zero_if_finite[lane] += magnitude - magnitude
     }
   }
 
   var overall = 0.0
-  for magnitude in largest {
-    overall = if magnitude > overall { magnitude } else { overall }
+  for score in highest {
+    overall = if score > overall { score } else { overall }
   }
 
   overall + zero_if_finite.sum()
 }
 
-// Of the members whose entry has this magnitude, returns the one with the earliest row.
-inline fn earliest_with(tiles: [Tile], members: [Member], step: Size, magnitude: F64) -> Size {
+// Of the members whose entry has this score and isn't zero, returns the one with the largest
+// magnitude, and then the earliest row.
+inline fn best_with(tiles: [Tile], members: [Member], step: Size, score: F64) -> Size? {
   require step < max_width
 
-  var best: Size? = none
+  var best: Size? = none, largest = 0.0
   for number, tile in tiles {
     var found: u32 = 0
     for lane in 0..lanes {
-      found |= if tile.entries[step][lane].abs() == magnitude { u32(1) << lane } else { 0 }
+      has_score = tile.entries[step][lane].abs() / tile.divisors[lane] == score
+      found |= if has_score { u32(1) << lane } else { 0 }
     }
 
     while found != 0 {
-      member = number * lanes + found.trailing_zeros()
-      if best is not some(other) or members[member].row < members[other].row { best = member }
+      lane = found.trailing_zeros()
       found &= found - 1
+      (member, magnitude) = (number * lanes + lane, tile.entries[step][lane].abs())
+      if magnitude == 0.0 { continue }  // So are the lanes that have a pivot, or no member.
+
+      is_earlier = best is some(other) and members[member].row < members[other].row
+      if magnitude > largest or (magnitude == largest and is_earlier) {
+        (best, largest) = (member, magnitude)
+      }
     }
   }
 
-  best else panic("some entry has the largest magnitude")
+  best
 }
 
 // Brings the rest of the member's entries up to date. It leaves zeros in its lane, so that later

@@ -5,12 +5,12 @@ import ./sparse_row { SparseRow }
 // Takes a step with no tolerance, so that the matrix as it was given doesn't matter.
 fn Panel.step_exactly(edit self) -> Outcome {
   matrix = List.filled_by(@first + 101, row => SparseRow.new([Column(row)], [1.0]))
-  var rule = PivotRule.new(matrix, 0.0, 1.0)
+  var rule = PivotRule.new(matrix, 0.0, matrix.map(_ => 1.0))
   @step(edit rule)
 }
 
 fn Panel.add_dense(edit self, row: Size, values: [F64]) {
-  @add(row, List.filled_by(values.size, at => Column(@first + at)), values, 1.0)
+  @add(row, List.filled_by(values.size, at => Column(@first + at)), values, 1.0, 1.0)
 }
 
 test "a whole panel has the textbook's pivots, factors and right sides" (seed: u32) {
@@ -45,9 +45,9 @@ test "a whole panel has the textbook's pivots, factors and right sides" (seed: u
 
 test "a tie goes to the earlier row, and a stored zero brings no fill" {
   var panel = Panel.new()
-  panel.add(7, [0, 1], [2.0, 1.0], 0.0)
-  panel.add(3, [0, 2, 99], [-2.0, 1.0, 1.0], 0.0)
-  panel.add(5, [0, 1], [0.0, 1.0], 0.0)
+  panel.add(7, [0, 1], [2.0, 1.0], 0.0, 1.0)
+  panel.add(3, [0, 2, 99], [-2.0, 1.0, 1.0], 0.0, 1.0)
+  panel.add(5, [0, 1], [0.0, 1.0], 0.0, 1.0)
   expect panel.step_exactly() == :eliminated and panel.pivots[0].member == 1
   expect panel.applied(0) == 1 and panel.present(0) == 0b111
   expect panel.applied(2) == 0 and panel.present(2) == 0b011
@@ -65,6 +65,6 @@ test "a crowded panel ends at a column that few of its members have" {
   var panel = Panel.new()
   for row in 0..100 { panel.add_dense(row, [1.0]) }
   expect panel.step_exactly() == :eliminated
-  panel.add(100, [1], [1.0], 0.0)
+  panel.add(100, [1], [1.0], 0.0, 1.0)
   expect panel.step_exactly() == :too_sparse
 }

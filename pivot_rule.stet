@@ -13,20 +13,35 @@ pub type PivotRule {
   matrix: [SparseRow],
   tolerance: Tolerance,
   largest: F64,  // The largest magnitude in the whole matrix, which settles most pivots at once.
+  in_rows: List<F64> = [],  // The largest in each row. Pivots on the diagonal do without them.
 
   // The largest magnitude in each column. Finding them would add a third to the time of a system
   // that has little fill, so this is empty until a pivot is small for its row.
   in_columns: List<F64> = [],
 }
 
-// The matrix has to be square, with finite entries whose magnitudes are at most `largest`.
-pub fn PivotRule.new(matrix: [SparseRow], tolerance: Tolerance, largest: F64) -> PivotRule {
-  PivotRule { matrix, tolerance, largest }
+// The matrix has to be square and finite, and `in_rows` has the largest magnitude in each row.
+pub fn PivotRule.new(
+  matrix: [SparseRow],
+  tolerance: Tolerance,
+  take in_rows: List<F64>,
+) -> PivotRule {
+  PivotRule { matrix, tolerance, largest: largest_magnitude(in_rows), in_rows }
 }
 
 // The rule for pivots on the diagonal of the same matrix, once its unknowns have been renumbered.
 pub fn PivotRule.on_diagonal_of(self, renumbered: [SparseRow]) -> PivotRule {
   PivotRule { pivoting: :diagonal, matrix: renumbered, tolerance: @tolerance, largest: @largest }
+}
+
+// An entry's score is its magnitude over this, and without a plan the pivot has the largest. A row
+// that imposes a movement then waits for the column of its huge number. As an earlier pivot row, it
+// would be added to its neighbors, and swamp their own stiffnesses and loads.
+//
+// Without the root, more pivots would stray from the diagonal, which makes frames slower and long
+// beams less accurate. A row of zeros gets 1, so that there's no 0 / 0.
+pub fn PivotRule.divisor(self, row: Size) -> F64 {
+  if @pivoting is :diagonal or @in_rows[row] == 0.0 { 1.0 } else { @in_rows[row].sqrt() }
 }
 
 // A positive definite matrix has only positive pivots on its diagonal. Ask this of a pivot that

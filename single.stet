@@ -41,11 +41,17 @@ fn System.take_leads(edit self, column: Size) {
   }
 }
 
-// The entry on the diagonal, or else that of the largest magnitude and then the earliest row.
+// A tie of scores goes to the larger magnitude, since a tiny entry's score can round to 0, and then
+// to the earlier row.
+fn Lead.rank(self, rule: PivotRule) -> (F64, F64, Int) {
+  (@value.abs() / rule.divisor(@row), @value.abs(), -@row)
+}
+
+// The entry on the diagonal, or else that of the highest rank.
 fn choose_pivot(leads: [Lead], column: Size, edit rule: PivotRule) -> Lead fails Problem {
   if not leads.all(lead => lead.value.is_finite()) { fail :overflow }
   pivot = match rule.pivoting {
-    :largest => leads.max_by(lead => (lead.value.abs(), -lead.row)) else fail :singular(column)
+    :largest => leads.max_by(lead => lead.rank(rule)) else fail :singular(column)
     :diagonal => leads.first_where(lead => lead.row == column) else fail :singular(column)
   }
 

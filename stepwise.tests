@@ -64,7 +64,7 @@ fn System.triangulate(edit self, matrix: [SparseRow], tolerance: F64, pivoting: 
   var leads = List<Lead>()
   for column in 0..matrix.size {
     @take_leads(column, edit leads)
-    pivot = choose_pivot(leads, column, pivoting)
+    pivot = choose_pivot(leads, column, pivoting, in_row)
     scale = min(in_column[column], in_row[pivot.row])
     if pivot.value.abs() <= tolerance * scale { fail Problem.singular(column) }
     if pivoting is :diagonal and pivot.value < 0.0 { fail Problem.unstable(column) }
@@ -92,9 +92,10 @@ fn System.take_leads(edit self, column: Size, edit leads: List<Lead>) {
   }
 }
 
-// The entry of the largest magnitude, and of those the one in the earliest row. With a plan it's
-// the one on the diagonal, which is a zero if it's missing.
-fn choose_pivot(leads: [Lead], column: Size, pivoting: Pivoting) -> Lead fails Problem {
+// The entry of the highest score, then of the largest magnitude, and then in the earliest row. With
+// a plan it's the one on the diagonal, which is a zero if it's missing.
+fn choose_pivot(leads: [Lead], column: Size, pivoting: Pivoting, in_row: [F64]) -> Lead
+    fails Problem {
   if not leads.all(lead => lead.value.is_finite()) { fail :overflow }
   if pivoting is :diagonal {
     return Lead {
@@ -103,7 +104,9 @@ fn choose_pivot(leads: [Lead], column: Size, pivoting: Pivoting) -> Lead fails P
     }
   }
 
-  leads.max_by(lead => (lead.value.abs(), -lead.row)) else fail :singular(column)
+  nonzero = leads.filter(lead => lead.value != 0.0)
+  nonzero.max_by(lead => (lead.value.abs() / in_row[lead.row].sqrt(), lead.value.abs(), -lead.row))
+    else fail :singular(column)
 }
 
 fn System.eliminate(edit self, leads: [Lead], pivot: Lead) {

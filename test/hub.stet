@@ -5,13 +5,13 @@ import fillrows { Column, SparseRow }
 import ../elimination { Problem, Solution }
 
 pub table Trouble       | outcome: Str {
-  nothing               | "unknowns 1185201744568107393, needed 39204"
+  nothing               | "unknowns 11280890373971942216, needed 39204"
   no_room               | "the workspace needs room for at least 2159 entries"
   one_slot_short        | "the workspace needs room for at least 39204 entries"
   overflow_in_pivot_row | "a number grew too large during elimination"
   overflow_in_other_row | "a number grew too large during elimination"
   small_pivot           | "the matrix is singular: column 199 has no pivot"
-  negative_zeros        | "unknowns 17099730229583876596, needed 38814"
+  negative_zeros        | "unknowns 2075623778296287827, needed 38814"
 }
 
 const size = 200
@@ -52,16 +52,15 @@ pub fn system(trouble: Trouble) -> (List<SparseRow>, List<F64>, Size?) {
 }
 
 fn entry(trouble: Trouble, row: Size, column: Size) -> F64 {
-  if column == row {
-    return if row % 3 == 2 { -5.0 } else { 2.0 }
-  }
-
-  if column < size - 1 { return 1.0 }
-  match (trouble, row) {
+  plain = if column != row { 1.0 } else if row % 3 == 2 { -5.0 } else { 2.0 }
+  last = match (trouble, row) {
     (:overflow_in_pivot_row | :overflow_in_other_row, 1) => 1.7e308
     (:overflow_in_pivot_row, 2) | (:overflow_in_other_row, 150) => -1.7e308
-    else => 1.0
+    else => return plain
   }
+
+  // The rest of such a row is large too, or it would score too low to be a pivot row.
+  if column == size - 1 { last } else { 1e200 * plain }
 }
 
 // The problem, or else a digest of every bit of the unknowns and the workspace that was needed.

@@ -6,11 +6,11 @@ mkdir -p tmp
 stet build bench/load.stet -o tmp/load
 cat > tmp/load.wanted <<END
 frame: 60600 unknowns, 542390 entries
-  unknowns 12648676342887464625, needed 630370, fill 36129588, finished 18366239
-  unknowns 12648676342887464625, needed 630370, fill 36129588, finished 18366239
+  unknowns 6830451756532565864, needed 630370, fill 36099786, finished 18336437
+  unknowns 6830451756532565864, needed 630370, fill 36099786, finished 18336437
 mesh: 180000 unknowns, 3225616 entries
-  unknowns 13068929776889756798, needed 3333313, fill 26150744, finished 14778180
-  unknowns 13068929776889756798, needed 3333313, fill 26150744, finished 14778180
+  unknowns 9810352325687613749, needed 3333313, fill 26150744, finished 14778180
+  unknowns 9810352325687613749, needed 3333313, fill 26150744, finished 14778180
 END
 tmp/load | diff tmp/load.wanted -
 STET_CORES=1 tmp/load | diff tmp/load.wanted -

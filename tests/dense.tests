@@ -21,9 +21,14 @@ fn solve_plainly(given: Dense, take right_side: List<F64>, tolerance: F64) -> Pl
   var unfinished = List.filled_by(size, row => row), pivots = List<Int>()
   var needed = rows.sum(row => entry_count(row)), fill = 0
   for column in 0..size {
-    var pivot = unfinished[0]
+    var pivot = unfinished[0], best_score = 0.0, best_magnitude = 0.0
     for row in unfinished {
-      if (rows[row][column] else 0.0).abs() > (rows[pivot][column] else 0.0).abs() { pivot = row }
+      magnitude = (rows[row][column] else 0.0).abs()
+      if magnitude == 0.0 { continue }
+      score = magnitude / largest(given[row]).sqrt()
+      if score > best_score or (score == best_score and magnitude > best_magnitude) {
+        (pivot, best_score, best_magnitude) = (row, score, magnitude)
+      }
     }
 
     pivot_value = rows[pivot][column] else 0.0

@@ -21,7 +21,7 @@ test "two springs with no support are refused, loaded or not" {
 test "with no tolerance, rounding hides that they're free" {
   free = two_springs(SparseRow.new([0, 1], [0.1, -0.1]))
   expect solve(free, [0.0, 0.0, 1.0], tolerance: 0.0).unknowns
-    == [18014398509481980.0, 18014398509481980.0, 18014398509481984.0]
+    == [18014398509481984.0, 18014398509481984.0, 18014398509481988.0]
 }
 
 test "the two springs are solved if a very stiff one holds them, or an equation of its own" {
@@ -54,7 +54,7 @@ test "with its base fixed, the frame is solved" {
   var frame = structures.free_frame(30, 40)
   frame.hold(unknown => unknown < 3 * 31)
   expect hub.outcome_of(() => solve(frame.matrix, frame.loads))
-    == "unknowns 14057363609872594762, needed 40250"
+    == "unknowns 10780020905994955244, needed 40250"
 }
 
 type PartSize = Int where 1 <= it <= 60
