@@ -1,12 +1,13 @@
-// Plans and solves a large hub, frame and mesh, and panics if an answer, a size or a time is wrong.
+// Plans and solves some large structures, and panics if an answer, a size or a time is wrong.
 // The answers go to standard output, so that two runs can be compared, and the times go to the log.
 
 import fillrows { Column, SparseRow }
 
-import ../elimination { Solution }
+import ../elimination { Report, Solution }
 import ../planning { Plan }
 import ../test/hub
 import ./structures { Equations }
+import ./ties
 
 fn check(is_so: Bool, what: Str) {
   if not is_so { panic("this should be so: {what}") }
@@ -76,6 +77,29 @@ fn run_hub() {
   check(plan.factor_size() == 399_999, "the hub gets no fill")
 }
 
+// Times the solving alone, of equations whose unknowns are all 1.
+fn solve_tied(plan: Plan, equations: Equations, capacity: Size?, limit: Duration) -> Report {
+  solution = within(limit, () => plan.solve(equations.matrix, equations.loads, capacity))
+  Console.print("factor {plan.factor_size()}, {hub.outcome_of(() => solution)}")
+  check(ties.are_ones(solution.unknowns), "every unknown is 1")
+  check(solution.report.stats.copied <= 10 * solution.report.fill, "little is copied")
+  solution.report
+}
+
+fn run_hung_chain(links: Size, per_joint: Size, largest_factor: Size) {
+  Log.line("hung chain, with {per_joint} at a joint")
+  chain = ties.hung_chain(links, per_joint)
+  plan = Plan.new(chain.matrix)
+  check(plan.factor_size() <= largest_factor, "the chain's factor is small")
+  _ = solve_tied(plan, chain, none, 3s)
+}
+
+fn run_grid_with_hub() {
+  Log.line("grid with a hub")
+  grid = ties.grid_with_hub(5, 320_000)
+  _ = solve_tied(Plan.new(grid.matrix), grid, none, 4s)
+}
+
 fn frame(meter: F64, has_supports: Bool) -> Equations {
   structures.light_frame(100, 200, meter, has_supports).shuffled(3, 1)
 }
@@ -125,6 +149,9 @@ fn run_mesh() {
 
 fn main() {
   run_hub()
+  run_hung_chain(500_000, 1, 3_000_000)
+  run_hung_chain(100_000, 3, 4_799_997)
+  run_grid_with_hub()
   run_frame()
   run_mesh()
 }
