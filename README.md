@@ -160,6 +160,14 @@ A planned solve also holds a renumbered copy of the matrix, outside the workspac
 two million unknowns took 15 s to plan and 30 s to solve, in 6 GB. Nested dissection gives a regular
 mesh a smaller factor than minimum degree does, so keep that numbering if you have it.
 
+A hub is an unknown that's tied to very many others. An order that the plan finds is quick with hubs:
+a million unknowns, in a chain that hangs from one, are solved in under a second. In your own order,
+a hub can take time that grows with the square of its ties. That's when many of its neighbors are each
+eliminated long before an unknown that they're tied to and the hub isn't, as when all the hangers come
+ahead of the chain. Each then adds an entry far along the hub's row, which shifts or copies that row.
+The order is yours without a plan, with `Plan.with_order`, and when `Plan.new` keeps your numbering
+because it found no smaller factor. So put each hanger just before the joint that it holds.
+
 ## How a pivot is chosen
 
 Without a plan, a column's pivot is the entry with the highest score among the unfinished rows. The

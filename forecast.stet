@@ -43,17 +43,26 @@ fn parents_of(pattern: Pattern, numbering: Numbering) -> List<Size> {
   parents
 }
 
-// Lists the rows so that each comes right after all of its descendants.
+// Lists the rows so that each comes right after all of its descendants. Of the parts that meet at a
+// row, the largest goes first. A small part that went ahead of it would fill in a hub's row beyond
+// all of the large one's columns, and that long row would shift for each such part.
 fn postorder(parents: [Size]) -> List<Size> {
   var counts = List.filled(parents.size + 1, 1)
   for row, parent in parents { counts[parent] += counts[row] }
 
-  // Each row's descendants get the positions before its own, from the last one down.
-  var rows = List.filled<Size>(parents.size, 0), ends = List.filled(parents.size + 1, parents.size)
+  var rows = List.filled_by<Size>(parents.size, row => row)
+  rows.sort_by_int(row => -counts[row])
+
+  // Where each row's part starts: first within its parent's part, and then within the whole list.
+  var starts = List.filled(parents.size + 1, 0), taken = List.filled(parents.size + 1, 0)
+  for row in rows {
+    starts[row] = taken[parents[row]]
+    taken[parents[row]] += counts[row]
+  }
+
   for row, parent in reverse parents {
-    ends[row] = ends[parent] - 1
-    ends[parent] -= counts[row]
-    rows[ends[row]] = row
+    starts[row] += starts[parent]
+    rows[starts[row] + counts[row] - 1] = row
   }
 
   rows
