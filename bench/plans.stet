@@ -100,6 +100,14 @@ fn run_grid_with_hub() {
   _ = solve_tied(Plan.new(grid.matrix), grid, none, 4s)
 }
 
+fn run_strip() {
+  Log.line("braced strip")
+  strip = ties.braced_strip(40_000)
+  plan = Plan.new(strip.matrix)
+  needed = solve_tied(plan, strip, plan.capacity(), 2s).needed
+  check(plan.capacity() <= needed + needed / 2, "the capacity is at most half over")
+}
+
 fn frame(meter: F64, has_supports: Bool) -> Equations {
   structures.light_frame(100, 200, meter, has_supports).shuffled(3, 1)
 }
@@ -152,6 +160,7 @@ fn main() {
   run_hung_chain(500_000, 1, 3_000_000)
   run_hung_chain(100_000, 3, 4_799_997)
   run_grid_with_hub()
+  run_strip()
   run_frame()
   run_mesh()
 }

@@ -60,3 +60,21 @@ pub fn grid_with_hub(width: Size, length: Size) -> Equations {
   hub = width * length
   equations(hub + 1, 1, grid(width, length) + List.filled_by<Tie>(length, at => (at * width, hub)))
 }
+
+// Each bay has these ties, counting from its own first unknown, as far as the strip goes.
+pub fn strip(bays: Size, per_bay: Size, in_bay: [Tie]) -> Equations {
+  size = bays * per_bay
+  var ties = List<Tie>()
+  for first in 0..size by per_bay {
+    for (a, b) in in_bay {
+      if first + max(a, b) < size { ties.push((first + a, first + b)) }
+    }
+  }
+
+  equations(size, 1, ties)
+}
+
+// In some orders, this fills in about as fast as its rows are finished.
+pub fn braced_strip(bays: Size) -> Equations {
+  strip(bays, 5, [(0, 1), (0, 2), (0, 4), (2, 3), (2, 4), (0, 9), (1, 8), (3, 7), (4, 6)])
+}

@@ -85,3 +85,21 @@ test "whatever hubs hold, a plan's own order copies little, and keeps fill near 
   expect ties.are_ones(solution.unknowns)
   expect solution.report.stats.copied <= 10 * solution.report.fill
 }
+
+// An order that takes this unknown of every bay, and then the rest as they're numbered.
+fn one_of_each_bay_first(size: Size, per_bay: Size, first: Size) -> List<Int> {
+  List.filled_by(size, unknown => unknown).sorted_by(unknown => unknown % per_bay != first)
+}
+
+fn expect_workable_capacity(plan: Plan, equations: Equations) {
+  solution = plan.solve(equations.matrix, equations.loads, plan.capacity())
+  expect ties.are_ones(solution.unknowns)
+  expect solution.report.stats.copied <= 5 * (solution.report.needed + solution.report.fill)
+}
+
+test "a braced strip is solved in its plan's capacity with little copying" {
+  strip = ties.braced_strip(each(500, 4000))
+  order = one_of_each_bay_first(strip.loads.size, 5, 3)
+  expect_workable_capacity(Plan.new(strip.matrix), strip)
+  expect_workable_capacity(Plan.with_order(strip.matrix, order), strip)
+}
