@@ -103,3 +103,14 @@ test "a braced strip is solved in its plan's capacity with little copying" {
   expect_workable_capacity(Plan.new(strip.matrix), strip)
   expect_workable_capacity(Plan.with_order(strip.matrix, order), strip)
 }
+
+test "so is any strip, in the plan's order or the caller's" (seed: u32) {
+  var rng = random.new(seed)
+  per_bay = 2 + rng.below(7)
+  count = per_bay + rng.below(2 * per_bay)
+  in_bay = List.filled_by<Tie>(count, _ => (rng.below(per_bay), rng.below(2 * per_bay)))
+  strip = ties.strip(200, per_bay, in_bay)
+  order = one_of_each_bay_first(strip.loads.size, per_bay, rng.below(per_bay))
+  expect_workable_capacity(Plan.new(strip.matrix), strip)
+  expect_workable_capacity(Plan.with_order(strip.matrix, order), strip)
+}
