@@ -33,8 +33,8 @@ None.
     to that length moves no row and copies nothing, in whatever order the entries come.
 15. An expected length never changes a row's entries or its number.
 16. Imposing a movement by a huge number on the diagonal doesn't spoil the other unknowns.
-17. Copying and time stay low in the order that a plan chose. In my own order, whether it's given or
-    kept, a hub may be slow (see README.md).
+17. Copying and time stay low in the order and the capacity that a plan chose. In my own order,
+    whether it's given or kept, a hub may be slow (see README.md).
 
 ## Other rules
 - Adjacent slack is the row's own and that of both of its neighbors in storage, added together. So a

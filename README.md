@@ -114,7 +114,7 @@ fn springs(stiffness: F64) -> List<SparseRow> {
 
 fn main() {
   plan = Plan.new(springs(1.0))
-  Console.print("{plan.order()} {plan.factor_size()} {plan.capacity()}")  // [2, 0, 1] 5 7
+  Console.print("{plan.order()} {plan.factor_size()} {plan.capacity()}")  // [2, 0, 1] 5 8
 
   // One plan serves as the members are resized. The unknowns come back in your numbering.
   for stiffness in [1.0, 2.0] {
@@ -130,7 +130,7 @@ fn main() {
 | `Plan.with_order(matrix, order)` | Uses your order. It fails with `:invalid_order` unless that names each unknown exactly once. |
 | `plan.order()` | The unknowns, with the first to be eliminated first. |
 | `plan.factor_size()` | The exact size of the triangular factor, for the whole pattern with no zeros. |
-| `plan.capacity()` | A capacity that's enough. For the frame and the mesh below, it's within a fifth of `needed`. |
+| `plan.capacity()` | A capacity to work in, at least a quarter over `needed`. For the structures below, it's at most a third over. |
 | `plan.solve(matrix, right_side, capacity, tolerance)` | Solves by the plan. The last two arguments and the report are as in `elimination.solve`. |
 
 A plan goes only by where entries are stored. Its pattern is those places, their mirror images and
@@ -151,10 +151,10 @@ These are from bench/plans.stet, on four cores:
 
 | Structure | Unknowns | Factor | The plan's capacity | `needed` | To plan and solve |
 |-|-:|-:|-:|-:|-:|
-| A hub that's tied to all the others | 200,000 | 399,999 | 599,998 | 599,998 | 0.1 s |
-| A plane frame, with its joints shuffled | 60,600 | 4,262,421 | 1,258,238 | 1,085,178 | 0.3 s |
-| A mesh, with its unknowns shuffled | 180,000 | 22,298,912 | 5,658,235 | 5,277,177 | 2 s |
-| That mesh, numbered by nested dissection | 180,000 | 14,778,180 | 3,429,503 | 3,333,313 | 0.9 s |
+| A hub that's tied to all the others | 200,000 | 399,999 | 749,997 | 599,998 | 0.1 s |
+| A plane frame, with its joints shuffled | 60,600 | 4,262,421 | 1,032,758 | 785,757 | 0.3 s |
+| A mesh, with its unknowns shuffled | 180,000 | 22,298,912 | 5,427,628 | 4,153,401 | 2 s |
+| That mesh, numbered by nested dissection | 180,000 | 14,778,180 | 4,286,878 | 3,333,313 | 0.9 s |
 
 A planned solve also holds a renumbered copy of the matrix, outside the workspace. A shuffled mesh of
 two million unknowns took 15 s to plan and 30 s to solve, in 6 GB. Nested dissection gives a regular

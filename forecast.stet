@@ -10,7 +10,10 @@ pub data Forecast { factor_size: Size, capacity: Size }
 pub fn Forecast.of(pattern: Pattern, numbering: Numbering) -> Forecast {
   parents = parents_of(pattern, numbering)
   sizes = row_sizes(pattern, numbering, parents)
-  Forecast { factor_size: sizes.sum(), capacity: enough_room(pattern, numbering, parents, sizes) }
+
+  // Without slots to spare, a workspace that stays full would be compressed every few entries.
+  most = enough_room(pattern, numbering, parents, sizes)
+  Forecast { factor_size: sizes.sum(), capacity: most + most / 4 }
 }
 
 // An order with the same factor, in which each part of the structure is finished before the next is

@@ -68,7 +68,7 @@ pub fn Plan.order(self) -> [Int] { @numbering.order }
 // The entries of the triangular factor, with its diagonal, for the whole pattern with no zeros.
 pub fn Plan.factor_size(self) -> Size { @forecast.factor_size }
 
-// A capacity that's enough for any matrix that the plan fits. It may not be the smallest.
+// A capacity that's enough for any matrix that the plan fits, with at least a quarter to spare.
 pub fn Plan.capacity(self) -> Size { @forecast.capacity }
 
 // Solves `matrix * unknowns = right_side`, with every pivot on the diagonal and in the plan's

@@ -80,9 +80,11 @@ fn eliminate_pattern(matrix: [SparseRow], order: [Int]) -> (Int, Int) {
   (factor_size, most)
 }
 
+fn plus_quarter(entries: Int) -> Int { entries + entries / 4 }
+
 test "an order is used as it's given" {
   plan = Plan.with_order(hub(5), [0, 1, 2, 3, 4])
-  expect plan.order() == [0, 1, 2, 3, 4] and plan.factor_size() == 15 and plan.capacity() == 16
+  expect plan.order() == [0, 1, 2, 3, 4] and plan.factor_size() == 15 and plan.capacity() == 20
   expect Plan.with_order(hub(5), [1, 2, 3, 4, 0]).factor_size() == 9
 }
 
@@ -104,7 +106,7 @@ test "a plan needs a square matrix, whatever the order" {
   expect Plan.new(wide) fails :not_square(1)
 }
 
-test "in any order, the factor's size is exact and the capacity is enough" (
+test "in any order, the factor's size is exact and the capacity has a quarter to spare" (
   seed: u32,
   shape: Shape,
 ) {
@@ -114,7 +116,7 @@ test "in any order, the factor's size is exact and the capacity is enough" (
     plan = Plan.with_order(matrix, order)
     (factor_size, most) = eliminate_pattern(matrix, order)
     expect plan.order() == order and plan.factor_size() == factor_size
-    expect most <= plan.capacity() <= 2 * factor_size - matrix.size
+    expect plus_quarter(most) <= plan.capacity() <= plus_quarter(2 * factor_size - matrix.size)
   }
 }
 
@@ -122,7 +124,7 @@ test "a factor that's far too large to make is still counted" {
   size = 200_000
   plan = Plan.with_order(hub(size), as_numbered(size))
   expect plan.factor_size() == size * (size + 1) / 2
-  expect plan.capacity() == (size - 1) * (size - 1)
+  expect plan.capacity() == plus_quarter((size - 1) * (size - 1))
 }
 
 // The same places under other numbers, with one value in all of them.
@@ -147,7 +149,7 @@ test "a chosen order is better than the caller's numbering, or else is that numb
     plan = Plan.new(matrix)
     expect plan.order().sorted() == own
     (factor_size, most) = eliminate_pattern(matrix, plan.order())
-    expect plan.factor_size() == factor_size and plan.capacity() >= most
+    expect plan.factor_size() == factor_size and plan.capacity() >= plus_quarter(most)
     expect factor_size < eliminate_pattern(matrix, own).0 or plan.order() == own
 
     // A second plan can't do worse than the first, whose order is now the numbering.
@@ -184,7 +186,7 @@ test "a shuffled mesh gets a factor near that of nested dissection, and little s
   plan = Plan.new(matrix)
   expect plan.factor_size() <= best + best / 5
   most = eliminate_pattern(matrix, plan.order()).1
-  expect plan.capacity() <= most + most / 4
+  expect plan.capacity() <= most + most / 2
 }
 
 // A chain, and then hubs. Link `at` of the chain is tied to the hubs that `hubs_of` gives.
