@@ -83,6 +83,21 @@ test "a hub that gains an entry for every two rows that are added after it" {
   expect copies_per_entry(workspace) <= 15.0
 }
 
+test "a long row that's built while short ones are added and finished" {
+  size = each(100, 2000, 500_000)
+  (at_a_time, percent) = (each(2, 3), each(1000, 125))
+  var workspace = workspace_of(size * percent / 100, [0])
+  short = SparseRow.new([0], [1.0])
+  for _ in 0..size {
+    passing = List.filled_by(at_a_time, _ => workspace.add_row(short))
+    append(edit workspace, 0)
+    for row in passing { _ = workspace.finish(row) }
+  }
+
+  expect workspace.columns(0) == List.filled_by(size, at => Column(at))
+  expect workspace.stats.copied <= 20 * size
+}
+
 test "a long row that grows through the small rooms of many empty rows" {
   size = each(500, 20_000)
   (before, after) = each((size, 0), (0, size), (size, size))
