@@ -176,6 +176,82 @@ test "rows that grow and arrive in any pattern, with any room to spare" (
   expect copies_per_entry(workspace) <= 3.0 * F64(entries).log2()
 }
 
+table Estimate | length: Int {
+  absent       | 0
+  close        | 5
+  high         | 100
+  absurd       | 10_000_000
+}
+
+// The u8 picks one of the long rows, or one of the short ones that are there.
+type Traffic =
+  | long_grows(u8, Count)
+  | short_comes(Count, Estimate)
+  | empty_comes(Estimate)
+  | short_grows(u8, Count)
+  | short_goes(u8)
+
+// Which short rows are left at the end of each round.
+type Staying = no_rows | oldest(Count) | newest(Count)
+
+// Repeats the pattern beside rows that start with these sizes. The workspace has `percent` of the
+// slots that they could need.
+fn expect_little_copying(pattern: [Traffic], staying: Staying, sizes: [Int], percent: Int) {
+  rounds = 2000
+  long_gain = pattern.sum(traffic => if traffic is :long_grows(_, count) { count } else { 0 })
+  most = sizes.sum() + rounds * long_gain + 12 * (4 + pattern.size)
+  var workspace = workspace_of(most * percent / 100, sizes), shorts = List<Int>(), added = 0
+  for _ in 0..rounds {
+    for traffic in pattern {
+      used = workspace.used
+      traffic.run(edit workspace, sizes.size, edit shorts)
+      added += max(0, workspace.used - used)
+    }
+
+    while shorts.size > (if staying is :oldest(count) | :newest(count) { count } else { 0 }) {
+      _ = workspace.finish(shorts.remove(if staying is :oldest(_) { shorts.size - 1 } else { 0 }))
+    }
+  }
+
+  entries = F64(sizes.sum() + added)
+  expect F64(workspace.stats.copied) <= 3.0 * entries * (entries + 1.0).log2()
+}
+
+fn Traffic.run(self, edit workspace: Workspace, long_rows: Size, edit shorts: List<Int>) {
+  match self {
+    :long_grows(number, count) => for _ in 0..count {
+      append(edit workspace, Int(number) % long_rows)
+    }
+    :short_comes(count, estimate) => {
+      entries = SparseRow.new(List.filled_by(count, at => Column(at)), List.filled(count, 1.0))
+      shorts.push(workspace.add_row(entries, estimate.length))
+    }
+    :empty_comes(estimate) => shorts.push(workspace.add_row(SparseRow.empty(), estimate.length))
+    :short_grows(_, _) | :short_goes(_) if shorts.is_empty() => {}
+    :short_grows(number, count) => {
+      row = shorts[Int(number) % shorts.size]
+      if workspace.columns(row).size > 8 { return }
+      for _ in 0..count { append(edit workspace, row) }
+    }
+    :short_goes(number) => _ = workspace.finish(shorts.remove(Int(number) % shorts.size))
+  }
+}
+
+test "long rows that grow while short ones come and go in any pattern" (
+  pattern: [Traffic; 6],
+  staying: Staying,
+  start_long: [Bool; 2],
+) {
+  sizes = start_long.map(is_long => if is_long { 2000 } else { 1 })
+  (long_rows, percent) = (each(1, 2), each(125, 1000))
+  expect_little_copying(
+    pattern[..] + [Traffic.long_grows(0, 1)],
+    staying,
+    sizes[..long_rows],
+    percent,
+  )
+}
+
 // Each holds how far past the front the new columns are.
 type FrontFill = set(Count) | add_scaled(Count, Count) | nothing
 
