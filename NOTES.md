@@ -35,6 +35,7 @@ None.
 16. Imposing a movement by a huge number on the diagonal doesn't spoil the other unknowns.
 17. Copying and time stay low in the order and the capacity that a plan chose. In my own order,
     whether it's given or kept, a hub may be slow (see README.md).
+18. Copying stays low while short rows come and go beside a long one.
 
 ## Other rules
 - Adjacent slack is the row's own and that of both of its neighbors in storage, added together. So a
@@ -42,8 +43,8 @@ None.
   doesn't count as a neighbor.
 - A hemmed-in row that keeps being handed one free slot slides once for each new entry, however much
   room there is at the end. That happens when it loses its first entry for each that it gains at its
-  end, or when short rows beside it keep being finished. A row of 80,000 entries takes 2 s to gain
-  as many that way.
+  end, or when short rows that already lie packed against it are finished one by one. A row of
+  80,000 entries takes 2 s to gain as many that way. Rule 2 forces this, and wins over rule 18.
 - Shifting within a row isn't counted as copying. A new entry shifts those after it, or those before
   it if the row grows at its front, so setting 80,000 entries in falling order takes 1 s.
 - The region is one run of numbered slots. The columns and the values are two arrays with the same
@@ -71,12 +72,16 @@ None.
   to find the rest, and enlarging the workspace later doesn't add to it.
 - A new row, or one that goes to the end, begins beyond the last row's room. If its entries don't fit
   there, it takes just the slots that it lacks from the end of that room.
+- When a row of 32 entries or more runs out of slack or is slid aside, the first of the free slots at
+  the end are kept clear: half of its size plus 4, but at most half of them. New rows begin beyond
+  those, as far as they fit, until the longest such row is finished or a later compression comes.
 - A row grows at its front into another's room only if its own slack is too small.
 - Room stays in the same slots when its row loses entries or slides along. A row that goes to the end
   or gives up its place loses its room, and a compression takes back every row's.
 - Estimates that are far too high could have the workspace compressed every few rows, against rule 5.
   A compression counts as paid for once I've added entries for a quarter of the slots that were free.
   If I'm given room and the next one comes before that, new rows get no room until that one is paid for.
+  Any compression that comes in the meantime has to be paid for instead.
 - `needed` is the exact minimum: the smallest capacity with which the same call succeeds. It leaves
   out finished rows, and is counted after each column, even where several are eliminated together.
 - A report's `stats` and `capacity` measure the run, and aren't part of the answer.

@@ -12,6 +12,7 @@ the first of these that gives it room:
 
 A finished row's space goes to its neighbors, and an empty row gives up its place if it's in the
 way. A call is refused only if the entries would outnumber the slots, and then it changes nothing.
+Once a long row has run out of slack, new rows begin further on, so that they leave it room to grow.
 
 ## Using it
 

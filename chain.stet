@@ -29,12 +29,16 @@ pub spec fn Span.precedes(self, other: Span) -> Bool {
   @is_linked and other.is_linked and @rank.value < other.rank.value
 }
 
+// For the sake of this row, new rows begin no sooner than `end`, if they fit there.
+type Clearance { row: Size, end: Size }
+
 pub type Chain {
   pub readonly spans: List<Span> = [],  // By row number.
   pub readonly first: Size? = none,
   pub readonly last: Size? = none,
   pub readonly grown_rows: Size = 0,
   pub rooms: Rooms = Rooms.new(),
+  clearance: Clearance? = none,
 }
   // No two rows overlap.
   claim every a in 0..@spans.size {
@@ -179,7 +183,20 @@ pub fn Chain.unlink(edit self, row: Size) {
 pub fn Chain.finish(edit self, row: Size) {
   @unlink(row)
   @spans[row].is_finished = true
+  if @clearance?.row == row { @drop_clearance() }
 }
+
+pub fn Chain.beyond_clearance(self) -> Size { @clearance?.end else 0 }
+
+// One clearance serves all the rows that need it, and lasts as long as the longest. The others may
+// then be copied once more, which that row's entries have paid for.
+pub fn Chain.keep_clear(edit self, row: Size, end: Size) {
+  earlier = @clearance else Clearance { row, end }
+  longer = if @spans[earlier.row].size > @spans[row].size { earlier.row } else { row }
+  @clearance = Clearance { row: longer, end: max(end, earlier.end) }
+}
+
+pub fn Chain.drop_clearance(edit self) { @clearance = none }
 
 // Unlinks the empty rows that would hide free slots from one that needs `extra` more: those on both
 // sides of it, those after its next neighbor, and those at the end. One that has room stays unless

@@ -59,6 +59,8 @@ type Trial {
   grown: Set<Int> = Set(),
   room_ends: Map<Int, Int> = Map(),
   // These are about the time since the last compression.
+  clear_to: Int = 0,
+  clear_for: Int? = none,
   has_given_room: Bool = false,
   entries_due: Int = 0,
   is_paused: Bool = false,
@@ -244,8 +246,10 @@ fn Trial.change(edit self, row: Int, wanted: DenseRow, call: fn(edit Workspace) 
   call(edit @workspace)
   if extra > 0 and @rows.has(row) { @grown.add(row) }
   @rows[row] = wanted
-  check_moves(before, @workspace, row, extra, @grown, @room_ends)
+  if @clear_for is some(long) and not @rows.has(long) { (@clear_to, @clear_for) = (0, none) }
+  check_moves(before, @workspace, row, extra, @grown, @room_ends, @clear_to)
   @take_back_rooms(before, row)
+  @give_clearance(before, row, extra)
   @entries_due -= extra
   if @entries_due <= 0 { @is_paused = false }
 }
@@ -253,7 +257,7 @@ fn Trial.change(edit self, row: Int, wanted: DenseRow, call: fn(edit Workspace) 
 fn Trial.take_back_rooms(edit self, before: Workspace, row: Int) {
   if @workspace.stats.compressions > before.stats.compressions {
     @room_ends.clear()
-    @is_paused = replace(edit @has_given_room, false) and @entries_due > 0
+    @is_paused = (replace(edit @has_given_room, false) or @is_paused) and @entries_due > 0
     @entries_due = (before.capacity() - before.used) / 4
   }
 
@@ -262,6 +266,26 @@ fn Trial.take_back_rooms(edit self, before: Workspace, row: Int) {
   @room_ends.retain((number, _) => places.any(place => place.row == number))
   for at in 1..places.size {
     if edit @room_ends.get(places[at - 1].row) is some(end) { end = min(end, places[at].start) }
+  }
+}
+
+fn Trial.give_clearance(edit self, before: Workspace, row: Int, extra: Int) {
+  if @workspace.stats == before.stats { return }
+  is_compressed = @workspace.stats.compressions > before.stats.compressions
+  if is_compressed { (@clear_to, @clear_for) = (0, none) }
+
+  places = placed_rows(@workspace).map(place => {
+    if place.row == row { Place { ..place, size: place.size - extra } } else { place }
+  })
+
+  tail = before.capacity() - end_of(places)
+  for place in reverse places.filter(place => place.size >= 32) {
+    if place.row == row or (not is_compressed and place.start != before.extent(place.row).0) {
+      @clear_to = max(@clear_to, end_of(places) + min(place.size / 2 + 4, tail / 2))
+      if not places.any(other => other.row == @clear_for and other.size > place.size) {
+        @clear_for = place.row
+      }
+    }
   }
 }
 
@@ -287,11 +311,12 @@ fn check_moves(
   extra: Int,
   grown: Set<Int>,
   room_ends: Map<Int, Int>,
+  clear_to: Int,
 ) {
   capacity = before.capacity()
   var all = placed_rows(before)
   if not all.any(place => place.row == row) {
-    start = max(end_of(all), min(end_with_rooms(all, room_ends), capacity - extra))
+    start = max(end_of(all), min(max(end_with_rooms(all, room_ends), clear_to), capacity - extra))
     all.push(Place { row, start, size: 0, slack: 0 })
   }
 

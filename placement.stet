@@ -118,3 +118,11 @@ fn wanted_slack(size: Size) -> Size { size / 2 + min_headroom }
 // The slack to take beyond what's needed now. It's at most half of the surplus, or two growing
 // neighbors would keep taking it all from each other.
 fn headroom(size: Size, surplus: Size) -> Size { min(wanted_slack(size), surplus / 2) }
+
+// Copying a row that's shorter than this costs about as much as the rest of a call.
+const long_row = 32
+
+// The slots of the tail that new rows leave free, once a row of this size has been cramped.
+pub fn clearance(size: Size, tail: Size) -> Size? {
+  if size >= long_row { headroom(size, tail) } else { none }
+}

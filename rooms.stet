@@ -6,8 +6,10 @@
 pub type Rooms {
   first_row: Size = 0,
   ends: List<Size> = [],  // The slot where each row's room ends, from `first_row` on.
-  owed: Size = 0,  // The entries still to be gained before the last compression is paid for.
-  was_early: Bool = false,  // Whether that one took back room before the one before was paid for.
+  owed: Size = 0,         // The entries still to be gained before the last compression is paid for.
+
+  // Whether that one took back room, or came in a pause, before the one before was paid for.
+  was_early: Bool = false,
 }
 
 pub fn Rooms.new() -> Rooms { Rooms {} }
@@ -33,7 +35,7 @@ pub fn Rooms.cut(edit self, row: Size, slot: Size) {
 
 // Takes back all the room, for a compression of a workspace that has this many free slots.
 pub fn Rooms.take_back(edit self, free: Size) {
-  @was_early = @owed > 0 and not @ends.is_empty()
+  @was_early = @owed > 0 and (@was_early or not @ends.is_empty())
   @owed = free / 4
   @ends.clear()
 }

@@ -114,6 +114,7 @@ pub spec fn Workspace.total_allotted(self) -> Int { @chain.beyond_room(@chain.la
 // then begins just where the room of the one before it ends.
 pub spec fn Workspace.is_undisturbed(self) -> Bool {
   not @chain.rooms.is_paused()
+    and @chain.beyond_clearance() == 0
     and (every row: Size { row < @rows_added() or @chain.rooms.end(row) == 0 })
     and every row, span in @chain.spans {
       span.is_linked

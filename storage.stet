@@ -87,7 +87,10 @@ fn Workspace.make_room(edit self, row: Size, extra: Size) -> Size {
   proof measures_all(self, old self, row, extra, around)
   match placement.choose(around, extra) {
     :stay => {}
-    :borrow(down, up) => @borrow(row, down, up)
+    :borrow(down, up) => {
+      @borrow(row, down, up)
+      if up > 0 and @chain.spans[row].next is some(next) { @keep_clear_for(next) }
+    }
     :to_end(gap) => {
       @move_to_end(row, gap)
       prove @chain.spans[row].next is none
@@ -98,12 +101,22 @@ fn Workspace.make_room(edit self, row: Size, extra: Size) -> Size {
       @chain.unlink_empty_from(first, row)  // Or each compression would pass over them again.
       prove @chain.ceiling(row, @capacity()) >= packed.ceiling(row, @capacity())
       @chain.rooms.take_back(@free())
+      @chain.drop_clearance()
     }
     :refuse => panic("the entries were found to fit")
   }
 
+  if extra > around.own { @keep_clear_for(row) }
   prove if @moved_locally(ready, row) { @moved_locally(old self, row) }
   @chain.spans[row].start
+}
+
+// Keeps new rows away from a long one that has run out of slack or been slid aside. Otherwise
+// they'd take the slots that it had just gained, and it would be copied again for the next entry.
+fn Workspace.keep_clear_for(edit self, row: Size) {
+  start = @chain.tail_start()
+  gap = placement.clearance(@chain.spans[row].size, @capacity() - start) else return
+  @chain.keep_clear(row, start + gap)
 }
 
 // Gives a row `extra` more slots and this start, once the caller has filled them.
@@ -147,10 +160,11 @@ fn Workspace.uncover_slack(edit self, row: Size, extra: Size) {
   if extra > @slack(row) { @chain.unlink_empty_around(row, extra, @capacity()) }
 }
 
-// Where a row of this size begins if it's put last. That's beyond the last row's room, or as far
-// into that room as its entries have to be.
+// Where a row of this size begins if it's put last. That's beyond the last row's room and any
+// clearance, or as far into them as its entries have to be.
 fn Workspace.start_at_end(self, size: Size) -> Size {
-  max(@chain.tail_start(), min(@chain.beyond_room(@chain.last), @capacity() - size))
+  wanted = max(@chain.beyond_room(@chain.last), @chain.beyond_clearance())
+  max(@chain.tail_start(), min(wanted, @capacity() - size))
 }
 
 fn Workspace.surroundings(self, row: Size) -> placement.Surroundings {

@@ -142,6 +142,7 @@ spec fn Packing.has_moved(
 spec fn Workspace.keeps_places(self, was: Workspace) -> Bool {
   @stats == was.stats
     and (was.chain.rooms.is_paused() or not @chain.rooms.is_paused())
+    and @chain.beyond_clearance() == was.chain.beyond_clearance()
     and (every row: Size { @chain.rooms.end(row) == was.chain.rooms.end(row) })
     and every row, span in was.chain.spans {
       now = @span(row)
@@ -159,5 +160,7 @@ spec fn Workspace.appended(self, was: Workspace, row: Size) -> Bool {
 }
 
 spec fn Workspace.can_append(self, row: Size, size: Int) -> Bool {
-  not @chain.links(row) and @total_allotted() + size <= @capacity()
+  not @chain.links(row)
+    and @chain.beyond_clearance() == 0
+    and @total_allotted() + size <= @capacity()
 }

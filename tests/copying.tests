@@ -3,7 +3,7 @@
 
 import random
 
-import fillrows { Column, SparseRow, Workspace }
+import fillrows { Column, SparseRow, Stats, Workspace }
 
 import ../bench/grid { Numbering }
 import ../elimination
@@ -196,7 +196,12 @@ type Staying = no_rows | oldest(Count) | newest(Count)
 
 // Repeats the pattern beside rows that start with these sizes. The workspace has `percent` of the
 // slots that they could need.
-fn expect_little_copying(pattern: [Traffic], staying: Staying, sizes: [Int], percent: Int) {
+fn expect_little_copying(
+  pattern: [Traffic],
+  staying: Staying,
+  sizes: [Int],
+  percent: Int,
+) -> Stats {
   rounds = 2000
   long_gain = pattern.sum(traffic => if traffic is :long_grows(_, count) { count } else { 0 })
   most = sizes.sum() + rounds * long_gain + 12 * (4 + pattern.size)
@@ -215,6 +220,7 @@ fn expect_little_copying(pattern: [Traffic], staying: Staying, sizes: [Int], per
 
   entries = F64(sizes.sum() + added)
   expect F64(workspace.stats.copied) <= 3.0 * entries * (entries + 1.0).log2()
+  workspace.stats
 }
 
 fn Traffic.run(self, edit workspace: Workspace, long_rows: Size, edit shorts: List<Int>) {
@@ -244,12 +250,42 @@ test "long rows that grow while short ones come and go in any pattern" (
 ) {
   sizes = start_long.map(is_long => if is_long { 2000 } else { 1 })
   (long_rows, percent) = (each(1, 2), each(125, 1000))
-  expect_little_copying(
+  _ = expect_little_copying(
     pattern[..] + [Traffic.long_grows(0, 1)],
     staying,
     sizes[..long_rows],
     percent,
   )
+}
+
+test "so they do where short rows leave just as fast as two long ones advance" {
+  pattern = [Traffic.short_comes(3, :absent), :long_grows(0, 1), :long_grows(1, 2)]
+  _ = expect_little_copying(pattern, each(Staying.newest(2), :oldest(1)), [1, 1], each(200, 1000))
+}
+
+test "and where absurd estimates force compressions, with a row that's too long to go to the end" {
+  pattern = [
+    Traffic.short_comes(2, :absurd),
+    :short_comes(3, :absent),
+    :long_grows(0, 4),
+    :short_comes(1, :absent),
+  ]
+
+  stats = expect_little_copying(pattern, :oldest(2), [2000], 125)
+  expect stats.compressions <= 40
+}
+
+test "new rows keep clear of a long one that was cramped, until it's finished" {
+  (size, clearance) = each((31, 0), (32, 20))
+  var workspace = workspace_of(200, [1, size, 1])
+  append(edit workspace, 1)
+  (tail_start, short) = (end_of(workspace, 2), SparseRow.new([0], [1.0]))
+  row = workspace.add_row(short)
+  expect end_of(workspace, row) == tail_start + clearance + 1
+
+  for finished in 1..=row { _ = workspace.finish(finished) }
+  next = workspace.add_row(short)
+  expect end_of(workspace, next) == 2
 }
 
 // Each holds how far past the front the new columns are.
