@@ -2,7 +2,7 @@
 
 import random
 
-import fillrows { Column, Full, SparseRow, Stats, Workspace }
+import fillrows { Column, Full, Place, SparseRow, Stats, Workspace }
 
 fn ones(columns: [Column]) -> SparseRow { SparseRow.new(copy columns, columns.map(_ => 1.0)) }
 
@@ -149,6 +149,17 @@ test "a row that outgrows its room takes just what it needs of the empty rows af
   workspace.add_scaled(0, 1.0, ones([5, 6, 7, 8, 9]))
   expect workspace.layout().map(place => place.row) == [0, 2, 3, 1]
   expect starts(workspace) == [0, 10, 12, 16] and slacks(workspace) == [0, 2, 4, 0]
+  expect workspace.stats == Stats {}
+}
+
+test "a new row takes just the slots that it lacks, from however many empty rows" {
+  lengths: List<List<Int>> = [[18, 2], [16, 1, 0, 3], [20, 5]]
+  var workspace = empty_rows(20, each(lengths))
+  row = workspace.add_row(ones([0, 1, 2, 3, 4]))
+  expect workspace.layout()[1] == Place { row, start: 15, size: 5, slack: 0 }
+
+  set_columns(edit workspace, 0, List.filled_by(15, at => Column(at)))
+  expect workspace.layout()[0] == Place { row: 0, start: 0, size: 15, slack: 0 }
   expect workspace.stats == Stats {}
 }
 
