@@ -140,6 +140,7 @@ pub fn Workspace.add_row(edit self, entries: SparseRow, expected_length: Int = 0
 
   claim if succeeds { @holds(result, entries) }
   claim if succeeds { @grew_by_the_rules(old self, result, entries.size()) }
+  claim if succeeds { @took_only_what_it_lacked(old self, entries.size()) }
   claim if succeeds {
     @added_by_the_rules(old self, result, max(entries.size(), expected_length))
   }

@@ -146,3 +146,19 @@ pub spec fn Workspace.added_by_the_rules(self, was: Workspace, row: Size, length
       and @total_allotted() == was.total_allotted() + length
   }
 }
+
+// Whether a new row that fits in the last `size` slots has moved nothing, and has cost no other row
+// any place or room before those.
+pub spec fn Workspace.took_only_what_it_lacked(self, was: Workspace, size: Int) -> Bool {
+  not was.fits_at_end(size) or @spares_before(was, was.capacity() - size)
+}
+
+spec fn Workspace.spares_before(self, was: Workspace, slot: Int) -> Bool {
+  @stats == was.stats and every row, span in was.chain.spans {
+    if span.is_linked and span.start <= slot {
+      @span(row).is_linked
+        and @span(row).start == span.start
+        and @chain.rooms.end(row) >= min(was.chain.rooms.end(row), slot)
+    }
+  }
+}
