@@ -72,6 +72,8 @@ None.
   to find the rest, and enlarging the workspace later doesn't add to it.
 - A new row, or one that goes to the end, begins beyond the last row's room. If its entries don't fit
   there, it takes just the slots that it lacks from the end of that room.
+- A new row takes the places of the empty rows at the end that begin too late for it to follow them.
+  That isn't counted as a borrow, and it then goes by the row that's left as the last.
 - When a row of 32 entries or more runs out of slack or is slid aside, the first of the free slots at
   the end are kept clear: half of its size plus 4, but at most half of them. New rows begin beyond
   those, as far as they fit, until the longest such row is finished or a later compression comes.

@@ -260,6 +260,8 @@ Proved of every workspace, including the one that a solve uses:
 - If a row has enough free slots with those of its neighbors, it doesn't go to the end.
 - If it has those, or would fit at the end, there's no compression, and no entries move but its own
   and its next neighbor's.
+- If a new row's entries fit in the workspace's last slots, `add_row` leaves `stats` as they are, and
+  takes no other row's place or room before those slots.
 - Removing an entry or finishing a row moves no other row.
 - All of that holds whatever the expected lengths are, so they change no row's entries or number.
 

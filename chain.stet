@@ -277,6 +277,20 @@ fn Chain.unlink_empty_beside(edit self, row: Size, wanted: Size, capacity: Size)
   }
 }
 
+// Unlinks the empty rows at the end that begin beyond this slot, so that a new row can begin there.
+pub fn Chain.unlink_empty_beyond(edit self, slot: Size) {
+  claim @is_same_up_to(old self, slot)
+  claim @last is not some(last) or @spans[last].size > 0 or @spans[last].start <= slot
+  claim if (old self).tail_start() <= slot { identical(self, old self) }
+
+  while @last is some(last) and @spans[last].size == 0 and @spans[last].start > slot {
+    invariant @is_same_up_to(old self, slot)
+    invariant if (old self).tail_start() <= slot { identical(self, old self) }
+
+    @unlink(last)
+  }
+}
+
 fn Chain.gives_way(self, row: Size, is_needed: Bool) -> Bool {
   @spans[row].size == 0 and (is_needed or @rooms.end(row) <= @spans[row].start)
 }
@@ -380,6 +394,16 @@ pub spec fn Chain.has_same_slots(self, was: Chain, kept: Size) -> Bool {
     and @links(kept)
     and @spans[kept].start == was.spans[kept].start
     and every row in 0..@spans.size { @spans[row].is_as(was.spans[row]) }
+}
+
+// Whether the only change from `was` is that some empty rows beyond this slot have been unlinked.
+pub spec fn Chain.is_same_up_to(self, was: Chain, slot: Size) -> Bool {
+  @spans.size == was.spans.size and every row, span in was.spans {
+    @spans[row].is_as(span)
+      and if span.is_linked and span.start <= slot {
+        @links(row) and @spans[row].start == span.start and @rooms.end(row) == was.rooms.end(row)
+      }
+  }
 }
 
 spec fn Span.is_as(self, was: Span) -> Bool {

@@ -316,6 +316,7 @@ fn check_moves(
   capacity = before.capacity()
   var all = placed_rows(before)
   if not all.any(place => place.row == row) {
+    all.retain(place => place.size > 0 or place.start <= capacity - extra)
     start = max(end_of(all), min(max(end_with_rooms(all, room_ends), clear_to), capacity - extra))
     all.push(Place { row, start, size: 0, slack: 0 })
   }

@@ -79,6 +79,7 @@ fn Workspace.make_room(edit self, row: Size, extra: Size) -> Size {
   claim @chain.links(row) and result == @chain.spans[row].start and @slack(row) >= extra
   claim if (old self).fits_in_place(row, extra) { result == (old self).span(row).start }
   claim if (old self).can_append(row, extra) { @appended(old self, row) }
+  claim (old @chain).links(row) or @took_only_what_it_lacked(old self, extra)
 
   @uncover_slack(row, extra)
   @chain.set_grown(row, true)
@@ -145,18 +146,26 @@ fn Workspace.lengthen(edit self, row: Size, start: Size, extra: Size) {
 // Sees that the row is linked. If it needs more than its slack, this also unlinks the empty rows
 // that would hide some of the free slots that it could have.
 fn Workspace.uncover_slack(edit self, row: Size, extra: Size) {
-  proved require @has_row(row)
+  proved require @has_row(row) and extra <= @capacity()
 
   claim @keeps_rows(old self) and @moved_nothing(old self) and @chain.links(row)
   claim @chain.hides_nothing(row, extra, @capacity())
   claim if (old self).can_append(row, extra) { @appended(old self, row) and extra <= @slack(row) }
+  claim if not (old @chain).links(row) and (old self).fits_at_end(extra) {
+    @spares_before(old self, @capacity() - extra) and extra <= @slack(row)
+  }
+
   claim if (old @chain).links(row) {
     @span(row).start == (old self).span(row).start
   } else {
     @chain.ends_by(none, @span(row).start)
   }
 
-  if not @chain.spans[row].is_linked { @chain.link_last(row, @start_at_end(extra), 0) }
+  if not @chain.spans[row].is_linked {
+    @chain.unlink_empty_beyond(@capacity() - extra)
+    @chain.link_last(row, @start_at_end(extra), 0)
+  }
+
   if extra > @slack(row) { @chain.unlink_empty_around(row, extra, @capacity()) }
 }
 
