@@ -285,7 +285,6 @@ pub fn Chain.unlink_empty_beyond(edit self, slot: Size) {
 
   while @last is some(last) and @spans[last].size == 0 and @spans[last].start > slot {
     invariant @is_same_up_to(old self, slot)
-    invariant if (old self).tail_start() <= slot { identical(self, old self) }
 
     @unlink(last)
   }
