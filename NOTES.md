@@ -32,7 +32,8 @@ None.
 14. In a new workspace with slots for every row's expected length, adding the rows and filling each up
     to that length moves no row and copies nothing, in whatever order the entries come.
 15. An expected length never changes a row's entries or its number.
-16. Imposing a movement by a huge number on the diagonal doesn't spoil the other unknowns.
+16. Imposing a movement by a huge number on the diagonal doesn't spoil the other unknowns. README.md
+    says how huge it has to be.
 17. Copying and time stay low in the order and the capacity that a plan chose. In my own order,
     whether it's given or kept, a hub may be slow (see README.md).
 18. Copying stays low while short rows come and go beside a long one.

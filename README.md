@@ -303,9 +303,9 @@ Checked at run time, with a panic:
 - Indexes, overflow, and the order of a row's columns when `finish` returns it.
 
 Only tested:
-- The limits on copying (tests/copying.tests), and on the time for long rows and for many empty ones
-  (tests/work.tests and elimination.tests).
-- What becomes of a row's room outside such an assembly, as when a row outgrows its own or the
+- The limits on copying, including while short rows come and go (tests/copying.tests), and on the
+  time for long rows and for many empty ones (tests/work.tests and elimination.tests).
+- What else becomes of a row's room outside such an assembly, as when a row outgrows its own or the
   lengths don't fit (tests/expected_lengths.tests and model.tests). test/assembly.sh checks the large
   frame's moves, entries and time.
 - The counts in `stats`, `peak`, `layout()`, the numbers in a `Full`, and how a compression shares
@@ -316,11 +316,15 @@ Only tested:
   including each failure. On real threads, test/load.sh checks the two large structures, and
   test/threads.stet checks overflow, -0, a refused pivot and too little room. test/reversal.sh
   times a large frame under a load and its reverse.
+- Which pivots are chosen, and that an imposed movement spoils no other unknown.
+  tests/imposed_movements.tests moves generated frames and plates whose answers are known.
 - Which pivots are refused. Both plain versions have the rule, and tests/supports.tests checks that
   frames and generated networks of springs are refused just when they lack a support.
 - That a plan's factor is exact and its capacity is enough. tests/plans.tests compares them with a
   plain elimination of the pattern, and tests/planned_solves.tests solves in just that capacity.
 - That the chosen order has little fill, ignores the values and is quick to find, even with hubs.
+- That a solve is quick, and copies little, in a plan's own order and capacity.
+  tests/planned_work.tests generates hubs and strips, and test/plans.sh times large ones.
 - A planned solve's elimination, the test for symmetry, the order of its refusals and the numbers in
   them. It's compared bit for bit with stepwise.tests, at several capacities. test/plans.sh checks
   the large structures' answers, failures, sizes and times, on all the cores and on one.
