@@ -95,6 +95,13 @@ test "malformed input is refused" {
   }
 }
 
+test "the lowest malformed row is named, whether it's too wide or isn't finite" {
+  (wide, odd) = (SparseRow.new([2], [1.0]), SparseRow.new([0], [F64.nan()]))
+  expect solve([wide, odd], [1.0, 1.0]) fails :not_square(0)
+  expect solve([odd, wide], [1.0, 1.0]) fails :not_finite(0)
+  expect solve([wide, wide], [F64.nan(), 1.0]) fails :not_square(0)
+}
+
 test "overflow is reported, in the elimination or in the answer" {
   expect solve(matrix_of([[1.0, -1e308], [1.0, 1e308]]), [1.0, 1.0]) fails :overflow
   expect solve(matrix_of([[1e-200]]), [1e200]) fails :overflow

@@ -198,6 +198,17 @@ test "adding a multiple of a row updates shared columns, and fills in the others
   expect workspace.values(0) == [-1.0, 2.0, 3.0, -2.0, 6.0, 0.0, -3.0]
 }
 
+test "adding 0 times a row still fills in its columns, and needs the slots for them" {
+  (row, added) = (SparseRow.new([1], [2.0]), SparseRow.new([0, 1, 4], [3.0, 5.0, -1.0]))
+  var workspace = Workspace.new(3), too_small = Workspace.new(2)
+  workspace.add_scaled(workspace.add_row(row), 0.0, added)
+  expect workspace.columns(0) == [0, 1, 4]
+  expect workspace.values(0).map(x => x.bits()) == [0.0, 2.0, -0.0].map(x => x.bits())
+
+  _ = too_small.add_row(row)
+  expect too_small.add_scaled(0, 0.0, added) fails Full { needed: 3, capacity: 2 }
+}
+
 test "the slack of both neighbors is added together" {
   var workspace = drawn("a.bb.c.d.........")
   workspace.add_scaled(1, 1.0, row_of([0, 8, 9]))

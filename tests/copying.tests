@@ -288,6 +288,19 @@ test "new rows keep clear of a long one that was cramped, until it's finished" {
   expect end_of(workspace, next) == 2
 }
 
+test "a new row takes just the slots that it lacks from a long row's clearance" {
+  var workspace = workspace_of(40, [1, 32, 1])
+  append(edit workspace, 1)
+  expect workspace.layout().map(place => place.start) == [0, 1, 36]
+  expect workspace.stats == Stats { borrows: 1, copied: 1 }
+
+  (size, start) = each((1, 38), (2, 38), (3, 37))
+  columns = List.filled_by(size, at => Column(at))
+  _ = workspace.add_row(SparseRow.new(columns, List.filled(size, 1.0)))
+  expect workspace.layout().map(place => place.start) == [0, 1, 36, start]
+  expect workspace.stats == Stats { borrows: 1, copied: 1 }
+}
+
 // Each holds how far past the front the new columns are.
 type FrontFill = set(Count) | add_scaled(Count, Count) | nothing
 

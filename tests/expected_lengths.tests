@@ -81,6 +81,21 @@ test "an estimate that doesn't fit gets the room that there is, and refuses no e
   expect workspace.add_row(ones([0, 1, 2, 3, 4, 5]), 9) == 3
 }
 
+test "enlarging the workspace doesn't add to the room that a row was given" {
+  var workspace = expecting(10, [15])
+  workspace.enlarge(20)
+  _ = workspace.add_row(ones([0]))
+  expect starts(workspace) == [0, 10] and workspace.stats == Stats {}
+}
+
+test "a row's room stays in the same slots when it loses its first entry" {
+  var workspace = Workspace.new(20)
+  _ = workspace.add_row(ones([0, 1, 2]), 6)
+  _ = workspace.remove(0, 0)
+  _ = workspace.add_row(ones([0]))
+  expect starts(workspace) == [1, 6]
+}
+
 test "the workspace isn't compressed for the sake of an estimate" {
   var workspace = expecting(10, [5, 1, 1])
   _ = workspace.finish(0)

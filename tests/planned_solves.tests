@@ -29,6 +29,13 @@ test "a hub's plan leaves it for the end" {
   expect is_about(solution.unknowns, [1.0, 2.0, 3.0, 4.0, 5.0])
 }
 
+test "a planned solve that's given no capacity may end with more slots than the plan's" {
+  plan = Plan.new(hub(3))
+  solution = plan.solve(hub(3), [-2.0, 3.0, 5.0])
+  expect plan.capacity() == 8 and solution.unknowns == [1.0, 2.0, 3.0]
+  expect solution.report.needed == 7 and solution.report.capacity == 10
+}
+
 test "a plan serves once a member is removed, but not once one is added" {
   plan = Plan.new(hub(5))
   var matrix = hub(5)
@@ -81,6 +88,21 @@ test "a negative pivot is unstable, and a small one singular, at the caller's ow
     [[0.1, -0.1, 0.0], [-0.1, 0.4, -0.3], [0.0, -0.3, 0.3]],
     [2, 0, 1],
   ) fails :singular(1)
+}
+
+test "a negative pivot that's unstable by a plan gives -0 without one, under no load" {
+  matrix = matrix_of([[-2.0]])
+  expect elimination.solve(matrix, [0.0]).unknowns.map(x => x.bits()) == [(-0.0).bits()]
+  expect Plan.new(matrix).solve(matrix, [0.0]) fails :unstable(0)
+}
+
+test "a very stiff link is refused with or without a plan, unless the tolerance is lower" {
+  (matrix, loads) = (matrix_of([[1e10 + 1.0, -1e10], [-1e10, 1e10]]), [0.0, 1.0])
+  plan = Plan.new(matrix)
+  expect elimination.solve(matrix, loads) fails :singular(1)
+  expect plan.solve(matrix, loads) fails :singular(1)
+  expect is_about(elimination.solve(matrix, loads, tolerance: 1e-12).unknowns, [1.0, 1.0], 1e-5)
+  expect is_about(plan.solve(matrix, loads, tolerance: 1e-12).unknowns, [1.0, 1.0], 1e-5)
 }
 
 test "a missing diagonal entry is a zero, until an earlier column fills it in" {
