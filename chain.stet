@@ -5,7 +5,7 @@
 // part of its slack that other rows keep out of while they can. One that does begin there cuts it
 // short.
 
-part proofs/chain
+part empty_rows, proofs/chain, proofs/empty_rows
 
 import ./rooms { Rooms }
 
@@ -198,135 +198,6 @@ pub fn Chain.keep_clear(edit self, row: Size, end: Size) {
 
 pub fn Chain.drop_clearance(edit self) { @clearance = none }
 
-// Unlinks the empty rows that would hide free slots from one that needs `extra` more: those on both
-// sides of it, those after its next neighbor, and those at the end. One that has room stays unless
-// its slots are needed, or a single low estimate would cost every row that's still empty its room.
-pub fn Chain.unlink_empty_around(edit self, row: Size, extra: Size, capacity: Size) {
-  proved require @links(row) and @ends_by(none, capacity)
-
-  claim @has_same_slots(old self, row) and @ends_by(none, capacity)
-  claim @hides_nothing(row, extra, capacity)
-
-  (size, end) = (@spans[row].size, @spans[row].end() + extra)
-  @clear_path(row, end, capacity)
-
-  // A slide copies the row, so it should gain slots in proportion to that.
-  @unlink_empty_beside(
-    row,
-    if end <= @ceiling(row, capacity) { 0 } else { extra + size / 2 },
-    capacity,
-  )
-
-  needed = if extra <= @nearby(row, capacity) { 0 } else { size + extra }
-  spec was = self
-  while @last is some(last)
-      and last != row
-      and @gives_way(last, capacity - @tail_start() < needed) {
-    invariant @has_same_slots(old self, row) and @ends_by(none, capacity)
-    invariant @has_no_less_than(was, row, capacity)
-    invariant not was.has_solid_neighbors(row) or @has_solid_neighbors(row)
-
-    @unlink(last)
-  }
-}
-
-// Gets the empty rows that follow this one out of its way, as far as `end`.
-fn Chain.clear_path(edit self, row: Size, end: Size, capacity: Size) {
-  proved require @links(row) and @ends_by(none, capacity)
-
-  claim @has_same_slots(old self, row) and @ends_by(none, capacity)
-  claim end <= @ceiling(row, capacity) or not @is_empty(@spans[row].next)
-
-  while @spans[row].next is some(next) and @gives_way(next, @ceiling(next, capacity) <= end) {
-    invariant @has_same_slots(old self, row) and @ends_by(none, capacity)
-
-    @unlink(next)
-  }
-
-  // One that's still there just begins later, with less room.
-  if @spans[row].next is some(next) and @spans[next].size == 0 and @spans[next].start < end {
-    @place(next, end, 0)
-  }
-}
-
-// Unlinks the empty rows before this one and after its next neighbor, to have `wanted` slots
-// nearby.
-fn Chain.unlink_empty_beside(edit self, row: Size, wanted: Size, capacity: Size) {
-  proved require @links(row) and @ends_by(none, capacity)
-
-  claim @has_same_slots(old self, row) and @ends_by(none, capacity)
-  claim @has_no_less_than(old self, row, capacity)
-  claim @nearby(row, capacity) >= wanted or @is_empty(@spans[row].next) or @has_solid_neighbors(row)
-
-  while @spans[row].previous is some(previous)
-      and @gives_way(previous, @nearby(row, capacity) < wanted) {
-    invariant @has_same_slots(old self, row) and @ends_by(none, capacity)
-    invariant @has_no_less_than(old self, row, capacity)
-
-    @unlink(previous)
-  }
-
-  while @spans[row].next is some(next)
-      and @spans[next].next is some(after)
-      and @gives_way(after, @nearby(row, capacity) < wanted) {
-    invariant @has_same_slots(old self, row) and @ends_by(none, capacity)
-    invariant @has_no_less_than(old self, row, capacity)
-    invariant @nearby(row, capacity) >= wanted or not @is_empty(@spans[row].previous)
-
-    @unlink(after)
-  }
-}
-
-// Unlinks the empty rows at the end that begin beyond this slot, so that a new row can begin there.
-pub fn Chain.unlink_empty_beyond(edit self, slot: Size) {
-  claim @is_same_up_to(old self, slot)
-  claim @last is not some(last) or @spans[last].size > 0 or @spans[last].start <= slot
-  claim if (old self).tail_start() <= slot { identical(self, old self) }
-
-  while @last is some(last) and @spans[last].size == 0 and @spans[last].start > slot {
-    invariant @is_same_up_to(old self, slot)
-
-    @unlink(last)
-  }
-}
-
-fn Chain.gives_way(self, row: Size, is_needed: Bool) -> Bool {
-  @spans[row].size == 0 and (is_needed or @rooms.end(row) <= @spans[row].start)
-}
-
-// A linked row's slack, and that of both of its neighbors.
-fn Chain.nearby(self, row: Size, capacity: Size) -> Int {
-  next = @spans[row].next else return capacity - @floor(row) - @spans[row].size
-  @ceiling(next, capacity) - @floor(row) - @spans[row].size - @spans[next].size
-}
-
-// Unlinks the empty rows from `first` on, apart from `kept`.
-pub fn Chain.unlink_empty_from(edit self, first: Size, kept: Size) {
-  proved require @links(kept)
-
-  claim @has_same_slots(old self, kept) and @has_same_ranks(old self)
-  claim every row, span in @spans {
-    not span.is_linked or span.start == (old self).spans[row].start
-  }
-
-  var cursor: Size? = first
-  while cursor is some(row) {
-    invariant every other, span in @spans {
-      not span.is_linked or span.start == (old self).spans[other].start
-    }
-
-    cursor = @spans[row].next
-    if row != kept and @spans[row].size == 0 { @unlink(row) }
-  }
-}
-
-// Whether the rows that are still linked are in the order that they had in `was`.
-pub spec fn Chain.has_same_ranks(self, was: Chain) -> Bool {
-  @spans.size == was.spans.size and every row, span in @spans {
-    not span.is_linked or span.rank.value == was.spans[row].rank.value
-  }
-}
-
 // Whether the only change from `was` is that some rows have slid along.
 pub spec fn Chain.has_same_links(self, was: Chain) -> Bool {
   @spans.size == was.spans.size
@@ -354,59 +225,4 @@ pub spec fn Chain.has_space(self, row: Size, start: Int, size: Int) -> Bool {
   @links(row)
     and @ends_by(row, start)
     and (@spans[row].next is not some(next) or start + size <= @spans[next].start)
-}
-
-spec fn Chain.is_empty(self, row: Size?) -> Bool {
-  row is some(at) and at < @spans.size and @spans[at].size == 0
-}
-
-// Whether the row has no less slack near it than in `was`, and any next row with entries still.
-spec fn Chain.has_no_less_than(self, was: Chain, row: Size, capacity: Size) -> Bool {
-  @ceiling(row, capacity) >= was.ceiling(row, capacity)
-    and @nearby(row, capacity) >= was.nearby(row, capacity)
-    and (was.is_empty(was.spans[row].next) or not @is_empty(@spans[row].next))
-}
-
-spec fn Chain.has_solid_neighbors(self, row: Size) -> Bool {
-  row < @spans.size
-    and not @is_empty(@spans[row].previous)
-    and not @is_empty(@spans[row].next)
-    and (@spans[row].next is not some(next)
-      or (next < @spans.size and not @is_empty(@spans[next].next)))
-}
-
-// Whether each run of free slots that the row could use ends at an entry, and not at an empty row,
-// until a way is reached that has room for `extra` more entries.
-pub spec fn Chain.hides_nothing(self, row: Size, extra: Size, capacity: Size) -> Bool {
-  @spans[row].end() + extra <= @ceiling(row, capacity)
-    or (not @is_empty(@spans[row].next) and extra <= @nearby(row, capacity))
-    or (@has_solid_neighbors(row)
-      and (@last == row
-        or not @is_empty(@last)
-        or @tail_start() + @spans[row].size + extra <= capacity))
-}
-
-// Whether the only change from `was` is that some empty rows, other than `kept`, have been unlinked
-// or begin later.
-pub spec fn Chain.has_same_slots(self, was: Chain, kept: Size) -> Bool {
-  @spans.size == was.spans.size
-    and @links(kept)
-    and @spans[kept].start == was.spans[kept].start
-    and every row in 0..@spans.size { @spans[row].is_as(was.spans[row]) }
-}
-
-// Whether the only change from `was` is that some empty rows beyond this slot have been unlinked.
-pub spec fn Chain.is_same_up_to(self, was: Chain, slot: Size) -> Bool {
-  @spans.size == was.spans.size and every row, span in was.spans {
-    @spans[row].is_as(span)
-      and if span.is_linked and span.start <= slot {
-        @links(row) and @spans[row].start == span.start and @rooms.end(row) == was.rooms.end(row)
-      }
-  }
-}
-
-spec fn Span.is_as(self, was: Span) -> Bool {
-  @size == was.size
-    and @is_finished == was.is_finished
-    and (not @is_linked or (was.is_linked and (@size == 0 or @start == was.start)))
 }

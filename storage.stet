@@ -1,7 +1,4 @@
 // Makes room for a row to grow, and moves rows to get it.
-//
-// An empty row is unlinked once it's in the way of a growing row or a compression, and is linked
-// last when it grows itself. Leaving it linked would cost a walk over the same rows each time.
 
 part of fillrows
 
@@ -99,7 +96,7 @@ fn Workspace.make_room(edit self, row: Size, extra: Size) -> Size {
     :compress(spare) => {
       first = @compress(row, extra, spare)
       spec packed = @chain
-      @chain.unlink_empty_from(first, row)  // Or each compression would pass over them again.
+      @chain.drop_packed_empty_rows(first, row)
       prove @chain.ceiling(row, @capacity()) >= packed.ceiling(row, @capacity())
       @chain.rooms.take_back(@free())
       @chain.drop_clearance()
@@ -162,11 +159,11 @@ fn Workspace.uncover_slack(edit self, row: Size, extra: Size) {
   }
 
   if not @chain.spans[row].is_linked {
-    @chain.unlink_empty_beyond(@capacity() - extra)
+    @chain.make_way_for_new_row(@capacity() - extra)
     @chain.link_last(row, @start_at_end(extra), 0)
   }
 
-  if extra > @slack(row) { @chain.unlink_empty_around(row, extra, @capacity()) }
+  if extra > @slack(row) { @chain.make_way_for_growth(row, extra, @capacity()) }
 }
 
 // Where a row of this size begins if it's put last. That's beyond the last row's room and any
