@@ -1,13 +1,12 @@
 // Says where each row is, and links the rows in storage order. This moves no entries.
 //
 // Slack isn't recorded anywhere. It's whatever lies between one row's end and the next one's start,
-// so a row that leaves gives its space to its neighbors just by being unlinked. A row's room is the
-// part of its slack that other rows keep out of while they can. One that does begin there cuts it
-// short.
+// so a row that leaves gives its space to its neighbors just by being unlinked. A row that begins
+// in another's reservation (spacing.stet) cuts it short.
 
 part empty_rows, proofs/chain, proofs/empty_rows
 
-import ./rooms { Rooms }
+import ./spacing { Spacing }
 
 pub data Span {
   start: Size = 0,
@@ -29,16 +28,12 @@ pub spec fn Span.precedes(self, other: Span) -> Bool {
   @is_linked and other.is_linked and @rank.value < other.rank.value
 }
 
-// For the sake of this row, new rows begin no sooner than `end`, if they fit there.
-type Clearance { row: Size, end: Size }
-
 pub type Chain {
   pub readonly spans: List<Span> = [],  // By row number.
   pub readonly first: Size? = none,
   pub readonly last: Size? = none,
   pub readonly grown_rows: Size = 0,
-  pub rooms: Rooms = Rooms.new(),
-  clearance: Clearance? = none,
+  pub spacing: Spacing = Spacing.new(),
 }
   // No two rows overlap.
   claim every a in 0..@spans.size {
@@ -111,9 +106,10 @@ pub fn Chain.ceiling(self, row: Size, capacity: Size) -> Size {
   if @spans[row].next is some(next) { @spans[next].start } else { capacity }
 }
 
-// Where the slots after a linked row's entries and its room begin. None is the start of the chain.
-pub fn Chain.beyond_room(self, row: Size?) -> Size {
-  if row is some(at) { max(@spans[at].end(), @rooms.end(at)) } else { 0 }
+// Where the slots after a linked row's entries and its reservation begin. None is the start of the
+// chain.
+pub fn Chain.beyond_reservation(self, row: Size?) -> Size {
+  if row is some(at) { max(@spans[at].end(), @spacing.reservation_end(at)) } else { 0 }
 }
 
 pub fn Chain.link_last(edit self, row: Size, start: Size, size: Size) {
@@ -132,7 +128,7 @@ pub fn Chain.link_last(edit self, row: Size, start: Size, size: Size) {
 
   if @last is some(last) {
     @spans[last].next = row
-    @rooms.cut(last, start)
+    @spacing.cut_reservation(last, start)
   } else {
     @first = row
   }
@@ -145,7 +141,7 @@ pub fn Chain.place(edit self, row: Size, start: Size, size: Size) {
   proved require @has_space(row, start, size)
 
   if start < @spans[row].start and @spans[row].previous is some(previous) {
-    @rooms.cut(previous, start)
+    @spacing.cut_reservation(previous, start)
   }
 
   @spans[row].start = start
@@ -158,7 +154,7 @@ pub fn Chain.set_grown(edit self, row: Size, has_grown: Bool) {
   @grown_rows += Int(has_grown) - Int(replace(edit @spans[row].has_grown, has_grown))
 }
 
-// Leaves the row with no entries, no place and no room.
+// Leaves the row with no entries, no place and no reservation.
 pub fn Chain.unlink(edit self, row: Size) {
   span = @spans[row]
   if not span.is_linked { return }
@@ -177,26 +173,14 @@ pub fn Chain.unlink(edit self, row: Size) {
 
   @grown_rows -= Int(span.has_grown)
   @spans[row] = Span {}
-  @rooms.cut(row, 0)
+  @spacing.cut_reservation(row, 0)
 }
 
 pub fn Chain.finish(edit self, row: Size) {
   @unlink(row)
   @spans[row].is_finished = true
-  if @clearance?.row == row { @drop_clearance() }
+  @spacing.note_finished(row)
 }
-
-pub fn Chain.beyond_clearance(self) -> Size { @clearance?.end else 0 }
-
-// One clearance serves all the rows that need it, and lasts as long as the longest. The others may
-// then be copied once more, which that row's entries have paid for.
-pub fn Chain.keep_clear(edit self, row: Size, end: Size) {
-  earlier = @clearance else Clearance { row, end }
-  longer = if @spans[earlier.row].size > @spans[row].size { earlier.row } else { row }
-  @clearance = Clearance { row: longer, end: max(end, earlier.end) }
-}
-
-pub fn Chain.drop_clearance(edit self) { @clearance = none }
 
 // Whether the only change from `was` is that some rows have slid along.
 pub spec fn Chain.has_same_links(self, was: Chain) -> Bool {

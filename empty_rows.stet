@@ -6,10 +6,10 @@
 
 part of chain
 
-// An empty row that has room stays unless its slots are needed, or a single low estimate would cost
-// every row that's still empty its room.
+// An empty row that has a reservation stays unless its slots are needed, or a single low estimate
+// would cost every row that's still empty its reservation.
 fn Chain.gives_way(self, row: Size, is_needed: Bool) -> Bool {
-  @spans[row].size == 0 and (is_needed or @rooms.end(row) <= @spans[row].start)
+  @spans[row].size == 0 and (is_needed or @spacing.reservation_end(row) <= @spans[row].start)
 }
 
 // Uncovers the free slots that a row could use for `extra` more entries, in the order that it would
@@ -44,7 +44,7 @@ fn Chain.uncover_own_slack(edit self, row: Size, end: Size, capacity: Size) {
     @unlink(next)
   }
 
-  // One that's still there just begins later, with less room.
+  // One that's still there just begins later, with a smaller reservation.
   if @spans[row].next is some(next) and @spans[next].size == 0 and @spans[next].start < end {
     @place(next, end, 0)
   }

@@ -12,6 +12,7 @@ import ./merge
 import ./placement
 import ./runs
 import ./slots { Slots }
+import ./spacing
 import ./sparse_row { is_rising, value_of }
 
 pub type Column = sparse_row.Column
@@ -124,8 +125,8 @@ pub fn Workspace.has_row(self, row: Int) -> Bool {
 
 // Stores a row after all the others, and returns its number.
 //
-// `expected_length` is an estimate of how many entries it will have in all. That much room is set
-// aside for it, or as much as there is at the end. Other rows take it only if they run short.
+// `expected_length` is an estimate of how many entries it will have in all. That many slots are
+// reserved for it, or as many as there are at the end. Other rows take them only if they run short.
 pub fn Workspace.add_row(edit self, entries: SparseRow, expected_length: Int = 0) -> Size
     fails Full {
   claim fails == (old @used + entries.size() > (old self).capacity())
@@ -156,8 +157,8 @@ pub fn Workspace.add_row(edit self, entries: SparseRow, expected_length: Int = 0
   @chain.set_grown(row, false)  // Its first entries are no sign that it'll need more.
   prove if (old self).can_append(row, size) { @appended(old self, row) }
   prove @added_by_the_rules(old self, row, size)
-  if expected_length > size and not @chain.rooms.is_paused() {
-    @chain.rooms.set_aside(row, start + min(expected_length, @capacity() - start))
+  if expected_length > size {
+    @chain.spacing.reserve(row, start + min(expected_length, @capacity() - start))
   }
 
   row
@@ -362,7 +363,7 @@ pub fn Workspace.layout(self) -> List<Place> {
     cursor = span.next
   }
 
-  start = @start_at_end(0)
+  start = spacing.start_at_end(@chain, 0, @capacity())
   for row, span in @chain.spans {
     if span.is_linked or span.is_finished { continue }
     if edit places.last() is some(last) { last.slack = start - last.start - last.size }

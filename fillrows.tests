@@ -27,8 +27,8 @@ fn Workspace.state(self) -> Text {
   })
 
   ends = (@chain.first else -1, @chain.last else -1)
-  rooms = List.filled_by(spans.size, row => @chain.rooms.end(row))
-  "{@slots} {spans} {ends} {rooms} {@chain.grown_rows} {@fills} {@used} {@peak} {@stats}"
+  reserved = List.filled_by(spans.size, row => @chain.spacing.reservation_end(row))
+  "{@slots} {spans} {ends} {reserved} {@chain.grown_rows} {@fills} {@used} {@peak} {@stats}"
 }
 
 // Lists the rows that have places. `layout()` doesn't tell them from the empty rows that have none.

@@ -11,7 +11,7 @@ pub data Surroundings {
   next_size: Size,
   after_next: Size,
   last_size: Size,
-  last_room: Size = 0,  // The part of the tail that's set aside for the last row.
+  last_reserved: Size = 0,  // The part of the tail that's reserved for the last row.
   tail: Size,
   free: Size,  // In the whole workspace.
 } where before + own + after_next <= free and tail <= free
@@ -60,7 +60,7 @@ pub fn choose(around: Surroundings, extra: Size) -> Choice {
   surplus = around.tail - around.size - extra
   if surplus >= 0 {
     gap = headroom(max(around.size, around.last_size), surplus)
-    return :to_end(max(gap, min(around.last_room, surplus)))
+    return :to_end(max(gap, min(around.last_reserved, surplus)))
   }
 
   // The other half goes to the end, for new rows and for those that start growing later.
@@ -117,12 +117,4 @@ fn wanted_slack(size: Size) -> Size { size / 2 + min_headroom }
 
 // The slack to take beyond what's needed now. It's at most half of the surplus, or two growing
 // neighbors would keep taking it all from each other.
-fn headroom(size: Size, surplus: Size) -> Size { min(wanted_slack(size), surplus / 2) }
-
-// Copying a row that's shorter than this costs about as much as the rest of a call.
-const long_row = 32
-
-// The slots of the tail that new rows leave free, once a row of this size has been cramped.
-pub fn clearance(size: Size, tail: Size) -> Size? {
-  if size >= long_row { headroom(size, tail) } else { none }
-}
+pub fn headroom(size: Size, surplus: Size) -> Size { min(wanted_slack(size), surplus / 2) }

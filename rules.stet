@@ -102,24 +102,26 @@ spec fn Workspace.kept_order(self, was: Workspace, row: Int) -> Bool {
   }
 }
 
-// The slots that the row has to itself, for its entries and its room.
+// The slots that the row has to itself, for its entries and its reservation.
 pub spec fn Workspace.allotted(self, row: Size) -> Int {
-  @chain.beyond_room(row) - @span(row).start
+  @chain.beyond_reservation(row) - @span(row).start
 }
 
-// The slots up to the end of the last row's room.
-pub spec fn Workspace.total_allotted(self) -> Int { @chain.beyond_room(@chain.last) }
+// The slots up to the end of the last row's reservation.
+pub spec fn Workspace.total_allotted(self) -> Int { @chain.beyond_reservation(@chain.last) }
 
-// Whether it's like a new workspace whose rows have all had their room, and kept within it. Each
-// then begins just where the room of the one before it ends.
+// Whether it's like a new workspace whose rows have all had their reservations, and kept within
+// them. Each then begins just where the reservation of the one before it ends.
 pub spec fn Workspace.is_undisturbed(self) -> Bool {
-  not @chain.rooms.is_paused()
-    and @chain.beyond_clearance() == 0
-    and (every row: Size { row < @rows_added() or @chain.rooms.end(row) == 0 })
+  not @chain.spacing.is_paused()
+    and @chain.spacing.clearance_end() == 0
+    and (every row: Size {
+      row < @rows_added() or @chain.spacing.reservation_end(row) == 0
+    })
     and every row, span in @chain.spans {
       span.is_linked
-        and span.start == @chain.beyond_room(span.previous)
-        and @chain.beyond_room(row) <= @capacity()
+        and span.start == @chain.beyond_reservation(span.previous)
+        and @chain.beyond_reservation(row) <= @capacity()
     }
 }
 
@@ -130,7 +132,8 @@ pub spec fn Workspace.keeps_allotments(self, was: Workspace) -> Bool {
   }
 }
 
-// Whether a row that has stayed within its room, in an undisturbed workspace, has filled in place.
+// Whether a row that has stayed within its reservation, in an undisturbed workspace, has filled in
+// place.
 pub spec fn Workspace.filled_by_the_rules(self, was: Workspace, row: Size) -> Bool {
   if was.is_undisturbed() and @span(row).size <= was.allotted(row) {
     @keeps_allotments(was) and @total_allotted() == was.total_allotted()
@@ -148,7 +151,7 @@ pub spec fn Workspace.added_by_the_rules(self, was: Workspace, row: Size, length
 }
 
 // Whether a new row that fits in the last `size` slots has moved nothing, and has cost no other row
-// any place or room before those.
+// any place or reservation before those.
 pub spec fn Workspace.took_only_what_it_lacked(self, was: Workspace, size: Int) -> Bool {
   not was.fits_at_end(size) or @spares_before(was, was.capacity() - size)
 }
@@ -158,7 +161,7 @@ spec fn Workspace.spares_before(self, was: Workspace, slot: Int) -> Bool {
     if span.is_linked and span.start <= slot {
       @span(row).is_linked
         and @span(row).start == span.start
-        and @chain.rooms.end(row) >= min(was.chain.rooms.end(row), slot)
+        and @chain.spacing.reservation_end(row) >= min(was.chain.spacing.reservation_end(row), slot)
     }
   }
 }

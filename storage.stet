@@ -18,7 +18,7 @@ fn Workspace.slack(self, row: Size) -> Size {
 //
 // Elimination frees slots at a row's front, and often fills in near there. Using those slots leaves
 // the rest of a long row where it is. But while it has slack of its own, it leaves the previous
-// row's room alone.
+// row's reservation alone.
 fn Workspace.find_room(edit self, row: Size, extra: Size, head: Size) -> (Size, Size) fails Full {
   proved require @has_row(row) and head <= @span(row).size
 
@@ -54,7 +54,7 @@ fn Workspace.find_room(edit self, row: Size, extra: Size, head: Size) -> (Size, 
   span = @chain.spans[row]
   if placement.is_near_front(head, span.size)
       and 0 < extra <= span.start - @chain.floor(row)
-      and (extra <= span.start - @chain.beyond_room(span.previous) or extra > @slack(row)) {
+      and (extra <= span.start - @chain.beyond_reservation(span.previous) or extra > @slack(row)) {
     @chain.set_grown(row, true)
     return (span.start - extra, head)
   }
@@ -83,12 +83,10 @@ fn Workspace.make_room(edit self, row: Size, extra: Size) -> Size {
   spec ready = self
   around = @surroundings(row)
   proof measures_all(self, old self, row, extra, around)
-  match placement.choose(around, extra) {
+  choice = placement.choose(around, extra)
+  match choice {
     :stay => {}
-    :borrow(down, up) => {
-      @borrow(row, down, up)
-      if up > 0 and @chain.spans[row].next is some(next) { @keep_clear_for(next) }
-    }
+    :borrow(down, up) => @borrow(row, down, up)
     :to_end(gap) => {
       @move_to_end(row, gap)
       prove @chain.spans[row].next is none
@@ -98,23 +96,13 @@ fn Workspace.make_room(edit self, row: Size, extra: Size) -> Size {
       spec packed = @chain
       @chain.drop_packed_empty_rows(first, row)
       prove @chain.ceiling(row, @capacity()) >= packed.ceiling(row, @capacity())
-      @chain.rooms.take_back(@free())
-      @chain.drop_clearance()
     }
     :refuse => panic("the entries were found to fit")
   }
 
-  if extra > around.own { @keep_clear_for(row) }
+  spacing.note_move(edit @chain, row, choice, @capacity(), @free())
   prove if @moved_locally(ready, row) { @moved_locally(old self, row) }
   @chain.spans[row].start
-}
-
-// Keeps new rows away from a long one that has run out of slack or been slid aside. Otherwise
-// they'd take the slots that it had just gained, and it would be copied again for the next entry.
-fn Workspace.keep_clear_for(edit self, row: Size) {
-  start = @chain.tail_start()
-  gap = placement.clearance(@chain.spans[row].size, @capacity() - start) else return
-  @chain.keep_clear(row, start + gap)
 }
 
 // Gives a row `extra` more slots and this start, once the caller has filled them.
@@ -135,7 +123,7 @@ fn Workspace.lengthen(edit self, row: Size, start: Size, extra: Size) {
   }
 
   @chain.place(row, start, @chain.spans[row].size + extra)
-  @chain.rooms.note_gain(extra)
+  @chain.spacing.note_gain(extra)
   @used += extra
   @peak = max(@peak, @used)
 }
@@ -160,17 +148,10 @@ fn Workspace.uncover_slack(edit self, row: Size, extra: Size) {
 
   if not @chain.spans[row].is_linked {
     @chain.make_way_for_new_row(@capacity() - extra)
-    @chain.link_last(row, @start_at_end(extra), 0)
+    @chain.link_last(row, spacing.start_at_end(@chain, extra, @capacity()), 0)
   }
 
   if extra > @slack(row) { @chain.make_way_for_growth(row, extra, @capacity()) }
-}
-
-// Where a row of this size begins if it's put last. That's beyond the last row's room and any
-// clearance, or as far into them as its entries have to be.
-fn Workspace.start_at_end(self, size: Size) -> Size {
-  wanted = max(@chain.beyond_room(@chain.last), @chain.beyond_clearance())
-  max(@chain.tail_start(), min(wanted, @capacity() - size))
 }
 
 fn Workspace.surroundings(self, row: Size) -> placement.Surroundings {
@@ -183,7 +164,7 @@ fn Workspace.surroundings(self, row: Size) -> placement.Surroundings {
     next_size: if span.next is some(next) { @chain.spans[next].size } else { 0 },
     after_next: if span.next is some(next) { @slack(next) } else { 0 },
     last_size: @chain.spans[last].size,
-    last_room: @chain.beyond_room(last) - @chain.tail_start(),
+    last_reserved: @chain.beyond_reservation(last) - @chain.tail_start(),
     tail: @slack(last),
     free: @free(),
   }

@@ -53,7 +53,9 @@ pub spec fn Chain.is_same_up_to(self, was: Chain, slot: Size) -> Bool {
   @spans.size == was.spans.size and every row, span in was.spans {
     @spans[row].is_as(span)
       and if span.is_linked and span.start <= slot {
-        @links(row) and @spans[row].start == span.start and @rooms.end(row) == was.rooms.end(row)
+        @links(row)
+          and @spans[row].start == span.start
+          and @spacing.reservation_end(row) == was.spacing.reservation_end(row)
       }
   }
 }

@@ -138,12 +138,14 @@ spec fn Packing.has_moved(
 }
 
 // Whether the rows that were linked in `was` begin where they did, after the same rows, and every
-// row's room ends where it did.
+// row's reservation ends where it did.
 spec fn Workspace.keeps_places(self, was: Workspace) -> Bool {
   @stats == was.stats
-    and (was.chain.rooms.is_paused() or not @chain.rooms.is_paused())
-    and @chain.beyond_clearance() == was.chain.beyond_clearance()
-    and (every row: Size { @chain.rooms.end(row) == was.chain.rooms.end(row) })
+    and (was.chain.spacing.is_paused() or not @chain.spacing.is_paused())
+    and @chain.spacing.clearance_end() == was.chain.spacing.clearance_end()
+    and (every row: Size {
+      @chain.spacing.reservation_end(row) == was.chain.spacing.reservation_end(row)
+    })
     and every row, span in was.chain.spans {
       now = @span(row)
       not span.is_linked
@@ -161,6 +163,6 @@ spec fn Workspace.appended(self, was: Workspace, row: Size) -> Bool {
 
 spec fn Workspace.can_append(self, row: Size, size: Int) -> Bool {
   not @chain.links(row)
-    and @chain.beyond_clearance() == 0
+    and @chain.spacing.clearance_end() == 0
     and @total_allotted() + size <= @capacity()
 }
