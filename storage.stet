@@ -84,6 +84,31 @@ fn Workspace.make_room(edit self, row: Size, extra: Size) -> Size {
   around = @surroundings(row)
   proof measures_all(self, old self, row, extra, around)
   choice = placement.choose(around, extra)
+  @make_move(row, extra, choice)
+  spacing.note_move(edit @chain, row, choice, @capacity(), @free())
+  prove if @moved_locally(ready, row) { @moved_locally(old self, row) }
+  @chain.spans[row].start
+}
+
+// Moves rows as was chosen, which leaves `extra` free slots after this one.
+fn Workspace.make_move(edit self, row: Size, extra: Size, choice: placement.Choice) {
+  proved require @chain.links(row) and @chain.spans[row].has_grown
+  proved require match choice {
+    :stay => extra <= @slack(row)
+    :borrow(down, up) => @can_borrow(row, down, up) and extra <= @slack(row) + down + up
+    :to_end(gap) => @chain.tail_start() + gap + @span(row).size + extra <= @capacity()
+    :compress(spare) => @used + extra + spare <= @capacity()
+    :refuse => true
+  }
+
+  claim @keeps_rows(old self) and @chain.links(row) and @slack(row) >= extra
+  claim match choice {
+    :stay => identical(self, old self)
+    :borrow(_, _) => @moved_locally(old self, row) and @kept_order(old self, row)
+    :to_end(_) => @moved_locally(old self, row)
+    :compress(_) | :refuse => true
+  }
+
   match choice {
     :stay => {}
     :borrow(down, up) => @borrow(row, down, up)
@@ -99,10 +124,6 @@ fn Workspace.make_room(edit self, row: Size, extra: Size) -> Size {
     }
     :refuse => panic("the entries were found to fit")
   }
-
-  spacing.note_move(edit @chain, row, choice, @capacity(), @free())
-  prove if @moved_locally(ready, row) { @moved_locally(old self, row) }
-  @chain.spans[row].start
 }
 
 // Gives a row `extra` more slots and this start, once the caller has filled them.
@@ -171,8 +192,7 @@ fn Workspace.surroundings(self, row: Size) -> placement.Surroundings {
 }
 
 fn Workspace.borrow(edit self, row: Size, down: Size, up: Size) {
-  proved require @chain.links(row) and down <= @chain.spans[row].start - @chain.floor(row)
-  proved require up <= if @chain.spans[row].next is some(next) { @slack(next) } else { 0 }
+  proved require @chain.links(row) and @can_borrow(row, down, up)
 
   claim @keeps_rows(old self) and @chain.has_same_links(old @chain)
   claim @slack(row) == (old self).slack(row) + down + up

@@ -10,6 +10,12 @@ spec fn Workspace.has_room(self, row: Size, start: Int, extra: Int) -> Bool {
     and start + span.size + extra <= @capacity()
 }
 
+// Whether there are this many free slots before the row, and after its next neighbor.
+spec fn Workspace.can_borrow(self, row: Size, down: Size, up: Size) -> Bool {
+  down <= @chain.spans[row].start - @chain.floor(row)
+    and up <= if @chain.spans[row].next is some(next) { @slack(next) } else { 0 }
+}
+
 // Filling a row's slots and its room with rising columns leaves every row in column order.
 proof fn keeps_column_order(slots: Slots, was: Workspace, row: Size, start: Size, extra: Size) {
   spec end = start + was.span(row).size + extra
