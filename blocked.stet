@@ -22,12 +22,11 @@ fn System.take_steps(edit self, first: Size, most: Size) {
     @add_members(column)
     match @panel.step(edit @rule) {
       :eliminated => {}
-      :not_finite => fail Problem.overflow
+      :overflow => fail Problem.overflow
 
       // The steps before a refused column come first, since they may run out of room.
-      :no_pivot if column == first => fail Problem.singular(column)
-      :unstable if column == first => fail Problem.unstable(column)
-      :no_pivot | :unstable | :too_sparse => {
+      :refused(refusal) if column == first => fail problem_at(column, refusal)
+      :refused(_) | :too_sparse => {
         @panel.keep_members(members)
         break
       }

@@ -16,7 +16,7 @@ import ./fillrows { Column, Full, SparseRow, Stats, Workspace }
 import ./costs
 import ./panel { Panel }
 import ./pivot_rows { PivotRows }
-import ./pivot_rule { PivotRule, Tolerance }
+import ./pivot_rule { Lead, PivotRule, Refusal, Tolerance }
 import ./triangle { Triangle }
 import ./updates { Updates }
 import ./usage
@@ -83,7 +83,9 @@ pub fn solve(
   capacity: Size? = none,
   tolerance: F64 = usual_tolerance,
 ) -> Solution fails Problem {
-  solve_by_rule(matrix, right_side, capacity, check_input(matrix, right_side, tolerance))
+  checked = check_input(matrix, right_side, tolerance)
+  rule = PivotRule.new(:by_score, matrix, checked.tolerance, checked.largest_in_rows)
+  solve_by_rule(matrix, right_side, capacity, rule)
 }
 
 // Solves a system that has passed `check_input`.
@@ -101,21 +103,37 @@ internal fn solve_by_rule(
     else panic("only panels leave a doubt")
 }
 
-// Returns the rule for pivots, since the pass that checks the entries also finds the largest.
-internal fn check_input(matrix: [SparseRow], right_side: [F64], tolerance: F64) -> PivotRule
+// The pass that checks the entries also finds each row's largest magnitude, for the pivot rule.
+internal data CheckedInput { tolerance: Tolerance, largest_in_rows: List<F64> }
+
+internal fn check_input(matrix: [SparseRow], right_side: [F64], tolerance: F64) -> CheckedInput
     fails Problem {
   valid_tolerance = Tolerance.of(tolerance) else fail :invalid_tolerance
   if right_side.size != matrix.size { fail :right_side_size }
 
-  var in_rows = List.filled(matrix.size, 0.0)
+  var largest_in_rows = List.filled(matrix.size, 0.0)
   for number, row in matrix {
-    if row.columns.last() is some(column) and column >= matrix.size { fail :not_square(number) }
-    in_row = pivot_rule.largest_magnitude(row.values)
-    if not right_side[number].is_finite() or not in_row.is_finite() { fail :not_finite(number) }
-    in_rows[number] = in_row
+    check_width(row, number, matrix.size)
+    largest = pivot_rule.largest_magnitude(row.values)
+    if not right_side[number].is_finite() or not largest.is_finite() { fail :not_finite(number) }
+    largest_in_rows[number] = largest
   }
 
-  PivotRule.new(matrix, valid_tolerance, in_rows)
+  CheckedInput { tolerance: valid_tolerance, largest_in_rows }
+}
+
+// Refuses a row that doesn't fit in a square matrix of this size.
+internal fn check_width(row: SparseRow, number: Size, size: Size) fails Problem {
+  claim succeeds == every column in row.columns { column < size }
+
+  if row.columns.last() is some(column) and column >= size { fail :not_square(number) }
+}
+
+fn problem_at(column: Size, refusal: Refusal) -> Problem {
+  match refusal {
+    :singular => :singular(column)
+    :unstable => :unstable(column)
+  }
 }
 
 fn entry_count(matrix: [SparseRow]) -> Size { matrix.sum(row => row.size()) }

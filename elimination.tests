@@ -1,6 +1,7 @@
 import random
 
 import ./bench/structures
+import ./pivot_rule { Pivoting }
 import ./stepwise { solve_stepwise }
 import ./test/hub { Trouble }
 
@@ -132,6 +133,16 @@ fn answer_of(solver: fn() -> Solution fails Problem) -> Answer {
   :solved(solution.unknowns.map(x => x.bits()), report.needed, report.fill, report.finished_entries)
 }
 
+fn rule_for(
+  matrix: [SparseRow],
+  right_side: [F64],
+  tolerance: Tolerance,
+  pivoting: Pivoting = :by_score,
+) -> PivotRule fails Problem {
+  checked = check_input(matrix, right_side, tolerance)
+  PivotRule.new(pivoting, matrix, checked.tolerance, checked.largest_in_rows)
+}
+
 // Like `solve`, but it uses panels even where they don't pay. Starting again takes many times as
 // long, so they may only give up on a call that fails anyway.
 fn solve_by_panels(
@@ -140,7 +151,7 @@ fn solve_by_panels(
   capacity: Size?,
   tolerance: Tolerance,
 ) -> Solution fails Problem {
-  rule = check_input(matrix, right_side, tolerance)
+  rule = rule_for(matrix, right_side, tolerance)
   if solve_at(:panels, matrix, right_side, capacity, rule) is some(solution) { return solution }
 
   _ = solve_stepwise(matrix, right_side, capacity, tolerance)
@@ -174,7 +185,7 @@ fn expect_panels_solve(
 ) {
   plain = answer_of(() => solve_stepwise(matrix, right_side, none, tolerance))
   capacity: Size? = if plain is :solved(_, needed, _, _) { needed } else { none }
-  rule = check_input(matrix, right_side, tolerance)
+  rule = rule_for(matrix, right_side, tolerance)
   expect answer_of(
     () => solve_at(:panels, matrix, right_side, capacity, rule) else panic("gave up")
   ) == plain
@@ -351,12 +362,12 @@ test "a held frame is solved in one pass, whichever way it's loaded" {
     else => frame.loads.map(_ => -0.0)
   }
 
-  rule = check_input(frame.matrix, right_side, usual_tolerance)
+  rule = rule_for(frame.matrix, right_side, usual_tolerance)
   expect solve_at(:quickest, frame.matrix, right_side, none, rule) is not none
 }
 
 fn system_of(matrix: [SparseRow], right_side: [F64], capacity: Size?) -> System {
-  System.new(matrix, right_side, capacity, check_input(matrix, right_side, usual_tolerance))
+  System.new(matrix, right_side, capacity, rule_for(matrix, right_side, usual_tolerance))
 }
 
 // Whether the panel that begins at this column gets as far as sharing its work among the cores.
@@ -515,13 +526,13 @@ test "panels do work in proportion to a system's entries" (roles: [Role; 5]) {
 // Compares the ways of solving with pivots on the diagonal, as `expect_same_as_stepwise` does. It
 // returns their answer.
 fn answer_on_diagonal(matrix: [SparseRow], right_side: [F64], tolerance: Tolerance) -> Answer {
-  rule = check_input(matrix, right_side, tolerance).on_diagonal_of(matrix)
-  plain = answer_of(() => solve_stepwise(matrix, right_side, none, tolerance, :diagonal))
+  rule = rule_for(matrix, right_side, tolerance, :on_diagonal)
+  plain = answer_of(() => solve_stepwise(matrix, right_side, none, tolerance, :on_diagonal))
   entries = entry_count(matrix)
   needed = if plain is :solved(_, size, _, _) { size } else { entries + entries / 3 }
   capacities: List<Size?> = [none, needed, max(needed - 1, entries), (entries + needed) / 2]
   for capacity in capacities {
-    wanted = answer_of(() => solve_stepwise(matrix, right_side, capacity, tolerance, :diagonal))
+    wanted = answer_of(() => solve_stepwise(matrix, right_side, capacity, tolerance, :on_diagonal))
     expect answer_of(() => solve_by_rule(matrix, right_side, capacity, rule)) == wanted
 
     // Panels may only give up on a call that fails anyway.
@@ -592,7 +603,7 @@ test "a negative pivot on the diagonal is unstable, unless it's too small to tel
 
 test "an unstable unknown is found without starting again" {
   matrix = matrix_of([[1.0, 2.0], [2.0, 1.0]])
-  rule = check_input(matrix, [1.0, 1.0], usual_tolerance).on_diagonal_of(matrix)
+  rule = rule_for(matrix, [1.0, 1.0], usual_tolerance, :on_diagonal)
   expect solve_at(:panels, matrix, [1.0, 1.0], none, rule) fails :unstable(1)
 }
 

@@ -4,7 +4,7 @@
 // Each entry gets the same sums, in the same order, as it would a column at a time. An absent entry
 // is a zero here, and masks with a bit for each step say which entries really exist.
 
-import ./pivot_rule { PivotRule }
+import ./pivot_rule { Lead, PivotRule, Refusal }
 import ./sparse_row { Column }
 
 pub const max_width = 32
@@ -23,7 +23,7 @@ type Tile {
   // Once a column is eliminated, its entries are replaced by the factors of that step.
   entries: [Lanes; max_width] = [[0.0; lanes]; max_width],
   right_sides: Lanes = [0.0; lanes],
-  divisors: Lanes = [1.0; lanes],        // An entry's score as a pivot is its magnitude over this.
+  divisors: Lanes = [1.0; lanes],        // The members' divisors, for their entries' scores.
   present: [Steps; lanes] = [0; lanes],  // The entries that exist, including the fill.
   applied: [Steps; lanes] = [0; lanes],  // The steps whose pivot rows have been added.
 }
@@ -46,7 +46,7 @@ pub type Panel {
   tiles: List<Tile> = [],
 }
 
-pub type Outcome = eliminated | too_sparse | no_pivot | unstable | not_finite
+pub type Outcome = eliminated | too_sparse | refused(Refusal) | overflow
 
 pub fn Panel.new() -> Panel { Panel {} }
 
@@ -153,17 +153,19 @@ pub simd fn Panel.step(edit self, edit rule: PivotRule) -> Outcome {
 
   if step > 0 and step % lanes == 0 { update_block(edit @tiles, @pivots) }
   highest = update_column(edit @tiles, @pivots)
-  if highest.is_nan() { return :not_finite }
+  if highest.is_nan() { return :overflow }
 
   column = @first + step
-  member = match rule.pivoting {
-    :largest => best_with(@tiles, @members, step, highest) else return :no_pivot
-    :diagonal => @members.find_where(each => each.row == column) else return :no_pivot
+  chosen = match rule.pivoting {
+    :by_score => break_tie(@tiles, @members, step, highest)
+    :on_diagonal => @members.find_where(each => each.row == column)
   }
 
+  member = chosen else return :refused(:singular)
   value = @tiles[member / lanes].entries[step][member % lanes]
-  if rule.refuses(@members[member].row, column, value) { return :no_pivot }
-  if rule.is_unstable(value) { return :unstable }
+  if rule.refusal(Lead { row: @members[member].row, value }, column) is some(refusal) {
+    return :refused(refusal)
+  }
 
   @members[member].is_pivot = true
   @pivots.push(take_pivot(edit @tiles[member / lanes], member, @pivots))
@@ -225,7 +227,7 @@ inline fn update_column(edit tiles: [Tile], pivots: [Pivot]) -> F64 {
     tile.entries[column] = leads
     for lane in 0..lanes {
       magnitude = leads[lane].abs()
-      score = magnitude / tile.divisors[lane]
+      score = pivot_rule.score(leads[lane], tile.divisors[lane])
       highest[lane] = if score > highest[lane] { score } else { highest[lane] }
       zero_if_finite[lane] += magnitude - magnitude
     }
@@ -239,29 +241,27 @@ inline fn update_column(edit tiles: [Tile], pivots: [Pivot]) -> F64 {
   overall + zero_if_finite.sum()
 }
 
-// Of the members whose entry has this score and isn't zero, returns the one with the largest
-// magnitude, and then the earliest row.
-inline fn best_with(tiles: [Tile], members: [Member], step: Size, score: F64) -> Size? {
+// Of the members whose entry has this score and isn't zero, returns the one with the highest
+// `Lead.tie_rank`.
+inline fn break_tie(tiles: [Tile], members: [Member], step: Size, score: F64) -> Size? {
   require step < max_width
 
-  var best: Size? = none, largest = 0.0
+  var best: Size? = none, best_rank = (0.0, 0)
   for number, tile in tiles {
     var found: u32 = 0
     for lane in 0..lanes {
-      has_score = tile.entries[step][lane].abs() / tile.divisors[lane] == score
+      has_score = pivot_rule.score(tile.entries[step][lane], tile.divisors[lane]) == score
       found |= if has_score { u32(1) << lane } else { 0 }
     }
 
     while found != 0 {
       lane = found.trailing_zeros()
       found &= found - 1
-      (member, magnitude) = (number * lanes + lane, tile.entries[step][lane].abs())
-      if magnitude == 0.0 { continue }  // So are the lanes that have a pivot, or no member.
+      (member, value) = (number * lanes + lane, tile.entries[step][lane])
+      if value == 0.0 { continue }  // So are the lanes that have a pivot, or no member.
 
-      is_earlier = best is some(other) and members[member].row < members[other].row
-      if magnitude > largest or (magnitude == largest and is_earlier) {
-        (best, largest) = (member, magnitude)
-      }
+      rank = Lead { row: members[member].row, value }.tie_rank()
+      if rank > best_rank { (best, best_rank) = (member, rank) }
     }
   }
 
@@ -307,14 +307,14 @@ inline fn take_pivot(edit tile: Tile, member: Size, earlier: [Pivot]) -> Pivot {
 inline fn divide(edit tiles: [Tile], step: Size, pivot: Pivot) {
   require step < max_width
 
-  (divisor, right_side) = (pivot.entries[step], pivot.right_side)
+  (pivot_value, right_side) = (pivot.entries[step], pivot.right_side)
   (bit, later) = (Steps(1) << step, pivot.present & ~steps_before(step + 1))
   for edit tile in tiles {
     leads = tile.entries[step]
     var factors = [0.0; lanes]
     var right_sides = tile.right_sides, present = tile.present, applied = tile.applied
     for lane in 0..lanes {
-      factors[lane] = -leads[lane] / divisor
+      factors[lane] = -leads[lane] / pivot_value
       is_updated = leads[lane] != 0.0
       updated = right_sides[lane] + factors[lane] * right_side
       right_sides[lane] = if is_updated { updated } else { right_sides[lane] }

@@ -5,7 +5,7 @@ import ./sparse_row { SparseRow }
 // Takes a step with no tolerance, so that the matrix as it was given doesn't matter.
 fn Panel.step_exactly(edit self) -> Outcome {
   matrix = List.filled_by(@first + 101, row => SparseRow.new([Column(row)], [1.0]))
-  var rule = PivotRule.new(matrix, 0.0, matrix.map(_ => 1.0))
+  var rule = PivotRule.new(:by_score, matrix, 0.0, matrix.map(_ => 1.0))
   @step(edit rule)
 }
 
@@ -55,7 +55,7 @@ test "a tie goes to the earlier row, and a stored zero brings no fill" {
 
 test "a step says why it can't be taken" {
   (lead, outcome) =
-    each((0.0, Outcome.no_pivot), (0.0 / 0.0, :not_finite), (-1.0 / 0.0, :not_finite))
+    each((0.0, Outcome.refused(:singular)), (0.0 / 0.0, :overflow), (-1.0 / 0.0, :overflow))
   var panel = Panel.new()
   panel.add_dense(0, [lead])
   expect panel.step_exactly() == outcome

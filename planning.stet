@@ -10,6 +10,7 @@ import ./forecast { Forecast }
 import ./minimum_degree
 import ./numbering { Numbering, is_renumbered, names_each_once }
 import ./pattern { Pattern, is_square }
+import ./pivot_rule { PivotRule }
 import ./symmetry
 
 pub type Plan { pattern: Pattern, numbering: Numbering, forecast: Forecast }
@@ -55,10 +56,7 @@ pub fn Plan.with_order(matrix: [SparseRow], order: [Int]) -> Plan fails Problem 
 }
 
 fn pattern_of(matrix: [SparseRow]) -> Pattern fails Problem {
-  for number, row in matrix {
-    if row.columns.last() is some(column) and column >= matrix.size { fail :not_square(number) }
-  }
-
+  for number, row in matrix { elimination.check_width(row, number, matrix.size) }
   Pattern.of(matrix)
 }
 
@@ -107,15 +105,16 @@ pub fn Plan.solve(
       }
   }
 
-  rule = elimination.check_input(matrix, right_side, tolerance)
+  checked = elimination.check_input(matrix, right_side, tolerance)
   @check_fit(matrix)
 
   renumbered = @numbering.renumber(matrix)
+  largest_in_rows = @numbering.by_place(checked.largest_in_rows)
   solution = elimination.solve_by_rule(
     renumbered,
     @numbering.by_place(right_side),
     capacity,
-    rule.on_diagonal_of(renumbered),
+    PivotRule.new(:on_diagonal, renumbered, checked.tolerance, largest_in_rows),
   ) catch problem {
     fail @in_own_numbering(problem)
   }

@@ -2,9 +2,6 @@
 
 part of elimination
 
-// A row's entry in the column that's being eliminated.
-type Lead { row: Size, value: F64 }
-
 // Returns the number of entries that the pivot row has after the pivot.
 fn System.eliminate_column(edit self, column: Size) -> Size {
   @take_leads(column)
@@ -41,22 +38,10 @@ fn System.take_leads(edit self, column: Size) {
   }
 }
 
-// A tie of scores goes to the larger magnitude, since a tiny entry's score can round to 0, and then
-// to the earlier row.
-fn Lead.rank(self, rule: PivotRule) -> (F64, F64, Int) {
-  (@value.abs() / rule.divisor(@row), @value.abs(), -@row)
-}
-
-// The entry on the diagonal, or else that of the highest rank.
 fn choose_pivot(leads: [Lead], column: Size, edit rule: PivotRule) -> Lead fails Problem {
   if not leads.all(lead => lead.value.is_finite()) { fail :overflow }
-  pivot = match rule.pivoting {
-    :largest => leads.max_by(lead => lead.rank(rule)) else fail :singular(column)
-    :diagonal => leads.first_where(lead => lead.row == column) else fail :singular(column)
-  }
-
-  if rule.refuses(pivot.row, column, pivot.value) { fail :singular(column) }
-  if rule.is_unstable(pivot.value) { fail :unstable(column) }
+  pivot = rule.choose(leads, column) else fail :singular(column)
+  if rule.refusal(pivot, column) is some(refusal) { fail problem_at(column, refusal) }
   pivot
 }
 

@@ -10,7 +10,7 @@ pub fn solve_stepwise(
   right_side: [F64],
   capacity: Size?,
   tolerance: F64 = 1e-10,
-  pivoting: Pivoting = :largest,
+  pivoting: Pivoting = :by_score,
 ) -> Solution fails Problem {
   entries = matrix.sum(row => row.size())
   if capacity is some(limit) and limit < entries { fail :workspace_too_small(entries) }
@@ -67,7 +67,7 @@ fn System.triangulate(edit self, matrix: [SparseRow], tolerance: F64, pivoting: 
     pivot = choose_pivot(leads, column, pivoting, in_row)
     scale = min(in_column[column], in_row[pivot.row])
     if pivot.value.abs() <= tolerance * scale { fail Problem.singular(column) }
-    if pivoting is :diagonal and pivot.value < 0.0 { fail Problem.unstable(column) }
+    if pivoting is :on_diagonal and pivot.value < 0.0 { fail Problem.unstable(column) }
     @eliminate(leads, pivot)
   }
 }
@@ -97,7 +97,7 @@ fn System.take_leads(edit self, column: Size, edit leads: List<Lead>) {
 fn choose_pivot(leads: [Lead], column: Size, pivoting: Pivoting, in_row: [F64]) -> Lead
     fails Problem {
   if not leads.all(lead => lead.value.is_finite()) { fail :overflow }
-  if pivoting is :diagonal {
+  if pivoting is :on_diagonal {
     return Lead {
       row: column,
       value: leads.sum(lead => if lead.row == column { lead.value } else { 0.0 }),

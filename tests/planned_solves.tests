@@ -256,7 +256,7 @@ test "it's the stepwise elimination of the renumbered system, at any capacity" (
       renumbered,
       order.map(at => loads[at]),
       capacity,
-      pivoting: :diagonal,
+      pivoting: :on_diagonal,
     ) catch problem {
       wanted: Problem = match problem {
         :singular(place) => :singular(order[place])
