@@ -72,7 +72,7 @@ pub fn Spacing.note_finished(edit self, row: Size) {
   if @clearance?.row == row { @clearance = none }
 }
 
-// Brings the spacing up to date once a growing row has been given its room by this move.
+// Brings the spacing up to date once a row that had run out of slack has been helped by this move.
 pub fn note_move(
   edit rows: Chain,
   row: Size,
@@ -80,7 +80,6 @@ pub fn note_move(
   capacity: Size,
   free: Size,
 ) {
-  if choice is :stay { return }
   if choice is :compress(_) { rows.spacing.take_back(free) }
 
   // A next row that was slid aside has been cramped too, and the longer one needs more clearance.

@@ -84,8 +84,11 @@ fn Workspace.make_room(edit self, row: Size, extra: Size) -> Size {
   around = @surroundings(row)
   proof measures_all(self, old self, row, extra, around)
   choice = placement.choose(around, extra)
-  @make_move(row, extra, choice)
-  spacing.note_move(edit @chain, row, choice, @capacity(), @free())
+  if choice is not :stay {
+    @make_move(row, extra, choice)
+    spacing.note_move(edit @chain, row, choice, @capacity(), @free())
+  }
+
   prove if @moved_locally(ready, row) { @moved_locally(old self, row) }
   @chain.spans[row].start
 }
@@ -94,23 +97,20 @@ fn Workspace.make_room(edit self, row: Size, extra: Size) -> Size {
 fn Workspace.make_move(edit self, row: Size, extra: Size, choice: placement.Choice) {
   proved require @chain.links(row) and @chain.spans[row].has_grown
   proved require match choice {
-    :stay => extra <= @slack(row)
     :borrow(down, up) => @can_borrow(row, down, up) and extra <= @slack(row) + down + up
     :to_end(gap) => @chain.tail_start() + gap + @span(row).size + extra <= @capacity()
     :compress(spare) => @used + extra + spare <= @capacity()
-    :refuse => true
+    :stay | :refuse => true
   }
 
   claim @keeps_rows(old self) and @chain.links(row) and @slack(row) >= extra
   claim match choice {
-    :stay => identical(self, old self)
     :borrow(_, _) => @moved_locally(old self, row) and @kept_order(old self, row)
     :to_end(_) => @moved_locally(old self, row)
-    :compress(_) | :refuse => true
+    else => true
   }
 
   match choice {
-    :stay => {}
     :borrow(down, up) => @borrow(row, down, up)
     :to_end(gap) => {
       @move_to_end(row, gap)
@@ -122,7 +122,7 @@ fn Workspace.make_move(edit self, row: Size, extra: Size, choice: placement.Choi
       @chain.drop_packed_empty_rows(first, row)
       prove @chain.ceiling(row, @capacity()) >= packed.ceiling(row, @capacity())
     }
-    :refuse => panic("the entries were found to fit")
+    :stay | :refuse => panic("the row was short of slack, and its entries were found to fit")
   }
 }
 
