@@ -48,22 +48,22 @@
 - A new entry is in a row's first third if fewer than a third of the entries that the row had before
   the call come before it.
 - A row that grows into the free slots just before it isn't counted in `stats`, as a borrow or as
-  copying. It doesn't look past an empty row for those slots, and it takes another row's room there
+  copying. It doesn't look past an empty row for those slots, and it takes another row's reserved slots there
   only if its own slack is too small.
 - A compression keeps the rows' order. It shares up to half of the free space among the rows that
   have grown since they were added, in proportion to their sizes, and leaves the rest at the end.
 
 ### Where a new row begins
-- A new row, or one that goes to the end, begins beyond the last row's room. If its entries don't fit
-  there, it takes just the slots that it lacks from the end of that room.
-- A new row gets as much of its room as there is at the end. Nothing is moved, compressed or refused
+- A new row, or one that goes to the end, begins beyond the last row's reservation. If its entries don't fit
+  there, it takes just the slots that it lacks from the end of that reservation.
+- A new row gets as much of its reservation as there is at the end. Nothing is moved, compressed or refused
   to find the rest, and enlarging the workspace later doesn't add to it.
-- That room is slack like any other, as far as rules 2 to 4 go, and what another row takes of it
+- A reservation is slack like any other, as far as rules 2 to 4 go, and what another row takes of it
   isn't given back. It stays in the same slots when its row loses entries or slides along. A row
-  that goes to the end or gives up its place loses its room.
+  that goes to the end or gives up its place loses its reservation.
 - Estimates that are far too high could have the workspace compressed every few rows, against rule 5.
   A compression counts as paid for once I've added entries for a quarter of the slots that were free.
-  If I'm given room and the next one comes before that, new rows get no room until that one is paid for.
+  If a row gets a reservation and the next one comes before that, new rows get none until that one is paid for.
   Any compression that comes in the meantime has to be paid for instead.
 - When a row of 32 entries or more runs out of slack or is slid aside, the first of the free slots at
   the end are kept clear: half of its size plus 4, but at most half of them. New rows begin beyond
@@ -74,7 +74,7 @@
   up to the next row. The empty rows beside that row, after its next neighbor and at the end then
   give up their places, which copies nothing and isn't counted as a move. So do those among the rows
   that a compression packs. `layout()` lists them last.
-- An empty row that has room gives up its place only if its slots are needed, for the growing row's
+- An empty row that has a reservation gives up its place only if its slots are needed, for the growing row's
   new entries or for a slide to gain half of that row's size besides. If just some of its slots are
   needed by the row before it, it begins later instead, which isn't counted as a move.
 - A new row takes the places of the empty rows at the end that begin too late for it to follow them.

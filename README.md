@@ -62,8 +62,8 @@ demo/main.stet draws the workspace as its rows grow. Build it with `stet build d
 
 ## Assembling a matrix
 
-If you know how long a row will get, say so as you add it. That much room is set aside, counting the
-entries that it starts with. Later rows begin beyond that room, and the row fills where it lies.
+If you know how long a row will get, say so as you add it. That many slots are reserved for it,
+counting the entries that it starts with. Later rows begin beyond that reservation, and the row fills where it lies.
 
 ```stet
 import you/fillrows { Column, SparseRow, Workspace }
@@ -87,7 +87,7 @@ In a new workspace with slots for every row's length, nothing is moved, in whate
 come. bench/assembly.stet adds the shuffled members of a frame of 60,600 unknowns to just enough
 slots. That takes 0.1 s with the lengths. Without them it takes 0.8 s, and copies 45 million entries.
 
-The length is only an estimate, and a row may stay shorter or grow longer. Its room shows as slack in
+The length is only an estimate, and a row may stay shorter or grow longer. Its reservation shows as slack in
 `layout()`, isn't counted in `used` or `peak`, and never gets a call refused. A row gets as much as
 there is at the end, a neighbor that runs short may borrow it, and a compression takes it all back.
 If estimates that are far too high keep forcing compressions, they're ignored for a while (see
@@ -261,7 +261,7 @@ Proved of every workspace, including the one that a solve uses:
 - If it has those, or would fit at the end, there's no compression, and no entries move but its own
   and its next neighbor's.
 - If a new row's entries fit in the workspace's last slots, `add_row` leaves `stats` as they are, and
-  takes no other row's place or room before those slots.
+  takes no other row's place or reservation before those slots.
 - Removing an entry or finishing a row moves no other row.
 - All of that holds whatever the expected lengths are, so they change no row's entries or number.
 
@@ -271,7 +271,7 @@ that happens is only tested (see NOTES.md).
 
 Proved of an assembly, where a new workspace has slots for every row's expected length, and you only
 add rows and fill them up to those lengths, by `set` and `add_scaled`:
-- Each row begins just where the room of the one before it ends.
+- Each row begins just where the reservation of the one before it ends.
 - No row moves or loses its place, and `stats` stays at 0, in whatever order the entries come. A new
   entry still shifts the later ones in its own row.
 
@@ -305,7 +305,7 @@ Checked at run time, with a panic:
 Only tested:
 - The limits on copying, including while short rows come and go (tests/copying.tests), and on the
   time for long rows and for many empty ones (tests/work.tests and elimination.tests).
-- What else becomes of a row's room outside such an assembly, as when a row outgrows its own or the
+- What else becomes of a row's reservation outside such an assembly, as when a row outgrows its own or the
   lengths don't fit (tests/expected_lengths.tests and model.tests). test/assembly.sh checks the large
   frame's moves, entries and time.
 - The counts in `stats`, `peak`, `layout()`, the numbers in a `Full`, and how a compression shares

@@ -14,7 +14,7 @@ type Packing {
 }
 
 // The slots that the row gets, for its entries and its slack.
-fn Packing.room(self, row: Size, size: Size, has_grown: Bool) -> Size {
+fn Packing.slots_for(self, row: Size, size: Size, has_grown: Bool) -> Size {
   require not has_grown or size <= @grown_entries
 
   slack = if has_grown { placement.share(size, @grown_entries, @spare) } else { 0 }
@@ -22,7 +22,7 @@ fn Packing.room(self, row: Size, size: Size, has_grown: Bool) -> Size {
 }
 
 // Rows that lie packed at the start and get no slack stay where they are. So going back from the
-// end, the search can stop once the entries that it hasn't seen leave no room for a hole.
+// end, the search can stop once the entries that it hasn't seen leave no slot for a hole.
 fn Workspace.plan_packing(self, growing: Size, extra: Size, spare: Size) -> Packing {
   proved require growing < @chain.spans.size and @chain.spans[growing].has_grown
 
@@ -96,13 +96,13 @@ fn Workspace.compress(edit self, growing: Size, extra: Size, spare: Size) -> Siz
     span = @chain.spans[row]
     if start < span.start { @relocate(row, start) }
     if start > span.start and first_up is none { first_up = row }
-    room = packing.room(row, span.size, span.has_grown)
+    slots = packing.slots_for(row, span.size, span.has_grown)
     proof was.totals_step(row)
-    spec share = room - span.size - if row == growing { extra } else { 0 }
+    spec share = slots - span.size - if row == growing { extra } else { 0 }
     proof packing.spares_one_more(was, row, slack, share)
     spec slack += share
     spec targets = targets.with_item_at(row, start)
-    start += room
+    start += slots
     cursor = span.next
   }
 
@@ -120,7 +120,7 @@ fn Workspace.compress(edit self, growing: Size, extra: Size, spare: Size) -> Siz
 
     span = @chain.spans[row]
     prove span.next == settled
-    start -= packing.room(row, span.size, span.has_grown)
+    start -= packing.slots_for(row, span.size, span.has_grown)
     if start > span.start { @relocate(row, start) }
     if row == lowest { first_up = none }
     spec settled = row

@@ -139,7 +139,7 @@ fn problem_at(column: Size, refusal: Refusal) -> Problem {
 fn entry_count(matrix: [SparseRow]) -> Size { matrix.sum(row => row.size()) }
 
 // A capacity with enough to spare that compressions are rare.
-fn roomy(entries: Size) -> Size { entries + entries / 2 }
+fn ample_capacity(entries: Size) -> Size { entries + entries / 2 }
 
 // Tests ask for `panels`, so that small systems reach them.
 type Pace = quickest | single_columns | panels
@@ -170,7 +170,7 @@ fn solve_at(
 }
 
 type System {
-  room: Room,
+  unfinished: UnfinishedRows,
   right_side: List<F64>,
   rule: PivotRule,
   waiting: Waiting,
@@ -192,8 +192,8 @@ fn System.new(
   take rule: PivotRule,
 ) -> System {
   var system = System {
-    room: Room {
-      workspace: Workspace.of_rows(matrix, capacity else roomy(entry_count(matrix))),
+    unfinished: UnfinishedRows {
+      workspace: Workspace.of_rows(matrix, capacity else ample_capacity(entry_count(matrix))),
       may_enlarge: capacity is none,
     },
 
@@ -209,19 +209,20 @@ fn System.new(
   system
 }
 
-// The workspace, and the account of what it has had to hold.
-type Room {
+// The workspace that holds the rows until they're pivot rows, and counts of what it has had to
+// hold.
+type UnfinishedRows {
   workspace: Workspace,
   may_enlarge: Bool,
   fill: Size = 0,
   peak_in_panels: Size = 0,  // The workspace doesn't see the steps within a panel.
 }
 
-fn Room.needed(self) -> Size { max(@workspace.peak, @peak_in_panels) }
+fn UnfinishedRows.needed(self) -> Size { max(@workspace.peak, @peak_in_panels) }
 
-fn Room.enlarge_for(edit self, entries: Size) {
+fn UnfinishedRows.enlarge_for(edit self, entries: Size) {
   if @may_enlarge and entries + entries / 4 > @workspace.capacity() {
-    @workspace.enlarge(roomy(entries))
+    @workspace.enlarge(ample_capacity(entries))
   }
 }
 
@@ -241,11 +242,11 @@ fn System.triangulate(edit self, pace: Pace) {
 
 fn System.report(self) -> Report {
   Report {
-    needed: @room.needed(),
-    capacity: @room.workspace.capacity(),
-    fill: @room.fill,
+    needed: @unfinished.needed(),
+    capacity: @unfinished.workspace.capacity(),
+    fill: @unfinished.fill,
     finished_entries: @triangle.entries,
-    stats: @room.workspace.stats,
+    stats: @unfinished.workspace.stats,
   }
 }
 

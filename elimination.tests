@@ -476,7 +476,7 @@ test "the far end of a hub's row seldom moves" (band: Few, extra_spacings: [Few;
     }
 
     for hub, edit end in ends {
-      if replace(edit end, system.room.workspace.extent(size + hub).1) != end { shifts += 1 }
+      if replace(edit end, system.unfinished.workspace.extent(size + hub).1) != end { shifts += 1 }
     }
   }
 

@@ -12,7 +12,7 @@ pub fn Forecast.of(pattern: Pattern, numbering: Numbering) -> Forecast {
   sizes = row_sizes(pattern, numbering, parents)
 
   // Without slots to spare, a workspace that stays full would be compressed every few entries.
-  most = enough_room(pattern, numbering, parents, sizes)
+  most = most_entries(pattern, numbering, parents, sizes)
   Forecast { factor_size: sizes.sum(), capacity: most + most / 4 }
 }
 
@@ -113,7 +113,7 @@ fn first_unfinished(edit above: [Size], from: Size) -> Size {
 //   left out once the row's parent is eliminated, since the parent's covers what remains of it.
 // - Each is in the rest of the factor, or its mirror image. That's the closer limit where many
 //   blocks overlap, as they do over a few unknowns that are tied to all the others.
-fn enough_room(pattern: Pattern, numbering: Numbering, parents: [Size], sizes: [Int]) -> Size {
+fn most_entries(pattern: Pattern, numbering: Numbering, parents: [Size], sizes: [Int]) -> Size {
   var in_pattern = pattern.rows.sum(columns => columns.size), most = in_pattern
   var in_factor = sizes.sum(size => 2 * size - 1)
   var in_blocks = 0, in_children = List.filled(parents.size + 1, 0)

@@ -57,11 +57,11 @@ type Trial {
   workspace: Workspace,
   rows: Map<Int, DenseRow> = Map(),
   grown: Set<Int> = Set(),
-  room_ends: Map<Int, Int> = Map(),
+  reservation_ends: Map<Int, Int> = Map(),
   // These are about the time since the last compression.
   clear_to: Int = 0,
   clear_for: Int? = none,
-  has_given_room: Bool = false,
+  has_reserved: Bool = false,
   entries_due: Int = 0,
   is_paused: Bool = false,
   rows_added: Int = 0,
@@ -202,8 +202,8 @@ fn Trial.add_row(edit self, pattern: Pattern, expected_length: Int) {
   place = @workspace.layout().first_where(place => place.row == row) else return
   @rows_added += 1
   if expected_length > entries.size() and not @is_paused {
-    @has_given_room = true
-    @room_ends[row] = min(place.start + expected_length, @workspace.capacity())
+    @has_reserved = true
+    @reservation_ends[row] = min(place.start + expected_length, @workspace.capacity())
   }
 }
 
@@ -247,25 +247,30 @@ fn Trial.change(edit self, row: Int, wanted: DenseRow, call: fn(edit Workspace) 
   if extra > 0 and @rows.has(row) { @grown.add(row) }
   @rows[row] = wanted
   if @clear_for is some(long) and not @rows.has(long) { (@clear_to, @clear_for) = (0, none) }
-  check_moves(before, @workspace, row, extra, @grown, @room_ends, @clear_to)
-  @take_back_rooms(before, row)
+  check_moves(before, @workspace, row, extra, @grown, @reservation_ends, @clear_to)
+  @take_back_reservations(before, row)
   @give_clearance(before, row, extra)
   @entries_due -= extra
   if @entries_due <= 0 { @is_paused = false }
 }
 
-fn Trial.take_back_rooms(edit self, before: Workspace, row: Int) {
+fn Trial.take_back_reservations(edit self, before: Workspace, row: Int) {
   if @workspace.stats.compressions > before.stats.compressions {
-    @room_ends.clear()
-    @is_paused = (replace(edit @has_given_room, false) or @is_paused) and @entries_due > 0
+    @reservation_ends.clear()
+    @is_paused = (replace(edit @has_reserved, false) or @is_paused) and @entries_due > 0
     @entries_due = (before.capacity() - before.used) / 4
   }
 
-  if @workspace.stats.moves_to_end > before.stats.moves_to_end { _ = @room_ends.swap_remove(row) }
+  if @workspace.stats.moves_to_end > before.stats.moves_to_end {
+    _ = @reservation_ends.swap_remove(row)
+  }
+
   places = placed_rows(@workspace)
-  @room_ends.retain((number, _) => places.any(place => place.row == number))
+  @reservation_ends.retain((number, _) => places.any(place => place.row == number))
   for at in 1..places.size {
-    if edit @room_ends.get(places[at - 1].row) is some(end) { end = min(end, places[at].start) }
+    if edit @reservation_ends.get(places[at - 1].row) is some(end) {
+      end = min(end, places[at].start)
+    }
   }
 }
 
@@ -291,9 +296,9 @@ fn Trial.give_clearance(edit self, before: Workspace, row: Int, extra: Int) {
 
 fn end_of(places: [Place]) -> Int { places.map(place => place.start + place.size).max() else 0 }
 
-// Where the entries and the room of these rows end.
-fn end_with_rooms(places: [Place], room_ends: Map<Int, Int>) -> Int {
-  max(end_of(places), places.filter_map(place => room_ends.get(place.row)).max() else 0)
+// Where the entries and the reservations of these rows end.
+fn end_with_reservations(places: [Place], reservation_ends: Map<Int, Int>) -> Int {
+  max(end_of(places), places.filter_map(place => reservation_ends.get(place.row)).max() else 0)
 }
 
 // Counts the row's old entries that come before the last of its new ones.
@@ -310,14 +315,17 @@ fn check_moves(
   row: Int,
   extra: Int,
   grown: Set<Int>,
-  room_ends: Map<Int, Int>,
+  reservation_ends: Map<Int, Int>,
   clear_to: Int,
 ) {
   capacity = before.capacity()
   var all = placed_rows(before)
   if not all.any(place => place.row == row) {
     all.retain(place => place.size > 0 or place.start <= capacity - extra)
-    start = max(end_of(all), min(max(end_with_rooms(all, room_ends), clear_to), capacity - extra))
+    start = max(
+      end_of(all),
+      min(max(end_with_reservations(all, reservation_ends), clear_to), capacity - extra),
+    )
     all.push(Place { row, start, size: 0, slack: 0 })
   }
 
@@ -328,7 +336,12 @@ fn check_moves(
   at = was.find_where(place => place.row == row) else panic("the row was there")
   earlier = all[..all.find(was[at]) else panic("it's one of them")]
   slack = (all.get(earlier.size + 1)?.start else capacity) - was[at].start - was[at].size
-  floor = if extra <= slack { end_with_rooms(earlier, room_ends) } else { end_of(earlier) }
+  floor = if extra <= slack {
+    end_with_reservations(earlier, reservation_ends)
+  } else {
+    end_of(earlier)
+  }
+
   slots_before = was[at].start - floor
   size = was[at].size
   next_start = was.get(at + 1)?.start else capacity
@@ -345,8 +358,8 @@ fn check_moves(
   } else if was[at].start + size + extra <= next_start {
     expect moved.is_empty()
     end = was[at].start + size + extra
-    check_rooms_kept(earlier, 0, after, room_ends)
-    check_rooms_kept(all[earlier.size + 1..], end, after, room_ends)
+    check_reservations_kept(earlier, 0, after, reservation_ends)
+    check_reservations_kept(all[earlier.size + 1..], end, after, reservation_ends)
   } else if size + extra <= nearby {
     expect moved.all(place => place.row == row or place.row == was.get(at + 1)?.row)
     stats.borrows += 1
@@ -354,7 +367,7 @@ fn check_moves(
     expect moved.all(place => place.row == row)
     others = placed_rows(after).filter(place => place.row != row)
     expect now[now.size - 1].start
-      >= min(end_with_rooms(others, room_ends), capacity - size - extra)
+      >= min(end_with_reservations(others, reservation_ends), capacity - size - extra)
     order.remove(at)
     order.push(row)
     stats.moves_to_end += 1
@@ -373,13 +386,18 @@ fn check_moves(
   expect after.stats == stats
 }
 
-// Those of these rows that have room beyond `taken` keep their places, and begin there at the
-// soonest.
-fn check_rooms_kept(was: [Place], taken: Int, after: Workspace, room_ends: Map<Int, Int>) {
+// Those of these rows that have a reservation beyond `taken` keep their places, and begin there at
+// the soonest.
+fn check_reservations_kept(
+  was: [Place],
+  taken: Int,
+  after: Workspace,
+  reservation_ends: Map<Int, Int>,
+) {
   now = placed_rows(after)
   for place in was {
     start = max(place.start, taken)
-    if room_ends.get(place.row) is some(end) and end > start {
+    if reservation_ends.get(place.row) is some(end) and end > start {
       expect now.any(new => new.row == place.row and new.start == start)
     }
   }

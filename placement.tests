@@ -47,7 +47,7 @@ test "a long row that goes to the end has slack to borrow, in proportion to its 
   expect choose(around, 1) == :to_end(504)
 }
 
-test "a row that goes to the end leaves the last row as much of its room as it can" {
+test "a row that goes to the end leaves the last row as much of its reservation as it can" {
   around = Surroundings { ..hemmed_in, last_reserved: 100, tail: 500, free: 500 }
   expect choose(around, 1) == :to_end(100)
   expect choose(Surroundings { ..around, tail: 100 }, 1) == :to_end(89)

@@ -87,8 +87,8 @@ pub fn Plan.solve(
 
   // Elimination is given the system in the plan's order, and each answer goes back to its own
   // number.
-  claim before elimination.solve_by_rule(rows, loads, room, _) {
-    room == capacity
+  claim before elimination.solve_by_rule(rows, loads, given_capacity, _) {
+    given_capacity == capacity
       and rows.size == matrix.size
       and loads.size == matrix.size
       and every place, unknown in @order() {

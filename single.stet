@@ -8,17 +8,17 @@ fn System.eliminate_column(edit self, column: Size) -> Size {
   pivot = choose_pivot(@leads, column, edit @rule)
 
   // The pivot row leaves first, so that the others can fill in to its space.
-  rest = @room.workspace.finish(pivot.row)
+  rest = @unfinished.workspace.finish(pivot.row)
   right_side = @right_side[pivot.row]
   for lead in @leads {
     if lead.row == pivot.row { continue }
     if lead.value != 0.0 {
       factor = -lead.value / pivot.value
-      @room.update(lead.row, factor, rest)
+      @unfinished.update(lead.row, factor, rest)
       @right_side[lead.row] += factor * right_side
     }
 
-    @waiting.add(lead.row, @room.workspace.columns(lead.row))
+    @waiting.add(lead.row, @unfinished.workspace.columns(lead.row))
   }
 
   size = rest.size()
@@ -32,8 +32,8 @@ fn System.take_leads(edit self, column: Size) {
   @leads.clear()
   var cursor = @waiting.first[column]
   while cursor is some(row) {
-    @leads.push(Lead { row, value: @room.workspace.values(row)[0] })
-    @room.workspace.remove_first(row, 1)
+    @leads.push(Lead { row, value: @unfinished.workspace.values(row)[0] })
+    @unfinished.workspace.remove_first(row, 1)
     cursor = @waiting.next[row]
   }
 }
@@ -45,7 +45,7 @@ fn choose_pivot(leads: [Lead], column: Size, edit rule: PivotRule) -> Lead fails
   pivot
 }
 
-fn Room.update(edit self, row: Size, factor: F64, pivot_row: SparseRow) fails Full {
+fn UnfinishedRows.update(edit self, row: Size, factor: F64, pivot_row: SparseRow) fails Full {
   used = @workspace.used
   @enlarge_for(used + pivot_row.size())
   @workspace.add_scaled(row, factor, pivot_row)

@@ -16,7 +16,7 @@ pub fn solve_stepwise(
   if capacity is some(limit) and limit < entries { fail :workspace_too_small(entries) }
 
   var system = System {
-    workspace: Workspace.new(capacity else roomy(entries)),
+    workspace: Workspace.new(capacity else ample_capacity(entries)),
     may_enlarge: capacity is none,
     right_side: right_side.map(value => value + 0.0),  // This turns -0 into 0.
     first_waiting: List.filled<Size?>(matrix.size, none),
@@ -31,7 +31,7 @@ pub fn solve_stepwise(
 }
 
 // A capacity with enough to spare that compressions are rare.
-fn roomy(entries: Size) -> Size { entries + entries / 2 }
+fn ample_capacity(entries: Size) -> Size { entries + entries / 2 }
 
 // A row's entry in the column that's being eliminated.
 type Lead { row: Size, value: F64 }
@@ -130,7 +130,10 @@ fn System.eliminate(edit self, leads: [Lead], pivot: Lead) {
 fn System.update(edit self, row: Size, factor: F64, pivot_row: SparseRow) {
   used = @workspace.used
   most = used + pivot_row.size()
-  if @may_enlarge and most + most / 4 > @workspace.capacity() { @workspace.enlarge(roomy(most)) }
+  if @may_enlarge and most + most / 4 > @workspace.capacity() {
+    @workspace.enlarge(ample_capacity(most))
+  }
+
   @workspace.add_scaled(row, factor, pivot_row)
   @fill += @workspace.used - used
 }

@@ -24,7 +24,7 @@ pub type Triangle {
   pub readonly entries: Size = 0,
   parts: List<Part> = [],
   pages: List<List<F64>> = [],
-  page_room: Size = 0,  // What's left of the last page.
+  page_left: Size = 0,  // The values that still fit in the last page.
   right_sides: List<F64> = [],
   selected: List<Run> = [],
 }
@@ -55,10 +55,10 @@ pub fn Triangle.add_panel(
   })
 
   count = inside.sum(steps => 1 + steps.count_ones()) + pivot_rows.entry_count(segments)
-  if count > @page_room {
-    @page_room = max(count, min(@entries, largest_page))
+  if count > @page_left {
+    @page_left = max(count, min(@entries, largest_page))
     @pages.push([])
-    @pages[@pages.size - 1].reserve_exact(@page_room)
+    @pages[@pages.size - 1].reserve_exact(@page_left)
   }
 
   page = @pages.size - 1
@@ -78,7 +78,7 @@ pub fn Triangle.add_panel(
 
   for pivot in pivots { @right_sides.push(pivot.right_side) }
   @entries += count
-  @page_room -= count
+  @page_left -= count
   @parts.push(:panel(Block { inside, segments: copy segments, page, start }))
 }
 

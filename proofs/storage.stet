@@ -16,7 +16,7 @@ spec fn Workspace.can_borrow(self, row: Size, down: Size, up: Size) -> Bool {
     and up <= if @chain.spans[row].next is some(next) { @slack(next) } else { 0 }
 }
 
-// Filling a row's slots and its room with rising columns leaves every row in column order.
+// Filling a row's slots and its extra ones with rising columns leaves every row in column order.
 proof fn keeps_column_order(slots: Slots, was: Workspace, row: Size, start: Size, extra: Size) {
   spec end = start + was.span(row).size + extra
 
@@ -108,14 +108,14 @@ proof fn Packing.spares_one_more(self, rows: Chain, row: Size, slack: Int, share
     == rows.total_before(row, :grown_entries) + part
 }
 
-// Whether the targets of the rows before `cursor` give each its room, and end at `end`.
+// Whether the targets of the rows before `cursor` give each its slots, and end at `end`.
 spec fn Packing.has_targets(self, rows: Chain, targets: [Int], cursor: Size?, end: Int) -> Bool {
   targets.size == rows.spans.size and every row in 0..targets.size {
     span = rows.spans[row]
     if @covers(rows, row) and rows.is_before(span, cursor) {
       limit = if span.next is some(next) and span.next != cursor { targets[next] } else { end }
       (not span.has_grown or span.size <= @grown_entries)
-        and targets[row] + @room(row, span.size, span.has_grown) == limit
+        and targets[row] + @slots_for(row, span.size, span.has_grown) == limit
         and limit <= end
     }
   }
@@ -159,7 +159,7 @@ spec fn Workspace.keeps_places(self, was: Workspace) -> Bool {
     }
 }
 
-// Whether the row had no place, and is now last, just beyond the room of the row that was.
+// Whether the row had no place, and is now last, just beyond the reservation of the row that was.
 spec fn Workspace.appended(self, was: Workspace, row: Size) -> Bool {
   @keeps_places(was)
     and @chain.last == row

@@ -98,7 +98,7 @@ test "a long row that's built while short ones are added and finished" {
   expect workspace.stats.copied <= 20 * size
 }
 
-test "a long row that grows through the small rooms of many empty rows" {
+test "a long row that grows through the small reservations of many empty rows" {
   size = each(500, 20_000)
   (before, after) = each((size, 0), (0, size), (size, size))
   var workspace = Workspace.new(5 * size)

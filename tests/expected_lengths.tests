@@ -1,4 +1,4 @@
-// Rows that are added with an expected length, and the room that's set aside for them.
+// Rows that are added with an expected length, and the slots that are reserved for them.
 
 import random
 
@@ -22,7 +22,7 @@ fn expecting(capacity: Size, lengths: [Int]) -> Workspace {
   workspace
 }
 
-test "later rows begin beyond a row's room, and it fills where it lies" {
+test "later rows begin beyond a row's reservation, and it fills where it lies" {
   var workspace = Workspace.new(20)
   expect workspace.add_row(ones([0, 1]), 5) == 0
   expect workspace.add_row(SparseRow.empty(), expected_length: 4) == 1
@@ -54,7 +54,7 @@ test "a row may grow longer than expected" {
   expect workspace.stats == Stats {}
 }
 
-test "a finished row gives back its room" {
+test "a finished row gives back its reservation" {
   var workspace = expecting(12, [4, 4, 4])
   expect starts(workspace) == [0, 4, 8]
   _ = workspace.finish(1)
@@ -63,14 +63,14 @@ test "a finished row gives back its room" {
   expect starts(workspace) == [0, 8] and workspace.stats == Stats {}
 }
 
-test "once the last row is finished, a new one begins beyond the room of the row before" {
+test "once the last row is finished, a new one begins beyond the reservation of the row before" {
   var workspace = expecting(20, [4, 9])
   _ = workspace.finish(1)
   _ = workspace.add_row(ones([0]))
   expect starts(workspace) == [0, 4]
 }
 
-test "an estimate that doesn't fit gets the room that there is, and refuses no entry" {
+test "an estimate that doesn't fit gets the slots that there are, and refuses no entry" {
   var workspace = expecting(10, [3, each(7, 8, Int.max_value())])
   expect starts(workspace) == [0, 3] and slacks(workspace) == [2, 6]
 
@@ -81,14 +81,14 @@ test "an estimate that doesn't fit gets the room that there is, and refuses no e
   expect workspace.add_row(ones([0, 1, 2, 3, 4, 5]), 9) == 3
 }
 
-test "enlarging the workspace doesn't add to the room that a row was given" {
+test "enlarging the workspace doesn't add to the reservation that a row was given" {
   var workspace = expecting(10, [15])
   workspace.enlarge(20)
   _ = workspace.add_row(ones([0]))
   expect starts(workspace) == [0, 10] and workspace.stats == Stats {}
 }
 
-test "a row's room stays in the same slots when it loses its first entry" {
+test "a row's reservation stays in the same slots when it loses its first entry" {
   var workspace = Workspace.new(20)
   _ = workspace.add_row(ones([0, 1, 2]), 6)
   _ = workspace.remove(0, 0)
@@ -103,7 +103,7 @@ test "the workspace isn't compressed for the sake of an estimate" {
   expect starts(workspace) == [5, 6, 7] and workspace.stats == Stats {}
 }
 
-test "a compression takes back the room, and later rows get theirs" {
+test "a compression takes back the reservations, and later rows get theirs" {
   var workspace = expecting(12, [11, 1, 3])
   expect starts(workspace) == [0, 1, 2] and workspace.stats == Stats { compressions: 1, copied: 1 }
   _ = workspace.add_row(ones([0]))
@@ -114,7 +114,7 @@ test "a compression takes back the room, and later rows get theirs" {
   expect starts(workspace) == [0, 1]
 }
 
-test "after two compressions in quick succession, no room is given until the second is paid for" {
+test "after two compressions in quick succession, nothing is reserved until the second is paid for" {
   var workspace = expecting(45, [99, 1, 99, 1, 99, 99])
   expect starts(workspace) == [0, 1, 2, 3, 4, 5] and workspace.stats.compressions == 2
 
@@ -124,14 +124,14 @@ test "after two compressions in quick succession, no room is given until the sec
   expect starts(workspace)[6..] == [6, 13, 22]
 }
 
-test "a row that goes to the end begins beyond the last row's room" {
+test "a row that goes to the end begins beyond the last row's reservation" {
   var workspace = expecting(40, [1, 1, 1, 20])
   set_columns(edit workspace, 0, [1])
   expect starts(workspace) == [1, 2, 3, 23]
   expect workspace.stats == Stats { moves_to_end: 1, copied: 1 }
 }
 
-test "a row grows at its front into another's room only once its own slack is used up" {
+test "a row grows at its front into another's reservation only once its own slack is used up" {
   var workspace = expecting(12, [4])
   _ = workspace.add_row(ones([7, 8, 9]), 4)
   _ = workspace.add_row(ones([0]))
@@ -156,7 +156,7 @@ fn empty_rows(capacity: Size, lengths: [Int]) -> Workspace {
   workspace
 }
 
-test "a row that outgrows its room takes just what it needs of the empty rows after it" {
+test "a row that outgrows its reservation takes just what it needs of the empty rows after it" {
   var workspace = empty_rows(16, [4, 4, 4, 4])
   set_columns(edit workspace, 0, [0, 1, 2, 3, 4])
   expect starts(workspace) == [0, 5, 8, 12]
@@ -178,7 +178,7 @@ test "a new row takes just the slots that it lacks, from however many empty rows
   expect workspace.stats == Stats {}
 }
 
-test "a row borrows from an empty row's room, and the other empty rows keep theirs" {
+test "a row borrows from an empty row's reservation, and the other empty rows keep theirs" {
   var workspace = empty_rows(30, [4, 4, 4, 4, 4, 4])
   for row in [3, 2] { set_columns(edit workspace, row, [0, 1, 2, 3]) }
   set_columns(edit workspace, 2, [4])
@@ -186,7 +186,7 @@ test "a row borrows from an empty row's room, and the other empty rows keep thei
   expect workspace.stats == Stats { borrows: 1, copied: 4 }
 }
 
-test "a row goes to the end in the room of empty rows, sooner than compress" {
+test "a row goes to the end in the reservations of empty rows, sooner than compress" {
   var workspace = expecting(9, [1, 1, 1])
   for _ in 0..3 { _ = workspace.add_row(SparseRow.empty(), 2) }
   workspace.add_scaled(0, 1.0, ones([1, 2]))
