@@ -1,9 +1,9 @@
 import random
 
-import ./bench/structures
+import ./fixtures/structures
+import ./fixtures/troubles { Trouble }
 import ./pivot_rule { Pivoting }
 import ./stepwise { solve_stepwise }
-import ./test/hub { Trouble }
 
 // Leaves out the zeros.
 fn matrix_of(rows: [List<F64>]) -> List<SparseRow> {
@@ -430,10 +430,10 @@ test "rows that are updated in parallel can overflow, hold -0 or run out of room
 test "the outcomes that test/threads.stet wants are the stepwise ones" {
   set_time_limit(120s)
   trouble = each(Trouble.all)
-  (matrix, right_side, capacity) = hub.system(trouble)
+  (matrix, right_side, capacity) = troubles.system(trouble)
   expect is_shared(matrix, right_side, 1, capacity)
-  expect hub.outcome_of(() => solve_stepwise(matrix, right_side, capacity)) == trouble.outcome
-  expect hub.outcome_of(() => solve(matrix, right_side, capacity)) == trouble.outcome
+  expect troubles.outcome_of(() => solve_stepwise(matrix, right_side, capacity)) == trouble.outcome
+  expect troubles.outcome_of(() => solve(matrix, right_side, capacity)) == trouble.outcome
   if trouble is :small_pivot { expect solve(matrix, right_side, capacity, 0.0) succeeds }
 }
 

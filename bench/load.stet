@@ -3,7 +3,7 @@
 // builds can be compared, and the times go to the log.
 
 import ../elimination { Report, solve }
-import ./structures { Equations }
+import ../fixtures/structures { Equations }
 
 fn timed_solve(equations: Equations, capacity: Size?) -> Report {
   started = Clock.monotonic()

@@ -3,7 +3,7 @@
 import fillrows { SparseRow }
 
 import ../elimination { Report, solve }
-import ./grid { Numbering }
+import ../fixtures/grid { Numbering }
 
 fn timed_solve(matrix: [SparseRow], capacity: Size?) -> Report {
   // With this right side, every unknown should be 1.

@@ -4,10 +4,10 @@
 import fillrows { Column, SparseRow }
 
 import ../elimination { Report, Solution }
+import ../fixtures/structures { Equations }
+import ../fixtures/ties
+import ../fixtures/troubles
 import ../planning { Plan }
-import ../test/hub
-import ./structures { Equations }
-import ./ties
 
 fn check(is_so: Bool, what: Str) {
   if not is_so { panic("this should be so: {what}") }
@@ -35,17 +35,17 @@ fn plan_and_solve(name: Str, equations: Equations, limit: Duration) -> (Plan, So
   Log.line("{name}")
   solution = within(limit, () => Plan.new(matrix).solve(matrix, loads))
   plan = Plan.new(matrix)
-  outcome = hub.outcome_of(() => solution)
+  outcome = troubles.outcome_of(() => solution)
   Console.print("{name}: factor {plan.factor_size()}, capacity {plan.capacity()}, {outcome}")
 
   needed = solution.report.needed
   check(solution.report.finished_entries <= plan.factor_size(), "the factor is within the plan's")
   check(needed <= plan.capacity() <= needed + needed / 2, "the capacity is at most half over")
   for capacity in [plan.capacity(), needed] {
-    check(hub.outcome_of(() => plan.solve(matrix, loads, capacity)) == outcome, "it's enough")
+    check(troubles.outcome_of(() => plan.solve(matrix, loads, capacity)) == outcome, "it's enough")
   }
 
-  refusal = hub.outcome_of(() => plan.solve(matrix, loads, needed - 1))
+  refusal = troubles.outcome_of(() => plan.solve(matrix, loads, needed - 1))
   check(refusal == "the workspace needs room for at least {needed} entries", "a slot fewer isn't")
   check(is_balanced(equations, solution.unknowns), "the unknowns solve the equations")
   (plan, solution)
@@ -80,7 +80,7 @@ fn run_hub() {
 // Times the solving alone, of equations whose unknowns are all 1.
 fn solve_tied(plan: Plan, equations: Equations, capacity: Size?, limit: Duration) -> Report {
   solution = within(limit, () => plan.solve(equations.matrix, equations.loads, capacity))
-  Console.print("factor {plan.factor_size()}, {hub.outcome_of(() => solution)}")
+  Console.print("factor {plan.factor_size()}, {troubles.outcome_of(() => solution)}")
   check(ties.are_ones(solution.unknowns), "every unknown is 1")
   check(solution.report.stats.copied <= 10 * solution.report.fill, "little is copied")
   solution.report
@@ -133,13 +133,13 @@ fn run_frame() {
   var matrix = copy small.matrix
   matrix[weak] = SparseRow.new(row.columns, values)
   for capacity in [plan.capacity(), in_millimeters.report.needed] {
-    outcome = hub.outcome_of(() => plan.solve(matrix, small.loads, capacity))
+    outcome = troubles.outcome_of(() => plan.solve(matrix, small.loads, capacity))
     check(outcome == "the structure is unstable at unknown {weak}", "a weak unknown is named")
   }
 
   for meter in [1.0, 1000.0] {
     free = frame(meter, false)
-    outcome = hub.outcome_of(() => Plan.new(free.matrix).solve(free.matrix, free.loads))
+    outcome = troubles.outcome_of(() => Plan.new(free.matrix).solve(free.matrix, free.loads))
     Console.print("free frame: {outcome}")
     check(outcome.contains("singular") or outcome.contains("unstable"), "a free frame is refused")
   }

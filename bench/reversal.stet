@@ -2,7 +2,7 @@
 // and a right side that's all -0. They should take about the same time.
 
 import ../elimination { solve }
-import ./structures
+import ../fixtures/structures
 
 // Other scripts run at the same time, so this goes by the best of a few rounds. Starting again by
 // single columns would take some seven times as long.

@@ -5,8 +5,8 @@ import random
 
 import fillrows { Column, SparseRow, Stats, Workspace }
 
-import ../bench/grid { Numbering }
 import ../elimination
+import ../fixtures/grid { Numbering }
 
 fn workspace_of(capacity: Size, row_sizes: [Int], expected_length: Int = 0) -> Workspace {
   var workspace = Workspace.new(capacity)

@@ -2,8 +2,8 @@
 
 import random
 
-import ../bench/structures { Equations }
 import ../elimination { solve }
+import ../fixtures/structures { Equations }
 import ../planning { Plan }
 import ./plans { as_numbered, matrix_of, shuffled }
 

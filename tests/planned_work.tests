@@ -4,8 +4,8 @@ import random
 
 import fillrows { Column, SparseRow, Workspace }
 
-import ../bench/structures { Equations }
-import ../bench/ties { Tie }
+import ../fixtures/structures { Equations }
+import ../fixtures/ties { Tie }
 import ../planning { Plan }
 
 test "little is copied in a plan's own order, where a hub holds a chain or a grid" {

@@ -4,7 +4,7 @@ import random
 
 import fillrows { Column, SparseRow }
 
-import ../bench/grid
+import ../fixtures/grid
 import ../planning { Plan }
 
 // Leaves out the zeros.
