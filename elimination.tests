@@ -1,5 +1,6 @@
 import random
 
+import ./fixtures/answers { bits, outcome_of }
 import ./fixtures/structures
 import ./fixtures/troubles { Trouble }
 import ./pivot_rule { Pivoting }
@@ -130,7 +131,7 @@ fn answer_of(solver: fn() -> Solution fails Problem) -> Answer {
   solution = solver() catch problem { return :refused(problem) }
   report = solution.report
   expect report.needed <= report.capacity
-  :solved(solution.unknowns.map(x => x.bits()), report.needed, report.fill, report.finished_entries)
+  :solved(bits(solution.unknowns), report.needed, report.fill, report.finished_entries)
 }
 
 fn rule_for(
@@ -350,7 +351,7 @@ test "the sign of a stored zero doesn't reach an unknown whose right side is -0"
 
 test "-0 in the right side counts as 0" {
   unknowns = solve(matrix_of([[2.0, 1.0], [0.0, 4.0]]), [-0.0, -0.0]).unknowns
-  expect unknowns.map(unknown => unknown.bits()) == [0, 0]
+  expect bits(unknowns) == [0, 0]
 }
 
 test "a held frame is solved in one pass, whichever way it's loaded" {
@@ -432,8 +433,8 @@ test "the outcomes that test/threads.stet wants are the stepwise ones" {
   trouble = each(Trouble.all)
   (matrix, right_side, capacity) = troubles.system(trouble)
   expect is_shared(matrix, right_side, 1, capacity)
-  expect troubles.outcome_of(() => solve_stepwise(matrix, right_side, capacity)) == trouble.outcome
-  expect troubles.outcome_of(() => solve(matrix, right_side, capacity)) == trouble.outcome
+  expect outcome_of(() => solve_stepwise(matrix, right_side, capacity)) == trouble.outcome
+  expect outcome_of(() => solve(matrix, right_side, capacity)) == trouble.outcome
   if trouble is :small_pivot { expect solve(matrix, right_side, capacity, 0.0) succeeds }
 }
 

@@ -1,3 +1,5 @@
+import ./fixtures/answers { bits }
+
 // Each entry's value is its column, so that an entry that's torn apart by a move shows.
 fn row_of(columns: [Column]) -> SparseRow {
   SparseRow.new(copy columns, columns.map(column => F64(column)))
@@ -203,7 +205,7 @@ test "adding 0 times a row still fills in its columns, and needs the slots for t
   var workspace = Workspace.new(3), too_small = Workspace.new(2)
   workspace.add_scaled(workspace.add_row(row), 0.0, added)
   expect workspace.columns(0) == [0, 1, 4]
-  expect workspace.values(0).map(x => x.bits()) == [0.0, 2.0, -0.0].map(x => x.bits())
+  expect bits(workspace.values(0)) == bits([0.0, 2.0, -0.0])
 
   _ = too_small.add_row(row)
   expect too_small.add_scaled(0, 0.0, added) fails Full { needed: 3, capacity: 2 }

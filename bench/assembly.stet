@@ -5,20 +5,16 @@ import random
 
 import fillrows { Column, SparseRow, Stats, Workspace }
 
+import ../fixtures/answers { bits }
+import ./checks { check, within }
+
 const bays = 100
 const storeys = 200
 const unknowns = 3 * (bays + 1) * storeys
 const entries = 903_582
 
-// Other scripts run at the same time, so a time that's over its limit gets a few more tries.
-const tries = 5
-
 // The free joints at a member's ends, in rising order.
 type Member = List<Int>
-
-fn check(is_so: Bool, what: Str) {
-  if not is_so { panic("this should be so: {what}") }
-}
 
 fn members_by_storey() -> List<Member> {
   var members = List<Member>()
@@ -54,24 +50,13 @@ fn assemble(members: [Member], lengths: [Int], capacity: Size) -> Workspace {
   workspace
 }
 
-fn assemble_within(limit: Duration, members: [Member], lengths: [Int]) -> Workspace {
-  for _ in 0..tries {
-    started = Clock.monotonic()
-    workspace = assemble(members, lengths, entries)
-    elapsed = Clock.monotonic() - started
-    Log.line("  with lengths, in {elapsed.ms()} ms: {workspace.stats}")
-    if elapsed < limit { return workspace }
-  }
-
-  panic("it should take under {limit}")
-}
-
 fn run(name: Str, members: [Member]) {
   Log.line("{name}")
   lengths = row_lengths(members)
   check(lengths.size == 60_600 and lengths.sum() == entries, "the frame has its size")
 
-  workspace = assemble_within(1s, members, lengths)
+  workspace = within(1s, () => assemble(members, lengths, entries))
+  Log.line("  with lengths: {workspace.stats}")
   check(workspace.stats == Stats {}, "nothing is moved")
   check(workspace.layout().all(place => place.slack == 0), "every slack ends as 0")
 
@@ -96,8 +81,6 @@ fn run(name: Str, members: [Member]) {
   Log.line("  with a quarter to spare, and none: {with_none}")
   check(2 * with_low.copied < with_none.copied, "a few low estimates still save most copying")
 }
-
-fn bits(values: [F64]) -> List<u64> { values.map(value => value.bits()) }
 
 fn main() {
   var members = members_by_storey(), rng = random.new(1)

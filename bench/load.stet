@@ -3,6 +3,7 @@
 // builds can be compared, and the times go to the log.
 
 import ../elimination { Report, solve }
+import ../fixtures/answers { digest_of }
 import ../fixtures/structures { Equations }
 
 fn timed_solve(equations: Equations, capacity: Size?) -> Report {
@@ -10,14 +11,9 @@ fn timed_solve(equations: Equations, capacity: Size?) -> Report {
   solution = solve(equations.matrix, equations.loads, capacity)
   elapsed = Clock.monotonic() - started
 
-  var digest: u64 = 0
-  for unknown in solution.unknowns {
-    digest = (digest.rotate_left(5) ^ unknown.bits()) *% 1_000_003
-  }
-
   report = solution.report
   Console.print(
-    "  unknowns {digest}, needed {report.needed}, fill {report.fill}, "
+    "  unknowns {digest_of(solution.unknowns)}, needed {report.needed}, fill {report.fill}, "
       + "finished {report.finished_entries}"
   )
 

@@ -4,29 +4,11 @@
 import fillrows { Column, SparseRow }
 
 import ../elimination { Report, Solution }
+import ../fixtures/answers { are_ones, largest_movement, outcome_of }
 import ../fixtures/structures { Equations }
 import ../fixtures/ties
-import ../fixtures/troubles
 import ../planning { Plan }
-
-fn check(is_so: Bool, what: Str) {
-  if not is_so { panic("this should be so: {what}") }
-}
-
-// Other scripts run at the same time, so a time that's over its limit gets a few more tries.
-const tries = 5
-
-fn within<E>(limit: Duration, work: fn() -> Solution fails E) -> Solution fails E {
-  for _ in 0..tries {
-    started = Clock.monotonic()
-    solution = work()
-    elapsed = Clock.monotonic() - started
-    Log.line("  took {elapsed.ms()} ms")
-    if elapsed < limit { return solution }
-  }
-
-  panic("it should take under {limit}")
-}
+import ./checks { check, within }
 
 // Times the planning and the solving together. Then it tries the plan's capacity, just what's
 // needed and a slot fewer.
@@ -35,17 +17,17 @@ fn plan_and_solve(name: Str, equations: Equations, limit: Duration) -> (Plan, So
   Log.line("{name}")
   solution = within(limit, () => Plan.new(matrix).solve(matrix, loads))
   plan = Plan.new(matrix)
-  outcome = troubles.outcome_of(() => solution)
+  outcome = outcome_of(() => solution)
   Console.print("{name}: factor {plan.factor_size()}, capacity {plan.capacity()}, {outcome}")
 
   needed = solution.report.needed
   check(solution.report.finished_entries <= plan.factor_size(), "the factor is within the plan's")
   check(needed <= plan.capacity() <= needed + needed / 2, "the capacity is at most half over")
   for capacity in [plan.capacity(), needed] {
-    check(troubles.outcome_of(() => plan.solve(matrix, loads, capacity)) == outcome, "it's enough")
+    check(outcome_of(() => plan.solve(matrix, loads, capacity)) == outcome, "it's enough")
   }
 
-  refusal = troubles.outcome_of(() => plan.solve(matrix, loads, needed - 1))
+  refusal = outcome_of(() => plan.solve(matrix, loads, needed - 1))
   check(refusal == "the workspace needs room for at least {needed} entries", "a slot fewer isn't")
   check(is_balanced(equations, solution.unknowns), "the unknowns solve the equations")
   (plan, solution)
@@ -80,8 +62,8 @@ fn run_hub() {
 // Times the solving alone, of equations whose unknowns are all 1.
 fn solve_tied(plan: Plan, equations: Equations, capacity: Size?, limit: Duration) -> Report {
   solution = within(limit, () => plan.solve(equations.matrix, equations.loads, capacity))
-  Console.print("factor {plan.factor_size()}, {troubles.outcome_of(() => solution)}")
-  check(ties.are_ones(solution.unknowns), "every unknown is 1")
+  Console.print("factor {plan.factor_size()}, {outcome_of(() => solution)}")
+  check(are_ones(solution.unknowns), "every unknown is 1")
   check(solution.report.stats.copied <= 10 * solution.report.fill, "little is copied")
   solution.report
 }
@@ -112,18 +94,14 @@ fn frame(meter: F64, has_supports: Bool) -> Equations {
   structures.light_frame(100, 200, meter, has_supports).shuffled(3, 1)
 }
 
-fn largest(solution: Solution) -> F64 {
-  solution.unknowns.map(unknown => unknown.abs()).max() else panic("it has unknowns")
-}
-
 fn run_frame() {
   (plan, in_meters) = plan_and_solve("frame", frame(1.0, true), 2s)
   check(plan.factor_size() < 8_000_000, "the frame's factor is under 8 million")
-  check(largest(in_meters).to_fixed(4) == "0.4464", "it sways by 0.4464 m")
+  check(largest_movement(in_meters.unknowns).to_fixed(4) == "0.4464", "it sways by 0.4464 m")
 
   small = frame(1000.0, true)
   in_millimeters = within(2s, () => plan.solve(small.matrix, small.loads))
-  check(largest(in_millimeters).to_fixed(1) == "446.4", "it sways by 446.4 mm")
+  check(largest_movement(in_millimeters.unknowns).to_fixed(1) == "446.4", "it sways by 446.4 mm")
 
   // This unknown is met among the largest panels, which the cores share.
   weak = plan.order()[small.loads.size - 300]
@@ -133,13 +111,13 @@ fn run_frame() {
   var matrix = copy small.matrix
   matrix[weak] = SparseRow.new(row.columns, values)
   for capacity in [plan.capacity(), in_millimeters.report.needed] {
-    outcome = troubles.outcome_of(() => plan.solve(matrix, small.loads, capacity))
+    outcome = outcome_of(() => plan.solve(matrix, small.loads, capacity))
     check(outcome == "the structure is unstable at unknown {weak}", "a weak unknown is named")
   }
 
   for meter in [1.0, 1000.0] {
     free = frame(meter, false)
-    outcome = troubles.outcome_of(() => Plan.new(free.matrix).solve(free.matrix, free.loads))
+    outcome = outcome_of(() => Plan.new(free.matrix).solve(free.matrix, free.loads))
     Console.print("free frame: {outcome}")
     check(outcome.contains("singular") or outcome.contains("unstable"), "a free frame is refused")
   }

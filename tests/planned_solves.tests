@@ -5,16 +5,12 @@ import random
 import fillrows { Column, SparseRow }
 
 import ../elimination { Problem, Solution }
+import ../fixtures/answers { bits, is_about }
 import ../planning { Plan }
 import ../stepwise { solve_stepwise }
 import ./plans { Shape, as_numbered, hub, matrix_of, random_places, shuffled }
 
 const hub_loads = [-9.0, 3.0, 5.0, 7.0, 9.0]
-
-fn is_about(unknowns: [F64], wanted: [F64], within: F64 = 1e-14) -> Bool {
-  unknowns.size == wanted.size
-    and as_numbered(wanted.size).all(at => (unknowns[at] - wanted[at]).abs() <= within)
-}
 
 // Solves under a load of 1 on each unknown.
 fn solve_in_order(rows: [List<F64>], order: [Int]) -> Solution {
@@ -61,8 +57,7 @@ test "a chain keeps its numbering, and the unknowns that it has without a plan" 
   plan = Plan.new(chain)
   expect plan.order() == as_numbered(size) and plan.factor_size() == 1999
   loads = List.filled_by(size, at => F64(at).sin())
-  expect plan.solve(chain, loads).unknowns.map(x => x.bits())
-    == elimination.solve(chain, loads).unknowns.map(x => x.bits())
+  expect bits(plan.solve(chain, loads).unknowns) == bits(elimination.solve(chain, loads).unknowns)
 }
 
 test "an empty matrix has an empty plan, and no unknowns" {
@@ -92,7 +87,7 @@ test "a negative pivot is unstable, and a small one singular, at the caller's ow
 
 test "a negative pivot that's unstable by a plan gives -0 without one, under no load" {
   matrix = matrix_of([[-2.0]])
-  expect elimination.solve(matrix, [0.0]).unknowns.map(x => x.bits()) == [(-0.0).bits()]
+  expect bits(elimination.solve(matrix, [0.0]).unknowns) == bits([-0.0])
   expect Plan.new(matrix).solve(matrix, [0.0]) fails :unstable(0)
 }
 
@@ -269,7 +264,7 @@ test "it's the stepwise elimination of the renumbered system, at any capacity" (
     }
 
     solution = plan.solve(matrix, loads, capacity)
-    expect order.map(at => solution.unknowns[at].bits()) == plain.unknowns.map(x => x.bits())
+    expect order.map(at => solution.unknowns[at].bits()) == bits(plain.unknowns)
     expect solution.report.needed == plain.report.needed
     expect solution.report.fill == plain.report.fill
     expect solution.report.finished_entries == plain.report.finished_entries

@@ -4,6 +4,7 @@ import random
 
 import fillrows { Column, SparseRow, Workspace }
 
+import ../fixtures/answers { are_ones }
 import ../fixtures/structures { Equations }
 import ../fixtures/ties { Tie }
 import ../planning { Plan }
@@ -12,7 +13,7 @@ test "little is copied in a plan's own order, where a hub holds a chain or a gri
   size = each(1000, 8000)
   equations = if each(false, true) { ties.grid_with_hub(5, size) } else { ties.hung_chain(size, 1) }
   solution = Plan.new(equations.matrix).solve(equations.matrix, equations.loads)
-  expect ties.are_ones(solution.unknowns)
+  expect are_ones(solution.unknowns)
   expect solution.report.stats.copied <= 10 * solution.report.fill
 }
 
@@ -82,7 +83,7 @@ test "whatever hubs hold, a plan's own order copies little, and keeps fill near 
   expect passed <= 3 * added
 
   solution = plan.solve(equations.matrix, equations.loads)
-  expect ties.are_ones(solution.unknowns)
+  expect are_ones(solution.unknowns)
   expect solution.report.stats.copied <= 10 * solution.report.fill
 }
 
@@ -93,7 +94,7 @@ fn one_of_each_bay_first(size: Size, per_bay: Size, first: Size) -> List<Int> {
 
 fn expect_workable_capacity(plan: Plan, equations: Equations) {
   solution = plan.solve(equations.matrix, equations.loads, plan.capacity())
-  expect ties.are_ones(solution.unknowns)
+  expect are_ones(solution.unknowns)
   expect solution.report.stats.copied <= 5 * (solution.report.needed + solution.report.fill)
 }
 

@@ -5,8 +5,8 @@ import random
 import fillrows { Column, SparseRow, Workspace }
 
 import ../elimination { solve }
+import ../fixtures/answers { outcome_of }
 import ../fixtures/structures
-import ../fixtures/troubles
 
 // Two springs in a line, of stiffness 0.1 and 0.3. The first row says how their first end is held.
 fn two_springs(first_row: SparseRow) -> List<SparseRow> {
@@ -53,7 +53,7 @@ test "a light frame with no supports is refused, in meters and in millimeters" {
 test "with its base fixed, the frame is solved" {
   var frame = structures.free_frame(30, 40)
   frame.hold(unknown => unknown < 3 * 31)
-  expect troubles.outcome_of(() => solve(frame.matrix, frame.loads))
+  expect outcome_of(() => solve(frame.matrix, frame.loads))
     == "unknowns 10780020905994955244, needed 40250"
 }
 

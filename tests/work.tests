@@ -4,6 +4,7 @@
 import fillrows { Column, SparseRow, Workspace }
 
 import ../elimination { solve }
+import ../fixtures/answers { are_ones }
 
 // Each row has 4 on the diagonal, and small entries in these other columns.
 fn matrix_of(size: Size, others: fn(Size) -> List<Int>) -> List<SparseRow> {
@@ -15,7 +16,7 @@ fn matrix_of(size: Size, others: fn(Size) -> List<Int>) -> List<SparseRow> {
 
 fn expect_ones(matrix: [SparseRow]) {
   unknowns = solve(matrix, matrix.map(row => row.values.sum())).unknowns
-  expect unknowns.size == matrix.size and unknowns.all(unknown => (unknown - 1.0).abs() < 1e-9)
+  expect unknowns.size == matrix.size and are_ones(unknowns)
 }
 
 test "a long row that's added to no other, just before two columns that most rows have" {
