@@ -1,22 +1,11 @@
 import random
 
 import ./fixtures/answers { bits, outcome_of }
+import ./fixtures/matrices { matrix_of }
 import ./fixtures/structures
 import ./fixtures/troubles { Trouble }
 import ./pivot_rule { Pivoting }
 import ./stepwise { solve_stepwise }
-
-// Leaves out the zeros.
-fn matrix_of(rows: [List<F64>]) -> List<SparseRow> {
-  rows.map(row => {
-    var columns = List<Column>()
-    for column, value in row {
-      if value != 0.0 { columns.push(Column(column)) }
-    }
-
-    SparseRow.new(columns, row.filter(value => value != 0.0))
-  })
-}
 
 test "a zero on the diagonal is no obstacle" {
   matrix = matrix_of([[0.0, 2.0, 1.0], [1.0, 0.0, 1.0], [2.0, 4.0, 0.0]])

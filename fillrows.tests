@@ -1,15 +1,5 @@
 import ./fixtures/answers { bits }
-
-// Each entry's value is its column, so that an entry that's torn apart by a move shows.
-fn row_of(columns: [Column]) -> SparseRow {
-  SparseRow.new(copy columns, columns.map(column => F64(column)))
-}
-
-fn workspace_of(capacity: Size, rows: [List<Column>]) -> Workspace {
-  var workspace = Workspace.new(capacity)
-  for columns in rows { _ = workspace.add_row(row_of(columns)) }
-  workspace
-}
+import ./fixtures/workspaces { first_columns, row_of, workspace_of }
 
 // Draws each slot as its row's letter, with a for row 0, or as a dot if it's free.
 fn Workspace.picture(self) -> Text {
@@ -251,7 +241,7 @@ test "rows that are loaded together lie last to first, and stay put until they g
 
 test "empty rows hide no slack" {
   capacity = each(11, 20, 30)
-  var workspace = workspace_of(capacity, [List.filled_by(10, at => Column(at)), [], []])
+  var workspace = workspace_of(capacity, [first_columns(10), [], []])
   workspace.set(0, 10, 10.0)
   expect workspace.picture() == "a".repeat(11) + ".".repeat(capacity - 11)
   expect workspace.stats == Stats {}

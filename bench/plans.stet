@@ -5,6 +5,7 @@ import fillrows { Column, SparseRow }
 
 import ../elimination { Report, Solution }
 import ../fixtures/answers { are_ones, largest_movement, outcome_of }
+import ../fixtures/matrices { hub }
 import ../fixtures/structures { Equations }
 import ../fixtures/ties
 import ../planning { Plan }
@@ -49,13 +50,8 @@ fn is_balanced(equations: Equations, unknowns: [F64]) -> Bool {
 
 fn run_hub() {
   size = 200_000
-  matrix = List.filled_by(size, row => {
-    if row > 0 { return SparseRow.new([0, Column(row)], [-1.0, 2.0]) }
-    columns = List.filled_by(size, column => Column(column))
-    SparseRow.new(columns, columns.map(column => if column == 0 { F64(size) } else { -1.0 }))
-  })
-
-  (plan, _) = plan_and_solve("hub", Equations { matrix, loads: List.filled(size, 1.0) }, 2s)
+  equations = Equations { matrix: hub(size), loads: List.filled(size, 1.0) }
+  (plan, _) = plan_and_solve("hub", equations, 2s)
   check(plan.factor_size() == 399_999, "the hub gets no fill")
 }
 

@@ -7,16 +7,7 @@ import fillrows { Column, SparseRow, Stats, Workspace }
 
 import ../elimination
 import ../fixtures/grid { Numbering }
-
-fn workspace_of(capacity: Size, row_sizes: [Int], expected_length: Int = 0) -> Workspace {
-  var workspace = Workspace.new(capacity)
-  for size in row_sizes {
-    columns = List.filled_by(size, at => Column(at))
-    _ = workspace.add_row(SparseRow.new(columns, List.filled(size, 1.0)), expected_length)
-  }
-
-  workspace
-}
+import ../fixtures/workspaces { first_columns, ones, sized, starts, workspace_of }
 
 fn append(edit workspace: Workspace, row: Int) {
   workspace.set(row, if workspace.columns(row).last() is some(last) { last + 1 } else { 0 }, 1.0)
@@ -28,7 +19,7 @@ fn copies_per_entry(workspace: Workspace) -> F64 {
 
 test "rows that grow in turn" {
   (rows, size) = each((2, 500), (2, 20_000), (3, 20_000), (100, 50), (100, 1000))
-  var workspace = workspace_of(rows * size * each(110, 150) / 100, List.filled(rows, 0))
+  var workspace = workspace_of(rows * size * each(110, 150) / 100, sized(List.filled(rows, 0)))
   for _ in 0..size {
     for row in 0..rows { append(edit workspace, row) }
   }
@@ -38,7 +29,7 @@ test "rows that grow in turn" {
 
 test "rows that grow at random" {
   (rows, size) = each((2, 20_000), (1000, 10), (100, 50), (100, 1000))
-  var workspace = workspace_of(rows * size * each(110, 150) / 100, List.filled(rows, 0))
+  var workspace = workspace_of(rows * size * each(110, 150) / 100, sized(List.filled(rows, 0)))
   var rng = random.new(1)
   for _ in 0..rows * size { append(edit workspace, rng.below(rows)) }
   expect copies_per_entry(workspace) <= 15.0
@@ -46,7 +37,7 @@ test "rows that grow at random" {
 
 test "rows that are loaded side by side, and then all grow by a tenth" {
   size = each(100, 1000)
-  var workspace = workspace_of(120 * size, List.filled(100, size))
+  var workspace = workspace_of(120 * size, sized(List.filled(100, size)))
   for _ in 0..size / 10 {
     for row in 0..100 { append(edit workspace, row) }
   }
@@ -56,14 +47,14 @@ test "rows that are loaded side by side, and then all grow by a tenth" {
 
 test "a short row that grows into a long neighbor" {
   size = each(500, 20_000)
-  var workspace = workspace_of(3 * size, [1, size])
+  var workspace = workspace_of(3 * size, sized([1, size]))
   for _ in 0..size { append(edit workspace, 0) }
   expect copies_per_entry(workspace) <= 2.0
 }
 
 test "a row that loses its first entry for each that it gains, as in a band" {
   size = each(500, 20_000)
-  var workspace = workspace_of(3 * size, [size, size])
+  var workspace = workspace_of(3 * size, sized([size, size]))
   for column in 0..size {
     _ = workspace.remove(0, Column(column))
     append(edit workspace, 0)
@@ -74,10 +65,10 @@ test "a row that loses its first entry for each that it gains, as in a band" {
 
 test "a hub that gains an entry for every two rows that are added after it" {
   size = each(500, 5000)
-  var workspace = workspace_of(3 * size * each(2, 100), [0])
+  var workspace = workspace_of(3 * size * each(2, 100), sized([0]))
   for _ in 0..size {
     append(edit workspace, 0)
-    for _ in 0..2 { _ = workspace.add_row(SparseRow.new([0], [1.0])) }
+    for _ in 0..2 { _ = workspace.add_row(ones([0])) }
   }
 
   expect copies_per_entry(workspace) <= 15.0
@@ -86,15 +77,15 @@ test "a hub that gains an entry for every two rows that are added after it" {
 test "a long row that's built while short ones are added and finished" {
   size = each(100, 2000, 500_000)
   (at_a_time, percent) = (each(2, 3), each(1000, 125))
-  var workspace = workspace_of(size * percent / 100, [0])
-  short = SparseRow.new([0], [1.0])
+  var workspace = workspace_of(size * percent / 100, sized([0]))
+  short = ones([0])
   for _ in 0..size {
     passing = List.filled_by(at_a_time, _ => workspace.add_row(short))
     append(edit workspace, 0)
     for row in passing { _ = workspace.finish(row) }
   }
 
-  expect workspace.columns(0) == List.filled_by(size, at => Column(at))
+  expect workspace.columns(0) == first_columns(size)
   expect workspace.stats.copied <= 20 * size
 }
 
@@ -103,7 +94,7 @@ test "a long row that grows through the small reservations of many empty rows" {
   (before, after) = each((size, 0), (0, size), (size, size))
   var workspace = Workspace.new(5 * size)
   for _ in 0..before { _ = workspace.add_row(SparseRow.empty(), 1) }
-  long = SparseRow.new(List.filled_by(size, at => Column(at)), List.filled(size, 1.0))
+  long = ones(first_columns(size))
   for _ in 0..2 { _ = workspace.add_row(long) }
   for _ in 0..after { _ = workspace.add_row(SparseRow.empty(), 1) }
   for _ in 0..size { append(edit workspace, before) }
@@ -124,10 +115,10 @@ test "rows whose expected lengths are far too high" {
 
 test "such rows that pass through, beside rows that have grown" {
   rows = each(500, 10_000)
-  var workspace = workspace_of(rows * 5, List.filled(rows, 0))
+  var workspace = workspace_of(rows * 5, sized(List.filled(rows, 0)))
   for row in 0..4 * rows { append(edit workspace, row / 4) }
 
-  passing = SparseRow.new([0], [1.0])
+  passing = ones([0])
   var previous = workspace.add_row(passing)
   for _ in 0..rows {
     _ = workspace.finish(replace(edit previous, workspace.add_row(passing, rows / 3)))
@@ -159,7 +150,8 @@ test "rows that grow and arrive in any pattern, with any room to spare" (
   entries = sizes.sum() + rounds * pattern.sum(growth => growth.entries())
   (percent, expected_length) = (each(125, 5000), each(0, 2, 3 * rounds))
   row_sizes = sizes + List.filled(empty_rows, 0)
-  var workspace = workspace_of(entries * percent / 100, row_sizes, expected_length)
+  var workspace =
+    workspace_of(entries * percent / 100, sized(row_sizes), row_sizes.map(_ => expected_length))
   var next_empty = sizes.size, newest = 0
   for _ in 0..rounds {
     for growth in pattern {
@@ -205,7 +197,7 @@ fn expect_little_copying(
   rounds = 2000
   long_gain = pattern.sum(traffic => if traffic is :long_grows(_, count) { count } else { 0 })
   most = sizes.sum() + rounds * long_gain + 12 * (4 + pattern.size)
-  var workspace = workspace_of(most * percent / 100, sizes), shorts = List<Int>(), added = 0
+  var workspace = workspace_of(most * percent / 100, sized(sizes)), shorts = List<Int>(), added = 0
   for _ in 0..rounds {
     for traffic in pattern {
       used = workspace.used
@@ -229,8 +221,7 @@ fn Traffic.run(self, edit workspace: Workspace, long_rows: Size, edit shorts: Li
       append(edit workspace, Int(number) % long_rows)
     }
     :short_comes(count, estimate) => {
-      entries = SparseRow.new(List.filled_by(count, at => Column(at)), List.filled(count, 1.0))
-      shorts.push(workspace.add_row(entries, estimate.length))
+      shorts.push(workspace.add_row(ones(first_columns(count)), estimate.length))
     }
     :empty_comes(estimate) => shorts.push(workspace.add_row(SparseRow.empty(), estimate.length))
     :short_grows(_, _) | :short_goes(_) if shorts.is_empty() => {}
@@ -277,9 +268,9 @@ test "and where absurd estimates force compressions, with a row that's too long 
 
 test "new rows keep clear of a long one that was cramped, until it's finished" {
   (size, clearance) = each((31, 0), (32, 20))
-  var workspace = workspace_of(200, [1, size, 1])
+  var workspace = workspace_of(200, sized([1, size, 1]))
   append(edit workspace, 1)
-  (tail_start, short) = (end_of(workspace, 2), SparseRow.new([0], [1.0]))
+  (tail_start, short) = (end_of(workspace, 2), ones([0]))
   row = workspace.add_row(short)
   expect end_of(workspace, row) == tail_start + clearance + 1
 
@@ -289,15 +280,14 @@ test "new rows keep clear of a long one that was cramped, until it's finished" {
 }
 
 test "a new row takes just the slots that it lacks from a long row's clearance" {
-  var workspace = workspace_of(40, [1, 32, 1])
+  var workspace = workspace_of(40, sized([1, 32, 1]))
   append(edit workspace, 1)
-  expect workspace.layout().map(place => place.start) == [0, 1, 36]
+  expect starts(workspace) == [0, 1, 36]
   expect workspace.stats == Stats { borrows: 1, copied: 1 }
 
   (size, start) = each((1, 38), (2, 38), (3, 37))
-  columns = List.filled_by(size, at => Column(at))
-  _ = workspace.add_row(SparseRow.new(columns, List.filled(size, 1.0)))
-  expect workspace.layout().map(place => place.start) == [0, 1, 36, start]
+  _ = workspace.add_row(ones(first_columns(size)))
+  expect starts(workspace) == [0, 1, 36, start]
   expect workspace.stats == Stats { borrows: 1, copied: 1 }
 }
 
@@ -308,9 +298,9 @@ type FrontFill = set(Count) | add_scaled(Count, Count) | nothing
 test "a long row that fills in just ahead of the entries that it loses" (pattern: [FrontFill; 3]) {
   size = 2000
   far = List.filled_by(size, at => Column(2 * size + at))
-  var workspace = workspace_of(size * each(125, 1000) / 100, [5])
-  row = workspace.add_row(SparseRow.new(far, List.filled(size, 1.0)))
-  for _ in 0..each(0, 2) { _ = workspace.add_row(SparseRow.new([0], [1.0])) }
+  var workspace = workspace_of(size * each(125, 1000) / 100, sized([5]))
+  row = workspace.add_row(ones(far))
+  for _ in 0..each(0, 2) { _ = workspace.add_row(ones([0])) }
 
   var end = end_of(workspace, row), shifts = 0
   for front in 0..size {
@@ -319,7 +309,7 @@ test "a long row that fills in just ahead of the entries that it loses" (pattern
       :set(ahead) => workspace.set(row, Column(front + ahead), 1.0)
       :add_scaled(ahead, more) => {
         columns = [Column(front + ahead), Column(front + ahead + more)]
-        workspace.add_scaled(row, 1.0, SparseRow.new(copy columns[..], [1.0, 1.0]))
+        workspace.add_scaled(row, 1.0, ones(columns))
       }
       :nothing => {}
     }
@@ -345,7 +335,7 @@ test "elimination on a mesh, with the capacity left to it" {
 // the next, until the far half is reached.
 test "elimination on a chain of springs, with a hub that's tied to its start and its far half" {
   size = each(500, 4000)
-  tied = List.filled_by(size + 1, at => Column(at)).filter(at => at == 0 or at > size / 2)
+  tied = first_columns(size + 1).filter(at => at == 0 or at > size / 2)
   var matrix = List<SparseRow>()
   for row in 0..size {
     var columns = List<Column>()

@@ -4,22 +4,13 @@ import random
 
 import fillrows { Column, Full, Place, SparseRow, Stats, Workspace }
 
-fn ones(columns: [Column]) -> SparseRow { SparseRow.new(copy columns, columns.map(_ => 1.0)) }
-
-fn starts(workspace: Workspace) -> List<Int> { workspace.layout().map(place => Int(place.start)) }
+import ../fixtures/workspaces { first_columns, ones, sized, starts, workspace_of }
 
 fn slacks(workspace: Workspace) -> List<Int> { workspace.layout().map(place => Int(place.slack)) }
 
 // Sets each of these columns to its own number.
 fn set_columns(edit workspace: Workspace, row: Int, columns: [Column]) {
   for column in columns { workspace.set(row, column, F64(column)) }
-}
-
-// Each row has an entry in column 0.
-fn expecting(capacity: Size, lengths: [Int]) -> Workspace {
-  var workspace = Workspace.new(capacity)
-  for length in lengths { _ = workspace.add_row(ones([0]), length) }
-  workspace
 }
 
 test "later rows begin beyond a row's reservation, and it fills where it lies" {
@@ -55,7 +46,7 @@ test "a row may grow longer than expected" {
 }
 
 test "a finished row gives back its reservation" {
-  var workspace = expecting(12, [4, 4, 4])
+  var workspace = workspace_of(12, sized([1; 3]), [4, 4, 4])
   expect starts(workspace) == [0, 4, 8]
   _ = workspace.finish(1)
   expect slacks(workspace)[0] == 7
@@ -64,14 +55,14 @@ test "a finished row gives back its reservation" {
 }
 
 test "once the last row is finished, a new one begins beyond the reservation of the row before" {
-  var workspace = expecting(20, [4, 9])
+  var workspace = workspace_of(20, sized([1; 2]), [4, 9])
   _ = workspace.finish(1)
   _ = workspace.add_row(ones([0]))
   expect starts(workspace) == [0, 4]
 }
 
 test "an estimate that doesn't fit gets the slots that there are, and refuses no entry" {
-  var workspace = expecting(10, [3, each(7, 8, Int.max_value())])
+  var workspace = workspace_of(10, sized([1; 2]), [3, each(7, 8, Int.max_value())])
   expect starts(workspace) == [0, 3] and slacks(workspace) == [2, 6]
 
   _ = workspace.add_row(ones([0, 1]), 5)
@@ -82,7 +73,7 @@ test "an estimate that doesn't fit gets the slots that there are, and refuses no
 }
 
 test "enlarging the workspace doesn't add to the reservation that a row was given" {
-  var workspace = expecting(10, [15])
+  var workspace = workspace_of(10, sized([1]), [15])
   workspace.enlarge(20)
   _ = workspace.add_row(ones([0]))
   expect starts(workspace) == [0, 10] and workspace.stats == Stats {}
@@ -97,14 +88,14 @@ test "a row's reservation stays in the same slots when it loses its first entry"
 }
 
 test "the workspace isn't compressed for the sake of an estimate" {
-  var workspace = expecting(10, [5, 1, 1])
+  var workspace = workspace_of(10, sized([1; 3]), [5, 1, 1])
   _ = workspace.finish(0)
   _ = workspace.add_row(ones([0]), 8)
   expect starts(workspace) == [5, 6, 7] and workspace.stats == Stats {}
 }
 
 test "a compression takes back the reservations, and later rows get theirs" {
-  var workspace = expecting(12, [11, 1, 3])
+  var workspace = workspace_of(12, sized([1; 3]), [11, 1, 3])
   expect starts(workspace) == [0, 1, 2] and workspace.stats == Stats { compressions: 1, copied: 1 }
   _ = workspace.add_row(ones([0]))
   expect starts(workspace) == [0, 1, 2, 5]
@@ -115,7 +106,7 @@ test "a compression takes back the reservations, and later rows get theirs" {
 }
 
 test "after two compressions in quick succession, nothing is reserved until the second is paid for" {
-  var workspace = expecting(45, [99, 1, 99, 1, 99, 99])
+  var workspace = workspace_of(45, sized([1; 6]), [99, 1, 99, 1, 99, 99])
   expect starts(workspace) == [0, 1, 2, 3, 4, 5] and workspace.stats.compressions == 2
 
   // It had 41 free slots, and so has to gain ten entries.
@@ -125,14 +116,14 @@ test "after two compressions in quick succession, nothing is reserved until the 
 }
 
 test "a row that goes to the end begins beyond the last row's reservation" {
-  var workspace = expecting(40, [1, 1, 1, 20])
+  var workspace = workspace_of(40, sized([1; 4]), [1, 1, 1, 20])
   set_columns(edit workspace, 0, [1])
   expect starts(workspace) == [1, 2, 3, 23]
   expect workspace.stats == Stats { moves_to_end: 1, copied: 1 }
 }
 
 test "a row grows at its front into another's reservation only once its own slack is used up" {
-  var workspace = expecting(12, [4])
+  var workspace = workspace_of(12, sized([1]), [4])
   _ = workspace.add_row(ones([7, 8, 9]), 4)
   _ = workspace.add_row(ones([0]))
   set_columns(edit workspace, 1, [6])
@@ -142,7 +133,7 @@ test "a row grows at its front into another's reservation only once its own slac
 }
 
 test "a row still grows at its front into the slots that it has lost" {
-  var workspace = expecting(20, [5])
+  var workspace = workspace_of(20, sized([1]), [5])
   _ = workspace.add_row(ones([0, 7, 8, 9]), 10)
   for row in 0..2 { _ = workspace.remove(row, 0) }
   expect starts(workspace) == [1, 6]
@@ -150,14 +141,8 @@ test "a row still grows at its front into the slots that it has lost" {
   expect starts(workspace) == [1, 5]
 }
 
-fn empty_rows(capacity: Size, lengths: [Int]) -> Workspace {
-  var workspace = Workspace.new(capacity)
-  for length in lengths { _ = workspace.add_row(SparseRow.empty(), length) }
-  workspace
-}
-
 test "a row that outgrows its reservation takes just what it needs of the empty rows after it" {
-  var workspace = empty_rows(16, [4, 4, 4, 4])
+  var workspace = workspace_of(16, sized([0; 4]), [4, 4, 4, 4])
   set_columns(edit workspace, 0, [0, 1, 2, 3, 4])
   expect starts(workspace) == [0, 5, 8, 12]
 
@@ -169,17 +154,18 @@ test "a row that outgrows its reservation takes just what it needs of the empty 
 
 test "a new row takes just the slots that it lacks, from however many empty rows" {
   lengths: List<List<Int>> = [[18, 2], [16, 1, 0, 3], [20, 5]]
-  var workspace = empty_rows(20, each(lengths))
+  expected = each(lengths)
+  var workspace = workspace_of(20, sized(expected.map(_ => 0)), expected)
   row = workspace.add_row(ones([0, 1, 2, 3, 4]))
   expect workspace.layout()[1] == Place { row, start: 15, size: 5, slack: 0 }
 
-  set_columns(edit workspace, 0, List.filled_by(15, at => Column(at)))
+  set_columns(edit workspace, 0, first_columns(15))
   expect workspace.layout()[0] == Place { row: 0, start: 0, size: 15, slack: 0 }
   expect workspace.stats == Stats {}
 }
 
 test "a row borrows from an empty row's reservation, and the other empty rows keep theirs" {
-  var workspace = empty_rows(30, [4, 4, 4, 4, 4, 4])
+  var workspace = workspace_of(30, sized([0; 6]), [4, 4, 4, 4, 4, 4])
   for row in [3, 2] { set_columns(edit workspace, row, [0, 1, 2, 3]) }
   set_columns(edit workspace, 2, [4])
   expect starts(workspace) == [0, 4, 6, 12, 16, 20]
@@ -187,7 +173,7 @@ test "a row borrows from an empty row's reservation, and the other empty rows ke
 }
 
 test "a row goes to the end in the reservations of empty rows, sooner than compress" {
-  var workspace = expecting(9, [1, 1, 1])
+  var workspace = workspace_of(9, sized([1; 3]), [1, 1, 1])
   for _ in 0..3 { _ = workspace.add_row(SparseRow.empty(), 2) }
   workspace.add_scaled(0, 1.0, ones([1, 2]))
   expect workspace.layout().map(place => place.row) == [1, 2, 3, 4, 0, 5]
@@ -211,7 +197,7 @@ test "with slots for every expected length, no row moves, in whatever order the 
     row = rng.below(min(waiting.size + 1, lengths.size))
     is_new = row == waiting.size
     if is_new {
-      waiting.push(List.filled_by(lengths[row], at => Column(at)))
+      waiting.push(first_columns(lengths[row]))
       rng.shuffle(edit waiting[row])
       wanted.push(lengths[..row].sum())
     }

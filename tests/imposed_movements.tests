@@ -4,9 +4,9 @@ import random
 
 import ../elimination { solve }
 import ../fixtures/answers { is_about, largest_movement }
+import ../fixtures/matrices { as_numbered, matrix_of, shuffled }
 import ../fixtures/structures { Equations }
 import ../planning { Plan }
-import ./plans { as_numbered, matrix_of, shuffled }
 
 test "a lever follows the end that's moved, whichever equation comes first" {
   (huge, order) = (each(1e20, 1e30, 1e50), each([0, 1], [1, 0]))

@@ -6,9 +6,10 @@ import fillrows { Column, SparseRow }
 
 import ../elimination { Problem, Solution }
 import ../fixtures/answers { bits, is_about }
+import ../fixtures/matrices { as_numbered, hub, matrix_of, shuffled }
+import ../fixtures/random_places { Shape, random_places }
 import ../planning { Plan }
 import ../stepwise { solve_stepwise }
-import ./plans { Shape, as_numbered, hub, matrix_of, random_places, shuffled }
 
 const hub_loads = [-9.0, 3.0, 5.0, 7.0, 9.0]
 

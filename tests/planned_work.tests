@@ -5,6 +5,7 @@ import random
 import fillrows { Column, SparseRow, Workspace }
 
 import ../fixtures/answers { are_ones }
+import ../fixtures/matrices { as_numbered }
 import ../fixtures/structures { Equations }
 import ../fixtures/ties { Tie }
 import ../planning { Plan }
@@ -89,7 +90,7 @@ test "whatever hubs hold, a plan's own order copies little, and keeps fill near 
 
 // An order that takes this unknown of every bay, and then the rest as they're numbered.
 fn one_of_each_bay_first(size: Size, per_bay: Size, first: Size) -> List<Int> {
-  List.filled_by(size, unknown => unknown).sorted_by(unknown => unknown % per_bay != first)
+  as_numbered(size).sorted_by(unknown => unknown % per_bay != first)
 }
 
 fn expect_workable_capacity(plan: Plan, equations: Equations) {

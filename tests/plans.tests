@@ -5,55 +5,9 @@ import random
 import fillrows { Column, SparseRow }
 
 import ../fixtures/grid
+import ../fixtures/matrices { as_numbered, hub, matrix_of, shuffled }
+import ../fixtures/random_places { Shape, random_places }
 import ../planning { Plan }
-
-// Leaves out the zeros.
-pub fn matrix_of(rows: [List<F64>]) -> List<SparseRow> {
-  rows.map(row => {
-    columns = List.filled_by(row.size, column => Column(column)).filter(at => row[at] != 0.0)
-    SparseRow.new(columns, row.filter(value => value != 0.0))
-  })
-}
-
-// Unknown 0 is tied to all the others.
-pub fn hub(size: Size) -> List<SparseRow> {
-  List.filled_by(size, row => {
-    if row > 0 { return SparseRow.new([0, Column(row)], [-1.0, 2.0]) }
-    columns = List.filled_by(size, column => Column(column))
-    SparseRow.new(columns, columns.map(column => if column == 0 { F64(size) } else { -1.0 }))
-  })
-}
-
-pub fn as_numbered(size: Size) -> List<Int> { List.filled_by(size, unknown => unknown) }
-
-pub fn shuffled(edit rng: random.Rng, size: Size) -> List<Int> {
-  var order = as_numbered(size)
-  rng.shuffle(edit order)
-  order
-}
-
-pub type Shape = sparse | crowded | banded | hubs | blocks | mesh
-
-// The places needn't be symmetric, or include the diagonal.
-pub fn random_places(edit rng: random.Rng, shape: Shape, size: Size) -> List<SparseRow> {
-  List.filled_by(size, row => {
-    var columns = List<Column>()
-    for column in 0..size {
-      is_stored = match shape {
-        :sparse => rng.below(size) < 1
-        :crowded => rng.below(6) == 0
-        :banded => (row - column).abs() <= 3 and rng.below(3) > 0
-        :hubs => column % 16 == 2 or rng.below(3 * size) < 1
-        :blocks => row / 5 == column / 5 or row / 5 == column / 5 + 3
-        :mesh => column == row + 7 or (column == row + 1 and column % 7 > 0)
-      }
-
-      if is_stored { columns.push(Column(column)) }
-    }
-
-    SparseRow.new(columns, columns.map(_ => 1.0))
-  })
-}
 
 // Returns the size of the factor, and the most entries that the unfinished rows have at once.
 fn eliminate_pattern(matrix: [SparseRow], order: [Int]) -> (Int, Int) {

@@ -7,7 +7,7 @@ import ../elimination { solve }
 import ../fixtures/answers { are_ones }
 
 // Each row has 4 on the diagonal, and small entries in these other columns.
-fn matrix_of(size: Size, others: fn(Size) -> List<Int>) -> List<SparseRow> {
+fn nearly_diagonal(size: Size, others: fn(Size) -> List<Int>) -> List<SparseRow> {
   List.filled_by(size, row => {
     columns = Set.of(others(row) + [row]).keys().sorted().map(column => Column(column))
     SparseRow.new(columns, columns.map(column => if column == row { 4.0 } else { 0.001 }))
@@ -21,7 +21,7 @@ fn expect_ones(matrix: [SparseRow]) {
 
 test "a long row that's added to no other, just before two columns that most rows have" {
   size = 200_000
-  expect_ones(matrix_of(size, row => match row {
+  expect_ones(nearly_diagonal(size, row => match row {
     40 => List.filled_by(size / 2 - 50, at => 100 + 2 * at)
     41 | 42 => [size - row]
     0..100 => []
