@@ -1,5 +1,6 @@
 import random
 
+import ./comparisons { expect_panels_solve, expect_same_as_stepwise }
 import ./fixtures/answers { bits, outcome_of }
 import ./fixtures/matrices { matrix_of }
 import ./fixtures/structures
@@ -113,16 +114,6 @@ test "each problem is put in words" {
   expect "{Problem.unstable(2)}" == "the structure is unstable at unknown 2"
 }
 
-// All that a caller can learn, apart from how the room was made. It tells -0 from 0.
-type Answer = solved(List<u64>, needed: Size, fill: Size, finished: Size) | refused(Problem)
-
-fn answer_of(solver: fn() -> Solution fails Problem) -> Answer {
-  solution = solver() catch problem { return :refused(problem) }
-  report = solution.report
-  expect report.needed <= report.capacity
-  :solved(bits(solution.unknowns), report.needed, report.fill, report.finished_entries)
-}
-
 fn rule_for(
   matrix: [SparseRow],
   right_side: [F64],
@@ -133,52 +124,28 @@ fn rule_for(
   PivotRule.new(pivoting, matrix, checked.tolerance, checked.largest_in_rows)
 }
 
-// Like `solve`, but it uses panels even where they don't pay. Starting again takes many times as
-// long, so they may only give up on a call that fails anyway.
-fn solve_by_panels(
+// Solves as `solve` does, or as a plan does once it has renumbered the system.
+pub fn solve_with(
+  pivoting: Pivoting,
   matrix: [SparseRow],
   right_side: [F64],
   capacity: Size?,
   tolerance: Tolerance,
 ) -> Solution fails Problem {
-  rule = rule_for(matrix, right_side, tolerance)
-  if solve_at(:panels, matrix, right_side, capacity, rule) is some(solution) { return solution }
-
-  _ = solve_stepwise(matrix, right_side, capacity, tolerance)
-  panic("panels gave up on a system that can be solved")
+  if pivoting is :by_score { return solve(matrix, right_side, capacity, tolerance) }
+  solve_by_rule(matrix, right_side, capacity, rule_for(matrix, right_side, tolerance, pivoting))
 }
 
-// Compares the ways of solving, with capacities on both sides of what's needed.
-fn expect_same_as_stepwise(
+// Uses panels even where they don't pay. It returns none where `solve` would start again.
+pub fn solve_by_panels(
+  pivoting: Pivoting,
   matrix: [SparseRow],
   right_side: [F64],
-  tolerance: Tolerance = usual_tolerance,
-) {
-  plain = answer_of(() => solve_stepwise(matrix, right_side, none, tolerance))
-  expect answer_of(() => solve(matrix, right_side, none, tolerance)) == plain
-  expect answer_of(() => solve_by_panels(matrix, right_side, none, tolerance)) == plain
-
-  entries = entry_count(matrix)
-  needed = if plain is :solved(_, size, _, _) { size } else { entries + entries / 3 }
-  for capacity in [needed, max(needed - 1, entries), (entries + needed) / 2] {
-    wanted = answer_of(() => solve_stepwise(matrix, right_side, capacity, tolerance))
-    expect answer_of(() => solve(matrix, right_side, capacity, tolerance)) == wanted
-    expect answer_of(() => solve_by_panels(matrix, right_side, capacity, tolerance)) == wanted
-  }
-}
-
-// `solve` would hide a fault that made the panels give up, by starting again a step at a time.
-fn expect_panels_solve(
-  matrix: [SparseRow],
-  right_side: [F64],
-  tolerance: Tolerance = usual_tolerance,
-) {
-  plain = answer_of(() => solve_stepwise(matrix, right_side, none, tolerance))
-  capacity: Size? = if plain is :solved(_, needed, _, _) { needed } else { none }
-  rule = rule_for(matrix, right_side, tolerance)
-  expect answer_of(
-    () => solve_at(:panels, matrix, right_side, capacity, rule) else panic("gave up")
-  ) == plain
+  capacity: Size?,
+  tolerance: Tolerance,
+) -> Solution? fails Problem {
+  rule = rule_for(matrix, right_side, tolerance, pivoting)
+  solve_at(:panels, matrix, right_side, capacity, rule)
 }
 
 test "a pivot has the highest score, then the largest magnitude, and then the earliest row" {
@@ -513,30 +480,6 @@ test "panels do work in proportion to a system's entries" (roles: [Role; 5]) {
   expect_panels_solve(matrix, right_side)
 }
 
-// Compares the ways of solving with pivots on the diagonal, as `expect_same_as_stepwise` does. It
-// returns their answer.
-fn answer_on_diagonal(matrix: [SparseRow], right_side: [F64], tolerance: Tolerance) -> Answer {
-  rule = rule_for(matrix, right_side, tolerance, :on_diagonal)
-  plain = answer_of(() => solve_stepwise(matrix, right_side, none, tolerance, :on_diagonal))
-  entries = entry_count(matrix)
-  needed = if plain is :solved(_, size, _, _) { size } else { entries + entries / 3 }
-  capacities: List<Size?> = [none, needed, max(needed - 1, entries), (entries + needed) / 2]
-  for capacity in capacities {
-    wanted = answer_of(() => solve_stepwise(matrix, right_side, capacity, tolerance, :on_diagonal))
-    expect answer_of(() => solve_by_rule(matrix, right_side, capacity, rule)) == wanted
-
-    // Panels may only give up on a call that fails anyway.
-    by_panels = answer_of(() => {
-      solve_at(:panels, matrix, right_side, capacity, rule)
-        else if wanted is :refused(problem) { fail problem } else { panic("panels gave up") }
-    })
-
-    expect by_panels == wanted
-  }
-
-  plain
-}
-
 // Each diagonal entry outweighs the rest of its row, but for about one in `odds`.
 fn heavy_on_diagonal(
   edit rng: random.Rng,
@@ -566,7 +509,8 @@ test "pivots on the diagonal give the stepwise answers for any shape" (seed: u32
   var rng = random.new(seed)
   matrix = heavy_on_diagonal(edit rng, shape, rng.below(120), whole_numbers, 100)
   right_side = matrix.map(_ => odd_or_whole(edit rng, [-0.0], 10))
-  _ = answer_on_diagonal(matrix, right_side, [0.0, usual_tolerance, 0.5][rng.below(3)])
+  tolerance = [0.0, usual_tolerance, 0.5][rng.below(3)]
+  expect_same_as_stepwise(matrix, right_side, tolerance, :on_diagonal)
 }
 
 // A pivot needn't be the largest in its column, so here even a factor can overflow.
@@ -574,31 +518,34 @@ test "so they do where factors and entries overflow" (seed: u32, shape: Shape) {
   var rng = random.new(seed)
   numbers = [1e-300, 5e-324, -0.0, 1e150, -1.7e308] + whole_numbers.repeat(1 + rng.below(40))
   matrix = heavy_on_diagonal(edit rng, shape, rng.below(80), numbers, 20)
-  _ = answer_on_diagonal(matrix, matrix.map(_ => 1.0), 0.0)
+  expect_same_as_stepwise(matrix, matrix.map(_ => 1.0), 0.0, :on_diagonal)
 }
 
 test "a factor that overflows doesn't hide a later pivot that's refused" {
   // A panel multiplies the infinite factor by the zeros that stand for row 0's absent entries.
   (last, problem) = each((-1.0, Problem.unstable(1)), (0.0, :singular(1)), (1.0, :overflow))
   matrix = matrix_of([[1e-300, 0.0], [1e300, last]])
-  expect answer_on_diagonal(matrix, [1.0, 1.0], 0.0) == :refused(problem)
+  expect solve_with(:on_diagonal, matrix, [1.0, 1.0], none, 0.0) fails found and found == problem
+  expect_same_as_stepwise(matrix, [1.0, 1.0], 0.0, :on_diagonal)
 }
 
 test "a negative pivot on the diagonal is unstable, unless it's too small to tell" {
   (pivot, problem) =
     each((2.0.powi(-33), Problem.unstable(1)), (2.0.powi(-34), Problem.singular(1)))
   matrix = matrix_of([[1.0, 1.0], [1.0, 1.0 - pivot]])
-  expect answer_on_diagonal(matrix, [1.0, 1.0], usual_tolerance) == :refused(problem)
+  expect solve_with(:on_diagonal, matrix, [1.0, 1.0], none, usual_tolerance) fails found
+    and found == problem
+  expect_same_as_stepwise(matrix, [1.0, 1.0], pivoting: :on_diagonal)
 }
 
 test "an unstable unknown is found without starting again" {
   matrix = matrix_of([[1.0, 2.0], [2.0, 1.0]])
-  rule = rule_for(matrix, [1.0, 1.0], usual_tolerance, :on_diagonal)
-  expect solve_at(:panels, matrix, [1.0, 1.0], none, rule) fails :unstable(1)
+  expect solve_by_panels(:on_diagonal, matrix, [1.0, 1.0], none, usual_tolerance) fails :unstable(1)
 }
 
 test "a frame in millimeters is solved on its diagonal, by panels that the cores share" {
   set_time_limit(120s)
   wide = structures.frame(45, 3, meter: 1000.0)
-  expect answer_on_diagonal(wide.matrix, wide.loads, usual_tolerance) is :solved(_, _, _, _)
+  expect solve_with(:on_diagonal, wide.matrix, wide.loads, none, usual_tolerance) succeeds
+  expect_same_as_stepwise(wide.matrix, wide.loads, pivoting: :on_diagonal)
 }
