@@ -58,16 +58,17 @@ type Trial {
   rows: Map<Int, DenseRow> = Map(),
   grown: Set<Int> = Set(),
   reservation_ends: Map<Int, Int> = Map(),
+  rows_added: Int = 0,
+  peak: Int = 0,
+  refusals: Int = 0,
+  last_value: F64 = 0.0,
+
   // These are about the time since the last compression.
   clear_to: Int = 0,
   clear_for: Int? = none,
   has_reserved: Bool = false,
   entries_due: Int = 0,
   is_paused: Bool = false,
-  rows_added: Int = 0,
-  peak: Int = 0,
-  refusals: Int = 0,
-  last_value: F64 = 0.0,
 }
 
 // Starts with as many of these rows as fit, loaded together as elimination loads them.
@@ -247,7 +248,7 @@ fn Trial.change(edit self, row: Int, wanted: DenseRow, call: fn(edit Workspace) 
   if extra > 0 and @rows.has(row) { @grown.add(row) }
   @rows[row] = wanted
   if @clear_for is some(long) and not @rows.has(long) { (@clear_to, @clear_for) = (0, none) }
-  check_moves(before, @workspace, row, extra, @grown, @reservation_ends, @clear_to)
+  @check_moves(before, row, extra)
   @take_back_reservations(before, row)
   @give_clearance(before, row, extra)
   @entries_due -= extra
@@ -309,95 +310,149 @@ fn head_of(before: Workspace, after: Workspace, row: Int) -> Int {
   own.count(column => column < last)
 }
 
-fn check_moves(
-  before: Workspace,
-  after: Workspace,
+// Where the rows lay before and after a call that gave `row` `extra` more entries. In `was` and
+// `now`, the other rows count only if they have entries, since an empty one takes up no slot.
+type Growth {
   row: Int,
   extra: Int,
-  grown: Set<Int>,
-  reservation_ends: Map<Int, Int>,
-  clear_to: Int,
-) {
-  capacity = before.capacity()
-  var all = placed_rows(before)
-  if not all.any(place => place.row == row) {
-    all.retain(place => place.size > 0 or place.start <= capacity - extra)
-    start = max(
-      end_of(all),
-      min(max(end_with_reservations(all, reservation_ends), clear_to), capacity - extra),
-    )
-    all.push(Place { row, start, size: 0, slack: 0 })
+  head: Int,  // The row's old entries that come before the last of its new ones.
+  capacity: Int,
+  earlier: List<Place>,  // The rows that had places before its own, including the empty ones.
+  later: List<Place>,    // And those that had places after it.
+  was: List<Place>,
+  now: List<Place>,
+  at: Size,  // Where the row is in `was`.
+}
+
+// The places that the rows had. If this one had none, it's put where a new row begins.
+fn Trial.places_with(self, before: Workspace, row: Int, extra: Int) -> List<Place> {
+  var places = placed_rows(before)
+  if places.any(place => place.row == row) { return places }
+
+  latest = before.capacity() - extra
+  places.retain(place => place.size > 0 or place.start <= latest)
+  wanted = max(end_with_reservations(places, @reservation_ends), @clear_to)
+  places.push(Place { row, start: max(end_of(places), min(wanted, latest)), size: 0, slack: 0 })
+  places
+}
+
+fn Trial.growth_since(self, before: Workspace, row: Int, extra: Int) -> Growth {
+  places = @places_with(before, row, extra)
+  own = places.find_where(place => place.row == row) else panic("it was given a place")
+  Growth {
+    row,
+    extra,
+    head: if extra > 0 { head_of(before, @workspace, row) } else { 0 },
+    capacity: before.capacity(),
+    earlier: copy places[..own],
+    later: copy places[own + 1..],
+    was: places.filter(place => place.size > 0 or place.row == row),
+    now: @workspace.layout().filter(place => place.size > 0 or place.row == row),
+    at: places[..own].count(place => place.size > 0),
   }
+}
 
-  // The other rows count only if they have entries, since an empty one takes up no slot.
-  was = all.filter(place => place.size > 0 or place.row == row)
-  now = after.layout().filter(place => place.size > 0 or place.row == row)
+// The row's new size, and where it would end if it kept its start.
+fn Growth.size(self) -> Int { @was[@at].size + @extra }
+fn Growth.end_in_place(self) -> Int { @was[@at].start + @size() }
 
-  at = was.find_where(place => place.row == row) else panic("the row was there")
-  earlier = all[..all.find(was[at]) else panic("it's one of them")]
-  slack = (all.get(earlier.size + 1)?.start else capacity) - was[at].start - was[at].size
-  floor = if extra <= slack {
-    end_with_reservations(earlier, reservation_ends)
+fn Growth.moved(self) -> List<Place> {
+  @was.filter(place => not @now.any(new => new.row == place.row and new.start == place.start))
+}
+
+type Way = at_front | in_place | borrow | to_end | compress
+
+// The first way of growing that has room, which is the only one that the rules allow.
+fn Trial.way_for(self, growth: Growth) -> Way {
+  (was, at, capacity) = (growth.was[..], growth.at, growth.capacity)
+  has_slack = growth.end_in_place() <= (growth.later.first()?.start else capacity)
+  floor = if has_slack {
+    end_with_reservations(growth.earlier, @reservation_ends)
   } else {
-    end_of(earlier)
+    end_of(growth.earlier)
   }
 
-  slots_before = was[at].start - floor
-  size = was[at].size
-  next_start = was.get(at + 1)?.start else capacity
   nearby =
     (was.get(at + 2)?.start else capacity) - end_of(was[..at]) - (was.get(at + 1)?.size else 0)
 
-  moved = was.filter(place => not now.any(new => new.row == place.row and new.start == place.start))
-  var order = was.map(place => place.row)
-  var stats = Stats { ..before.stats, copied: before.stats.copied + moved.sum(place => place.size) }
-
-  if extra > 0 and extra <= slots_before and 3 * head_of(before, after, row) < size {
-    expect moved == [was[at]] and now[at].start == was[at].start - extra
-    stats = before.stats
-  } else if was[at].start + size + extra <= next_start {
-    expect moved.is_empty()
-    end = was[at].start + size + extra
-    check_reservations_kept(earlier, 0, after, reservation_ends)
-    check_reservations_kept(all[earlier.size + 1..], end, after, reservation_ends)
-  } else if size + extra <= nearby {
-    expect moved.all(place => place.row == row or place.row == was.get(at + 1)?.row)
-    stats.borrows += 1
-  } else if end_of(was) + size + extra <= capacity {
-    expect moved.all(place => place.row == row)
-    others = placed_rows(after).filter(place => place.row != row)
-    expect now[now.size - 1].start
-      >= min(end_with_reservations(others, reservation_ends), capacity - size - extra)
-    order.remove(at)
-    order.push(row)
-    stats.moves_to_end += 1
+  if 0 < growth.extra <= was[at].start - floor and 3 * growth.head < was[at].size {
+    :at_front
+  } else if growth.end_in_place() <= (was.get(at + 1)?.start else capacity) {
+    :in_place
+  } else if growth.size() <= nearby {
+    :borrow
+  } else if end_of(was) + growth.size() <= capacity {
+    :to_end
   } else {
-    expect now[0].start == 0
-    check_shares(was, now, grown, (capacity - after.used) / 2)
-    expect 2 * (capacity - end_of(now)) >= capacity - after.used
-    check_empty_rows(
-      after.layout(),
-      place => grown.has(place.row) or moved.any(other => other.row == place.row),
-    )
-    stats.compressions += 1
+    :compress
+  }
+}
+
+fn Trial.check_moves(self, before: Workspace, row: Int, extra: Int) {
+  growth = @growth_since(before, row, extra)
+  way = @way_for(growth)
+  match way {
+    :at_front => check_growth_at_front(growth)
+    :in_place => @check_growth_in_place(growth)
+    :borrow => check_borrow(growth)
+    :to_end => @check_move_to_end(growth)
+    :compress => @check_compression(growth)
   }
 
-  expect now.map(place => place.row) == order
-  expect after.stats == stats
+  var order = growth.was.map(place => place.row)
+  if way is :to_end { order.push(order.remove(growth.at)) }
+  expect growth.now.map(place => place.row) == order
+
+  copied = if way is :at_front { 0 } else { growth.moved().sum(place => place.size) }
+  expect @workspace.stats == Stats {
+    borrows: before.stats.borrows + Int(way is :borrow),
+    moves_to_end: before.stats.moves_to_end + Int(way is :to_end),
+    compressions: before.stats.compressions + Int(way is :compress),
+    copied: before.stats.copied + copied,
+  }
+}
+
+fn check_growth_at_front(growth: Growth) {
+  own = growth.was[growth.at]
+  expect growth.moved() == [own] and growth.now[growth.at].start == own.start - growth.extra
+}
+
+fn Trial.check_growth_in_place(self, growth: Growth) {
+  expect growth.moved().is_empty()
+  @check_reservations_kept(growth.earlier, 0)
+  @check_reservations_kept(growth.later, growth.end_in_place())
+}
+
+fn check_borrow(growth: Growth) {
+  next = growth.was.get(growth.at + 1)?.row
+  expect growth.moved().all(place => place.row == growth.row or place.row == next)
+}
+
+fn Trial.check_move_to_end(self, growth: Growth) {
+  expect growth.moved().all(place => place.row == growth.row)
+  others = placed_rows(@workspace).filter(place => place.row != growth.row)
+  soonest = min(end_with_reservations(others, @reservation_ends), growth.capacity - growth.size())
+  expect growth.now[growth.now.size - 1].start >= soonest
+}
+
+fn Trial.check_compression(self, growth: Growth) {
+  (free, moved) = (growth.capacity - @workspace.used, growth.moved())
+  expect growth.now[0].start == 0
+  check_shares(growth.was, growth.now, @grown, free / 2)
+  expect 2 * (growth.capacity - end_of(growth.now)) >= free
+  check_empty_rows(
+    @workspace.layout(),
+    place => @grown.has(place.row) or moved.any(other => other.row == place.row),
+  )
 }
 
 // Those of these rows that have a reservation beyond `taken` keep their places, and begin there at
 // the soonest.
-fn check_reservations_kept(
-  was: [Place],
-  taken: Int,
-  after: Workspace,
-  reservation_ends: Map<Int, Int>,
-) {
-  now = placed_rows(after)
+fn Trial.check_reservations_kept(self, was: [Place], taken: Int) {
+  now = placed_rows(@workspace)
   for place in was {
     start = max(place.start, taken)
-    if reservation_ends.get(place.row) is some(end) and end > start {
+    if @reservation_ends.get(place.row) is some(end) and end > start {
       expect now.any(new => new.row == place.row and new.start == start)
     }
   }
