@@ -1,7 +1,7 @@
 type Node = u32 where it < 6
 type Step = set(Node, degree: Node) | remove(Node) | pop
 
-test "it agrees with a plain list" (steps: List<Step>) {
+test "the queue of degrees agrees with a plain list" (steps: List<Step>) {
   var degrees = Degrees.new(6), model = List<(u32, Size)>()
   for step in steps {
     match step {

@@ -259,7 +259,7 @@ fn emptied(picture: Str, letters: Str) -> Workspace {
   workspace
 }
 
-test "nor do they hide a neighbor's slack, or the room at the end" {
+test "empty rows hide neither a neighbor's slack nor the room at the end" {
   (picture, empty_rows, row, wanted, stats) = each(
     ("abcddef....", "bc", 3, "a.dddef....", Stats { borrows: 1, copied: 2 }),
     ("aabcdef....", "cd", 0, "aaab.ef....", Stats { borrows: 1, copied: 1 }),

@@ -508,7 +508,7 @@ test "any calls follow the rules" (
 
 type LargeCapacity = Int where 0 <= it <= 720
 
-test "so they do with long rows and the largest columns" (
+test "any calls follow the rules with long rows and the largest columns" (
   capacity: LargeCapacity,
   loaded: List<Pattern>,
   steps: List<Step>,

@@ -9,7 +9,7 @@ expect SparseRow.new([1, 2], [1.0]) fails :sizes_differ
 expect SparseRow.new([1, 3, 2], [1.0, 1.0, 1.0]) fails :out_of_order(2)
 expect SparseRow.new([4, 4], [1.0, 1.0]) fails :out_of_order(1)
 
-test "each problem is put in words" {
+test "each problem with a row is put in words" {
   expect "{InvalidRow.sizes_differ}" == "a row needs one value for each column"
   expect "{InvalidRow.out_of_order(2)}" == "the column at position 2 isn't above the one before it"
 }

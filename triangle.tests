@@ -34,7 +34,7 @@ test "only the entries that exist are kept and used" {
   expect solved([8.0, 14.0, 3.0, 8.0]) == [1.0, 2.0, 3.0, 4.0]
 }
 
-test "it gives no answer if an unknown overflows" {
+test "substitution gives no answer if an unknown overflows" {
   expect solved([0.0, -1e308, 1e308, 0.0]) is none
 }
 

@@ -17,7 +17,7 @@ fn copies_per_entry(workspace: Workspace) -> F64 {
   F64(workspace.stats.copied) / F64(workspace.peak)
 }
 
-test "rows that grow in turn" {
+test "little is copied when rows grow in turn" {
   (rows, size) = each((2, 500), (2, 20_000), (3, 20_000), (100, 50), (100, 1000))
   var workspace = workspace_of(rows * size * each(110, 150) / 100, sized(List.filled(rows, 0)))
   for _ in 0..size {
@@ -27,7 +27,7 @@ test "rows that grow in turn" {
   expect copies_per_entry(workspace) <= 15.0
 }
 
-test "rows that grow at random" {
+test "little is copied when rows grow at random" {
   (rows, size) = each((2, 20_000), (1000, 10), (100, 50), (100, 1000))
   var workspace = workspace_of(rows * size * each(110, 150) / 100, sized(List.filled(rows, 0)))
   var rng = random.new(1)
@@ -35,7 +35,7 @@ test "rows that grow at random" {
   expect copies_per_entry(workspace) <= 15.0
 }
 
-test "rows that are loaded side by side, and then all grow by a tenth" {
+test "little is copied when rows are loaded side by side, and then all grow by a tenth" {
   size = each(100, 1000)
   var workspace = workspace_of(120 * size, sized(List.filled(100, size)))
   for _ in 0..size / 10 {
@@ -45,14 +45,14 @@ test "rows that are loaded side by side, and then all grow by a tenth" {
   expect copies_per_entry(workspace) <= 15.0
 }
 
-test "a short row that grows into a long neighbor" {
+test "little is copied when a short row grows into a long neighbor" {
   size = each(500, 20_000)
   var workspace = workspace_of(3 * size, sized([1, size]))
   for _ in 0..size { append(edit workspace, 0) }
   expect copies_per_entry(workspace) <= 2.0
 }
 
-test "a row that loses its first entry for each that it gains, as in a band" {
+test "little is copied when a row loses its first entry for each that it gains, as in a band" {
   size = each(500, 20_000)
   var workspace = workspace_of(3 * size, sized([size, size]))
   for column in 0..size {
@@ -63,7 +63,7 @@ test "a row that loses its first entry for each that it gains, as in a band" {
   expect copies_per_entry(workspace) <= 2.0
 }
 
-test "a hub that gains an entry for every two rows that are added after it" {
+test "little is copied when a hub gains an entry for every two rows that are added after it" {
   size = each(500, 5000)
   var workspace = workspace_of(3 * size * each(2, 100), sized([0]))
   for _ in 0..size {
@@ -74,7 +74,7 @@ test "a hub that gains an entry for every two rows that are added after it" {
   expect copies_per_entry(workspace) <= 15.0
 }
 
-test "a long row that's built while short ones are added and finished" {
+test "little is copied when a long row is built while short ones are added and finished" {
   size = each(100, 2000, 500_000)
   (at_a_time, percent) = (each(2, 3), each(1000, 125))
   var workspace = workspace_of(size * percent / 100, sized([0]))
@@ -89,7 +89,7 @@ test "a long row that's built while short ones are added and finished" {
   expect workspace.stats.copied <= 20 * size
 }
 
-test "a long row that grows through the small reservations of many empty rows" {
+test "little is copied when a long row grows through the small reservations of many empty rows" {
   size = each(500, 20_000)
   (before, after) = each((size, 0), (0, size), (size, size))
   var workspace = Workspace.new(5 * size)
@@ -101,7 +101,7 @@ test "a long row that grows through the small reservations of many empty rows" {
   expect copies_per_entry(workspace) <= 4.0
 }
 
-test "rows whose expected lengths are far too high" {
+test "expected lengths that are far too high cause little copying, and few compressions" {
   rows = each(500, 10_000)
   expected_length = each(30, 100, rows, Int.max_value())
   var workspace = Workspace.new(rows * 13), rng = random.new(1)
@@ -113,7 +113,7 @@ test "rows whose expected lengths are far too high" {
   expect copies_per_entry(workspace) <= 15.0 and workspace.stats.compressions <= 20
 }
 
-test "such rows that pass through, beside rows that have grown" {
+test "passing rows that expect far too much cause few compressions, beside rows that have grown" {
   rows = each(500, 10_000)
   var workspace = workspace_of(rows * 5, sized(List.filled(rows, 0)))
   for row in 0..4 * rows { append(edit workspace, row / 4) }
@@ -140,7 +140,7 @@ fn Growth.entries(self) -> Count {
 
 // No entry is removed here, so no row is handed the stray slots that force a slide (see NOTES.md).
 // A lender gives up half of its slack at a time, which is where the logarithm comes from.
-test "rows that grow and arrive in any pattern, with any room to spare" (
+test "little is copied when rows grow and arrive in any pattern, with any room to spare" (
   pattern: [Growth; 5],
   start_long: [Bool; 3],
 ) {
@@ -234,7 +234,7 @@ fn Traffic.run(self, edit workspace: Workspace, long_rows: Size, edit shorts: Li
   }
 }
 
-test "long rows that grow while short ones come and go in any pattern" (
+test "little is copied when long rows grow while short ones come and go in any pattern" (
   pattern: [Traffic; 6],
   staying: Staying,
   start_long: [Bool; 2],
@@ -249,12 +249,12 @@ test "long rows that grow while short ones come and go in any pattern" (
   )
 }
 
-test "so they do where short rows leave just as fast as two long ones advance" {
+test "little is copied when short rows leave just as fast as two long ones advance" {
   pattern = [Traffic.short_comes(3, :absent), :long_grows(0, 1), :long_grows(1, 2)]
   _ = expect_little_copying(pattern, each(Staying.newest(2), :oldest(1)), [1, 1], each(200, 1000))
 }
 
-test "and where absurd estimates force compressions, with a row that's too long to go to the end" {
+test "little is copied when absurd estimates force compressions, and a long row can't go to the end" {
   pattern = [
     Traffic.short_comes(2, :absurd),
     :short_comes(3, :absent),
@@ -295,7 +295,9 @@ test "a new row takes just the slots that it lacks from a long row's clearance" 
 type FrontFill = set(Count) | add_scaled(Count, Count) | nothing
 
 // `stats.copied` leaves out the entries that shift within a row, so this watches the row's end.
-test "a long row that fills in just ahead of the entries that it loses" (pattern: [FrontFill; 3]) {
+test "a long row seldom shifts when it fills in just ahead of the entries that it loses" (
+  pattern: [FrontFill; 3],
+) {
   size = 2000
   far = List.filled_by(size, at => Column(2 * size + at))
   var workspace = workspace_of(size * each(125, 1000) / 100, sized([5]))
@@ -325,7 +327,7 @@ fn end_of(workspace: Workspace, row: Int) -> Int {
   place.start + place.size
 }
 
-test "elimination on a mesh, with the capacity left to it" {
+test "elimination copies little on a mesh, with the capacity left to it" {
   matrix = grid.stiffness(each(12, 36), 2, each(Numbering.all))
   report = elimination.solve(matrix, List.filled(matrix.size, 1.0)).report
   expect report.stats.copied <= 4 * report.fill
@@ -333,7 +335,7 @@ test "elimination on a mesh, with the capacity left to it" {
 
 // The hub is numbered last, as it should be. Each column then takes its first entry and gives it
 // the next, until the far half is reached.
-test "elimination on a chain of springs, with a hub that's tied to its start and its far half" {
+test "elimination copies little on a chain, with a hub that's tied to its start and its far half" {
   size = each(500, 4000)
   tied = first_columns(size + 1).filter(at => at == 0 or at > size / 2)
   var matrix = List<SparseRow>()

@@ -82,7 +82,11 @@ fn random_matrix(edit rng: random.Rng, size: Size, per_row: Int) -> Dense {
 type Order = Int where 0 <= it <= 40
 type PerRow = Int where 0 <= it <= 5
 
-test "the answer and the report are the textbook's" (seed: u32, size: Order, per_row: PerRow) {
+test "the answer and the report are those of the dense version" (
+  seed: u32,
+  size: Order,
+  per_row: PerRow,
+) {
   var rng = random.new(seed)
   dense = random_matrix(edit rng, size, per_row)
   right_side = List.filled_by(size, _ => rng.float())

@@ -126,7 +126,7 @@ test "mirror entries may differ by rounding, and no more" {
   expect solve_in_order([[1.0, 0.0], [-1.0, 2.0]], order) fails :not_symmetric(0, 1)
 }
 
-test "the limit on that goes by both diagonal entries, of any size or sign" {
+test "the limit on asymmetry goes by both diagonal entries, of any size or sign" {
   expect solve_in_order([[1.0, 1e-10], [0.0, 1.0]], [0, 1]) succeeds
   expect solve_in_order([[1.0, 1e-10.nextafter(1.0)], [0.0, 1.0]], [0, 1]) fails :not_symmetric(
     0,
@@ -142,7 +142,7 @@ test "the limit on that goes by both diagonal entries, of any size or sign" {
   expect solve_in_order([[0.0, 5e-324], [0.0, 1.0]], [0, 1]) fails :not_symmetric(0, 1)
 }
 
-test "the lowest pair is named, even if only its lower entry is stored" {
+test "the lowest asymmetric pair is named, even if only its lower entry is stored" {
   rows: List<List<F64>> = [
     [4.0, 0.0, 0.0, 1.0],
     [0.0, 4.0, 1.0, 0.0],
@@ -229,7 +229,7 @@ test "each answer comes back under its own number, in the room that the plan sai
   }
 }
 
-test "it's the stepwise elimination of the renumbered system, at any capacity" (
+test "a planned solve is the stepwise elimination of the renumbered system, at any capacity" (
   seed: u32,
   shape: Shape,
 ) {

@@ -106,7 +106,9 @@ test "a braced strip is solved in its plan's capacity with little copying" {
   expect_workable_capacity(Plan.with_order(strip.matrix, order), strip)
 }
 
-test "so is any strip, in the plan's order or the caller's" (seed: u32) {
+test "any strip is solved in its plan's capacity with little copying, whoever chose the order" (
+  seed: u32,
+) {
   var rng = random.new(seed)
   per_bay = 2 + rng.below(7)
   count = per_bay + rng.below(2 * per_bay)

@@ -89,7 +89,7 @@ test "a refused pivot comes after an overflow or a lack of room before it, and a
   expect_same_as_stepwise(matrix_of(rows), right_side)
 }
 
-test "each problem is put in words" {
+test "each problem with a solve is put in words" {
   expect "{Problem.invalid_tolerance}" == "the tolerance has to be at least 0, and less than 1"
   expect "{Problem.right_side_size}" == "the right side needs one number for each row"
   expect "{Problem.not_square(2)}" == "row 2 has a column that's past the last unknown"

@@ -18,13 +18,13 @@ test "two springs with no support are refused, loaded or not" {
   expect solve(free, [0.0, 0.0, each(1.0, 0.0)]) fails :singular(2)
 }
 
-test "with no tolerance, rounding hides that they're free" {
+test "with no tolerance, rounding hides that two springs are free" {
   free = two_springs(SparseRow.new([0, 1], [0.1, -0.1]))
   expect solve(free, [0.0, 0.0, 1.0], tolerance: 0.0).unknowns
     == [18014398509481984.0, 18014398509481984.0, 18014398509481988.0]
 }
 
-test "the two springs are solved if a very stiff one holds them, or an equation of its own" {
+test "two springs are solved if a very stiff one holds them, or an equation of its own" {
   (support, first) =
     each((SparseRow.new([0, 1], [1e20, -0.1]), 1e-20), (SparseRow.new([0], [1.0]), 0.0))
   unknowns = solve(two_springs(support), [0.0, 0.0, 1.0]).unknowns
@@ -50,7 +50,7 @@ test "a light frame with no supports is refused, in meters and in millimeters" {
 }
 
 // The digest covers every bit of the unknowns.
-test "with its base fixed, the frame is solved" {
+test "a frame whose base is fixed is solved" {
   var frame = structures.free_frame(30, 40)
   frame.hold(unknown => unknown < 3 * 31)
   expect outcome_of(() => solve(frame.matrix, frame.loads))

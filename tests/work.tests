@@ -19,7 +19,7 @@ fn expect_ones(matrix: [SparseRow]) {
   expect unknowns.size == matrix.size and are_ones(unknowns)
 }
 
-test "a long row that's added to no other, just before two columns that most rows have" {
+test "a solve is quick where a long row, added to no other, is just before two crowded columns" {
   size = 200_000
   expect_ones(nearly_diagonal(size, row => match row {
     40 => List.filled_by(size / 2 - 50, at => 100 + 2 * at)
@@ -29,7 +29,7 @@ test "a long row that's added to no other, just before two columns that most row
   }))
 }
 
-test "rows that pass through a small workspace, which has a great many empty ones" {
+test "rows pass quickly through a small workspace, which has a great many empty ones" {
   count = 200_000
   var workspace = Workspace.new(40)
   workspace.set(workspace.add_row(SparseRow.empty()), 0, 1.0)
