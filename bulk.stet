@@ -1,4 +1,5 @@
-// What elimination needs in order to change many entries of a row at once.
+// The calls that only elimination makes: to load a whole matrix, to fetch rows ahead of their use,
+// and to change many entries of a row at once.
 
 part of fillrows
 

@@ -36,7 +36,7 @@ pub type Problem =
   | right_side_size        // It needs one number for each row.
   | not_square(row: Int)   // This row has a column that's past the last unknown.
   | not_finite(row: Int)   // This row, or its right side, has an infinity or a NaN.
-  | singular(column: Int)  // This column has no pivot that's above the tolerance.
+  | singular(column: Int)  // This column's pivot is missing, or too small for the tolerance.
   | overflow
   // It stopped when it first ran out, so the whole solution may need more than `at_least`.
   | workspace_too_small(at_least: Int)

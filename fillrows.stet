@@ -300,7 +300,7 @@ pub fn Workspace.add_scaled(edit self, row: Int, factor: F64, added: SparseRow) 
 }
 
 // Removes the row's entry in a column, and returns its value. The gap is closed from the nearer end
-// of the row, so removing the first entry, as elimination does, copies nothing.
+// of the row, so removing the first entry or the last copies nothing.
 pub fn Workspace.remove(edit self, row: Int, column: Column) -> F64? {
   require @has_row(row)
 

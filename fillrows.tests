@@ -20,7 +20,8 @@ fn Workspace.state(self) -> Text {
 
   ends = (@chain.first else -1, @chain.last else -1)
   reserved = List.filled_by(spans.size, row => @chain.spacing.reservation_end(row))
-  "{@slots} {spans} {ends} {reserved} {@chain.grown_rows} {@fills} {@used} {@peak} {@stats}"
+  kept_off = (reserved, @chain.spacing.clearance_end(), @chain.spacing.is_paused())
+  "{@slots} {spans} {ends} {kept_off} {@chain.grown_rows} {@fills} {@used} {@peak} {@stats}"
 }
 
 // Lists the rows that have places. `layout()` doesn't tell them from the empty rows that have none.

@@ -35,7 +35,8 @@ fn wide_palette() -> Palette {
 
 expect wide.last()?.0 == Column.max_value()
 
-// The first u8 picks one of the unfinished rows, and a second picks a column or a count.
+// A leading u8 picks one of the unfinished rows, and a later one picks a column, a count or a
+// length.
 type Step =
   | add_row(Pattern)
   | add_expecting(Pattern, u8)

@@ -1,5 +1,6 @@
-// The spec's rules on how a row may get its room, for claims to use. They go by which slots hold
-// entries, and not by the links or by anything that the workspace measures.
+// The rules on how a row may get its room, for claims to use. The spec's rules on moves go by which
+// slots hold entries, and not by the links or by anything that the workspace measures. Those on
+// expected lengths, from `allotted` on, do go by the links and the reservations.
 
 part of fillrows
 

@@ -1,5 +1,7 @@
-// Elimination at its plainest, a column and a row at a time, as it was before it was tuned. This
-// defines what `solve` returns for valid input, and shares none of its code but the workspace.
+// Elimination at its plainest, a column and a row at a time. This defines what a solve returns for
+// valid input, with pivots by score or on the diagonal. It has its own statement of the pivot rule
+// and the tolerance, and shares no code with elimination but the workspace. Keep it that way, or
+// one slip would change both.
 
 import ./elimination { Problem, Report, Solution }
 import ./fillrows { Column, Full, SparseRow, Workspace }

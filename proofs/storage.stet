@@ -1,4 +1,4 @@
-// Lemmas about the workspace, and terms for a compression's loops.
+// Lemmas about the workspace, and terms for its claims and a compression's loops.
 
 part of fillrows
 

@@ -1,4 +1,5 @@
-// Compares elimination with the textbook version, on a dense matrix whose absent entries are none.
+// Compares elimination with a plain version on a dense matrix, whose absent entries are none. That
+// has its own statement of the pivot rule and the tolerance, and uses no workspace.
 
 import random
 
@@ -113,7 +114,7 @@ test "the answer and the report are those of the dense version" (
   }
 }
 
-// This doesn't depend on the model, which shares the code's idea of how to eliminate.
+// This doesn't depend on the dense version, which shares the code's idea of how to eliminate.
 test "the unknowns satisfy the equations, to within rounding" (seed: u32, size: Order) {
   var rng = random.new(seed)
   dense = random_matrix(edit rng, size, 4)

@@ -17,7 +17,7 @@ test "pivots on the diagonal give the stepwise answers for any shape" (seed: u32
   expect_same_as_stepwise(matrix, right_side, tolerance, :on_diagonal)
 }
 
-// A pivot may be far below the rest of its column, so even a factor can overflow.
+// A pivot may be far smaller than the rest of its column, so even a factor can overflow.
 test "pivots on the diagonal give the stepwise answers where numbers overflow" (
   seed: u32,
   shape: Shape,

@@ -1,4 +1,5 @@
-// Copying and time stay low in the order and the capacity that a plan chose.
+// Copying and shifting stay low in the order and the capacity that a plan chose. The times are
+// checked by test/plans.sh.
 
 import random
 
