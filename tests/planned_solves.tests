@@ -115,6 +115,13 @@ test "the caller's tolerance applies, to the scale of the pivot's own row" {
   expect plan.solve(matrix, [1e6, 1.5, 1.5], tolerance: 0.75) fails :singular(1)
 }
 
+test "a row's scale goes with it to its place in the plan's order" {
+  matrix = matrix_of([[1e6, 5e5, 0.0], [5e5, 1e6, 0.0], [0.0, 0.0, 1.0]])
+  plan = Plan.with_order(matrix, each([0, 1, 2], [0, 2, 1], [2, 0, 1]))
+  expect plan.solve(matrix, [1.0; 3], tolerance: 0.7) succeeds
+  expect plan.solve(matrix, [1.0; 3], tolerance: 0.75) fails :singular(1)
+}
+
 test "mirror entries may differ by rounding, and no more" {
   order = each([0, 1], [1, 0])
   near = matrix_of([[4.0, 1.0], [1.0 + 2.0.powi(-32), 4.0]])
