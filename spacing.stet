@@ -19,8 +19,8 @@ pub type Spacing {
   ends: List<Size> = [],  // The slot where each row's reservation ends, from `first_row` on.
   owed: Size = 0,         // The entries still to be gained before the last compression is paid for.
 
-  // Whether that one took back reservations, or came in a pause, before the one before was paid
-  // for.
+  // Whether the last compression came before the one before it was paid for, and either took back
+  // reservations or came in a pause.
   was_early: Bool = false,
   clearance: Clearance? = none,
 }
