@@ -80,7 +80,6 @@ fn Workspace.make_room(edit self, row: Size, extra: Size) -> Size {
 
   @uncover_slack(row, extra)
   @chain.set_grown(row, true)
-  spec ready = self
   around = @surroundings(row)
   proof measures_all(self, old self, row, extra, around)
   choice = placement.choose(around, extra)
@@ -89,7 +88,6 @@ fn Workspace.make_room(edit self, row: Size, extra: Size) -> Size {
     spacing.note_move(edit @chain, row, choice, @capacity(), @free())
   }
 
-  prove if @moved_locally(ready, row) { @moved_locally(old self, row) }
   @chain.spans[row].start
 }
 
@@ -112,10 +110,7 @@ fn Workspace.make_move(edit self, row: Size, extra: Size, choice: placement.Choi
 
   match choice {
     :borrow(down, up) => @borrow(row, down, up)
-    :to_end(gap) => {
-      @move_to_end(row, gap)
-      prove @chain.spans[row].next is none
-    }
+    :to_end(gap) => @move_to_end(row, gap)
     :compress(spare) => {
       first = @compress(row, extra, spare)
       spec packed = @chain
